@@ -1,0 +1,85 @@
+// Compares names as people spell them, whatever their case, accents, punctuation and small typos.
+import spelling
+import text_search
+import unicode
+
+// A shorter word is too often one letter away from another real name, as Muse is from Mute.
+const min_word_for_typo = 5
+const min_joined_for_typo = 9
+
+// Returns the words of a text, in lower case and without accents. Apostrophes are dropped, so that
+// "Joe's" is "joes", and "&" is "and".
+pub fn words_of(text: Str) -> List<Text> {
+  var spaced = ""
+  for c in text_search.fold(text).chars {
+    if c == '&' {
+      spaced.add(" and ")
+    } else if is_word_char(c) {
+      spaced.push_char(c)
+    } else if c is not '\'' | '`' and not unicode.is_default_ignorable(c) {
+      spaced.push(' ')
+    }
+  }
+
+  var words = List<Text>()
+  for word in spaced.words() { words.push(word) }
+  words
+}
+
+// Many scripts write their vowels as marks, which aren't letters.
+fn is_word_char(c: Char) -> Bool {
+  unicode.is_letter(c) or unicode.is_digit(c) or unicode.category(c).label.starts_with("M")
+}
+
+// Returns one spelling for all the ways to punctuate a text.
+pub fn key_of(text: Str) -> Text { words_of(text).join(" ") }
+
+// Returns a text on one line, with single spaces between its words.
+pub fn tidy(text: Str) -> Text { unicode.words(text).join(" ") }
+
+// Whether a phrase, which is given as a key, is among the words.
+pub fn has_phrase(words: [Text], phrase: Str) -> Bool {
+  " {words.join(" ")} ".contains(" {phrase} ")
+}
+
+pub fn is_same_word(a: Str, b: Str) -> Bool { a == b or is_typo(a, b, min_word_for_typo) }
+
+// Whether two lists of words spell one name. "Nighthawks" and "Night Hawks" do.
+pub fn is_same_name(a: [Text], b: [Text]) -> Bool {
+  if a.size == b.size { return a.is_empty() or is_same_word_by_word(a, b) }
+
+  (joined_a, joined_b) = (a.join(""), b.join(""))
+  if joined_a == joined_b { return true }
+
+  // A last word of one letter, as in "Ensemble B", isn't a slip of the finger.
+  ends_in_letter = [a, b].any(words => words.last() is some(last) and last.size == 1)
+  not ends_in_letter and is_typo(joined_a, joined_b, min_joined_for_typo)
+}
+
+fn is_same_word_by_word(a: [Text], b: [Text]) -> Bool {
+  for at, word in a {
+    if not is_same_word(word, b[at]) { return false }
+  }
+
+  true
+}
+
+// Numbers are never typos, since Symphony 5 isn't Symphony 9.
+fn is_typo(a: Str, b: Str, min_chars: Int) -> Bool {
+  max(a.char_count(), b.char_count()) >= min_chars
+    and spelling.distance(a, b, 1) is not none
+    and digits_of(a) == digits_of(b)
+}
+
+fn digits_of(word: Str) -> List<u8> { word.bytes.filter(byte => byte.is_digit()) }
+
+// Returns the commonest text. A tie goes to one that's in neither capitals nor lower case alone,
+// and then to the alphabet, so the order of the texts doesn't matter.
+pub fn commonest(texts: [Text]) -> Text? {
+  var counts = Map<Text, Int>()
+  for text in texts { counts.increment(text) }
+  ranked = counts.map((text, count) => (-count, is_one_case(text), copy text))
+  (try ranked.min()).2
+}
+
+fn is_one_case(text: Str) -> Bool { text == text.upper_ascii() or text == text.lower_ascii() }
