@@ -1,0 +1,118 @@
+// Reads dates and times as feeds write them. All of them are local to the venue.
+import time { Date }
+import ./names
+
+const minutes_per_day = 24 * 60
+
+// A show that starts before five in the morning belongs to the night before.
+const dawn = 5 * 60
+
+// When a show starts, in minutes since its date began. Half past midnight is 24:30.
+pub type Minute = Int where dawn <= it < minutes_per_day + dawn
+
+// A time on the clock, in minutes since midnight.
+pub type ClockTime = Int where 0 <= it < minutes_per_day
+
+pub data When { night: Date, start: Minute? }
+
+// What's in a cell for a date, which may have a time too.
+pub data Stamp { date: Date, clock: ClockTime? }
+
+// Returns the night that a date and a time fall in, or none if that's before the calendar begins.
+// Midnight itself is taken to end its date, as it does on a poster.
+pub fn night_of(date: Date, clock: ClockTime?) -> When? {
+  minute = clock else return When { night: date, start: none }
+  if minute >= dawn { return When { night: date, start: minute } }
+  night = if minute == 0 { date } else { try date.plus_days(-1) }
+  When { night, start: minute + minutes_per_day }
+}
+
+pub fn clock_text(start: Minute) -> Text {
+  "{(start / 60 % 24).zero_pad(2)}:{(start % 60).zero_pad(2)}"
+}
+
+// Reads a date such as "2027-03-05", "Fri, March 5th, 2027" or "2027-03-05T20:00:00-06:00".
+// It refuses 03/05/2027, which is in March or in May, and a time in UTC, whose night isn't known.
+pub fn parse_stamp(text: Str) -> Stamp? {
+  if date_of_words(names.words_of(text)) is some(date) { return Stamp { date, clock: none } }
+
+  date = try Date.parse(try text.bytes.slice(0, 10))
+  rest = text[10..]
+  with_offset = try (rest.strip_prefix("T") else rest.strip_prefix(" "))
+  clock = try parse_one_clock(with_offset.cut('+').0.cut('-').0)
+
+  // Databases pad a date that has no time with 00:00.
+  Stamp { date, clock: if clock == 0 { none } else { clock } }
+}
+
+// Reads a date's year, month and day from words as `names.words_of` returns them.
+pub fn date_of_words(words: [Text]) -> Date? {
+  starts_with_weekday = words.first() is some(word) and is_weekday(word)
+  [a, b, c] = words[Int(starts_with_weekday)..] else return none
+  if a.size == 4 and a.parse_digits(10) is some(year) {
+    return Date.of(year, try b.parse_digits(10), try c.parse_digits(10))
+  }
+
+  if c.size != 4 { return none }
+  year = try c.parse_digits(10)
+  if month_of(a) is some(month) { return Date.of(year, month, try day_of(b)) }
+  Date.of(year, try month_of(b), try day_of(a))
+}
+
+const weekdays: [Str; 7] = [
+  "monday", "tuesday", "wednesday", "thursday", "friday", "saturday", "sunday",
+]
+
+pub fn is_weekday(word: Str) -> Bool { weekdays.any(name => abbreviates(word, name)) }
+
+fn month_of(word: Str) -> Int? {
+  1 + (try time.month_names.find_where(name => abbreviates(word, name.lower_ascii())))
+}
+
+fn abbreviates(word: Str, name: Str) -> Bool { word.size >= 3 and name.starts_with(word) }
+
+fn day_of(word: Str) -> Int? {
+  word.trim_suffix("st").trim_suffix("nd").trim_suffix("rd").trim_suffix("th").parse_digits(10)
+}
+
+// Reads a time such as "20:00", "8pm" or "Doors 7 PM / Show 8 PM". The show's time is preferred to
+// the doors', and the start of a range to its end.
+pub fn parse_clock(text: Str) -> ClockTime? {
+  lower = names.tidy(text).lower_ascii()
+  show = lower.cut_text("show").1 else lower.trim_prefix("doors")
+  first = show.replace("–", "-").cut('-').0.cut_text("doors").0
+  parse_one_clock(first.trim_chars(filler).trim_prefix("at"))
+}
+
+const filler = ascii_set(" :,/@()")
+
+fn parse_one_clock(text: Str) -> ClockTime? {
+  compact = text.lower_ascii().replace(" ", "").replace(".m.", "m").replace(".m", "m")
+  if compact == "noon" { return 12 * 60 }
+  if compact == "midnight" or compact == "24:00" { return 0 }
+
+  is_pm = compact.ends_with("pm")
+  has_half = is_pm or compact.ends_with("am")
+  digits = compact.trim_suffix("pm").trim_suffix("am").replace(".", ":").replace("h", ":")
+  (hour_digits, rest) = digits.cut(':')
+  hour = try hour_digits.parse_digits(10)
+  minute = try minute_of(rest else "")
+  if has_half {
+    if not (1 <= hour <= 12) { return none }
+    return (hour % 12 + if is_pm { 12 } else { 0 }) * 60 + minute
+  }
+
+  // "8" and "8:00" could be either half of the day, which "08:00" can't.
+  if rest is none or hour_digits.size != 2 or hour > 23 { return none }
+  hour * 60 + minute
+}
+
+type MinuteOfHour = Int where 0 <= it < 60
+
+// Reads what follows the hour, and ignores any seconds.
+fn minute_of(text: Str) -> MinuteOfHour? {
+  if text.is_empty() { return 0 }
+  digits = text.cut(':').0
+  if digits.size != 2 or not text.bytes.all(byte => byte.is_digit() or byte == ':') { return none }
+  MinuteOfHour.of(try digits.parse_digits(10))
+}

@@ -1,0 +1,63 @@
+fn stamp(text: Str) -> Text {
+  found = parse_stamp(text) else return "refused"
+  at = night_of(found.date, found.clock) else return "refused"
+  if at.start is some(start) { "{at.night} {clock_text(start)}" } else { "{at.night}" }
+}
+
+test stamp {
+  "2027-03-05"                => "2027-03-05"
+  "2027/3/5"                  => "2027-03-05"
+  "Fri, March 5th, 2027"      => "2027-03-05"
+  "5 Sept 2027"               => "2027-09-05"
+  "2027-03-05 8:30 PM"        => "2027-03-05 20:30"
+  "2027-03-05T20:00:00-06:00" => "2027-03-05 20:00"
+  "2027-03-05T00:00:00"       => "2027-03-05"
+  "2027-03-06T00:30"          => "2027-03-05 00:30"
+  "2027-03-05T20:00:00Z"      => "refused"
+  "03/05/2027"                => "refused"
+  "2027-02-30"                => "refused"
+  "March 5"                   => "refused"
+  "0000-01-01 01:00"          => "refused"
+  ""                          => "refused"
+}
+
+fn clock(text: Str) -> Text {
+  minute = parse_clock(text) else return "refused"
+  "{minute / 60}:{(minute % 60).zero_pad(2)}"
+}
+
+test clock {
+  "20:00"                  => "20:00"
+  "20:00:00"               => "20:00"
+  "20h30"                  => "20:30"
+  "8pm"                    => "20:00"
+  "8.30 P.M."              => "20:30"
+  "12 pm"                  => "12:00"
+  "12:15am"                => "0:15"
+  "Midnight"               => "0:00"
+  "Doors 7 PM / Show 8 PM" => "20:00"
+  "Show: 8pm (doors 7pm)"  => "20:00"
+  "Doors at 7pm"           => "19:00"
+  "8pm - 11pm"             => "20:00"
+  "8:00"                   => "refused"
+  "7pm & 10pm"             => "refused"
+  "25:00"                  => "refused"
+  "20:60"                  => "refused"
+  "13pm"                   => "refused"
+}
+
+test "midnight ends its own date, and sorts after the evening" {
+  date = Date.of(2027, 3, 5) else panic("that's a date")
+  expect night_of(date, 0) == When { night: date, start: 24 * 60 }
+}
+
+test "every date and time that's printed reads back" (date: Date, start: Minute) {
+  expect parse_stamp("{date}") == Stamp { date, clock: none }
+  expect parse_clock(clock_text(start)) == start % minutes_per_day
+}
+
+test "no text makes a reader panic" (text: Text) {
+  _ = parse_stamp(text)
+  _ = parse_stamp("2027-03-0{text}")
+  _ = parse_clock(text)
+}
