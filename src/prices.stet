@@ -1,0 +1,102 @@
+// Reads ticket prices. Amounts in different currencies are never converted or mixed.
+import ./names
+
+pub type Money = Decimal(2)
+pub type Amount = Money where it >= 0
+
+// The currency is a code such as EUR, or "$" for some kind of dollar, or empty if nobody said.
+pub data Price { currency: Text, amount: Amount }
+Price is Ordered
+
+// Longer signs come before the ones that they end with.
+const signs: [(Str, Str); 13] = [
+  ("US$", "USD"),
+  ("CA$", "CAD"),
+  ("C$", "CAD"),
+  ("AU$", "AUD"),
+  ("A$", "AUD"),
+  ("NZ$", "NZD"),
+  ("MX$", "MXN"),
+  ("R$", "BRL"),
+  ("€", "EUR"),
+  ("£", "GBP"),
+  ("¥", "JPY"),
+  ("₹", "INR"),
+  ("$", "$"),
+]
+
+const dollar_codes = "USD CAD AUD NZD MXN SGD HKD ARS CLP COP"
+
+const other_codes =
+  "EUR GBP JPY CHF SEK NOK DKK ISK PLN CZK HUF RON TRY BRL ZAR INR CNY KRW ILS AED"
+
+pub fn is_dollar(currency: Str) -> Bool { dollar_codes.words().has(currency) }
+
+// Returns the currency that a text names, such as "25 EUR" or "€25".
+fn currency_in(text: Str) -> Text? {
+  upper = text.upper_ascii()
+  for word in upper.split_in(non_letters) {
+    if is_dollar(word) or other_codes.words().has(word) { return word }
+  }
+
+  (try signs.first_where(sign => upper.contains(sign.0))).1
+}
+
+const non_letters = ascii_set_where(c => c is not 'A'..='Z')
+const digits = ascii_set("0123456789")
+const number_chars = ascii_set("0123456789.,")
+
+// Reads a price such as "25", "$25.00", "20,50 €" or "Free". Of "$25 - $40" or "$25 + $3 fee" it
+// takes the first amount. `stated` is the feed's own word for the currency, and may be empty.
+pub fn parse(text: Str, stated: Str) -> Price? {
+  start = text.find_in(digits) else {
+    if not names.words_of(text).has("free") { return none }
+    return Price { currency: "", amount: 0 }
+  }
+
+  end = text.skip(start, number_chars)
+  (before, after) = (text[..start].trim(), text[end..].trim())
+  if before.ends_with("-") or before.starts_with("-") or before.ends_with(".") { return none }
+
+  // Without this, "2 for $30" and "21+" would be prices.
+  is_bare = names.key_of(before) is "" | "from"
+  if currency_in(before) is none and not (is_bare and can_follow_amount(after)) { return none }
+
+  written = currency_in(text) else ""
+  currency = if written is "" | "$" and not stated.is_empty() {
+    currency_in(stated) else stated.upper_ascii()
+  } else {
+    written
+  }
+
+  Price { currency, amount: try parse_amount(text[start..end].trim_suffix(",")) }
+}
+
+fn can_follow_amount(text: Str) -> Bool {
+  first = text.words().first() else return true
+  first == "to"
+    or ["-", "–", "/"].any(mark => first.starts_with(mark))
+    or (currency_in(first) is not none and not first.bytes[0].is_digit())
+}
+
+// A point or a comma marks the cents if one or two digits end the number after it, and otherwise
+// it has to separate thousands.
+fn parse_amount(number: Str) -> Amount? {
+  var groups = number.replace(",", ".").split('.').map(group => copy group)
+  has_cents = groups.size > 1 and groups[groups.size - 1].size is 1 | 2
+  cents = if has_cents { try groups.pop() } else { "0" }
+  if groups[1..].any(group => group.size != 3) { return none }
+  Amount.of(try Money.read("{groups.join("")}.{cents}"))
+}
+
+// Returns the middle amount, or halfway between the middle two.
+pub fn median(amounts: [Amount]) -> Amount {
+  require amounts.size > 0
+
+  // A typical price is never outside the prices that were asked.
+  claim amounts.any(amount => amount <= result) and amounts.any(amount => amount >= result)
+
+  sorted = amounts.sorted()
+  (low, high) = (sorted[(sorted.size - 1) / 2], sorted[sorted.size / 2])
+  low + (high - low).div(2, :half_up)
+}
