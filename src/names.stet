@@ -37,10 +37,24 @@ pub fn key_of(text: Str) -> Text { words_of(text).join(" ") }
 // Returns a text on one line, with single spaces between its words.
 pub fn tidy(text: Str) -> Text { unicode.words(text).join(" ") }
 
-// Whether a phrase, which is given as a key, is among the words.
-pub fn has_phrase(words: [Text], phrase: Str) -> Bool {
-  " {words.join(" ")} ".contains(" {phrase} ")
+// Returns where a phrase, which is given as a key, first stands among the words.
+pub fn find_phrase(words: [Text], phrase: Str) -> Size? {
+  for start, word in words {
+    if phrase.starts_with(word) and starts_with_phrase(words[start..], phrase) { return start }
+  }
+
+  none
 }
+
+fn starts_with_phrase(words: [Text], phrase: Str) -> Bool {
+  for at, word in phrase.words() {
+    if words.get(at) != word { return false }
+  }
+
+  true
+}
+
+pub fn has_phrase(words: [Text], phrase: Str) -> Bool { find_phrase(words, phrase) is not none }
 
 pub fn is_same_word(a: Str, b: Str) -> Bool { a == b or is_typo(a, b, min_word_for_typo) }
 

@@ -1,0 +1,192 @@
+// Finds the acts in a title, and decides whether two titles name the same bill.
+import ./names
+import ./when
+
+// `is_tour` means that the words may run on into the name of a tour, as in "Muse Drones Tour".
+data Act { words: List<Text>, is_tour: Bool }
+Act is Ordered
+
+// Nothing says whether "Simon & Garfunkel" is one act or two, so a bill has it both ways.
+// `headliner` has the readings of the first name, and `acts` has those of every name.
+pub type Bill { headliner: List<Act>, acts: List<Act>, pub readonly is_festival: Bool }
+Bill is Ordered
+
+// What comes before one of these is the presenter.
+const presenting: [Str; 3] = ["presents", "present", "pres"]
+
+// What comes after one of these is a place or a date, and not an act.
+const remarks: [Str; 12] = [
+  "presented by", "moved to", "moved from", "postponed to", "postponed until", "postponed from",
+  "rescheduled to", "rescheduled for", "rescheduled from", "new date", "originally", "in concert",
+]
+
+// These stand between acts or beside them. A phrase comes before any that's a part of it.
+const dividers = """
+  an evening with, a night with, with, w, featuring, feat, ft, plus, supporting, opening for, vs,
+  very special guests, very special guest, special guests, special guest, support from, support,
+  guests, friends, tba, sold out, all ages, general admission, ga, tickets, ticket, canceled,
+  cancelled, postponed, rescheduled, early show, late show, early set, late set, first set,
+  second set, 1st set, 2nd set, early performance, late performance, matinee, single day, 1 day,
+  one day, day pass, day ticket
+  """
+
+const divider_phrases: List<List<Text>> =
+  dividers.split(',').map(phrase => phrase.words().map(word => copy word))
+
+// Feeds add these to the end of a name, or leave them off.
+const suffixes = "live tour world band trio quartet quintet music festival fest pass passes only"
+
+// A name that's made only of these, of weekdays and of numbers is a note, as "Day 2" is.
+const note_words = "early late show night day doors pm am over pass passes only live"
+
+// Splits a title at its dashes, colons and brackets.
+pub fn segments_of(title: Str) -> List<Text> {
+  var marked = names.tidy(title)
+  for mark in [" - ", " -- ", "–", "—", ": ", "•", "·"] { marked = marked.replace(mark, "|") }
+  marked.split_in(brackets).filter(part => not part.is_blank()).map(part => copy part.trim())
+}
+
+const brackets = ascii_set("|()[]*")
+
+// `support` is the feed's own list of support acts, and may be empty.
+pub fn Bill.new(title: Str, support: Str) -> Bill {
+  all = units_of(title).filter(unit => not is_note(unit))
+
+  // A festival's name only stands for the bill when nothing else does, since many shows share it.
+  performers = all.filter(unit => not names_festival(unit))
+  units = if performers.is_empty() { all } else { performers }
+  first = units.first() else return literal_bill(title)
+  var headliner = copy readings_of(first).first_items(2)
+
+  // The headliner may be in a tour's name, or come after it, as in "Drones Tour: Muse".
+  if first.has("tour") and units.get(1) is some(second) {
+    headliner.extend(readings_of(second).first_items(2))
+  }
+
+  acts = (units + units_of(support)).flat_map(unit => readings_of(unit))
+  Bill { headliner, acts, is_festival: performers.is_empty() }
+}
+
+// The title has nothing that looks like an act, as with the bands !!! and Live.
+fn literal_bill(title: Str) -> Bill {
+  name = segments_of(title).first() else title
+  words = without_articles(names.words_of(name))
+  act = Act { words: if words.is_empty() { [name.lower_ascii()] } else { words }, is_tour: false }
+  Bill { headliner: [act], acts: [act], is_festival: false }
+}
+
+pub fn names_festival(words: [Text]) -> Bool { words.has("festival") or words.has("fest") }
+
+// Returns the runs of words that may each name an act. Commas and the like become "and".
+fn units_of(title: Str) -> List<List<Text>> {
+  var units = List<List<Text>>()
+  for segment in segments_of(title) {
+    var text = segment.replace("w/", " with ").replace("W/", " with ").replace("@", " at ")
+    for mark in ["+", ",", "/", ";"] { text = text.replace(mark, " and ") }
+    units.append(split_at_dividers(headliner_first(without_credits(names.words_of(text)))))
+  }
+
+  units.map(unit => without_place(unit)).filter(unit => not without_articles(unit).is_empty())
+}
+
+fn without_credits(words: [Text]) -> [Text] {
+  start = if words.find_last_where(word => presenting.has(word)) is some(at) { at + 1 } else { 0 }
+  rest = words[start..]
+  ends = remarks.filter_map(remark => names.find_phrase(rest, remark))
+  rest[..ends.min() else rest.size]
+}
+
+// Turns a support act's "Luna Vega opening for Muse" around.
+fn headliner_first(words: [Text]) -> List<Text> {
+  at = names.find_phrase(words, "opening for") else words.find("supporting") else return copy words
+  words[at..] + ["with"] + words[..at]
+}
+
+fn split_at_dividers(words: [Text]) -> List<List<Text>> {
+  var units = List<List<Text>>(), start = 0, at = 0
+  while at < words.size {
+    rest = words[at..]
+    if divider_phrases.first_where(each => rest.first_items(each.size) == each[..])
+        is some(phrase) {
+      units.push(copy words[start..at])
+      at += phrase.size
+      start = at
+    } else {
+      at += 1
+    }
+  }
+
+  units.push(copy words[start..])
+  units
+}
+
+// Drops the end of "Muse at the Forum" or "Muse live in Austin", but keeps "At the Gates".
+fn without_place(unit: [Text]) -> List<Text> {
+  if unit.is_empty() { return [] }
+  kept = unit[1..].find_where(word => word is "at" | "live") else unit.size - 1
+  copy unit[..kept + 1]
+}
+
+fn is_note(unit: [Text]) -> Bool {
+  // A number by itself is a band, such as 311, unless it's a year.
+  if unit.filter(word => word != "the") is [word] and word.parse_digits(10) is not none {
+    return is_year(word)
+  }
+
+  without_articles(unit)
+    .all(word => note_words.words().has(word) or when.is_weekday(word) or is_number_or_time(word))
+}
+
+fn is_number_or_time(word: Str) -> Bool {
+  word.trim_suffix("pm").trim_suffix("am").parse_digits(10) is not none
+}
+
+// Returns the whole unit as one act, and then each of its parts as another.
+fn readings_of(unit: [Text]) -> List<Act> {
+  parts = unit.split_where(word => word == "and").filter(part => not is_note(part))
+  var acts: List<Act> = [act_of(unit)]
+  for part in parts { acts.push_unique(act_of(part)) }
+  acts
+}
+
+fn act_of(unit: [Text]) -> Act {
+  var words = without_articles(unit)
+  while words.size > 1 and is_suffix(words[words.size - 1]) { words.truncate(words.size - 1) }
+  Act { words, is_tour: unit.has("tour") }
+}
+
+fn is_suffix(word: Str) -> Bool {
+  is_year(word) or suffixes.words().has(word) or when.is_weekday(word)
+}
+
+fn is_year(word: Str) -> Bool {
+  word.parse_digits(10) is some(number) and 2000 <= number < 2100
+}
+
+fn without_articles(words: [Text]) -> List<Text> { words.filter(word => word is not "the" | "and") }
+
+fn Act.is_same(self, other: Act) -> Bool {
+  names.is_same_name(@words, other.words) or @is_short_for(other) or other.is_short_for(self)
+}
+
+// "Ana Ruiz" is short for "Ana Ruiz Experience", but "Low" isn't for "Low Cut Connie".
+fn Act.is_short_for(self, longer: Act) -> Bool {
+  if @words.size < 2 and not longer.is_tour { return false }
+  for size in 1..longer.words.size {
+    if names.is_same_name(@words, longer.words[..size]) {
+      return not longer.words[size..].has("tribute")
+    }
+  }
+
+  false
+}
+
+// Whether this bill has the other's headliner anywhere on it.
+pub fn Bill.has_headliner_of(self, other: Bill) -> Bool {
+  other.headliner.any(headliner => @acts.any(act => act.is_same(headliner)))
+}
+
+// Two bills that share only a support act don't resemble each other.
+pub fn Bill.resembles(self, other: Bill) -> Bool {
+  @has_headliner_of(other) or other.has_headliner_of(self)
+}

@@ -1,0 +1,66 @@
+fn are_alike(a: Str, b: Str) -> Bool { Bill(a, "").resembles(Bill(b, "")) }
+
+const spellings: List<Text> = [
+  "The Night Hawks",
+  "NIGHTHAWKS",
+  "Night Hawks w/ Luna Vega",
+  "Luna Vega opening for The Night Hawks",
+  "Night Hawks + Luna Vega + special guests",
+  "KUTX Presents: The Night Hawks",
+  "Night Hawks presented by KUTX",
+  "An Evening with the Night Hawks",
+  "Night Hawks: The Midnight Sun Tour",
+  "The Midnight Sun Tour - Night Hawks",
+  "Night Hawks Midnight Sun Tour 2027",
+  "SOLD OUT Night Hawks (18+)",
+  "Night Hawks Live at the Mohawk",
+  "Riverside Festival: Night Hawks",
+  "Night Hawks - Late Show",
+  "Night Hawks POSTPONED to April 2, 2027",
+]
+
+test "the ways to write one act all resemble each other" {
+  expect are_alike(each(spellings), each(spellings))
+}
+
+test are_alike {
+  "Luna Vega", "Night Hawks with Luna Vega"            => true
+  "Florence + the Machine", "Florence and The Machine" => true
+  "Earth, Wind & Fire", "Earth Wind and Fire"          => true
+  "Tom Petty", "Tom Petty & the Heartbreakers"         => true
+  "AC/DC", "ACDC"                                      => true
+  "Muse", "Muse Drones Tour"                           => true
+  "Muse", "Muse Live in Austin"                        => true
+  "Ana Ruiz Trio", "Ana Ruiz Quartet"                  => true
+  "!!!", "!!! (Sold Out)"                              => true
+  "The 1975", "1975 - Late Show"                       => true
+  "The 1975", "The 1975 with Luna Vega"                => true
+  "311", "311 - Unity Tour"                            => true
+  "The The", "THE THE"                                 => true
+  "Riverside Music Festival 2027", "Riverside Fest - Saturday Pass" => true
+  "Riverside Festival", "Riverside Festival - Day 2"   => true
+  "Night Hawks with Luna Vega", "Iron Owls with Luna Vega" => false
+  "KUTX presents Night Hawks", "KUTX presents Iron Owls" => false
+  "An Evening with Ana Ruiz", "An Evening with Luna Vega" => false
+  "(18+) Night Hawks", "(18+) Iron Owls"               => false
+  "Riverside Fest: Night Hawks", "Riverside Fest: Iron Owls" => false
+  "Night Hawks - World Tour", "Iron Owls - World Tour" => false
+  "Low", "Low Cut Connie"                              => false
+  "Pink Floyd", "Pink Floyd Tribute"                   => false
+  "Symphony No. 5", "Symphony No. 9"                   => false
+  "!!!", "???"                                         => false
+}
+
+test "a feed's own list of support acts is on the bill" {
+  expect Bill("Night Hawks", "Iron Owls; Luna Vega").resembles(Bill("Luna Vega", ""))
+}
+
+test "a bill is a festival only if it names no act" {
+  expect Bill("Riverside Festival - Day 2", "").is_festival
+  expect not Bill("Riverside Festival: Night Hawks", "").is_festival
+}
+
+test "any title resembles itself, and the order of two doesn't matter" (a: Text, b: Text) {
+  expect are_alike(a, a)
+  expect are_alike(a, b) == are_alike(b, a)
+}
