@@ -1,0 +1,121 @@
+// Decides what a listing sells: a way into a show, or something that's sold beside one.
+import ./bills
+import ./names
+import ./when
+
+pub table Kind   | label: Str {
+  concert        | "concert"
+  festival       | "festival day"
+  day_pass       | "festival day pass"
+  multi_day_pass | "multi-day pass"
+  parking        | "parking"
+  upgrade        | "upgrade"
+}
+
+// Whether it's a ticket to one show.
+pub fn Kind.is_admission(self) -> Bool {
+  match self {
+    :concert | :festival | :day_pass => true
+    :multi_day_pass | :parking | :upgrade => false
+  }
+}
+
+const upgrades = """
+  upgrade, upgrades, add on, addon, add ons, vip, meet and greet, meet greet, m and g, fast lane,
+  fast pass, skip the line, early entry, lounge access, lounge pass, club access, soundcheck,
+  sound check, merch bundle, merch package, hotel package, camping pass, shuttle pass, locker rental,
+  lawn chair, not a concert ticket, not an event ticket, not a ticket, ticket not included,
+  tickets not included, no ticket included, no admission, does not include
+  """
+
+const several_days = """
+  2 day, 3 day, 4 day, 5 day, 2day, 3day, 4day, two day, three day, four day, five day, multi day,
+  multiday, all days, both days, 2 night, 3 night, two night, three night, weekend, season
+  """
+
+const one_day = "1 day, one day, single day, day pass, day passes, day ticket"
+const passes = "pass, passes, wristband, wristbands"
+const tickets = "ticket, tickets, ga, admission"
+
+// `label` is the feed's own word for the type of listing, and may be empty. It can't make a concert
+// of a parking pass, since many feeds call everything a concert.
+pub fn kind_of(title: Str, label: Str, venue: Str, is_festival: Bool) -> Kind {
+  place = names.words_of(venue)
+  segments = (bills.segments_of(title) + [copy label]).map(
+    segment => without_venue(names.words_of(segment), place)
+  )
+
+  if segments.any(words => sells_parking(words)) or is_parking_lot(place) { return :parking }
+  if segments.any(words => has_any(words, upgrades)) { return :upgrade }
+  if pass_of(segments) is some(pass) { return pass }
+  if is_festival { :festival } else { :concert }
+}
+
+fn has_any(words: [Text], phrases: Str) -> Bool {
+  phrases.split(',').any(phrase => names.has_phrase(words, phrase.trim()))
+}
+
+// "Night Hawks at the VIP Lounge" isn't an upgrade, if that's where they play.
+fn without_venue(words: [Text], place: [Text]) -> List<Text> {
+  name = copy place.join(" ").trim_prefix("the ")
+  if not words.has("at") or name.is_empty() { return copy words }
+  text = words.join(" ").replace("at the {name}", "at").replace("at {name}", "at")
+  names.words_of(text)
+}
+
+// Any mention of parking counts, apart from a concert's "free parking" and a name such as the
+// Parking Lot Prophets.
+fn sells_parking(words: [Text]) -> Bool {
+  for at, word in words {
+    if word != "parking" { continue }
+    is_perk =
+      words.get(at - 1) is some("free" | "includes" | "no") or words.get(at + 1) is some("included")
+    is_name = words[at + 1..] is ["lot", next, ..] and next.size > 2 and not has_any([next], lots)
+    if not is_perk and not is_name { return true }
+  }
+
+  has_any(words, "car park, valet")
+}
+
+const lots =
+  "{passes}, {tickets}, permit, only, for, north, south, east, west, red, blue, green, gold"
+
+fn is_parking_lot(place: [Text]) -> Bool {
+  place.last() == "parking" or names.has_phrase(place, "parking lots")
+}
+
+fn pass_of(segments: [List<Text>]) -> Kind? {
+  words = segments.flat_map(segment => segment)
+  weekdays = words.count(word => when.is_weekday(word))
+  is_pass = has_any(words, passes)
+  is_festival = bills.names_festival(words)
+
+  // "Vampire Weekend Tickets" and "Joe Pass" are concerts, so each rule needs two signs of a pass.
+  spans_days = segments.any(segment => sells_several_days(segment, is_festival))
+  if spans_days or (is_pass and weekdays >= 2) { return :multi_day_pass }
+  if is_pass and (is_festival or words.has("only")) and weekdays == 1 { return :day_pass }
+  if has_weekday_pass(words) or has_any(words, "day pass, day passes") { return :day_pass }
+  if is_festival and has_any(words, one_day) { return :day_pass }
+  if is_festival and is_pass { :multi_day_pass } else { none }
+}
+
+fn sells_several_days(words: [Text], is_festival: Bool) -> Bool {
+  for phrase in several_days.split(',').map(each => each.trim()) {
+    at = names.find_phrase(words, phrase) else continue
+    rest = words[at + phrase.words().count()..]
+    if has_any(rest, passes) { return true }
+
+    // A bare "weekend" or "season" is as likely to be in a name.
+    is_count = phrase is not "weekend" | "season"
+    if (is_count or (is_festival and at == 0)) and rest.all(word => has_any([word], tickets)) {
+      return true
+    }
+  }
+
+  false
+}
+
+fn has_weekday_pass(words: [Text]) -> Bool {
+  at = words.find_where(word => has_any([word], passes)) else return false
+  words.get(at - 1) is some(before) and when.is_weekday(before)
+}

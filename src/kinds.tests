@@ -1,0 +1,64 @@
+fn kind(title: Str) -> Kind {
+  kind_of(title, "", "Mohawk", bills.Bill(title, "").is_festival)
+}
+
+test kind {
+  "Night Hawks"                                => :concert
+  "PARKING PASSES ONLY Night Hawks"            => :parking
+  "Parking: Night Hawks"                       => :parking
+  "Premier Parking Night Hawks"                => :parking
+  "Night Hawks - Parking Lot B"                => :parking
+  "Night Hawks Parking Lot Pass"               => :parking
+  "Night Hawks (VIP Parking)"                  => :parking
+  "Riverside Fest 3-Day Parking Pass"          => :parking
+  "Night Hawks VIP Upgrade"                    => :upgrade
+  "Night Hawks Meet & Greet"                   => :upgrade
+  "Fast Lane Access - Night Hawks"             => :upgrade
+  "Night Hawks Terrace (NOT A CONCERT TICKET)" => :upgrade
+  "Riverside Festival Camping Pass"            => :upgrade
+  "Riverside Festival"                         => :festival
+  "Riverside Festival - Day 2"                 => :festival
+  "Riverside Festival - Saturday Pass"         => :day_pass
+  "Riverside Festival Single Day Ticket"       => :day_pass
+  "Lollapalooza Friday Pass"                   => :day_pass
+  "Lollapalooza 1-Day Pass"                    => :day_pass
+  "Riverside Festival 3-Day Pass"              => :multi_day_pass
+  "Riverside Festival Pass"                    => :multi_day_pass
+  "Riverside Festival (Fri-Sun Pass)"          => :multi_day_pass
+  "Riverside Festival - Weekend Ticket"        => :multi_day_pass
+  "Lollapalooza Weekend Pass"                  => :multi_day_pass
+  "Lollapalooza - 4 Day GA"                    => :multi_day_pass
+}
+
+test "a name that only sounds like an extra is a concert" {
+  title = each(
+    "Parking Lot Prophets",
+    "Night Hawks (free parking)",
+    "Linkin Park",
+    "Joe Pass",
+    "Vampire Weekend Tickets",
+    "Riverside Fest: Vampire Weekend",
+    "Three Days Grace",
+    "Three Day Threshold",
+    "Green Day Tickets",
+    "The VIPs",
+  )
+  expect kind(title) == :concert
+}
+
+test "the feed's label can mark an extra, but can't unmark one" {
+  expect kind_of("Night Hawks", "Parking", "Mohawk", false) == :parking
+  expect kind_of("Night Hawks", "add-on", "Mohawk", false) == :upgrade
+  expect kind_of("Riverside", "festival_pass", "Zilker Park", false) == :multi_day_pass
+  expect kind_of("Night Hawks Parking", "Concert", "Mohawk", false) == :parking
+}
+
+test "the venue's name is no part of what's sold, unless it's the parking lot" {
+  expect kind_of("Night Hawks at the VIP Lounge", "", "The VIP Lounge", false) == :concert
+  expect kind_of("Night Hawks", "", "Moody Center Parking Lots", false) == :parking
+}
+
+test "whatever the act is called, its parking pass and its upgrade aren't admission" (act: Text) {
+  expect not kind("{act} - {each("Parking Pass", "VIP Upgrade")}").is_admission()
+  expect not kind("{each("PARKING", "Upgrade")}: {act}").is_admission()
+}
