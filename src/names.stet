@@ -37,6 +37,11 @@ pub fn key_of(text: Str) -> Text { words_of(text).join(" ") }
 // Returns a text on one line, with single spaces between its words.
 pub fn tidy(text: Str) -> Text { unicode.words(text).join(" ") }
 
+// Whether a cell is blank, or only says that it isn't known.
+pub fn is_unstated(cell: Str) -> Bool {
+  tidy(cell).lower_ascii() is "" | "-" | "?" | "n/a" | "null" | "tba" | "tbc" | "tbd" | "unknown"
+}
+
 // Returns where a phrase, which is given as a key, first stands among the words.
 pub fn find_phrase(words: [Text], phrase: Str) -> Size? {
   for start, word in words {

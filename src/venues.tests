@@ -1,0 +1,28 @@
+fn are_alike(a: Str, b: Str) -> Bool { Venue(a).resembles(Venue(b)) }
+
+test are_alike {
+  "The Fillmore", "Fillmore Auditorium"             => true
+  "Paramount Theatre", "PARAMOUNT THEATER - Austin" => true
+  "Stubb's", "Stubbs Waller Creek Amphitheater"     => true
+  "MSG", "Madison Square Garden"                    => true
+  "Blue Note Jazz Club", "Bluenote"                 => true
+  "Music Hall", "Austin Music Hall"                 => true
+  "Mohawk", "Mohwak"                                => true
+  "TBA", "Mohawk"                                   => true
+  "", "Mohawk"                                      => true
+  "Paramount Theatre", "State Theatre"              => false
+  "Hall A", "Hall B"                                => false
+  "Red Lion", "Red Rocks"                           => false
+}
+
+test "venues differ only if they have no telling word in common" {
+  expect Venue("Paramount Theatre").differs_from(Venue("State Theatre"))
+  expect not Venue("Blue Note NYC").differs_from(Venue("Blue Note Upstairs"))
+  expect not Venue("TBA").differs_from(Venue("Mohawk"))
+}
+
+test "the order of two venues doesn't matter" (a: Text, b: Text) {
+  expect are_alike(a, a)
+  expect are_alike(a, b) == are_alike(b, a)
+  expect Venue(a).differs_from(Venue(b)) == Venue(b).differs_from(Venue(a))
+}
