@@ -1,0 +1,173 @@
+// Reads a feed's CSV into listings.
+import csv
+import ./bills { Bill }
+import ./genres
+import ./kinds
+import ./listings { Listing }
+import ./names
+import ./prices { Price }
+import ./venues { Venue }
+import ./when { ClockTime }
+
+pub data Feed { name: Text, text: Text }
+pub Feed is Ordered
+
+// The whole feed can't be used.
+pub data Unreadable { feed: Text, message: Text }
+
+// Something is wrong with one row. Either the row was skipped, or a cell of it was ignored.
+pub data Problem { feed: Text, line: Size, message: Text, is_skipped: Bool }
+
+pub data Contents { listings: List<Listing> = [], problems: List<Problem> = [] }
+
+// A column is found by the first of its headings that the feed has.
+table Column | headings: Str                                   | is_required: Bool = false {
+  title      | "title,event,event name,name,artist,headliner"  | true
+  venue      | "venue,venue name"                              | true
+  city       | "city,venue city,town"                          | true
+  date       | "date,event date,start date,datetime,starts at" | true
+  time       | "time,show time,start time,doors"               | false
+  support    | "support,support acts,openers"                  | false
+  kind       | "type,ticket type,listing type,kind"            | false
+  genre      | "genre,genres"                                  | false
+  price      | "price,min price,price min,ticket price"        | false
+  currency   | "currency"                                      | false
+}
+
+// `positions` has an item for each Column.
+data Row { cells: [Text], positions: [Size?] }
+
+// A cell that says "TBA" or the like reads as empty.
+fn Row.get(self, column: Column) -> Str {
+  cell = @as_written(column)
+  if names.is_unstated(cell) { "" } else { cell }
+}
+
+fn Row.as_written(self, column: Column) -> Str {
+  at = @positions[Int(column)] else return ""
+  (@cells.get(at) else "").trim()
+}
+
+pub fn read(feed: Feed) -> Contents {
+  read_rows(feed) catch csv.ParseError(e) { fail Unreadable { feed: feed.name, message: "{e}" } }
+}
+
+fn read_rows(feed: Feed) -> Contents {
+  separator = csv.guess_separator(feed.text)
+  leniency = csv.Leniency { quotes: :allow_stray, trim_around_quotes: true, allow_lone_cr: true }
+  text = csv.repair(feed.text, separator, leniency)
+  var reader = csv.reader(text, separator)
+  if not reader.next() {
+    fail Unreadable { feed: feed.name, message: "there's no header row" }
+  }
+
+  headings = reader.row.map(cell => names.key_of(cell))
+  positions = Column.all.map(column => position_of(column, headings))
+  for column in Column.all {
+    if column.is_required and positions[Int(column)] is none {
+      fail Unreadable { feed: feed.name, message: "there's no {column.name} column" }
+    }
+  }
+
+  var contents = Contents {}
+  while reader.next() {
+    if reader.row.all(cell => cell.is_blank()) { continue }
+    row = Row { cells: reader.row, positions }
+    var ignored = List<Text>()
+    listing = read_listing(
+      feed.name,
+      reader.line,
+      row,
+      headings.size,
+      edit ignored,
+    ) catch BadRow(bad) {
+      contents.problems.push(Problem {
+        feed: feed.name,
+        line: reader.line,
+        message: bad.message,
+        is_skipped: true,
+      })
+
+      continue
+    }
+
+    contents.listings.push(listing)
+    for message in ignored {
+      contents.problems.push(Problem {
+        feed: feed.name,
+        line: reader.line,
+        message,
+        is_skipped: false,
+      })
+    }
+  }
+
+  contents
+}
+
+fn position_of(column: Column, headings: [Text]) -> Size? {
+  try column.headings.split(',').filter_map(heading => headings.find(heading)).first()
+}
+
+data BadRow { message: Text }
+
+// A cell that the listing can do without is described in `ignored`, and the rest is still used.
+fn read_listing(feed: Str, line: Size, row: Row, width: Size, edit ignored: List<Text>) -> Listing {
+  // Extra cells come from a comma that wasn't quoted, so the others may be in the wrong columns.
+  if row.cells.size > width and row.cells[width..].any(cell => not cell.is_blank()) {
+    fail BadRow { message: "it has {row.cells.size} cells, and the header has {width}" }
+  }
+
+  title = names.tidy(row.get(:title))
+  if title.is_empty() { fail BadRow { message: "it has no title" } }
+  city = names.tidy(row.get(:city))
+  if names.key_of(city.cut(',').0).is_empty() { fail BadRow { message: "it has no city" } }
+
+  bad_date = BadRow { message: "can't read the date \"{row.as_written(:date)}\"" }
+  stamp = when.parse_stamp(row.get(:date)) else fail bad_date
+  clock = read_clock(row, edit ignored) else stamp.clock else clock_in_title(title)
+  at = when.night_of(stamp.date, clock) else fail bad_date
+
+  bill = Bill(title, row.get(:support))
+  kind = kinds.kind_of(title, row.get(:kind), row.get(:venue), bill.is_festival)
+  Listing {
+    feed,
+    line,
+    title,
+    bill,
+    kind,
+    city,
+    venue: Venue(row.get(:venue)),
+    night: at.night,
+    // A pass is good all day, whenever its feed says that the gates open.
+    start: if kind == :day_pass { none } else { at.start },
+    genre: genres.parse(row.get(:genre)),
+    price: read_price(row, edit ignored),
+  }
+}
+
+fn read_clock(row: Row, edit ignored: List<Text>) -> ClockTime? {
+  cell = row.get(:time)
+  if cell.is_empty() { return none }
+  clock = when.parse_clock(cell)
+  if clock is none { ignored.push("can't read the time \"{cell}\"") }
+  clock
+}
+
+// Finds the time in "Night Hawks (10pm show)". It needs a digit, since Midnight is a band.
+fn clock_in_title(title: Str) -> ClockTime? {
+  for at, segment in bills.segments_of(title) {
+    if at == 0 or not segment.bytes.any(byte => byte.is_digit()) { continue }
+    if when.parse_clock(segment.lower_ascii().trim_suffix("show")) is some(clock) { return clock }
+  }
+
+  none
+}
+
+fn read_price(row: Row, edit ignored: List<Text>) -> Price? {
+  cell = row.get(:price)
+  if cell.is_empty() or names.key_of(cell) == "sold out" { return none }
+  price = prices.parse(cell, row.get(:currency))
+  if price is none { ignored.push("can't read the price \"{cell}\"") }
+  price
+}

@@ -1,0 +1,70 @@
+fn contents_of(text: Str) -> Contents { read(Feed { name: "venue", text }) }
+
+const sample = """
+  Event Name,Venue,City,Date,Start Time,Support,Genre,Price,Currency,URL
+  "Night Hawks, live",Mohawk,"Austin, TX",2027-03-05,8pm,Luna Vega,Rock,$25,USD,x
+  12" Singles,TBA,Austin,2027-03-06T00:30
+  """
+
+test "columns are found by their headings, and a short row leaves the rest empty" {
+  contents = contents_of(sample)
+  expect contents.problems.is_empty()
+  [full, short] = contents.listings else panic("there are two rows")
+  expect (full.line, full.title, full.city) == (2, "Night Hawks, live", "Austin, TX")
+  expect "{full.night}" == "2027-03-05" and full.start == 20 * 60
+  expect full.bill.resembles(Bill("Luna Vega", ""))
+  expect full.genre == "rock" and full.price == Price { currency: "USD", amount: 25 }
+  expect "{short.night}" == "2027-03-05" and short.start == 24 * 60 + 30
+  expect not short.venue.is_known() and short.genre is none and short.price is none
+}
+
+test "a spreadsheet's export is read too" {
+  contents = contents_of(
+    "\u{feff}Artist;Venue;City;Date;Price\r\nMuse;Lido;Berlin;5 Mar 2027;20,50 €\r\n;;;;\r\n"
+  )
+  expect contents.problems.is_empty()
+  expect contents.listings.map(listing => copy listing.price)
+    == [some(Price { currency: "EUR", amount: 20.50 })]
+}
+
+test "a time in the title is used if there's no other" {
+  text = """
+    title,venue,city,date,time
+    Night Hawks (10pm show),Mohawk,Austin,2027-03-05,
+    Night Hawks (10pm show),Mohawk,Austin,2027-03-05,21:30
+    Night Hawks - Midnight,Mohawk,Austin,2027-03-05,
+    """
+  expect contents_of(text).listings.map(listing => listing.start else -1)
+    == [22 * 60, 21 * 60 + 30, -1]
+}
+
+test "a bad row is skipped, and a bad time or price is only ignored" {
+  text = """
+    title,venue,city,date,time,price
+    ,Mohawk,Austin,2027-03-05,,
+    Muse,Mohawk,,2027-03-05,,
+    Muse,Mohawk,Austin,3/5/27,,
+    Earth, Wind,Mohawk,Austin,2027-03-05,8pm,25
+    Muse,Mohawk,Austin,2027-03-05,8:00,ask
+    """
+  contents = contents_of(text)
+  expect contents.listings.map(listing => Int(listing.line)) == [6]
+  expect contents.problems.map(each => "{each.line} {each.is_skipped} {each.message}") == [
+    "2 true it has no title",
+    "3 true it has no city",
+    "4 true can't read the date \"3/5/27\"",
+    "5 true it has 7 cells, and the header has 6",
+    "6 false can't read the time \"8:00\"",
+    "6 false can't read the price \"ask\"",
+  ]
+}
+
+test "a feed that can't be made sense of is refused whole" {
+  expect contents_of("") fails Unreadable { message: "there's no header row", .. }
+  expect contents_of("title,venue,date\n") fails Unreadable {
+    message: "there's no city column",
+    ..,
+  }
+
+  expect contents_of("title,venue,city,date\n\"Muse,a,b,2027-03-05\n") fails Unreadable { .. }
+}
