@@ -6,6 +6,7 @@ import ./kinds
 import ./listings { Listing }
 import ./names
 import ./prices { Price }
+import ./sittings
 import ./venues { Venue }
 import ./when { ClockTime }
 
@@ -141,6 +142,7 @@ fn read_listing(feed: Str, line: Size, row: Row, width: Size, edit ignored: List
     night: at.night,
     // A pass is good all day, whenever its feed says that the gates open.
     start: if kind == :day_pass { none } else { at.start },
+    sitting: sittings.parse(title),
     genre: genres.parse(row.get(:genre)),
     price: read_price(row, edit ignored),
   }

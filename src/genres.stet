@@ -2,13 +2,13 @@
 import ./names
 
 table usual_name(key: Str) -> Str? {
-  "rap" or "hiphop" or "hip hop and rap"                     => "hip hop"
-  "r and b" or "rnb" or "rhythm and blues"                   => "r&b"
-  "edm" or "dance" or "electronica"                          => "electronic"
-  "rock and roll" or "rock n roll"                           => "rock"
-  "heavy metal"                                              => "metal"
-  "singer" or "singer songwriter"                            => "singer-songwriter"
-  else                                                       => none
+  "rap" or "hiphop" or "hip hop and rap"   => "hip hop"
+  "r and b" or "rnb" or "rhythm and blues" => "r&b"
+  "edm" or "dance" or "electronica"        => "electronic"
+  "rock and roll" or "rock n roll"         => "rock"
+  "heavy metal"                            => "metal"
+  "singer" or "singer songwriter"          => "singer-songwriter"
+  else                                     => none
 }
 
 const separators = ascii_set("/,;|")

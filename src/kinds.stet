@@ -1,6 +1,6 @@
 // Decides what a listing sells: a way into a show, or something that's sold beside one.
 import ./bills
-import ./names
+import ./names { has_any_phrase }
 import ./when
 
 pub table Kind   | label: Str {
@@ -46,13 +46,9 @@ pub fn kind_of(title: Str, label: Str, venue: Str, is_festival: Bool) -> Kind {
   )
 
   if segments.any(words => sells_parking(words)) or is_parking_lot(place) { return :parking }
-  if segments.any(words => has_any(words, upgrades)) { return :upgrade }
+  if segments.any(words => has_any_phrase(words, upgrades)) { return :upgrade }
   if pass_of(segments) is some(pass) { return pass }
   if is_festival { :festival } else { :concert }
-}
-
-fn has_any(words: [Text], phrases: Str) -> Bool {
-  phrases.split(',').any(phrase => names.has_phrase(words, phrase.trim()))
 }
 
 // "Night Hawks at the VIP Lounge" isn't an upgrade, if that's where they play.
@@ -70,11 +66,12 @@ fn sells_parking(words: [Text]) -> Bool {
     if word != "parking" { continue }
     is_perk =
       words.get(at - 1) is some("free" | "includes" | "no") or words.get(at + 1) is some("included")
-    is_name = words[at + 1..] is ["lot", next, ..] and next.size > 2 and not has_any([next], lots)
+    is_name =
+      words[at + 1..] is ["lot", next, ..] and next.size > 2 and not has_any_phrase([next], lots)
     if not is_perk and not is_name { return true }
   }
 
-  has_any(words, "car park, valet")
+  has_any_phrase(words, "car park, valet")
 }
 
 const lots =
@@ -87,15 +84,15 @@ fn is_parking_lot(place: [Text]) -> Bool {
 fn pass_of(segments: [List<Text>]) -> Kind? {
   words = segments.flat_map(segment => segment)
   weekdays = words.count(word => when.is_weekday(word))
-  is_pass = has_any(words, passes)
+  is_pass = has_any_phrase(words, passes)
   is_festival = bills.names_festival(words)
 
   // "Vampire Weekend Tickets" and "Joe Pass" are concerts, so each rule needs two signs of a pass.
   spans_days = segments.any(segment => sells_several_days(segment, is_festival))
   if spans_days or (is_pass and weekdays >= 2) { return :multi_day_pass }
   if is_pass and (is_festival or words.has("only")) and weekdays == 1 { return :day_pass }
-  if has_weekday_pass(words) or has_any(words, "day pass, day passes") { return :day_pass }
-  if is_festival and has_any(words, one_day) { return :day_pass }
+  if has_weekday_pass(words) or has_any_phrase(words, "day pass, day passes") { return :day_pass }
+  if is_festival and has_any_phrase(words, one_day) { return :day_pass }
   if is_festival and is_pass { :multi_day_pass } else { none }
 }
 
@@ -103,11 +100,12 @@ fn sells_several_days(words: [Text], is_festival: Bool) -> Bool {
   for phrase in several_days.split(',').map(each => each.trim()) {
     at = names.find_phrase(words, phrase) else continue
     rest = words[at + phrase.words().count()..]
-    if has_any(rest, passes) { return true }
+    if has_any_phrase(rest, passes) { return true }
 
     // A bare "weekend" or "season" is as likely to be in a name.
     is_count = phrase is not "weekend" | "season"
-    if (is_count or (is_festival and at == 0)) and rest.all(word => has_any([word], tickets)) {
+    if (is_count or (is_festival and at == 0))
+        and rest.all(word => has_any_phrase([word], tickets)) {
       return true
     }
   }
@@ -116,6 +114,6 @@ fn sells_several_days(words: [Text], is_festival: Bool) -> Bool {
 }
 
 fn has_weekday_pass(words: [Text]) -> Bool {
-  at = words.find_where(word => has_any([word], passes)) else return false
+  at = words.find_where(word => has_any_phrase([word], passes)) else return false
   words.get(at - 1) is some(before) and when.is_weekday(before)
 }

@@ -3,6 +3,7 @@ import time { Date }
 import ./bills { Bill }
 import ./kinds { Kind }
 import ./prices { Price }
+import ./sittings { Sitting }
 import ./venues { Venue }
 import ./when { Minute }
 
@@ -16,6 +17,7 @@ pub data Listing {
   venue: Venue,
   night: Date,
   start: Minute?,
+  sitting: Sitting?,
   genre: Text?,
   price: Price?,
 }

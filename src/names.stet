@@ -61,6 +61,11 @@ fn starts_with_phrase(words: [Text], phrase: Str) -> Bool {
 
 pub fn has_phrase(words: [Text], phrase: Str) -> Bool { find_phrase(words, phrase) is not none }
 
+// `phrases` has commas between them.
+pub fn has_any_phrase(words: [Text], phrases: Str) -> Bool {
+  phrases.split(',').any(phrase => has_phrase(words, phrase.trim()))
+}
+
 pub fn is_same_word(a: Str, b: Str) -> Bool { a == b or is_typo(a, b, min_word_for_typo) }
 
 // Whether two lists of words spell one name. "Nighthawks" and "Night Hawks" do.

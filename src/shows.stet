@@ -1,0 +1,113 @@
+// Splits an engagement into its performances, each of which is one show.
+import ./listings { Listing }
+import ./when { Minute }
+
+// One feed gives the time of the doors and another the time of the music, so they needn't agree.
+const max_minutes_apart = 90
+
+// A feed that lists one act twice, at times further apart than this, means two performances.
+const max_minutes_apart_in_feed = 60
+
+// Whether something shows that the two can't be the same performance.
+fn clash(a: Listing, b: Listing) -> Bool {
+  times_clash(a, b) or sittings_clash(a, b) or a.venue.differs_from(b.venue)
+}
+
+fn times_clash(a: Listing, b: Listing) -> Bool {
+  gap = minutes_apart(a, b) else return false
+  gap > max_minutes_apart or (gap > max_minutes_apart_in_feed and is_listed_twice(a, b))
+}
+
+fn minutes_apart(a: Listing, b: Listing) -> Int? { ((try a.start) - (try b.start)).abs() }
+
+fn is_listed_twice(a: Listing, b: Listing) -> Bool {
+  a.feed == b.feed and a.bill.has_headliner_of(b.bill) and b.bill.has_headliner_of(a.bill)
+}
+
+fn sittings_clash(a: Listing, b: Listing) -> Bool {
+  if a.sitting is not none and b.sitting is not none { return a.sitting != b.sitting }
+  rules_out(a, b.start) or rules_out(b, a.start)
+}
+
+// A matinee without a time isn't the show at nine.
+fn rules_out(listing: Listing, start: Minute?) -> Bool {
+  listing.start is none
+    and listing.sitting is some(sitting)
+    and start is some(minute)
+    and not sitting.allows(minute)
+}
+
+pub type Show { pub readonly listings: List<Listing> }
+
+// A listing has to agree with all of a show's listings, and not just one. Otherwise a listing at
+// eight would chain a show at seven to one at nine.
+fn Show.admits(self, listing: Listing) -> Bool { @listings.all(own => not clash(own, listing)) }
+
+// The time that most of its listings give. A tie goes to the later, as the earlier is the doors'.
+pub fn Show.start(self) -> Minute? {
+  var votes = Map<Minute, Int>()
+  for start in @listings.filter_map(listing => listing.start) { votes.increment(start) }
+  (try votes.map((start, count) => (count, start)).max()).1
+}
+
+// How well a listing that the show admits fits it. Lower is better.
+fn Show.distance_to(self, listing: Listing) -> (Bool, Int) {
+  if listing.start is not none {
+    gap = @listings.filter_map(own => minutes_apart(own, listing)).min()
+    return (gap is none, gap else 0)
+  }
+
+  sitting = listing.sitting else return (false, 0)
+  if @listings.any(own => own.sitting == sitting) { return (false, 0) }
+  start = @start() else return (true, 0)
+  (true, if sitting == :late { -start } else { start })
+}
+
+// Returns the positions of the shows that a listing fits best, among one engagement's. There are
+// several if nothing in the listing tells them apart.
+pub fn best_fits(shows: [Show], listing: Listing) -> List<Int> {
+  var fits = List<Int>()
+  for at, show in shows {
+    if show.admits(listing) { fits.push(at) }
+  }
+
+  if fits.size <= 1 { return fits }
+  distances = shows.map(show => show.distance_to(listing))
+  nearest = fits.map(at => distances[at]).min()
+  fits.filter(at => distances[at] == nearest)
+}
+
+// `undecided` has the listings that fit several of the shows equally well.
+pub data Split { shows: List<Show> = [], undecided: List<Listing> = [] }
+
+pub fn split(take engagement: List<Listing>) -> Split {
+  var split = Split {}
+  for listing in take clearest_first(engagement) {
+    match best_fits(split.shows, listing) {
+      [] => split.shows.push(Show { listings: [listing] })
+      [at] => split.shows[at].listings.push(listing)
+      else => split.undecided.push(listing)
+    }
+  }
+
+  split
+}
+
+// The listings that say the most set out the performances, before the vaguer ones choose among
+// them. The rest of the key is there so that the order of a feed's rows makes no difference.
+fn clearest_first(take listings: List<Listing>) -> List<Listing> {
+  var times = Map<Text, Set<Minute>>()
+  for listing in listings {
+    if listing.start is some(start) { _ = times.get_or_insert(listing.feed, Set()).add(start) }
+  }
+
+  listings.sort_by(
+    listing => (
+      (listing.start is none, not listing.venue.is_known(), listing.sitting is none),
+      (times.get(listing.feed)?.size else 0) < 2,
+      listing.start else 0,
+      (listing.title[..], listing.venue.name[..], listing.feed[..]),
+    )
+  )
+  listings
+}

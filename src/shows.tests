@@ -1,0 +1,58 @@
+import ./samples
+
+// Writes each show's lines, and then the undecided ones after a question mark.
+fn split_of(rows: [Str]) -> Text {
+  found = split(samples.night_of(rows))
+  shows = found.shows.map(show => samples.lines_of(show.listings)).sorted().join(" ")
+  if found.undecided.is_empty() { shows } else { "{shows} ?{samples.lines_of(found.undecided)}" }
+}
+
+test "the doors, the music and no time at all are one show" {
+  expect split_of(["a | Muse | 19:00", "b | Muse | 20:30", "c | Muse"]) == "1+2+3"
+}
+
+test "a listing without a time joins neither the early nor the late show, and adds none" {
+  expect split_of(["c | Muse", "a | Muse | 19:00", "b | Muse | 22:00"]) == "2 3 ?1"
+  expect split_of(["c | Muse", "a | Muse (Early Show)", "b | Muse (Late Show)"]) == "2 3 ?1"
+}
+
+test "a time between two shows doesn't chain them" {
+  expect split_of(["a | Muse | 19:00", "b | Muse | 20:00", "c | Muse | 21:00"]) == "1+2 3"
+}
+
+test "a minute past the limit is another show" {
+  expect split_of(["a | Muse | 19:00", "b | Muse | 20:31"]) == "1 2"
+}
+
+test "a feed that lists two times means two shows, and the others go to the nearer" {
+  expect split_of(["v | Muse | 19:00", "v | Muse | 20:30", "a | Muse | 20:00", "b | Muse | 18:00"])
+    == "1+4 2+3"
+  expect split_of(["v | Muse | 19:00", "v | Muse | 20:30", "a | Muse | 19:45"]) == "1 2 ?3"
+  expect split_of(["v | Muse | 19:00", "v | Muse | 20:00"]) == "1+2"
+}
+
+test "a support act's own set isn't a second performance" {
+  expect split_of(["v | Luna Vega | 19:00", "v | Muse w/ Luna Vega | 20:30"]) == "1+2"
+}
+
+test "the words early and late keep shows apart, and stand in for a time" {
+  expect split_of(["a | Muse - Early | 20:00", "b | Muse - Late | 21:00"]) == "1 2"
+  expect split_of(["a | Muse | 20:00", "a | Muse | 21:30", "b | Muse - Late", "c | Muse - Early"])
+    == "1+4 2+3"
+  expect split_of(["a | Muse | 20:00", "b | Muse (Matinee)"]) == "1 2"
+}
+
+test "a listing without a venue doesn't join two venues" {
+  expect split_of([
+    "a | Jam | 20:00 | Mohawk",
+    "a | Jam | 20:00 | Antone's",
+    "b | Jam | 20:00 | TBA",
+  ]) == "1 2 ?3"
+}
+
+test "a show starts when most say, or else at the later time" {
+  tied = split(samples.night_of(["a | Muse | 19:00", "b | Muse | 20:00"]))
+  expect tied.shows[0].start() == 20 * 60
+  outvoted = split(samples.night_of(["a | Muse | 19:00", "b | Muse | 20:00", "c | Muse | 19:00"]))
+  expect outvoted.shows[0].start() == 19 * 60
+}

@@ -1,0 +1,45 @@
+// Reads which of a night's performances a title says that it's for.
+import ./bills
+import ./names
+import ./when { Minute }
+
+pub type Sitting = matinee | early | late
+
+// Whether a show that starts then could be called this.
+pub fn Sitting.allows(self, start: Minute) -> Bool {
+  match self {
+    :matinee => start < 17 * 60
+    :early => start <= 21 * 60
+    :late => start >= 20 * 60
+  }
+}
+
+table phrases(sitting: Sitting) -> Str {
+  :matinee => "matinee"
+  :early   => "early show, early set, early performance, first set, 1st set"
+  :late    => "late show, late set, late performance, late night show, second set, 2nd set"
+}
+
+// A title that names several, as "Early & Late Show" does, names none.
+pub fn parse(title: Str) -> Sitting? {
+  segments = bills.segments_of(title).map(segment => names.words_of(segment))
+  if segments.any(words => names.has_phrase(words, "early and late")) { return none }
+  [sitting] =
+    Sitting.all.filter(each => segments.any(words => is_named(each, words))) else return none
+  sitting
+}
+
+fn is_named(sitting: Sitting, words: [Text]) -> Bool {
+  (words is [word] and word == sitting.name) or names.has_any_phrase(words, phrases(sitting))
+}
+
+test parse {
+  "Ana Ruiz (Early Show)"          => :early
+  "LATE SHOW: Ana Ruiz"            => :late
+  "Ana Ruiz - Late"                => :late
+  "Ana Ruiz Matinée"               => :matinee
+  "Ana Ruiz, 2nd set"              => :late
+  "Ana Ruiz - Early & Late Show"   => none
+  "The Early November"             => none
+  "The Early November - Late Show" => :late
+}
