@@ -1,5 +1,7 @@
 // Splits an engagement into its performances, each of which is one show.
+import time { Date }
 import ./listings { Listing }
+import ./names
 import ./when { Minute }
 
 // One feed gives the time of the doors and another the time of the music, so they needn't agree.
@@ -42,6 +44,19 @@ pub type Show { pub readonly listings: List<Listing> }
 // A listing has to agree with all of a show's listings, and not just one. Otherwise a listing at
 // eight would chain a show at seven to one at nine.
 fn Show.admits(self, listing: Listing) -> Bool { @listings.all(own => not clash(own, listing)) }
+
+// All of a show's listings have the same city and night.
+pub fn Show.city(self) -> Str { @listings[0].city }
+pub fn Show.night(self) -> Date { @listings[0].night }
+
+pub fn Show.title(self) -> Text {
+  names.commonest(@listings.map(listing => copy listing.title)) else panic("a show has a listing")
+}
+
+pub fn Show.venue(self) -> Text? {
+  known = @listings.filter(listing => listing.venue.is_known())
+  names.commonest(known.map(listing => copy listing.venue.name))
+}
 
 // The time that most of its listings give. A tie goes to the later, as the earlier is the doors'.
 pub fn Show.start(self) -> Minute? {

@@ -1,0 +1,43 @@
+import ./samples
+
+// Writes each show's lines, and then each line that's set aside, with the reason.
+fn merged(rows: [Str]) -> Text {
+  market = merge(samples.night_of(rows))
+  counted = market.shows.map(show => samples.lines_of(show.listings))
+  (counted + market.set_aside.map(each => "{each.listing.line}:{each.reason.name}")).join(" ")
+}
+
+test "parking and upgrades are no part of the show that they're sold for" {
+  expect merged(["a | Muse | 20:00", "b | Muse Parking | 20:00", "b | Muse VIP Upgrade | 17:00"])
+    == "1 2:extra 3:extra"
+}
+
+test "an extra makes no show when nobody lists the concert" {
+  expect merged(["b | Muse Parking | 20:00"]) == "1:extra"
+}
+
+test "a festival's day is one show, and its multi-day pass is none" {
+  expect merged([
+    "a | Riverside Music Festival       | 15:00",
+    "b | Riverside Fest - Friday Pass   | 11:00",
+    "b | Riverside Fest - 3-Day Pass    | 11:00",
+  ]) == "1+2 3:extra"
+}
+
+test "a festival's day isn't counted on top of its concerts" {
+  expect merged([
+    "a | Riverside Fest: Muse         | 21:00",
+    "a | Luna Vega at Riverside Fest  | 20:00",
+    "b | Riverside Fest - Friday Pass | 11:00",
+    "c | Blues Fest                   | 14:00 | Antone's",
+  ]) == "4 2 1 3:festival_cover"
+}
+
+test "a support act's listing without a time adds no third show" {
+  expect merged([
+    "band  | Luna Vega",
+    "agent | Muse with Luna Vega",
+    "venue | Muse | 19:00",
+    "venue | Muse | 22:00",
+  ]) == "3 4 1:undecided 2:undecided"
+}
