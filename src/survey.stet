@@ -1,0 +1,32 @@
+// Takes the feeds all the way from their text to a market of shows.
+import ./cities { Mention }
+import ./feeds { Feed, Problem }
+import ./listings { Listing }
+import ./market { Market }
+
+pub data Survey { feeds: List<Text>, market: Market, problems: List<Problem> }
+
+pub fn of(given: [Feed]) -> Survey { of_sorted(given.sorted()) }
+
+fn of_sorted(sorted: [Feed]) -> Survey {
+  var all = List<Listing>(), problems = List<Problem>()
+  for feed in sorted {
+    feeds.Contents { listings, problems: found } = feeds.read(feed)
+    all.append(listings)
+    problems.append(found)
+  }
+
+  settle_cities(edit all)
+  Survey { feeds: sorted.map(feed => copy feed.name), market: market.merge(all), problems }
+}
+
+fn settle_cities(edit all: List<Listing>) {
+  settled = cities.settle(all.map(listing => mention_in(listing)))
+  for edit listing in all {
+    listing.city = settled.get(mention_in(listing)) else panic("every mention is settled")
+  }
+}
+
+fn mention_in(listing: Listing) -> Mention {
+  Mention { city: listing.city, venue: listing.venue.key() }
+}
