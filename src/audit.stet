@@ -10,9 +10,8 @@ data Entry { listing: read Listing, show: Int?, outcome: Text }
 pub fn write(market: Market) -> Text {
   var entries = List<Entry>()
   for at, show in market.shows {
-    for listing in show.listings {
-      entries.push(Entry { listing, show: at + 1, outcome: "counted" })
-    }
+    outcome = if show.status == :on { "counted" } else { show.status.name }
+    for listing in show.listings { entries.push(Entry { listing, show: at + 1, outcome }) }
   }
 
   for each in market.set_aside {

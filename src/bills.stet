@@ -7,8 +7,15 @@ data Act { words: List<Text>, is_tour: Bool }
 Act is Ordered
 
 // Nothing says whether "Simon & Garfunkel" is one act or two, so a bill has it both ways.
-// `headliner` has the readings of the first name, and `acts` has those of every name.
-pub type Bill { headliner: List<Act>, acts: List<Act>, pub readonly is_festival: Bool }
+// `headliner` has the readings of the first name, and `acts` has those of every name. `leads` has
+// those that begin a part of the title, as Muse does in "Summer Series: Muse with Luna Vega".
+pub type Bill {
+  headliner: List<Act>,
+  leads: List<Act>,
+  acts: List<Act>,
+  pub readonly is_festival: Bool,
+}
+
 Bill is Ordered
 
 // What comes before one of these is the presenter.
@@ -64,7 +71,10 @@ pub fn Bill.new(title: Str, support: Str) -> Bill {
   }
 
   acts = (units + units_of(support)).flat_map(unit => readings_of(unit))
-  Bill { headliner, acts, is_festival: performers.is_empty() }
+  leads = segments_of(title)
+    .filter_map(segment => copy units_of(segment).first())
+    .flat_map(unit => copy readings_of(unit).first_items(2))
+  Bill { headliner, leads, acts, is_festival: performers.is_empty() }
 }
 
 // The title has nothing that looks like an act, as with the bands !!! and Live.
@@ -72,7 +82,7 @@ fn literal_bill(title: Str) -> Bill {
   name = segments_of(title).first() else title
   words = without_articles(names.words_of(name))
   act = Act { words: if words.is_empty() { [name.lower_ascii()] } else { words }, is_tour: false }
-  Bill { headliner: [act], acts: [act], is_festival: false }
+  Bill { headliner: [act], leads: [act], acts: [act], is_festival: false }
 }
 
 pub fn names_festival(words: [Text]) -> Bool { words.has("festival") or words.has("fest") }
@@ -184,6 +194,13 @@ fn Act.is_short_for(self, longer: Act) -> Bool {
 // Whether this bill has the other's headliner anywhere on it.
 pub fn Bill.has_headliner_of(self, other: Bill) -> Bool {
   other.headliner.any(headliner => @acts.any(act => act.is_same(headliner)))
+}
+
+// Whether this is only the listing of an act that opens for the other's headliner.
+pub fn Bill.opens_for(self, other: Bill) -> Bool {
+  other.has_headliner_of(self)
+    and not @has_headliner_of(other)
+    and not @headliner.any(headliner => other.leads.any(lead => lead.is_same(headliner)))
 }
 
 // Two bills that share only a support act don't resemble each other.

@@ -5,6 +5,7 @@ import ./genres
 import ./kinds
 import ./listings { Listing }
 import ./names
+import ./notices
 import ./prices { Price }
 import ./sittings
 import ./venues { Venue }
@@ -30,6 +31,7 @@ table Column | headings: Str                                   | is_required: Bo
   time       | "time,show time,start time,doors"               | false
   support    | "support,support acts,openers"                  | false
   kind       | "type,ticket type,listing type,kind"            | false
+  status     | "status,event status"                           | false
   genre      | "genre,genres"                                  | false
   price      | "price,min price,price min,ticket price"        | false
   currency   | "currency"                                      | false
@@ -143,6 +145,7 @@ fn read_listing(feed: Str, line: Size, row: Row, width: Size, edit ignored: List
     // A pass is good all day, whenever its feed says that the gates open.
     start: if kind == :day_pass { none } else { at.start },
     sitting: sittings.parse(title),
+    status: notices.parse(title, row.get(:status), stamp.date).status,
     genre: genres.parse(row.get(:genre)),
     price: read_price(row, edit ignored),
   }

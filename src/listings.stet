@@ -2,6 +2,7 @@
 import time { Date }
 import ./bills { Bill }
 import ./kinds { Kind }
+import ./notices { Status }
 import ./prices { Price }
 import ./sittings { Sitting }
 import ./venues { Venue }
@@ -18,6 +19,7 @@ pub data Listing {
   night: Date,
   start: Minute?,
   sitting: Sitting?,
+  status: Status,
   genre: Text?,
   price: Price?,
 }

@@ -2,6 +2,7 @@
 import time { Date }
 import ./listings { Listing }
 import ./names
+import ./notices { Status }
 import ./when { Minute }
 
 // One feed gives the time of the doors and another the time of the music, so they needn't agree.
@@ -39,7 +40,7 @@ fn rules_out(listing: Listing, start: Minute?) -> Bool {
     and not sitting.allows(minute)
 }
 
-pub type Show { pub readonly listings: List<Listing> }
+pub type Show { pub readonly listings: List<Listing>, pub readonly status: Status = :on }
 
 // A listing has to agree with all of a show's listings, and not just one. Otherwise a listing at
 // eight would chain a show at seven to one at nine.
@@ -97,6 +98,7 @@ pub data Split { shows: List<Show> = [], undecided: List<Listing> = [] }
 
 pub fn split(take engagement: List<Listing>) -> Split {
   var split = Split {}
+  notices = engagement.filter(listing => listing.status != :on)
   for listing in take clearest_first(engagement) {
     match best_fits(split.shows, listing) {
       [] => split.shows.push(Show { listings: [listing] })
@@ -105,7 +107,18 @@ pub fn split(take engagement: List<Listing>) -> Split {
     }
   }
 
+  // A notice that doesn't say which performance it means calls off each that it could.
+  for notice in notices {
+    for at in best_fits(split.shows, notice) { split.shows[at].call_off(notice) }
+  }
+
   split
+}
+
+// The show goes on if it's only a support act that has dropped out.
+fn Show.call_off(edit self, notice: Listing) {
+  if @listings.any(own => notice.bill.opens_for(own.bill)) { return }
+  if @status != :canceled { @status = notice.status }
 }
 
 // The listings that say the most set out the performances, before the vaguer ones choose among

@@ -56,3 +56,24 @@ test "a show starts when most say, or else at the later time" {
   outvoted = split(samples.night_of(["a | Muse | 19:00", "b | Muse | 20:00", "c | Muse | 19:00"]))
   expect outvoted.shows[0].start() == 19 * 60
 }
+
+fn statuses_of(rows: [Str]) -> Text {
+  split(samples.night_of(rows)).shows.map(show => show.status.name).join(" ")
+}
+
+test "one feed's notice calls a show off, though the others still sell it" {
+  expect statuses_of(["a | Muse | 20:00", "b | Muse | 20:00", "c | Muse - CANCELLED"]) == "canceled"
+  expect statuses_of(["a | Summer Series: Muse", "c | Muse (postponed)"]) == "postponed"
+  expect statuses_of(["a | Muse (canceled)", "c | Muse (postponed)"]) == "canceled"
+}
+
+test "a notice calls off only the performances that it could mean" {
+  (early, late) = ("a | Muse | 19:00", "a | Muse | 22:00")
+  expect statuses_of([early, late, "b | CANCELED Muse | 22:00"]) == "on canceled"
+  expect statuses_of([early, late, "b | CANCELED Muse (Late Show)"]) == "on canceled"
+  expect statuses_of([early, late, "b | CANCELED Muse"]) == "canceled canceled"
+}
+
+test "a support act that drops out doesn't cancel the show" {
+  expect statuses_of(["a | Muse with Luna Vega", "b | Luna Vega - CANCELED"]) == "on"
+}
