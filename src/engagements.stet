@@ -13,7 +13,7 @@ pub fn gather(take listings: List<Listing>) -> List<List<Listing>> {
 
 // Returns, for each listing, the position of one that stands for its engagement. Resemblance
 // carries over, so a headliner's listing and its support act's are joined by one that names both.
-fn labels_of(listings: [Listing]) -> List<Size> {
+pub fn labels_of(listings: [Listing]) -> List<Size> {
   var joined = UnionFind.new()
   positions = List.filled_by(listings.size, at => at)
   for _, night in positions.group_by(at => (copy listings[at].city, listings[at].night)) {

@@ -1,15 +1,16 @@
 // Reads a feed's CSV into listings.
 import csv
+import time { Date }
 import ./bills { Bill }
 import ./genres
 import ./kinds
-import ./listings { Listing }
+import ./listings { Former, Listing }
 import ./names
-import ./notices
+import ./notices { Status }
 import ./prices { Price }
 import ./sittings
 import ./venues { Venue }
-import ./when { ClockTime }
+import ./when { ClockTime, Stamp, When }
 
 pub data Feed { name: Text, text: Text }
 pub Feed is Ordered
@@ -32,6 +33,8 @@ table Column | headings: Str                                   | is_required: Bo
   support    | "support,support acts,openers"                  | false
   kind       | "type,ticket type,listing type,kind"            | false
   status     | "status,event status"                           | false
+  new_date   | "new date,rescheduled to,postponed to,rescheduled date" | false
+  old_date   | "original date,old date,previous date,rescheduled from,postponed from" | false
   genre      | "genre,genres"                                  | false
   price      | "price,min price,price min,ticket price"        | false
   currency   | "currency"                                      | false
@@ -126,11 +129,7 @@ fn read_listing(feed: Str, line: Size, row: Row, width: Size, edit ignored: List
   city = names.tidy(row.get(:city))
   if names.key_of(city.cut(',').0).is_empty() { fail BadRow { message: "it has no city" } }
 
-  bad_date = BadRow { message: "can't read the date \"{row.as_written(:date)}\"" }
-  stamp = when.parse_stamp(row.get(:date)) else fail bad_date
-  clock = read_clock(row, edit ignored) else stamp.clock else clock_in_title(title)
-  at = when.night_of(stamp.date, clock) else fail bad_date
-
+  Schedule { at, status, former } = read_schedule(title, row, edit ignored)
   bill = Bill(title, row.get(:support))
   kind = kinds.kind_of(title, row.get(:kind), row.get(:venue), bill.is_festival)
   Listing {
@@ -145,10 +144,46 @@ fn read_listing(feed: Str, line: Size, row: Row, width: Size, edit ignored: List
     // A pass is good all day, whenever its feed says that the gates open.
     start: if kind == :day_pass { none } else { at.start },
     sitting: sittings.parse(title),
-    status: notices.parse(title, row.get(:status), stamp.date).status,
+    status,
+    former,
     genre: genres.parse(row.get(:genre)),
     price: read_price(row, edit ignored),
   }
+}
+
+data Schedule { at: When, status: Status, former: List<Former> }
+
+fn read_schedule(title: Str, row: Row, edit ignored: List<Text>) -> Schedule {
+  bad_date = BadRow { message: "can't read the date \"{row.as_written(:date)}\"" }
+  stamp = when.parse_stamp(row.get(:date)) else fail bad_date
+  clock = read_clock(row, edit ignored) else stamp.clock else clock_in_title(title)
+  listed = when.night_of(stamp.date, clock) else fail bad_date
+
+  notice = notices.parse(title, row.get(:status), stamp.date)
+  new_date = read_other_date(row.get(:new_date), notice.to, edit ignored)
+  old_date = read_other_date(row.get(:old_date), notice.from, edit ignored)
+  var at = listed
+  var former: List<Former> = [Former { at: listed, is_time_given: true }]
+  if new_date is some(to) {
+    at = when.night_of(to.date, to.clock else clock) else fail bad_date
+  }
+
+  if old_date is some(from) {
+    was = when.night_of(from.date, from.clock else clock) else fail bad_date
+    former.push(Former { at: was, is_time_given: from.clock is not none })
+  }
+
+  former.retain(each => each.at != at)
+  has_new_date = new_date is not none or not former.is_empty()
+  status = if notice.status == :postponed and has_new_date { Status.on } else { notice.status }
+  Schedule { at, status, former }
+}
+
+// The column's date is preferred to one in the title.
+fn read_other_date(cell: Str, in_title: Date?, edit ignored: List<Text>) -> Stamp? {
+  if when.parse_stamp(cell) is some(stamp) { return stamp }
+  if not cell.is_empty() { ignored.push("can't read the date \"{cell}\"") }
+  Stamp { date: try in_title, clock: none }
 }
 
 fn read_clock(row: Row, edit ignored: List<Text>) -> ClockTime? {

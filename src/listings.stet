@@ -6,8 +6,12 @@ import ./notices { Status }
 import ./prices { Price }
 import ./sittings { Sitting }
 import ./venues { Venue }
-import ./when { Minute }
+import ./when { Minute, When }
 
+// When a show was going to be. If the feed didn't give that time, `at` has the present one.
+pub data Former { at: When, is_time_given: Bool }
+
+// `night` and `start` are the newest that the listing knows of.
 pub data Listing {
   feed: Text,
   line: Size,
@@ -20,6 +24,7 @@ pub data Listing {
   start: Minute?,
   sitting: Sitting?,
   status: Status,
+  former: List<Former>,
   genre: Text?,
   price: Price?,
 }

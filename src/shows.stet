@@ -12,7 +12,7 @@ const max_minutes_apart = 90
 const max_minutes_apart_in_feed = 60
 
 // Whether something shows that the two can't be the same performance.
-fn clash(a: Listing, b: Listing) -> Bool {
+pub fn clash(a: Listing, b: Listing) -> Bool {
   times_clash(a, b) or sittings_clash(a, b) or a.venue.differs_from(b.venue)
 }
 

@@ -3,6 +3,7 @@ import ./cities { Mention }
 import ./feeds { Feed, Problem }
 import ./listings { Listing }
 import ./market { Market }
+import ./moves
 
 pub data Survey { feeds: List<Text>, market: Market, problems: List<Problem> }
 
@@ -17,6 +18,7 @@ fn of_sorted(sorted: [Feed]) -> Survey {
   }
 
   settle_cities(edit all)
+  moves.follow(edit all)
   Survey { feeds: sorted.map(feed => copy feed.name), market: market.merge(all), problems }
 }
 

@@ -1,0 +1,132 @@
+// When one feed says that a show has moved, this moves the other feeds' stale listings after it.
+import time { Date }
+import ./engagements
+import ./listings { Listing }
+import ./shows { Show }
+import ./when { When }
+
+// A forwarding note. `trace` is the moved show's listing as it would have stood on its old date.
+data Move { trace: Listing, is_time_given: Bool, to: When }
+
+fn Move.order(self) -> (Date, Int) { (@to.night, @to.start else 0) }
+
+// A city and a date.
+type Night = (Text, Date)
+
+fn night_of(listing: Listing) -> Night { (copy listing.city, listing.night) }
+
+pub fn follow(edit listings: List<Listing>) {
+  var moves = moves_in(listings).group_by(move => night_of(move.trace))
+  for move in take replacements(moves) { moves.get_or_insert(night_of(move.trace), []).push(move) }
+
+  var residents = List
+    .filled_by(listings.size, at => at)
+    .filter(at => listings[at].kind.is_admission())
+    .group_by(at => night_of(listings[at]))
+
+  // A sweep follows any number of moves in its own direction. The last goes later, so feeds that
+  // each point at the other's date end up at the later one.
+  for goes_later in [true, false, true] {
+    var nights = moves.keys().sorted()
+    if not goes_later { nights.reverse() }
+    for night in nights {
+      due = (moves.get(night) else panic("it's a key")).filter(
+        move => (move.to.night >= night.1) == goes_later
+      )
+      if due.is_empty() { continue }
+      here = residents.swap_remove(night) else continue
+      move_out(edit listings, here, due)
+      for at in here { residents.get_or_insert(night_of(listings[at]), []).push(at) }
+    }
+  }
+}
+
+fn moves_in(listings: [Listing]) -> List<Move> {
+  var moves = List<Move>()
+  for listing in listings {
+    if not listing.kind.is_admission() { continue }
+    for former in listing.former {
+      moves.push(Move {
+        trace: Listing { ..listing, night: former.at.night, start: former.at.start },
+        is_time_given: former.is_time_given,
+        to: When { night: listing.night, start: listing.start },
+      })
+    }
+  }
+
+  moves
+}
+
+// If feeds give a show two new dates, it was put off twice, so the earlier forwards to the later.
+fn replacements(moves: Map<Night, List<Move>>) -> List<Move> {
+  var found = List<Move>()
+  for _, night in moves {
+    for move in night {
+      later = night.filter(other => other.to.night > move.to.night and is_same_show(move, other))
+      last = later.max_by(other => other.order()) else continue
+      trace = Listing { ..move.trace, night: move.to.night, start: move.to.start }
+      found.push(Move { trace, is_time_given: true, to: last.to })
+    }
+  }
+
+  found
+}
+
+fn is_same_show(a: Move, b: Move) -> Bool {
+  a.trace.bill.resembles(b.trace.bill)
+    and a.trace.venue.resembles(b.trace.venue)
+    and not shows.clash(a.trace, b.trace)
+}
+
+// Applies one night's moves to its listings, which are at the positions in `here`.
+fn move_out(edit listings: List<Listing>, here: [Int], moves: [Move]) {
+  labels =
+    engagements.labels_of(here.map(at => copy listings[at]) + moves.map(move => copy move.trace))
+  for _, group in List.filled_by(labels.size, at => at).group_by(at => labels[at]) {
+    members = group.filter_map(at => copy here.get(at))
+    due = group.filter_map(at => copy moves.get(at - here.size))
+    if due.is_empty() { continue }
+
+    performances = shows.split(members.map(at => copy listings[at])).shows
+    targets = targets_of(performances, due)
+    for at in members {
+      // A listing that could be either of two shows only goes if both do.
+      ways = shows.best_fits(performances, listings[at]).map(show => targets[show])
+      some(some(to)) = ways.first() else continue
+      if ways.all(way => way == to) { move_listing(edit listings[at], to) }
+    }
+  }
+}
+
+// Returns where each performance goes. A target has no time if the listings should keep their own.
+fn targets_of(performances: [Show], moves: [Move]) -> List<When?> {
+  var targets = List.filled<When?>(performances.size, none)
+
+  // A move overrides those before it, so the sure ones and the latest dates come last.
+  for move in moves.sorted_by(each => each.order()) {
+    if performances is [only] and has_changed_time(only, move) { targets[0] = move.to }
+  }
+
+  for move in moves.sorted_by(each => each.order()) {
+    fits = shows.best_fits(performances, move.trace)
+    start = if fits.size == 1 { move.to.start } else { none }
+    for at in fits { targets[at] = When { night: move.to.night, start } }
+  }
+
+  targets
+}
+
+// A listing that gives only its old date may have had another time then. It's taken to be that
+// night's one performance, unless its own feed still lists that as going ahead.
+fn has_changed_time(only: Show, move: Move) -> Bool {
+  not move.is_time_given
+    and not only.listings.any(own => own.feed == move.trace.feed and own.status == :on)
+    and shows.best_fits([only], Listing { ..move.trace, start: none }).size == 1
+}
+
+// Whatever the listing said about the old date being off is now explained.
+fn move_listing(edit listing: Listing, to: When) {
+  if to.night != listing.night { listing.status = :on }
+  listing.night = to.night
+  listing.start = to.start else listing.start
+}

@@ -1,0 +1,85 @@
+import ./feeds { Feed }
+import ./market
+
+// Each row is a feed's name, a title, a day of March, a time, a new day and an original day.
+// Returns each show's day, time and status, and how many listings it has.
+fn calendar_of(rows: [Str]) -> Text {
+  var all = List<Listing>()
+  for row in rows {
+    cells = row.split('|').map(cell => copy cell.trim())
+    days = [2, 4, 5].map(at => if cells.get(at) is some(day) and day != "" {
+      "2027-03-{day}"
+    } else {
+      ""
+    })
+
+    text = "title,time,date,new date,original date,venue,city\n"
+      + "{cells[1]},{cells.get(3) else ""},{days.join(",")},Mohawk,Austin"
+    all.append(feeds.read(Feed { name: cells[0], text }).listings)
+  }
+
+  follow(edit all)
+  market.merge(all).shows
+    .map(show => {
+      start = show.start().map(minute => when.clock_text(minute)) else "-"
+      "{show.night().day} {start} {show.status.name} x{show.listings.size}"
+    })
+    .join(", ")
+}
+
+test "stale listings follow a show, however the move is announced" {
+  notice = each(
+    "b | Muse | 05 | 20:00 | 19",
+    "b | Muse | 19 | 20:00 |    | 05",
+    "b | Muse - POSTPONED to March 19 | 05 | 20:00",
+    "b | Muse (rescheduled from March 5) | 19",
+    "b | Luna Vega | 05 | | 19",
+  )
+  expect calendar_of(["a | Muse w/ Luna Vega | 05 | 20:00", notice, "c | Muse | 19 | 20:00"])
+    == "19 20:00 on x3"
+}
+
+test "a listing that only knows that the old date is off goes too" {
+  expect calendar_of(["a | Muse {each("POSTPONED", "CANCELED")} | 05", "b | Muse | 19 | | | 05"])
+    == "19 - on x2"
+}
+
+test "a show that's canceled on its new date stays canceled" {
+  expect calendar_of(["a | Muse | 05", "b | Muse CANCELED | 19 | | | 05"]) == "19 - canceled x2"
+}
+
+test "only the performance that moved is moved" {
+  (early, late) = ("a | Muse | 05 | 19:00", "a | Muse | 05 | 22:00")
+  expect calendar_of([early, late, "b | Muse | 05 | 22:00 | 19"]) == "5 19:00 on x1, 19 22:00 on x2"
+  expect calendar_of([early, "a | Muse | 19 | 22:00 | | 05"]) == "5 19:00 on x1, 19 22:00 on x1"
+}
+
+test "when a whole night moves, its early and late shows stay apart" {
+  expect calendar_of(["a | Muse | 05 | 19:00", "a | Muse | 05 | 22:00", "b | Muse | 05 | | 19"])
+    == "19 19:00 on x1, 19 22:00 on x1"
+}
+
+test "a show may move to another time" {
+  stale = "a | Muse | 05 | 20:00"
+  expect calendar_of([stale, "b | Muse | 05 | 20:00 | 19 15:00"]) == "19 15:00 on x2"
+  expect calendar_of([stale, "b | Muse | 19 | 15:00 | | 05"]) == "19 15:00 on x2"
+  expect calendar_of([stale, "b | Muse | 05 | 20:00 | 05 15:00"]) == "5 15:00 on x2"
+}
+
+test "a show that moves twice, or to an earlier date, is still one show" {
+  stale = "a | Muse | 05"
+  expect calendar_of([stale, "b | Muse | 05 | | 12", "c | Muse | 12 | | 19"]) == "19 - on x3"
+  expect calendar_of([stale, "b | Muse | 12 | | | 05", "c | Muse | 19 | | | 05"]) == "19 - on x3"
+  expect calendar_of([stale, "b | Muse | 05 | | 02"]) == "2 - on x2"
+  expect calendar_of([stale, "b | Muse | 05 | | 19", "c | Muse | 19 | | 12"]) == "12 - on x3"
+}
+
+test "feeds that point at each other's dates make one show, on the later" {
+  expect calendar_of(["a | Muse | 05 | | 19", "b | Muse | 19 | | 05"]) == "19 - on x2"
+}
+
+test "another act, another night and a parking pass move nothing" {
+  expect calendar_of(["a | Luna Vega | 05", "a | Muse | 06", "b | Muse | 05 | | 19"])
+    == "5 - on x1, 6 - on x1, 19 - on x1"
+  expect calendar_of(["a | Muse | 05", "b | Muse - Parking | 05 | | 19"]) == "5 - on x1"
+}
