@@ -30,7 +30,7 @@ const dollar_codes = "USD CAD AUD NZD MXN SGD HKD ARS CLP COP"
 const other_codes =
   "EUR GBP JPY CHF SEK NOK DKK ISK PLN CZK HUF RON TRY BRL ZAR INR CNY KRW ILS AED"
 
-pub fn is_dollar(currency: Str) -> Bool { dollar_codes.words().has(currency) }
+fn is_dollar(currency: Str) -> Bool { dollar_codes.words().has(currency) }
 
 // Returns the currency that a text names, such as "25 EUR" or "€25".
 fn currency_in(text: Str) -> Text? {
@@ -87,6 +87,36 @@ fn parse_amount(number: Str) -> Amount? {
   cents = if has_cents { try groups.pop() } else { "0" }
   if groups[1..].any(group => group.size != 3) { return none }
   Amount.of(try Money.read("{groups.join("")}.{cents}"))
+}
+
+// What a city's feeds mean by a bare number, and by "$".
+pub data LocalCurrency { bare: Text, dollar: Text }
+
+// Each is taken to be the one that the city's other prices name most often.
+pub fn LocalCurrency.new(prices: [Price]) -> LocalCurrency {
+  named = prices.map(price => copy price.currency).filter(currency => currency != "")
+  dollar = names.commonest(named.filter(currency => is_dollar(currency))) else "$"
+  bare = names.commonest(named.map(currency => if currency == "$" { dollar } else { currency }))
+  LocalCurrency { bare: bare else "", dollar }
+}
+
+fn LocalCurrency.meaning_of(self, currency: Str) -> Text {
+  match currency {
+    "" => @bare
+    "$" => @dollar
+    else => currency
+  }
+}
+
+// Returns the lowest price in each currency. It leaves out zeros, which feeds also write for a
+// price that they don't know.
+pub fn LocalCurrency.cheapest(self, prices: [Price]) -> List<Price> {
+  var paid = prices
+    .filter(price => price.amount > 0)
+    .map(price => Price { currency: @meaning_of(price.currency), amount: price.amount })
+  paid.sort()
+  paid.dedup_by(price => copy price.currency)
+  paid
 }
 
 // Returns the middle amount, or halfway between the middle two.

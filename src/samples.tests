@@ -21,3 +21,17 @@ pub fn night_of(rows: [Str]) -> List<Listing> {
 pub fn lines_of(listings: [Listing]) -> Text {
   listings.map(listing => Int(listing.line)).sorted().map(line => "{line}").join("+")
 }
+
+// Each row is a feed's name, a title, a city, a day of March, a genre and a price, with bars
+// between them. The last two may be left out. Each act plays at a venue named after its city.
+pub fn feeds_of(rows: [Str]) -> List<Feed> {
+  var texts = Map<Text, Text>()
+  for row in rows {
+    cells = row.split('|').map(cell => copy cell.trim())
+    (genre, price) = (cells.get(4) else "", cells.get(5) else "")
+    texts.get_or_insert(cells[0], "title,city,venue,date,genre,price\n")
+      .add("{cells[1]},{cells[2]},{cells[2]} Hall,2027-03-{cells[3]},{genre},{price}\n")
+  }
+
+  texts.map((name, text) => Feed { name, text })
+}

@@ -51,7 +51,23 @@ pub fn Show.city(self) -> Str { @listings[0].city }
 pub fn Show.night(self) -> Date { @listings[0].night }
 
 pub fn Show.title(self) -> Text {
-  names.commonest(@listings.map(listing => copy listing.title)) else panic("a show has a listing")
+  @vote(listing => copy listing.title) else panic("a show has a listing, and that has a title")
+}
+
+pub fn Show.genre(self) -> Text? { @vote(listing => copy listing.genre) }
+
+// Each feed has one vote for each answer that it gives. A support act's own listings only get a say
+// if no other has an answer.
+fn Show.vote(self, answer: fn(Listing) -> Text?) -> Text? {
+  bills = Set.of(@listings.map(listing => copy listing.bill))
+  var votes = Set<(Text, Text)>(), support_votes = Set<(Text, Text)>()
+  for listing in @listings {
+    vote = (copy listing.feed, answer(listing) else continue)
+    is_support = bills.any(bill => listing.bill.opens_for(bill))
+    _ = if is_support { support_votes.add(vote) } else { votes.add(vote) }
+  }
+
+  names.commonest((if votes.is_empty() { support_votes } else { votes }).map(vote => copy vote.1))
 }
 
 pub fn Show.venue(self) -> Text? {
