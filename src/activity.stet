@@ -1,0 +1,124 @@
+// Counts a city's shows by genre, week and night, and finds their typical prices.
+import time { Date }
+import ./calendar { Entry }
+import ./prices { Money }
+
+pub data Count { name: Text, shows: Int }
+
+// `week` is its Monday.
+pub data Week { week: Date, shows: Int, genres: List<Count> }
+
+pub data Night { night: Date, shows: Int, is_crowded: Bool, genres: List<Count> }
+
+// Nights in a row that have no show.
+pub data Gap { from: Date, to: Date, nights: Int }
+
+// `shows` is how many have a price in this currency. The typical price is their median.
+pub data PriceRange { currency: Text, shows: Int, lowest: Money, typical: Money, highest: Money }
+
+// `crowded_nights` are those that this genre crowds by itself.
+pub data Genre {
+  genre: Text,
+  shows: Int,
+  free_shows: Int,
+  prices: List<PriceRange>,
+  crowded_nights: List<Date>,
+}
+
+pub data City {
+  city: Text,
+  shows: Int,
+  free_shows: Int,
+  prices: List<PriceRange>,
+  genres: List<Genre>,
+  weeks: List<Week>,
+  nights: List<Night>,
+  empty_nights: List<Gap>,
+}
+
+// The entries are one city's, between `from` and `to`. A night is crowded if it has `crowd` shows.
+pub fn of_city(city: Str, entries: [Entry], from: Date, to: Date, crowd: Int) -> City {
+  nights = nights_of(entries, crowd)
+  var genres = entries.group_by(entry => copy entry.genre).map((genre, group) => Genre {
+    genre,
+    shows: group.size,
+    free_shows: group.count(entry => entry.is_free),
+    prices: price_ranges(group),
+    crowded_nights: nights_of(group, crowd).filter(each => each.is_crowded).map(each => each.night),
+  })
+
+  genres.sort_by(each => (-each.shows, each.genre[..]))
+
+  City {
+    city,
+    shows: entries.size,
+    free_shows: entries.count(entry => entry.is_free),
+    prices: price_ranges(entries),
+    genres,
+    weeks: weeks_of(entries),
+    nights,
+    empty_nights: gaps_between(nights.map(each => each.night), from, to),
+  }
+}
+
+// The commonest comes first.
+pub fn genres_of(entries: [Entry]) -> List<Count> {
+  var counts = entries
+    .group_by(entry => copy entry.genre)
+    .map((name, group) => Count { name, shows: group.size })
+  counts.sort_by(count => (-count.shows, count.name[..]))
+  counts
+}
+
+pub fn weeks_of(entries: [Entry]) -> List<Week> {
+  var weeks = entries
+    .group_by(entry => entry.night.monday())
+    .map((week, group) => Week { week, shows: group.size, genres: genres_of(group) })
+  weeks.sort_by(each => each.week)
+  weeks
+}
+
+fn nights_of(entries: [Entry], crowd: Int) -> List<Night> {
+  var nights = entries.group_by(entry => entry.night).map((night, group) => Night {
+    night,
+    shows: group.size,
+    is_crowded: group.size >= crowd,
+    genres: genres_of(group),
+  })
+
+  nights.sort_by(each => each.night)
+  nights
+}
+
+// `busy` is in order, and within the period.
+fn gaps_between(busy: [Date], from: Date, to: Date) -> List<Gap> {
+  var gaps = List<Gap>(), first = Int(from.day_number())
+  for next in busy.map(night => Int(night.day_number())) + [to.day_number() + 1] {
+    if next > first {
+      (start, end) = (Date.from_day_number(first), Date.from_day_number(next - 1))
+      gaps.push(Gap { from: start, to: end, nights: next - first })
+    }
+
+    first = next + 1
+  }
+
+  gaps
+}
+
+// The commonest currency comes first.
+fn price_ranges(entries: [Entry]) -> List<PriceRange> {
+  all = entries.flat_map(entry => entry.prices)
+  var ranges = all.group_by(price => copy price.currency).map((currency, group) => {
+    amounts = group.map(price => price.amount).sorted()
+    PriceRange {
+      currency,
+      shows: amounts.size,
+      lowest: amounts[0],
+      typical: prices.median(amounts),
+      highest: amounts[amounts.size - 1],
+    }
+  })
+
+  ranges.sort_by(range => (-range.shows, range.currency[..]))
+  ranges
+}
