@@ -16,6 +16,7 @@ pub data Entry {
   genre: Text,
   prices: List<Price>,
   is_free: Bool,
+  is_rescheduled: Bool,
   feeds: List<Text>,
 }
 
@@ -53,6 +54,7 @@ fn entry_of(number: Int, show: Show, local: LocalCurrency) -> Entry {
     genre: show.genre() else "unknown",
     prices: local.cheapest(asked),
     is_free: not asked.is_empty() and asked.all(price => price.amount == 0),
+    is_rescheduled: show.listings.any(listing => not listing.former.is_empty()),
     feeds: Set.of(show.listings.map(listing => copy listing.feed)).keys().sorted(),
   }
 }
