@@ -1,5 +1,6 @@
 // Writes what became of each listing, as CSV, so that an editor can check a count.
 import csv
+import ./calendar { Period }
 import ./listings { Listing }
 import ./market { Market, SetAside }
 import ./when
@@ -7,7 +8,7 @@ import ./when
 // `show` is the number that a show's listings share.
 data Entry { listing: read Listing, show: Int?, outcome: Text }
 
-pub fn write(market: Market) -> Text {
+pub fn write(market: Market, period: Period) -> Text {
   var entries = List<Entry>()
   for at, show in market.shows {
     outcome = if show.status == :on { "counted" } else { show.status.name }
@@ -18,6 +19,7 @@ pub fn write(market: Market) -> Text {
     entries.push(Entry { listing: each.listing, show: none, outcome: outcome_of(each) })
   }
 
+  entries.retain(entry => period.has(entry.listing.night))
   entries.sort_by(entry => (entry.listing.feed[..], entry.listing.line))
   var out = csv.Writer.for_people(',', line_ending: :lf)
   out.write_row(["feed", "line", "outcome", "show", "night", "time", "city", "venue", "title"])

@@ -3,18 +3,33 @@
 // Reads the feeds and prints the result. No other module reaches a file or the terminal.
 import cli
 import io
+import json
 import system
+import time { Date }
 import ./audit
+import ./calendar { Period }
+import ./digest
 import ./feeds { Feed }
-import ./survey
+import ./report
+import ./survey { Survey }
 
 // Merges concert listings into distinct shows. Each FEED is a CSV file with the columns title,
 // venue, city and date.
-data Options { feeds: Files }
+data Options {
+  feeds: Files,
+  format: Format = :text,  // the digest as text or JSON, or each listing's outcome as CSV
+  from: Date?,             // the first night to count, as YYYY-MM-DD
+  to: Date?,               // the last night to count
+  crowded: Positive = 3,   // how many shows make a night crowded
+  top: Positive = 5,       // how many busy nights and gaps the text lists for each city
+} where not (from is some(first) and to is some(last) and first > last), "--from is after --to"
+
+type Format = text | json | listings
+type Positive = Int where it >= 1
 
 type Files = List<cli.File> where it.size > 0, "name at least one feed"
 
-Options is cli.Cli { feeds as "FEED" }
+Options is cli.Cli { feeds as "FEED", format as "--format" }
 
 const some_rows_bad: u8 = 1
 const bad_input: u8 = 2
@@ -58,6 +73,15 @@ fn refuse_repeats(files: [cli.File]) {
   }
 }
 
+fn output_of(found: Survey, options: Options) -> Text {
+  period = Period { from: options.from, to: options.to }
+  match options.format {
+    :text => report.write(digest.of(found, period, options.crowded), options.top)
+    :json => "{json.pretty(json.encode(digest.of(found, period, options.crowded)))}\n"
+    :listings => audit.write(found.market, period)
+  }
+}
+
 fn run(options: Options) -> u8 {
   found = survey.of(read_feeds(options.feeds)) catch feeds.Unreadable(e) {
     fail Stop { exit_code: bad_input, message: "{e.feed}: {e.message}" }
@@ -68,7 +92,7 @@ fn run(options: Options) -> u8 {
     complain("{problem.feed}, line {problem.line}: {action}: {problem.message}")
   }
 
-  output = audit.write(found.market)
+  output = output_of(found, options)
   io.with_stdout(add => add(output)) catch e {
     fail Stop { exit_code: output_lost, message: "the output is incomplete: {e.text()}" }
   }

@@ -34,14 +34,14 @@ const listed = """
 
 test "each listing's outcome is printed, in either order of the feeds" with scenarios {
   with_tool(() => {
-    expect run_command("venue.csv band.csv") == CommandResult { stdout: listed }
-    expect run_command("band.csv venue.csv") == CommandResult { stdout: listed }
+    expect run_command("--format listings venue.csv band.csv") == CommandResult { stdout: listed }
+    expect run_command("--format listings band.csv venue.csv") == CommandResult { stdout: listed }
   })
 }
 
 test "feeds with one name go by their paths, and one file can't be two feeds" with scenarios {
   with_tool(() => {
-    expect run_command("band.csv old/band.csv").stdout.contains("old/band.csv,2,")
+    expect run_command("--format listings band.csv old/band.csv").stdout.contains("old/band.csv,2,")
     expect run_command("band.csv ./band.csv") == refusal("./band.csv is given twice")
   })
 }
@@ -49,7 +49,7 @@ test "feeds with one name go by their paths, and one file can't be two feeds" wi
 test "a bad row is reported, the rest is used, and the exit code is 1" with scenarios {
   with_tool(() => {
     write_file("bad.csv", "title,venue,city,date\nMuse,Trees,Dallas,soon\n")
-    result = run_command("bad.csv band.csv")
+    result = run_command("--format listings bad.csv band.csv")
     expect result.exit_code == 1 and result.stdout.contains("Dallas")
     expect result.stderr == "digest: bad, line 2: skipped the row: can't read the date \"soon\"\n"
   })
@@ -62,6 +62,48 @@ test "a feed that can't be read stops the run" with scenarios {
     expect run_command("band.csv x") == refusal("\"x\": no such file or folder")
     expect run_command("").exit_code == 2
     expect run_command("--help").stdout.contains("usage")
+  })
+}
+
+const example = embed "../example/feeds/"
+const example_digest: [u8] = embed "../example/digest.txt"
+
+fn with_example(scene: fn()) { scenarios.run(main, autostart: false, files: example, scene) }
+
+test "the example's digest, in any order of its feeds" with scenarios {
+  with_example(() => {
+    for order in ["venues.csv promoter.csv bands.csv", "bands.csv venues.csv promoter.csv"] {
+      expect run_command(order) == CommandResult { stdout: example_digest.utf8_lossy() }
+    }
+  })
+}
+
+test "the digest as JSON, for a period" with scenarios {
+  with_tool(() => {
+    result =
+      run_command("--format json --from 2027-03-04 --to 2027-03-05 --crowded 1 venue.csv band.csv")
+    found = json.parse(result.stdout)
+    expect found.at("shows").int() == 1 and found.at("listings").at("parking").int() == 1
+    austin = found.at("cities").item(0)
+    expect austin.at("nights").item(0).at("is_crowded").bool()
+    expect austin.at("empty_nights").item(0).at("from").text() == "2027-03-04"
+    expect austin.at("prices").item(0).at("typical").float() == 25.0
+  })
+}
+
+test "a feed with no listings makes an empty digest" with scenarios {
+  with_tool(() => {
+    write_file("empty.csv", "title,venue,city,date\n")
+    result = run_command("empty.csv")
+    expect result.exit_code == 0 and result.stdout.contains("0 shows in 0 cities")
+  })
+}
+
+test "options that make no sense are refused" with scenarios {
+  with_tool(() => {
+    options = each("--from 2027-03-06 --to 2027-03-05", "--crowded 0", "--to soon", "--format xml")
+    result = run_command("{options} band.csv")
+    expect result.exit_code == 2 and result.stdout.is_empty()
   })
 }
 

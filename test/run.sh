@@ -20,7 +20,7 @@ expect_text() {
 
 printf 'title,venue,city,date\nMuse,Mohawk,Austin,2027-03-05\n' > venue.csv
 expect_exit 0 "$PROGRAM" venue.csv
-expect_text out 'venue,2,counted,1'
+expect_text out '1 show in 1 city'
 
 expect_exit 2 "$PROGRAM" missing
 expect_text err 'no such file or folder'
