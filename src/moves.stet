@@ -8,7 +8,11 @@ import ./when { When }
 // A forwarding note. `trace` is the moved show's listing as it would have stood on its old date.
 data Move { trace: Listing, is_time_given: Bool, to: When }
 
-fn Move.order(self) -> (Date, Int) { (@to.night, @to.start else 0) }
+// Of two moves that disagree, the greater wins. The rest of the key is there so that the order of a
+// feed's rows makes no difference.
+fn Move.order(self) -> (Date, Int, Int, (Str, Str, Str)) {
+  (@to.night, @to.start else 0, @trace.start else 0, (@trace.title, @trace.venue.name, @trace.feed))
+}
 
 // A city and a date.
 type Night = (Text, Date)
@@ -64,7 +68,8 @@ fn replacements(moves: Map<Night, List<Move>>) -> List<Move> {
     for move in night {
       later = night.filter(other => other.to.night > move.to.night and is_same_show(move, other))
       last = later.max_by(other => other.order()) else continue
-      trace = Listing { ..move.trace, night: move.to.night, start: move.to.start }
+      start = move.to.start else last.trace.start
+      trace = Listing { ..last.trace, night: move.to.night, start }
       found.push(Move { trace, is_time_given: true, to: last.to })
     }
   }

@@ -74,6 +74,15 @@ test "a show that moves twice, or to an earlier date, is still one show" {
   expect calendar_of([stale, "b | Muse | 05 | | 19", "c | Muse | 19 | | 12"]) == "12 - on x3"
 }
 
+test "a second move of the early show doesn't take the late one along" {
+  expect calendar_of([
+    "a | Muse | 05 | 22:00",
+    "b | Muse | 05 | | 12",
+    "c | Muse | 19 | 19:00 | | 05",
+    "d | Muse | 05 | 19:00",
+  ]) == "12 22:00 on x2, 19 19:00 on x2"
+}
+
 test "feeds that point at each other's dates make one show, on the later" {
   expect calendar_of(["a | Muse | 05 | | 19", "b | Muse | 19 | | 05"]) == "19 - on x2"
 }

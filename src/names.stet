@@ -5,7 +5,7 @@ import unicode
 
 // A shorter word is too often one letter away from another real name, as Muse is from Mute.
 const min_word_for_typo = 5
-const min_joined_for_typo = 9
+const min_joined_for_typo = 8
 
 // Returns the words of a text, in lower case and without accents. Apostrophes are dropped, so that
 // "Joe's" is "joes", and "&" is "and".
@@ -70,15 +70,14 @@ pub fn is_same_word(a: Str, b: Str) -> Bool { a == b or is_typo(a, b, min_word_f
 
 // Whether two lists of words spell one name. "Nighthawks" and "Night Hawks" do.
 pub fn is_same_name(a: [Text], b: [Text]) -> Bool {
-  if a.size == b.size { return a.is_empty() or is_same_word_by_word(a, b) }
-
+  if a.size == b.size and is_same_word_by_word(a, b) { return true }
   (joined_a, joined_b) = (a.join(""), b.join(""))
   if joined_a == joined_b { return true }
-
-  // A last word of one letter, as in "Ensemble B", isn't a slip of the finger.
-  ends_in_letter = [a, b].any(words => words.last() is some(last) and last.size == 1)
-  not ends_in_letter and is_typo(joined_a, joined_b, min_joined_for_typo)
+  is_typo(joined_a, joined_b, min_joined_for_typo) and tiny_words(a) == tiny_words(b)
 }
+
+// The B in "Ensemble B" and the II in "Part II" aren't slips of the finger.
+fn tiny_words(words: [Text]) -> List<Text> { words.filter(word => word.size <= 2) }
 
 fn is_same_word_by_word(a: [Text], b: [Text]) -> Bool {
   for at, word in a {

@@ -14,6 +14,7 @@ test are_same {
   "Night Hawks", "Nighthawk"  => true
   "Radiohead", "Radiohed"     => true
   "Radiohead", "Raidohead"    => true
+  "Ana Ruiz", "Anna Ruiz"     => true
   "R.E.M.", "REM"             => true
   "Muse", "Mute"              => false
   "Ensemble A", "Ensemble B"  => false

@@ -1,0 +1,154 @@
+// Makes up a true calendar, has feeds list it in their own ways, and checks that it's recovered.
+import ./calendar { Period }
+import ./digest
+import ./report
+
+type Source = venue | promoter | band
+type Town = austin | dallas
+type Spelling = plain | shouted | presented | toured | mistyped
+type Says = show_time | door_time | no_time
+type Extra = parking | upgrade
+
+table Act | title: Str    | typo: Str   | opener: Str {
+  hawks   | "Night Hawks" | "Nighthawk" | "Luna Vega"
+  ruiz    | "Ana Ruíz"    | "Anna Ruiz" | "Paper Lanterns"
+}
+
+// The truth is the act, the town, the day and whether it's the late show.
+data Row {
+  source: Source,
+  act: Act,
+  town: Town,
+  is_saturday: Bool,
+  is_late: Bool,
+  spelling: Spelling,
+  says: Says,
+  extra: Extra?,
+}
+
+fn title_of(row: Row) -> Text {
+  name = match row.spelling {
+    :plain => "The {row.act.title} w/ {row.act.opener}"
+    :shouted => row.act.title.upper_ascii()
+    :presented => "KUTX presents {row.act.title}"
+    :toured => "{row.act.title} - World Tour 2027 (18+)"
+    :mistyped => row.act.typo
+  }
+
+  if row.extra is some(extra) { "{name} {extra.name}" } else { name }
+}
+
+fn line_of(row: Row) -> Text {
+  hour = if row.is_late { 22 } else { 19 }
+  time = match row.says {
+    :show_time => "{hour}:00"
+    :door_time => "{hour - 13}pm"
+    :no_time => ""
+  }
+
+  venue = if row.source == :venue { "The Paramount Theatre" } else { "Paramount" }
+  city = if row.source == :band { "{row.town.name} TX" } else { row.town.name }
+  price = if row.extra is none { 20 + Int(row.source) } else { 1 }
+  "{title_of(row)},{venue},{city},2027-03-0{5 + Int(row.is_saturday)},{time},{row.source.name},{price}\n"
+}
+
+fn feeds_of(rows: [Row]) -> List<Feed> {
+  Source.all.map(source => Feed {
+    name: source.name,
+    text: "title,venue,city,date,time,genre,price\n"
+      + rows.filter(row => row.source == source).map(row => line_of(row)).join(""),
+  })
+}
+
+// An engagement has a show for each performance that's listed with a time, and at least one.
+fn true_count(rows: [Row]) -> Int {
+  var count = 0
+  tickets = rows.filter(row => row.extra is none)
+  for _, group in tickets.group_by(row => (row.act, row.town, row.is_saturday)) {
+    count += max(1, Set.of(group.filter(row => row.says != :no_time).map(row => row.is_late)).size)
+  }
+
+  count
+}
+
+fn digest_of(given: [Feed]) -> digest.Digest { digest.of(of(given), Period {}, 2) }
+
+test "the true shows are counted, however the feeds list them" (rows: List<Row>) {
+  found = digest_of(feeds_of(rows))
+  expect found.shows == true_count(rows)
+  expect found.listings.total == rows.size
+  expect found.listings.parking + found.listings.upgrades
+    == rows.count(row => row.extra is not none)
+  expect found.cities.all(city => city.prices.all(range => range.lowest >= 20))
+  for town in Town.all {
+    shows = found.cities.filter(city => city.city == town.name).sum(city => city.shows)
+    expect shows == true_count(rows.filter(row => row.town == town))
+  }
+}
+
+test "every breakdown adds up to the total" (rows: List<Row>) {
+  found = digest_of(feeds_of(rows))
+  expect found.genres.sum(each => each.shows) == found.shows
+  expect found.weeks.sum(each => each.shows) == found.shows
+  expect found.feeds.sum(each => each.listings) == rows.size
+  for city in found.cities {
+    expect city.genres.sum(each => each.shows) == city.shows
+    expect city.weeks.sum(each => each.shows) == city.shows
+    expect city.nights.sum(each => each.shows) == city.shows
+  }
+}
+
+// Unlike the rows above, these are meant to be hard to tell apart, and have no right answer.
+table Muddle      | cells: Str {
+  plain           | "Muse,Mohawk"
+  billed          | "Muse w/ Luna Vega,Mohawk Indoor"
+  opener          | "Luna Vega,TBA"
+  elsewhere       | "Muse,Antone's"
+  early           | "Muse (Early Show),Mohawk"
+  late            | "Muse (Late Show),"
+  canceled        | "Muse CANCELED,Mohawk"
+  put_off         | "Muse moved to March 6,Mohawk"
+  put_far_off     | "Muse (rescheduled to March 7),Mohawk"
+  brought_forward | "Luna Vega (rescheduled from March 6),Mohawk"
+  pass            | "Mohawk Fest Friday Pass,Mohawk"
+  parking         | "Muse Parking,Mohawk"
+}
+
+type HalfHour = Int where 0 <= it <= 7
+data Muddled { source: Source, muddle: Muddle, is_saturday: Bool, start: HalfHour? }
+
+fn muddled_feeds(rows: [Muddled]) -> List<Feed> {
+  Source.all.map(source => {
+    lines = rows.filter(row => row.source == source).map(row => {
+      time = row.start.map(half => "{19 + half / 2}:{half % 2 * 3}0") else ""
+      "{row.muddle.cells},Austin,2027-03-0{5 + Int(row.is_saturday)},{time},{row.muddle.name}\n"
+    })
+
+    Feed { name: source.name, text: "title,venue,city,date,time,genre\n{lines.join("")}" }
+  })
+}
+
+test "the order of the feeds, and of their rows, changes nothing" (rows: List<Muddled>) {
+  forward = digest_of(muddled_feeds(rows))
+  backward = digest_of(muddled_feeds(rows.reversed()).reversed())
+  expect forward == backward
+  expect report.write(forward, 5) == report.write(backward, 5)
+}
+
+test "each row ends up in exactly one place" (rows: List<Muddled>) {
+  found = of(muddled_feeds(rows)).market
+  placed =
+    found.shows.flat_map(show => show.listings) + found.set_aside.map(each => copy each.listing)
+  expect placed.size == rows.size
+  expect Set.of(placed.map(listing => (copy listing.feed, listing.line))).size == rows.size
+}
+
+test "notices that tie are settled the same way in either order" {
+  rows: List<Muddled> = [
+    Muddled { source: :band, muddle: :put_off, is_saturday: false, start: none },
+    Muddled { source: :venue, muddle: :put_far_off, is_saturday: false, start: 0 },
+    Muddled { source: :band, muddle: :put_off, is_saturday: false, start: 0 },
+    Muddled { source: :band, muddle: :put_off, is_saturday: false, start: 3 },
+  ]
+  expect digest_of(muddled_feeds(rows)) == digest_of(muddled_feeds(rows.reversed()))
+}
