@@ -1,0 +1,46 @@
+#!/bin/sh
+# Runs the built program, $PROGRAM, on a year of made-up feeds whose true count is known.
+# SHOWS and CITIES set the size.
+set -eu
+
+shows=${SHOWS:-30000}
+cities=${CITIES:-10}
+
+# Each show gets its own act. The venue lists every show, the promoter every second one with a
+# parking pass, and the support act every third. The promoter has moved every tenth by a day.
+awk -v shows="$shows" -v cities="$cities" 'BEGIN {
+  print "title,venue,city,date,time,genre,price" > "venues.csv"
+  print "title,venue,city,date,time,price,new_date" > "promoter.csv"
+  print "artist,venue,city,date" > "bands.csv"
+  split("rock jazz folk pop metal", genres, " ")
+  for (i = 0; i < shows; i++) {
+    night = int(i / cities) % 324
+    month = sprintf("2027-%02d", 1 + int(night / 27))
+    date = sprintf("%s-%02d", month, 1 + night % 27)
+    moved = i % 10 == 0 ? sprintf("%s-%02d", month, 2 + night % 27) : ""
+    city = "Town " i % cities
+    venue = "Stage" int(i / cities / 324)
+    printf "The Hawks%d w/ Vega%d,The %s Theatre,%s,%s,8pm,%s,$%d\n",
+      i, i, venue, city, date, genres[1 + i % 5], 10 + i % 60 > "venues.csv"
+    if (i % 2 == 0) {
+      printf "KUTX presents HAWKS%d - World Tour,%s,%s,%s,19:00,30 USD,%s\n",
+        i, venue, city, date, moved > "promoter.csv"
+      printf "Hawks%d Parking,%s,%s,%s,19:00,5 USD,\n", i, venue, city, date > "promoter.csv"
+    }
+    if (i % 3 == 0) printf "Vega%d,%s Theater,%s,%s\n", i, venue, city, date > "bands.csv"
+  }
+}'
+
+"$PROGRAM" --format json venues.csv promoter.csv bands.csv > forward.json
+"$PROGRAM" --format json bands.csv promoter.csv venues.csv > backward.json
+cmp forward.json backward.json
+grep -qx "  \"shows\": $shows," forward.json
+grep -qx "  \"rescheduled_shows\": $(((shows + 9) / 10))," forward.json
+
+# A reseller lists every seat of one show, and each row says that it has moved.
+awk 'BEGIN {
+  print "title,venue,city,date,time,price,original_date"
+  for (i = 0; i < 20000; i++) printf "Muse,Moody Center,Austin,2027-03-05,8pm,%d,2027-01-05\n", 50 + i % 200
+}' > seats.csv
+"$PROGRAM" seats.csv > seats.txt
+grep -q '^1 show in 1 city' seats.txt
