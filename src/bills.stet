@@ -1,9 +1,9 @@
 // Finds the acts in a title, and decides whether two titles name the same bill.
-import ./names
+import ./names { Name }
 import ./when
 
-// `is_tour` means that the words may run on into the name of a tour, as in "Muse Drones Tour".
-data Act { words: List<Text>, is_tour: Bool }
+// `is_tour` means that the name may run on into the name of a tour, as in "Muse Drones Tour".
+data Act { name: Name, is_tour: Bool }
 Act is Ordered
 
 // Nothing says whether "Simon & Garfunkel" is one act or two, so a bill has it both ways.
@@ -81,7 +81,11 @@ pub fn Bill.new(title: Str, support: Str) -> Bill {
 fn literal_bill(title: Str) -> Bill {
   name = segments_of(title).first() else title
   words = without_articles(names.words_of(name))
-  act = Act { words: if words.is_empty() { [name.lower_ascii()] } else { words }, is_tour: false }
+  act = Act {
+    name: Name(if words.is_empty() { [name.lower_ascii()] } else { words }),
+    is_tour: false,
+  }
+
   Bill { headliner: [act], leads: [act], acts: [act], is_festival: false }
 }
 
@@ -162,7 +166,7 @@ fn readings_of(unit: [Text]) -> List<Act> {
 fn act_of(unit: [Text]) -> Act {
   var words = without_articles(unit)
   while words.size > 1 and is_suffix(words[words.size - 1]) { words.truncate(words.size - 1) }
-  Act { words, is_tour: unit.has("tour") }
+  Act { name: Name(words), is_tour: unit.has("tour") }
 }
 
 fn is_suffix(word: Str) -> Bool {
@@ -176,16 +180,15 @@ fn is_year(word: Str) -> Bool {
 fn without_articles(words: [Text]) -> List<Text> { words.filter(word => word is not "the" | "and") }
 
 fn Act.is_same(self, other: Act) -> Bool {
-  names.is_same_name(@words, other.words) or @is_short_for(other) or other.is_short_for(self)
+  @name.is_same(other.name) or @is_short_for(other) or other.is_short_for(self)
 }
 
 // "Ana Ruiz" is short for "Ana Ruiz Experience", but "Low" isn't for "Low Cut Connie".
 fn Act.is_short_for(self, longer: Act) -> Bool {
-  if @words.size < 2 and not longer.is_tour { return false }
-  for size in 1..longer.words.size {
-    if names.is_same_name(@words, longer.words[..size]) {
-      return not longer.words[size..].has("tribute")
-    }
+  if @name.words.size < 2 and not longer.is_tour { return false }
+  words = longer.name.words
+  for size in 1..words.size {
+    if @name.is_same(Name(copy words[..size])) { return not words[size..].has("tribute") }
   }
 
   false

@@ -68,12 +68,18 @@ pub fn has_any_phrase(words: [Text], phrases: Str) -> Bool {
 
 pub fn is_same_word(a: Str, b: Str) -> Bool { a == b or is_typo(a, b, min_word_for_typo) }
 
-// Whether two lists of words spell one name. "Nighthawks" and "Night Hawks" do.
-pub fn is_same_name(a: [Text], b: [Text]) -> Bool {
-  if a.size == b.size and is_same_word_by_word(a, b) { return true }
-  (joined_a, joined_b) = (a.join(""), b.join(""))
-  if joined_a == joined_b { return true }
-  is_typo(joined_a, joined_b, min_joined_for_typo) and tiny_words(a) == tiny_words(b)
+// `joined` is the words with nothing between them.
+pub type Name { pub readonly words: List<Text>, pub readonly joined: Text }
+pub Name is Ordered
+
+pub fn Name.new(take words: List<Text>) -> Name { Name { joined: words.join(""), words } }
+
+// Whether the two are spellings of one name, as "Nighthawks" and "Night Hawks" are.
+pub fn Name.is_same(self, other: Name) -> Bool {
+  if @joined == other.joined { return true }
+  if @words.size == other.words.size and is_same_word_by_word(@words, other.words) { return true }
+  is_typo(@joined, other.joined, min_joined_for_typo)
+    and tiny_words(@words) == tiny_words(other.words)
 }
 
 // The B in "Ensemble B" and the II in "Part II" aren't slips of the finger.
@@ -87,14 +93,29 @@ fn is_same_word_by_word(a: [Text], b: [Text]) -> Bool {
   true
 }
 
-// Numbers are never typos, since Symphony 5 isn't Symphony 9.
+// Numbers are never typos, since Symphony 5 isn't Symphony 9. Every two venues of a night are
+// compared, so the cheap tests come first.
 fn is_typo(a: Str, b: Str, min_chars: Int) -> Bool {
-  max(a.char_count(), b.char_count()) >= min_chars
+  (here, there) = differing_parts(a, b)
+  could_be_slip(here)
+    and could_be_slip(there)
+    and max(a.char_count(), b.char_count()) >= min_chars
     and spelling.distance(a, b, 1) is not none
-    and digits_of(a) == digits_of(b)
 }
 
-fn digits_of(word: Str) -> List<u8> { word.bytes.filter(byte => byte.is_digit()) }
+// Returns what's left of each, without the start and the end that they share.
+fn differing_parts(a: [u8], b: [u8]) -> ([u8], [u8]) {
+  shorter = min(a.size, b.size)
+  var start = 0, end = 0
+  while start < shorter and a[start] == b[start] { start += 1 }
+  while start + end < shorter and a[a.size - 1 - end] == b[b.size - 1 - end] { end += 1 }
+  (a[start..a.size - end], b[start..b.size - end])
+}
+
+// One slip touches at most two characters, each of up to four bytes.
+fn could_be_slip(part: [u8]) -> Bool {
+  part.size <= (if part.is_ascii() { 2 } else { 8 }) and not part.any(byte => byte.is_digit())
+}
 
 // Returns the commonest text. A tie goes to one that's in neither capitals nor lower case alone,
 // and then to the alphabet, so the order of the texts doesn't matter.

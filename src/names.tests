@@ -7,7 +7,7 @@ test key_of {
   "!!!"             => ""
 }
 
-fn are_same(a: Str, b: Str) -> Bool { is_same_name(words_of(a), words_of(b)) }
+fn are_same(a: Str, b: Str) -> Bool { Name(words_of(a)).is_same(Name(words_of(b))) }
 
 test are_same {
   "Night Hawks", "NIGHTHAWKS" => true
@@ -15,6 +15,7 @@ test are_same {
   "Radiohead", "Radiohed"     => true
   "Radiohead", "Raidohead"    => true
   "Ana Ruiz", "Anna Ruiz"     => true
+  "Аквариум", "Аквариун"      => true
   "R.E.M.", "REM"             => true
   "Muse", "Mute"              => false
   "Ensemble A", "Ensemble B"  => false
