@@ -4,9 +4,29 @@ import graph { UnionFind }
 import ./listings { Listing }
 
 pub fn gather(take listings: List<Listing>) -> List<List<Listing>> {
+  // Each listing is in exactly one engagement.
+  claim every listing: Listing {
+    result.sum(group => group.count_of(listing)) == (old listings).count_of(listing)
+  }
+
+  claim every group in result {
+    every listing in group { (old listings).has(listing) }
+  }
+
   labels = labels_of(listings)
   var groups = List.filled(listings.size, List<Listing>())
-  for at, listing in take listings { groups[labels[at]].push(listing) }
+  for at, listing in take listings {
+    invariant every each: Listing {
+      groups.sum(group => group.count_of(each)) == (old listings)[..at].count_of(each)
+    }
+
+    invariant every group in groups {
+      every each in group { (old listings).has(each) }
+    }
+
+    groups[labels[at]].push(listing)
+  }
+
   groups.retain(group => not group.is_empty())
   groups
 }

@@ -15,10 +15,26 @@ pub data SetAside { listing: Listing, reason: Reason }
 // The shows are in order of night, city and time.
 pub data Market { shows: List<Show> = [], set_aside: List<SetAside> = [] }
 
+spec fn times_placed(market: Market, listing: Listing) -> Int {
+  shows.times_in(market.shows, listing)
+    + market.set_aside.count(each => identical(each.listing, listing))
+}
+
 pub fn merge(take listings: List<Listing>) -> Market {
+  // Each listing is in one show or is set aside, and never both. Nothing else is in either.
+  claim every listing: Listing {
+    times_placed(result, listing) == (old listings).count_of(listing)
+  }
+
   var market = Market {}, tickets = List<Listing>()
   stages = stages_of(listings)
-  for listing in take listings {
+  for done, listing in take listings {
+    invariant every each: Listing {
+      times_placed(market, each) + tickets.count_of(each) == (old listings)[..done].count_of(each)
+    }
+
+    invariant every each in tickets { each.kind.is_admission() }
+
     if not listing.kind.is_admission() {
       market.set_aside.push(SetAside { listing, reason: :extra })
     } else if is_festival_cover(listing, stages) {
@@ -28,12 +44,17 @@ pub fn merge(take listings: List<Listing>) -> Market {
     }
   }
 
-  for engagement in take engagements.gather(tickets) {
+  groups = engagements.gather(tickets)
+  spec all_groups = groups
+  for done, engagement in take groups {
+    invariant every each: Listing {
+      times_placed(market, each) + all_groups[done..].sum(group => group.count_of(each))
+        == (old listings).count_of(each)
+    }
+
     shows.Split { shows: found, undecided } = shows.split(engagement)
     market.shows.append(found)
-    for listing in take undecided {
-      market.set_aside.push(SetAside { listing, reason: :undecided })
-    }
+    market.set_aside.append(undecided.map(listing => SetAside { listing, reason: :undecided }))
   }
 
   market.shows.sort_by(

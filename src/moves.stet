@@ -23,10 +23,7 @@ pub fn follow(edit listings: List<Listing>) {
   var moves = moves_in(listings).group_by(move => night_of(move.trace))
   for move in take replacements(moves) { moves.get_or_insert(night_of(move.trace), []).push(move) }
 
-  var residents = List
-    .filled_by(listings.size, at => at)
-    .filter(at => listings[at].kind.is_admission())
-    .group_by(at => night_of(listings[at]))
+  var residents = List.filled_by(listings.size, at => at).group_by(at => night_of(listings[at]))
 
   // A sweep follows any number of moves in its own direction. The last goes later, so feeds that
   // each point at the other's date end up at the later one.
@@ -85,14 +82,15 @@ fn is_same_show(a: Move, b: Move) -> Bool {
 
 // Applies one night's moves to its listings, which are at the positions in `here`.
 fn move_out(edit listings: List<Listing>, here: [Int], moves: [Move]) {
-  labels =
-    engagements.labels_of(here.map(at => copy listings[at]) + moves.map(move => copy move.trace))
+  positions = here.filter(at => listings[at].kind.is_admission())
+  tickets = positions.map(at => copy listings[at])
+  labels = engagements.labels_of(tickets + moves.map(move => copy move.trace))
   for _, group in List.filled_by(labels.size, at => at).group_by(at => labels[at]) {
-    members = group.filter_map(at => copy here.get(at))
-    due = group.filter_map(at => copy moves.get(at - here.size))
+    members = group.filter_map(at => copy positions.get(at))
+    due = group.filter_map(at => copy moves.get(at - tickets.size))
     if due.is_empty() { continue }
 
-    performances = shows.split(members.map(at => copy listings[at])).shows
+    performances = shows.split(group.filter_map(at => copy tickets.get(at))).shows
     targets = targets_of(performances, due)
     for at in members {
       // A listing that could be either of two shows only goes if both do.

@@ -13,6 +13,8 @@ const max_minutes_apart_in_feed = 60
 
 // Whether something shows that the two can't be the same performance.
 pub fn clash(a: Listing, b: Listing) -> Bool {
+  claim if is_before(a, b) or is_before(b, a) { result }
+
   times_clash(a, b) or sittings_clash(a, b) or a.venue.differs_from(b.venue)
 }
 
@@ -41,6 +43,19 @@ fn rules_out(listing: Listing, start: Minute?) -> Bool {
 }
 
 pub type Show { pub readonly listings: List<Listing>, pub readonly status: Status = :on }
+  claim @listings.size > 0
+  // Parking, an upgrade or a pass for several days is never any part of a show.
+  claim every listing in @listings { listing.kind is not :parking | :upgrade | :multi_day_pass }
+  // No show has both an early and a late performance in it, whatever else it has.
+  claim every a in @listings {
+    every b in @listings { not is_before(a, b) }
+  }
+
+// Whether the listings say that the first is for an earlier performance than the second.
+spec fn is_before(a: Listing, b: Listing) -> Bool {
+  (a.start is some(first) and b.start is some(second) and second - first > 90)
+    or (a.sitting is some(:matinee | :early) and b.sitting is some(:late))
+}
 
 // A listing has to agree with all of a show's listings, and not just one. Otherwise a listing at
 // eight would chain a show at seven to one at nine.
@@ -98,6 +113,8 @@ fn Show.distance_to(self, listing: Listing) -> (Bool, Int) {
 // Returns the positions of the shows that a listing fits best, among one engagement's. There are
 // several if nothing in the listing tells them apart.
 pub fn best_fits(shows: [Show], listing: Listing) -> List<Int> {
+  claim every at in result { 0 <= at < shows.size and shows[at].admits(listing) }
+
   var fits = List<Int>()
   for at, show in shows {
     if show.admits(listing) { fits.push(at) }
@@ -112,10 +129,27 @@ pub fn best_fits(shows: [Show], listing: Listing) -> List<Int> {
 // `undecided` has the listings that fit several of the shows equally well.
 pub data Split { shows: List<Show> = [], undecided: List<Listing> = [] }
 
+pub spec fn times_in(shows: [Show], listing: Listing) -> Int {
+  shows.sum(show => show.listings.count_of(listing))
+}
+
 pub fn split(take engagement: List<Listing>) -> Split {
+  proved require every listing in engagement { listing.kind.is_admission() }
+
+  // Each listing is in one show or is undecided, and never both.
+  claim every listing: Listing {
+    times_in(result.shows, listing) + result.undecided.count_of(listing)
+      == (old engagement).count_of(listing)
+  }
+
   var split = Split {}
   notices = engagement.filter(listing => listing.status != :on)
-  for listing in take clearest_first(engagement) {
+  ordered = clearest_first(engagement)
+  for done, listing in ordered {
+    invariant every each: Listing {
+      times_in(split.shows, each) + split.undecided.count_of(each) == ordered[..done].count_of(each)
+    }
+
     match best_fits(split.shows, listing) {
       [] => split.shows.push(Show { listings: [listing] })
       [at] => split.shows[at].listings.push(listing)
@@ -140,6 +174,8 @@ fn Show.call_off(edit self, notice: Listing) {
 // The listings that say the most set out the performances, before the vaguer ones choose among
 // them. The rest of the key is there so that the order of a feed's rows makes no difference.
 fn clearest_first(take listings: List<Listing>) -> List<Listing> {
+  claim is_permutation(result, old listings)
+
   var times = Map<Text, Set<Minute>>()
   for listing in listings {
     if listing.start is some(start) { _ = times.get_or_insert(listing.feed, Set()).add(start) }
