@@ -38,6 +38,8 @@ pub data City {
 
 // The entries are one city's, between `from` and `to`. A night is crowded if it has `crowd` shows.
 pub fn of_city(city: Str, entries: [Entry], from: Date, to: Date, crowd: Int) -> City {
+  claim result.shows == entries.size
+
   nights = nights_of(entries, crowd)
   var genres = entries.group_by(entry => copy entry.genre).map((genre, group) => Genre {
     genre,
@@ -61,18 +63,29 @@ pub fn of_city(city: Str, entries: [Entry], from: Date, to: Date, crowd: Int) ->
   }
 }
 
+// This is `group_by`, with the fact that a breakdown's total relies on.
+pub fn grouped<K: Key + Copy>(entries: [Entry], key: fn(Entry) -> K) -> Map<K, List<Entry>> {
+  claim result.entry_list().sum(group => group.value.size) == entries.size
+
+  groups = entries.group_by(key)
+  proof sum_by_groups(entries, key, groups, _ => 1)
+  groups
+}
+
 // The commonest comes first.
 pub fn genres_of(entries: [Entry]) -> List<Count> {
-  var counts = entries
-    .group_by(entry => copy entry.genre)
+  claim result.sum(each => each.shows) == entries.size
+
+  var counts = grouped(entries, entry => copy entry.genre)
     .map((name, group) => Count { name, shows: group.size })
   counts.sort_by(count => (-count.shows, count.name[..]))
   counts
 }
 
 pub fn weeks_of(entries: [Entry]) -> List<Week> {
-  var weeks = entries
-    .group_by(entry => entry.night.monday())
+  claim result.sum(each => each.shows) == entries.size
+
+  var weeks = grouped(entries, entry => entry.night.monday())
     .map((week, group) => Week { week, shows: group.size, genres: genres_of(group) })
   weeks.sort_by(each => each.week)
   weeks

@@ -26,6 +26,8 @@ pub data Period { from: Date? = none, to: Date? = none }
 pub fn Period.has(self, night: Date) -> Bool { (@from else night) <= night <= (@to else night) }
 
 pub fn entries_of(all: [Show], period: Period) -> List<Entry> {
+  claim result.size == all.count(show => show.status == :on and period.has(show.night()))
+
   var asked = Map<Text, List<Price>>()
   for show in all { asked.get_or_insert(show.city(), []).append(prices_of(show)) }
   currencies = Map.of_pairs(asked.map((city, prices) => (copy city, LocalCurrency(prices))))

@@ -48,6 +48,14 @@ pub Digest is Json { writes_null = true }
 
 // A night is crowded if it has at least `crowd` shows.
 pub fn of(found: Survey, period: Period, crowd: Int) -> Digest {
+  claim result.cities.sum(each => each.shows) == result.shows
+  claim result.genres.sum(each => each.shows) == result.shows
+  claim result.weeks.sum(each => each.shows) == result.shows
+
+  // The total is the shows in the period that are going ahead.
+  claim result.shows
+    == found.market.shows.count(show => show.status == :on and period.has(show.night()))
+
   entries = calendar.entries_of(found.market.shows, period)
   nights = entries.map(entry => entry.night)
   (from, to) = (period.from else nights.min(), period.to else nights.max())
@@ -73,7 +81,9 @@ fn count_shows(found: Survey, period: Period, status: Status) -> Int {
 
 // The busiest comes first.
 fn cities_of(entries: [Entry], from: Date?, to: Date?, crowd: Int) -> List<City> {
-  var cities = entries.group_by(entry => copy entry.city).map((city, group) => {
+  claim result.sum(each => each.shows) == entries.size
+
+  var cities = activity.grouped(entries, entry => copy entry.city).map((city, group) => {
     (some(first), some(last)) = (from, to) else panic("a show gives the period both its ends")
     activity.of_city(city, group, first, last, crowd)
   })

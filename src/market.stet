@@ -26,6 +26,11 @@ pub fn merge(take listings: List<Listing>) -> Market {
     times_placed(result, listing) == (old listings).count_of(listing)
   }
 
+  // A concert's listing is only left out if it's undecided.
+  claim every each in result.set_aside {
+    if each.listing.kind == :concert { each.reason == :undecided }
+  }
+
   var market = Market {}, tickets = List<Listing>()
   stages = stages_of(listings)
   for done, listing in take listings {

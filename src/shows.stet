@@ -114,6 +114,7 @@ fn Show.distance_to(self, listing: Listing) -> (Bool, Int) {
 // several if nothing in the listing tells them apart.
 pub fn best_fits(shows: [Show], listing: Listing) -> List<Int> {
   claim every at in result { 0 <= at < shows.size and shows[at].admits(listing) }
+  claim result.size <= shows.size
 
   var fits = List<Int>()
   for at, show in shows {
@@ -141,6 +142,9 @@ pub fn split(take engagement: List<Listing>) -> Split {
     times_in(result.shows, listing) + result.undecided.count_of(listing)
       == (old engagement).count_of(listing)
   }
+
+  // Doubt is no excuse unless there are two shows to choose from.
+  claim result.undecided.is_empty() or result.shows.size >= 2
 
   var split = Split {}
   notices = engagement.filter(listing => listing.status != :on)

@@ -9,6 +9,15 @@ pub data Survey { feeds: List<Text>, market: Market, problems: List<Problem> }
 
 pub fn of(given: [Feed]) -> Survey { of_sorted(given.sorted()) }
 
+// The order of the feeds changes nothing, so it changes nothing that's made from a survey.
+pub proof fn order_is_ignored(given: [Feed], shuffled: [Feed]) {
+  require is_permutation(given, shuffled)
+
+  claim if of(given) returns found { of(shuffled) == found }
+
+  prove given.sorted() == shuffled.sorted()
+}
+
 fn of_sorted(sorted: [Feed]) -> Survey {
   var all = List<Listing>(), problems = List<Problem>()
   for feed in sorted {
