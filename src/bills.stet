@@ -2,8 +2,8 @@
 import ./names { Name }
 import ./when
 
-// `is_tour` means that the name may run on into the name of a tour, as in "Muse Drones Tour".
-data Act { name: Name, is_tour: Bool }
+// `runs_on` means that the name seems to run on into something else, as in "Muse Drones Tour".
+data Act { name: Name, runs_on: Bool }
 Act is Ordered
 
 // Nothing says whether "Simon & Garfunkel" is one act or two, so a bill has it both ways.
@@ -33,7 +33,8 @@ const dividers = """
   very special guests, very special guest, special guests, special guest, support from, support,
   guests, friends, tba, sold out, all ages, general admission, ga, tickets, ticket, canceled,
   cancelled, postponed, rescheduled, early show, late show, early set, late set, first set,
-  second set, 1st set, 2nd set, early performance, late performance, matinee, single day, 1 day,
+  second set, 1st set, 2nd set, first show, second show, 1st show, 2nd show,
+  early performance, late performance, matinee, single day, 1 day,
   one day, day pass, day ticket
   """
 
@@ -42,6 +43,10 @@ const divider_phrases: List<List<Text>> =
 
 // Feeds add these to the end of a name, or leave them off.
 const suffixes = "live tour world band trio quartet quintet music festival fest pass passes only"
+
+// These are seldom in an act's own name.
+const descriptions =
+  "tour concert show release anniversary acoustic seats seated early late in x pm"
 
 // A name that's made only of these, of weekdays and of numbers is a note, as "Day 2" is.
 const note_words = "early late show night day doors pm am over pass passes only live"
@@ -57,7 +62,8 @@ const brackets = ascii_set("|()[]*")
 
 // `support` is the feed's own list of support acts, and may be empty.
 pub fn Bill.new(title: Str, support: Str) -> Bill {
-  all = units_of(title).filter(unit => not is_note(unit))
+  written = units_of(title)
+  all = written.filter(unit => not is_note(unit))
 
   // A festival's name only stands for the bill when nothing else does, since many shows share it.
   performers = all.filter(unit => not names_festival(unit))
@@ -70,7 +76,9 @@ pub fn Bill.new(title: Str, support: Str) -> Bill {
     headliner.extend(readings_of(second).first_items(2))
   }
 
-  acts = (units + units_of(support)).flat_map(unit => readings_of(unit))
+  // A first word that looks like a note may be a band after all, such as Thursday or Live.
+  doubtful = written.first_items(1).filter(unit => unit.size == 1 and is_note(unit))
+  acts = (units + doubtful + units_of(support)).flat_map(unit => readings_of(unit))
   leads = segments_of(title)
     .filter_map(segment => copy units_of(segment).first())
     .flat_map(unit => copy readings_of(unit).first_items(2))
@@ -83,7 +91,7 @@ fn literal_bill(title: Str) -> Bill {
   words = without_articles(names.words_of(name))
   act = Act {
     name: Name(if words.is_empty() { [name.lower_ascii()] } else { words }),
-    is_tour: false,
+    runs_on: false,
   }
 
   Bill { headliner: [act], leads: [act], acts: [act], is_festival: false }
@@ -166,8 +174,10 @@ fn readings_of(unit: [Text]) -> List<Act> {
 fn act_of(unit: [Text]) -> Act {
   var words = without_articles(unit)
   while words.size > 1 and is_suffix(words[words.size - 1]) { words.truncate(words.size - 1) }
-  Act { name: Name(words), is_tour: unit.has("tour") }
+  Act { name: Name(words), runs_on: unit.any(word => is_description(word)) }
 }
+
+fn is_description(word: Str) -> Bool { descriptions.words().has(word) or is_number_or_time(word) }
 
 fn is_suffix(word: Str) -> Bool {
   is_year(word) or suffixes.words().has(word) or when.is_weekday(word)
@@ -185,7 +195,7 @@ fn Act.is_same(self, other: Act) -> Bool {
 
 // "Ana Ruiz" is short for "Ana Ruiz Experience", but "Low" isn't for "Low Cut Connie".
 fn Act.is_short_for(self, longer: Act) -> Bool {
-  if @name.words.size < 2 and not longer.is_tour { return false }
+  if @name.words.size < 2 and not longer.runs_on { return false }
   words = longer.name.words
   for size in 1..words.size {
     if @name.is_same(Name(copy words[..size])) { return not words[size..].has("tribute") }

@@ -31,6 +31,11 @@ test are_alike {
   "AC/DC", "ACDC"                                      => true
   "Muse", "Muse Drones Tour"                           => true
   "Muse", "Muse Live in Austin"                        => true
+  "Muse", "Muse Album Release Show"                    => true
+  "Muse", "Muse 18+"                                   => true
+  "Muse", "Muse in Austin"                             => true
+  "Thursday", "Thursday w/ Cursive"                    => true
+  "Thursday: Muse", "Thursday: Cursive"                => false
   "Ana Ruiz Trio", "Ana Ruiz Quartet"                  => true
   "!!!", "!!! (Sold Out)"                              => true
   "The 1975", "1975 - Late Show"                       => true

@@ -8,7 +8,7 @@ Venue is Ordered
 
 const generic_words = """
   theater hall club arena center auditorium ballroom amphitheater stadium bar pub lounge tavern cafe
-  room music concert jazz live venue
+  room music concert jazz live venue at of
   """
 
 table usual_spelling(word: Str) -> Str? {
@@ -26,7 +26,7 @@ table usual_spelling(word: Str) -> Str? {
 pub fn Venue.new(name: Str) -> Venue {
   if names.is_unstated(name) { return Venue { name: "", full: Name([]), core: Name([]) } }
   written = names.words_of(name)
-    .filter(word => word is not "the" | "and" | "at" | "of")
+    .filter(word => word is not "the" | "and")
     .map(word => copy (usual_spelling(word) else word))
   words: List<Text> = if written.is_empty() { [name.lower_ascii()] } else { written }
   core = words.filter(word => not generic_words.words().has(word))

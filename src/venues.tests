@@ -7,6 +7,8 @@ test are_alike {
   "MSG", "Madison Square Garden"                    => true
   "Blue Note Jazz Club", "Bluenote"                 => true
   "Music Hall", "Austin Music Hall"                 => true
+  "AT&T Stadium", "ATT Stadium"                     => true
+  "HOB", "House of Blues"                           => true
   "Mohawk", "Mohwak"                                => true
   "TBA", "Mohawk"                                   => true
   "", "Mohawk"                                      => true
