@@ -23,7 +23,7 @@ pub fn Kind.is_admission(self) -> Bool {
 const upgrades = """
   upgrade, upgrades, add on, addon, add ons, vip, meet and greet, meet greet, m and g, fast lane,
   fast pass, skip the line, early entry, lounge access, lounge pass, club access, soundcheck,
-  sound check, merch bundle, merch package, hotel package, camping pass, shuttle pass, locker rental,
+  sound check, merch bundle, package, hospitality, camping pass, camping only, shuttle, locker rental,
   lawn chair, not a concert ticket, not an event ticket, not a ticket, ticket not included,
   tickets not included, no ticket included, no admission, does not include
   """
@@ -71,7 +71,7 @@ fn sells_parking(words: [Text]) -> Bool {
     if not is_perk and not is_name { return true }
   }
 
-  has_any_phrase(words, "car park, valet")
+  has_any_phrase(words, "car park, park and ride, valet")
 }
 
 const lots =
@@ -104,8 +104,8 @@ fn sells_several_days(words: [Text], is_festival: Bool) -> Bool {
 
     // A bare "weekend" or "season" is as likely to be in a name.
     is_count = phrase is not "weekend" | "season"
-    if (is_count or (is_festival and at == 0))
-        and rest.all(word => has_any_phrase([word], tickets)) {
+    follows_festival = is_festival and (at == 0 or bills.names_festival([copy words[at - 1]]))
+    if (is_count or follows_festival) and rest.all(word => has_any_phrase([word], tickets)) {
       return true
     }
   }

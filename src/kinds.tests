@@ -11,6 +11,9 @@ test kind {
   "Night Hawks Parking Lot Pass"               => :parking
   "Night Hawks (VIP Parking)"                  => :parking
   "Riverside Fest 3-Day Parking Pass"          => :parking
+  "Night Hawks Park & Ride"                    => :parking
+  "Night Hawks Shuttle"                        => :upgrade
+  "Night Hawks - Hospitality Package"          => :upgrade
   "Night Hawks VIP Upgrade"                    => :upgrade
   "Night Hawks Meet & Greet"                   => :upgrade
   "Fast Lane Access - Night Hawks"             => :upgrade
@@ -26,6 +29,7 @@ test kind {
   "Riverside Festival Pass"                    => :multi_day_pass
   "Riverside Festival (Fri-Sun Pass)"          => :multi_day_pass
   "Riverside Festival - Weekend Ticket"        => :multi_day_pass
+  "Riverside Festival Weekend"                 => :multi_day_pass
   "Lollapalooza Weekend Pass"                  => :multi_day_pass
   "Lollapalooza - 4 Day GA"                    => :multi_day_pass
 }
