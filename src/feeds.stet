@@ -194,11 +194,16 @@ fn read_clock(row: Row, edit ignored: List<Text>) -> ClockTime? {
   clock
 }
 
-// Finds the time in "Night Hawks (10pm show)". It needs a digit, since Midnight is a band.
+// Finds the time in "Night Hawks (10pm show)" or "Night Hawks 19:30". It has to have a digit, since
+// Midnight is a band, and can't be the title's first word or look like a date.
 fn clock_in_title(title: Str) -> ClockTime? {
   for at, segment in bills.segments_of(title) {
-    if at == 0 or not segment.bytes.any(byte => byte.is_digit()) { continue }
-    if when.parse_clock(segment.lower_ascii().trim_suffix("show")) is some(clock) { return clock }
+    text = segment.lower_ascii().trim_suffix("show").replace(" pm", "pm").replace(" am", "am")
+    words = text.words().list()
+    if words.size <= Int(at == 0) { continue }
+    last = words[words.size - 1]
+    is_time = last.bytes[0].is_digit() and (last.contains(":") or last.ends_with("m"))
+    if is_time and when.parse_clock(last) is some(clock) { return clock }
   }
 
   none

@@ -33,9 +33,11 @@ test "a time in the title is used if there's no other" {
     Night Hawks (10pm show),Mohawk,Austin,2027-03-05,
     Night Hawks (10pm show),Mohawk,Austin,2027-03-05,21:30
     Night Hawks - Midnight,Mohawk,Austin,2027-03-05,
+    Night Hawks 7:30 PM,Mohawk,Austin,2027-03-05,
+    Night Hawks - 3.05,Mohawk,Austin,2027-03-05,
     """
   expect contents_of(text).listings.map(listing => listing.start else -1)
-    == [22 * 60, 21 * 60 + 30, -1]
+    == [22 * 60, 21 * 60 + 30, -1, 19 * 60 + 30, -1]
 }
 
 test "a bad row is skipped, and a bad time or price is only ignored" {
@@ -45,7 +47,7 @@ test "a bad row is skipped, and a bad time or price is only ignored" {
     Muse,Mohawk,,2027-03-05,,
     Muse,Mohawk,Austin,3/5/27,,
     Earth, Wind,Mohawk,Austin,2027-03-05,8pm,25
-    Muse,Mohawk,Austin,2027-03-05,8:00,ask
+    Muse,Mohawk,Austin,2027-03-05,dusk,ask
     """
   contents = contents_of(text)
   expect contents.listings.map(listing => Int(listing.line)) == [6]
@@ -54,7 +56,7 @@ test "a bad row is skipped, and a bad time or price is only ignored" {
     "3 true it has no city",
     "4 true can't read the date \"3/5/27\"",
     "5 true it has 7 cells, and the header has 6",
-    "6 false can't read the time \"8:00\"",
+    "6 false can't read the time \"dusk\"",
     "6 false can't read the price \"ask\"",
   ]
 }

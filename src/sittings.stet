@@ -16,27 +16,34 @@ pub fn Sitting.allows(self, start: Minute) -> Bool {
 
 table phrases(sitting: Sitting) -> Str {
   :matinee => "matinee"
-  :early   => "early show, early set, early performance, first set, 1st set"
-  :late    => "late show, late set, late performance, late night show, second set, 2nd set"
+  :early   => "early show, early set, early performance, first set, 1st set, first show, 1st show"
+  :late    => "late show, late set, late performance, late night show, second set, 2nd set, second show, 2nd show"
 }
 
-// A title that names several, as "Early & Late Show" does, names none.
+// A title that names several, as "Early & Late Show" does, names none. Nor does "Second
+// show added", which is usually on another night.
 pub fn parse(title: Str) -> Sitting? {
   segments = bills.segments_of(title).map(segment => names.words_of(segment))
-  if segments.any(words => names.has_phrase(words, "early and late")) { return none }
+  if segments.any(words => names.has_any_phrase(words, "early and late, show added")) {
+    return none
+  }
+
   [sitting] =
     Sitting.all.filter(each => segments.any(words => is_named(each, words))) else return none
   sitting
 }
 
 fn is_named(sitting: Sitting, words: [Text]) -> Bool {
-  (words is [word] and word == sitting.name) or names.has_any_phrase(words, phrases(sitting))
+  words.last() == sitting.name or names.has_any_phrase(words, phrases(sitting))
 }
 
 test parse {
   "Ana Ruiz (Early Show)"          => :early
   "LATE SHOW: Ana Ruiz"            => :late
   "Ana Ruiz - Late"                => :late
+  "Ana Ruiz Early"                 => :early
+  "Ana Ruiz - Second Show"         => :late
+  "Ana Ruiz - Second Show Added"   => none
   "Ana Ruiz Matinée"               => :matinee
   "Ana Ruiz, 2nd set"              => :late
   "Ana Ruiz - Early & Late Show"   => none

@@ -102,9 +102,11 @@ fn parse_one_clock(text: Str) -> ClockTime? {
     return (hour % 12 + if is_pm { 12 } else { 0 }) * 60 + minute
   }
 
-  // "8" and "8:00" could be either half of the day, which "08:00" can't.
-  if rest is none or hour_digits.size != 2 or hour > 23 { return none }
-  hour * 60 + minute
+  if rest is none or hour > 23 { return none }
+
+  // A concert at "8:00" is in the evening, and one at "08:00" is in the morning.
+  is_evening = hour_digits.size == 1 and hour > 0 and not compact.contains("h")
+  (hour + if is_evening { 12 } else { 0 }) * 60 + minute
 }
 
 type MinuteOfHour = Int where 0 <= it < 60

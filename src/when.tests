@@ -39,7 +39,10 @@ test clock {
   "Show: 8pm (doors 7pm)"  => "20:00"
   "Doors at 7pm"           => "19:00"
   "8pm - 11pm"             => "20:00"
-  "8:00"                   => "refused"
+  "8:00"                   => "20:00"
+  "08:00"                  => "8:00"
+  "1h30"                   => "1:30"
+  "8"                      => "refused"
   "7pm & 10pm"             => "refused"
   "25:00"                  => "refused"
   "20:60"                  => "refused"
