@@ -4,10 +4,15 @@
 SPEC.md is a brief, so these were decided without the owner.
 
 - **What does a feed look like?** Taken to be a CSV file with a header row, in local times.
-- **Is a festival a show?** Each day that's listed is one show. A pass for several days never is.
-- **Where does a listing without a time go, when it fits an early and a late show?** To neither.
+- **Is a festival a show?** Each day that's listed is one show, unless concerts are listed at its
+  venue that day, which are then counted in its place. A pass for several days never is, so a
+  festival that's only sold that way isn't counted.
+- **Where does a listing without a time go, when it fits an early and a late show?** To neither. It
+  adds no show, and its feed gets no credit for one.
 - **Which feed is right when one says that a show is off and another still sells it?** The one that
   says that it's off, since feeds go stale far more often than they invent a cancellation.
+- **How far apart are two performances?** Over 90 minutes. So if one feed gives only the doors at 7
+  and another only the headliner at 9, that's counted as two shows.
 
 ## Rules that must always hold
 1. A listing belongs to at most one show, and no listing goes missing from the account.
@@ -17,3 +22,44 @@ SPEC.md is a brief, so these were decided without the owner.
 5. A concert counts once, however many feeds list it and however they spell it.
 6. A postponed show counts once, on its new date, and a canceled one doesn't count.
 7. The shows by city, by genre and by week add up to the same total.
+
+## Other rules
+Reading
+- Cells may be separated by commas, semicolons, tabs or bars.
+- A row is skipped if it has no title, city or readable date, or more cells than the header.
+- A time, price or second date that can't be read is reported, and the row is used without it.
+- 03/05/2027 and times in UTC are refused as dates, since they don't say which night is meant.
+- "8:00" is in the evening. "08:00" and "10:30" are in the morning.
+- A show before 05:00 belongs to the night before. Midnight in the time column ends its own date,
+  and 00:00 in the date column means that there's no time.
+- If two feeds' files have the same name, all feeds go by their paths. One file can't be given twice.
+
+Matching
+- Case, accents, punctuation, "the", presenters and tour names are ignored, and so is one typo in a
+  word of five letters or a name of eight. Numbers have to match.
+- A support act's listing joins the headliner's only if some listing names both.
+- A feed that lists one act twice, over 60 minutes apart, means two shows.
+- "Early", "late" and "matinee" in titles keep shows apart, and stand in for a missing time.
+- A listing without a venue may be at any. A show that moves to another venue counts at both.
+- "Portland" joins "Portland, OR" unless another Portland is listed, and then it goes by its venue.
+- Any mention of VIP, a package, a shuttle or a meet and greet makes a listing an upgrade.
+- A feed's `type` can mark a listing as an extra, but can't make an extra a concert.
+
+Postponements
+- A show that's postponed with no new date isn't counted. "Rescheduled" alone means that the
+  listing has the new date.
+- A notice without a time applies to every performance that it could mean.
+- A support act that cancels doesn't cancel the show, but its new date moves the show.
+- A moved show keeps its time unless the notice gives another.
+- If feeds give two new dates, or point at each other's, the later wins.
+
+The digest
+- Weeks start on Monday, and those with no show aren't listed.
+- Without `--from` and `--to`, empty nights are counted from the first show in any city to the last.
+- A night is crowded for a genre if that genre alone has `--crowded` shows in the city.
+- A show's genre goes by a vote of its feeds, and a tie by the alphabet. A support act's listing
+  only votes if no other does.
+- A show's price is its cheapest paid ticket, and the typical price is the median over shows. A show
+  is free if its only price is zero, and free shows are counted apart.
+- Currencies are never converted. "$" or a bare number is in the one that its city names most often.
+- `--format listings` shows each listing's night and time after any move.
