@@ -1,5 +1,4 @@
 // Compares names as people spell them, whatever their case, accents, punctuation and small typos.
-import spelling
 import text_search
 import unicode
 
@@ -96,15 +95,21 @@ fn is_same_word_by_word(a: [Text], b: [Text]) -> Bool {
 // Numbers are never typos, since Symphony 5 isn't Symphony 9. Every two venues of a night are
 // compared, so the cheap tests come first.
 fn is_typo(a: Str, b: Str, min_chars: Int) -> Bool {
-  (here, there) = differing_parts(a, b)
+  (here, there) = differing_parts(a.bytes, b.bytes)
   could_be_slip(here)
     and could_be_slip(there)
     and max(a.char_count(), b.char_count()) >= min_chars
-    and spelling.distance(a, b, 1) is not none
+    and is_one_slip(a.char_list(), b.char_list())
+}
+
+// Whether at most one character was added, dropped or changed, or two neighbors were swapped.
+fn is_one_slip(a: [Char], b: [Char]) -> Bool {
+  (here, there) = differing_parts(a, b)
+  (here.size <= 1 and there.size <= 1) or (here is [x, y] and there is [p, q] and x == q and y == p)
 }
 
 // Returns what's left of each, without the start and the end that they share.
-fn differing_parts(a: [u8], b: [u8]) -> ([u8], [u8]) {
+fn differing_parts<T: Equal>(a: [T], b: [T]) -> ([T], [T]) {
   shorter = min(a.size, b.size)
   var start = 0, end = 0
   while start < shorter and a[start] == b[start] { start += 1 }

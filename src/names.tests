@@ -17,6 +17,8 @@ test are_same {
   "Ana Ruiz", "Anna Ruiz"     => true
   "Аквариум", "Аквариун"      => true
   "R.E.M.", "REM"             => true
+  "Radiohead", "Rudiohard"    => false
+  "Radiohead", "Radioheadaa"  => false
   "Muse", "Mute"              => false
   "Ensemble A", "Ensemble B"  => false
   "Ensemble", "Ensemble B"    => false
