@@ -197,7 +197,9 @@ fn Act.is_same(self, other: Act) -> Bool {
 fn Act.is_short_for(self, longer: Act) -> Bool {
   if @name.words.size < 2 and not longer.runs_on { return false }
   words = longer.name.words
-  for size in 1..words.size {
+
+  // A start of the longer name that has more words than this has bytes can't spell it.
+  for size in 1..min(words.size, @name.joined.size + 1) {
     if @name.is_same(Name(copy words[..size])) { return not words[size..].has("tribute") }
   }
 
