@@ -11,20 +11,21 @@ import ./calendar { Period }
 import ./digest
 import ./feeds { Feed }
 import ./report
+import ./show_list
 import ./survey { Survey }
 
 // Merges concert listings into distinct shows. Each FEED is a CSV file with the columns title,
 // venue, city and date.
 data Options {
   feeds: Files,
-  format: Format = :text,  // the digest as text or JSON, or each listing's outcome as CSV
+  format: Format = :text,  // the digest, or a CSV row for each show or each listing
   from: Date?,             // the first night to count, as YYYY-MM-DD
   to: Date?,               // the last night to count
   crowded: Positive = 3,   // how many shows make a night crowded
   top: Positive = 5,       // how many busy nights and gaps the text lists for each city
 } where not (from is some(first) and to is some(last) and first > last), "--from is after --to"
 
-type Format = text | json | listings
+type Format = text | json | shows | listings
 type Positive = Int where it >= 1
 
 type Files = List<cli.File> where it.size > 0, "name at least one feed"
@@ -78,6 +79,7 @@ fn output_of(found: Survey, options: Options) -> Text {
   match options.format {
     :text => report.write(digest.of(found, period, options.crowded), options.top)
     :json => "{json.pretty(json.encode(digest.of(found, period, options.crowded)))}\n"
+    :shows => show_list.write(calendar.entries_of(found.market.shows, period))
     :listings => audit.write(found.market, period)
   }
 }

@@ -39,6 +39,19 @@ test "each listing's outcome is printed, in either order of the feeds" with scen
   })
 }
 
+test "each show is printed once, with the feeds that list it" with scenarios {
+  // The writer quotes a whole row if a spreadsheet might misread a sign in it.
+  expected = """
+    show,night,time,city,venue,title,genre,price,feeds
+    "1","2027-03-05","20:00","Austin","Mohawk","The Night Hawks w/ Luna Vega","rock","$ 25.00","band / venue"
+
+    """
+  with_tool(() => {
+    expect run_command("--format shows --to 2027-03-05 venue.csv band.csv")
+      == CommandResult { stdout: expected }
+  })
+}
+
 test "feeds with one name go by their paths, and one file can't be two feeds" with scenarios {
   with_tool(() => {
     expect run_command("--format listings band.csv old/band.csv").stdout.contains("old/band.csv,2,")
