@@ -197,10 +197,12 @@ fn Act.is_same(self, other: Act) -> Bool {
 fn Act.is_short_for(self, longer: Act) -> Bool {
   if @name.words.size < 2 and not longer.runs_on { return false }
   words = longer.name.words
-
-  // A start of the longer name that has more words than this has bytes can't spell it.
-  for size in 1..min(words.size, @name.joined.size + 1) {
-    if @name.is_same(Name(copy words[..size])) { return not words[size..].has("tribute") }
+  var length = 0
+  for size in 1..words.size {
+    length += words[size - 1].size
+    if @name.could_be(size, length) and @name.is_same(Name(copy words[..size])) {
+      return not words[size..].has("tribute")
+    }
   }
 
   false

@@ -81,6 +81,11 @@ pub fn Name.is_same(self, other: Name) -> Bool {
     and tiny_words(@words) == tiny_words(other.words)
 }
 
+// Whether a name of so many words and bytes could be the same. A character has up to four bytes.
+pub fn Name.could_be(self, words: Int, bytes: Int) -> Bool {
+  words == @words.size or (bytes - @joined.size).abs() <= 4
+}
+
 // The B in "Ensemble B" and the II in "Part II" aren't slips of the finger.
 fn tiny_words(words: [Text]) -> List<Text> { words.filter(word => word.size <= 2) }
 
