@@ -1,30 +1,20 @@
 # Notes
 
 ## Open questions
-SPEC.md is a brief, so these were decided without the owner.
-
-- **What does a feed look like?** Taken to be a CSV file with a header row, in local times.
-- **Is a festival a show?** Each day that's listed is one show, unless concerts are listed at its
-  venue that day, which are then counted in its place. A pass for several days never is, so a
-  festival that's only sold that way isn't counted.
-- **Where does a listing without a time go, when it fits an early and a late show?** To neither. It
-  adds no show, and its feed gets no credit for one.
-- **Which feed is right when one says that a show is off and another still sells it?** The one that
-  says that it's off, since feeds go stale far more often than they invent a cancellation.
-- **How far apart are two performances?** Over 90 minutes. So if one feed gives only the doors at 7
-  and another only the headliner at 9, that's counted as two shows.
+None.
 
 ## Rules that must always hold
 1. A listing belongs to at most one show, and no listing goes missing from the account.
 2. A parking pass or an upgrade never counts as a show, and never sets a show's price.
 3. An early and a late performance stay separate, even when a listing without a time resembles both.
-4. The order of the feeds never changes the totals.
+4. The order of the feeds, and of their rows, never changes the totals.
 5. A concert counts once, however many feeds list it and however they spell it.
 6. A postponed show counts once, on its new date, and a canceled one doesn't count.
 7. The shows by city, by genre and by week add up to the same total.
 
 ## Other rules
 Reading
+- A feed's dates and times are local to the venue.
 - Cells may be separated by commas, semicolons, tabs or bars.
 - A row is skipped if it has no title, city or readable date, or more cells than the header.
 - A time, price or second date that can't be read is reported, and the row is used without it.
@@ -38,7 +28,13 @@ Matching
 - Case, accents, punctuation, "the", presenters and tour names are ignored, and so is one typo in a
   word of five letters or a name of eight. Numbers have to match.
 - A support act's listing joins the headliner's only if some listing names both.
+- Two times over 90 minutes apart are two shows.
 - A feed that lists one act twice, over 60 minutes apart, means two shows.
+- A listing without a time that fits an early and a late show joins neither. It adds no show, and
+  its feed gets no credit for one.
+- Each day of a festival that's listed is one show, unless concerts are listed at its venue that
+  day, which are then counted in its place. A pass for several days never is, so a festival that's
+  only sold that way isn't counted.
 - "Early", "late" and "matinee" in titles keep shows apart, and stand in for a missing time.
 - A listing without a venue may be at any. A show that moves to another venue counts at both.
 - "Portland" joins "Portland, OR" unless another Portland is listed, and then it goes by its venue.
@@ -46,6 +42,7 @@ Matching
 - A feed's `type` can mark a listing as an extra, but can't make an extra a concert.
 
 Postponements
+- When one feed says that a show is off and another still sells it, it's off.
 - A show that's postponed with no new date isn't counted. "Rescheduled" alone means that the
   listing has the new date.
 - A notice without a time applies to every performance that it could mean.
