@@ -127,3 +127,34 @@ test "a reader that goes away ends the tool with 141" with scenarios {
     expect process.wait_for_exit(1m) == 141
   })
 }
+
+// Runs the command on feeds that are given as a file's name and its text.
+fn expect_rows(format: Str, given: [(Str, Str)], expected: Str) {
+  scenarios.run(main, autostart: false, () => {
+    for (name, text) in given { write_file(name, text) }
+    result = run_command("--format {format} {given.map(feed => copy feed.0).join(" ")}")
+    expect result == CommandResult { stdout: "{expected}\n" }
+  })
+}
+
+test "a seller's extras add no show, and don't set the title or the price" with scenarios {
+  venue = """
+    title,venue,city,date,time,price
+    Muse,Moody Center,Austin,2027-03-05,8pm,60 USD
+    Bach Cello Suites,Bates Hall,Austin,2027-03-06,7pm,30 USD
+    """
+  seller = """
+    title,venue,city,date,time,price
+    Food & Beverage Voucher - Muse,Moody Center,Austin,2027-03-05,8pm,15 USD
+    Muse Premium Seating,Moody Center,Austin,2027-03-05,8pm,250 USD
+    Muse - Suites,Moody Center,Austin,2027-03-05,5pm,900 USD
+    Muse Pre-Show Party,Moody Center,Austin,2027-03-05,3pm,40 USD
+    Blanket Rental: Muse,Moody Center,Austin,2027-03-05,8pm,10 USD
+    """
+  expected = """
+    show,night,time,city,venue,title,genre,price,feeds
+    1,2027-03-05,20:00,Austin,Moody Center,Muse,unknown,USD 60.00,venue
+    2,2027-03-06,19:00,Austin,Bates Hall,Bach Cello Suites,unknown,USD 30.00,venue
+    """
+  expect_rows("shows", [("venue.csv", venue), ("seller.csv", seller)], expected)
+}
