@@ -1,3 +1,5 @@
+import ./samples
+
 fn kind(title: Str) -> Kind {
   kind_of(title, "", "Mohawk", bills.Bill(title, "").is_festival)
 }
@@ -65,4 +67,9 @@ test "the venue's name is no part of what's sold, unless it's the parking lot" {
 test "whatever the act is called, its parking pass and its upgrade aren't admission" (act: Text) {
   expect not kind("{act} - {each("Parking Pass", "VIP Upgrade")}").is_admission()
   expect not kind("{each("PARKING", "Upgrade")}: {act}").is_admission()
+}
+
+test "README.md gives every word that marks an upgrade, and no other" {
+  expect samples.words_in_readme("Upgrade").map(word => names.key_of(word)).sorted()
+    == upgrades.split(',').map(word => copy word.trim()).sorted()
 }

@@ -1,6 +1,7 @@
 // Makes listings for tests, by reading them as a feed.
 import ./feeds { Feed }
 import ./listings { Listing }
+import ./names
 
 // Each row is a feed's name, a title, a time and a venue, with bars between them. The last two may
 // be left out. All are in Austin on one night, and each listing's line is its place among the rows.
@@ -15,6 +16,15 @@ pub fn night_of(rows: [Str]) -> List<Listing> {
   }
 
   listings
+}
+
+const readme: [u8] = embed "../README.md"
+
+// Returns the words that README.md lists after a label in bold.
+pub fn words_in_readme(label: Str) -> List<Text> {
+  text = names.tidy(readme.utf8_lossy())
+  after = text.cut_text("**{label}:**").1 else panic("README.md has that label")
+  after.cut('.').0.split(',').map(word => copy word.trim())
 }
 
 // Writes the listings' lines in order, as in "1+3".

@@ -2,6 +2,8 @@
 import ./calendar { Period }
 import ./digest
 import ./report
+import ./samples
+import ./show_list
 
 type Source = venue | promoter | band
 type Town = austin | dallas
@@ -151,4 +153,47 @@ test "notices that tie are settled the same way in either order" {
     Muddled { source: :band, muddle: :put_off, is_saturday: false, start: 3 },
   ]
   expect digest_of(muddled_feeds(rows)) == digest_of(muddled_feeds(rows.reversed()))
+}
+
+// Each row is a title, a time, a price and a type, at one venue on one night.
+fn night_feed(name: Str, rows: [Text]) -> Feed {
+  lines = rows.map(row => "Mohawk,Austin,2027-03-05,{row}\n")
+  Feed { name, text: "venue,city,date,title,time,price,type\n{lines.join("")}" }
+}
+
+// What `--format shows` prints.
+fn shows_in(given: [Feed]) -> Text {
+  show_list.write(calendar.entries_of(of(given).market.shows, Period {}))
+}
+
+fn extra_words() -> List<Text> {
+  samples.words_in_readme("Parking") + samples.words_in_readme("Upgrade")
+}
+
+// Every way to list an extra for Muse that README.md promises, as a title and a type.
+fn extras() -> List<(Text, Text)> {
+  var found: List<(Text, Text)> = []
+  parts = samples.words_in_readme("Upgrade, as the whole of a later part of the title")
+  for word in extra_words() {
+    for title in ["Muse {word}", "{word}: Muse"] { found.push((title, "")) }
+  }
+
+  for word in extra_words() + parts {
+    for title in ["Muse - {word}", "Muse: {word}", "Muse ({word})", "Muse [{word}] - Sold Out"] {
+      found.push((title, ""))
+    }
+
+    found.push(("Muse", word))
+  }
+
+  found
+}
+
+test "no extra changes a show's count, title, time or price" {
+  venue = night_feed("venue", ["Muse,8pm,60"])
+  alone = shows_in([venue])
+  for (title, label) in extras() {
+    rows = ["{title},8pm,10,{label}", "{title.upper_ascii()},3pm,10,{label}"]
+    expect shows_in([venue, night_feed("seller", rows)]) == alone
+  }
 }
