@@ -38,8 +38,8 @@ Matching
 - "Early", "late" and "matinee" in titles keep shows apart, and stand in for a missing time.
 - A listing without a venue may be at any. A show that moves to another venue counts at both.
 - "Portland" joins "Portland, OR" unless another Portland is listed, and then it goes by its venue.
-- Any mention of VIP, a package, a shuttle or a meet and greet makes a listing an upgrade.
-- A feed's `type` can mark a listing as an extra, but can't make an extra a concert.
+- A feed's `type` can mark a listing as an extra, but can't make an extra a concert. A `type` of
+  "suite" marks an upgrade.
 
 Postponements
 - When one feed says that a show is off and another still sells it, it's off.

@@ -20,12 +20,14 @@ pub fn Kind.is_admission(self) -> Bool {
   }
 }
 
+// README.md gives these words too.
 const upgrades = """
   upgrade, upgrades, add on, addon, add ons, vip, meet and greet, meet greet, m and g, fast lane,
   fast pass, skip the line, early entry, lounge access, lounge pass, club access, soundcheck,
   sound check, merch bundle, package, hospitality, camping pass, camping only, shuttle, locker rental,
   lawn chair, not a concert ticket, not an event ticket, not a ticket, ticket not included,
-  tickets not included, no ticket included, no admission, does not include
+  tickets not included, no ticket included, no admission, does not include, voucher,
+  premium seating, premium seats, pre show party, preshow party, blanket rental
   """
 
 const several_days = """
@@ -47,6 +49,7 @@ pub fn kind_of(title: Str, label: Str, venue: Str, is_festival: Bool) -> Kind {
 
   if segments.any(words => sells_parking(words)) or is_parking_lot(place) { return :parking }
   if segments.any(words => has_any_phrase(words, upgrades)) { return :upgrade }
+  if sells_suite(segments) { return :upgrade }
   if pass_of(segments) is some(pass) { return pass }
   if is_festival { :festival } else { :concert }
 }
@@ -76,6 +79,11 @@ fn sells_parking(words: [Text]) -> Bool {
 
 const lots =
   "{passes}, {tickets}, permit, only, for, north, south, east, west, red, blue, green, gold"
+
+// The word has to stand alone after the act's name, since "Bach Cello Suites" is a concert.
+fn sells_suite(segments: [List<Text>]) -> Bool {
+  segments[1..].any(words => words is ["suite" | "suites"])
+}
 
 fn is_parking_lot(place: [Text]) -> Bool {
   place.last() == "parking" or names.has_phrase(place, "parking lots")

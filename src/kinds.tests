@@ -48,6 +48,10 @@ test "a name that only sounds like an extra is a concert" {
     "Three Day Threshold",
     "Green Day Tickets",
     "The VIPs",
+    "Bach Cello Suites",
+    "Bach: Cello Suites",
+    "Suite: Judy Blue Eyes",
+    "Holst - Suite No. 1",
   )
   expect kind(title) == :concert
 }
