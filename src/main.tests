@@ -158,3 +158,21 @@ test "a seller's extras add no show, and don't set the title or the price" with 
     """
   expect_rows("shows", [("venue.csv", venue), ("seller.csv", seller)], expected)
 }
+
+test "a concert that says VIP tickets or parking are available is counted" with scenarios {
+  venue = """
+    title,venue,city,date,time,price
+    Muse (GA & VIP tickets available),Moody Center,Austin,2027-03-05,8pm,60 USD
+    Muse Parking Pass (few available),Moody Center,Austin,2027-03-05,8pm,20 USD
+    Muse VIP Package,Moody Center,Austin,2027-03-05,8pm,200 USD
+    Iron Owls (parking available),Mohawk,Austin,2027-03-06,9pm,15 USD
+    """
+  expected = """
+    feed,line,outcome,show,night,time,city,venue,title
+    venue,2,counted,1,2027-03-05,20:00,Austin,Moody Center,Muse (GA & VIP tickets available)
+    venue,3,parking,,2027-03-05,20:00,Austin,Moody Center,Muse Parking Pass (few available)
+    venue,4,upgrade,,2027-03-05,20:00,Austin,Moody Center,Muse VIP Package
+    venue,5,counted,2,2027-03-06,21:00,Austin,Mohawk,Iron Owls (parking available)
+    """
+  expect_rows("listings", [("venue.csv", venue)], expected)
+}
