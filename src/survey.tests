@@ -197,3 +197,34 @@ test "no extra changes a show's count, title, time or price" {
     expect shows_in([venue, night_feed("seller", rows)]) == alone
   }
 }
+
+// Writes the lines of each show's listings, and then the line and kind of each that's set aside.
+fn outcomes_of(titles: [Text]) -> List<Text> {
+  found = of([night_feed("venue", titles.map(title => "{title},8pm"))]).market
+  found.shows.map(show => samples.lines_of(show.listings)).sorted()
+    + found.set_aside.map(each => "{each.listing.line} {each.listing.kind.label}").sorted()
+}
+
+table Headline | title: Str {
+  muse         | "Muse"
+  toured       | "Muse World Tour"
+  owls         | "Iron Owls w/ Luna Vega"
+  unspelled    | "!!!"
+  festival     | "Riverside Festival"
+  weekend      | "Riverside Festival - 3-Day Pass"
+  parking      | "Muse Parking Pass"
+  suites       | "Muse - Suites"
+}
+
+data Remarked { headline: Headline, offer: u8?, is_bracketed: Bool }
+
+test "a remark on what's available changes nothing about a listing" (rows: List<Remarked>) {
+  offers = extra_words() + ["few", "suites", "GA & VIP tickets", "3-day passes", "day passes"]
+  remarked = rows.map(row => {
+    offer = offers[Int(row.offer else return copy row.headline.title) % offers.size]
+    remark = if row.is_bracketed { "({offer} available)" } else { "- {offer} AVAILABLE!" }
+    "{row.headline.title} {remark}"
+  })
+
+  expect outcomes_of(remarked) == outcomes_of(rows.map(row => copy row.headline.title))
+}
