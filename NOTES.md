@@ -38,6 +38,8 @@ Matching
 - "Early", "late" and "matinee" in titles keep shows apart, and stand in for a missing time.
 - A listing without a venue may be at any. A show that moves to another venue counts at both.
 - "Portland" joins "Portland, OR" unless another Portland is listed, and then it goes by its venue.
+- A remark that ends in "available" doesn't make a listing a festival pass either. It never names
+  the headliner, but an act that it names is on the bill.
 - A feed's `type` can mark a listing as an extra, but can't make an extra a concert. A `type` of
   "suite" marks an upgrade.
 

@@ -60,15 +60,33 @@ pub fn segments_of(title: Str) -> List<Text> {
 
 const brackets = ascii_set("|()[]*")
 
+// A later segment that ends in "available" is an offer, as in "Muse (parking available)". It's only
+// a remark, and the other segments say what's being sold.
+pub data Segments { subject: List<Text> = [], offers: List<Text> = [] }
+
+pub fn Segments.new(title: Str) -> Segments {
+  var found = Segments {}
+  for at, segment in take segments_of(title) {
+    is_offer = at > 0 and names.words_of(segment).last() == "available"
+    if is_offer { found.offers.push(segment) } else { found.subject.push(segment) }
+  }
+
+  found
+}
+
 // `support` is the feed's own list of support acts, and may be empty.
 pub fn Bill.new(title: Str, support: Str) -> Bill {
-  written = units_of(title)
+  Segments { subject, offers } = Segments(title)
+  written = units_of(subject)
   all = written.filter(unit => not is_note(unit))
+
+  // An offer is never the headliner, but may name an act: "Muse (w/ Luna Vega, seats available)".
+  offered = units_of(offers).filter(unit => not is_note(unit))
 
   // A festival's name only stands for the bill when nothing else does, since many shows share it.
   performers = all.filter(unit => not names_festival(unit))
   units = if performers.is_empty() { all } else { performers }
-  first = units.first() else return literal_bill(title)
+  first = units.first() else return literal_bill(title, offered)
   var headliner = copy readings_of(first).first_items(2)
 
   // The headliner may be in a tour's name, or come after it, as in "Drones Tour: Muse".
@@ -78,15 +96,17 @@ pub fn Bill.new(title: Str, support: Str) -> Bill {
 
   // A first word that looks like a note may be a band after all, such as Thursday or Live.
   doubtful = written.first_items(1).filter(unit => unit.size == 1 and is_note(unit))
-  acts = (units + doubtful + units_of(support)).flat_map(unit => readings_of(unit))
-  leads = segments_of(title)
-    .filter_map(segment => copy units_of(segment).first())
+  acts = (units + offered + doubtful + units_of(segments_of(support))).flat_map(
+    unit => readings_of(unit)
+  )
+  leads = (subject + offers)
+    .filter_map(segment => copy units_of([copy segment]).first())
     .flat_map(unit => copy readings_of(unit).first_items(2))
   Bill { headliner, leads, acts, is_festival: performers.is_empty() }
 }
 
 // The title has nothing that looks like an act, as with the bands !!! and Live.
-fn literal_bill(title: Str) -> Bill {
+fn literal_bill(title: Str, offered: [List<Text>]) -> Bill {
   name = segments_of(title).first() else title
   words = without_articles(names.words_of(name))
   act = Act {
@@ -94,15 +114,16 @@ fn literal_bill(title: Str) -> Bill {
     runs_on: false,
   }
 
-  Bill { headliner: [act], leads: [act], acts: [act], is_festival: false }
+  acts = [act] + offered.flat_map(unit => readings_of(unit))
+  Bill { headliner: [act], leads: acts, acts, is_festival: false }
 }
 
 pub fn names_festival(words: [Text]) -> Bool { words.has("festival") or words.has("fest") }
 
 // Returns the runs of words that may each name an act. Commas and the like become "and".
-fn units_of(title: Str) -> List<List<Text>> {
+fn units_of(segments: [Text]) -> List<List<Text>> {
   var units = List<List<Text>>()
-  for segment in segments_of(title) {
+  for segment in segments {
     var text = segment.replace("w/", " with ").replace("W/", " with ").replace("@", " at ")
     for mark in ["+", ",", "/", ";"] { text = text.replace(mark, " and ") }
     units.append(split_at_dividers(headliner_first(without_credits(names.words_of(text)))))

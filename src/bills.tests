@@ -34,6 +34,8 @@ test are_alike {
   "Muse", "Muse Album Release Show"                    => true
   "Muse", "Muse 18+"                                   => true
   "Muse", "Muse in Austin"                             => true
+  "Luna Vega", "Muse (w/ Luna Vega, seats available)"  => true
+  "Muse", "KUTX presents: Muse tickets available"      => true
   "Thursday", "Thursday w/ Cursive"                    => true
   "Thursday: Muse", "Thursday: Cursive"                => false
   "Ana Ruiz Trio", "Ana Ruiz Quartet"                  => true

@@ -43,7 +43,7 @@ const tickets = "ticket, tickets, ga, admission"
 // of a parking pass, since many feeds call everything a concert.
 pub fn kind_of(title: Str, label: Str, venue: Str, is_festival: Bool) -> Kind {
   place = names.words_of(venue)
-  segments = (bills.segments_of(title) + [copy label]).map(
+  segments = (bills.Segments(title).subject + [copy label]).map(
     segment => without_venue(names.words_of(segment), place)
   )
 

@@ -14,6 +14,8 @@ test kind {
   "Night Hawks (VIP Parking)"                  => :parking
   "Riverside Fest 3-Day Parking Pass"          => :parking
   "Night Hawks Park & Ride"                    => :parking
+  "Parking Available - Night Hawks"            => :parking
+  "Night Hawks - VIP Package (available)"      => :upgrade
   "Night Hawks Shuttle"                        => :upgrade
   "Night Hawks - Hospitality Package"          => :upgrade
   "Night Hawks VIP Upgrade"                    => :upgrade
@@ -60,6 +62,7 @@ test "the feed's label can mark an extra, but can't unmark one" {
   expect kind_of("Night Hawks", "Parking", "Mohawk", false) == :parking
   expect kind_of("Night Hawks", "add-on", "Mohawk", false) == :upgrade
   expect kind_of("Riverside", "festival_pass", "Zilker Park", false) == :multi_day_pass
+  expect kind_of("Night Hawks (VIP available)", "VIP available", "Mohawk", false) == :upgrade
   expect kind_of("Night Hawks Parking", "Concert", "Mohawk", false) == :parking
 }
 
