@@ -176,3 +176,66 @@ test "a concert that says VIP tickets or parking are available is counted" with 
     """
   expect_rows("listings", [("venue.csv", venue)], expected)
 }
+
+test "a listing at the time of another's doors is the same show" with scenarios {
+  venue = """
+    title,venue,city,date,time,price
+    Muse,Moody Center,Austin,2027-03-05,Doors 6pm / Show 8pm,60 USD
+    """
+  promoter = """
+    title,venue,city,date,time,price
+    Muse,Moody Center,Austin,2027-03-05,6pm,55 USD
+    """
+  band = """
+    title,venue,city,date,time,price
+    Muse,Moody Center,Austin,2027-03-05,18:00,
+    """
+  expected = """
+    show,night,time,city,venue,title,genre,price,feeds
+    1,2027-03-05,20:00,Austin,Moody Center,Muse,unknown,USD 55.00,band / promoter / venue
+    """
+  expect_rows(
+    "shows",
+    [("venue.csv", venue), ("promoter.csv", promoter), ("band.csv", band)],
+    expected,
+  )
+}
+
+test "a listing with only its doors is the next show" with scenarios {
+  venue = """
+    title,venue,city,date,time,price
+    Muse,Moody Center,Austin,2027-03-05,Doors 6pm,60 USD
+    Ana Ruiz,Elephant Room,Austin,2027-03-06,Doors 9pm,12 USD
+    """
+  band = """
+    title,venue,city,date,time,price
+    Muse,Moody Center,Austin,2027-03-05,8pm,
+    Ana Ruiz,Elephant Room,Austin,2027-03-06,8pm,20 USD
+    Ana Ruiz,Elephant Room,Austin,2027-03-06,10:30pm,18 USD
+    """
+  expected = """
+    show,night,time,city,venue,title,genre,price,feeds
+    1,2027-03-05,20:00,Austin,Moody Center,Muse,unknown,USD 60.00,band / venue
+    2,2027-03-06,20:00,Austin,Elephant Room,Ana Ruiz,unknown,USD 20.00,band
+    3,2027-03-06,22:30,Austin,Elephant Room,Ana Ruiz,unknown,USD 12.00,band / venue
+    """
+  expect_rows("shows", [("venue.csv", venue), ("band.csv", band)], expected)
+}
+
+test "doors don't join two performances that one feed lists" with scenarios {
+  venue = """
+    title,venue,city,date,time,price
+    Ana Ruiz,Elephant Room,Austin,2027-03-05,6pm,20 USD
+    Ana Ruiz,Elephant Room,Austin,2027-03-05,8pm,25 USD
+    """
+  band = """
+    title,venue,city,date,time,price
+    Ana Ruiz,Elephant Room,Austin,2027-03-05,Doors 6pm / Show 8pm,
+    """
+  expected = """
+    show,night,time,city,venue,title,genre,price,feeds
+    1,2027-03-05,18:00,Austin,Elephant Room,Ana Ruiz,unknown,USD 20.00,venue
+    2,2027-03-05,20:00,Austin,Elephant Room,Ana Ruiz,unknown,USD 25.00,band / venue
+    """
+  expect_rows("shows", [("venue.csv", venue), ("band.csv", band)], expected)
+}
