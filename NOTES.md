@@ -1,12 +1,15 @@
 # Notes
 
 ## Open questions
-None.
+- **Can a listing that gives both its doors and its show time take another's show time?** Taken to
+  be no. "Doors 6pm / Show 8pm" and "Doors 8pm / Show 10pm" are an early and a late show, even from
+  two feeds, since rule 3 comes first.
 
 ## Rules that must always hold
 1. A listing belongs to at most one show, and no listing goes missing from the account.
 2. A parking pass or an upgrade never counts as a show, and never sets a show's price.
-3. An early and a late performance stay separate, even when a listing without a time resembles both.
+3. An early and a late performance stay separate, even when a listing without a time resembles both,
+   and whatever their doors.
 4. The order of the feeds, and of their rows, never changes the totals.
 5. A concert counts once, however many feeds list it and however they spell it.
 6. A postponed show counts once, on its new date, and a canceled one doesn't count.
@@ -28,7 +31,7 @@ Matching
 - Case, accents, punctuation, "the", presenters and tour names are ignored, and so is one typo in a
   word of five letters or a name of eight. Numbers have to match.
 - A support act's listing joins the headliner's only if some listing names both.
-- Two times over 90 minutes apart are two shows.
+- Two plain times over 90 minutes apart are two shows.
 - A feed that lists one act twice, over 60 minutes apart, means two shows.
 - A listing without a time that fits an early and a late show joins neither. It adds no show, and
   its feed gets no credit for one.
@@ -42,6 +45,14 @@ Matching
   the headliner, but an act that it names is on the bill.
 - A feed's `type` can mark a listing as an extra, but can't make an extra a concert. A `type` of
   "suite" marks an upgrade.
+
+Doors
+- They're read from the time, from a `doors` column, or from a title that has the listing's only
+  time. Doors that can't be read, or aren't before the show, are ignored if there's a show time.
+- If a listing could take several show times, it takes the first that joins no two performances. One
+  that's given with its doors comes before any other.
+- If one listing has to keep its time, so do the others at that time that could be the same show.
+- A notice of a new date finds its show by the doors too.
 
 Postponements
 - When one feed says that a show is off and another still sells it, it's off.
@@ -61,4 +72,5 @@ The digest
 - A show's price is its cheapest paid ticket, and the typical price is the median over shows. A show
   is free if its only price is zero, and free shows are counted apart.
 - Currencies are never converted. "$" or a bare number is in the one that its city names most often.
-- `--format listings` shows each listing's night and time after any move.
+- `--format listings` shows each listing's night and time after any move, and its show's time in
+  place of the doors'.

@@ -10,7 +10,7 @@ import ./notices { Status }
 import ./prices { Price }
 import ./sittings
 import ./venues { Venue }
-import ./when { ClockTime, Stamp, When }
+import ./when { Stamp, Times, When }
 
 pub data Feed { name: Text, text: Text }
 pub Feed is Ordered
@@ -30,6 +30,7 @@ table Column | headings: Str                                   | is_required: Bo
   city       | "city,venue city,town"                          | true
   date       | "date,event date,start date,datetime,starts at" | true
   time       | "time,show time,start time,doors"               | false
+  doors      | "doors"                                         | false
   support    | "support,support acts,openers"                  | false
   kind       | "type,ticket type,listing type,kind"            | false
   status     | "status,event status"                           | false
@@ -143,6 +144,7 @@ fn read_listing(feed: Str, line: Size, row: Row, width: Size, edit ignored: List
     night: at.night,
     // A pass is good all day, whenever its feed says that the gates open.
     start: if kind == :day_pass { none } else { at.start },
+    doors: if kind == :day_pass { none } else { at.doors },
     sitting: sittings.parse(title),
     status,
     former,
@@ -156,8 +158,9 @@ data Schedule { at: When, status: Status, former: List<Former> }
 fn read_schedule(title: Str, row: Row, edit ignored: List<Text>) -> Schedule {
   bad_date = BadRow { message: "can't read the date \"{row.as_written(:date)}\"" }
   stamp = when.parse_stamp(row.get(:date)) else fail bad_date
-  clock = read_clock(row, edit ignored) else stamp.clock else clock_in_title(title)
-  listed = when.night_of(stamp.date, clock) else fail bad_date
+  given = read_times(row, edit ignored) else stamp.times() else times_in_title(title)
+  times = with_doors_column(given, row)
+  listed = when.night_of(stamp.date, times) else fail bad_date
 
   notice = notices.parse(title, row.get(:status), stamp.date)
   new_date = read_other_date(row.get(:new_date), notice.to, edit ignored)
@@ -165,11 +168,11 @@ fn read_schedule(title: Str, row: Row, edit ignored: List<Text>) -> Schedule {
   var at = listed
   var former: List<Former> = [Former { at: listed, is_time_given: true }]
   if new_date is some(to) {
-    at = when.night_of(to.date, to.clock else clock) else fail bad_date
+    at = when.night_of(to.date, times_on(to, times)) else fail bad_date
   }
 
   if old_date is some(from) {
-    was = when.night_of(from.date, from.clock else clock) else fail bad_date
+    was = when.night_of(from.date, times_on(from, times)) else fail bad_date
     former.push(Former { at: was, is_time_given: from.clock is not none })
   }
 
@@ -179,6 +182,11 @@ fn read_schedule(title: Str, row: Row, edit ignored: List<Text>) -> Schedule {
   Schedule { at, status, former }
 }
 
+// The listing's own times, doors and all, hold on another date unless that gives a different one.
+fn times_on(other: Stamp, own: Times?) -> Times? {
+  if other.clock is none or other.clock == own?.start { own } else { other.times() }
+}
+
 // The column's date is preferred to one in the title.
 fn read_other_date(cell: Str, in_title: Date?, edit ignored: List<Text>) -> Stamp? {
   if when.parse_stamp(cell) is some(stamp) { return stamp }
@@ -186,24 +194,37 @@ fn read_other_date(cell: Str, in_title: Date?, edit ignored: List<Text>) -> Stam
   Stamp { date: try in_title, clock: none }
 }
 
-fn read_clock(row: Row, edit ignored: List<Text>) -> ClockTime? {
+fn read_times(row: Row, edit ignored: List<Text>) -> Times? {
   cell = row.get(:time)
   if cell.is_empty() { return none }
-  clock = when.parse_clock(cell)
-  if clock is none { ignored.push("can't read the time \"{cell}\"") }
-  clock
+  times = when.parse_times(cell)
+  if times is none { ignored.push("can't read the time \"{cell}\"") }
+  times
+}
+
+// A column that's headed "doors" is also the time column, if the feed has no other.
+fn with_doors_column(given: Times?, row: Row) -> Times? {
+  cell = when.parse_times(row.get(:doors)) else return given
+  doors = cell.doors else cell.start
+  is_time_column = row.positions[Int(Column.doors)] == row.positions[Int(Column.time)]
+  if given is some(times) and not is_time_column { return times.with_doors(doors) }
+  Times { start: cell.start, doors }
 }
 
 // Finds the time in "Night Hawks (10pm show)" or "Night Hawks 19:30". It has to have a digit, since
 // Midnight is a band, and can't be the title's first word or look like a date.
-fn clock_in_title(title: Str) -> ClockTime? {
+fn times_in_title(title: Str) -> Times? {
   for at, segment in bills.segments_of(title) {
     text = segment.lower_ascii().trim_suffix("show").replace(" pm", "pm").replace(" am", "am")
     words = text.words().list()
     if words.size <= Int(at == 0) { continue }
     last = words[words.size - 1]
     is_time = last.bytes[0].is_digit() and (last.contains(":") or last.ends_with("m"))
-    if is_time and when.parse_clock(last) is some(clock) { return clock }
+    if not is_time { continue }
+
+    // Only a later segment can give the doors, since "The Doors 8pm" doesn't.
+    whole = if at > 0 { when.parse_times(segment) } else { none }
+    if (whole else when.parse_times(last)) is some(times) { return times }
   }
 
   none

@@ -40,6 +40,22 @@ test "a time in the title is used if there's no other" {
     == [22 * 60, 21 * 60 + 30, -1, 19 * 60 + 30, -1]
 }
 
+// Writes each listing's doors, and then its start.
+fn times_in(headings: Str, rows: [Str]) -> List<Text> {
+  lines = rows.map(row => "Mohawk,Austin,2027-03-05,{row}\n")
+  contents_of("venue,city,date,{headings}\n{lines.join("")}").listings
+    .map(each => [each.doors, each.start].filter_map(time => when.clock_text(try time)).join(" "))
+}
+
+test "the doors may be in a column of their own, or in the title" {
+  expect times_in("title,doors", ["Muse,6pm", "Muse,Doors 6pm / Show 8pm"])
+    == ["18:00 18:00", "18:00 20:00"]
+  expect times_in("title,doors,time", ["Muse,6pm,8pm", "Muse,6pm,", "Muse,8pm,8pm", "Muse,?!,8pm"])
+    == ["18:00 20:00", "18:00 18:00", "20:00", "20:00"]
+  expect times_in("title", ["Muse (Doors 6pm)", "Muse - Doors 6pm / Show 8pm", "The Doors 8pm"])
+    == ["18:00 18:00", "18:00 20:00", "20:00"]
+}
+
 test "a bad row is skipped, and a bad time or price is only ignored" {
   text = """
     title,venue,city,date,time,price

@@ -11,7 +11,8 @@ import ./when { Minute, When }
 // When a show was going to be. If the feed didn't give that time, `at` has the present one.
 pub data Former { at: When, is_time_given: Bool }
 
-// `night` and `start` are the newest that the listing knows of.
+// `night` and `start` are the newest that the listing knows of. `doors` is before `start`, or equal
+// to it if the doors are all that's known.
 pub data Listing {
   feed: Text,
   line: Size,
@@ -22,9 +23,16 @@ pub data Listing {
   venue: Venue,
   night: Date,
   start: Minute?,
+  doors: Minute?,
   sitting: Sitting?,
   status: Status,
   former: List<Former>,
   genre: Text?,
   price: Price?,
+}
+
+pub fn Listing.at(self) -> When { When { night: @night, start: @start, doors: @doors } }
+
+pub fn Listing.placed(self, at: When) -> Listing {
+  Listing { ..self, night: at.night, start: at.start, doors: at.doors }
 }

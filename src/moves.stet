@@ -1,5 +1,6 @@
 // When one feed says that a show has moved, this moves the other feeds' stale listings after it.
 import time { Date }
+import ./doors
 import ./engagements
 import ./listings { Listing }
 import ./shows { Show }
@@ -10,9 +11,15 @@ data Move { trace: Listing, is_time_given: Bool, to: When }
 
 // Of two moves that disagree, the greater wins. The rest of the key is there so that the order of a
 // feed's rows makes no difference.
-fn Move.order(self) -> (Date, Int, Int, (Str, Str, Str)) {
-  (@to.night, @to.start else 0, @trace.start else 0, (@trace.title, @trace.venue.name, @trace.feed))
+fn Move.order(self) -> ((Date, Int, Int), (Str, Str, Str), (Int, Int)) {
+  (
+    (@to.night, @to.start else 0, @trace.start else 0),
+    (@trace.title, @trace.venue.name, @trace.feed),
+    (@to.doors else 0, @trace.doors else 0),
+  )
 }
+
+fn Move.goes_later(self) -> Bool { @to.night >= @trace.night }
 
 // A city and a date.
 type Night = (Text, Date)
@@ -21,9 +28,12 @@ fn night_of(listing: Listing) -> Night { (copy listing.city, listing.night) }
 
 pub fn follow(edit listings: List<Listing>) {
   var moves = moves_in(listings).group_by(move => night_of(move.trace))
-  for move in take replacements(moves) { moves.get_or_insert(night_of(move.trace), []).push(move) }
-
   var residents = List.filled_by(listings.size, at => at).group_by(at => night_of(listings[at]))
+  for night, edit notes in moves {
+    settle_doors(edit listings, residents.get(night) else [], edit notes)
+  }
+
+  for move in take replacements(moves) { moves.get_or_insert(night_of(move.trace), []).push(move) }
 
   // A sweep follows any number of moves in its own direction. The last goes later, so feeds that
   // each point at the other's date end up at the later one.
@@ -31,14 +41,37 @@ pub fn follow(edit listings: List<Listing>) {
     var nights = moves.keys().sorted()
     if not goes_later { nights.reverse() }
     for night in nights {
-      due = (moves.get(night) else panic("it's a key")).filter(
-        move => (move.to.night >= night.1) == goes_later
-      )
-      if due.is_empty() { continue }
+      edit notes = moves.get(night) else panic("it's a key")
+      if not notes.any(move => move.goes_later() == goes_later) { continue }
       here = residents.swap_remove(night) else continue
-      move_out(edit listings, here, due)
+
+      // Listings may have arrived since this night's doors were settled.
+      settle_doors(edit listings, here, edit notes)
+      move_out(edit listings, here, notes.filter(move => move.goes_later() == goes_later))
       for at in here { residents.get_or_insert(night_of(listings[at]), []).push(at) }
     }
+  }
+}
+
+// Settles the doors of one night's listings, which are at the positions in `here`, together with
+// the traces of those that have left. Otherwise a notice at the doors' time would miss its own
+// show.
+fn settle_doors(edit listings: List<Listing>, here: [Int], edit moves: List<Move>) {
+  if here.all(at => listings[at].doors is none) and moves.all(move => move.trace.doors is none) {
+    return
+  }
+
+  var all = here.map(at => copy listings[at]) + moves.map(move => copy move.trace)
+  doors.settle(edit all)
+  for index, at in here { listings[at] = all[index] }
+  for index, edit move in moves {
+    trace = all[here.size + index]
+    keeps_its_time = move.to.start == move.trace.start
+    if keeps_its_time {
+      move.to = When { ..move.to, start: trace.start, doors: trace.doors }
+    }
+
+    move.trace = trace
   }
 }
 
@@ -48,9 +81,9 @@ fn moves_in(listings: [Listing]) -> List<Move> {
     if not listing.kind.is_admission() { continue }
     for former in listing.former {
       moves.push(Move {
-        trace: Listing { ..listing, night: former.at.night, start: former.at.start },
+        trace: listing.placed(former.at),
         is_time_given: former.is_time_given,
-        to: When { night: listing.night, start: listing.start },
+        to: listing.at(),
       })
     }
   }
@@ -65,8 +98,8 @@ fn replacements(moves: Map<Night, List<Move>>) -> List<Move> {
     for move in night {
       later = night.filter(other => other.to.night > move.to.night and is_same_show(move, other))
       last = later.max_by(other => other.order()) else continue
-      start = move.to.start else last.trace.start
-      trace = Listing { ..last.trace, night: move.to.night, start }
+      times = if move.to.start is none { last.trace.at() } else { move.to }
+      trace = last.trace.placed(When { ..times, night: move.to.night })
       found.push(Move { trace, is_time_given: true, to: last.to })
     }
   }
@@ -112,8 +145,8 @@ fn targets_of(performances: [Show], moves: [Move]) -> List<When?> {
 
   for move in moves.sorted_by(each => each.order()) {
     fits = shows.best_fits(performances, move.trace)
-    start = if fits.size == 1 { move.to.start } else { none }
-    for at in fits { targets[at] = When { night: move.to.night, start } }
+    to = if fits.size == 1 { move.to } else { When { night: move.to.night, start: none } }
+    for at in fits { targets[at] = to }
   }
 
   targets
@@ -131,5 +164,7 @@ fn has_changed_time(only: Show, move: Move) -> Bool {
 fn move_listing(edit listing: Listing, to: When) {
   if to.night != listing.night { listing.status = :on }
   listing.night = to.night
-  listing.start = to.start else listing.start
+  if to.start is none or to.start == listing.start { return }
+  listing.start = to.start
+  listing.doors = to.doors
 }

@@ -19,6 +19,7 @@ fn calendar_of(rows: [Str]) -> Text {
   }
 
   follow(edit all)
+  doors.settle(edit all)
   market.merge(all).shows
     .map(show => {
       start = show.start().map(minute => when.clock_text(minute)) else "-"
@@ -81,6 +82,27 @@ test "a second move of the early show doesn't take the late one along" {
     "c | Muse | 19 | 19:00 | | 05",
     "d | Muse | 05 | 19:00",
   ]) == "12 22:00 on x2, 19 19:00 on x2"
+}
+
+test "a show that's given two new dates is one, though a notice has the time of its doors" {
+  (first, second) = each(("6pm", "Doors 6pm / Show 8pm"), ("8pm", "Doors 6pm"))
+  (day, other_day) = each((12, 19), (19, 12))
+  expect calendar_of(["a | Muse | 05 | {first} | {day}", "b | Muse | 05 | {second} | {other_day}"])
+    == "19 20:00 on x2"
+}
+
+test "a notice that gives only the doors doesn't make them a show time" {
+  expect calendar_of(["a | Muse | 05", "b | Muse | 05 | Doors 6pm | 19", "c | Muse | 19 | 8pm"])
+    == "19 20:00 on x3"
+}
+
+test "the late show's doors don't take the early show along when it moves" {
+  expect calendar_of([
+    "a | Muse | 05 | 6pm",
+    "a | Muse | 05 | 8pm | 02",
+    "b | Muse | 05 | Doors 6pm / Show 8pm",
+    "c | Iron Owls | 05 | 9pm | 19",
+  ]) == "2 20:00 on x2, 5 18:00 on x1, 19 21:00 on x1"
 }
 
 test "feeds that point at each other's dates make one show, on the later" {

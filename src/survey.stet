@@ -1,5 +1,6 @@
 // Takes the feeds all the way from their text to a market of shows.
 import ./cities { Mention }
+import ./doors
 import ./feeds { Feed, Problem }
 import ./listings { Listing }
 import ./market { Market }
@@ -28,6 +29,7 @@ fn of_sorted(sorted: [Feed]) -> Survey {
 
   settle_cities(edit all)
   moves.follow(edit all)
+  doors.settle(edit all)
   Survey { feeds: sorted.map(feed => copy feed.name), market: market.merge(all), problems }
 }
 

@@ -13,18 +13,33 @@ pub type Minute = Int where dawn <= it < minutes_per_day + dawn
 // A time on the clock, in minutes since midnight.
 pub type ClockTime = Int where 0 <= it < minutes_per_day
 
-pub data When { night: Date, start: Minute? }
+// `doors` is before `start`, or equal to it if the doors are all that's known.
+pub data When { night: Date, start: Minute?, doors: Minute? = none }
+
+// What's in a cell for a time. Its `doors` are like a When's.
+pub data Times { start: ClockTime, doors: ClockTime? = none }
+
+// Adds the doors to a show's time, unless they don't open before it.
+pub fn Times.with_doors(self, doors: ClockTime?) -> Times {
+  is_before = doors is some(clock) and minute_of_night(clock) < minute_of_night(@start)
+  if is_before { Times { start: @start, doors } } else { self }
+}
 
 // What's in a cell for a date, which may have a time too.
 pub data Stamp { date: Date, clock: ClockTime? }
 
+pub fn Stamp.times(self) -> Times? { Times { start: try @clock } }
+
 // Returns the night that a date and a time fall in, or none if that's before the calendar begins.
 // Midnight itself is taken to end its date, as it does on a poster.
-pub fn night_of(date: Date, clock: ClockTime?) -> When? {
-  minute = clock else return When { night: date, start: none }
-  if minute >= dawn { return When { night: date, start: minute } }
-  night = if minute == 0 { date } else { try date.plus_days(-1) }
-  When { night, start: minute + minutes_per_day }
+pub fn night_of(date: Date, times: Times?) -> When? {
+  Times { start, doors } = times else return When { night: date, start: none }
+  night = if 0 < start < dawn { try date.plus_days(-1) } else { date }
+  When { night, start: minute_of_night(start), doors: doors.map(clock => minute_of_night(clock)) }
+}
+
+fn minute_of_night(clock: ClockTime) -> Minute {
+  if clock < dawn { clock + minutes_per_day } else { clock }
 }
 
 pub fn clock_text(start: Minute) -> Text {
@@ -85,6 +100,36 @@ pub fn parse_clock(text: Str) -> ClockTime? {
 }
 
 const filler = ascii_set(" :,/@()")
+
+// Reads the same time as `parse_clock`, and what the text says about the doors.
+pub fn parse_times(text: Str) -> Times? {
+  start = try parse_clock(text)
+  lower = names.tidy(text).lower_ascii()
+  (before, some(after)) = lower.cut_text("door") else return Times { start }
+  rest = after.trim_prefix("s").cut_text("show").0.trim_chars(filler)
+
+  // The word comes after its time in "6pm doors".
+  comes_after = rest is "" | "open"
+  if not lower.contains("show") and (before.is_empty() or comes_after) {
+    return Times { start, doors: start }
+  }
+
+  doors = parse_one_clock(
+    (if comes_after { clock_words(before).last() } else { clock_words(rest).first() }) else ""
+  )
+  Times { start }.with_doors(doors)
+}
+
+// Returns the words of a text in lower case that are times, each with its am or pm.
+fn clock_words(lower: Str) -> List<Text> {
+  joined = lower.replace(".m", "m").replace(" am", "am").replace(" pm", "pm").replace("–", "-")
+  joined.split_in(between_clocks)
+    .map(word => copy word[word.find_in(digit) else 0..].trim_suffix("."))
+    .filter(word => parse_one_clock(word) is not none)
+}
+
+const between_clocks = ascii_set(" ,;/|&()-")
+const digit = ascii_set_where(c => c.is_digit())
 
 fn parse_one_clock(text: Str) -> ClockTime? {
   compact = text.lower_ascii().replace(" ", "").replace(".m.", "m").replace(".m", "m")

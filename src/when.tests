@@ -1,6 +1,6 @@
 fn stamp(text: Str) -> Text {
   found = parse_stamp(text) else return "refused"
-  at = night_of(found.date, found.clock) else return "refused"
+  at = night_of(found.date, found.times()) else return "refused"
   if at.start is some(start) { "{at.night} {clock_text(start)}" } else { "{at.night}" }
 }
 
@@ -49,9 +49,31 @@ test clock {
   "13pm"                   => "refused"
 }
 
+// Writes the doors, and then the start.
+fn doors(text: Str) -> Text {
+  times = parse_times(text) else return "refused"
+  "{times.doors.map(clock => clock_text(minute_of_night(clock))) else "-"} {clock(text)}"
+}
+
+test doors {
+  "8pm"                                      => "- 20:00"
+  "Doors 6pm"                                => "18:00 18:00"
+  "6pm doors"                                => "18:00 18:00"
+  "Doors 6 P.M. / Show 8 P.M."               => "18:00 20:00"
+  "Door: 6:00 Show: 8:00"                    => "18:00 20:00"
+  "Doors open at 6pm, support 7pm, show 8pm" => "18:00 20:00"
+  "6pm doors / show 8pm"                     => "18:00 20:00"
+  "Show: 8pm (doors 6pm)"                    => "18:00 20:00"
+  "8pm (doors 6pm)"                          => "18:00 20:00"
+  "Doors 11pm / Show midnight"               => "23:00 0:00"
+  "8pm (doors TBA)"                          => "- 20:00"
+  "Doors 8pm / Show 8pm"                     => "- 20:00"
+  "Doors 9pm / Show 8pm"                     => "- 20:00"
+}
+
 test "midnight ends its own date, and sorts after the evening" {
   date = Date.of(2027, 3, 5) else panic("that's a date")
-  expect night_of(date, 0) == When { night: date, start: 24 * 60 }
+  expect night_of(date, Times { start: 0 }) == When { night: date, start: 24 * 60 }
 }
 
 test "every date and time that's printed reads back" (date: Date, start: Minute) {
@@ -62,5 +84,6 @@ test "every date and time that's printed reads back" (date: Date, start: Minute)
 test "no text makes a reader panic" (text: Text) {
   _ = parse_stamp(text)
   _ = parse_stamp("2027-03-0{text}")
-  _ = parse_clock(text)
+  _ = parse_times(text)
+  _ = parse_times("Doors {text} / Show 8pm")
 }
