@@ -239,3 +239,29 @@ test "doors don't join two performances that one feed lists" with scenarios {
     """
   expect_rows("shows", [("venue.csv", venue), ("band.csv", band)], expected)
 }
+
+test "10:30 is in the evening, unless its feed uses the 24-hour clock" with scenarios {
+  venue = """
+    title,venue,city,date,time,price
+    Ana Ruiz,Elephant Room,Austin,2027-03-05,8:00,20 USD
+    Ana Ruiz,Elephant Room,Austin,2027-03-05,10:30,18 USD
+    """
+  band = """
+    title,venue,city,date,time,price
+    Ana Ruiz,Elephant Room,Austin,2027-03-05,8pm,
+    Ana Ruiz,Elephant Room,Austin,2027-03-05,10:30pm,
+    """
+  hall = """
+    title,venue,city,date,time,price
+    Paper Lanterns,Bates Hall,Austin,2027-03-06,10:30,5 USD
+    Iron Owls,Bates Hall,Austin,2027-03-07,19:30,15 USD
+    """
+  expected = """
+    show,night,time,city,venue,title,genre,price,feeds
+    1,2027-03-05,20:00,Austin,Elephant Room,Ana Ruiz,unknown,USD 20.00,band / venue
+    2,2027-03-05,22:30,Austin,Elephant Room,Ana Ruiz,unknown,USD 18.00,band / venue
+    3,2027-03-06,10:30,Austin,Bates Hall,Paper Lanterns,unknown,USD 5.00,hall
+    4,2027-03-07,19:30,Austin,Bates Hall,Iron Owls,unknown,USD 15.00,hall
+    """
+  expect_rows("shows", [("venue.csv", venue), ("band.csv", band), ("hall.csv", hall)], expected)
+}
