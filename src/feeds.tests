@@ -86,3 +86,41 @@ test "a feed that can't be made sense of is refused whole" {
 
   expect contents_of("title,venue,city,date\n\"Muse,a,b,2027-03-05\n") fails Unreadable { .. }
 }
+
+type Style = bare | with_half | hours_24
+type Hour = Int where 5 <= it <= 23
+type Place = time | doors_and_show | title | date | new_date
+data Written { hour: Hour, is_half_past: Bool, place: Place }
+
+// Writes a time as a feed of that style would. One that leaves off "pm" still has to say "am".
+fn written(hour: Int, minutes: Str, style: Style) -> Text {
+  plain = "{(hour + 11) % 12 + 1}:{minutes}"
+  match style {
+    :hours_24 => "{hour.zero_pad(2)}:{minutes}"
+    :bare if hour >= 12 => plain
+    else => "{plain} {if hour < 12 { "am" } else { "pm" }}"
+  }
+}
+
+test "every time is read as its feed meant it" (style: Style, rows: List<Written>) {
+  var text = "venue,city,title,date,time,new date\n"
+  for row in rows {
+    minutes = if row.is_half_past { "30" } else { "00" }
+    time = written(row.hour, minutes, style)
+    in_date = "{row.hour}:{minutes}"
+    text.add("Mohawk,Austin,")
+    text.add(match row.place {
+      :time => "Muse,2027-03-05,{time}\n"
+      :doors_and_show =>
+        "Muse,2027-03-05,Doors {written(row.hour - 1, "00", style)} / Show {time}\n"
+      :title => "Muse ({time} show),2027-03-05\n"
+      :date => "Muse,2027-03-05 {in_date}\n"
+      :new_date => "Muse,2027-03-04,,2027-03-05 {in_date}\n"
+    })
+  }
+
+  // The row that shows which clock the feed uses may be its last.
+  text.add("Mohawk,Austin,Muse,2027-03-05,{written(20, "00", style)}\n")
+  expect contents_of(text).listings.map(listing => listing.start else -1)
+    == rows.map(row => row.hour * 60 + Int(row.is_half_past) * 30) + [20 * 60]
+}
