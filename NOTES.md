@@ -22,7 +22,10 @@ Reading
 - A row is skipped if it has no title, city or readable date, or more cells than the header.
 - A time, price or second date that can't be read is reported, and the row is used without it.
 - 03/05/2027 and times in UTC are refused as dates, since they don't say which night is meant.
-- "8:00" is in the evening. "08:00" and "10:30" are in the morning.
+- A time in a title is guessed like one in the time column, but says nothing of the feed's clock. A
+  `doors` column does, and so does a skipped row, unless it has too many cells.
+- "8h30" is in the morning, and "10h30" is guessed as "10:30" is.
+- A range whose end has an am or pm needs no guess, so "10:00 - 11:30am" starts in the morning.
 - A show before 05:00 belongs to the night before. Midnight in the time column ends its own date,
   and 00:00 in the date column means that there's no time.
 - If two feeds' files have the same name, all feeds go by their paths. One file can't be given twice.

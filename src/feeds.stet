@@ -10,7 +10,7 @@ import ./notices { Status }
 import ./prices { Price }
 import ./sittings
 import ./venues { Venue }
-import ./when { Stamp, Times, When }
+import ./when { Dial, Stamp, Times, When }
 
 pub data Feed { name: Text, text: Text }
 pub Feed is Ordered
@@ -42,7 +42,7 @@ table Column | headings: Str                                   | is_required: Bo
 }
 
 // `positions` has an item for each Column.
-data Row { cells: [Text], positions: [Size?] }
+data Row { cells: [Text], positions: [Size?], dial: Dial }
 
 // A cell that says "TBA" or the like reads as empty.
 fn Row.get(self, column: Column) -> Str {
@@ -53,6 +53,11 @@ fn Row.get(self, column: Column) -> Str {
 fn Row.as_written(self, column: Column) -> Str {
   at = @positions[Int(column)] else return ""
   (@cells.get(at) else "").trim()
+}
+
+// Extra cells come from a comma that wasn't quoted, so the others may be in the wrong columns.
+fn Row.overflows(self, width: Size) -> Bool {
+  @cells.size > width and @cells[width..].any(cell => not cell.is_blank())
 }
 
 pub fn read(feed: Feed) -> Contents {
@@ -76,10 +81,11 @@ fn read_rows(feed: Feed) -> Contents {
     }
   }
 
+  dial = dial_of(csv.reader(text, separator), positions, headings.size)
   var contents = Contents {}
   while reader.next() {
     if reader.row.all(cell => cell.is_blank()) { continue }
-    row = Row { cells: reader.row, positions }
+    row = Row { cells: reader.row, positions, dial }
     var ignored = List<Text>()
     listing = read_listing(
       feed.name,
@@ -112,6 +118,19 @@ fn read_rows(feed: Feed) -> Contents {
   contents
 }
 
+// One time by the 24-hour clock, in any row, shows that the feed's "10:30" is in the morning.
+fn dial_of(take reader: csv.Reader, positions: [Size?], width: Size) -> Dial {
+  while reader.next() {
+    row = Row { cells: reader.row, positions, dial: :in_12_hour_feed }
+    if row.overflows(width) { continue }
+    if [Column.time, :doors].any(column => when.uses_24_hours(row.as_written(column))) {
+      return :in_24_hour_feed
+    }
+  }
+
+  :in_12_hour_feed
+}
+
 fn position_of(column: Column, headings: [Text]) -> Size? {
   try column.headings.split(',').filter_map(heading => headings.find(heading)).first()
 }
@@ -120,8 +139,7 @@ data BadRow { message: Text }
 
 // A cell that the listing can do without is described in `ignored`, and the rest is still used.
 fn read_listing(feed: Str, line: Size, row: Row, width: Size, edit ignored: List<Text>) -> Listing {
-  // Extra cells come from a comma that wasn't quoted, so the others may be in the wrong columns.
-  if row.cells.size > width and row.cells[width..].any(cell => not cell.is_blank()) {
+  if row.overflows(width) {
     fail BadRow { message: "it has {row.cells.size} cells, and the header has {width}" }
   }
 
@@ -158,7 +176,7 @@ data Schedule { at: When, status: Status, former: List<Former> }
 fn read_schedule(title: Str, row: Row, edit ignored: List<Text>) -> Schedule {
   bad_date = BadRow { message: "can't read the date \"{row.as_written(:date)}\"" }
   stamp = when.parse_stamp(row.get(:date)) else fail bad_date
-  given = read_times(row, edit ignored) else stamp.times() else times_in_title(title)
+  given = read_times(row, edit ignored) else stamp.times() else times_in_title(title, row.dial)
   times = with_doors_column(given, row)
   listed = when.night_of(stamp.date, times) else fail bad_date
 
@@ -197,14 +215,14 @@ fn read_other_date(cell: Str, in_title: Date?, edit ignored: List<Text>) -> Stam
 fn read_times(row: Row, edit ignored: List<Text>) -> Times? {
   cell = row.get(:time)
   if cell.is_empty() { return none }
-  times = when.parse_times(cell)
+  times = when.parse_times(cell, row.dial)
   if times is none { ignored.push("can't read the time \"{cell}\"") }
   times
 }
 
 // A column that's headed "doors" is also the time column, if the feed has no other.
 fn with_doors_column(given: Times?, row: Row) -> Times? {
-  cell = when.parse_times(row.get(:doors)) else return given
+  cell = when.parse_times(row.get(:doors), row.dial) else return given
   doors = cell.doors else cell.start
   is_time_column = row.positions[Int(Column.doors)] == row.positions[Int(Column.time)]
   if given is some(times) and not is_time_column { return times.with_doors(doors) }
@@ -213,7 +231,7 @@ fn with_doors_column(given: Times?, row: Row) -> Times? {
 
 // Finds the time in "Night Hawks (10pm show)" or "Night Hawks 19:30". It has to have a digit, since
 // Midnight is a band, and can't be the title's first word or look like a date.
-fn times_in_title(title: Str) -> Times? {
+fn times_in_title(title: Str, dial: Dial) -> Times? {
   for at, segment in bills.segments_of(title) {
     text = segment.lower_ascii().trim_suffix("show").replace(" pm", "pm").replace(" am", "am")
     words = text.words().list()
@@ -223,8 +241,8 @@ fn times_in_title(title: Str) -> Times? {
     if not is_time { continue }
 
     // Only a later segment can give the doors, since "The Doors 8pm" doesn't.
-    whole = if at > 0 { when.parse_times(segment) } else { none }
-    if (whole else when.parse_times(last)) is some(times) { return times }
+    whole = if at > 0 { when.parse_times(segment, dial) } else { none }
+    if (whole else when.parse_times(last, dial)) is some(times) { return times }
   }
 
   none

@@ -87,6 +87,15 @@ test "a feed that can't be made sense of is refused whole" {
   expect contents_of("title,venue,city,date\n\"Muse,a,b,2027-03-05\n") fails Unreadable { .. }
 }
 
+test "only the time column shows that a feed uses the 24-hour clock" {
+  late_set = "Muse,10:30,,"
+  headings = "title,time,new date,price"
+  expect times_in(headings, [late_set, "Muse 19:30,,,"])[0] == "22:30"
+  expect times_in(headings, [late_set, "Muse,,2027-03-06T19:30,"])[0] == "22:30"
+  expect times_in(headings, [late_set, "Muse,19.50,a,shifted,row"])[0] == "22:30"
+  expect times_in(headings, [late_set, ",19:30,,"])[0] == "10:30"
+}
+
 type Style = bare | with_half | hours_24
 type Hour = Int where 5 <= it <= 23
 type Place = time | doors_and_show | title | date | new_date

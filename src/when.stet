@@ -13,6 +13,14 @@ pub type Minute = Int where dawn <= it < minutes_per_day + dawn
 // A time on the clock, in minutes since midnight.
 pub type ClockTime = Int where 0 <= it < minutes_per_day
 
+// Where a time was found. If it has no am or pm and no leading zero, an hour from 1 up to
+// `last_evening_hour` is in the evening.
+pub table Dial    | last_evening_hour: Int {
+  in_date         | 0
+  in_24_hour_feed | 9
+  in_12_hour_feed | 11
+}
+
 // `doors` is before `start`, or equal to it if the doors are all that's known.
 pub data When { night: Date, start: Minute?, doors: Minute? = none }
 
@@ -54,7 +62,7 @@ pub fn parse_stamp(text: Str) -> Stamp? {
   date = try Date.parse(try text.bytes.slice(0, 10))
   rest = text[10..]
   with_offset = try (rest.strip_prefix("T") else rest.strip_prefix(" "))
-  clock = try parse_one_clock(with_offset.cut('+').0.cut('-').0)
+  clock = try parse_one_clock(with_offset.cut('+').0.cut('-').0, :in_date)
 
   // Databases pad a date that has no time with 00:00.
   Stamp { date, clock: if clock == 0 { none } else { clock } }
@@ -92,18 +100,28 @@ fn day_of(word: Str) -> Int? {
 
 // Reads a time such as "20:00", "8pm" or "Doors 7 PM / Show 8 PM". The show's time is preferred to
 // the doors', and the start of a range to its end.
-pub fn parse_clock(text: Str) -> ClockTime? {
+fn parse_clock(text: Str, dial: Dial) -> ClockTime? {
   lower = names.tidy(text).lower_ascii()
   show = lower.cut_text("show").1 else lower.trim_prefix("doors")
-  first = show.replace("–", "-").cut('-').0.cut_text("doors").0
-  parse_one_clock(first.trim_chars(filler).trim_prefix("at"))
+  range = show.replace("–", "-")
+  (first, last) = range.cut_text("doors").0.cut('-')
+  start = first.trim_chars(filler).trim_prefix("at")
+  guess = try parse_one_clock(start, dial)
+  by_day = try parse_one_clock(start, :in_24_hour_feed)
+
+  // The end of "10:00 - 11:30am" leaves nothing to guess.
+  ends_by_day = last is some(end)
+    and end.contains("m")
+    and parse_one_clock(end.trim_chars(filler), dial) is some(clock)
+    and by_day <= clock < guess
+  if ends_by_day { by_day } else { guess }
 }
 
 const filler = ascii_set(" :,/@()")
 
 // Reads the same time as `parse_clock`, and what the text says about the doors.
-pub fn parse_times(text: Str) -> Times? {
-  start = try parse_clock(text)
+pub fn parse_times(text: Str, dial: Dial) -> Times? {
+  start = try parse_clock(text, dial)
   lower = names.tidy(text).lower_ascii()
   (before, some(after)) = lower.cut_text("door") else return Times { start }
   rest = after.trim_prefix("s").cut_text("show").0.trim_chars(filler)
@@ -114,10 +132,17 @@ pub fn parse_times(text: Str) -> Times? {
     return Times { start, doors: start }
   }
 
-  doors = parse_one_clock(
-    (if comes_after { clock_words(before).last() } else { clock_words(rest).first() }) else ""
+  doors = if comes_after { copy clock_words(before).last() } else { copy clock_words(rest).first() }
+  Times { start }.with_doors(parse_one_clock(doors else "", dial))
+}
+
+// Whether a cell has an hour from 13 to 23, or a leading zero, with no am or pm.
+pub fn uses_24_hours(cell: Str) -> Bool {
+  clock_words(names.tidy(cell).lower_ascii()).any(
+    word => not word.ends_with("m")
+      and (word.starts_with("0")
+        or parse_one_clock(word, :in_date) is some(clock) and clock >= 13 * 60)
   )
-  Times { start }.with_doors(doors)
 }
 
 // Returns the words of a text in lower case that are times, each with its am or pm.
@@ -125,13 +150,13 @@ fn clock_words(lower: Str) -> List<Text> {
   joined = lower.replace(".m", "m").replace(" am", "am").replace(" pm", "pm").replace("–", "-")
   joined.split_in(between_clocks)
     .map(word => copy word[word.find_in(digit) else 0..].trim_suffix("."))
-    .filter(word => parse_one_clock(word) is not none)
+    .filter(word => parse_one_clock(word, :in_date) is not none)
 }
 
 const between_clocks = ascii_set(" ,;/|&()-")
 const digit = ascii_set_where(c => c.is_digit())
 
-fn parse_one_clock(text: Str) -> ClockTime? {
+fn parse_one_clock(text: Str, dial: Dial) -> ClockTime? {
   compact = text.lower_ascii().replace(" ", "").replace(".m.", "m").replace(".m", "m")
   if compact == "noon" { return 12 * 60 }
   if compact == "midnight" or compact == "24:00" { return 0 }
@@ -149,8 +174,9 @@ fn parse_one_clock(text: Str) -> ClockTime? {
 
   if rest is none or hour > 23 { return none }
 
-  // A concert at "8:00" is in the evening, and one at "08:00" is in the morning.
-  is_evening = hour_digits.size == 1 and hour > 0 and not compact.contains("h")
+  // A concert at "8:00" is in the evening, and one at "08:00" or "8h00" is in the morning.
+  is_morning = hour_digits.starts_with("0") or (hour < 10 and compact.contains("h"))
+  is_evening = not is_morning and hour <= dial.last_evening_hour
   (hour + if is_evening { 12 } else { 0 }) * 60 + minute
 }
 

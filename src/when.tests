@@ -11,6 +11,7 @@ test stamp {
   "5 Sept 2027"               => "2027-09-05"
   "2027-03-05 8:30 PM"        => "2027-03-05 20:30"
   "2027-03-05T20:00:00-06:00" => "2027-03-05 20:00"
+  "2027-03-05T10:30"          => "2027-03-05 10:30"
   "2027-03-05T00:00:00"       => "2027-03-05"
   "2027-03-06T00:30"          => "2027-03-05 00:30"
   "2027-03-05T20:00:00Z"      => "refused"
@@ -22,7 +23,7 @@ test stamp {
 }
 
 fn clock(text: Str) -> Text {
-  minute = parse_clock(text) else return "refused"
+  minute = parse_clock(text, :in_12_hour_feed) else return "refused"
   "{minute / 60}:{(minute % 60).zero_pad(2)}"
 }
 
@@ -41,6 +42,13 @@ test clock {
   "8pm - 11pm"             => "20:00"
   "8:00"                   => "20:00"
   "08:00"                  => "8:00"
+  "10:00"                  => "22:00"
+  "11:59"                  => "23:59"
+  "12:00"                  => "12:00"
+  "10:30am"                => "10:30"
+  "10:00 - 11:30am"        => "10:00"
+  "10:30 - 1am"            => "22:30"
+  "10:30 - 12:00"          => "22:30"
   "1h30"                   => "1:30"
   "8"                      => "refused"
   "7pm & 10pm"             => "refused"
@@ -49,9 +57,30 @@ test clock {
   "13pm"                   => "refused"
 }
 
+test uses_24_hours {
+  "13:00"                  => true
+  "23:59:00"               => true
+  "20h30"                  => true
+  "08:00"                  => true
+  "00:30"                  => true
+  "Doors 19:00 / Show 8pm" => true
+  "10:30–14:00"            => true
+  "19:00 & 21:00"          => true
+  "12:59"                  => false
+  "8:00"                   => false
+  "10:05:00"               => false
+  "08:00 P.M."             => false
+  "24:00"                  => false
+  "8pm (18+)"              => false
+}
+
+test "a feed that uses the 24-hour clock still means the evening by 8:00" {
+  expect parse_clock("8:00", :in_24_hour_feed) == 20 * 60
+}
+
 // Writes the doors, and then the start.
 fn doors(text: Str) -> Text {
-  times = parse_times(text) else return "refused"
+  times = parse_times(text, :in_12_hour_feed) else return "refused"
   "{times.doors.map(clock => clock_text(minute_of_night(clock))) else "-"} {clock(text)}"
 }
 
@@ -78,12 +107,13 @@ test "midnight ends its own date, and sorts after the evening" {
 
 test "every date and time that's printed reads back" (date: Date, start: Minute) {
   expect parse_stamp("{date}") == Stamp { date, clock: none }
-  expect parse_clock(clock_text(start)) == start % minutes_per_day
+  expect parse_clock(clock_text(start), :in_24_hour_feed) == start % minutes_per_day
 }
 
 test "no text makes a reader panic" (text: Text) {
   _ = parse_stamp(text)
   _ = parse_stamp("2027-03-0{text}")
-  _ = parse_times(text)
-  _ = parse_times("Doors {text} / Show 8pm")
+  _ = uses_24_hours(text)
+  _ = parse_times(text, :in_12_hour_feed)
+  _ = parse_times("Doors {text} / Show 8pm", :in_12_hour_feed)
 }
