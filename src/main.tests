@@ -265,3 +265,32 @@ test "10:30 is in the evening, unless its feed uses the 24-hour clock" with scen
     """
   expect_rows("shows", [("venue.csv", venue), ("band.csv", band), ("hall.csv", hall)], expected)
 }
+
+test "a name that's written with a sign or an N is the same act" with scenarios {
+  a = """
+    title,venue,city,date,time,price
+    P!nk,Moody Center,Austin,2027-03-05,8pm,
+    Ke$ha,Moody Center,Austin,2027-03-06,8pm,
+    A$AP Rocky,Moody Center,Austin,2027-03-07,8pm,
+    Guns N' Roses,Moody Center,Austin,2027-03-08,8pm,
+    """
+  b = """
+    title,venue,city,date,time,price
+    Pink,Moody Center,Austin,2027-03-05,8pm,
+    Kesha,Moody Center,Austin,2027-03-06,8pm,
+    ASAP Rocky,Moody Center,Austin,2027-03-07,8pm,
+    Guns and Roses,Moody Center,Austin,2027-03-08,8pm,
+    """
+  expected = """
+    feed,line,outcome,show,night,time,city,venue,title
+    a,2,counted,1,2027-03-05,20:00,Austin,Moody Center,P!nk
+    a,3,counted,2,2027-03-06,20:00,Austin,Moody Center,Ke$ha
+    a,4,counted,3,2027-03-07,20:00,Austin,Moody Center,A$AP Rocky
+    a,5,counted,4,2027-03-08,20:00,Austin,Moody Center,Guns N' Roses
+    b,2,counted,1,2027-03-05,20:00,Austin,Moody Center,Pink
+    b,3,counted,2,2027-03-06,20:00,Austin,Moody Center,Kesha
+    b,4,counted,3,2027-03-07,20:00,Austin,Moody Center,ASAP Rocky
+    b,5,counted,4,2027-03-08,20:00,Austin,Moody Center,Guns and Roses
+    """
+  expect_rows("listings", [("a.csv", a), ("b.csv", b)], expected)
+}
