@@ -71,3 +71,38 @@ test "any title resembles itself, and the order of two doesn't matter" (a: Text,
   expect are_alike(a, a)
   expect are_alike(a, b) == are_alike(b, a)
 }
+
+// The words are short, so that a name can't get by as a typo.
+table Word | plain: Str | styled: Str {
+  pink     | "Pink"     | "P!nk"
+  sign     | "Sign"     | "$!gn"
+  asap     | "ASAP"     | "A$AP"
+  boys     | "Boys"     | "Boy$"
+  bass     | "Bass"     | "Ba$$"
+  elise    | "Éisé"     | "É!$é"
+  wham     | "Wham"     | "Wham!"
+  owl      | "Owl"      | "OWL"
+}
+
+table Link | plain: Str | styled: Str {
+  space    | " "        | " "
+  bare     | " and "    | " n "
+  clipped  | " and "    | " N' "
+  quoted   | " & "      | " ’n’ "
+  hyphened | " and "    | "-N-"
+}
+
+type Rest = List<(Link, Word)> where it.size <= 2
+
+test "a styled name makes the same bill as the plain one, wherever it stands" (
+  first: Word,
+  rest: Rest,
+) {
+  plain = "{first.plain}{rest.map(((link, word)) => "{link.plain}{word.plain}").join("")}"
+  styled = "{first.styled}{rest.map(((link, word)) => "{link.styled}{word.styled}").join("")}"
+  for title in ["_", "KUTX presents _ - World Tour", "Muse w/ _ (18+)", "_ live at the Mohawk"] {
+    expect Bill(title.replace("_", styled), "") == Bill(title.replace("_", plain), "")
+  }
+
+  expect Bill("Muse", styled) == Bill("Muse", plain)
+}
