@@ -33,6 +33,9 @@ Reading
 Matching
 - Case, accents, punctuation, "the", presenters and tour names are ignored, and so is one typo in a
   word of five letters or a name of eight. Numbers have to match.
+- In an act's name, a $ beside a letter is an s, a ! between two letters is an i, and "n" or "n'"
+  between two words is "and". Both signs in "Bada$$" count, but not the $ in "US$20" or the N in
+  "T.N.T.". Titles are printed as the feeds wrote them.
 - A support act's listing joins the headliner's only if some listing names both.
 - Two plain times over 90 minutes apart are two shows.
 - A feed that lists one act twice, over 60 minutes apart, means two shows.

@@ -108,7 +108,7 @@ pub fn Bill.new(title: Str, support: Str) -> Bill {
 // The title has nothing that looks like an act, as with the bands !!! and Live.
 fn literal_bill(title: Str, offered: [List<Text>]) -> Bill {
   name = segments_of(title).first() else title
-  words = without_articles(names.words_of(name))
+  words = without_articles(names.act_words_of(name))
   act = Act {
     name: Name(if words.is_empty() { [name.lower_ascii()] } else { words }),
     runs_on: false,
@@ -126,10 +126,15 @@ fn units_of(segments: [Text]) -> List<List<Text>> {
   for segment in segments {
     var text = segment.replace("w/", " with ").replace("W/", " with ").replace("@", " at ")
     for mark in ["+", ",", "/", ";"] { text = text.replace(mark, " and ") }
-    units.append(split_at_dividers(headliner_first(without_credits(names.words_of(text)))))
+
+    // The N in "T.N.T." is no word of its own, so it mustn't become "and".
+    text = text.replace(".N.", "N").replace(".n.", "n")
+    units.append(split_at_dividers(headliner_first(without_credits(names.act_words_of(text)))))
   }
 
-  units.map(unit => without_place(unit)).filter(unit => not without_articles(unit).is_empty())
+  units
+    .map(unit => with_n_as_and(without_place(unit)))
+    .filter(unit => not without_articles(unit).is_empty())
 }
 
 fn without_credits(words: [Text]) -> [Text] {
@@ -168,6 +173,15 @@ fn without_place(unit: [Text]) -> List<Text> {
   if unit.is_empty() { return [] }
   kept = unit[1..].find_where(word => word is "at" | "live") else unit.size - 1
   copy unit[..kept + 1]
+}
+
+// The N in "Guns N' Roses" is "and", but the one in "Muse, N Sync" begins a name.
+fn with_n_as_and(take unit: List<Text>) -> List<Text> {
+  for at in 1..unit.size - 1 {
+    if unit[at] == "n" and unit[at - 1] != "and" and unit[at + 1] != "and" { unit[at] = "and" }
+  }
+
+  unit
 }
 
 fn is_note(unit: [Text]) -> Bool {

@@ -33,6 +33,12 @@ test are_alike {
   "Muse", "Muse Live in Austin"                        => true
   "Muse", "Muse Album Release Show"                    => true
   "Muse", "Muse 18+"                                   => true
+  "Muse", "Muse US$20"                                 => true
+  "Panic! At the Disco", "Panic at the Disco"          => true
+  "L!ve", "Live"                                       => true
+  "T.N.T.", "TNT"                                      => true
+  "NSYNC", "KUTX presents N Sync"                      => true
+  "NSYNC", "Muse, N Sync"                              => true
   "Muse", "Muse in Austin"                             => true
   "Luna Vega", "Muse (w/ Luna Vega, seats available)"  => true
   "Muse", "KUTX presents: Muse tickets available"      => true
@@ -75,7 +81,7 @@ test "any title resembles itself, and the order of two doesn't matter" (a: Text,
 // The words are short, so that a name can't get by as a typo.
 table Word | plain: Str | styled: Str {
   pink     | "Pink"     | "P!nk"
-  sign     | "Sign"     | "$!gn"
+  sign     | "Sign"     | "$ign"
   asap     | "ASAP"     | "A$AP"
   boys     | "Boys"     | "Boy$"
   bass     | "Bass"     | "Ba$$"

@@ -25,6 +25,34 @@ pub fn words_of(text: Str) -> List<Text> {
   words
 }
 
+// Like `words_of`, but reads the signs in "Ke$ha" and "P!nk" as the letters that they stand for.
+pub fn act_words_of(text: Str) -> List<Text> {
+  if not text.has('$') and not text.has('!') { return words_of(text) }
+  var chars = text_search.fold(text).char_list()
+
+  // Going each way reaches all of a run, as in "Bada$$". The one in "US$20" is a price's.
+  for at in 0..chars.size {
+    is_price = chars.get(at + 1) is some(next) and next.is_digit()
+    if chars[at] == '$' and is_letter_at(chars, at - 1) and not is_price { chars[at] = 's' }
+  }
+
+  for at in reverse 0..chars.size {
+    if chars[at] == '$' and is_letter_at(chars, at + 1) { chars[at] = 's' }
+  }
+
+  var spelled = ""
+  for at, c in chars {
+    is_i = c == '!' and is_letter_at(chars, at - 1) and is_letter_at(chars, at + 1)
+    spelled.push_char(if is_i { 'i' } else { c })
+  }
+
+  words_of(spelled)
+}
+
+fn is_letter_at(chars: [Char], at: Int) -> Bool {
+  chars.get(at) is some(c) and unicode.is_letter(c)
+}
+
 // Many scripts write their vowels as marks, which aren't letters.
 fn is_word_char(c: Char) -> Bool {
   unicode.is_letter(c) or unicode.is_digit(c) or unicode.category(c).label.starts_with("M")
