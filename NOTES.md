@@ -55,6 +55,7 @@ Matching
 Doors
 - They're read from the time, from a `doors` column, or from a title that has the listing's only
   time. Doors that can't be read, or aren't before the show, are ignored if there's a show time.
+- A row whose time is only the doors takes a later time in its own date or title as its show's.
 - If a listing could take several show times, it takes the first that joins no two performances. One
   that's given with its doors comes before any other.
 - If one listing has to keep its time, so do the others at that time that could be the same show.

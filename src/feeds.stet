@@ -176,8 +176,9 @@ data Schedule { at: When, status: Status, former: List<Former> }
 fn read_schedule(title: Str, row: Row, edit ignored: List<Text>) -> Schedule {
   bad_date = BadRow { message: "can't read the date \"{row.as_written(:date)}\"" }
   stamp = when.parse_stamp(row.get(:date)) else fail bad_date
-  given = read_times(row, edit ignored) else stamp.times() else times_in_title(title, row.dial)
-  times = with_doors_column(given, row)
+  elsewhere = stamp.times() else times_in_title(title, row.dial)
+  given = with_doors_column(read_times(row, edit ignored) else elsewhere, row)
+  times = given.map(own => own.with_show(elsewhere))
   listed = when.night_of(stamp.date, times) else fail bad_date
 
   notice = notices.parse(title, row.get(:status), stamp.date)

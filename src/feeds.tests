@@ -87,6 +87,19 @@ test "a feed that can't be made sense of is refused whole" {
   expect contents_of("title,venue,city,date\n\"Muse,a,b,2027-03-05\n") fails Unreadable { .. }
 }
 
+test "a row whose time is only the doors may give its show's in the date or the title" {
+  text = """
+    title,venue,city,date,time
+    Muse,Mohawk,Austin,2027-03-05T20:00,Doors 6pm
+    Muse (8pm show),Mohawk,Austin,2027-03-05,Doors 6pm
+    Muse,Mohawk,Austin,2027-03-05T18:00,Doors 6pm
+    Muse,Mohawk,Austin,2027-03-05T20:00,6pm
+    """
+  expect contents_of(text).listings
+      .map(each => ((each.doors else 0) / 60, (each.start else 0) / 60))
+    == [(18, 20), (18, 20), (18, 18), (0, 18)]
+}
+
 test "only the time column shows that a feed uses the 24-hour clock" {
   late_set = "Muse,10:30,,"
   headings = "title,time,new date,price"

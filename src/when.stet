@@ -33,6 +33,13 @@ pub fn Times.with_doors(self, doors: ClockTime?) -> Times {
   if is_before { Times { start: @start, doors } } else { self }
 }
 
+// Where only the doors are known, takes a later time from `other` as the show's.
+pub fn Times.with_show(self, other: Times?) -> Times {
+  show = other else return self
+  both = Times { start: show.start }.with_doors(@doors)
+  if @doors == @start and show.doors != show.start and both.doors is not none { both } else { self }
+}
+
 // What's in a cell for a date, which may have a time too.
 pub data Stamp { date: Date, clock: ClockTime? }
 
