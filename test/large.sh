@@ -44,3 +44,14 @@ awk 'BEGIN {
 }' > seats.csv
 "$PROGRAM" seats.csv > seats.txt
 grep -q '^1 show in 1 city' seats.txt
+
+# The venues give the doors too, and the promoter and the reseller have only the doors' time.
+sed 's|,8pm,|,Doors 6pm / Show 8pm,|' venues.csv > with_doors.csv
+sed 's|,19:00,|,18:00,|' promoter.csv > at_doors.csv
+"$PROGRAM" --format json with_doors.csv at_doors.csv bands.csv > doors.json
+grep -qx "  \"shows\": $shows," doors.json
+
+sed 's|,8pm,|,Doors 6pm,|' seats.csv > seat_doors.csv
+printf 'title,venue,city,date,time\nMuse,Moody Center,Austin,2027-03-05,8pm\n' > hall.csv
+"$PROGRAM" seat_doors.csv hall.csv > seats.txt
+grep -q '^1 show in 1 city' seats.txt
