@@ -54,8 +54,7 @@ pub fn follow(edit listings: List<Listing>) {
 }
 
 // Settles the doors of one night's listings, which are at the positions in `here`, together with
-// the traces of those that have left. Otherwise a notice at the doors' time would miss its own
-// show.
+// the traces of those that have left. Otherwise a notice at the doors' time would miss its show.
 fn settle_doors(edit listings: List<Listing>, here: [Int], edit moves: List<Move>) {
   if here.all(at => listings[at].doors is none) and moves.all(move => move.trace.doors is none) {
     return
