@@ -1,0 +1,215 @@
+// Draws a true calendar first, and then the rows that feeds write about it. The shows that are
+// found have to be the true ones, each with just its own rows. What's expected is worked out from
+// the drawing alone.
+import ./calendar { Period }
+import ./digest
+import ./feeds { Feed }
+import ./listings { Listing }
+import ./survey
+
+type Source = venue | promoter | band
+type Town = austin | dallas
+
+table Act | title: Str    | typo: Str   | opener: Str {
+  hawks   | "Night Hawks" | "Nighthawk" | "Luna Vega"
+  ruiz    | "Ana Ruíz"    | "Anna Ruiz" | "Paper Lanterns"
+}
+
+// The last two name only the support act, which in the last has dropped out.
+type Spelling = billed | shouted | presented | toured | mistyped | opener | opener_off
+type Says = show_time | door_time | no_time
+type Dollars = Int where 0 <= it <= 5
+type Fate = on | canceled | postponed
+
+// A row that doesn't `know` still sells the show as it was first announced.
+data Row { source: Source, spelling: Spelling, says: Says, knows: Bool, price: Dollars? }
+type Rows = List<Row> where it.size <= 3
+
+// The announcer lists both acts and the time, and says what has become of the performance.
+data Performance { fate: Fate, announcer: Source, rows: Rows }
+
+data Booking { act: Act, town: Town, is_saturday: Bool, early: Performance, late: Performance? }
+type Bookings = List<Booking> where it.size <= 3
+
+table Ticket | title: Str                           | time: Str {
+  day        | "Riverside Music Festival"           | "15:00"
+  day_pass   | "Riverside Fest - Single Day Ticket" | "11:00"
+  weekend    | "Riverside Festival 3-Day Pass"      | "11:00"
+  parking    | "Riverside Festival Parking"         | "10:00"
+  owls       | "Riverside Fest: Iron Owls"          | "20:00"
+  low        | "Low at Riverside Fest"              | "20:30"
+}
+
+data FestivalRow { source: Source, ticket: Ticket, town: Town, is_saturday: Bool, price: Dollars? }
+type FestivalRows = List<FestivalRow> where it.size <= 6
+
+// A row as its feed has it, and the true show that it belongs to, if any.
+data Written { source: Source, cells: Text, price: Dollars?, show: TrueShow? }
+
+data TrueShow { name: Text, town: Town, day: Int, fate: Fate }
+
+fn date_text(day: Int) -> Text { "2027-03-{day.zero_pad(2)}" }
+
+fn title_of(act: Act, spelling: Spelling) -> Text {
+  match spelling {
+    :billed => "The {act.title} w/ {act.opener}"
+    :shouted => act.title.upper_ascii()
+    :presented => "KUTX presents {act.title}"
+    :toured => "{act.title} - World Tour 2027 (18+)"
+    :mistyped => act.typo
+    :opener => act.opener
+    :opener_off => "{act.opener} - CANCELED"
+  }
+}
+
+fn cells_of(booking: Booking, fate: Fate, hour: Int, row: Row) -> Text {
+  time = match row.says {
+    :show_time => "{hour}:00"
+    :door_time => "{hour - 13}pm"
+    :no_time => ""
+  }
+
+  venue = if row.source == :venue { "The Paramount Theatre" } else { "Paramount" }
+  city = if row.source == :band { "{booking.town.name} TX" } else { booking.town.name }
+  status = if row.knows and fate != :on { fate.name } else { "" }
+  date = date_text(5 + Int(booking.is_saturday))
+  "{title_of(booking.act, row.spelling)},{venue},{city},{time},{date},{status}"
+}
+
+fn written_booking(booking: Booking) -> List<Written> {
+  var performances: List<(Int, Performance)> = [(19, booking.early)], found = List<Written>()
+  if booking.late is some(late) { performances.push((22, late)) }
+  for (hour, Performance { fate, announcer, rows }) in performances {
+    day = 5 + Int(booking.is_saturday)
+    show = TrueShow { name: "{booking.act.name} {hour}", town: booking.town, day, fate }
+    announcement = Row {
+      source: announcer,
+      spelling: :billed,
+      says: :show_time,
+      knows: true,
+      price: none,
+    }
+
+    for drawn in [announcement] + rows {
+      // News without a time would be about both performances, so it's only given if that's true.
+      is_shared = performances.all(((_, other)) => other.fate == fate)
+      is_vague = drawn.says == :no_time and performances.size > 1
+      row = Row { ..drawn, knows: drawn.knows and (is_shared or not is_vague) }
+      found.push(Written {
+        source: row.source,
+        cells: cells_of(booking, fate, hour, row),
+        price: row.price,
+        show: if is_vague { none } else { show },
+      })
+    }
+  }
+
+  found
+}
+
+fn written_festival(row: FestivalRow, all: [FestivalRow]) -> Written {
+  day = 5 + Int(row.is_saturday)
+  has_concerts = all.any(
+    other => other.ticket is :owls | :low
+      and (other.town, other.is_saturday) == (row.town, row.is_saturday)
+  )
+
+  name: Str? = match row.ticket {
+    :day | :day_pass => if has_concerts { none } else { "festival" }
+    :weekend | :parking => none
+    :owls | :low => row.ticket.name
+  }
+
+  Written {
+    source: row.source,
+    cells: "{row.ticket.title},Zilker Park,{row.town.name},{row.ticket.time},{date_text(day)},",
+    price: row.price,
+    show: name.map(each => TrueShow { name: each, town: row.town, day, fate: :on }),
+  }
+}
+
+// A booking that's drawn twice is taken once. The rows are in order of feed.
+fn written(bookings: [Booking], festival: [FestivalRow]) -> List<Written> {
+  distinct = Map.of(bookings, each => ((each.act, each.town, each.is_saturday), copy each)).values()
+  rows = distinct.flat_map(each => written_booking(each))
+    + festival.map(each => written_festival(each, festival))
+  rows.sorted_by(row => Int(row.source))
+}
+
+fn feeds_of(rows: [Written]) -> List<Feed> {
+  Source.all.map(source => {
+    lines = rows
+      .filter(row => row.source == source)
+      .map(row => "{row.cells},{row.price.map(dollars => "{dollars} USD") else ""}\n")
+    Feed { name: source.name, text: "title,venue,city,time,date,status,price\n{lines.join("")}" }
+  })
+}
+
+fn position_of(listing: Listing, rows: [Written]) -> Int {
+  first = rows.find_where(row => row.source.name == listing.feed) else panic("it's from a feed")
+  first + listing.line - 2
+}
+
+// The positions of each true show's rows.
+fn true_shows(rows: [Written]) -> Map<TrueShow, List<Int>> {
+  var shows = Map<TrueShow, List<Int>>()
+  for at, row in rows {
+    if row.show is some(show) { shows.get_or_insert(show, []).push(at) }
+  }
+
+  shows
+}
+
+test "each true show is found once, on its date, with its own rows and no others" (
+  bookings: Bookings,
+  festival: FestivalRows,
+) {
+  rows = written(bookings, festival)
+  found = survey.of(feeds_of(rows))
+  expect found.problems.is_empty()
+
+  described = found.market.shows.map(show => {
+    own = show.listings.map(listing => position_of(listing, rows)).sorted()
+    "{show.city()} {show.night()} {show.status.name} {own}"
+  })
+
+  expected = true_shows(rows)
+    .map((show, own) => "{show.town.name} {date_text(show.day)} {show.fate.name} {own}")
+  expect described.sorted() == expected.sorted()
+}
+
+test "the digest has the true shows' totals and prices, and what each feed adds" (
+  bookings: Bookings,
+  festival: FestivalRows,
+) {
+  rows = written(bookings, festival)
+  found = digest.of(survey.of(feeds_of(rows)), Period {}, 2)
+  all = true_shows(rows).map((show, own) => (copy show, own.map(at => copy rows[at])))
+  counted = all.filter(((show, _)) => show.fate == :on)
+  expect found.shows == counted.size
+  expect found.canceled_shows == all.count(((show, _)) => show.fate == :canceled)
+  expect found.postponed_shows == all.count(((show, _)) => show.fate == :postponed)
+
+  for feed in found.feeds {
+    is_own = Source.all.map(source => source.name == feed.feed)
+    expect feed.listings == rows.count(row => is_own[Int(row.source)])
+    expect feed.shows == counted.count(((_, own)) => own.any(row => is_own[Int(row.source)]))
+    expect feed.only_here == counted.count(((_, own)) => own.all(row => is_own[Int(row.source)]))
+  }
+
+  for city in found.cities {
+    asked = counted
+      .filter(((show, _)) => show.town.name == city.city)
+      .map(((_, own)) => own.filter_map(row => row.price))
+    paid = asked.filter_map(prices => prices.filter(dollars => dollars > 0).min()).sorted()
+    expect city.shows == asked.size
+    expect city.free_shows == asked.count(prices => prices.max() == 0)
+    expect city.prices.size == Int(not paid.is_empty())
+    for range in city.prices {
+      twice_median = paid[(paid.size - 1) / 2] + paid[paid.size / 2]
+      expect range.shows == paid.size
+      expect "{range.lowest} {range.highest}" == "{paid[0]}.00 {paid[paid.size - 1]}.00"
+      expect "{range.typical + range.typical}" == "{twice_median}.00"
+    }
+  }
+}
