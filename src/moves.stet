@@ -74,20 +74,22 @@ fn settle_doors(edit listings: List<Listing>, here: [Int], edit moves: List<Move
   }
 }
 
+// Rows that differ only in their seats' prices make one move, so that they aren't compared in
+// pairs.
 fn moves_in(listings: [Listing]) -> List<Move> {
-  var moves = List<Move>()
+  var moves = Set<Move>()
   for listing in listings {
     if not listing.kind.is_admission() { continue }
     for former in listing.former {
-      moves.push(Move {
-        trace: listing.placed(former.at),
+      _ = moves.add(Move {
+        trace: Listing { ..listing.placed(former.at), line: 0, price: none },
         is_time_given: former.is_time_given,
         to: listing.at(),
       })
     }
   }
 
-  moves
+  moves.keys()
 }
 
 // If feeds give a show two new dates, it was put off twice, so the earlier forwards to the later.
@@ -120,17 +122,30 @@ fn move_out(edit listings: List<Listing>, here: [Int], moves: [Move]) {
   for _, group in List.filled_by(labels.size, at => at).group_by(at => labels[at]) {
     members = group.filter_map(at => copy positions.get(at))
     due = group.filter_map(at => copy moves.get(at - tickets.size))
-    if due.is_empty() { continue }
+    if members.is_empty() or due.is_empty() { continue }
 
-    performances = shows.split(group.filter_map(at => copy tickets.get(at))).shows
+    performances = performances_of(group.filter_map(at => copy tickets.get(at)), due)
     targets = targets_of(performances, due)
     for at in members {
-      // A listing that could be either of two shows only goes if both do.
       ways = shows.best_fits(performances, listings[at]).map(show => targets[show])
-      some(some(to)) = ways.first() else continue
-      if ways.all(way => way == to) { move_listing(edit listings[at], to) }
+      if common_way(ways) is some(to) { move_listing(edit listings[at], to) }
     }
   }
+}
+
+// A notice that gives its old time shows that there was a performance then, even if no feed still
+// lists it. Otherwise a late show's notice could take the early show's listings along.
+fn performances_of(take tickets: List<Listing>, moves: [Move]) -> List<Show> {
+  timed = moves.filter(move => move.is_time_given and move.trace.start is not none)
+  shows.split(tickets + timed.map(move => copy move.trace)).shows
+}
+
+// A listing that could be either of two shows only goes if both do, and then takes neither's time.
+fn common_way(ways: [When?]) -> When? {
+  if ways.has(none) { return none }
+  known = ways.filter_map(way => way)
+  last = try known.max_by(way => way.night)
+  if known.all(way => way == last) { last } else { When { night: last.night, start: none } }
 }
 
 // Returns where each performance goes. A target has no time if the listings should keep their own.

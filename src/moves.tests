@@ -60,6 +60,26 @@ test "when a whole night moves, its early and late shows stay apart" {
     == "19 19:00 on x1, 19 22:00 on x1"
 }
 
+test "a late show that has left doesn't take the early one along, though only notices name it" {
+  expect calendar_of([
+    "a | Muse | 05 | 19:00",
+    "b | Muse | 05 | 22:00 | 19",
+    "c | Muse | 19 | 22:00 | | 05",
+  ]) == "5 19:00 on x1, 19 22:00 on x2"
+  expect calendar_of([
+    "a | Muse | 05 | 19:00",
+    "b | Muse | 05 | 19:00 | 12",
+    "b | Muse | 05 | 20:30 | 19",
+  ]) == "12 19:00 on x2, 19 20:30 on x1"
+}
+
+test "a listing without a time follows an early and a late show, and still joins neither" {
+  notices: List<Str> = ["b | Muse | 05 | 19:00 | 19", "b | Muse | 05 | 22:00 | 19"]
+  expect calendar_of(notices + ["c | Muse | 05"]) == "19 19:00 on x1, 19 22:00 on x1"
+  expect calendar_of(notices + ["c | Muse | 05", "a | Muse | 05 | 19:00", "a | Muse | 05 | 22:00"])
+    == "19 19:00 on x2, 19 22:00 on x2"
+}
+
 test "a show may move to another time" {
   stale = "a | Muse | 05 | 20:00"
   expect calendar_of([stale, "b | Muse | 05 | 20:00 | 19 15:00"]) == "19 15:00 on x2"

@@ -5,6 +5,7 @@ import ./calendar { Period }
 import ./digest
 import ./feeds { Feed }
 import ./listings { Listing }
+import ./notices { Status }
 import ./survey
 
 type Source = venue | promoter | band
@@ -19,10 +20,22 @@ table Act | title: Str    | typo: Str   | opener: Str {
 type Spelling = billed | shouted | presented | toured | mistyped | opener | opener_off
 type Says = show_time | door_time | no_time
 type Dollars = Int where 0 <= it <= 5
-type Fate = on | canceled | postponed
 
-// A row that doesn't `know` still sells the show as it was first announced.
-data Row { source: Source, spelling: Spelling, says: Says, knows: Bool, price: Dollars? }
+// A show that moves goes by `first` days, and then perhaps by `second` more.
+table Fate        | first: Int | second: Int | status: Status {
+  on              | 0          | 0           | :on
+  canceled        | 0          | 0           | :canceled
+  postponed       | 0          | 0           | :postponed
+  put_off         | 14         | 0           | :on
+  brought_forward | -3         | 0           | :on
+  put_off_twice   | 7          | 7           | :on
+  moved_then_off  | 14         | 0           | :canceled
+}
+
+// What a row says beyond the first announcement. With :latest it has only the newest date.
+type News = stale | latest | new_date | first_new_date | old_date | in_title
+
+data Row { source: Source, spelling: Spelling, says: Says, news: News, price: Dollars? }
 type Rows = List<Row> where it.size <= 3
 
 // The announcer lists both acts and the time, and says what has become of the performance.
@@ -46,7 +59,7 @@ type FestivalRows = List<FestivalRow> where it.size <= 6
 // A row as its feed has it, and the true show that it belongs to, if any.
 data Written { source: Source, cells: Text, price: Dollars?, show: TrueShow? }
 
-data TrueShow { name: Text, town: Town, day: Int, fate: Fate }
+data TrueShow { name: Text, town: Town, day: Int, status: Status }
 
 fn date_text(day: Int) -> Text { "2027-03-{day.zero_pad(2)}" }
 
@@ -71,30 +84,52 @@ fn cells_of(booking: Booking, fate: Fate, hour: Int, row: Row) -> Text {
 
   venue = if row.source == :venue { "The Paramount Theatre" } else { "Paramount" }
   city = if row.source == :band { "{booking.town.name} TX" } else { booking.town.name }
-  status = if row.knows and fate != :on { fate.name } else { "" }
-  date = date_text(5 + Int(booking.is_saturday))
-  "{title_of(booking.act, row.spelling)},{venue},{city},{time},{date},{status}"
+  day = 5 + Int(booking.is_saturday)
+  last = day + fate.first + fate.second
+  (was, between, now) = (date_text(day), date_text(day + fate.first), date_text(last))
+  dates = match row.news {
+    _ if last == day => "{was},,"
+    :stale | :in_title => "{was},,"
+    :latest => "{now},,"
+    :new_date => "{if fate.second == 0 { was } else { between }},{now},"
+    :first_new_date => "{was},{between},"
+    :old_date => "{now},,{was}"
+  }
+
+  remark = if row.news == :in_title and last != day { " (moved to March {last})" } else { "" }
+  status = if row.news == :stale or fate.status == :on { "" } else { fate.status.name }
+  "{title_of(booking.act, row.spelling)}{remark},{venue},{city},{time},{dates},{status}"
 }
 
 fn written_booking(booking: Booking) -> List<Written> {
   var performances: List<(Int, Performance)> = [(19, booking.early)], found = List<Written>()
   if booking.late is some(late) { performances.push((22, late)) }
   for (hour, Performance { fate, announcer, rows }) in performances {
-    day = 5 + Int(booking.is_saturday)
-    show = TrueShow { name: "{booking.act.name} {hour}", town: booking.town, day, fate }
-    announcement = Row {
+    show = TrueShow {
+      name: "{booking.act.name} {hour}",
+      town: booking.town,
+      day: 5 + Int(booking.is_saturday) + fate.first + fate.second,
+      status: fate.status,
+    }
+
+    steps: List<News> = if fate.second == 0 { [:new_date] } else { [:first_new_date, :new_date] }
+    announcements = steps.map(news => Row {
       source: announcer,
       spelling: :billed,
       says: :show_time,
-      knows: true,
+      news,
       price: none,
-    }
+    })
 
-    for drawn in [announcement] + rows {
-      // News without a time would be about both performances, so it's only given if that's true.
+    for drawn in announcements + rows {
+      // If the performances' fates differ, a row without a time would have no right answer.
       is_shared = performances.all(((_, other)) => other.fate == fate)
-      is_vague = drawn.says == :no_time and performances.size > 1
-      row = Row { ..drawn, knows: drawn.knows and (is_shared or not is_vague) }
+      row = Row {
+        ..drawn,
+        says: if is_shared or drawn.says != :no_time { drawn.says } else { :show_time },
+      }
+
+      is_vague = row.says == :no_time and performances.size > 1
       found.push(Written {
         source: row.source,
         cells: cells_of(booking, fate, hour, row),
@@ -122,9 +157,9 @@ fn written_festival(row: FestivalRow, all: [FestivalRow]) -> Written {
 
   Written {
     source: row.source,
-    cells: "{row.ticket.title},Zilker Park,{row.town.name},{row.ticket.time},{date_text(day)},",
+    cells: "{row.ticket.title},Zilker Park,{row.town.name},{row.ticket.time},{date_text(day)},,,",
     price: row.price,
-    show: name.map(each => TrueShow { name: each, town: row.town, day, fate: :on }),
+    show: name.map(each => TrueShow { name: each, town: row.town, day, status: :on }),
   }
 }
 
@@ -141,7 +176,10 @@ fn feeds_of(rows: [Written]) -> List<Feed> {
     lines = rows
       .filter(row => row.source == source)
       .map(row => "{row.cells},{row.price.map(dollars => "{dollars} USD") else ""}\n")
-    Feed { name: source.name, text: "title,venue,city,time,date,status,price\n{lines.join("")}" }
+    Feed {
+      name: source.name,
+      text: "title,venue,city,time,date,new date,old date,status,price\n{lines.join("")}",
+    }
   })
 }
 
@@ -174,7 +212,7 @@ test "each true show is found once, on its date, with its own rows and no others
   })
 
   expected = true_shows(rows)
-    .map((show, own) => "{show.town.name} {date_text(show.day)} {show.fate.name} {own}")
+    .map((show, own) => "{show.town.name} {date_text(show.day)} {show.status.name} {own}")
   expect described.sorted() == expected.sorted()
 }
 
@@ -185,10 +223,10 @@ test "the digest has the true shows' totals and prices, and what each feed adds"
   rows = written(bookings, festival)
   found = digest.of(survey.of(feeds_of(rows)), Period {}, 2)
   all = true_shows(rows).map((show, own) => (copy show, own.map(at => copy rows[at])))
-  counted = all.filter(((show, _)) => show.fate == :on)
+  counted = all.filter(((show, _)) => show.status == :on)
   expect found.shows == counted.size
-  expect found.canceled_shows == all.count(((show, _)) => show.fate == :canceled)
-  expect found.postponed_shows == all.count(((show, _)) => show.fate == :postponed)
+  expect found.canceled_shows == all.count(((show, _)) => show.status == :canceled)
+  expect found.postponed_shows == all.count(((show, _)) => show.status == :postponed)
 
   for feed in found.feeds {
     is_own = Source.all.map(source => source.name == feed.feed)
