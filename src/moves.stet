@@ -21,10 +21,19 @@ fn Move.order(self) -> ((Date, Int, Int), (Str, Str, Str), (Int, Int)) {
 
 fn Move.goes_later(self) -> Bool { @to.night >= @trace.night }
 
+// A notice that fits several performances gives none of them its time.
+fn Move.target(self, performances: Int) -> When {
+  if performances > 1 { When { night: @to.night, start: none } } else { @to }
+}
+
 // A city and a date.
 type Night = (Text, Date)
 
 fn night_of(listing: Listing) -> Night { (copy listing.city, listing.night) }
+
+// The listing at `at` wasn't meant by that night's moves in that direction. It isn't asked again,
+// since once the late show has gone, its notice might seem to fit the early one.
+data Stay { at: Int, night: Date, goes_later: Bool }
 
 pub fn follow(edit listings: List<Listing>) {
   var moves = moves_in(listings).group_by(move => night_of(move.trace))
@@ -37,6 +46,7 @@ pub fn follow(edit listings: List<Listing>) {
 
   // A sweep follows any number of moves in its own direction. The last goes later, so feeds that
   // each point at the other's date end up at the later one.
+  var stayed = Set<Stay>()
   for goes_later in [true, false, true] {
     var nights = moves.keys().sorted()
     if not goes_later { nights.reverse() }
@@ -47,7 +57,8 @@ pub fn follow(edit listings: List<Listing>) {
 
       // Listings may have arrived since this night's doors were settled.
       settle_doors(edit listings, here, edit notes)
-      move_out(edit listings, here, notes.filter(move => move.goes_later() == goes_later))
+      due = notes.filter(move => move.goes_later() == goes_later)
+      move_out(edit listings, here, due, edit stayed)
       for at in here { residents.get_or_insert(night_of(listings[at]), []).push(at) }
     }
   }
@@ -98,24 +109,36 @@ fn replacements(moves: Map<Night, List<Move>>) -> List<Move> {
   for _, night in moves {
     for move in night {
       later = night.filter(other => other.to.night > move.to.night and is_same_show(move, other))
-      last = later.max_by(other => other.order()) else continue
+      if later.is_empty() { continue }
+
+      // The later notice may be for another of that night's performances, or for several.
+      performances = performances_of([], night.filter(other => is_same_engagement(move, other)))
+      own = shows.best_fits(performances, move.trace)
+      meant = later.filter(
+        other => own.is_empty() or shows.best_fits(performances, other.trace).any(at => own.has(at))
+      )
+
+      last = meant.max_by(other => other.order()) else continue
       times = if move.to.start is none { last.trace.at() } else { move.to }
       trace = last.trace.placed(When { ..times, night: move.to.night })
-      found.push(Move { trace, is_time_given: true, to: last.to })
+      to = last.target(shows.best_fits(performances, last.trace).size)
+      found.push(Move { trace, is_time_given: true, to })
     }
   }
 
   found
 }
 
-fn is_same_show(a: Move, b: Move) -> Bool {
-  a.trace.bill.resembles(b.trace.bill)
-    and a.trace.venue.resembles(b.trace.venue)
-    and not shows.clash(a.trace, b.trace)
+fn is_same_engagement(a: Move, b: Move) -> Bool {
+  a.trace.bill.resembles(b.trace.bill) and a.trace.venue.resembles(b.trace.venue)
 }
 
-// Applies one night's moves to its listings, which are at the positions in `here`.
-fn move_out(edit listings: List<Listing>, here: [Int], moves: [Move]) {
+fn is_same_show(a: Move, b: Move) -> Bool {
+  is_same_engagement(a, b) and not shows.clash(a.trace, b.trace)
+}
+
+// Applies one night's moves in one direction to its listings, which are at the positions in `here`.
+fn move_out(edit listings: List<Listing>, here: [Int], moves: [Move], edit stayed: Set<Stay>) {
   positions = here.filter(at => listings[at].kind.is_admission())
   tickets = positions.map(at => copy listings[at])
   labels = engagements.labels_of(tickets + moves.map(move => copy move.trace))
@@ -127,8 +150,14 @@ fn move_out(edit listings: List<Listing>, here: [Int], moves: [Move]) {
     performances = performances_of(group.filter_map(at => copy tickets.get(at)), due)
     targets = targets_of(performances, due)
     for at in members {
+      stay = Stay { at, night: listings[at].night, goes_later: due[0].goes_later() }
+      if stayed.has(stay) { continue }
       ways = shows.best_fits(performances, listings[at]).map(show => targets[show])
-      if common_way(ways) is some(to) { move_listing(edit listings[at], to) }
+      if common_way(ways) is some(to) {
+        move_listing(edit listings[at], to)
+      } else {
+        _ = stayed.add(stay)
+      }
     }
   }
 }
@@ -159,8 +188,7 @@ fn targets_of(performances: [Show], moves: [Move]) -> List<When?> {
 
   for move in moves.sorted_by(each => each.order()) {
     fits = shows.best_fits(performances, move.trace)
-    to = if fits.size == 1 { move.to } else { When { night: move.to.night, start: none } }
-    for at in fits { targets[at] = to }
+    for at in fits { targets[at] = move.target(fits.size) }
   }
 
   targets

@@ -55,6 +55,13 @@ test "only the performance that moved is moved" {
   expect calendar_of([early, "a | Muse | 19 | 22:00 | | 05"]) == "5 19:00 on x1, 19 22:00 on x1"
 }
 
+test "the early set stays when the late one moves, though they're only 90 minutes apart" {
+  (early, late) = ("a | Muse | 05 | 19:00", "a | Muse | 05 | 20:30")
+  expect calendar_of([early, late, "b | Muse | 05 | 20:30 | 19"]) == "5 19:00 on x1, 19 20:30 on x2"
+  expect calendar_of([early, late, "b | Muse | 05 | 20:30 | 05 22:00"])
+    == "5 19:00 on x1, 5 22:00 on x2"
+}
+
 test "when a whole night moves, its early and late shows stay apart" {
   expect calendar_of(["a | Muse | 05 | 19:00", "a | Muse | 05 | 22:00", "b | Muse | 05 | | 19"])
     == "19 19:00 on x1, 19 22:00 on x1"
@@ -102,6 +109,22 @@ test "a second move of the early show doesn't take the late one along" {
     "c | Muse | 19 | 19:00 | | 05",
     "d | Muse | 05 | 19:00",
   ]) == "12 22:00 on x2, 19 19:00 on x2"
+}
+
+test "a second move is for the nearer of two sets that are close together" {
+  expect calendar_of([
+    "b | Muse | 05 | 19:00 | 12",
+    "b | Muse | 05 | 20:30 | 12",
+    "c | Muse | 05 | 20:30 | 19",
+  ]) == "12 19:00 on x1, 19 20:30 on x2"
+}
+
+test "a second move that could be for either show doesn't give both its time" {
+  expect calendar_of([
+    "b | Muse | 05 | 19:00 | 12",
+    "b | Muse | 05 | 22:00 | 12",
+    "c | Muse | 05 |       | 19 20:00",
+  ]) == "19 20:00 on x2, 19 22:00 on x1"
 }
 
 test "a show that's given two new dates is one, though a notice has the time of its doors" {
