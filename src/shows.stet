@@ -1,5 +1,6 @@
 // Splits an engagement into its performances, each of which is one show.
 import time { Date }
+import ./bills { Bill }
 import ./listings { Listing }
 import ./names
 import ./notices { Status }
@@ -26,8 +27,10 @@ fn times_clash(a: Listing, b: Listing) -> Bool {
 fn minutes_apart(a: Listing, b: Listing) -> Int? { ((try a.start) - (try b.start)).abs() }
 
 fn is_listed_twice(a: Listing, b: Listing) -> Bool {
-  a.feed == b.feed and a.bill.has_headliner_of(b.bill) and b.bill.has_headliner_of(a.bill)
+  a.feed == b.feed and is_same_act(a.bill, b.bill)
 }
+
+fn is_same_act(a: Bill, b: Bill) -> Bool { a.has_headliner_of(b) and b.has_headliner_of(a) }
 
 fn sittings_clash(a: Listing, b: Listing) -> Bool {
   if a.sitting is not none and b.sitting is not none { return a.sitting != b.sitting }
@@ -180,18 +183,41 @@ fn Show.call_off(edit self, notice: Listing) {
 fn clearest_first(take listings: List<Listing>) -> List<Listing> {
   claim is_permutation(result, old listings)
 
-  var times = Map<Text, Set<Minute>>()
+  var times = Map<Text, Timetable>()
   for listing in listings {
-    if listing.start is some(start) { _ = times.get_or_insert(listing.feed, Set()).add(start) }
+    start = listing.start else continue
+    _ = times.get_or_insert(listing.feed, Map()).get_or_insert(start, Set()).add(listing.bill)
   }
 
-  listings.sort_by(
-    listing => (
-      (listing.start is none, not listing.venue.is_known(), listing.sitting is none),
-      (times.get(listing.feed)?.size else 0) < 2,
-      listing.start else 0,
+  listings.sort_by(listing => {
+    own: read Timetable? = times.get(listing.feed)
+    (has_earlier, has_later) = if own is some(all) {
+      other_sets(listing, all)
+    } else {
+      (false, false)
+    }
+
+    (
+      (listing.start is none, not listing.venue.is_known(), not (has_earlier or has_later)),
+      (listing.sitting is none, (own?.size else 0) < 2),
+      (listing.start else 0, not has_earlier),
       (listing.title[..], listing.venue.name[..], listing.feed[..]),
     )
-  )
+  })
+
   listings
+}
+
+// The bills that one feed lists at each time.
+type Timetable = Map<Minute, Set<Bill>>
+
+// Whether the listing's own feed has an earlier performance of its act, and whether it has a later.
+fn other_sets(listing: Listing, own: Timetable) -> (Bool, Bool) {
+  start = listing.start else return (false, false)
+  others = own.filter_map((time, bills) => {
+    is_apart = (time - start).abs() > max_minutes_apart_in_feed
+    if is_apart and bills.any(bill => is_same_act(bill, listing.bill)) { time } else { none }
+  })
+
+  (others.any(time => time < start), others.any(time => time > start))
 }

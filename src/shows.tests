@@ -31,6 +31,13 @@ test "a feed that lists two times means two shows, and the others go to the near
   expect split_of(["v | Muse | 19:00", "v | Muse | 20:00"]) == "1+2"
 }
 
+test "a feed that lists both sets sets them out, before another's row can join the wrong one" {
+  both: List<Str> = ["v | Muse | 19:00", "v | Muse | 20:30"]
+  expect split_of(both + ["a | Muse (Late Show) | 20:30"]) == "1 2+3"
+  expect split_of(both + ["a | Luna Vega | 19:00", "a | Muse w/ Luna Vega | 20:30"]) == "1+3 2+4"
+  expect split_of(both + ["a | Muse | 20:30", "a | Muse | 22:00"]) == "1 2+3 4"
+}
+
 test "a support act's own set isn't a second performance" {
   expect split_of(["v | Luna Vega | 19:00", "v | Muse w/ Luna Vega | 20:30"]) == "1+2"
 }
