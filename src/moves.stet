@@ -57,8 +57,7 @@ pub fn follow(edit listings: List<Listing>) {
 
       // Listings may have arrived since this night's doors were settled.
       settle_doors(edit listings, here, edit notes)
-      due = notes.filter(move => move.goes_later() == goes_later)
-      move_out(edit listings, here, due, edit stayed)
+      move_out(edit listings, here, notes, goes_later, edit stayed)
       for at in here { residents.get_or_insert(night_of(listings[at]), []).push(at) }
     }
   }
@@ -138,22 +137,25 @@ fn is_same_show(a: Move, b: Move) -> Bool {
 }
 
 // Applies one night's moves in one direction to its listings, which are at the positions in `here`.
-fn move_out(edit listings: List<Listing>, here: [Int], moves: [Move], edit stayed: Set<Stay>) {
+fn move_out(
+  edit listings: List<Listing>,
+  here: [Int],
+  moves: [Move],
+  goes_later: Bool,
+  edit stayed: Set<Stay>,
+) {
   positions = here.filter(at => listings[at].kind.is_admission())
   tickets = positions.map(at => copy listings[at])
   labels = engagements.labels_of(tickets + moves.map(move => copy move.trace))
   for _, group in List.filled_by(labels.size, at => at).group_by(at => labels[at]) {
     members = group.filter_map(at => copy positions.get(at))
-    due = group.filter_map(at => copy moves.get(at - tickets.size))
-    if members.is_empty() or due.is_empty() { continue }
+    notes = group.filter_map(at => copy moves.get(at - tickets.size))
+    if members.is_empty() or not notes.any(move => move.goes_later() == goes_later) { continue }
 
-    performances = performances_of(group.filter_map(at => copy tickets.get(at)), due)
-    targets = targets_of(performances, due)
-    for at in members {
-      stay = Stay { at, night: listings[at].night, goes_later: due[0].goes_later() }
-      if stayed.has(stay) { continue }
-      ways = shows.best_fits(performances, listings[at]).map(show => targets[show])
-      if common_way(ways) is some(to) {
+    ways = ways_of(members.map(at => copy listings[at]), notes, goes_later)
+    for index, at in members {
+      stay = Stay { at, night: listings[at].night, goes_later }
+      if ways[index] is some(to) and not stayed.has(stay) {
         move_listing(edit listings[at], to)
       } else {
         _ = stayed.add(stay)
@@ -162,9 +164,25 @@ fn move_out(edit listings: List<Listing>, here: [Int], moves: [Move], edit staye
   }
 }
 
+// Returns where each of one engagement's listings goes by its moves in one direction, if anywhere.
+fn ways_of(tickets: [Listing], moves: [Move], goes_later: Bool) -> List<When?> {
+  performances = performances_of(tickets, moves)
+  targets = targets_of(performances, moves.filter(move => move.goes_later() == goes_later))
+  opposite = targets_of(performances, moves.filter(move => move.goes_later() != goes_later))
+
+  // A performance that goes the other way doesn't hold back a listing that could be either.
+  tickets.map(
+    ticket => common_way(
+      shows.best_fits(performances, ticket)
+        .filter(at => targets[at] is not none or opposite[at] is none)
+        .map(at => targets[at])
+    )
+  )
+}
+
 // A notice that gives its old time shows that there was a performance then, even if no feed still
 // lists it. Otherwise a late show's notice could take the early show's listings along.
-fn performances_of(take tickets: List<Listing>, moves: [Move]) -> List<Show> {
+fn performances_of(tickets: [Listing], moves: [Move]) -> List<Show> {
   timed = moves.filter(move => move.is_time_given and move.trace.start is not none)
   shows.split(tickets + timed.map(move => copy move.trace)).shows
 }

@@ -62,6 +62,12 @@ test "the early set stays when the late one moves, though they're only 90 minute
     == "5 19:00 on x1, 5 22:00 on x2"
 }
 
+test "two sets may move in opposite directions, and no listing is left behind" {
+  notices: List<Str> = ["b | Muse | 05 | 19:00 | 02", "b | Muse | 05 | 20:30 | 19"]
+  expect calendar_of(notices + ["a | Muse | 05 | 19:00"]) == "2 19:00 on x2, 19 20:30 on x1"
+  expect calendar_of(notices + ["a | Muse | 05"]) == "2 19:00 on x1, 19 20:30 on x2"
+}
+
 test "when a whole night moves, its early and late shows stay apart" {
   expect calendar_of(["a | Muse | 05 | 19:00", "a | Muse | 05 | 22:00", "b | Muse | 05 | | 19"])
     == "19 19:00 on x1, 19 22:00 on x1"

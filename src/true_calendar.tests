@@ -41,7 +41,17 @@ type Rows = List<Row> where it.size <= 3
 // The announcer lists both acts and the time, and says what has become of the performance.
 data Performance { fate: Fate, announcer: Source, rows: Rows }
 
-data Booking { act: Act, town: Town, is_saturday: Bool, early: Performance, late: Performance? }
+// If the sets are close, they're 90 minutes apart. Only a feed that lists both can tell that
+// they're two, so the early one's announcer announces both, and nobody gives the time of the doors.
+data Booking {
+  act: Act,
+  town: Town,
+  is_saturday: Bool,
+  early: Performance,
+  late: Performance?,
+  are_close: Bool,
+}
+
 type Bookings = List<Booking> where it.size <= 3
 
 table Ticket | title: Str                           | time: Str {
@@ -75,11 +85,11 @@ fn title_of(act: Act, spelling: Spelling) -> Text {
   }
 }
 
-fn cells_of(booking: Booking, fate: Fate, hour: Int, row: Row) -> Text {
+fn cells_of(booking: Booking, fate: Fate, start: Int, row: Row) -> Text {
   time = match row.says {
-    :show_time => "{hour}:00"
-    :door_time => "{hour - 13}pm"
     :no_time => ""
+    :door_time if not booking.are_close => "{start / 60 - 13}pm"
+    else => "{start / 60}:{(start % 60).zero_pad(2)}"
   }
 
   venue = if row.source == :venue { "The Paramount Theatre" } else { "Paramount" }
@@ -102,11 +112,15 @@ fn cells_of(booking: Booking, fate: Fate, hour: Int, row: Row) -> Text {
 }
 
 fn written_booking(booking: Booking) -> List<Written> {
-  var performances: List<(Int, Performance)> = [(19, booking.early)], found = List<Written>()
-  if booking.late is some(late) { performances.push((22, late)) }
-  for (hour, Performance { fate, announcer, rows }) in performances {
+  var performances: List<(Int, Performance)> = [(19 * 60, booking.early)], found = List<Written>()
+  if booking.late is some(late) {
+    close = (20 * 60 + 30, Performance { ..late, announcer: booking.early.announcer })
+    performances.push(if booking.are_close { close } else { (22 * 60, late) })
+  }
+
+  for (start, Performance { fate, announcer, rows }) in performances {
     show = TrueShow {
-      name: "{booking.act.name} {hour}",
+      name: "{booking.act.name} {start}",
       town: booking.town,
       day: 5 + Int(booking.is_saturday) + fate.first + fate.second,
       status: fate.status,
@@ -132,7 +146,7 @@ fn written_booking(booking: Booking) -> List<Written> {
       is_vague = row.says == :no_time and performances.size > 1
       found.push(Written {
         source: row.source,
-        cells: cells_of(booking, fate, hour, row),
+        cells: cells_of(booking, fate, start, row),
         price: row.price,
         show: if is_vague { none } else { show },
       })
