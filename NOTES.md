@@ -4,6 +4,12 @@
 - **Can a listing that gives both its doors and its show time take another's show time?** Taken to
   be no. "Doors 6pm / Show 8pm" and "Doors 8pm / Show 10pm" are an early and a late show, even from
   two feeds, since rule 3 comes first.
+- **Can another feed's notice join two sets that one feed lists?** Taken to be no, as rule 3 comes
+  first. If the venue lists 7pm and 10pm, and a promoter says that 7pm has moved to 10pm, there are
+  two shows at 10pm. That counts one too many if the venue's 7pm row was only stale.
+- **Are "5th, moved to the 6th" and "6th, moved to the 7th" one show or two?** Taken to be one show
+  that moved twice, though it could be a run of two nights that slipped by a day. The same goes for
+  two times on one night.
 
 ## Rules that must always hold
 1. A listing belongs to at most one show, and no listing goes missing from the account.
@@ -38,7 +44,8 @@ Matching
   "T.N.T.". Titles are printed as the feeds wrote them.
 - A support act's listing joins the headliner's only if some listing names both.
 - Two plain times over 90 minutes apart are two shows.
-- A feed that lists one act twice, over 60 minutes apart, means two shows.
+- A feed that lists one act twice, over 60 minutes apart, means two shows. That goes by the times in
+  its own rows, old or new, unless the two rows agree on one of them.
 - A listing without a time that fits an early and a late show joins neither. It adds no show, and
   its feed gets no credit for one.
 - Each day of a festival that's listed is one show, unless concerts are listed at its venue that
@@ -67,7 +74,10 @@ Postponements
   listing has the new date.
 - A notice without a time applies to every performance that it could mean.
 - A support act that cancels doesn't cancel the show, but its new date moves the show.
-- A moved show keeps its time unless the notice gives another.
+- A moved show keeps its time unless the notice gives another, and fits just that performance.
+- A listing that fits two performances stays if either stays. If both move, it goes to the later date.
+- A notice that gives its old date but not its old time may be for that night's only performance,
+  whatever its time, unless its own feed still lists that as going ahead.
 - If feeds give two new dates, or point at each other's, the later wins.
 
 The digest

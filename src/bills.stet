@@ -16,7 +16,7 @@ pub type Bill {
   pub readonly is_festival: Bool,
 }
 
-Bill is Ordered
+pub Bill is Ordered
 
 // What comes before one of these is the presenter.
 const presenting: [Str; 3] = ["presents", "present", "pres"]

@@ -4,7 +4,7 @@ import time { Date }
 import ./bills { Bill }
 import ./genres
 import ./kinds
-import ./listings { Former, Listing }
+import ./listings { Former, Listing, Showtime }
 import ./names
 import ./notices { Status }
 import ./prices { Price }
@@ -151,6 +151,9 @@ fn read_listing(feed: Str, line: Size, row: Row, width: Size, edit ignored: List
   Schedule { at, status, former } = read_schedule(title, row, edit ignored)
   bill = Bill(title, row.get(:support))
   kind = kinds.kind_of(title, row.get(:kind), row.get(:venue), bill.is_festival)
+
+  // A pass is good all day, whenever its feed says that the gates open.
+  is_all_day = kind == :day_pass
   Listing {
     feed,
     line,
@@ -160,15 +163,20 @@ fn read_listing(feed: Str, line: Size, row: Row, width: Size, edit ignored: List
     city,
     venue: Venue(row.get(:venue)),
     night: at.night,
-    // A pass is good all day, whenever its feed says that the gates open.
-    start: if kind == :day_pass { none } else { at.start },
-    doors: if kind == :day_pass { none } else { at.doors },
+    start: if is_all_day { none } else { at.start },
+    doors: if is_all_day { none } else { at.doors },
     sitting: sittings.parse(title),
     status,
+    listed: if is_all_day { [] } else { showtimes_of(at, former) },
     former,
     genre: genres.parse(row.get(:genre)),
     price: read_price(row, edit ignored),
   }
+}
+
+fn showtimes_of(at: When, former: [Former]) -> List<Showtime> {
+  given = [at] + former.filter(each => each.is_time_given).map(each => each.at)
+  given.filter_map(each => Showtime { night: each.night, start: try each.start })
 }
 
 data Schedule { at: When, status: Status, former: List<Former> }

@@ -11,8 +11,12 @@ import ./when { Minute, When }
 // When a show was going to be. If the feed didn't give that time, `at` has the present one.
 pub data Former { at: When, is_time_given: Bool }
 
+pub data Showtime { night: Date, start: Minute }
+pub Showtime is Ordered
+
 // `night` and `start` are the newest that the listing knows of. `doors` is before `start`, or equal
-// to it if the doors are all that's known.
+// to it if the doors are all that's known. Other rows may change those three, but not `listed`,
+// which has each time that its own row gave, old or new.
 pub data Listing {
   feed: Text,
   line: Size,
@@ -27,6 +31,7 @@ pub data Listing {
   sitting: Sitting?,
   status: Status,
   former: List<Former>,
+  listed: List<Showtime>,
   genre: Text?,
   price: Price?,
 }
@@ -35,4 +40,13 @@ pub fn Listing.at(self) -> When { When { night: @night, start: @start, doors: @d
 
 pub fn Listing.placed(self, at: When) -> Listing {
   Listing { ..self, night: at.night, start: at.start, doors: at.doors }
+}
+
+// The rest of what can decide a listing's show. It ends a sort's key, so that the order of a feed's
+// rows makes no difference.
+pub data TieBreak { title: Str, venue: Str, feed: Str, listed: [Showtime], bill: read Bill }
+pub TieBreak is Ordered
+
+pub fn Listing.tie_break(self) -> TieBreak {
+  TieBreak { title: @title, venue: @venue.name, feed: @feed, listed: @listed, bill: @bill }
 }

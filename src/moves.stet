@@ -2,20 +2,20 @@
 import time { Date }
 import ./doors
 import ./engagements
-import ./listings { Listing }
+import ./listings { Listing, TieBreak }
 import ./shows { Show }
 import ./when { When }
 
 // A forwarding note. `trace` is the moved show's listing as it would have stood on its old date.
-data Move { trace: Listing, is_time_given: Bool, to: When }
+data Move { trace: Listing, is_time_given: Bool, to: When } where trace.kind.is_admission()
 
 // Of two moves that disagree, the greater wins. The rest of the key is there so that the order of a
 // feed's rows makes no difference.
-fn Move.order(self) -> ((Date, Int, Int), (Str, Str, Str), (Int, Int)) {
+fn Move.order(self) -> ((Date, Int, Int), TieBreak, (Int, Int, Bool)) {
   (
     (@to.night, @to.start else 0, @trace.start else 0),
-    (@trace.title, @trace.venue.name, @trace.feed),
-    (@to.doors else 0, @trace.doors else 0),
+    @trace.tie_break(),
+    (@to.doors else 0, @trace.doors else 0, @is_time_given),
   )
 }
 
@@ -166,6 +166,8 @@ fn move_out(
 
 // Returns where each of one engagement's listings goes by its moves in one direction, if anywhere.
 fn ways_of(tickets: [Listing], moves: [Move], goes_later: Bool) -> List<When?> {
+  proved require every ticket in tickets { ticket.kind.is_admission() }
+
   performances = performances_of(tickets, moves)
   targets = targets_of(performances, moves.filter(move => move.goes_later() == goes_later))
   opposite = targets_of(performances, moves.filter(move => move.goes_later() != goes_later))
@@ -183,6 +185,8 @@ fn ways_of(tickets: [Listing], moves: [Move], goes_later: Bool) -> List<When?> {
 // A notice that gives its old time shows that there was a performance then, even if no feed still
 // lists it. Otherwise a late show's notice could take the early show's listings along.
 fn performances_of(tickets: [Listing], moves: [Move]) -> List<Show> {
+  proved require every ticket in tickets { ticket.kind.is_admission() }
+
   timed = moves.filter(move => move.is_time_given and move.trace.start is not none)
   shows.split(tickets + timed.map(move => copy move.trace)).shows
 }

@@ -93,6 +93,18 @@ test "a listing without a time follows an early and a late show, and still joins
     == "19 19:00 on x2, 19 22:00 on x2"
 }
 
+test "no other feed's notice joins two sets that one feed lists" {
+  sets: List<Str> = ["a | Muse | 05 | 19:00", "a | Muse | 05 | 22:00"]
+  expect calendar_of(sets + ["b | Muse | 05 | 19:00 | 05 21:30"]) == "5 21:30 on x2, 5 22:00 on x1"
+  expect calendar_of(sets + ["b | Muse | 05 | 19:00 | 19 21:00", "c | Muse | 05 | 22:00 | 19"])
+    == "19 21:00 on x2, 19 22:00 on x2"
+}
+
+test "a feed's stale row and its own notice of a new time are one show" {
+  expect calendar_of(["a | Muse | 05 | 20:00", "a | Muse | 05 | 20:00 | 05 15:00"])
+    == "5 15:00 on x2"
+}
+
 test "a show may move to another time" {
   stale = "a | Muse | 05 | 20:00"
   expect calendar_of([stale, "b | Muse | 05 | 20:00 | 19 15:00"]) == "19 15:00 on x2"

@@ -32,6 +32,23 @@ fn is_listed_twice(a: Listing, b: Listing) -> Bool {
 
 fn is_same_act(a: Bill, b: Bill) -> Bool { a.has_headliner_of(b) and b.has_headliner_of(a) }
 
+// Whether one feed's rows gave the two different times, whatever has become of those since. Rows
+// that agree on any time, old or new, are about one show that has moved.
+fn were_listed_apart(a: Listing, b: Listing) -> Bool {
+  claim result == were_two_sets(a, b)
+
+  var differ = false
+  for own in a.listed {
+    for theirs in b.listed {
+      if own.night != theirs.night { continue }
+      if (own.start - theirs.start).abs() <= max_minutes_apart_in_feed { return false }
+      differ = true
+    }
+  }
+
+  differ and is_listed_twice(a, b)
+}
+
 fn sittings_clash(a: Listing, b: Listing) -> Bool {
   if a.sitting is not none and b.sitting is not none { return a.sitting != b.sitting }
   rules_out(a, b.start) or rules_out(b, a.start)
@@ -53,16 +70,43 @@ pub type Show { pub readonly listings: List<Listing>, pub readonly status: Statu
   claim every a in @listings {
     every b in @listings { not is_before(a, b) }
   }
+  // Nor two that one feed listed as separate sets, wherever postponements and doors have put them.
+  claim every a in @listings {
+    every b in @listings { not were_two_sets(a, b) }
+  }
 
 // Whether the listings say that the first is for an earlier performance than the second.
 spec fn is_before(a: Listing, b: Listing) -> Bool {
   (a.start is some(first) and b.start is some(second) and second - first > 90)
+    or (a.start is some(first)
+      and b.start is some(second)
+      and second - first > 60
+      and is_relisted(a, b))
     or (a.sitting is some(:matinee | :early) and b.sitting is some(:late))
+}
+
+// Whether one feed lists the same act in both.
+spec fn is_relisted(a: Listing, b: Listing) -> Bool {
+  a.feed == b.feed and a.bill.has_headliner_of(b.bill) and b.bill.has_headliner_of(a.bill)
+}
+
+// Whether one feed's own rows gave the two a time on the same night, and on no night, old or new,
+// gave them times within an hour of each other.
+spec fn were_two_sets(a: Listing, b: Listing) -> Bool {
+  is_relisted(a, b)
+    and (any x in a.listed {
+      any y in b.listed { x.night == y.night }
+    })
+    and (every x in a.listed {
+      every y in b.listed { x.night != y.night or (x.start - y.start).abs() > 60 }
+    })
 }
 
 // A listing has to agree with all of a show's listings, and not just one. Otherwise a listing at
 // eight would chain a show at seven to one at nine.
-fn Show.admits(self, listing: Listing) -> Bool { @listings.all(own => not clash(own, listing)) }
+fn Show.admits(self, listing: Listing) -> Bool {
+  @listings.all(own => not clash(own, listing) and not were_listed_apart(own, listing))
+}
 
 // All of a show's listings have the same city and night.
 pub fn Show.city(self) -> Str { @listings[0].city }
@@ -179,7 +223,7 @@ fn Show.call_off(edit self, notice: Listing) {
 }
 
 // The listings that say the most set out the performances, before the vaguer ones choose among
-// them. The rest of the key is there so that the order of a feed's rows makes no difference.
+// them.
 fn clearest_first(take listings: List<Listing>) -> List<Listing> {
   claim is_permutation(result, old listings)
 
@@ -201,7 +245,7 @@ fn clearest_first(take listings: List<Listing>) -> List<Listing> {
       (listing.start is none, not listing.venue.is_known(), not (has_earlier or has_later)),
       (listing.sitting is none, (own?.size else 0) < 2),
       (listing.start else 0, not has_earlier),
-      (listing.title[..], listing.venue.name[..], listing.feed[..]),
+      listing.tie_break(),
     )
   })
 

@@ -1,4 +1,5 @@
 // Makes up a true calendar, has feeds list it in their own ways, and checks that it's recovered.
+import random
 import ./calendar { Period }
 import ./digest
 import ./report
@@ -335,5 +336,59 @@ test "performances that a feed or the titles tell apart stay apart, whatever the
         expect not (a.marking == :early and b.marking == :late)
       }
     }
+  }
+}
+
+// A date column's day, and its time if it has one.
+data Slot { is_saturday: Bool, start: HalfHour? }
+
+type Change = unchanged | to(Slot) | from(Slot)
+
+// Unlike a Muddled row, this may give a new time as well as a new date, and a column of support.
+data Shifted { row: Muddled, change: Change, has_support: Bool }
+
+fn slot_cell(slot: Slot) -> Text {
+  time = slot.start.map(half => " {time_cell(half, :unsaid)}") else ""
+  "2027-03-0{5 + Int(slot.is_saturday)}{time}"
+}
+
+fn shifted_feeds(rows: [Shifted]) -> List<Feed> {
+  Source.all.map(source => {
+    lines = rows.filter(each => each.row.source == source).map(each => {
+      row = each.row
+      time = row.start.map(half => time_cell(half, row.doors)) else ""
+      dates = match each.change {
+        :unchanged => ","
+        :to(slot) => "{slot_cell(slot)},"
+        :from(slot) => ",{slot_cell(slot)}"
+      }
+
+      support = if each.has_support { "Luna Vega; Muse" } else { "" }
+      "{row.muddle.cells},Austin,2027-03-0{5 + Int(row.is_saturday)},{time},{dates},{support},{row.muddle.name}\n"
+    })
+
+    headings = "title,venue,city,date,time,new date,old date,support,genre"
+    Feed { name: source.name, text: "{headings}\n{lines.join("")}" }
+  })
+}
+
+test "no shuffle of the rows changes the digest, whatever times the notices give" (
+  rows: List<Shifted>,
+  seed: u64,
+) {
+  var shuffled = copy rows, rng = random.new(seed)
+  rng.shuffle(edit shuffled)
+  expect digest_of(shifted_feeds(shuffled)) == digest_of(shifted_feeds(rows))
+}
+
+type HoursApart = Int where 2 <= it <= 4
+
+test "two sets that one feed lists stay two, whatever the other rows say" (
+  rows: List<Shifted>,
+  hours: HoursApart,
+) {
+  sets = night_feed("hall", ["Muse,19:00", "Muse,{19 + hours}:00"])
+  for show in of(shifted_feeds(rows) + [sets]).market.shows {
+    expect show.listings.count(listing => listing.feed == "hall") <= 1
   }
 }
