@@ -1,7 +1,7 @@
 // Gives a listing that has the time of the doors the time of its show, if another listing knows it.
+import ./clashes
 import ./engagements
 import ./listings { Listing }
-import ./shows
 import ./when { Minute }
 
 // A show starts at most this long after its doors, unless a listing gives both times.
@@ -50,7 +50,7 @@ fn settle_engagement(edit listings: List<Listing>, positions: [Int]) {
     // If one has to stay, a performance starts at this time, and any that could be it stay too.
     staying = here.filter(at => not slots[at].has_moved())
     for at in here {
-      if staying.any(other => not shows.clash(slots[at].given, slots[other].given)) {
+      if staying.any(other => not clashes.clash(slots[at].given, slots[other].given)) {
         slots[at].start = slots[at].listed
       }
     }
@@ -91,7 +91,13 @@ fn stays_apart(slot: Slot, start: Minute, other: Slot) -> Bool {
     return if Int(own) < Int(theirs) { start < other.start } else { start > other.start }
   }
 
-  if slot.given.feed != other.given.feed or not shows.clash(slot.given, other.given) { return true }
+  if slot.given.feed != other.given.feed or not clashes.clash(slot.given, other.given) {
+    return true
+  }
+
   start < other.start
-    and shows.clash(Listing { ..slot.given, start }, Listing { ..other.given, start: other.start })
+    and clashes.clash(
+      Listing { ..slot.given, start },
+      Listing { ..other.given, start: other.start },
+    )
 }

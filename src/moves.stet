@@ -1,5 +1,6 @@
 // When one feed says that a show has moved, this moves the other feeds' stale listings after it.
 import time { Date }
+import ./clashes
 import ./doors
 import ./engagements
 import ./listings { Listing, TieBreak }
@@ -133,7 +134,7 @@ fn is_same_engagement(a: Move, b: Move) -> Bool {
 }
 
 fn is_same_show(a: Move, b: Move) -> Bool {
-  is_same_engagement(a, b) and not shows.clash(a.trace, b.trace)
+  is_same_engagement(a, b) and not clashes.clash(a.trace, b.trace)
 }
 
 // Applies one night's moves in one direction to its listings, which are at the positions in `here`.

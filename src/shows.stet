@@ -1,66 +1,11 @@
 // Splits an engagement into its performances, each of which is one show.
 import time { Date }
 import ./bills { Bill }
+import ./clashes
 import ./listings { Listing }
 import ./names
 import ./notices { Status }
 import ./when { Minute }
-
-// One feed gives the time of the doors and another the time of the music, so they needn't agree.
-const max_minutes_apart = 90
-
-// A feed that lists one act twice, at times further apart than this, means two performances.
-const max_minutes_apart_in_feed = 60
-
-// Whether something shows that the two can't be the same performance.
-pub fn clash(a: Listing, b: Listing) -> Bool {
-  claim if is_before(a, b) or is_before(b, a) { result }
-
-  times_clash(a, b) or sittings_clash(a, b) or a.venue.differs_from(b.venue)
-}
-
-fn times_clash(a: Listing, b: Listing) -> Bool {
-  gap = minutes_apart(a, b) else return false
-  gap > max_minutes_apart or (gap > max_minutes_apart_in_feed and is_listed_twice(a, b))
-}
-
-fn minutes_apart(a: Listing, b: Listing) -> Int? { ((try a.start) - (try b.start)).abs() }
-
-fn is_listed_twice(a: Listing, b: Listing) -> Bool {
-  a.feed == b.feed and is_same_act(a.bill, b.bill)
-}
-
-fn is_same_act(a: Bill, b: Bill) -> Bool { a.has_headliner_of(b) and b.has_headliner_of(a) }
-
-// Whether one feed's rows gave the two different times, whatever has become of those since. Rows
-// that agree on any time, old or new, are about one show that has moved.
-fn were_listed_apart(a: Listing, b: Listing) -> Bool {
-  claim result == were_two_sets(a, b)
-
-  var differ = false
-  for own in a.listed {
-    for theirs in b.listed {
-      if own.night != theirs.night { continue }
-      if (own.start - theirs.start).abs() <= max_minutes_apart_in_feed { return false }
-      differ = true
-    }
-  }
-
-  differ and is_listed_twice(a, b)
-}
-
-fn sittings_clash(a: Listing, b: Listing) -> Bool {
-  if a.sitting is not none and b.sitting is not none { return a.sitting != b.sitting }
-  rules_out(a, b.start) or rules_out(b, a.start)
-}
-
-// A matinee without a time isn't the show at nine.
-fn rules_out(listing: Listing, start: Minute?) -> Bool {
-  listing.start is none
-    and listing.sitting is some(sitting)
-    and start is some(minute)
-    and not sitting.allows(minute)
-}
 
 pub type Show { pub readonly listings: List<Listing>, pub readonly status: Status = :on }
   claim @listings.size > 0
@@ -68,44 +13,19 @@ pub type Show { pub readonly listings: List<Listing>, pub readonly status: Statu
   claim every listing in @listings { listing.kind is not :parking | :upgrade | :multi_day_pass }
   // No show has both an early and a late performance in it, whatever else it has.
   claim every a in @listings {
-    every b in @listings { not is_before(a, b) }
+    every b in @listings { not clashes.is_before(a, b) }
   }
   // Nor two that one feed listed as separate sets, wherever postponements and doors have put them.
   claim every a in @listings {
-    every b in @listings { not were_two_sets(a, b) }
+    every b in @listings { not clashes.were_two_sets(a, b) }
   }
-
-// Whether the listings say that the first is for an earlier performance than the second.
-spec fn is_before(a: Listing, b: Listing) -> Bool {
-  (a.start is some(first) and b.start is some(second) and second - first > 90)
-    or (a.start is some(first)
-      and b.start is some(second)
-      and second - first > 60
-      and is_relisted(a, b))
-    or (a.sitting is some(:matinee | :early) and b.sitting is some(:late))
-}
-
-// Whether one feed lists the same act in both.
-spec fn is_relisted(a: Listing, b: Listing) -> Bool {
-  a.feed == b.feed and a.bill.has_headliner_of(b.bill) and b.bill.has_headliner_of(a.bill)
-}
-
-// Whether one feed's own rows gave the two a time on the same night, and on no night, old or new,
-// gave them times within an hour of each other.
-spec fn were_two_sets(a: Listing, b: Listing) -> Bool {
-  is_relisted(a, b)
-    and (any x in a.listed {
-      any y in b.listed { x.night == y.night }
-    })
-    and (every x in a.listed {
-      every y in b.listed { x.night != y.night or (x.start - y.start).abs() > 60 }
-    })
-}
 
 // A listing has to agree with all of a show's listings, and not just one. Otherwise a listing at
 // eight would chain a show at seven to one at nine.
 fn Show.admits(self, listing: Listing) -> Bool {
-  @listings.all(own => not clash(own, listing) and not were_listed_apart(own, listing))
+  @listings.all(
+    own => not clashes.clash(own, listing) and not clashes.were_listed_apart(own, listing)
+  )
 }
 
 // All of a show's listings have the same city and night.
@@ -147,7 +67,7 @@ pub fn Show.start(self) -> Minute? {
 // How well a listing that the show admits fits it. Lower is better.
 fn Show.distance_to(self, listing: Listing) -> (Bool, Int) {
   if listing.start is not none {
-    gap = @listings.filter_map(own => minutes_apart(own, listing)).min()
+    gap = @listings.filter_map(own => clashes.minutes_apart(own, listing)).min()
     return (gap is none, gap else 0)
   }
 
@@ -259,8 +179,12 @@ type Timetable = Map<Minute, Set<Bill>>
 fn other_sets(listing: Listing, own: Timetable) -> (Bool, Bool) {
   start = listing.start else return (false, false)
   others = own.filter_map((time, bills) => {
-    is_apart = (time - start).abs() > max_minutes_apart_in_feed
-    if is_apart and bills.any(bill => is_same_act(bill, listing.bill)) { time } else { none }
+    is_apart = (time - start).abs() > clashes.max_minutes_apart_in_feed
+    if is_apart and bills.any(bill => clashes.is_same_act(bill, listing.bill)) {
+      time
+    } else {
+      none
+    }
   })
 
   (others.any(time => time < start), others.any(time => time > start))

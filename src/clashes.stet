@@ -1,0 +1,87 @@
+// Decides whether two listings of one bill on one night are for different performances.
+import ./bills { Bill }
+import ./listings { Listing }
+import ./when { Minute }
+
+// One feed gives the time of the doors and another the time of the music, so they needn't agree.
+const max_minutes_apart = 90
+
+// A feed that lists one act twice, at times further apart than this, means two performances.
+pub const max_minutes_apart_in_feed = 60
+
+// Whether something shows that the two can't be the same performance.
+pub fn clash(a: Listing, b: Listing) -> Bool {
+  claim if is_before(a, b) or is_before(b, a) { result }
+
+  times_clash(a, b) or sittings_clash(a, b) or a.venue.differs_from(b.venue)
+}
+
+fn times_clash(a: Listing, b: Listing) -> Bool {
+  gap = minutes_apart(a, b) else return false
+  gap > max_minutes_apart or (gap > max_minutes_apart_in_feed and is_listed_twice(a, b))
+}
+
+pub fn minutes_apart(a: Listing, b: Listing) -> Int? { ((try a.start) - (try b.start)).abs() }
+
+fn is_listed_twice(a: Listing, b: Listing) -> Bool {
+  a.feed == b.feed and is_same_act(a.bill, b.bill)
+}
+
+pub fn is_same_act(a: Bill, b: Bill) -> Bool { a.has_headliner_of(b) and b.has_headliner_of(a) }
+
+// Whether one feed's rows gave the two different times, whatever has become of those since. Rows
+// that agree on any time, old or new, are about one show that has moved.
+pub fn were_listed_apart(a: Listing, b: Listing) -> Bool {
+  claim result == were_two_sets(a, b)
+
+  var differ = false
+  for own in a.listed {
+    for theirs in b.listed {
+      if own.night != theirs.night { continue }
+      if (own.start - theirs.start).abs() <= max_minutes_apart_in_feed { return false }
+      differ = true
+    }
+  }
+
+  differ and is_listed_twice(a, b)
+}
+
+fn sittings_clash(a: Listing, b: Listing) -> Bool {
+  if a.sitting is not none and b.sitting is not none { return a.sitting != b.sitting }
+  rules_out(a, b.start) or rules_out(b, a.start)
+}
+
+// A matinee without a time isn't the show at nine.
+fn rules_out(listing: Listing, start: Minute?) -> Bool {
+  listing.start is none
+    and listing.sitting is some(sitting)
+    and start is some(minute)
+    and not sitting.allows(minute)
+}
+
+// Whether the listings say that the first is for an earlier performance than the second.
+pub spec fn is_before(a: Listing, b: Listing) -> Bool {
+  (a.start is some(first) and b.start is some(second) and second - first > 90)
+    or (a.start is some(first)
+      and b.start is some(second)
+      and second - first > 60
+      and is_relisted(a, b))
+    or (a.sitting is some(:matinee | :early) and b.sitting is some(:late))
+}
+
+// Whether one feed lists the same act in both.
+spec fn is_relisted(a: Listing, b: Listing) -> Bool {
+  a.feed == b.feed and a.bill.has_headliner_of(b.bill) and b.bill.has_headliner_of(a.bill)
+}
+
+// Whether one feed's own rows gave the two a time on the same night, and on no night, old or new,
+// gave them times within an hour of each other.
+pub spec fn were_two_sets(a: Listing, b: Listing) -> Bool {
+  is_relisted(a, b)
+    and (any x in a.listed {
+      any y in b.listed { x.night == y.night }
+    })
+    and (every x in a.listed {
+      every y in b.listed { x.night != y.night or (x.start - y.start).abs() > 60 }
+    })
+}
