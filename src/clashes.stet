@@ -10,10 +10,22 @@ const max_minutes_apart = 90
 pub const max_minutes_apart_in_feed = 60
 
 // Whether something shows that the two can't be the same performance.
-pub fn clash(a: Listing, b: Listing) -> Bool {
-  claim if is_before(a, b) or is_before(b, a) { result }
+pub fn tell_apart(a: Listing, b: Listing) -> Bool {
+  claim result == are_apart(a, b)
 
-  times_clash(a, b) or sittings_clash(a, b) or a.venue.differs_from(b.venue)
+  clash(a, b) or were_listed_apart(a, b)
+}
+
+// The same, but only by their present times.
+pub fn clash(a: Listing, b: Listing) -> Bool {
+  claim result == (rules_out_joining(a, b) or rules_out_joining(b, a))
+
+  times_clash(a, b) or sittings_clash(a, b) or venues_clash(a, b)
+}
+
+// It asks both ways round, since `differs_from` is only tested to give the same answer.
+fn venues_clash(a: Listing, b: Listing) -> Bool {
+  a.venue.differs_from(b.venue) and b.venue.differs_from(a.venue)
 }
 
 fn times_clash(a: Listing, b: Listing) -> Bool {
@@ -31,7 +43,7 @@ pub fn is_same_act(a: Bill, b: Bill) -> Bool { a.has_headliner_of(b) and b.has_h
 
 // Whether one feed's rows gave the two different times, whatever has become of those since. Rows
 // that agree on any time, old or new, are about one show that has moved.
-pub fn were_listed_apart(a: Listing, b: Listing) -> Bool {
+fn were_listed_apart(a: Listing, b: Listing) -> Bool {
   claim result == were_two_sets(a, b)
 
   var differ = false
@@ -57,6 +69,31 @@ fn rules_out(listing: Listing, start: Minute?) -> Bool {
     and listing.sitting is some(sitting)
     and start is some(minute)
     and not sitting.allows(minute)
+}
+
+// These are the only reasons that alike listings may be in different shows.
+pub spec fn are_apart(a: Listing, b: Listing) -> Bool {
+  opaque
+  rules_out_joining(a, b) or rules_out_joining(b, a) or were_two_sets(a, b)
+}
+
+pub proof fn apart_is_mutual(a: Listing, b: Listing) { claim are_apart(a, b) == are_apart(b, a) }
+
+pub proof fn never_apart_from_itself(a: Listing) { claim not are_apart(a, a) }
+
+pub proof fn early_and_late_are_apart(a: Listing, b: Listing) {
+  claim if is_before(a, b) or were_two_sets(a, b) { are_apart(a, b) }
+}
+
+spec fn rules_out_joining(a: Listing, b: Listing) -> Bool {
+  is_before(a, b)
+    or (a.sitting is some(:matinee) and b.sitting is some(:early))
+    or (a.start is none
+      and b.sitting is none
+      and a.sitting is some(own)
+      and b.start is some(start)
+      and not own.allows(start))
+    or (a.venue.differs_from(b.venue) and b.venue.differs_from(a.venue))
 }
 
 // Whether the listings say that the first is for an earlier performance than the second.

@@ -1,7 +1,7 @@
 // Splits an engagement into its performances, each of which is one show.
 import time { Date }
 import ./bills { Bill }
-import ./clashes
+import ./clashes { are_apart }
 import ./listings { Listing }
 import ./names
 import ./notices { Status }
@@ -13,19 +13,42 @@ pub type Show { pub readonly listings: List<Listing>, pub readonly status: Statu
   claim every listing in @listings { listing.kind is not :parking | :upgrade | :multi_day_pass }
   // No show has both an early and a late performance in it, whatever else it has.
   claim every a in @listings {
-    every b in @listings { not clashes.is_before(a, b) }
+    every b in @listings { not are_apart(a, b) }
   }
-  // Nor two that one feed listed as separate sets, wherever postponements and doors have put them.
-  claim every a in @listings {
-    every b in @listings { not clashes.were_two_sets(a, b) }
+
+// That includes two sets that one feed listed, wherever postponements and doors have put them.
+pub proof fn keeps_early_from_late(show: Show) {
+  claim every a in show.listings {
+    every b in show.listings {
+      not clashes.is_before(a, b) and not clashes.were_two_sets(a, b)
+    }
+  } by {
+    clashes.early_and_late_are_apart(a, b)
   }
+}
+
+spec fn agrees_with(listings: [Listing], listing: Listing) -> Bool {
+  every own in listings { not are_apart(own, listing) }
+}
 
 // A listing has to agree with all of a show's listings, and not just one. Otherwise a listing at
 // eight would chain a show at seven to one at nine.
 fn Show.admits(self, listing: Listing) -> Bool {
-  @listings.all(
-    own => not clashes.clash(own, listing) and not clashes.were_listed_apart(own, listing)
-  )
+  claim result == agrees_with(@listings, listing)
+
+  @listings.all(own => not clashes.tell_apart(own, listing))
+}
+
+fn Show.add(edit self, take listing: Listing) {
+  proved require agrees_with(@listings, listing) and listing.kind.is_admission()
+  claim @listings == old @listings + [old listing] and @status == old @status
+
+  proof clashes.never_apart_from_itself(listing)
+  prove every own in @listings { not are_apart(listing, own) } by {
+    clashes.apart_is_mutual(own, listing)
+  }
+
+  @listings.push(listing)
 }
 
 // All of a show's listings have the same city and night.
@@ -66,6 +89,11 @@ pub fn Show.start(self) -> Minute? {
 
 // How well a listing that the show admits fits it. Lower is better.
 fn Show.distance_to(self, listing: Listing) -> (Bool, Int) {
+  claim result.0 or result.1 >= 0
+  claim if @listings.has(listing) or (listing.start is none and listing.sitting is none) {
+    result == (false, 0)
+  }
+
   if listing.start is not none {
     gap = @listings.filter_map(own => clashes.minutes_apart(own, listing)).min()
     return (gap is none, gap else 0)
@@ -77,14 +105,35 @@ fn Show.distance_to(self, listing: Listing) -> (Bool, Int) {
   (true, if sitting == :late { -start } else { start })
 }
 
+// It's one of the show's own listings, or it agrees with the show and says nothing of which it
+// means.
+pub spec fn surely_fits(listings: [Listing], listing: Listing) -> Bool {
+  agrees_with(listings, listing)
+    and (listings.has(listing) or (listing.start is none and listing.sitting is none))
+}
+
 // Returns the positions of the shows that a listing fits best, among one engagement's. There are
 // several if nothing in the listing tells them apart.
 pub fn best_fits(shows: [Show], listing: Listing) -> List<Int> {
-  claim every at in result { 0 <= at < shows.size and shows[at].admits(listing) }
-  claim result.size <= shows.size
+  claim every at in result {
+    0 <= at < shows.size and agrees_with(shows[at].listings, listing)
+  }
+
+  claim result.size <= shows.count(show => agrees_with(show.listings, listing))
+
+  // If any show agrees with the listing, one is chosen.
+  claim if result.is_empty() {
+    every show in shows { not agrees_with(show.listings, listing) }
+  }
+
+  claim every at, show in shows {
+    if surely_fits(show.listings, listing) { result.has(at) }
+  }
 
   var fits = List<Int>()
   for at, show in shows {
+    invariant fits.size == shows[..at].count(each => agrees_with(each.listings, listing))
+
     if show.admits(listing) { fits.push(at) }
   }
 
@@ -101,6 +150,18 @@ pub spec fn times_in(shows: [Show], listing: Listing) -> Int {
   shows.sum(show => show.listings.count_of(listing))
 }
 
+// Whether a listing of one show can't be the same performance as a listing of the other.
+pub spec fn are_two(one: [Listing], other: [Listing]) -> Bool {
+  any a in one {
+    any b in other { are_apart(a, b) }
+  }
+}
+
+// How many of the shows began with a listing that could be the same performance as this one.
+pub spec fn choices_for(shows: [Show], listing: Listing) -> Int {
+  shows.count(show => not are_apart(show.listings[0], listing))
+}
+
 pub fn split(take engagement: List<Listing>) -> Split {
   proved require every listing in engagement { listing.kind.is_admission() }
 
@@ -110,8 +171,13 @@ pub fn split(take engagement: List<Listing>) -> Split {
       == (old engagement).count_of(listing)
   }
 
-  // Doubt is no excuse unless there are two shows to choose from.
-  claim result.undecided.is_empty() or result.shows.size >= 2
+  // There's no second show without a reason.
+  claim every j in 0..result.shows.size {
+    every i in 0..j { are_two(result.shows[i].listings, result.shows[j].listings) }
+  }
+
+  // Doubt is no excuse unless the listing had two shows to choose from.
+  claim every listing in result.undecided { choices_for(result.shows, listing) >= 2 }
 
   var split = Split {}
   notices = engagement.filter(listing => listing.status != :on)
@@ -121,11 +187,9 @@ pub fn split(take engagement: List<Listing>) -> Split {
       times_in(split.shows, each) + split.undecided.count_of(each) == ordered[..done].count_of(each)
     }
 
-    match best_fits(split.shows, listing) {
-      [] => split.shows.push(Show { listings: [listing] })
-      [at] => split.shows[at].listings.push(listing)
-      else => split.undecided.push(listing)
-    }
+    invariant split.is_justified()
+
+    split.place(listing)
   }
 
   // A notice that doesn't say which performance it means calls off each that it could.
@@ -134,6 +198,38 @@ pub fn split(take engagement: List<Listing>) -> Split {
   }
 
   split
+}
+
+spec fn Split.is_justified(self) -> Bool {
+  (every j in 0..@shows.size {
+    every i in 0..j { are_two(@shows[i].listings, @shows[j].listings) }
+  }) and every listing in @undecided { choices_for(@shows, listing) >= 2 }
+}
+
+fn Split.place(edit self, listing: Listing) {
+  proved require listing.kind.is_admission()
+  claim every each: Listing {
+    times_in(@shows, each) + @undecided.count_of(each)
+      == times_in(old @shows, each) + (old @undecided).count_of(each) + [listing].count_of(each)
+  }
+
+  claim if (old self).is_justified() { @is_justified() }
+
+  // A listing that agrees with just one show joins it.
+  claim every at, show in old @shows {
+    if agrees_with(show.listings, listing)
+        and (old @shows).count(each => agrees_with(each.listings, listing)) == 1 {
+      @shows[at].listings == show.listings + [listing]
+    }
+  }
+
+  proof clashes.never_apart_from_itself(listing)
+  prove choices_for(@shows, listing) >= @shows.count(each => agrees_with(each.listings, listing))
+  match best_fits(@shows, listing) {
+    [] => @shows.push(Show { listings: [listing] })
+    [at] => @shows[at].add(listing)
+    else => @undecided.push(listing)
+  }
 }
 
 // The show goes on if it's only a support act that has dropped out.
