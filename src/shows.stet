@@ -179,6 +179,14 @@ pub fn split(take engagement: List<Listing>) -> Split {
   // Doubt is no excuse unless the listing had two shows to choose from.
   claim every listing in result.undecided { choices_for(result.shows, listing) >= 2 }
 
+  // A notice calls off its own show, and each that it could mean if it doesn't say which.
+  claim every show in result.shows {
+    every notice in old engagement { obeys(show, notice) }
+  }
+
+  // No other show is off.
+  claim every show in result.shows { has_cause(show, old engagement) }
+
   var split = Split {}
   notices = engagement.filter(listing => listing.status != :on)
   ordered = clearest_first(engagement)
@@ -188,16 +196,27 @@ pub fn split(take engagement: List<Listing>) -> Split {
     }
 
     invariant split.is_justified()
+    invariant every show in split.shows { show.status == :on }
 
     split.place(listing)
   }
 
-  // A notice that doesn't say which performance it means calls off each that it could.
-  for notice in notices {
-    for at in best_fits(split.shows, notice) { split.shows[at].call_off(notice) }
-  }
-
+  spec placed = split
+  call_off_all(edit split.shows, notices)
+  proof only_listings_matter(placed, split)
   split
+}
+
+proof fn only_listings_matter(a: Split, b: Split) {
+  require a.undecided == b.undecided and have_same_listings(a.shows, b.shows)
+  claim if a.is_justified() { b.is_justified() }
+  claim every each: Listing { times_in(a.shows, each) == times_in(b.shows, each) }
+
+  prove every each: Listing { choices_for(a.shows, each) == choices_for(b.shows, each) }
+}
+
+spec fn have_same_listings(a: [Show], b: [Show]) -> Bool {
+  a.size == b.size and every at in 0..a.size { a[at].listings == b[at].listings }
 }
 
 spec fn Split.is_justified(self) -> Bool {
@@ -214,6 +233,9 @@ fn Split.place(edit self, listing: Listing) {
   }
 
   claim if (old self).is_justified() { @is_justified() }
+  claim if every show in old @shows { show.status == :on } {
+    every show in @shows { show.status == :on }
+  }
 
   // A listing that agrees with just one show joins it.
   claim every at, show in old @shows {
@@ -232,8 +254,79 @@ fn Split.place(edit self, listing: Listing) {
   }
 }
 
+// Whether the show is off as the notice says, if the notice is surely about it and its headliner.
+pub spec fn obeys(show: Show, notice: Listing) -> Bool {
+  if notice.status != :on
+      and surely_fits(show.listings, notice)
+      and not is_support(notice, show.listings) {
+    show.status == :canceled or show.status == notice.status
+  } else {
+    true
+  }
+}
+
+// Whether the show is going ahead, or else one of the listings says so and could be about it.
+pub spec fn has_cause(show: Show, notices: [Listing]) -> Bool {
+  show.status == :on or any notice in notices {
+    notice.status == show.status
+      and agrees_with(show.listings, notice)
+      and not is_support(notice, show.listings)
+  }
+}
+
+spec fn is_support(notice: Listing, listings: [Listing]) -> Bool {
+  any own in listings { notice.bill.opens_for(own.bill) }
+}
+
+// A notice that doesn't say which performance it means calls off each that it could.
+fn call_off_all(edit shows: List<Show>, notices: [Listing]) {
+  proved require every show in shows { show.status == :on }
+  proved require every notice in notices { notice.status != :on }
+  claim have_same_listings(old shows, shows)
+  claim every show in shows {
+    has_cause(show, notices) and every notice in notices { obeys(show, notice) }
+  }
+
+  for done, notice in notices {
+    invariant have_same_listings(old shows, shows)
+    invariant every show in shows { has_cause(show, notices) }
+    invariant every show in shows {
+      every each in notices[..done] { obeys(show, each) }
+    }
+
+    spec before = shows
+    apply(edit shows, notice)
+    prove every at in 0..shows.size {
+      every each in notices[..done] { obeys(before[at], each) and obeys(shows[at], each) }
+    }
+  }
+}
+
+fn apply(edit shows: List<Show>, notice: Listing) {
+  proved require notice.status != :on
+  claim have_same_listings(old shows, shows)
+  claim every show in shows { obeys(show, notice) }
+  claim every at, show in shows {
+    show.status == (old shows)[at].status
+      or ((old shows)[at].status != :canceled and show.status != :on and has_cause(show, [notice]))
+  }
+
+  fits = best_fits(shows, notice)
+  for at, edit show in shows {
+    if fits.has(at) { show.call_off(notice) }
+  }
+}
+
 // The show goes on if it's only a support act that has dropped out.
 fn Show.call_off(edit self, notice: Listing) {
+  claim @listings == old @listings
+  claim @status
+    == if is_support(notice, @listings) or old @status == :canceled {
+      old @status
+    } else {
+      notice.status
+    }
+
   if @listings.any(own => notice.bill.opens_for(own.bill)) { return }
   if @status != :canceled { @status = notice.status }
 }
