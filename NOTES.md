@@ -10,6 +10,9 @@
 - **Are "5th, moved to the 6th" and "6th, moved to the 7th" one show or two?** Taken to be one show
   that moved twice, though it could be a run of two nights that slipped by a day. The same goes for
   two times on one night.
+- **Does a notice about a festival go for its concerts, or the other way round?** Taken to be no. A
+  canceled festival's concerts count until they're called off too, and a festival whose only listed
+  concert is canceled counts as no show.
 
 ## Rules that must always hold
 1. A listing belongs to at most one show, and no listing goes missing from the account.
@@ -50,7 +53,8 @@ Matching
   its feed gets no credit for one.
 - Each day of a festival that's listed is one show, unless concerts are listed at its venue that
   day, which are then counted in its place. A pass for several days never is, so a festival that's
-  only sold that way isn't counted.
+  only sold that way isn't counted. A festival's listing without a venue goes the way of that
+  festival's other listings.
 - "Early", "late" and "matinee" in titles keep shows apart, and stand in for a missing time.
 - A listing without a venue may be at any. A show that moves to another venue counts at both.
 - "Portland" joins "Portland, OR" unless another Portland is listed, and then it goes by its venue.

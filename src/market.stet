@@ -1,5 +1,6 @@
 // Decides what becomes of each listing: it's part of one show, or it's set aside for a reason.
 import time { Date }
+import ./bills { Bill }
 import ./engagements
 import ./listings { Listing }
 import ./shows { Show }
@@ -33,6 +34,7 @@ pub fn merge(take listings: List<Listing>) -> Market {
 
   var market = Market {}, tickets = List<Listing>()
   stages = stages_of(listings)
+  covered = covered_festivals(listings, stages)
   for done, listing in take listings {
     invariant every each: Listing {
       times_placed(market, each) + tickets.count_of(each) == (old listings)[..done].count_of(each)
@@ -42,7 +44,7 @@ pub fn merge(take listings: List<Listing>) -> Market {
 
     if not listing.kind.is_admission() {
       market.set_aside.push(SetAside { listing, reason: :extra })
-    } else if is_festival_cover(listing, stages) {
+    } else if is_festival_cover(listing, stages) or is_covered_elsewhere(listing, covered) {
       market.set_aside.push(SetAside { listing, reason: :festival_cover })
     } else {
       tickets.push(listing)
@@ -86,4 +88,24 @@ fn is_festival_cover(listing: Listing, stages: Stages) -> Bool {
   if listing.kind == :concert or not listing.venue.is_known() { return false }
   stages.get((copy listing.city, listing.night)) is some(busy)
     and busy.any(venue => venue.resembles(listing.venue))
+}
+
+// The festivals whose own concerts are listed, for each city and night.
+type Festivals = Map<(Text, Date), Set<Bill>>
+
+fn covered_festivals(listings: [Listing], stages: Stages) -> Festivals {
+  var covered: Festivals = Map()
+  for listing in listings {
+    if not listing.kind.is_admission() or not is_festival_cover(listing, stages) { continue }
+    _ = covered.get_or_insert((copy listing.city, listing.night), Set()).add(listing.bill)
+  }
+
+  covered
+}
+
+// A festival's listing without a venue goes the way of those that have one.
+fn is_covered_elsewhere(listing: Listing, covered: Festivals) -> Bool {
+  if listing.kind == :concert or listing.venue.is_known() { return false }
+  covered.get((copy listing.city, listing.night)) is some(bills)
+    and bills.any(bill => bill.resembles(listing.bill))
 }

@@ -33,6 +33,15 @@ test "a festival's day isn't counted on top of its concerts" {
   ]) == "4 2 1 3:festival_cover"
 }
 
+test "nor is it counted through a listing that doesn't give its venue" {
+  expect merged([
+    "a | Riverside Fest: Muse | 21:00",
+    "a | Riverside Festival",
+    "b | Riverside Festival   |       | TBA",
+    "b | Blues Fest           |       | TBA",
+  ]) == "4 1 2:festival_cover 3:festival_cover"
+}
+
 test "a support act's listing without a time adds no third show" {
   expect merged([
     "band  | Luna Vega",

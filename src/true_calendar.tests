@@ -63,7 +63,15 @@ table Ticket | title: Str                           | time: Str {
   low        | "Low at Riverside Fest"              | "20:30"
 }
 
-data FestivalRow { source: Source, ticket: Ticket, town: Town, is_saturday: Bool, price: Dollars? }
+data FestivalRow {
+  source: Source,
+  ticket: Ticket,
+  town: Town,
+  is_saturday: Bool,
+  hides_venue: Bool,
+  price: Dollars?,
+}
+
 type FestivalRows = List<FestivalRow> where it.size <= 6
 
 // A row as its feed has it, and the true show that it belongs to, if any.
@@ -169,9 +177,22 @@ fn written_festival(row: FestivalRow, all: [FestivalRow]) -> Written {
     :owls | :low => row.ticket.name
   }
 
+  // Nobody could tell where the festival is unless one of that day's rows for it says so.
+  is_placed = all.any(
+    other => other.ticket is :day | :day_pass
+      and not other.hides_venue
+      and (other.town, other.is_saturday) == (row.town, row.is_saturday)
+  )
+
+  venue = if row.hides_venue and is_placed and row.ticket is :day | :day_pass {
+    "TBA"
+  } else {
+    "Zilker Park"
+  }
+
   Written {
     source: row.source,
-    cells: "{row.ticket.title},Zilker Park,{row.town.name},{row.ticket.time},{date_text(day)},,,",
+    cells: "{row.ticket.title},{venue},{row.town.name},{row.ticket.time},{date_text(day)},,,",
     price: row.price,
     show: name.map(each => TrueShow { name: each, town: row.town, day, status: :on }),
   }
