@@ -1,9 +1,10 @@
 // Decides what becomes of each listing: it's part of one show, or it's set aside for a reason.
 import time { Date }
 import ./bills { Bill }
+import ./clashes { are_apart }
 import ./engagements
 import ./listings { Listing }
-import ./shows { Show }
+import ./shows { Show, Split }
 import ./venues { Venue }
 
 // - :extra isn't a ticket to one show.
@@ -32,6 +33,19 @@ pub fn merge(take listings: List<Listing>) -> Market {
     if each.listing.kind == :concert { each.reason == :undecided }
   }
 
+  claim every each in result.set_aside {
+    (each.reason == :extra) == not each.listing.kind.is_admission()
+  }
+
+  // Alike listings are only in different shows if something tells those shows apart.
+  claim are_distinct(result.shows)
+
+  // A listing is only undecided if it had two of that night's shows to choose from.
+  claim has_real_doubts(result)
+
+  // A show has only listings that belong together, and is off just when they or their like say so.
+  claim every show in result.shows { is_faithful(show, old listings) }
+
   var market = Market {}, tickets = List<Listing>()
   stages = stages_of(listings)
   covered = covered_festivals(listings, stages)
@@ -40,7 +54,17 @@ pub fn merge(take listings: List<Listing>) -> Market {
       times_placed(market, each) + tickets.count_of(each) == (old listings)[..done].count_of(each)
     }
 
-    invariant every each in tickets { each.kind.is_admission() }
+    invariant every each in tickets { each.kind.is_admission() and (old listings).has(each) }
+    invariant every each in (old listings)[..done] {
+      if each.kind == :concert { tickets.has(each) }
+    }
+
+    invariant market.shows.is_empty()
+    invariant every each in market.set_aside {
+      each.reason != :undecided
+        and each.listing.kind != :concert
+        and (each.reason == :extra) == not each.listing.kind.is_admission()
+    }
 
     if not listing.kind.is_admission() {
       market.set_aside.push(SetAside { listing, reason: :extra })
@@ -51,23 +75,213 @@ pub fn merge(take listings: List<Listing>) -> Market {
     }
   }
 
+  spec all_tickets = tickets
+  Split { shows: found, undecided } = split_all(tickets)
+  prove every show in found { is_faithful(show, old listings) } by {
+    stays_faithful(show, all_tickets, old listings)
+  }
+
+  market.shows = in_order(found)
+  market.set_aside.append(undecided.map(listing => SetAside { listing, reason: :undecided }))
+  market
+}
+
+spec fn are_distinct(all: [Show]) -> Bool {
+  every j in 0..all.size {
+    every i in 0..j { differ(all[i], all[j]) }
+  }
+}
+
+spec fn differ(one: Show, other: Show) -> Bool {
+  opaque
+  engagements.are_unlike(one.listings, other.listings)
+    or shows.are_two(one.listings, other.listings)
+}
+
+proof fn differ_is_mutual(one: Show, other: Show) {
+  claim if differ(one, other) { differ(other, one) }
+
+  prove every a in one.listings {
+    every b in other.listings { are_apart(a, b) == are_apart(b, a) }
+  } by {
+    clashes.apart_is_mutual(a, b)
+  }
+}
+
+spec fn choices_that_night(all: [Show], listing: Listing) -> Int {
+  all.count(
+    show => engagements.share_night(show.listings[0], listing)
+      and not are_apart(show.listings[0], listing)
+  )
+}
+
+spec fn has_real_doubts(market: Market) -> Bool {
+  every each in market.set_aside {
+    if each.reason == :undecided { choices_that_night(market.shows, each.listing) >= 2 }
+  }
+}
+
+spec fn is_faithful(show: Show, listings: [Listing]) -> Bool {
+  opaque
+  engagements.hangs_together(show.listings, listings)
+    and (every own in show.listings { shows.obeys(show, own) })
+    and (every notice in listings {
+      if notice.kind == :concert
+          and (any own in show.listings { engagements.are_alike(own, notice) }) {
+        shows.obeys(show, notice)
+      }
+    })
+    and (show.status == :on or any notice in listings {
+      shows.has_cause(show, [notice])
+        and engagements.are_chained(show.listings[0], notice, listings)
+    })
+}
+
+proof fn stays_faithful(show: Show, tickets: [Listing], listings: [Listing]) {
+  require is_faithful(show, tickets)
+  require every each in tickets { listings.has(each) }
+  require every each in listings {
+    if each.kind == :concert { tickets.has(each) }
+  }
+
+  claim is_faithful(show, listings)
+
+  prove every part: List<Listing> {
+    if engagements.stands_alone(part, listings) { engagements.stands_alone(part, tickets) }
+  }
+}
+
+// Splits each engagement into its shows.
+fn split_all(take tickets: List<Listing>) -> Split {
+  proved require every each in tickets { each.kind.is_admission() }
+  claim every each: Listing {
+    shows.times_in(result.shows, each) + result.undecided.count_of(each)
+      == (old tickets).count_of(each)
+  }
+
+  claim are_distinct(result.shows)
+  claim every each in result.undecided {
+    each.kind.is_admission() and choices_that_night(result.shows, each) >= 2
+  }
+
+  claim every show in result.shows { is_faithful(show, old tickets) }
+
+  var all = Split {}
   groups = engagements.gather(tickets)
   spec all_groups = groups
   for done, engagement in take groups {
     invariant every each: Listing {
-      times_placed(market, each) + all_groups[done..].sum(group => group.count_of(each))
-        == (old listings).count_of(each)
+      shows.times_in(all.shows, each)
+          + all.undecided.count_of(each)
+          + all_groups[done..].sum(group => group.count_of(each))
+        == (old tickets).count_of(each)
     }
 
-    shows.Split { shows: found, undecided } = shows.split(engagement)
-    market.shows.append(found)
-    market.set_aside.append(undecided.map(listing => SetAside { listing, reason: :undecided }))
+    invariant are_distinct(all.shows)
+    invariant every show in all.shows {
+      every at in done..all_groups.size { engagements.are_unlike(show.listings, all_groups[at]) }
+    }
+
+    invariant every each in all.undecided {
+      each.kind.is_admission() and choices_that_night(all.shows, each) >= 2
+    }
+
+    invariant every show in all.shows { is_faithful(show, old tickets) }
+
+    proof holds_its_like(all_groups, done, old tickets)
+    found = split_one(engagement, proof_only(old tickets))
+    prove every one in all.shows {
+      every other in found.shows { differ(one, other) }
+    }
+
+    all.shows.append(found.shows)
+    all.undecided.append(found.undecided)
   }
 
-  market.shows.sort_by(
+  all
+}
+
+proof fn holds_its_like(groups: [List<Listing>], at: Int, tickets: [Listing]) {
+  require 0 <= at < groups.size
+  require every each: Listing {
+    groups.sum(group => group.count_of(each)) == tickets.count_of(each)
+  }
+
+  require every j in 0..groups.size {
+    every i in 0..j { engagements.are_unlike(groups[i], groups[j]) }
+  }
+
+  claim has_its_like(groups[at], tickets)
+
+  prove every each in tickets {
+    any group in groups { group.has(each) }
+  } by {
+    prove groups.sum(group => group.count_of(each)) > 0
+  }
+}
+
+spec fn has_its_like(group: [Listing], tickets: [Listing]) -> Bool {
+  every own in group {
+    every each in tickets {
+      if engagements.are_alike(own, each) { group.has(each) }
+    }
+  }
+}
+
+fn split_one(take engagement: List<Listing>, tickets: ProofOnly<List<Listing>>) -> Split {
+  proved require every each in engagement { each.kind.is_admission() and tickets.has(each) }
+  proved require engagements.hangs_together(engagement, tickets)
+    and has_its_like(engagement, tickets)
+  claim every each: Listing {
+    shows.times_in(result.shows, each) + result.undecided.count_of(each)
+      == (old engagement).count_of(each)
+  }
+
+  claim are_distinct(result.shows)
+  claim every show in result.shows {
+    every each in show.listings { (old engagement).has(each) }
+  }
+
+  claim every each in result.undecided {
+    each.kind.is_admission() and choices_that_night(result.shows, each) >= 2
+  }
+
+  claim every show in result.shows { is_faithful(show, tickets) }
+
+  found = shows.split(engagement)
+  prove every show in found.shows {
+    every each in show.listings { (old engagement).has(each) }
+  } by {
+    prove shows.times_in(found.shows, each) > 0
+  }
+
+  prove every each in found.undecided { (old engagement).has(each) } by {
+    prove shows.times_in(found.shows, each) >= 0 and found.undecided.count_of(each) > 0
+  }
+
+  prove every each in found.undecided {
+    choices_that_night(found.shows, each) >= shows.choices_for(found.shows, each)
+  }
+
+  found
+}
+
+fn in_order(take all: List<Show>) -> List<Show> {
+  claim is_permutation(result, old all)
+  claim if are_distinct(old all) { are_distinct(result) }
+
+  prove every one in all {
+    every other in all {
+      if differ(one, other) { differ(other, one) }
+    }
+  } by {
+    differ_is_mutual(one, other)
+  }
+
+  all.sort_by(
     show => (show.night(), show.city(), show.start() else 0, show.title(), show.venue() else "")
   )
-  market
+  all
 }
 
 // The venues that have a concert, for each city and night.
