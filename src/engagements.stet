@@ -95,9 +95,43 @@ pub spec fn are_unlike(one: [Listing], other: [Listing]) -> Bool {
   }
 }
 
+// Like `gather`, but returns the positions of each engagement's listings.
+pub fn positions_of(listings: [Listing]) -> List<List<Int>> {
+  claim every group in result { is_engagement(listings, group) }
+  claim every at in 0..listings.size {
+    any group in result { group.has(at) }
+  }
+
+  labels = labels_of(listings)
+  var groups = Map<Size, List<Int>>()
+  for at, label in labels {
+    invariant every key, group in groups {
+      every each in group { 0 <= each < at and labels[each] == key }
+    }
+
+    invariant every each in 0..at { groups.get(labels[each]) is some(group) and group.has(each) }
+
+    groups.get_or_insert(label, []).push(at)
+  }
+
+  groups.values()
+}
+
+pub spec fn is_engagement(listings: [Listing], group: [Int]) -> Bool {
+  (every at in group { 0 <= at < listings.size })
+    and (every a in group {
+      every b in group { are_chained(listings[a], listings[b], listings) }
+    })
+    and every a in group {
+      every b in 0..listings.size {
+        if are_alike(listings[a], listings[b]) { group.has(b) }
+      }
+    }
+}
+
 // Returns, for each listing, the position of one that stands for its engagement. Resemblance
 // carries over, so a headliner's listing and its support act's are joined by one that names both.
-pub fn labels_of(listings: [Listing]) -> List<Size> {
+fn labels_of(listings: [Listing]) -> List<Size> {
   claim result.size == listings.size
   claim every a in 0..listings.size {
     every b in 0..listings.size {

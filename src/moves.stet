@@ -147,8 +147,7 @@ fn move_out(
 ) {
   positions = here.filter(at => listings[at].kind.is_admission())
   tickets = positions.map(at => copy listings[at])
-  labels = engagements.labels_of(tickets + moves.map(move => copy move.trace))
-  for _, group in List.filled_by(labels.size, at => at).group_by(at => labels[at]) {
+  for group in engagements.positions_of(tickets + moves.map(move => copy move.trace)) {
     members = group.filter_map(at => copy positions.get(at))
     notes = group.filter_map(at => copy moves.get(at - tickets.size))
     if members.is_empty() or not notes.any(move => move.goes_later() == goes_later) { continue }
