@@ -1,8 +1,8 @@
 // When one feed says that a show has moved, this moves the other feeds' stale listings after it.
 import time { Date }
-import ./clashes
+import ./clashes { are_apart }
 import ./doors
-import ./engagements
+import ./engagements { are_chained }
 import ./listings { Listing, TieBreak }
 import ./shows { Show }
 import ./when { When }
@@ -146,40 +146,218 @@ fn move_out(
   edit stayed: Set<Stay>,
 ) {
   positions = here.filter(at => listings[at].kind.is_admission())
-  tickets = positions.map(at => copy listings[at])
-  for group in engagements.positions_of(tickets + moves.map(move => copy move.trace)) {
-    members = group.filter_map(at => copy positions.get(at))
-    notes = group.filter_map(at => copy moves.get(at - tickets.size))
-    if members.is_empty() or not notes.any(move => move.goes_later() == goes_later) { continue }
+  ways = departures(positions.map(at => copy listings[at]), moves, goes_later)
+  for index, at in positions {
+    stay = Stay { at, night: listings[at].night, goes_later }
+    if ways[index] is some(to) and not stayed.has(stay) {
+      move_listing(edit listings[at], to)
+    } else {
+      _ = stayed.add(stay)
+    }
+  }
+}
 
-    ways = ways_of(members.map(at => copy listings[at]), notes, goes_later)
-    for index, at in members {
-      stay = Stay { at, night: listings[at].night, goes_later }
-      if ways[index] is some(to) and not stayed.has(stay) {
-        move_listing(edit listings[at], to)
-      } else {
-        _ = stayed.add(stay)
+// Returns where each of one night's tickets goes by its moves in one direction, if anywhere.
+fn departures(tickets: [Listing], moves: [Move], goes_later: Bool) -> List<When?> {
+  proved require every ticket in tickets { ticket.kind.is_admission() }
+  claim result.size == tickets.size
+
+  // A ticket only goes to a date that a notice of its own engagement gives.
+  claim every at, way in result {
+    has_notice(way, tickets[at], moves, with_traces(tickets, moves))
+  }
+
+  // If the notices agree, and there's one performance for them to mean, each of its tickets goes.
+  claim every at, way in result {
+    every move in moves {
+      if is_plain(tickets[at], move, moves, with_traces(tickets, moves))
+          and move.goes_later() == goes_later {
+        way is some(to) and to.night == move.to.night
       }
     }
   }
+
+  all = tickets + moves.map(move => copy move.trace)
+  prove all == with_traces(tickets, moves)
+  var ways = List.filled<When?>(tickets.size, none)
+  groups = engagements.positions_of(all)
+  for done, group in groups {
+    invariant ways.size == tickets.size
+    invariant every at, way in ways { has_notice(way, tickets[at], moves, all) }
+    invariant every each in groups[..done] {
+      every at in each {
+        if 0 <= at < tickets.size { is_sent(ways[at], tickets[at], moves, all, goes_later) }
+      }
+    }
+
+    members = group.filter(at => at < tickets.size)
+    found = ways_in(tickets, moves, group, goes_later)
+    spec before = ways
+    for index, at in members {
+      invariant ways.size == tickets.size
+      invariant every each, way in ways {
+        (way == before[each] and not members[..index].has(each))
+          or (has_notice(way, tickets[each], moves, all)
+            and is_sent(way, tickets[each], moves, all, goes_later))
+      }
+
+      ways[at] = found[index]
+    }
+  }
+
+  ways
+}
+
+spec fn with_traces(tickets: [Listing], moves: [Move]) -> [Listing] {
+  tickets + moves.map(move => move.trace)
+}
+
+spec fn has_notice(way: When?, ticket: Listing, moves: [Move], all: [Listing]) -> Bool {
+  way is not some(_) or any move in moves {
+    way?.night == move.to.night and are_chained(ticket, move.trace, all)
+  }
+}
+
+// Whether the move is alike to the ticket, nothing in their engagement tells of a second
+// performance, and none of its moves is to another date.
+spec fn is_plain(ticket: Listing, move: Move, moves: [Move], all: [Listing]) -> Bool {
+  engagements.are_alike(ticket, move.trace)
+    and (every other in moves {
+      if are_chained(ticket, other.trace, all) { other.to.night == move.to.night }
+    })
+    and every a in all {
+      every b in all {
+        if are_chained(ticket, a, all) and are_chained(ticket, b, all) { not are_apart(a, b) }
+      }
+    }
+}
+
+spec fn is_sent(
+  way: When?,
+  ticket: Listing,
+  moves: [Move],
+  all: [Listing],
+  goes_later: Bool,
+) -> Bool {
+  every move in moves {
+    if is_plain(ticket, move, moves, all) and move.goes_later() == goes_later {
+      way is some(to) and to.night == move.to.night
+    }
+  }
+}
+
+// Returns the ways of the tickets in `group`, which has positions among the tickets and then the
+// moves.
+fn ways_in(tickets: [Listing], moves: [Move], group: [Int], goes_later: Bool) -> List<When?> {
+  proved require every ticket in tickets { ticket.kind.is_admission() }
+  proved require engagements.is_engagement(with_traces(tickets, moves), group)
+  spec all = with_traces(tickets, moves)
+  spec positions = group.filter(at => at < tickets.size)
+  claim result.size == positions.size
+  claim every index, way in result {
+    has_notice(way, tickets[positions[index]], moves, all)
+      and is_sent(way, tickets[positions[index]], moves, all, goes_later)
+  }
+
+  members = group.filter(at => at < tickets.size).map(at => copy tickets[at])
+  notes = group.filter(at => at >= tickets.size).map(at => copy moves[at - tickets.size])
+  prove every index, member in members {
+    member == tickets[positions[index]]
+      and member == all[positions[index]]
+      and group.has(positions[index])
+  }
+
+  prove every note in notes {
+    moves.has(note) and any at in group { all[at] == note.trace }
+  }
+
+  prove every a in members {
+    every b in members { all.has(b) and are_chained(a, b, all) }
+  }
+
+  prove every a in members {
+    every note in notes { all.has(note.trace) and are_chained(a, note.trace, all) }
+  }
+
+  prove every a in members {
+    every at, move in moves {
+      if engagements.are_alike(a, move.trace) {
+        all[tickets.size + at] == move.trace and group.has(tickets.size + at) and notes.has(move)
+      }
+    }
+  }
+
+  ways = ways_of(members, notes, goes_later)
+  prove every index, way in ways { has_notice(way, members[index], moves, all) }
+  prove every a in members {
+    every move in moves {
+      if is_plain(a, move, moves, all) { is_one_performance(members, notes) }
+    }
+  }
+
+  prove every index, way in ways { is_sent(way, members[index], moves, all, goes_later) }
+  ways
+}
+
+spec fn is_one_performance(tickets: [Listing], moves: [Move]) -> Bool {
+  (every a in tickets {
+    every b in tickets { not are_apart(a, b) }
+  })
+    and (every a in tickets {
+      every move in moves {
+        not are_apart(a, move.trace) and not are_apart(move.trace, a)
+      }
+    })
+    and every a in moves {
+      every b in moves { not are_apart(a.trace, b.trace) }
+    }
+}
+
+// Whether it's nowhere, or else on the new date of one of the moves.
+spec fn is_announced(way: When?, moves: [Move]) -> Bool {
+  way is none or any move in moves { way?.night == move.to.night }
 }
 
 // Returns where each of one engagement's listings goes by its moves in one direction, if anywhere.
 fn ways_of(tickets: [Listing], moves: [Move], goes_later: Bool) -> List<When?> {
   proved require every ticket in tickets { ticket.kind.is_admission() }
 
+  claim result.size == tickets.size
+  claim every way in result { is_announced(way, moves) }
+  claim if is_one_performance(tickets, moves)
+      and (any move in moves { move.goes_later() == goes_later }) {
+    every way in result { way is not none }
+  }
+
+  if tickets.is_empty() or not moves.any(move => move.goes_later() == goes_later) {
+    return List.filled<When?>(tickets.size, none)
+  }
+
   performances = performances_of(tickets, moves)
   targets = targets_of(performances, moves.filter(move => move.goes_later() == goes_later))
   opposite = targets_of(performances, moves.filter(move => move.goes_later() != goes_later))
 
-  // A performance that goes the other way doesn't hold back a listing that could be either.
-  tickets.map(
-    ticket => common_way(
-      shows.best_fits(performances, ticket)
-        .filter(at => targets[at] is not none or opposite[at] is none)
-        .map(at => targets[at])
-    )
-  )
+  var ways = List<When?>()
+  spec is_sure = is_one_performance(tickets, moves)
+  prove every way in targets { is_announced(way, moves) }
+  prove if is_sure { targets.size == 1 and targets[0] is not none }
+  for done, ticket in tickets {
+    invariant ways.size == done
+    invariant every way in ways {
+      is_announced(way, moves) and (if is_sure { way is not none })
+    }
+
+    // A performance that goes the other way doesn't hold back a listing that could be either.
+    fits = shows.best_fits(performances, ticket)
+    prove if is_sure { fits == [0] }
+    choices =
+      fits.filter(at => targets[at] is not none or opposite[at] is none).map(at => targets[at])
+    prove every way in choices { is_announced(way, moves) }
+    prove if is_sure { choices == [targets[0]] }
+    ways.push(common_way(choices))
+  }
+
+  ways
 }
 
 // A notice that gives its old time shows that there was a performance then, even if no feed still
@@ -187,12 +365,28 @@ fn ways_of(tickets: [Listing], moves: [Move], goes_later: Bool) -> List<When?> {
 fn performances_of(tickets: [Listing], moves: [Move]) -> List<Show> {
   proved require every ticket in tickets { ticket.kind.is_admission() }
 
+  claim if tickets.size > 0 and is_one_performance(tickets, moves) {
+    result.size == 1
+      and (every ticket in tickets { shows.agrees_with(result[0].listings, ticket) })
+      and every move in moves { shows.agrees_with(result[0].listings, move.trace) }
+  }
+
   timed = moves.filter(move => move.is_time_given and move.trace.start is not none)
-  shows.split(tickets + timed.map(move => copy move.trace)).shows
+  all = tickets + timed.map(move => copy move.trace)
+  prove every each in all {
+    tickets.has(each) or any move in moves { move.trace == each }
+  }
+
+  shows.split(all).shows
 }
 
 // A listing that could be either of two shows only goes if both do, and then takes neither's time.
 fn common_way(ways: [When?]) -> When? {
+  claim (result is none) == (ways.is_empty() or ways.has(none))
+  claim if result is some(to) {
+    any way in ways { way?.night == to.night }
+  }
+
   if ways.has(none) { return none }
   known = ways.filter_map(way => way)
   last = try known.max_by(way => way.night)
@@ -201,16 +395,45 @@ fn common_way(ways: [When?]) -> When? {
 
 // Returns where each performance goes. A target has no time if the listings should keep their own.
 fn targets_of(performances: [Show], moves: [Move]) -> List<When?> {
+  claim result.size == performances.size
+  claim every target in result { is_announced(target, moves) }
+  claim if performances.size == 1
+      and (any move in moves { shows.agrees_with(performances[0].listings, move.trace) }) {
+    result[0] is not none
+  }
+
   var targets = List.filled<When?>(performances.size, none)
 
   // A move overrides those before it, so the sure ones and the latest dates come last.
-  for move in moves.sorted_by(each => each.order()) {
+  ordered = moves.sorted_by(each => each.order())
+  for move in ordered {
+    invariant targets.size == performances.size
+      and every target in targets { is_announced(target, moves) }
+
     if performances is [only] and has_changed_time(only, move) { targets[0] = move.to }
   }
 
-  for move in moves.sorted_by(each => each.order()) {
+  for done, move in ordered {
+    invariant targets.size == performances.size
+      and every target in targets { is_announced(target, moves) }
+    invariant if performances.size == 1
+        and (any each in ordered[..done] {
+          shows.agrees_with(performances[0].listings, each.trace)
+        }) {
+      targets[0] is not none
+    }
+
     fits = shows.best_fits(performances, move.trace)
-    for at in fits { targets[at] = move.target(fits.size) }
+    spec before = targets
+    for index, at in fits {
+      invariant targets.size == performances.size
+        and every target in targets { is_announced(target, moves) }
+      invariant if performances.size == 1 and (index > 0 or before[0] is not none) {
+        targets[0] is not none
+      }
+
+      targets[at] = move.target(fits.size)
+    }
   }
 
   targets

@@ -27,7 +27,7 @@ pub proof fn keeps_early_from_late(show: Show) {
   }
 }
 
-spec fn agrees_with(listings: [Listing], listing: Listing) -> Bool {
+pub spec fn agrees_with(listings: [Listing], listing: Listing) -> Bool {
   every own in listings { not are_apart(own, listing) }
 }
 
@@ -171,6 +171,18 @@ pub fn split(take engagement: List<Listing>) -> Split {
       == (old engagement).count_of(listing)
   }
 
+  claim every show in result.shows {
+    every listing in show.listings { (old engagement).has(listing) }
+  }
+
+  // If nothing tells its listings apart, they're one show.
+  claim if (old engagement).size > 0
+      and (every a in old engagement {
+        every b in old engagement { not are_apart(a, b) }
+      }) {
+    result.shows.size == 1 and result.undecided.is_empty()
+  }
+
   // There's no second show without a reason.
   claim every j in 0..result.shows.size {
     every i in 0..j { are_two(result.shows[i].listings, result.shows[j].listings) }
@@ -204,6 +216,18 @@ pub fn split(take engagement: List<Listing>) -> Split {
   spec placed = split
   call_off_all(edit split.shows, notices)
   proof only_listings_matter(placed, split)
+  prove every show in split.shows {
+    every each in show.listings { (old engagement).has(each) }
+  } by {
+    prove times_in(split.shows, each) > 0
+  }
+
+  prove if split.shows.size > 1 { are_two(split.shows[0].listings, split.shows[1].listings) }
+  prove if split.undecided.size > 0 { choices_for(split.shows, split.undecided[0]) >= 2 }
+  prove if (old engagement).size > 0 {
+    times_in(split.shows, (old engagement)[0]) + split.undecided.count_of((old engagement)[0]) > 0
+  }
+
   split
 }
 
