@@ -36,44 +36,178 @@ fn night_of(listing: Listing) -> Night { (copy listing.city, listing.night) }
 // since once the late show has gone, its notice might seem to fit the early one.
 data Stay { at: Int, night: Date, goes_later: Bool }
 
+// Whether it's the same listing, but for its night and times, and a status that may be cleared.
+pub spec fn is_rescheduling(was: Listing, now: Listing) -> Bool {
+  now == Listing { ..was, night: now.night, start: now.start, doors: now.doors, status: now.status }
+    and (now.status == was.status or now.status == :on)
+}
+
+// Whether a notice in that city has it as a show's old date or its new one.
+pub spec fn is_in_news(city: Text, night: Date, listings: [Listing]) -> Bool {
+  any notice in listings {
+    notice.city == city
+      and any former in notice.former { night == former.at.night or night == notice.night }
+  }
+}
+
+pub spec fn has_followed(was: Listing, now: Listing, listings: [Listing]) -> Bool {
+  now == was
+    or (is_rescheduling(was, now)
+      and was.kind.is_admission()
+      and is_in_news(was.city, was.night, listings)
+      and is_in_news(was.city, now.night, listings))
+}
+
+spec fn have_followed(was: [Listing], now: [Listing]) -> Bool {
+  now.size == was.size and every at, listing in now { has_followed(was[at], listing, was) }
+}
+
 pub fn follow(edit listings: List<Listing>) {
-  var moves = moves_in(listings).group_by(move => night_of(move.trace))
-  var residents = List.filled_by(listings.size, at => at).group_by(at => night_of(listings[at]))
-  for night, edit notes in moves {
-    settle_doors(edit listings, residents.get(night) else [], edit notes)
+  // Every listing is kept. Only a ticket's date, times and status change, and only on the nights
+  // that notices name.
+  claim have_followed(old listings, listings)
+
+  var moves = Map<Night, List<Move>>(), residents = Map<Night, List<Int>>()
+  for move in take moves_in(listings) {
+    invariant are_filed(moves, listings)
+
+    file(edit moves, move, proof_only(listings))
   }
 
-  for move in take replacements(moves) { moves.get_or_insert(night_of(move.trace), []).push(move) }
+  for at, listing in listings {
+    invariant are_housed(residents, listings)
+
+    residents.get_or_insert(night_of(listing), []).push(at)
+  }
+
+  for night in moves.keys() {
+    invariant have_followed(old listings, listings)
+      and are_filed(moves, old listings)
+      and are_housed(residents, listings)
+
+    edit notes = moves.get(night) else panic("it's a key")
+    settle_doors(
+      edit listings,
+      residents.get(night) else [],
+      edit notes,
+      proof_only(old listings),
+      proof_only(night),
+    )
+  }
+
+  for move in take replacements(moves, proof_only(old listings)) {
+    invariant are_filed(moves, old listings)
+
+    file(edit moves, move, proof_only(old listings))
+  }
 
   // A sweep follows any number of moves in its own direction. The last goes later, so feeds that
   // each point at the other's date end up at the later one.
   var stayed = Set<Stay>()
   for goes_later in [true, false, true] {
+    invariant have_followed(old listings, listings)
+      and are_filed(moves, old listings)
+      and are_housed(residents, listings)
+
     var nights = moves.keys().sorted()
     if not goes_later { nights.reverse() }
     for night in nights {
+      invariant have_followed(old listings, listings)
+        and are_filed(moves, old listings)
+        and are_housed(residents, listings)
+
       edit notes = moves.get(night) else panic("it's a key")
       if not notes.any(move => move.goes_later() == goes_later) { continue }
       here = residents.swap_remove(night) else continue
 
       // Listings may have arrived since this night's doors were settled.
-      settle_doors(edit listings, here, edit notes)
+      settle_doors(edit listings, here, edit notes, proof_only(old listings), proof_only(night))
+      prove are_housed(residents, listings)
       move_out(edit listings, here, notes, goes_later, edit stayed)
-      for at in here { residents.get_or_insert(night_of(listings[at]), []).push(at) }
+      prove are_housed(residents, listings)
+      prove have_followed(old listings, listings)
+      for at in here {
+        invariant are_housed(residents, listings)
+
+        residents.get_or_insert(night_of(listings[at]), []).push(at)
+      }
     }
   }
 }
 
+spec fn is_on(listing: Listing, night: Night) -> Bool {
+  listing.city == night.0 and listing.night == night.1
+}
+
+spec fn are_housed(residents: Map<Night, List<Int>>, listings: [Listing]) -> Bool {
+  every night, here in residents {
+    every at in here { 0 <= at < listings.size and is_on(listings[at], night) }
+  }
+}
+
+spec fn is_news(move: Move, given: [Listing]) -> Bool {
+  is_in_news(move.trace.city, move.trace.night, given)
+    and is_in_news(move.trace.city, move.to.night, given)
+}
+
+spec fn are_news_of(notes: [Move], night: Night, given: [Listing]) -> Bool {
+  is_in_news(night.0, night.1, given)
+    and every move in notes { is_on(move.trace, night) and is_news(move, given) }
+}
+
+spec fn are_filed(moves: Map<Night, List<Move>>, given: [Listing]) -> Bool {
+  every night, notes in moves { are_news_of(notes, night, given) }
+}
+
+fn file(edit moves: Map<Night, List<Move>>, take move: Move, given: ProofOnly<List<Listing>>) {
+  proved require are_filed(moves, given) and is_news(move, given)
+  claim are_filed(moves, given)
+
+  moves.get_or_insert(night_of(move.trace), []).push(move)
+}
+
 // Settles the doors of one night's listings, which are at the positions in `here`, together with
 // the traces of those that have left. Otherwise a notice at the doors' time would miss its show.
-fn settle_doors(edit listings: List<Listing>, here: [Int], edit moves: List<Move>) {
+fn settle_doors(
+  edit listings: List<Listing>,
+  here: [Int],
+  edit moves: List<Move>,
+  given: ProofOnly<List<Listing>>,
+  night: ProofOnly<Night>,
+) {
+  proved require have_followed(given, listings) and are_news_of(moves, night, given)
+  proved require every at in here { 0 <= at < listings.size and is_on(listings[at], night) }
+  claim have_followed(given, listings) and are_news_of(moves, night, given)
+  claim every at, listing in listings {
+    listing.city == (old listings)[at].city and listing.night == (old listings)[at].night
+  }
+
   if here.all(at => listings[at].doors is none) and moves.all(move => move.trace.doors is none) {
     return
   }
 
   var all = here.map(at => copy listings[at]) + moves.map(move => copy move.trace)
+  spec unsettled = all
   doors.settle(edit all)
-  for index, at in here { listings[at] = all[index] }
+  prove every index, at in here {
+    unsettled[index] == listings[at]
+      and has_followed(given[at], all[index], given)
+      and is_on(all[index], night)
+  }
+
+  prove every index, move in moves {
+    unsettled[here.size + index] == move.trace and is_on(all[here.size + index], night)
+  }
+
+  for index, at in here {
+    invariant have_followed(given, listings)
+    invariant every each, listing in listings {
+      listing.city == (old listings)[each].city and listing.night == (old listings)[each].night
+    }
+
+    listings[at] = all[index]
+  }
+
   for index, edit move in moves {
     trace = all[here.size + index]
     keeps_its_time = move.to.start == move.trace.start
@@ -88,6 +222,8 @@ fn settle_doors(edit listings: List<Listing>, here: [Int], edit moves: List<Move
 // Rows that differ only in their seats' prices make one move, so that they aren't compared in
 // pairs.
 fn moves_in(listings: [Listing]) -> List<Move> {
+  claim every move in result { is_news(move, listings) }
+
   var moves = Set<Move>()
   for listing in listings {
     if not listing.kind.is_admission() { continue }
@@ -104,7 +240,10 @@ fn moves_in(listings: [Listing]) -> List<Move> {
 }
 
 // If feeds give a show two new dates, it was put off twice, so the earlier forwards to the later.
-fn replacements(moves: Map<Night, List<Move>>) -> List<Move> {
+fn replacements(moves: Map<Night, List<Move>>, given: ProofOnly<List<Listing>>) -> List<Move> {
+  proved require are_filed(moves, given)
+  claim every move in result { is_news(move, given) }
+
   var found = List<Move>()
   for _, night in moves {
     for move in night {
@@ -145,9 +284,21 @@ fn move_out(
   goes_later: Bool,
   edit stayed: Set<Stay>,
 ) {
+  proved require every at in here { 0 <= at < listings.size }
+  claim listings.size == (old listings).size
+  claim every at, listing in listings {
+    listing == (old listings)[at] or (here.has(at) and has_left((old listings)[at], listing, moves))
+  }
+
   positions = here.filter(at => listings[at].kind.is_admission())
   ways = departures(positions.map(at => copy listings[at]), moves, goes_later)
   for index, at in positions {
+    invariant listings.size == (old listings).size
+    invariant every each, listing in listings {
+      listing == (old listings)[each]
+        or (here.has(each) and has_left((old listings)[each], listing, moves))
+    }
+
     stay = Stay { at, night: listings[at].night, goes_later }
     if ways[index] is some(to) and not stayed.has(stay) {
       move_listing(edit listings[at], to)
@@ -155,6 +306,12 @@ fn move_out(
       _ = stayed.add(stay)
     }
   }
+}
+
+spec fn has_left(was: Listing, now: Listing, moves: [Move]) -> Bool {
+  is_rescheduling(was, now)
+    and was.kind.is_admission()
+    and any move in moves { now.night == move.to.night }
 }
 
 // Returns where each of one night's tickets goes by its moves in one direction, if anywhere.
@@ -449,6 +606,8 @@ fn has_changed_time(only: Show, move: Move) -> Bool {
 
 // Whatever the listing said about the old date being off is now explained.
 fn move_listing(edit listing: Listing, to: When) {
+  claim listing.night == to.night and is_rescheduling(old listing, listing)
+
   if to.night != listing.night { listing.status = :on }
   listing.night = to.night
   if to.start is none or to.start == listing.start { return }
