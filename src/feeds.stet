@@ -61,61 +61,104 @@ fn Row.overflows(self, width: Size) -> Bool {
 }
 
 pub fn read(feed: Feed) -> Contents {
-  read_rows(feed) catch csv.ParseError(e) { fail Unreadable { feed: feed.name, message: "{e}" } }
-}
-
-fn read_rows(feed: Feed) -> Contents {
   separator = csv.guess_separator(feed.text)
   leniency = csv.Leniency { quotes: :allow_stray, trim_around_quotes: true, allow_lone_cr: true }
   text = csv.repair(feed.text, separator, leniency)
-  var reader = csv.reader(text, separator)
-  if not reader.next() {
-    fail Unreadable { feed: feed.name, message: "there's no header row" }
+  read_rows(feed.name, text, separator) catch csv.ParseError(e) {
+    fail Unreadable { feed: feed.name, message: "{e}" }
   }
+}
+
+// How many rows became a listing, or were reported as skipped.
+spec fn Contents.row_count(self) -> Int {
+  @listings.size + @problems.count(each => each.is_skipped)
+}
+
+// How many rows of the CSV text have anything in them.
+spec fn filled_rows(text: [u8], separator: u8) -> Int {
+  csv.table_of(text, separator).count(row => not is_blank_row(row))
+}
+
+spec fn is_blank_row(row: [List<u8>]) -> Bool {
+  every cell in row {
+    every c in utf8_chars(cell) { is_blank_char(c) }
+  }
+}
+
+fn read_rows(feed: Str, text: Str, separator: csv.Separator) -> Contents {
+  // Each row after the header that isn't blank is a listing or is reported as skipped, and not
+  // both.
+  claim if succeeds {
+    result.row_count()
+      == csv.table_of(csv.reader(text, separator).remaining(), separator)[1..]
+        .count(row => not is_blank_row(row))
+  }
+
+  var reader = csv.reader(text, separator)
+  if not reader.next() { fail Unreadable { feed, message: "there's no header row" } }
 
   headings = reader.row.map(cell => names.key_of(cell))
   positions = Column.all.map(column => position_of(column, headings))
   for column in Column.all {
     if column.is_required and positions[Int(column)] is none {
-      fail Unreadable { feed: feed.name, message: "there's no {column.name} column" }
+      fail Unreadable { feed, message: "there's no {column.name} column" }
     }
   }
 
   dial = dial_of(csv.reader(text, separator), positions, headings.size)
   var contents = Contents {}
+  spec total = filled_rows(reader.remaining(), separator)
+  spec var rest = reader.remaining()
   while reader.next() {
+    invariant rest == reader.remaining()
+      and reader.separator_byte() == separator
+      and not reader.is_exact()
+    invariant contents.row_count() + filled_rows(rest, separator) == total
+
+    spec cells = csv.table_of(rest, separator)[0]
+    prove reader.row.size == cells.size
+      and every at in 0..cells.size { reader.row[at].bytes == cells[at] }
+    prove filled_rows(rest, separator)
+      == Int(not is_blank_row(cells)) + filled_rows(reader.remaining(), separator)
+    spec rest = reader.remaining()
     if reader.row.all(cell => cell.is_blank()) { continue }
-    row = Row { cells: reader.row, positions, dial }
-    var ignored = List<Text>()
-    listing = read_listing(
-      feed.name,
-      reader.line,
-      row,
-      headings.size,
-      edit ignored,
-    ) catch BadRow(bad) {
-      contents.problems.push(Problem {
-        feed: feed.name,
-        line: reader.line,
-        message: bad.message,
-        is_skipped: true,
-      })
-
-      continue
-    }
-
-    contents.listings.push(listing)
-    for message in ignored {
-      contents.problems.push(Problem {
-        feed: feed.name,
-        line: reader.line,
-        message,
-        is_skipped: false,
-      })
-    }
+    contents.add(feed, reader.line, Row { cells: reader.row, positions, dial }, headings.size)
   }
 
   contents
+}
+
+fn Contents.add(edit self, feed: Str, line: Size, row: Row, width: Size) {
+  claim @row_count() == (old self).row_count() + 1
+
+  // A usable row is never skipped, and no earlier listing is lost.
+  claim (old @listings).is_prefix_of(@listings)
+  claim if row.is_usable(width) {
+    @listings.size == old @listings.size + 1
+      and @listings[@listings.size - 1].feed == feed
+      and @listings[@listings.size - 1].line == line
+  }
+
+  var ignored = List<Text>()
+  listing = read_listing(feed, line, row, width, edit ignored) catch BadRow(bad) {
+    @problems.push(Problem { feed, line, message: bad.message, is_skipped: true })
+    return
+  }
+
+  @listings.push(listing)
+  @problems.append(ignored.map(message => Problem { feed, line, message, is_skipped: false }))
+}
+
+// Whether it fits its header, and has a title, a city and a date after the calendar's first.
+spec fn Row.is_usable(self, width: Size) -> Bool {
+  not @overflows(width)
+    and not names.tidy(@get(:title)).is_empty()
+    and not names.key_of(names.tidy(@get(:city)).cut(',').0).is_empty()
+    and @has_date()
+}
+
+spec fn Row.has_date(self) -> Bool {
+  when.parse_stamp(@get(:date)) is some(stamp) and stamp.date.plus_days(-1) is not none
 }
 
 // One time by the 24-hour clock, in any row, shows that the feed's "10:30" is in the morning.
@@ -139,6 +182,9 @@ data BadRow { message: Text }
 
 // A cell that the listing can do without is described in `ignored`, and the rest is still used.
 fn read_listing(feed: Str, line: Size, row: Row, width: Size, edit ignored: List<Text>) -> Listing {
+  claim if row.is_usable(width) { succeeds }
+  claim if succeeds { result.feed == feed and result.line == line }
+
   if row.overflows(width) {
     fail BadRow { message: "it has {row.cells.size} cells, and the header has {width}" }
   }
@@ -182,6 +228,8 @@ fn showtimes_of(at: When, former: [Former]) -> List<Showtime> {
 data Schedule { at: When, status: Status, former: List<Former> }
 
 fn read_schedule(title: Str, row: Row, edit ignored: List<Text>) -> Schedule {
+  claim if row.has_date() { succeeds }
+
   bad_date = BadRow { message: "can't read the date \"{row.as_written(:date)}\"" }
   stamp = when.parse_stamp(row.get(:date)) else fail bad_date
   elsewhere = stamp.times() else times_in_title(title, row.dial)
@@ -194,12 +242,8 @@ fn read_schedule(title: Str, row: Row, edit ignored: List<Text>) -> Schedule {
   old_date = read_other_date(row.get(:old_date), notice.from, edit ignored)
   var at = listed
   var former: List<Former> = [Former { at: listed, is_time_given: true }]
-  if new_date is some(to) {
-    at = when.night_of(to.date, times_on(to, times)) else fail bad_date
-  }
-
-  if old_date is some(from) {
-    was = when.night_of(from.date, times_on(from, times)) else fail bad_date
+  if new_date is some(to) { at = other_night(to, times, edit ignored) else listed }
+  if old_date is some(from) and other_night(from, times, edit ignored) is some(was) {
     former.push(Former { at: was, is_time_given: from.clock is not none })
   }
 
@@ -207,6 +251,12 @@ fn read_schedule(title: Str, row: Row, edit ignored: List<Text>) -> Schedule {
   has_new_date = new_date is not none or not former.is_empty()
   status = if notice.status == :postponed and has_new_date { Status.on } else { notice.status }
   Schedule { at, status, former }
+}
+
+fn other_night(other: Stamp, own: Times?, edit ignored: List<Text>) -> When? {
+  night = when.night_of(other.date, times_on(other, own))
+  if night is none { ignored.push("can't read the date \"{other.date}\"") }
+  night
 }
 
 // The listing's own times, doors and all, hold on another date unless that gives a different one.

@@ -77,6 +77,16 @@ test "a bad row is skipped, and a bad time or price is only ignored" {
   ]
 }
 
+test "a second date that can't be used is only ignored" {
+  (cell, shown) = each(("soon", "soon"), ("0000-01-01 01:00", "0000-01-01"))
+  heading = each("new date", "old date")
+  contents = contents_of("title,venue,city,date,{heading}\nMuse,Mohawk,Austin,2027-03-05,{cell}")
+  expect contents.listings.map(listing => "{listing.night} {listing.former.size}")
+    == ["2027-03-05 0"]
+  expect contents.problems.map(each => "{each.is_skipped} {each.message}")
+    == ["false can't read the date \"{shown}\""]
+}
+
 test "a feed that can't be made sense of is refused whole" {
   expect contents_of("") fails Unreadable { message: "there's no header row", .. }
   expect contents_of("title,venue,date\n") fails Unreadable {
