@@ -17,7 +17,7 @@ pub data SetAside { listing: Listing, reason: Reason }
 // The shows are in order of night, city and time.
 pub data Market { shows: List<Show> = [], set_aside: List<SetAside> = [] }
 
-spec fn times_placed(market: Market, listing: Listing) -> Int {
+pub spec fn times_placed(market: Market, listing: Listing) -> Int {
   shows.times_in(market.shows, listing)
     + market.set_aside.count(each => identical(each.listing, listing))
 }

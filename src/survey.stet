@@ -1,14 +1,47 @@
 // Takes the feeds all the way from their text to a market of shows.
+import time { Date }
 import ./cities { Mention }
 import ./doors
-import ./feeds { Feed, Problem }
+import ./feeds { Contents, Feed, Problem }
 import ./listings { Listing }
 import ./market { Market }
 import ./moves
 
 pub data Survey { feeds: List<Text>, market: Market, problems: List<Problem> }
 
-pub fn of(given: [Feed]) -> Survey { of_sorted(given.sorted()) }
+pub fn of(given: [Feed]) -> Survey {
+  claim if succeeds {
+    read_all(given.sorted()) returns contents and accounts_for(result.market, contents.listings)
+  }
+
+  of_sorted(given.sorted())
+}
+
+// Whether the market has each of the listings once, in a show or set aside, and nothing else.
+spec fn accounts_for(found: Market, listings: [Listing]) -> Bool {
+  any settled: List<Listing> {
+    are_kept(listings, settled)
+      and every each: Listing { market.times_placed(found, each) == settled.count_of(each) }
+  }
+}
+
+spec fn are_kept(was: [Listing], now: [Listing]) -> Bool {
+  now.size == was.size and every at, listing in now { is_kept(was[at], listing, was) }
+}
+
+// Only its city's name, its date, its times and its status may change. So it keeps its feed, line,
+// kind and price, its mark as early or late, and the times that its row gave. It keeps its date and
+// status too, unless a notice names that date.
+spec fn is_kept(was: Listing, now: Listing, listings: [Listing]) -> Bool {
+  moves.is_rescheduling(Listing { ..was, city: now.city }, now)
+    and ((now.night == was.night and now.status == was.status) or is_named(was.night, listings))
+}
+
+spec fn is_named(night: Date, listings: [Listing]) -> Bool {
+  any notice in listings {
+    any former in notice.former { night == former.at.night or night == notice.night }
+  }
+}
 
 // The order of the feeds changes nothing, so it changes nothing that's made from a survey.
 pub proof fn order_is_ignored(given: [Feed], shuffled: [Feed]) {
@@ -20,20 +53,65 @@ pub proof fn order_is_ignored(given: [Feed], shuffled: [Feed]) {
 }
 
 fn of_sorted(sorted: [Feed]) -> Survey {
-  var all = List<Listing>(), problems = List<Problem>()
-  for feed in sorted {
-    feeds.Contents { listings, problems: found } = feeds.read(feed)
-    all.append(listings)
-    problems.append(found)
+  claim if succeeds {
+    read_all(sorted) returns contents and accounts_for(result.market, contents.listings)
   }
 
+  Contents { listings, problems } = take read_all(sorted)
+  spec given = listings
+  all = settle(listings)
+  spec settled = all
+  found = market.merge(all)
+  prove are_kept(given, settled)
+    and every each: Listing { market.times_placed(found, each) == settled.count_of(each) }
+  Survey { feeds: sorted.map(feed => copy feed.name), market: found, problems }
+}
+
+fn read_all(given: [Feed]) -> Contents {
+  claim if succeeds {
+    result.listings == given.flat_map(feed => listings_in(feed) else [])
+  }
+
+  var all = Contents {}
+  for done, feed in given {
+    invariant all.listings == given[..done].flat_map(each => listings_in(each) else [])
+
+    Contents { listings, problems } = feeds.read(feed)
+    prove listings_in(feed) == listings
+    all.listings.append(listings)
+    all.problems.append(problems)
+  }
+
+  all
+}
+
+spec fn listings_in(feed: Feed) -> List<Listing>? {
+  if feeds.read(feed) returns contents { contents.listings } else { none }
+}
+
+fn settle(take all: List<Listing>) -> List<Listing> {
+  claim are_kept(old all, result)
+
   settle_cities(edit all)
+  spec named = all
   moves.follow(edit all)
+  spec moved = all
+  prove every at, listing in moved { is_kept((old all)[at], listing, old all) } by {
+    prove moves.has_followed(named[at], listing, named)
+  }
+
   doors.settle(edit all)
-  Survey { feeds: sorted.map(feed => copy feed.name), market: market.merge(all), problems }
+  prove every at, listing in all { is_kept((old all)[at], listing, old all) } by {
+    prove doors.is_settled(moved[at], listing, moved)
+  }
+
+  all
 }
 
 fn settle_cities(edit all: List<Listing>) {
+  claim all.size == (old all).size
+  claim every at, listing in all { listing == Listing { ..(old all)[at], city: listing.city } }
+
   settled = cities.settle(all.map(listing => mention_in(listing)))
   for edit listing in all {
     listing.city = settled.get(mention_in(listing)) else panic("every mention is settled")
