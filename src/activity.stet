@@ -1,7 +1,7 @@
 // Counts a city's shows by genre, week and night, and finds their typical prices.
 import time { Date }
 import ./calendar { Entry }
-import ./prices { Money }
+import ./prices { Amount, Money }
 
 pub data Count { name: Text, shows: Int }
 
@@ -38,10 +38,48 @@ pub data City {
 
 // The entries are one city's, between `from` and `to`. A night is crowded if it has `crowd` shows.
 pub fn of_city(city: Str, entries: [Entry], from: Date, to: Date, crowd: Int) -> City {
-  claim result.shows == entries.size
+  claim result.city == city and result.shows == entries.size and describes(result, entries)
 
   nights = nights_of(entries, crowd)
-  var genres = entries.group_by(entry => copy entry.genre).map((genre, group) => Genre {
+  City {
+    city,
+    shows: entries.size,
+    free_shows: entries.count(entry => entry.is_free),
+    prices: price_ranges(entries),
+    genres: genres_in_city(entries, crowd),
+    weeks: weeks_of(entries),
+    nights,
+    empty_nights: gaps_between(nights.map(each => each.night), from, to),
+  }
+}
+
+// Whether the city's counts and prices are those of the entries, and its breakdowns add up.
+pub spec fn describes(city: City, entries: [Entry]) -> Bool {
+  opaque
+  city.shows == entries.size
+    and city.free_shows == entries.count(entry => entry.is_free)
+    and are_ranges_of(city.prices, entries)
+    and (every each in city.genres {
+      describes_genre(each, entries.filter(entry => entry.genre == each.genre))
+    })
+    and city.genres.sum(each => each.shows) == entries.size
+    and city.weeks.sum(each => each.shows) == entries.size
+    and city.nights.sum(each => each.shows) == entries.size
+}
+
+spec fn describes_genre(genre: Genre, entries: [Entry]) -> Bool {
+  genre.shows == entries.size
+    and genre.free_shows == entries.count(entry => entry.is_free)
+    and are_ranges_of(genre.prices, entries)
+}
+
+fn genres_in_city(entries: [Entry], crowd: Int) -> List<Genre> {
+  claim result.sum(each => each.shows) == entries.size
+  claim every each in result {
+    describes_genre(each, entries.filter(entry => entry.genre == each.genre))
+  }
+
+  var genres = grouped(entries, entry => copy entry.genre).map((genre, group) => Genre {
     genre,
     shows: group.size,
     free_shows: group.count(entry => entry.is_free),
@@ -50,22 +88,13 @@ pub fn of_city(city: Str, entries: [Entry], from: Date, to: Date, crowd: Int) ->
   })
 
   genres.sort_by(each => (-each.shows, each.genre[..]))
-
-  City {
-    city,
-    shows: entries.size,
-    free_shows: entries.count(entry => entry.is_free),
-    prices: price_ranges(entries),
-    genres,
-    weeks: weeks_of(entries),
-    nights,
-    empty_nights: gaps_between(nights.map(each => each.night), from, to),
-  }
+  genres
 }
 
 // This is `group_by`, with the fact that a breakdown's total relies on.
 pub fn grouped<K: Key + Copy>(entries: [Entry], key: fn(Entry) -> K) -> Map<K, List<Entry>> {
   claim result.entry_list().sum(group => group.value.size) == entries.size
+  claim every name, group in result { group == entries.filter(entry => key(entry) == name) }
 
   groups = entries.group_by(key)
   proof sum_by_groups(entries, key, groups, _ => 1)
@@ -92,7 +121,9 @@ pub fn weeks_of(entries: [Entry]) -> List<Week> {
 }
 
 fn nights_of(entries: [Entry], crowd: Int) -> List<Night> {
-  var nights = entries.group_by(entry => entry.night).map((night, group) => Night {
+  claim result.sum(each => each.shows) == entries.size
+
+  var nights = grouped(entries, entry => entry.night).map((night, group) => Night {
     night,
     shows: group.size,
     is_crowded: group.size >= crowd,
@@ -118,20 +149,43 @@ fn gaps_between(busy: [Date], from: Date, to: Date) -> List<Gap> {
   gaps
 }
 
+// Whether there's a range for each currency that the entries' prices are in, made from just those.
+spec fn are_ranges_of(ranges: [PriceRange], entries: [Entry]) -> Bool {
+  all = entries.flat_map(entry => entry.prices)
+  (every price in all {
+    any range in ranges { range.currency == price.currency }
+  })
+    and every range in ranges {
+      is_range_of(
+        range,
+        all.filter(price => price.currency == range.currency).map(price => price.amount),
+      )
+    }
+}
+
+spec fn is_range_of(range: PriceRange, amounts: [Amount]) -> Bool {
+  range.shows == amounts.size
+    and (any amount in amounts { amount == range.lowest })
+    and (any amount in amounts { amount == range.highest })
+    and (every amount in amounts { range.lowest <= amount <= range.highest })
+    and prices.is_middle(range.typical, amounts)
+}
+
 // The commonest currency comes first.
 fn price_ranges(entries: [Entry]) -> List<PriceRange> {
-  all = entries.flat_map(entry => entry.prices)
-  var ranges = all.group_by(price => copy price.currency).map((currency, group) => {
-    amounts = group.map(price => price.amount).sorted()
-    PriceRange {
-      currency,
-      shows: amounts.size,
-      lowest: amounts[0],
-      typical: prices.median(amounts),
-      highest: amounts[amounts.size - 1],
-    }
-  })
+  claim are_ranges_of(result, entries)
 
+  all = entries.flat_map(entry => entry.prices)
+  var ranges = all
+    .group_by(price => copy price.currency)
+    .map((currency, group) => range_of(currency, group.map(price => price.amount)))
   ranges.sort_by(range => (-range.shows, range.currency[..]))
   ranges
+}
+
+fn range_of(currency: Str, amounts: [Amount]) -> PriceRange {
+  claim result.currency == currency and is_range_of(result, amounts)
+
+  (some(lowest), some(highest)) = (amounts.min(), amounts.max()) else panic("no group is empty")
+  PriceRange { currency, shows: amounts.size, lowest, typical: prices.median(amounts), highest }
 }

@@ -56,6 +56,14 @@ pub fn of(found: Survey, period: Period, crowd: Int) -> Digest {
   claim result.shows
     == found.market.shows.count(show => show.status == :on and period.has(show.night()))
 
+  // Each city's counts and prices are those of its own shows.
+  claim every each in result.cities {
+    activity.describes(
+      each,
+      calendar.entries_of(found.market.shows, period).filter(entry => entry.city == each.city),
+    )
+  }
+
   entries = calendar.entries_of(found.market.shows, period)
   nights = entries.map(entry => entry.night)
   (from, to) = (period.from else nights.min(), period.to else nights.max())
@@ -82,6 +90,9 @@ fn count_shows(found: Survey, period: Period, status: Status) -> Int {
 // The busiest comes first.
 fn cities_of(entries: [Entry], from: Date?, to: Date?, crowd: Int) -> List<City> {
   claim result.sum(each => each.shows) == entries.size
+  claim every each in result {
+    activity.describes(each, entries.filter(entry => entry.city == each.city))
+  }
 
   var cities = activity.grouped(entries, entry => copy entry.city).map((city, group) => {
     (some(first), some(last)) = (from, to) else panic("a show gives the period both its ends")

@@ -111,12 +111,64 @@ fn LocalCurrency.meaning_of(self, currency: Str) -> Text {
 // Returns the lowest price in each currency. It leaves out zeros, which feeds also write for a
 // price that they don't know.
 pub fn LocalCurrency.cheapest(self, prices: [Price]) -> List<Price> {
+  claim @are_cheapest(result, prices)
+
   var paid = prices
     .filter(price => price.amount > 0)
     .map(price => Price { currency: @meaning_of(price.currency), amount: price.amount })
-  paid.sort()
-  paid.dedup_by(price => copy price.currency)
-  paid
+  prove every price in paid { @is_asked(price, prices) }
+  prove every asked in prices {
+    if asked.amount > 0 {
+      any price in paid {
+        price.currency == @meaning_of(asked.currency) and price.amount == asked.amount
+      }
+    }
+  }
+
+  lowest_of_each(paid)
+}
+
+// Whether `chosen` has, for each currency that anything is paid in, the lowest amount that's asked.
+pub spec fn LocalCurrency.are_cheapest(self, chosen: [Price], prices: [Price]) -> Bool {
+  (every price in chosen { @is_asked(price, prices) })
+    and (every asked in prices {
+      asked.amount == 0 or any price in chosen {
+        price.currency == @meaning_of(asked.currency) and price.amount <= asked.amount
+      }
+    })
+    and has_each_currency_once(chosen)
+}
+
+spec fn LocalCurrency.is_asked(self, price: Price, prices: [Price]) -> Bool {
+  price.amount > 0 and any asked in prices {
+    asked.amount == price.amount and @meaning_of(asked.currency) == price.currency
+  }
+}
+
+spec fn has_each_currency_once(prices: [Price]) -> Bool {
+  every j in 0..prices.size {
+    every i in 0..j { prices[i].currency != prices[j].currency }
+  }
+}
+
+fn lowest_of_each(take prices: List<Price>) -> List<Price> {
+  claim every price in result { (old prices).has(price) }
+  claim every asked in old prices {
+    any price in result {
+      price.currency == asked.currency and price.amount <= asked.amount
+    }
+  }
+
+  claim has_each_currency_once(result)
+
+  prices.sort()
+  prices.dedup_by(price => copy price.currency)
+  prices
+}
+
+pub spec fn is_middle(typical: Money, amounts: [Amount]) -> Bool {
+  2 * amounts.count(amount => amount <= typical) >= amounts.size
+    and 2 * amounts.count(amount => amount >= typical) >= amounts.size
 }
 
 // Returns the middle amount, or halfway between the middle two.
@@ -126,7 +178,15 @@ pub fn median(amounts: [Amount]) -> Amount {
   // A typical price is never outside the prices that were asked.
   claim amounts.any(amount => amount <= result) and amounts.any(amount => amount >= result)
 
+  // At least half of them are no higher, and at least half are no lower.
+  claim is_middle(result, amounts)
+
   sorted = amounts.sorted()
   (low, high) = (sorted[(sorted.size - 1) / 2], sorted[sorted.size / 2])
-  low + (high - low).div(2, :half_up)
+  middle = low + (high - low).div(2, :half_up)
+  spec half = (sorted.size + 1) / 2
+  prove sorted[..half].count(amount => amount <= middle) == half
+  prove sorted[sorted.size / 2..].count(amount => amount >= middle) == half
+  prove is_middle(middle, sorted)
+  middle
 }
