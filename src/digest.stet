@@ -5,6 +5,7 @@ import ./activity { City, Count, Week }
 import ./calendar { Entry, Period }
 import ./listings { Listing }
 import ./notices { Status }
+import ./shows { Show }
 import ./survey { Survey }
 
 // What became of the period's listings. Each is in one of the counts that follow `total`.
@@ -64,8 +65,23 @@ pub fn of(found: Survey, period: Period, crowd: Int) -> Digest {
     )
   }
 
+  // A feed alone adds the counted shows whose listings are all its own.
+  claim every feed in found.feeds {
+    any each in result.feeds { each.feed == feed }
+  }
+
+  claim every each in result.feeds {
+    is_credited(each, found.market.shows.filter(show => calendar.is_counted(show, period)))
+  }
+
   entries = calendar.entries_of(found.market.shows, period)
   nights = entries.map(entry => entry.night)
+  feeds = contributions_of(found, period, entries)
+  spec counted = found.market.shows.filter(show => calendar.is_counted(show, period))
+  prove every each in feeds { is_credited(each, counted) } by {
+    credit_carries_over(each, entries, counted)
+  }
+
   (from, to) = (period.from else nights.min(), period.to else nights.max())
   Digest {
     from,
@@ -76,10 +92,55 @@ pub fn of(found: Survey, period: Period, crowd: Int) -> Digest {
     postponed_shows: count_shows(found, period, :postponed),
     canceled_shows: count_shows(found, period, :canceled),
     listings: outcomes_of(found, period),
-    feeds: contributions_of(found, period, entries),
+    feeds,
     genres: activity.genres_of(entries),
     weeks: activity.weeks_of(entries),
     cities: cities_of(entries, from, to, crowd),
+  }
+}
+
+spec fn is_credited(credit: Contribution, counted: [Show]) -> Bool {
+  credit.shows
+      == counted.count(show => any listing in show.listings { listing.feed == credit.feed })
+    and credit.only_here
+      == counted.count(show => every listing in show.listings { listing.feed == credit.feed })
+}
+
+spec fn is_tallied(credit: Contribution, entries: [Entry]) -> Bool {
+  credit.shows == entries.sum(entry => entry.feeds.count_of(credit.feed))
+    and credit.only_here == entries.count(entry => entry.feeds == [credit.feed])
+}
+
+proof fn credit_carries_over(credit: Contribution, entries: [Entry], counted: [Show]) {
+  require calendar.are_entries_of(entries, counted) and is_tallied(credit, entries)
+  claim is_credited(credit, counted)
+
+  prove every at in 0..entries.size {
+    entries[at].feeds.count_of(credit.feed)
+        == Int(any listing in counted[at].listings { listing.feed == credit.feed })
+      and (entries[at].feeds == [credit.feed])
+        == (every listing in counted[at].listings { listing.feed == credit.feed })
+  } by {
+    is_alone_in(credit.feed, entries[at], counted[at])
+  }
+}
+
+proof fn is_alone_in(feed: Text, entry: Entry, show: Show) {
+  require calendar.is_entry_of(entry, show)
+  claim entry.feeds.count_of(feed) == Int(any listing in show.listings { listing.feed == feed })
+  claim (entry.feeds == [feed]) == (every listing in show.listings { listing.feed == feed })
+
+  prove every listing in show.listings {
+    entry.feeds.count_of(listing.feed) == 1 and entry.feeds.has(listing.feed)
+  }
+
+  prove every each in entry.feeds {
+    entry.feeds.count_of(each) == 1 and any listing in show.listings { listing.feed == each }
+  }
+
+  prove entry.feeds.has(show.listings[0].feed)
+  prove if (every each in entry.feeds { each == feed }) {
+    entry.feeds.count_of(feed) == entry.feeds.size
   }
 }
 
@@ -131,28 +192,66 @@ fn outcomes_of(found: Survey, period: Period) -> Outcomes {
 
 // The feed that adds the most comes first.
 fn contributions_of(found: Survey, period: Period, entries: [Entry]) -> List<Contribution> {
-  var feeds = Map.of(found.feeds, feed => (copy feed, Contribution { feed }))
+  claim every feed in found.feeds {
+    any each in result { each.feed == feed }
+  }
+
+  claim every each in result { is_tallied(each, entries) }
+
+  var listings = Map<Text, Int>(), skipped = Map<Text, Int>()
   for show in found.market.shows {
-    for listing in show.listings { add_listing(edit feeds, listing, period) }
+    for listing in show.listings { add_listing(edit listings, listing, period) }
   }
 
-  for each in found.market.set_aside { add_listing(edit feeds, each.listing, period) }
+  for each in found.market.set_aside { add_listing(edit listings, each.listing, period) }
   for problem in found.problems {
-    if problem.is_skipped { contribution(edit feeds, problem.feed).skipped_rows += 1 }
+    if problem.is_skipped { skipped.increment(problem.feed) }
   }
 
-  for entry in entries {
-    for feed in entry.feeds { contribution(edit feeds, feed).shows += 1 }
-    if entry.feeds is [only] { contribution(edit feeds, only).only_here += 1 }
+  var shows = Map<Text, Int>(), only_here = Map<Text, Int>()
+  for done, entry in entries {
+    invariant every feed: Text {
+      (shows.get(feed) else 0) == entries[..done].sum(each => each.feeds.count_of(feed))
+    }
+
+    invariant every feed: Text {
+      (only_here.get(feed) else 0) == entries[..done].count(each => each.feeds == [feed])
+    }
+
+    count_each(edit shows, entry.feeds)
+    if entry.feeds is [only] { only_here.get_or_insert(only, 0) += 1 }
   }
 
-  feeds.values().sorted_by(each => (-each.only_here, -each.shows, each.feed[..]))
+  var feeds = found.feeds.map(feed => Contribution {
+    feed,
+    listings: listings.get(feed) else 0,
+    shows: shows.get(feed) else 0,
+    only_here: only_here.get(feed) else 0,
+    skipped_rows: skipped.get(feed) else 0,
+  })
+
+  feeds.sort_by(each => (-each.only_here, -each.shows, each.feed[..]))
+  feeds
 }
 
-fn add_listing(edit feeds: Map<Text, Contribution>, listing: Listing, period: Period) {
-  if period.has(listing.night) { contribution(edit feeds, listing.feed).listings += 1 }
+fn add_listing(edit counts: Map<Text, Int>, listing: Listing, period: Period) {
+  if period.has(listing.night) { counts.increment(listing.feed) }
 }
 
-fn contribution(edit feeds: Map<Text, Contribution>, feed: Str) -> edit Contribution {
-  feeds.get(feed) else panic("the survey names every feed")
+fn count_each(edit counts: Map<Text, Int>, feeds: [Text]) {
+  claim every feed: Text {
+    (counts.get(feed) else 0) == ((old counts).get(feed) else 0) + feeds.count_of(feed)
+  }
+
+  for done, name in feeds {
+    invariant every feed: Text {
+      (counts.get(feed) else 0) == ((old counts).get(feed) else 0) + feeds[..done].count_of(feed)
+    }
+
+    prove every feed: Text {
+      feeds[..done + 1].count_of(feed) == feeds[..done].count_of(feed) + Int(name == feed)
+    }
+
+    counts.get_or_insert(name, 0) += 1
+  }
 }
