@@ -137,11 +137,6 @@ proof fn is_alone_in(feed: Text, entry: Entry, show: Show) {
   prove every each in entry.feeds {
     entry.feeds.count_of(each) == 1 and any listing in show.listings { listing.feed == each }
   }
-
-  prove entry.feeds.has(show.listings[0].feed)
-  prove if (every each in entry.feeds { each == feed }) {
-    entry.feeds.count_of(feed) == entry.feeds.size
-  }
 }
 
 fn count_shows(found: Survey, period: Period, status: Status) -> Int {
@@ -246,10 +241,6 @@ fn count_each(edit counts: Map<Text, Int>, feeds: [Text]) {
   for done, name in feeds {
     invariant every feed: Text {
       (counts.get(feed) else 0) == ((old counts).get(feed) else 0) + feeds[..done].count_of(feed)
-    }
-
-    prove every feed: Text {
-      feeds[..done + 1].count_of(feed) == feeds[..done].count_of(feed) + Int(name == feed)
     }
 
     counts.get_or_insert(name, 0) += 1

@@ -15,11 +15,6 @@ pub fn settle(edit listings: List<Listing>) {
 
   changes = changes_in(listings)
   for change in changes {
-    invariant listings.size == (old listings).size
-    invariant every at, listing in listings {
-      is_settled((old listings)[at], listing, old listings)
-    }
-
     listings[change.at].start = change.start
     listings[change.at].doors = change.doors
   }
@@ -156,10 +151,6 @@ fn changes_in_engagement(listings: [Listing], positions: [Int]) -> List<Change> 
     // If one has to stay, a performance starts at this time, and any that could be it stay too.
     staying = here.filter(at => not slots[at].has_moved())
     for at in here {
-      invariant every slot in slots {
-        is_slot_of(slot, listings, positions) and has_fair_time(slot, listings)
-      }
-
       if staying.any(other => not clashes.clash(slots[at].given, slots[other].given)) {
         slots[at].start = slots[at].listed
       }

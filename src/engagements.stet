@@ -237,18 +237,9 @@ fn join_night(listings: [Listing], night: [Int], edit joined: UnionFind) {
 
   var venues = List<List<Int>>()
   for done, group in groups {
-    invariant is_sound(joined, listings) and extends(joined, old joined)
     invariant venues.size == done
-    invariant every at in 0..done { stand_for(joined, listings, venues[at], groups[at]) }
 
     venues.push(join_repeats(listings, group, edit joined))
-  }
-
-  spec repeated = joined
-  prove every here in venues {
-    here.size > 0 and every at in here {
-      night.has(at) and listings[at].venue == listings[here[0]].venue
-    }
   }
 
   prove every at in night {
@@ -300,7 +291,6 @@ fn join_repeats(listings: [Listing], positions: [Int], edit joined: UnionFind) -
   }
 
   for done, repeats in bills {
-    invariant is_sound(joined, listings) and extends(joined, old joined)
     invariant firsts.size == done and every index in 0..done { firsts[index] == bills[index][0] }
     invariant every each in bills[..done] {
       every at in each { are_joined(joined, each[0], at) }
@@ -325,12 +315,7 @@ fn join_all(listings: [Listing], positions: [Int], edit joined: UnionFind) {
   claim is_sound(joined, listings) and extends(joined, old joined)
   claim every at in positions { are_joined(joined, positions[0], at) }
 
-  for done, at in positions {
-    invariant is_sound(joined, listings) and extends(joined, old joined)
-    invariant every each in positions[..done] { are_joined(joined, positions[0], each) }
-
-    join(listings, positions[0], at, edit joined)
-  }
+  for at in positions { join(listings, positions[0], at, edit joined) }
 }
 
 fn join_venues(listings: [Listing], night: [Int], venues: [List<Int>], edit joined: UnionFind) {

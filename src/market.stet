@@ -98,16 +98,6 @@ spec fn differ(one: Show, other: Show) -> Bool {
     or shows.are_two(one.listings, other.listings)
 }
 
-proof fn differ_is_mutual(one: Show, other: Show) {
-  claim if differ(one, other) { differ(other, one) }
-
-  prove every a in one.listings {
-    every b in other.listings { are_apart(a, b) == are_apart(b, a) }
-  } by {
-    clashes.apart_is_mutual(a, b)
-  }
-}
-
 spec fn choices_that_night(all: [Show], listing: Listing) -> Int {
   all.count(
     show => engagements.share_night(show.listings[0], listing)
@@ -125,16 +115,23 @@ spec fn is_faithful(show: Show, listings: [Listing]) -> Bool {
   opaque
   engagements.hangs_together(show.listings, listings)
     and (every own in show.listings { shows.obeys(show, own) })
-    and (every notice in listings {
-      if notice.kind == :concert
-          and (any own in show.listings { engagements.are_alike(own, notice) }) {
-        shows.obeys(show, notice)
-      }
-    })
-    and (show.status == :on or any notice in listings {
-      shows.has_cause(show, [notice])
-        and engagements.are_chained(show.listings[0], notice, listings)
-    })
+    and obeys_its_like(show, listings)
+    and has_own_cause(show, listings)
+}
+
+spec fn obeys_its_like(show: Show, listings: [Listing]) -> Bool {
+  every notice in listings {
+    if notice.kind == :concert
+        and (any own in show.listings { engagements.are_alike(own, notice) }) {
+      shows.obeys(show, notice)
+    }
+  }
+}
+
+spec fn has_own_cause(show: Show, listings: [Listing]) -> Bool {
+  show.status == :on or any notice in listings {
+    shows.has_cause(show, [notice]) and engagements.are_chained(show.listings[0], notice, listings)
+  }
 }
 
 proof fn stays_faithful(show: Show, tickets: [Listing], listings: [Listing]) {
@@ -212,12 +209,6 @@ proof fn holds_its_like(groups: [List<Listing>], at: Int, tickets: [Listing]) {
   }
 
   claim has_its_like(groups[at], tickets)
-
-  prove every each in tickets {
-    any group in groups { group.has(each) }
-  } by {
-    prove groups.sum(group => group.count_of(each)) > 0
-  }
 }
 
 spec fn has_its_like(group: [Listing], tickets: [Listing]) -> Bool {
@@ -263,6 +254,18 @@ fn split_one(take engagement: List<Listing>, tickets: ProofOnly<List<Listing>>) 
     choices_that_night(found.shows, each) >= shows.choices_for(found.shows, each)
   }
 
+  // These say, part by part, what makes each show faithful.
+  prove every show in found.shows {
+    engagements.hangs_together(show.listings, tickets)
+      and every own in show.listings { shows.obeys(show, own) }
+  }
+
+  // An alike notice is in the same engagement.
+  prove every show in found.shows { obeys_its_like(show, tickets) }
+
+  // So is the one that called it off.
+  prove every show in found.shows { has_own_cause(show, tickets) }
+
   found
 }
 
@@ -274,8 +277,6 @@ fn in_order(take all: List<Show>) -> List<Show> {
     every other in all {
       if differ(one, other) { differ(other, one) }
     }
-  } by {
-    differ_is_mutual(one, other)
   }
 
   all.sort_by(

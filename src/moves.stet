@@ -187,27 +187,8 @@ fn settle_doors(
   }
 
   var all = here.map(at => copy listings[at]) + moves.map(move => copy move.trace)
-  spec unsettled = all
   doors.settle(edit all)
-  prove every index, at in here {
-    unsettled[index] == listings[at]
-      and has_followed(given[at], all[index], given)
-      and is_on(all[index], night)
-  }
-
-  prove every index, move in moves {
-    unsettled[here.size + index] == move.trace and is_on(all[here.size + index], night)
-  }
-
-  for index, at in here {
-    invariant have_followed(given, listings)
-    invariant every each, listing in listings {
-      listing.city == (old listings)[each].city and listing.night == (old listings)[each].night
-    }
-
-    listings[at] = all[index]
-  }
-
+  for index, at in here { listings[at] = all[index] }
   for index, edit move in moves {
     trace = all[here.size + index]
     keeps_its_time = move.to.start == move.trace.start
@@ -293,12 +274,6 @@ fn move_out(
   positions = here.filter(at => listings[at].kind.is_admission())
   ways = departures(positions.map(at => copy listings[at]), moves, goes_later)
   for index, at in positions {
-    invariant listings.size == (old listings).size
-    invariant every each, listing in listings {
-      listing == (old listings)[each]
-        or (here.has(each) and has_left((old listings)[each], listing, moves))
-    }
-
     stay = Stay { at, night: listings[at].night, goes_later }
     if ways[index] is some(to) and not stayed.has(stay) {
       move_listing(edit listings[at], to)
@@ -496,21 +471,12 @@ fn ways_of(tickets: [Listing], moves: [Move], goes_later: Bool) -> List<When?> {
 
   var ways = List<When?>()
   spec is_sure = is_one_performance(tickets, moves)
-  prove every way in targets { is_announced(way, moves) }
-  prove if is_sure { targets.size == 1 and targets[0] is not none }
-  for done, ticket in tickets {
-    invariant ways.size == done
-    invariant every way in ways {
-      is_announced(way, moves) and (if is_sure { way is not none })
-    }
-
+  for ticket in tickets {
     // A performance that goes the other way doesn't hold back a listing that could be either.
     fits = shows.best_fits(performances, ticket)
     prove if is_sure { fits == [0] }
     choices =
       fits.filter(at => targets[at] is not none or opposite[at] is none).map(at => targets[at])
-    prove every way in choices { is_announced(way, moves) }
-    prove if is_sure { choices == [targets[0]] }
     ways.push(common_way(choices))
   }
 
@@ -530,9 +496,6 @@ fn performances_of(tickets: [Listing], moves: [Move]) -> List<Show> {
 
   timed = moves.filter(move => move.is_time_given and move.trace.start is not none)
   all = tickets + timed.map(move => copy move.trace)
-  prove every each in all {
-    tickets.has(each) or any move in moves { move.trace == each }
-  }
 
   shows.split(all).shows
 }
@@ -564,15 +527,10 @@ fn targets_of(performances: [Show], moves: [Move]) -> List<When?> {
   // A move overrides those before it, so the sure ones and the latest dates come last.
   ordered = moves.sorted_by(each => each.order())
   for move in ordered {
-    invariant targets.size == performances.size
-      and every target in targets { is_announced(target, moves) }
-
     if performances is [only] and has_changed_time(only, move) { targets[0] = move.to }
   }
 
   for done, move in ordered {
-    invariant targets.size == performances.size
-      and every target in targets { is_announced(target, moves) }
     invariant if performances.size == 1
         and (any each in ordered[..done] {
           shows.agrees_with(performances[0].listings, each.trace)
@@ -583,8 +541,6 @@ fn targets_of(performances: [Show], moves: [Move]) -> List<When?> {
     fits = shows.best_fits(performances, move.trace)
     spec before = targets
     for index, at in fits {
-      invariant targets.size == performances.size
-        and every target in targets { is_announced(target, moves) }
       invariant if performances.size == 1 and (index > 0 or before[0] is not none) {
         targets[0] is not none
       }

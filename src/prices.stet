@@ -116,14 +116,6 @@ pub fn LocalCurrency.cheapest(self, prices: [Price]) -> List<Price> {
   var paid = prices
     .filter(price => price.amount > 0)
     .map(price => Price { currency: @meaning_of(price.currency), amount: price.amount })
-  prove every price in paid { @is_asked(price, prices) }
-  prove every asked in prices {
-    if asked.amount > 0 {
-      any price in paid {
-        price.currency == @meaning_of(asked.currency) and price.amount == asked.amount
-      }
-    }
-  }
 
   lowest_of_each(paid)
 }
@@ -185,7 +177,6 @@ pub fn median(amounts: [Amount]) -> Amount {
   (low, high) = (sorted[(sorted.size - 1) / 2], sorted[sorted.size / 2])
   middle = low + (high - low).div(2, :half_up)
   spec half = (sorted.size + 1) / 2
-  prove sorted[..half].count(amount => amount <= middle) == half
   prove sorted[sorted.size / 2..].count(amount => amount >= middle) == half
   prove is_middle(middle, sorted)
   middle

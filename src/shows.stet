@@ -22,8 +22,6 @@ pub proof fn keeps_early_from_late(show: Show) {
     every b in show.listings {
       not clashes.is_before(a, b) and not clashes.were_two_sets(a, b)
     }
-  } by {
-    clashes.early_and_late_are_apart(a, b)
   }
 }
 
@@ -43,10 +41,7 @@ fn Show.add(edit self, take listing: Listing) {
   proved require agrees_with(@listings, listing) and listing.kind.is_admission()
   claim @listings == old @listings + [old listing] and @status == old @status
 
-  proof clashes.never_apart_from_itself(listing)
-  prove every own in @listings { not are_apart(listing, own) } by {
-    clashes.apart_is_mutual(own, listing)
-  }
+  prove every own in @listings { not are_apart(listing, own) }
 
   @listings.push(listing)
 }
@@ -235,8 +230,6 @@ proof fn only_listings_matter(a: Split, b: Split) {
   require a.undecided == b.undecided and have_same_listings(a.shows, b.shows)
   claim if a.is_justified() { b.is_justified() }
   claim every each: Listing { times_in(a.shows, each) == times_in(b.shows, each) }
-
-  prove every each: Listing { choices_for(a.shows, each) == choices_for(b.shows, each) }
 }
 
 spec fn have_same_listings(a: [Show], b: [Show]) -> Bool {
@@ -312,17 +305,12 @@ fn call_off_all(edit shows: List<Show>, notices: [Listing]) {
   }
 
   for done, notice in notices {
-    invariant have_same_listings(old shows, shows)
     invariant every show in shows { has_cause(show, notices) }
     invariant every show in shows {
       every each in notices[..done] { obeys(show, each) }
     }
 
-    spec before = shows
     apply(edit shows, notice)
-    prove every at in 0..shows.size {
-      every each in notices[..done] { obeys(before[at], each) and obeys(shows[at], each) }
-    }
   }
 }
 
