@@ -1,0 +1,298 @@
+// Decides where one night's notices send that night's listings.
+import time { Date }
+import ./clashes { are_apart }
+import ./engagements { are_chained }
+import ./listings { Listing, TieBreak }
+import ./shows { Show }
+import ./when { When }
+
+// A forwarding note. `trace` is the moved show's listing as it would have stood on its old date.
+pub data Move { trace: Listing, is_time_given: Bool, to: When } where trace.kind.is_admission()
+
+// Of two moves that disagree, the greater wins. The rest of the key is there so that the order of a
+// feed's rows makes no difference.
+pub fn Move.order(self) -> ((Date, Int, Int), TieBreak, (Int, Int, Bool)) {
+  (
+    (@to.night, @to.start else 0, @trace.start else 0),
+    @trace.tie_break(),
+    (@to.doors else 0, @trace.doors else 0, @is_time_given),
+  )
+}
+
+pub fn Move.goes_later(self) -> Bool { @to.night >= @trace.night }
+
+// A notice that fits several performances gives none of them its time.
+pub fn Move.target(self, performances: Int) -> When {
+  if performances > 1 { When { night: @to.night, start: none } } else { @to }
+}
+
+// Returns where each of one night's tickets goes by its moves in one direction, if anywhere.
+pub fn of_night(tickets: [Listing], moves: [Move], goes_later: Bool) -> List<When?> {
+  proved require every ticket in tickets { ticket.kind.is_admission() }
+  claim result.size == tickets.size
+
+  // A ticket only goes to a date that a notice of its own engagement gives.
+  claim every at, way in result {
+    has_notice(way, tickets[at], moves, with_traces(tickets, moves))
+  }
+
+  // If the notices agree, and there's one performance for them to mean, each of its tickets goes.
+  claim every at, way in result {
+    every move in moves {
+      if is_plain(tickets[at], move, moves, with_traces(tickets, moves))
+          and move.goes_later() == goes_later {
+        way is some(to) and to.night == move.to.night
+      }
+    }
+  }
+
+  all = tickets + moves.map(move => copy move.trace)
+  prove all == with_traces(tickets, moves)
+  var ways = List.filled<When?>(tickets.size, none)
+  groups = engagements.positions_of(all)
+  for done, group in groups {
+    invariant ways.size == tickets.size
+    invariant every at, way in ways { has_notice(way, tickets[at], moves, all) }
+    invariant every each in groups[..done] {
+      every at in each {
+        if 0 <= at < tickets.size { is_sent(ways[at], tickets[at], moves, all, goes_later) }
+      }
+    }
+
+    members = group.filter(at => at < tickets.size)
+    found = ways_in(tickets, moves, group, goes_later)
+    spec before = ways
+    for index, at in members {
+      invariant ways.size == tickets.size
+      invariant every each, way in ways {
+        (way == before[each] and not members[..index].has(each))
+          or (has_notice(way, tickets[each], moves, all)
+            and is_sent(way, tickets[each], moves, all, goes_later))
+      }
+
+      ways[at] = found[index]
+    }
+  }
+
+  ways
+}
+
+spec fn with_traces(tickets: [Listing], moves: [Move]) -> [Listing] {
+  tickets + moves.map(move => move.trace)
+}
+
+spec fn has_notice(way: When?, ticket: Listing, moves: [Move], all: [Listing]) -> Bool {
+  way is not some(_) or any move in moves {
+    way?.night == move.to.night and are_chained(ticket, move.trace, all)
+  }
+}
+
+// Whether the move is alike to the ticket, nothing in their engagement tells of a second
+// performance, and none of its moves is to another date.
+spec fn is_plain(ticket: Listing, move: Move, moves: [Move], all: [Listing]) -> Bool {
+  engagements.are_alike(ticket, move.trace)
+    and (every other in moves {
+      if are_chained(ticket, other.trace, all) { other.to.night == move.to.night }
+    })
+    and every a in all {
+      every b in all {
+        if are_chained(ticket, a, all) and are_chained(ticket, b, all) { not are_apart(a, b) }
+      }
+    }
+}
+
+spec fn is_sent(
+  way: When?,
+  ticket: Listing,
+  moves: [Move],
+  all: [Listing],
+  goes_later: Bool,
+) -> Bool {
+  every move in moves {
+    if is_plain(ticket, move, moves, all) and move.goes_later() == goes_later {
+      way is some(to) and to.night == move.to.night
+    }
+  }
+}
+
+// Returns the ways of the tickets in `group`, which has positions among the tickets and then the
+// moves.
+fn ways_in(tickets: [Listing], moves: [Move], group: [Int], goes_later: Bool) -> List<When?> {
+  proved require every ticket in tickets { ticket.kind.is_admission() }
+  proved require engagements.is_engagement(with_traces(tickets, moves), group)
+  spec all = with_traces(tickets, moves)
+  spec positions = group.filter(at => at < tickets.size)
+  claim result.size == positions.size
+  claim every index, way in result {
+    has_notice(way, tickets[positions[index]], moves, all)
+      and is_sent(way, tickets[positions[index]], moves, all, goes_later)
+  }
+
+  members = group.filter(at => at < tickets.size).map(at => copy tickets[at])
+  notes = group.filter(at => at >= tickets.size).map(at => copy moves[at - tickets.size])
+  prove every index, member in members {
+    member == tickets[positions[index]]
+      and member == all[positions[index]]
+      and group.has(positions[index])
+  }
+
+  prove every note in notes {
+    moves.has(note) and any at in group { all[at] == note.trace }
+  }
+
+  prove every a in members {
+    every b in members { all.has(b) and are_chained(a, b, all) }
+  }
+
+  prove every a in members {
+    every note in notes { all.has(note.trace) and are_chained(a, note.trace, all) }
+  }
+
+  prove every a in members {
+    every at, move in moves {
+      if engagements.are_alike(a, move.trace) {
+        all[tickets.size + at] == move.trace and group.has(tickets.size + at) and notes.has(move)
+      }
+    }
+  }
+
+  ways = ways_of(members, notes, goes_later)
+  prove every index, way in ways { has_notice(way, members[index], moves, all) }
+  prove every a in members {
+    every move in moves {
+      if is_plain(a, move, moves, all) { is_one_performance(members, notes) }
+    }
+  }
+
+  prove every index, way in ways { is_sent(way, members[index], moves, all, goes_later) }
+  ways
+}
+
+spec fn is_one_performance(tickets: [Listing], moves: [Move]) -> Bool {
+  (every a in tickets {
+    every b in tickets { not are_apart(a, b) }
+  })
+    and (every a in tickets {
+      every move in moves {
+        not are_apart(a, move.trace) and not are_apart(move.trace, a)
+      }
+    })
+    and every a in moves {
+      every b in moves { not are_apart(a.trace, b.trace) }
+    }
+}
+
+// Whether it's nowhere, or else on the new date of one of the moves.
+spec fn is_announced(way: When?, moves: [Move]) -> Bool {
+  way is none or any move in moves { way?.night == move.to.night }
+}
+
+// Returns where each of one engagement's listings goes by its moves in one direction, if anywhere.
+fn ways_of(tickets: [Listing], moves: [Move], goes_later: Bool) -> List<When?> {
+  proved require every ticket in tickets { ticket.kind.is_admission() }
+
+  claim result.size == tickets.size
+  claim every way in result { is_announced(way, moves) }
+  claim if is_one_performance(tickets, moves)
+      and (any move in moves { move.goes_later() == goes_later }) {
+    every way in result { way is not none }
+  }
+
+  if tickets.is_empty() or not moves.any(move => move.goes_later() == goes_later) {
+    return List.filled<When?>(tickets.size, none)
+  }
+
+  performances = performances_of(tickets, moves)
+  targets = targets_of(performances, moves.filter(move => move.goes_later() == goes_later))
+  opposite = targets_of(performances, moves.filter(move => move.goes_later() != goes_later))
+
+  var ways = List<When?>()
+  spec is_sure = is_one_performance(tickets, moves)
+  for ticket in tickets {
+    // A performance that goes the other way doesn't hold back a listing that could be either.
+    fits = shows.best_fits(performances, ticket)
+    prove if is_sure { fits == [0] }
+    choices =
+      fits.filter(at => targets[at] is not none or opposite[at] is none).map(at => targets[at])
+    ways.push(common_way(choices))
+  }
+
+  ways
+}
+
+// A notice that gives its old time shows that there was a performance then, even if no feed still
+// lists it. Otherwise a late show's notice could take the early show's listings along.
+pub fn performances_of(tickets: [Listing], moves: [Move]) -> List<Show> {
+  proved require every ticket in tickets { ticket.kind.is_admission() }
+
+  claim if tickets.size > 0 and is_one_performance(tickets, moves) {
+    result.size == 1
+      and (every ticket in tickets { shows.agrees_with(result[0].listings, ticket) })
+      and every move in moves { shows.agrees_with(result[0].listings, move.trace) }
+  }
+
+  timed = moves.filter(move => move.is_time_given and move.trace.start is not none)
+  all = tickets + timed.map(move => copy move.trace)
+
+  shows.split(all).shows
+}
+
+// A listing that could be either of two shows only goes if both do, and then takes neither's time.
+fn common_way(ways: [When?]) -> When? {
+  claim (result is none) == (ways.is_empty() or ways.has(none))
+  claim if result is some(to) {
+    any way in ways { way?.night == to.night }
+  }
+
+  if ways.has(none) { return none }
+  known = ways.filter_map(way => way)
+  last = try known.max_by(way => way.night)
+  if known.all(way => way == last) { last } else { When { night: last.night, start: none } }
+}
+
+// Returns where each performance goes. A target has no time if the listings should keep their own.
+fn targets_of(performances: [Show], moves: [Move]) -> List<When?> {
+  claim result.size == performances.size
+  claim every target in result { is_announced(target, moves) }
+  claim if performances.size == 1
+      and (any move in moves { shows.agrees_with(performances[0].listings, move.trace) }) {
+    result[0] is not none
+  }
+
+  var targets = List.filled<When?>(performances.size, none)
+
+  // A move overrides those before it, so the sure ones and the latest dates come last.
+  ordered = moves.sorted_by(each => each.order())
+  for move in ordered {
+    if performances is [only] and has_changed_time(only, move) { targets[0] = move.to }
+  }
+
+  for done, move in ordered {
+    invariant if performances.size == 1
+        and (any each in ordered[..done] {
+          shows.agrees_with(performances[0].listings, each.trace)
+        }) {
+      targets[0] is not none
+    }
+
+    fits = shows.best_fits(performances, move.trace)
+    spec before = targets
+    for index, at in fits {
+      invariant if performances.size == 1 and (index > 0 or before[0] is not none) {
+        targets[0] is not none
+      }
+
+      targets[at] = move.target(fits.size)
+    }
+  }
+
+  targets
+}
+
+// A listing that gives only its old date may have had another time then. It's taken to be that
+// night's one performance, unless its own feed still lists that as going ahead.
+fn has_changed_time(only: Show, move: Move) -> Bool {
+  not move.is_time_given
+    and not only.listings.any(own => own.feed == move.trace.feed and own.status == :on)
+    and shows.best_fits([only], Listing { ..move.trace, start: none }).size == 1
+}
