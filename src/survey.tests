@@ -381,6 +381,25 @@ test "no shuffle of the rows changes the digest, whatever times the notices give
   expect digest_of(shifted_feeds(shuffled)) == digest_of(shifted_feeds(rows))
 }
 
+test "rows that differ only in the times that they first gave are settled the same way in any order" {
+  at_seven = Slot { is_saturday: false, start: 0 }
+  rows = [
+    (Source.promoter, Muddle.early, some(3), Change.unchanged),
+    (:promoter, :early, some(0), :unchanged),
+    (:band, :early, none, :to(at_seven)),
+    (:promoter, :plain, none, :from(at_seven)),
+    (:venue, :put_off, some(2), :unchanged),
+  ].map(((source, muddle, start, change)) => Shifted {
+    row: Muddled { source, muddle, is_saturday: false, start: start.map(half => half) },
+    change,
+    has_support: false,
+  })
+
+  first = each(0..rows.size)
+  turned = (rows[first..] + rows[..first]).reversed()
+  expect digest_of(shifted_feeds(turned)) == digest_of(shifted_feeds(rows))
+}
+
 type HoursApart = Int where 2 <= it <= 4
 
 test "two sets that one feed lists stay two, whatever the other rows say" (
