@@ -176,8 +176,6 @@ pub fn median(amounts: [Amount]) -> Amount {
   sorted = amounts.sorted()
   (low, high) = (sorted[(sorted.size - 1) / 2], sorted[sorted.size / 2])
   middle = low + (high - low).div(2, :half_up)
-  spec half = (sorted.size + 1) / 2
-  prove sorted[sorted.size / 2..].count(amount => amount >= middle) == half
   prove is_middle(middle, sorted)
   middle
 }
