@@ -84,3 +84,8 @@ test "a notice calls off only the performances that it could mean" {
 test "a support act that drops out doesn't cancel the show" {
   expect statuses_of(["a | Muse with Luna Vega", "b | Luna Vega - CANCELED"]) == "on"
 }
+
+test "nor does one that's billed in brackets, or after a tour's name" {
+  billed = each("Muse (w/ Luna Vega)", "Muse World Tour with Luna Vega")
+  expect statuses_of(["a | {billed}", "b | Luna Vega - CANCELED"]) == "on"
+}
