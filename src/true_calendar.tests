@@ -16,6 +16,17 @@ table Act | title: Str    | typo: Str   | opener: Str {
   ruiz    | "Ana Ruíz"    | "Anna Ruiz" | "Paper Lanterns"
 }
 
+// What comes before and after the support act, in a title that names both.
+table Billing | before: Str                | after: Str {
+  plain       | " w/ "                     | ""
+  bracketed   | " (with "                  | ")"
+  added       | " [+ "                     | "]"
+  guest       | " - with special guest "   | ""
+  labeled     | " | Support: "             | ""
+  after_tour  | " World Tour with "        | ""
+  tour_guests | " Tour - Special Guests: " | ""
+}
+
 // The last two name only the support act, which in the last has dropped out.
 type Spelling = billed | shouted | presented | toured | mistyped | opener | opener_off
 type Says = show_time | door_time | no_time
@@ -45,6 +56,7 @@ data Performance { fate: Fate, announcer: Source, rows: Rows }
 // they're two, so the early one's announcer announces both, and nobody gives the time of the doors.
 data Booking {
   act: Act,
+  billing: Billing,
   town: Town,
   is_saturday: Bool,
   early: Performance,
@@ -81,9 +93,9 @@ data TrueShow { name: Text, town: Town, day: Int, status: Status }
 
 fn date_text(day: Int) -> Text { "2027-03-{day.zero_pad(2)}" }
 
-fn title_of(act: Act, spelling: Spelling) -> Text {
+fn title_of(act: Act, billing: Billing, spelling: Spelling) -> Text {
   match spelling {
-    :billed => "The {act.title} w/ {act.opener}"
+    :billed => "The {act.title}{billing.before}{act.opener}{billing.after}"
     :shouted => act.title.upper_ascii()
     :presented => "KUTX presents {act.title}"
     :toured => "{act.title} - World Tour 2027 (18+)"
@@ -116,7 +128,8 @@ fn cells_of(booking: Booking, fate: Fate, start: Int, row: Row) -> Text {
 
   remark = if row.news == :in_title and last != day { " (moved to March {last})" } else { "" }
   status = if row.news == :stale or fate.status == :on { "" } else { fate.status.name }
-  "{title_of(booking.act, row.spelling)}{remark},{venue},{city},{time},{dates},{status}"
+  title = title_of(booking.act, booking.billing, row.spelling)
+  "{title}{remark},{venue},{city},{time},{dates},{status}"
 }
 
 fn written_booking(booking: Booking) -> List<Written> {
