@@ -8,7 +8,8 @@ Act is Ordered
 
 // Nothing says whether "Simon & Garfunkel" is one act or two, so a bill has it both ways.
 // `headliner` has the readings of the first name, and `acts` has those of every name. `leads` has
-// those that begin a part of the title, as Muse does in "Summer Series: Muse with Luna Vega".
+// those that begin a part of the title and aren't billed as support, as Muse in "Summer Series:
+// Muse (with Luna Vega)".
 pub type Bill {
   headliner: List<Act>,
   leads: List<Act>,
@@ -40,6 +41,20 @@ const dividers = """
 
 const divider_phrases: List<List<Text>> =
   dividers.split(',').map(phrase => phrase.words().map(word => copy word))
+
+// The dividers that bill the next name as support, even across a colon.
+const support_dividers: [Str; 10] = [
+  "with",
+  "w",
+  "plus",
+  "very special guests",
+  "very special guest",
+  "special guests",
+  "special guest",
+  "support from",
+  "support",
+  "guests",
+]
 
 // Feeds add these to the end of a name, or leave them off.
 const suffixes = "live tour world band trio quartet quintet music festival fest pass passes only"
@@ -78,35 +93,35 @@ pub fn Segments.new(title: Str) -> Segments {
 pub fn Bill.new(title: Str, support: Str) -> Bill {
   Segments { subject, offers } = Segments(title)
   written = units_of(subject)
-  all = written.filter(unit => not is_note(unit))
+  all = written.filter(unit => not is_note(unit.words))
 
   // An offer is never the headliner, but may name an act: "Muse (w/ Luna Vega, seats available)".
-  offered = units_of(offers).filter(unit => not is_note(unit))
+  offered = units_of(offers).filter(unit => not is_note(unit.words))
 
   // A festival's name only stands for the bill when nothing else does, since many shows share it.
-  performers = all.filter(unit => not names_festival(unit))
+  performers = all.filter(unit => not names_festival(unit.words))
   units = if performers.is_empty() { all } else { performers }
   first = units.first() else return literal_bill(title, offered)
   var headliner = copy readings_of(first).first_items(2)
 
   // The headliner may be in a tour's name, or come after it, as in "Drones Tour: Muse".
-  if first.has("tour") and units.get(1) is some(second) {
+  if first.words.has("tour") and units.get(1) is some(second) and not second.is_support {
     headliner.extend(readings_of(second).first_items(2))
   }
 
   // A first word that looks like a note may be a band after all, such as Thursday or Live.
-  doubtful = written.first_items(1).filter(unit => unit.size == 1 and is_note(unit))
+  doubtful = written.first_items(1).filter(unit => unit.words.size == 1 and is_note(unit.words))
   acts = (units + offered + doubtful + units_of(segments_of(support))).flat_map(
     unit => readings_of(unit)
   )
-  leads = (subject + offers)
-    .filter_map(segment => copy units_of([copy segment]).first())
+  leads = (written + offered)
+    .filter(unit => unit.begins_segment and not unit.is_support)
     .flat_map(unit => copy readings_of(unit).first_items(2))
   Bill { headliner, leads, acts, is_festival: performers.is_empty() }
 }
 
 // The title has nothing that looks like an act, as with the bands !!! and Live.
-fn literal_bill(title: Str, offered: [List<Text>]) -> Bill {
+fn literal_bill(title: Str, offered: [Unit]) -> Bill {
   name = segments_of(title).first() else title
   words = without_articles(names.act_words_of(name))
   act = Act {
@@ -120,21 +135,35 @@ fn literal_bill(title: Str, offered: [List<Text>]) -> Bill {
 
 pub fn names_festival(words: [Text]) -> Bool { words.has("festival") or words.has("fest") }
 
-// Returns the runs of words that may each name an act. Commas and the like become "and".
-fn units_of(segments: [Text]) -> List<List<Text>> {
-  var units = List<List<Text>>()
-  for segment in segments {
-    var text = segment.replace("w/", " with ").replace("W/", " with ").replace("@", " at ")
-    for mark in ["+", ",", "/", ";"] { text = text.replace(mark, " and ") }
+// A run of words that may name an act.
+data Unit { words: List<Text>, begins_segment: Bool, is_support: Bool }
 
-    // The N in "T.N.T." is no word of its own, so it mustn't become "and".
-    text = text.replace(".N.", "N").replace(".n.", "n")
-    units.append(split_at_dividers(headliner_first(without_credits(names.act_words_of(text)))))
+fn units_of(segments: [Text]) -> List<Unit> {
+  var units = List<Unit>(), is_support = false
+  for segment in segments {
+    first = units.size
+    if first > 0 and segment.starts_with("+") { is_support = true }
+    for run in split_at_dividers(headliner_first(without_credits(words_in(segment)))) {
+      words = with_n_as_and(without_place(run.words))
+      if not without_articles(words).is_empty() {
+        units.push(Unit { words, begins_segment: units.size == first, is_support })
+        is_support = false
+      }
+
+      if support_dividers.has(run.divider) { is_support = true }
+    }
   }
 
   units
-    .map(unit => with_n_as_and(without_place(unit)))
-    .filter(unit => not without_articles(unit).is_empty())
+}
+
+// Commas and the like become "and".
+fn words_in(segment: Str) -> List<Text> {
+  var text = segment.replace("w/", " with ").replace("W/", " with ").replace("@", " at ")
+  for mark in ["+", ",", "/", ";"] { text = text.replace(mark, " and ") }
+
+  // The N in "T.N.T." is no word of its own, so it mustn't become "and".
+  names.act_words_of(text.replace(".N.", "N").replace(".n.", "n"))
 }
 
 fn without_credits(words: [Text]) -> [Text] {
@@ -150,13 +179,16 @@ fn headliner_first(words: [Text]) -> List<Text> {
   words[at..] + ["with"] + words[..at]
 }
 
-fn split_at_dividers(words: [Text]) -> List<List<Text>> {
-  var units = List<List<Text>>(), start = 0, at = 0
+// Some words, and the divider that ends them, if any.
+data Run { words: List<Text>, divider: Text = "" }
+
+fn split_at_dividers(words: [Text]) -> List<Run> {
+  var runs = List<Run>(), start = 0, at = 0
   while at < words.size {
     rest = words[at..]
     if divider_phrases.first_where(each => rest.first_items(each.size) == each[..])
         is some(phrase) {
-      units.push(copy words[start..at])
+      runs.push(Run { words: words[start..at], divider: phrase.join(" ") })
       at += phrase.size
       start = at
     } else {
@@ -164,8 +196,8 @@ fn split_at_dividers(words: [Text]) -> List<List<Text>> {
     }
   }
 
-  units.push(copy words[start..])
-  units
+  runs.push(Run { words: words[start..] })
+  runs
 }
 
 // Drops the end of "Muse at the Forum" or "Muse live in Austin", but keeps "At the Gates".
@@ -199,9 +231,9 @@ fn is_number_or_time(word: Str) -> Bool {
 }
 
 // Returns the whole unit as one act, and then each of its parts as another.
-fn readings_of(unit: [Text]) -> List<Act> {
-  parts = unit.split_where(word => word == "and").filter(part => not is_note(part))
-  var acts: List<Act> = [act_of(unit)]
+fn readings_of(unit: Unit) -> List<Act> {
+  parts = unit.words.split_where(word => word == "and").filter(part => not is_note(part))
+  var acts: List<Act> = [act_of(unit.words)]
   for part in parts { acts.push_unique(act_of(part)) }
   acts
 }
