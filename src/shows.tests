@@ -89,3 +89,18 @@ test "nor does one that's billed in brackets, or after a tour's name" {
   billed = each("Muse (w/ Luna Vega)", "Muse World Tour with Luna Vega")
   expect statuses_of(["a | {billed}", "b | Luna Vega - CANCELED"]) == "on"
 }
+
+test "nor does it cancel a set whose own listings don't say that it's the support act" {
+  sets: List<Str> = ["v | Muse | 19:00", "v | Muse | 22:00", "a | Muse w/ Luna Vega"]
+  expect statuses_of(sets + ["b | Luna Vega - CANCELED"]) == "on on"
+  expect statuses_of(sets + ["b | Luna Vega - CANCELED | 22:00"]) == "on on"
+}
+
+test "a support act can still cancel a show of its own" {
+  own = each("Luna Vega", "Luna Vega w/ Muse")
+  expect statuses_of([
+    "v | Muse w/ Luna Vega | 19:00",
+    "v | {own} | 23:00",
+    "b | Luna Vega - CANCELED",
+  ]) == "on canceled"
+}
