@@ -49,11 +49,12 @@ type News = stale | latest | new_date | first_new_date | old_date | in_title
 data Row { source: Source, spelling: Spelling, says: Says, news: News, price: Dollars? }
 type Rows = List<Row> where it.size <= 3
 
-// The announcer lists both acts and the time, and says what has become of the performance.
+// The announcer lists the acts and the time, and says what has become of the performance.
 data Performance { fate: Fate, announcer: Source, rows: Rows }
 
 // If the sets are close, they're 90 minutes apart. Only a feed that lists both can tell that
 // they're two, so the early one's announcer announces both, and nobody gives the time of the doors.
+// While the sets stay on one night, it's enough that the early one's announcer names both acts.
 data Booking {
   act: Act,
   billing: Billing,
@@ -62,6 +63,7 @@ data Booking {
   early: Performance,
   late: Performance?,
   are_close: Bool,
+  is_billed_once: Bool,
 }
 
 type Bookings = List<Booking> where it.size <= 3
@@ -148,9 +150,10 @@ fn written_booking(booking: Booking) -> List<Written> {
     }
 
     steps: List<News> = if fate.second == 0 { [:new_date] } else { [:first_new_date, :new_date] }
+    is_beside_early = start > 19 * 60 and fate.first == 0 and booking.early.fate.first == 0
     announcements = steps.map(news => Row {
       source: announcer,
-      spelling: :billed,
+      spelling: if booking.is_billed_once and is_beside_early { :shouted } else { :billed },
       says: :show_time,
       news,
       price: none,
