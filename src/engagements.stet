@@ -4,11 +4,11 @@ import time { Date }
 import ./labels { labels_of }
 import ./listings { Listing }
 
-pub spec fn share_night(a: Listing, b: Listing) -> Bool { a.city == b.city and a.night == b.night }
+pub fn share_night(a: Listing, b: Listing) -> Bool { a.city == b.city and a.night == b.night }
 
 // Whether they have one city and night, their venues' names are alike, and one's headliner is on
 // the other's bill.
-pub spec fn are_alike(a: Listing, b: Listing) -> Bool {
+pub fn are_alike(a: Listing, b: Listing) -> Bool {
   share_night(a, b)
     and a.venue.resembles(b.venue)
     and b.venue.resembles(a.venue)

@@ -114,7 +114,7 @@ spec fn has_real_doubts(market: Market) -> Bool {
 spec fn is_faithful(show: Show, listings: [Listing]) -> Bool {
   opaque
   engagements.hangs_together(show.listings, listings)
-    and (every own in show.listings { shows.obeys(show, own) })
+    and (every own in show.listings { shows.obeys(show, own, listings) })
     and obeys_its_like(show, listings)
     and has_own_cause(show, listings)
 }
@@ -123,14 +123,15 @@ spec fn obeys_its_like(show: Show, listings: [Listing]) -> Bool {
   every notice in listings {
     if notice.kind == :concert
         and (any own in show.listings { engagements.are_alike(own, notice) }) {
-      shows.obeys(show, notice)
+      shows.obeys(show, notice, listings)
     }
   }
 }
 
 spec fn has_own_cause(show: Show, listings: [Listing]) -> Bool {
   show.status == :on or any notice in listings {
-    shows.has_cause(show, [notice]) and engagements.are_chained(show.listings[0], notice, listings)
+    shows.is_cause(show, notice, listings)
+      and engagements.are_chained(show.listings[0], notice, listings)
   }
 }
 
@@ -143,6 +144,7 @@ proof fn stays_faithful(show: Show, tickets: [Listing], listings: [Listing]) {
 
   claim is_faithful(show, listings)
 
+  shows.same_support(show.listings, tickets, listings)
   prove every part: List<Listing> {
     if engagements.stands_alone(part, listings) { engagements.stands_alone(part, tickets) }
   }
@@ -254,10 +256,19 @@ fn split_one(take engagement: List<Listing>, tickets: ProofOnly<List<Listing>>) 
     choices_that_night(found.shows, each) >= shows.choices_for(found.shows, each)
   }
 
+  prove every show in found.shows {
+    every notice: Listing {
+      shows.is_support(notice, show.listings, old engagement)
+        == shows.is_support(notice, show.listings, tickets)
+    }
+  } by {
+    shows.same_support(show.listings, old engagement, tickets)
+  }
+
   // These say, part by part, what makes each show faithful.
   prove every show in found.shows {
     engagements.hangs_together(show.listings, tickets)
-      and every own in show.listings { shows.obeys(show, own) }
+      and every own in show.listings { shows.obeys(show, own, tickets) }
   }
 
   // An alike notice is in the same engagement.

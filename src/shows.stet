@@ -2,6 +2,7 @@
 import time { Date }
 import ./bills { Bill }
 import ./clashes { are_apart }
+import ./engagements { are_alike }
 import ./listings { Listing }
 import ./names
 import ./notices { Status }
@@ -188,14 +189,13 @@ pub fn split(take engagement: List<Listing>) -> Split {
 
   // A notice calls off its own show, and each that it could mean if it doesn't say which.
   claim every show in result.shows {
-    every notice in old engagement { obeys(show, notice) }
+    every notice in old engagement { obeys(show, notice, old engagement) }
   }
 
   // No other show is off.
   claim every show in result.shows { has_cause(show, old engagement) }
 
   var split = Split {}
-  notices = engagement.filter(listing => listing.status != :on)
   ordered = clearest_first(engagement)
   for done, listing in ordered {
     invariant every each: Listing {
@@ -209,12 +209,19 @@ pub fn split(take engagement: List<Listing>) -> Split {
   }
 
   spec placed = split
-  call_off_all(edit split.shows, notices)
+  call_off_all(edit split.shows, ordered)
   proof only_listings_matter(placed, split)
   prove every show in split.shows {
     every each in show.listings { (old engagement).has(each) }
   } by {
     prove times_in(split.shows, each) > 0
+  }
+
+  prove every show in split.shows {
+    has_cause(show, old engagement)
+      and every notice in old engagement { obeys(show, notice, old engagement) }
+  } by {
+    same_support(show.listings, ordered, old engagement)
   }
 
   prove if split.shows.size > 1 { are_two(split.shows[0].listings, split.shows[1].listings) }
@@ -272,10 +279,10 @@ fn Split.place(edit self, listing: Listing) {
 }
 
 // Whether the show is off as the notice says, if the notice is surely about it and its headliner.
-pub spec fn obeys(show: Show, notice: Listing) -> Bool {
+pub spec fn obeys(show: Show, notice: Listing, all: [Listing]) -> Bool {
   if notice.status != :on
       and surely_fits(show.listings, notice)
-      and not is_support(notice, show.listings) {
+      and not is_support(notice, show.listings, all) {
     show.status == :canceled or show.status == notice.status
   } else {
     true
@@ -283,64 +290,101 @@ pub spec fn obeys(show: Show, notice: Listing) -> Bool {
 }
 
 // Whether the show is going ahead, or else one of the listings says so and could be about it.
-pub spec fn has_cause(show: Show, notices: [Listing]) -> Bool {
-  show.status == :on or any notice in notices {
-    notice.status == show.status
-      and agrees_with(show.listings, notice)
-      and not is_support(notice, show.listings)
+pub spec fn has_cause(show: Show, all: [Listing]) -> Bool {
+  show.status == :on or any notice in all { is_cause(show, notice, all) }
+}
+
+pub spec fn is_cause(show: Show, notice: Listing, all: [Listing]) -> Bool {
+  notice.status == show.status
+    and agrees_with(show.listings, notice)
+    and not is_support(notice, show.listings, all)
+}
+
+// Whether the notice's act only opens for that of a show's `listings`. The one that bills both may
+// be another of `all`, such as the other set's.
+pub spec fn is_support(notice: Listing, listings: [Listing], all: [Listing]) -> Bool {
+  opaque
+  (any own in listings { notice.bill.opens_for(own.bill) }) or any billed in all {
+    notice.bill.opens_for(billed.bill)
+      and any own in listings { shares_billing(own, billed, notice) }
   }
 }
 
-spec fn is_support(notice: Listing, listings: [Listing]) -> Bool {
-  any own in listings { notice.bill.opens_for(own.bill) }
+// Only the concerts that are alike to a show can tell who its support act is.
+pub proof fn same_support(listings: [Listing], part: [Listing], all: [Listing]) {
+  require every each in part { all.has(each) }
+  require every own in listings {
+    every each in all {
+      if each.kind == :concert and are_alike(own, each) { part.has(each) }
+    }
+  }
+
+  claim every notice: Listing {
+    is_support(notice, listings, part) == is_support(notice, listings, all)
+  }
+}
+
+// Whether `billed` names the acts of `own`, whose headliner isn't the notice's.
+fn shares_billing(own: Listing, billed: Listing, notice: Listing) -> Bool {
+  billed.kind == :concert
+    and own.bill.has_headliner_of(billed.bill)
+    and not notice.bill.has_headliner_of(own.bill)
+    and are_alike(own, billed)
 }
 
 // A notice that doesn't say which performance it means calls off each that it could.
-fn call_off_all(edit shows: List<Show>, notices: [Listing]) {
+fn call_off_all(edit shows: List<Show>, all: [Listing]) {
   proved require every show in shows { show.status == :on }
-  proved require every notice in notices { notice.status != :on }
   claim have_same_listings(old shows, shows)
   claim every show in shows {
-    has_cause(show, notices) and every notice in notices { obeys(show, notice) }
+    has_cause(show, all) and every notice in all { obeys(show, notice, all) }
   }
 
-  for done, notice in notices {
-    invariant every show in shows { has_cause(show, notices) }
+  for done, notice in all {
+    invariant every show in shows { has_cause(show, all) }
     invariant every show in shows {
-      every each in notices[..done] { obeys(show, each) }
+      every each in all[..done] { obeys(show, each, all) }
     }
 
-    apply(edit shows, notice)
+    if notice.status != :on { apply(edit shows, notice, all) }
   }
 }
 
-fn apply(edit shows: List<Show>, notice: Listing) {
+fn apply(edit shows: List<Show>, notice: Listing, all: [Listing]) {
   proved require notice.status != :on
   claim have_same_listings(old shows, shows)
-  claim every show in shows { obeys(show, notice) }
+  claim every show in shows { obeys(show, notice, all) }
   claim every at, show in shows {
     show.status == (old shows)[at].status
-      or ((old shows)[at].status != :canceled and show.status != :on and has_cause(show, [notice]))
+      or ((old shows)[at].status != :canceled
+        and show.status != :on
+        and is_cause(show, notice, all))
   }
 
   fits = best_fits(shows, notice)
   for at, edit show in shows {
-    if fits.has(at) { show.call_off(notice) }
+    if fits.has(at) { show.call_off(notice, all) }
   }
 }
 
 // The show goes on if it's only a support act that has dropped out.
-fn Show.call_off(edit self, notice: Listing) {
+fn Show.call_off(edit self, notice: Listing, all: [Listing]) {
   claim @listings == old @listings
   claim @status
-    == if is_support(notice, @listings) or old @status == :canceled {
+    == if is_support(notice, @listings, all) or old @status == :canceled {
       old @status
     } else {
       notice.status
     }
 
+  // The cheap test comes first, since a reseller may repeat its notice for every seat.
+  if @status == :canceled or @status == notice.status { return }
   if @listings.any(own => notice.bill.opens_for(own.bill)) { return }
-  if @status != :canceled { @status = notice.status }
+  is_billed_elsewhere = all.any(
+    billed => notice.bill.opens_for(billed.bill)
+      and @listings.any(own => shares_billing(own, billed, notice))
+  )
+  if not is_billed_elsewhere { @status = notice.status }
 }
 
 // The listings that say the most set out the performances, before the vaguer ones choose among
