@@ -156,3 +156,29 @@ test "every time is read as its feed meant it" (style: Style, rows: List<Written
   expect contents_of(text).listings.map(listing => listing.start else -1)
     == rows.map(row => row.hour * 60 + Int(row.is_half_past) * 30) + [20 * 60]
 }
+
+// Writes what became of a row for 8pm on March 5, and whether anything in it was reported.
+fn fate_of(title: Str, status: Str, new_date: Str = "", old_date: Str = "") -> Text {
+  contents = contents_of(
+    "title,status,new date,old date,venue,city,date,time\n"
+      + "\"{title}\",\"{status}\",{new_date},{old_date},Mohawk,Austin,2027-03-05,8pm"
+  )
+  [listing] = contents.listings else panic("the row is usable")
+  time = when.clock_text(listing.start else panic("it has a time"))
+  reported = if contents.problems.is_empty() { "" } else { " reported" }
+  "{listing.status.name} {listing.night} {time}{reported}"
+}
+
+test "a row that says that it has moved isn't quietly counted on its old date" {
+  expect fate_of("Muse", "rescheduled from March 5 to April 2") == "on 2027-04-02 20:00"
+  expect fate_of("Muse", "moved to the 2nd of April at 10pm") == "on 2027-04-02 22:00"
+  expect fate_of("Muse", "moved to 4/2") == "on 2027-03-05 20:00 reported"
+  expect fate_of("Muse", "rescheduled - new date TBA") == "postponed 2027-03-05 20:00"
+  expect fate_of("Muse", "postponed from March 5") == "postponed 2027-03-05 20:00"
+  expect fate_of("Muse", "postponed", "TBA", "2027-02-05") == "postponed 2027-03-05 20:00"
+}
+
+test "a new venue isn't taken for a date" {
+  venue = each("the 9:30 Club", "40 Watt", "3TEN", "May Hall")
+  expect fate_of("Muse", "moved to {venue}") == "on 2027-03-05 20:00"
+}
