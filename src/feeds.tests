@@ -182,3 +182,37 @@ test "a new venue isn't taken for a date" {
   venue = each("the 9:30 Club", "40 Watt", "3TEN", "May Hall")
   expect fate_of("Muse", "moved to {venue}") == "on 2027-03-05 20:00"
 }
+
+// Each way to announce a new date, with _ in its place.
+const announcements: List<Text> = [
+  "moved to _",
+  "POSTPONED until _",
+  "postponed till _",
+  "Rescheduled for _",
+  "New date: _",
+  "the new date is _",
+  "moved from March 5 to _",
+  "postponed from Fri, March 5th, 2027 until _",
+]
+
+test "however a new date is announced, it's followed, or else reported" {
+  (date, expected) = each(
+    ("April 2", "on 2027-04-02 20:00"),
+    ("Friday the 2nd of April", "on 2027-04-02 20:00"),
+    ("2 Apr 2028", "on 2028-04-02 20:00"),
+    ("April 2 at 3 PM", "on 2027-04-02 15:00"),
+    ("2027-04-02 at 10:30pm", "on 2027-04-02 22:30"),
+    ("a date to be announced", "postponed 2027-03-05 20:00"),
+    ("4/2", "2027-03-05 20:00 reported"),
+    ("02.04.2027", "2027-03-05 20:00 reported"),
+    ("April 31", "2027-03-05 20:00 reported"),
+    ("2027-04-31", "2027-03-05 20:00 reported"),
+  )
+  notice = each(announcements).replace("_", date)
+
+  // Without its date, a notice only calls the show off if it says "postponed".
+  without_date = if notice.lower_ascii().contains("postponed") { "postponed" } else { "on" }
+  whole = if expected.ends_with("reported") { "{without_date} {expected}" } else { "{expected}" }
+  expect fate_of("Muse", notice) == whole
+  expect fate_of("Muse ({notice})", "") == whole
+}
