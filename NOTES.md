@@ -75,7 +75,8 @@ Doors
 Postponements
 - When one feed says that a show is off and another still sells it, it's off.
 - A show that's postponed with no new date isn't counted. "Rescheduled" alone means that the
-  listing has the new date.
+  listing has the new date. So does "postponed" beside an old date, unless the new one is "TBA".
+- In a title or a status, a new time needs "at" and an am or pm: "moved to April 2 at 10pm".
 - A notice without a time applies to every performance that it could mean.
 - A support act that cancels doesn't cancel the show, but its new date moves the show.
 - A moved show keeps its time unless the notice gives another, and fits just that performance.

@@ -1,6 +1,5 @@
 // Reads a feed's CSV into listings.
 import csv
-import time { Date }
 import ./bills { Bill }
 import ./genres
 import ./kinds
@@ -238,6 +237,7 @@ fn read_schedule(title: Str, row: Row, edit ignored: List<Text>) -> Schedule {
   listed = when.night_of(stamp.date, times) else fail bad_date
 
   notice = notices.parse(title, row.get(:status), stamp.date)
+  if notice.has_bad_date { ignored.push("can't read a date in the title or the status") }
   new_date = read_other_date(row.get(:new_date), notice.to, edit ignored)
   old_date = read_other_date(row.get(:old_date), notice.from, edit ignored)
   var at = listed
@@ -248,7 +248,9 @@ fn read_schedule(title: Str, row: Row, edit ignored: List<Text>) -> Schedule {
   }
 
   former.retain(each => each.at != at)
-  has_new_date = new_date is not none or not former.is_empty()
+  is_undated =
+    notice.is_undated or notices.is_unannounced(names.words_of(row.as_written(:new_date)))
+  has_new_date = new_date is not none or not (former.is_empty() or is_undated)
   status = if notice.status == :postponed and has_new_date { Status.on } else { notice.status }
   Schedule { at, status, former }
 }
@@ -265,10 +267,10 @@ fn times_on(other: Stamp, own: Times?) -> Times? {
 }
 
 // The column's date is preferred to one in the title.
-fn read_other_date(cell: Str, in_title: Date?, edit ignored: List<Text>) -> Stamp? {
+fn read_other_date(cell: Str, in_title: Stamp?, edit ignored: List<Text>) -> Stamp? {
   if when.parse_stamp(cell) is some(stamp) { return stamp }
   if not cell.is_empty() { ignored.push("can't read the date \"{cell}\"") }
-  Stamp { date: try in_title, clock: none }
+  in_title
 }
 
 fn read_times(row: Row, edit ignored: List<Text>) -> Times? {

@@ -1,8 +1,8 @@
 // The listing's own date is 2027-11-05.
 fn notice(title: Str, status: Str) -> Text {
   found = parse(title, status, Date.of(2027, 11, 5) else panic("that's a date"))
-  from = found.from.map(date => " from {date}") else ""
-  to = found.to.map(date => " to {date}") else ""
+  from = found.from.map(at => " from {at.date}") else ""
+  to = found.to.map(at => " to {at.date}") else ""
   "{found.status.name}{from}{to}"
 }
 

@@ -95,7 +95,7 @@ const weekdays: [Str; 7] = [
 
 pub fn is_weekday(word: Str) -> Bool { weekdays.any(name => abbreviates(word, name)) }
 
-fn month_of(word: Str) -> Int? {
+pub fn month_of(word: Str) -> Int? {
   1 + (try time.month_names.find_where(name => abbreviates(word, name.lower_ascii())))
 }
 
