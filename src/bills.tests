@@ -37,6 +37,11 @@ test are_alike {
   "Panic! At the Disco", "Panic at the Disco"          => true
   "L!ve", "Live"                                       => true
   "T.N.T.", "TNT"                                      => true
+  "W.A.S.P.", "WASP"                                   => true
+  "N.W.A.", "NWA"                                      => true
+  "Andrew W.K.", "Andrew WK"                           => true
+  "W. C. Clark", "W.C. Clark"                          => true
+  "K. Flay", "Muse w. K. Flay"                         => true
   "NSYNC", "KUTX presents N Sync"                      => true
   "NSYNC", "Muse, N Sync"                              => true
   "Muse", "Muse in Austin"                             => true

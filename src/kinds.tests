@@ -19,6 +19,9 @@ test kind {
   "Night Hawks Shuttle"                        => :upgrade
   "Night Hawks - Hospitality Package"          => :upgrade
   "Night Hawks VIP Upgrade"                    => :upgrade
+  "Night Hawks V.I.P. Experience"              => :upgrade
+  "Night Hawks Park-n-Ride"                    => :parking
+  "Night Hawks Park + Ride"                    => :parking
   "Night Hawks Meet & Greet"                   => :upgrade
   "Fast Lane Access - Night Hawks"             => :upgrade
   "Night Hawks Terrace (NOT A CONCERT TICKET)" => :upgrade
