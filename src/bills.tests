@@ -117,3 +117,11 @@ test "a styled name makes the same bill as the plain one, wherever it stands" (
 
   expect Bill("Muse", styled) == Bill("Muse", plain)
 }
+
+test "initials make the same bill with or without their points" {
+  (first, second) = (Char(u8(each(65..=90))), each('A', 'N', 'W', 'X'))
+  dotted = each("{first}.{second}.", "{first}.{second}", "{first}. {second}.")
+  for title in ["_", "Andrew _", "_ Clark", "Muse w/ _ (18+)"] {
+    expect Bill(title.replace("_", dotted), "") == Bill(title.replace("_", "{first}{second}"), "")
+  }
+}

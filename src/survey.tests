@@ -188,8 +188,11 @@ fn shows_in(given: [Feed]) -> Text {
   show_list.write(calendar.entries_of(of(given).market.shows, Period {}))
 }
 
+// README.md's words, however they're punctuated.
 fn extra_words() -> List<Text> {
-  samples.words_in_readme("Parking") + samples.words_in_readme("Upgrade")
+  words = samples.words_in_readme("Parking") + samples.words_in_readme("Upgrade")
+  marks = [("&", "&"), (" ", "-"), ("-", " "), ("&", "+"), (" & ", " 'n' "), ("VIP", "V.I.P.")]
+  Set.of(words.flat_map(word => marks.map(mark => word.replace(mark.0, mark.1)))).keys()
 }
 
 // Every way to list an extra for Muse that README.md promises, as a title and a type.
