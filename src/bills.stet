@@ -161,9 +161,7 @@ fn units_of(segments: [Text]) -> List<Unit> {
 fn words_in(segment: Str) -> List<Text> {
   var text = segment.replace("w/", " with ").replace("W/", " with ").replace("@", " at ")
   for mark in ["+", ",", "/", ";"] { text = text.replace(mark, " and ") }
-
-  // The N in "T.N.T." is no word of its own, so it mustn't become "and".
-  names.act_words_of(text.replace(".N.", "N").replace(".n.", "n"))
+  names.act_words_of(text)
 }
 
 fn without_credits(words: [Text]) -> [Text] {

@@ -37,14 +37,16 @@ const several_days = """
 
 const one_day = "1 day, one day, single day, day pass, day passes, day ticket"
 const passes = "pass, passes, wristband, wristbands"
-const tickets = "ticket, tickets, ga, admission"
+
+// The "and" is the sign in "GA+".
+const tickets = "ticket, tickets, ga, admission, and"
 
 // `label` is the feed's own word for the type of listing, and may be empty. It can't make a concert
 // of a parking pass, since many feeds call everything a concert.
 pub fn kind_of(title: Str, label: Str, venue: Str, is_festival: Bool) -> Kind {
-  place = names.words_of(venue)
+  place = words_in(venue)
   segments = (bills.Segments(title).subject + [copy label]).map(
-    segment => without_venue(names.words_of(segment), place)
+    segment => without_venue(words_in(segment), place)
   )
 
   if segments.any(words => sells_parking(words)) or is_parking_lot(place) { return :parking }
@@ -52,6 +54,11 @@ pub fn kind_of(title: Str, label: Str, venue: Str, is_festival: Bool) -> Kind {
   if sells_suite(segments) { return :upgrade }
   if pass_of(segments) is some(pass) { return pass }
   if is_festival { :festival } else { :concert }
+}
+
+// "Park + Ride" and "Park-n-Ride" have the same words as "Park & Ride".
+fn words_in(text: Str) -> List<Text> {
+  names.words_of(text.replace("+", "&")).map(word => if word == "n" { "and" } else { copy word })
 }
 
 // "Night Hawks at the VIP Lounge" isn't an upgrade, if that's where they play.

@@ -38,6 +38,7 @@ test kind {
   "Riverside Festival - Weekend Ticket"        => :multi_day_pass
   "Riverside Festival Weekend"                 => :multi_day_pass
   "Lollapalooza Weekend Pass"                  => :multi_day_pass
+  "Lollapalooza - 4 Day GA+"                   => :multi_day_pass
   "Lollapalooza - 4 Day GA"                    => :multi_day_pass
 }
 

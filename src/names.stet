@@ -7,10 +7,10 @@ const min_word_for_typo = 5
 const min_joined_for_typo = 8
 
 // Returns the words of a text, in lower case and without accents. Apostrophes are dropped, so that
-// "Joe's" is "joes", and "&" is "and".
+// "Joe's" is "joes", "V.I.P." is "vip", and "&" is "and".
 pub fn words_of(text: Str) -> List<Text> {
   var spaced = ""
-  for c in text_search.fold(text).chars {
+  for c in folded(text).chars {
     if c == '&' {
       spaced.add(" and ")
     } else if is_word_char(c) {
@@ -25,10 +25,38 @@ pub fn words_of(text: Str) -> List<Text> {
   words
 }
 
+fn folded(text: Str) -> Text {
+  if text.has('.') { text_search.fold(with_initials_joined(text)) } else { text_search.fold(text) }
+}
+
+// Joins the letters of "N.W.A" and "W. C. Clark", but not those of "w. K. Flay".
+fn with_initials_joined(text: Str) -> Text {
+  chars = text.char_list()
+  var joined = ""
+  for at, c in chars {
+    is_tight = c == '.' and is_initial_at(chars, at - 1) and is_initial_at(chars, at + 1)
+    is_spaced = begins_spaced_initials(chars, at - 1) or begins_spaced_initials(chars, at - 2)
+    if not is_tight and not is_spaced { joined.push_char(c) }
+  }
+
+  joined
+}
+
+fn begins_spaced_initials(chars: [Char], at: Int) -> Bool {
+  is_initial_at(chars, at)
+    and chars[at..] is [first, '.', ' ', second, '.', ..]
+    and unicode.is_letter(second)
+    and (first is 'a'..='z') == (second is 'a'..='z')
+}
+
+fn is_initial_at(chars: [Char], at: Int) -> Bool {
+  is_letter_at(chars, at) and not is_letter_at(chars, at - 1) and not is_letter_at(chars, at + 1)
+}
+
 // Like `words_of`, but reads the signs in "Ke$ha" and "P!nk" as the letters that they stand for.
 pub fn act_words_of(text: Str) -> List<Text> {
   if not text.has('$') and not text.has('!') { return words_of(text) }
-  var chars = text_search.fold(text).char_list()
+  var chars = folded(text).char_list()
 
   // Going each way reaches all of a run, as in "Bada$$". The one in "US$20" is a price's.
   for at in 0..chars.size {
