@@ -10,6 +10,9 @@ test kind {
   "Parking: Night Hawks"                       => :parking
   "Premier Parking Night Hawks"                => :parking
   "Night Hawks - Parking Lot B"                => :parking
+  "Night Hawks Parking Lot 101"                => :parking
+  "Night Hawks - Parking Lot Orange"           => :parking
+  "Home Free Parking Pass"                     => :parking
   "Night Hawks Parking Lot Pass"               => :parking
   "Night Hawks (VIP Parking)"                  => :parking
   "Riverside Fest 3-Day Parking Pass"          => :parking
@@ -45,7 +48,11 @@ test kind {
 test "a name that only sounds like an extra is a concert" {
   title = each(
     "Parking Lot Prophets",
+    "Night Hawks w/ Parking Lot Prophets",
+    "Night Hawks Parking Lot Party",
+    "The Parking Lot Experiment",
     "Night Hawks (free parking)",
+    "Night Hawks with free parking pass",
     "Linkin Park",
     "Joe Pass",
     "Vampire Weekend Tickets",
