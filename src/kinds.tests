@@ -91,3 +91,18 @@ test "README.md gives every word that marks an upgrade, and no other" {
   expect samples.words_in_readme("Upgrade").map(word => names.key_of(word)).sorted()
     == upgrades.split(',').map(word => copy word.trim()).sorted()
 }
+
+test "parking is parking, whatever the lot and the act are called" (number: u16) {
+  lot = each(
+    "",
+    " Pass",
+    " Lot {number}",
+    " Lot G{number}",
+    " Lot Orange",
+    " Lot Access",
+    " Lot Spaces",
+  )
+  act = each("Muse", "Home Free", "Dr. No", "The Strokes")
+  expect kind("{act}{each(" ", " - ")}Parking{lot}") == :parking
+  expect kind("Parking{lot}: {act}") == :parking
+}
