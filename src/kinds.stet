@@ -56,9 +56,10 @@ pub fn kind_of(title: Str, label: Str, venue: Str, is_festival: Bool) -> Kind {
   if is_festival { :festival } else { :concert }
 }
 
-// "Park + Ride" and "Park-n-Ride" have the same words as "Park & Ride".
+// "Park + Ride" and "Park-n-Ride" have the same words as "Park & Ride". A comma is an "and" too.
 fn words_in(text: Str) -> List<Text> {
-  names.words_of(text.replace("+", "&")).map(word => if word == "n" { "and" } else { copy word })
+  names.words_of(text.replace("+", "&").replace(",", "&"))
+    .map(word => if word == "n" { "and" } else { copy word })
 }
 
 // "Night Hawks at the VIP Lounge" isn't an upgrade, if that's where they play.
@@ -74,18 +75,37 @@ fn without_venue(words: [Text], place: [Text]) -> List<Text> {
 fn sells_parking(words: [Text]) -> Bool {
   for at, word in words {
     if word != "parking" { continue }
-    is_perk =
-      words.get(at - 1) is some("free" | "includes" | "no") or words.get(at + 1) is some("included")
-    is_name =
-      words[at + 1..] is ["lot", next, ..] and next.size > 2 and not has_any_phrase([next], lots)
-    if not is_perk and not is_name { return true }
+    (before, after) = (words[..at], words[at + 1..])
+    if not is_perk(before, after) and not is_name(before, after) { return true }
   }
 
   has_any_phrase(words, "car park, park and ride, valet")
 }
 
-const lots =
-  "{passes}, {tickets}, permit, only, for, north, south, east, west, red, blue, green, gold"
+// These two take the words around "parking". A perk begins its phrase, unlike "Home Free Parking".
+fn is_perk(before: [Text], after: [Text]) -> Bool {
+  after.first() == "included"
+    or before.last() == "includes"
+    or before is ["free" | "no"]
+    or (before is [.., link, "free" | "no"] and before_perks.words().has(link))
+}
+
+const before_perks = "and with w plus includes including incl entry admission show concert"
+
+// Unlike a lot's name, an act's has a "the", a plural or a word for music.
+fn is_name(before: [Text], after: [Text]) -> Bool {
+  ["lot", next, ..] = after else return false
+  if next.size <= 2 or next.bytes.any(byte => byte.is_digit()) { return false }
+  if has_any_phrase([next], lots) { return false }
+  before.last() == "the"
+    or next.ends_with("s")
+    or next is "band" | "party" | "concert" | "show" | "jam" | "tour" | "fest" | "festival"
+}
+
+const lots = """
+  {passes}, {tickets}, permit, permits, access, spaces, spots, reservations, only, for, north, south,
+  east, west, red, blue, green, gold
+  """
 
 // The word has to stand alone after the act's name, since "Bach Cello Suites" is a concert.
 fn sells_suite(segments: [List<Text>]) -> Bool {

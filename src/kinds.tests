@@ -52,6 +52,7 @@ test "a name that only sounds like an extra is a concert" {
     "Night Hawks Parking Lot Party",
     "The Parking Lot Experiment",
     "Night Hawks (free parking)",
+    "Night Hawks, free parking",
     "Night Hawks with free parking pass",
     "Linkin Park",
     "Joe Pass",
