@@ -107,3 +107,8 @@ test "parking is parking, whatever the lot and the act are called" (number: u16)
   expect kind("{act}{each(" ", " - ")}Parking{lot}") == :parking
   expect kind("Parking{lot}: {act}") == :parking
 }
+
+test "a concert at a venue called Soundcheck is a concert" {
+  expect kind_of("Muse @ Soundcheck", "", "Soundcheck", false) == :concert
+  expect kind_of("Muse at Parking Lot B", "", "The Park", false) == :parking
+}
