@@ -112,3 +112,17 @@ test "a concert at a venue called Soundcheck is a concert" {
   expect kind_of("Muse @ Soundcheck", "", "Soundcheck", false) == :concert
   expect kind_of("Muse at Parking Lot B", "", "The Park", false) == :parking
 }
+
+test "wherever a title names its venue, it sells what it would without it" {
+  venue = each("Soundcheck", "The VIP Lounge", "Hospitality Hall", "The Park", "Mohawk")
+  name = each(copy venue, venue.trim_prefix("The ").upper_ascii())
+  sold = each("Muse", "Muse VIP Package", "Muse Soundcheck Party", "Muse at Parking Lot B")
+  title =
+    each("_ at {name}", "_ @ {name}", "_ - {name}", "_ ({name})", "{name}: _", "{name} presents _")
+  expect kind_of(title.replace("_", sold), "", venue, false) == kind(sold)
+}
+
+test "a label marks an extra, and a garage is for parking, whatever the venue is called" {
+  expect kind_of("Muse", "soundcheck", "Soundcheck", false) == :upgrade
+  expect kind_of("Muse - Parking Garage B", "", "Parking Garage B", false) == :parking
+}
