@@ -45,9 +45,8 @@ const tickets = "ticket, tickets, ga, admission, and"
 // of a parking pass, since many feeds call everything a concert.
 pub fn kind_of(title: Str, label: Str, venue: Str, is_festival: Bool) -> Kind {
   place = words_in(venue)
-  segments = (bills.Segments(title).subject + [copy label]).map(
-    segment => without_venue(words_in(segment), place)
-  )
+  segments = bills.Segments(title).subject.map(segment => without_venue(words_in(segment), place))
+    + [words_in(label)]
 
   if segments.any(words => sells_parking(words)) or is_parking_lot(place) { return :parking }
   if segments.any(words => has_any_phrase(words, upgrades)) { return :upgrade }
@@ -58,16 +57,25 @@ pub fn kind_of(title: Str, label: Str, venue: Str, is_festival: Bool) -> Kind {
 
 // "Park + Ride" and "Park-n-Ride" have the same words as "Park & Ride". A comma is an "and" too.
 fn words_in(text: Str) -> List<Text> {
-  names.words_of(text.replace("+", "&").replace(",", "&"))
+  names.words_of(text.replace("+", "&").replace(",", "&").replace("@", " at "))
     .map(word => if word == "n" { "and" } else { copy word })
 }
 
 // "Night Hawks at the VIP Lounge" isn't an upgrade, if that's where they play.
 fn without_venue(words: [Text], place: [Text]) -> List<Text> {
-  name = copy place.join(" ").trim_prefix("the ")
-  if not words.has("at") or name.is_empty() { return copy words }
-  text = words.join(" ").replace("at the {name}", "at").replace("at {name}", "at")
-  names.words_of(text)
+  name = place[Int(place.first() == "the")..]
+  if name.is_empty() { return copy words }
+  for at in 0..words.size {
+    if words[at..].first_items(name.size) != name { continue }
+    before = words[..at - Int(words.get(at - 1) == "the")]
+    after = words[at + name.size..]
+
+    // A pass for a garage often gives that as its venue.
+    stands_alone = before.is_empty() and after is [] | ["presents", ..] and not sells_parking(name)
+    if before.last() == "at" or stands_alone { return before + after }
+  }
+
+  copy words
 }
 
 // Any mention of parking counts, apart from a concert's "free parking" and a name such as the
