@@ -42,6 +42,12 @@ test kind {
   "Riverside Festival Weekend"                 => :multi_day_pass
   "Lollapalooza Weekend Pass"                  => :multi_day_pass
   "Lollapalooza - 4 Day GA+"                   => :multi_day_pass
+  "Lollapalooza 4-Day General Admission"       => :multi_day_pass
+  "Riverside Festival 10-Day Pass"             => :multi_day_pass
+  "Riverside Festival Fri + Sat Ticket"        => :multi_day_pass
+  "Riverside Festival - Day 2 Pass"            => :day_pass
+  "Riverside Festival Weekend 1 Friday Pass"   => :day_pass
+  "Riverside Festival 2027 Day Pass"           => :day_pass
   "Lollapalooza - 4 Day GA"                    => :multi_day_pass
 }
 
