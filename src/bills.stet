@@ -248,7 +248,7 @@ fn is_suffix(word: Str) -> Bool {
   is_year(word) or suffixes.words().has(word) or when.is_weekday(word)
 }
 
-fn is_year(word: Str) -> Bool {
+pub fn is_year(word: Str) -> Bool {
   word.parse_digits(10) is some(number) and 2000 <= number < 2100
 }
 

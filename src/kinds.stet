@@ -30,16 +30,10 @@ const upgrades = """
   premium seating, premium seats, pre show party, preshow party, blanket rental
   """
 
-const several_days = """
-  2 day, 3 day, 4 day, 5 day, 2day, 3day, 4day, two day, three day, four day, five day, multi day,
-  multiday, all days, both days, 2 night, 3 night, two night, three night, weekend, season
-  """
-
-const one_day = "1 day, one day, single day, day pass, day passes, day ticket"
+const several = "two three four five six seven eight nine ten multi both"
+const one_day = "1 day, 1day, one day, single day, day pass, day passes, day ticket"
 const passes = "pass, passes, wristband, wristbands"
-
-// The "and" is the sign in "GA+".
-const tickets = "ticket, tickets, ga, admission, and"
+const tickets = "ticket, tickets, ga, admission"
 
 // `label` is the feed's own word for the type of listing, and may be empty. It can't make a concert
 // of a parking pass, since many feeds call everything a concert.
@@ -126,34 +120,80 @@ fn is_parking_lot(place: [Text]) -> Bool {
 
 fn pass_of(segments: [List<Text>]) -> Kind? {
   words = segments.flat_map(segment => segment)
-  weekdays = words.count(word => when.is_weekday(word))
+  weekdays = count_weekdays(words)
   is_pass = has_any_phrase(words, passes)
   is_festival = bills.names_festival(words)
 
   // "Vampire Weekend Tickets" and "Joe Pass" are concerts, so each rule needs two signs of a pass.
   spans_days = segments.any(segment => sells_several_days(segment, is_festival))
-  if spans_days or (is_pass and weekdays >= 2) { return :multi_day_pass }
-  if is_pass and (is_festival or words.has("only")) and weekdays == 1 { return :day_pass }
+  is_ticket = is_pass or (is_festival and has_any_phrase(words, tickets))
+  if spans_days or (is_ticket and weekdays >= 2) { return :multi_day_pass }
+  if is_pass and (is_festival or words.has("only")) and (weekdays == 1 or numbers_one_day(words)) {
+    return :day_pass
+  }
+
   if has_weekday_pass(words) or has_any_phrase(words, "day pass, day passes") { return :day_pass }
   if is_festival and has_any_phrase(words, one_day) { return :day_pass }
   if is_festival and is_pass { :multi_day_pass } else { none }
 }
 
+// The first in "Sun Fest Saturday Ticket" is only part of the name.
+fn count_weekdays(words: [Text]) -> Int {
+  name_end = words.find_where(word => bills.names_festival([word])) else 0
+  after_name = words[name_end..].count(word => when.is_weekday(word))
+  if after_name > 0 { after_name } else { words.count(word => when.is_weekday(word)) }
+}
+
 fn sells_several_days(words: [Text], is_festival: Bool) -> Bool {
-  for phrase in several_days.split(',').map(each => each.trim()) {
-    at = names.find_phrase(words, phrase) else continue
-    rest = words[at + phrase.words().count()..]
+  for at, word in words {
+    rest = words[at + 1..]
+    is_count = ends_in_several_days(words[..at + 1])
+    if not is_count and (word is not "weekend" | "season" or has_weekday_pass(rest)) { continue }
     if has_any_phrase(rest, passes) { return true }
 
-    // A bare "weekend" or "season" is as likely to be in a name.
-    is_count = phrase is not "weekend" | "season"
-    follows_festival = is_festival and (at == 0 or bills.names_festival([copy words[at - 1]]))
-    if (is_count or follows_festival) and rest.all(word => has_any_phrase([word], tickets)) {
-      return true
+    // A bare "weekend" or "season" is as likely to be in a name, and so is "Nine Days".
+    is_sure = if is_count {
+      not word.ends_with("s")
+        or (is_festival and not rest.is_empty())
+        or words.get(at - 1) is some("all" | "both")
+    } else {
+      is_festival and (at == 0 or bills.names_festival([copy words[at - 1]]))
     }
+
+    if is_sure and is_only_ticket(rest) { return true }
   }
 
   false
+}
+
+// The "and" is the sign in "GA+".
+fn is_only_ticket(words: [Text]) -> Bool {
+  words.all(
+    word => has_any_phrase([word], tickets) or word is "general" | "and" or bills.is_year(word)
+  )
+}
+
+// As "3 day", "3day", "two nights" and "all days" do.
+fn ends_in_several_days(words: [Text]) -> Bool {
+  match words {
+    [.., "all", "days"] => true
+    [.., count, "day" | "days" | "night" | "nights"] => is_several(count)
+    [.., last] => last.strip_suffix("day") is some(count) and is_several(count)
+    [] => false
+  }
+}
+
+// A larger number is a year, or part of a name.
+const max_days = 31
+
+fn is_several(count: Str) -> Bool {
+  several.words().has(count) or (count.parse_digits(10) is some(days) and 2 <= days <= max_days)
+}
+
+// As "Day 2 Pass" does, and "Day 1 & 2 Pass" doesn't.
+fn numbers_one_day(words: [Text]) -> Bool {
+  at = words.find("day") else return false
+  words[at + 1..].count(word => word.parse_digits(10) is some(day) and day <= max_days) == 1
 }
 
 fn has_weekday_pass(words: [Text]) -> Bool {

@@ -33,6 +33,7 @@ test kind {
   "Riverside Festival - Day 2"                 => :festival
   "Riverside Festival - Saturday Pass"         => :day_pass
   "Riverside Festival Single Day Ticket"       => :day_pass
+  "Sun Fest Saturday Ticket"                   => :festival
   "Lollapalooza Friday Pass"                   => :day_pass
   "Lollapalooza 1-Day Pass"                    => :day_pass
   "Riverside Festival 3-Day Pass"              => :multi_day_pass
@@ -65,6 +66,9 @@ test "a name that only sounds like an extra is a concert" {
     "Vampire Weekend Tickets",
     "Riverside Fest: Vampire Weekend",
     "Three Days Grace",
+    "Nine Days Tickets",
+    "Riverside Fest: Nine Days",
+    "Night Hawks - Two Nights",
     "Three Day Threshold",
     "Green Day Tickets",
     "The VIPs",
