@@ -50,3 +50,7 @@ test "a support act's listing without a time adds no third show" {
     "venue | Muse | 22:00",
   ]) == "3 4 1:undecided 2:undecided"
 }
+
+test "an orchestra that's named after a festival doesn't give way to another concert" {
+  expect merged(["a | Budapest Festival Orchestra | 14:00", "a | Muse | 20:00"]) == "1 2"
+}
