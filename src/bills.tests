@@ -125,3 +125,9 @@ test "initials make the same bill with or without their points" {
     expect Bill(title.replace("_", dotted), "") == Bill(title.replace("_", "{first}{second}"), "")
   }
 }
+
+test "an ensemble that's named after a festival is an act, wherever it stands" {
+  act = "Riverside Festival {each("Orchestra", "Chamber Orchestra", "Chorus", "Choir", "Strings")}"
+  title = each("_", "_: Mahler 5", "_ with Ana Ruiz", "Blues Fest - _").replace("_", act)
+  expect not Bill(title, "").is_festival and are_alike(title, act)
+}
