@@ -133,7 +133,13 @@ fn literal_bill(title: Str, offered: [Unit]) -> Bill {
   Bill { headliner: [act], leads: acts, acts, is_festival: false }
 }
 
-pub fn names_festival(words: [Text]) -> Bool { words.has("festival") or words.has("fest") }
+// The Budapest Festival Orchestra is an act.
+pub fn names_festival(words: [Text]) -> Bool {
+  at = words.find_where(word => word is "festival" | "fest") else return false
+  not ensembles.words().has(words.get(at + 1) else "")
+}
+
+const ensembles = "orchestra chamber symphony chorus choir singers strings ensemble"
 
 // A run of words that may name an act.
 data Unit { words: List<Text>, begins_segment: Bool, is_support: Bool }
