@@ -104,3 +104,18 @@ test "a support act can still cancel a show of its own" {
     "b | Luna Vega - CANCELED",
   ]) == "on canceled"
 }
+
+test "sets that only their titles tell apart stay apart" {
+  (early, late) = each(
+    ("Muse (7 p.m.)", "Muse (10 p.m.)"),
+    ("Muse - 7pm Set", "Muse - 10pm Set"),
+    ("Muse - Set 1", "Muse - Set 2"),
+    ("John Early (Early Show)", "John Early (Late Show)"),
+  )
+  expect split_of(["v | {early}", "v | {late}"]) == "1 2"
+}
+
+test "a title that only looks marked adds no second show" {
+  expect split_of(["a | Muse: Never Too Late", "b | Muse | 19:00"]) == "1+2"
+  expect split_of(["a | Muse (Early/Late Show)", "b | Muse (Early Show)"]) == "1+2"
+}
