@@ -40,6 +40,11 @@ test "a time in the title is used if there's no other" {
     == [22 * 60, 21 * 60 + 30, -1, 19 * 60 + 30, -1]
 }
 
+test "a name isn't taken for a time" {
+  title = each("2PM", "2PM - World Tour", "2PM (Late Show)", "Muse at the 9:30 Club", "Muse - 3AM Tour")
+  expect times_in("title", [title]) == [""]
+}
+
 // Writes each listing's doors, and then its start.
 fn times_in(headings: Str, rows: [Str]) -> List<Text> {
   lines = rows.map(row => "Mohawk,Austin,2027-03-05,{row}\n")

@@ -54,3 +54,19 @@ test "a support act's listing without a time adds no third show" {
 test "an orchestra that's named after a festival doesn't give way to another concert" {
   expect merged(["a | Budapest Festival Orchestra | 14:00", "a | Muse | 20:00"]) == "1 2"
 }
+
+test "two sets get their own rows, however and wherever their titles name them" {
+  (early, late) = each(
+    ("7pm", "10pm"),
+    ("7 P.M.", "10 P.M."),
+    ("7:00 PM Performance", "10:00 PM Performance"),
+    ("7:00 set", "10:00 set"),
+    ("Early Show", "Late Show"),
+    ("Set 1", "Set 2"),
+  )
+  act = each("Muse", "John Early", "Never Too Late", "2PM")
+  title = each("{act} (_)", "{act} - _", "_: {act}", "{act} _", "{act} _ w/ Luna Vega")
+  titled = [early, late].map(mark => "a | {title.replace("_", mark)}")
+  expect merged([titled[0], titled[1]]).words().list().sorted() == ["1", "2"]
+  expect merged([titled[0], titled[1], "b | {act} | 19:00", "c | {act} | 22:00"]) == "1+3 2+4"
+}
