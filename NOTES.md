@@ -33,7 +33,7 @@ Reading
 - 03/05/2027 and times in UTC are refused as dates, since they don't say which night is meant.
 - A time in a title is guessed like one in the time column, but says nothing of the feed's clock. A
   `doors` column does, and so does a skipped row, unless it has too many cells.
-- "8h30" is in the morning, and "10h30" is guessed as "10:30" is.
+- A bare time that begins a title is a name, as in "2PM: World Tour". "7pm Show: Muse" has a time. in the morning, and "10h30" is guessed as "10:30" is.
 - A range whose end has an am or pm needs no guess, so "10:00 - 11:30am" starts in the morning.
 - A show before 05:00 belongs to the night before. Midnight in the time column ends its own date,
   and 00:00 in the date column means that there's no time.
@@ -55,7 +55,8 @@ Matching
   day, which are then counted in its place. A pass for several days never is, so a festival that's
   only sold that way isn't counted. A festival's listing without a venue goes the way of that
   festival's other listings.
-- "Early", "late" and "matinee" in titles keep shows apart, and stand in for a missing time.
+- "Early", "late" and "matinee" in titles keep shows apart, and stand in for a missing time. As a
+  name's last word, as in "John Early", one gives way to a clearer mark or a time that it can't fit.
 - A listing without a venue may be at any. A show that moves to another venue counts at both.
 - "Portland" joins "Portland, OR" unless another Portland is listed, and then it goes by its venue.
 - A remark that ends in "available" doesn't make a listing a festival pass either. It never names

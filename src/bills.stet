@@ -64,7 +64,8 @@ const descriptions =
   "tour concert show release anniversary acoustic seats seated early late in x pm"
 
 // A name that's made only of these, of weekdays and of numbers is a note, as "Day 2" is.
-const note_words = "early late show night day doors pm am over pass passes only live"
+const note_words =
+  "early late show set performance night day doors pm am over pass passes only live"
 
 // Splits a title at its dashes, colons and brackets.
 pub fn segments_of(title: Str) -> List<Text> {
@@ -101,7 +102,7 @@ pub fn Bill.new(title: Str, support: Str) -> Bill {
   // A festival's name only stands for the bill when nothing else does, since many shows share it.
   performers = all.filter(unit => not names_festival(unit.words))
   units = if performers.is_empty() { all } else { performers }
-  first = units.first() else return literal_bill(title, offered)
+  first = units.first() else return literal_bill(title, written + offered)
   var headliner = copy readings_of(first).first_items(2)
 
   // The headliner may be in a tour's name, or come after it, as in "Drones Tour: Muse".
@@ -109,8 +110,8 @@ pub fn Bill.new(title: Str, support: Str) -> Bill {
     headliner.extend(readings_of(second).first_items(2))
   }
 
-  // A first word that looks like a note may be a band after all, such as Thursday or Live.
-  doubtful = written.first_items(1).filter(unit => unit.words.size == 1 and is_note(unit.words))
+  // A first name that looks like a note may be a band after all, such as Thursday or Live.
+  doubtful = written.first_items(1).filter(unit => is_note(unit.words))
   acts = (units + offered + doubtful + units_of(segments_of(support))).flat_map(
     unit => readings_of(unit)
   )
@@ -121,7 +122,7 @@ pub fn Bill.new(title: Str, support: Str) -> Bill {
 }
 
 // The title has nothing that looks like an act, as with the bands !!! and Live.
-fn literal_bill(title: Str, offered: [Unit]) -> Bill {
+fn literal_bill(title: Str, units: [Unit]) -> Bill {
   name = segments_of(title).first() else title
   words = without_articles(names.act_words_of(name))
   act = Act {
@@ -129,7 +130,7 @@ fn literal_bill(title: Str, offered: [Unit]) -> Bill {
     runs_on: false,
   }
 
-  acts = [act] + offered.flat_map(unit => readings_of(unit))
+  acts = [act] + units.flat_map(unit => readings_of(unit))
   Bill { headliner: [act], leads: acts, acts, is_festival: false }
 }
 

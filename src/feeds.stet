@@ -210,7 +210,7 @@ fn read_listing(feed: Str, line: Size, row: Row, width: Size, edit ignored: List
     night: at.night,
     start: if is_all_day { none } else { at.start },
     doors: if is_all_day { none } else { at.doors },
-    sitting: sittings.parse(title),
+    sitting: sittings.parse(title, at.start),
     status,
     listed: if is_all_day { [] } else { showtimes_of(at, former) },
     former,
@@ -291,15 +291,12 @@ fn with_doors_column(given: Times?, row: Row) -> Times? {
 }
 
 // Finds the time in "Night Hawks (10pm show)" or "Night Hawks 19:30". It has to have a digit, since
-// Midnight is a band, and can't be the title's first word or look like a date.
+// Midnight is a band, and can't be all of the title's first segment or look like a date.
 fn times_in_title(title: Str, dial: Dial) -> Times? {
   for at, segment in bills.segments_of(title) {
-    text = segment.lower_ascii().trim_suffix("show").replace(" pm", "pm").replace(" am", "am")
-    words = text.words().list()
-    if words.size <= Int(at == 0) { continue }
-    last = words[words.size - 1]
-    is_time = last.bytes[0].is_digit() and (last.contains(":") or last.ends_with("m"))
-    if not is_time { continue }
+    text = segment.lower_ascii().replace(".m.", "m").replace(" pm", "pm").replace(" am", "am")
+    before_support = text.cut_text(" w/").0.cut_text(" with ").0
+    last = time_at_end(text, at == 0) else time_at_end(before_support, at == 0) else continue
 
     // Only a later segment can give the doors, since "The Doors 8pm" doesn't.
     whole = if at > 0 { when.parse_times(segment, dial) } else { none }
@@ -307,6 +304,18 @@ fn times_in_title(title: Str, dial: Dial) -> Times? {
   }
 
   none
+}
+
+// Returns the last word, or the one before "show", if it looks like a time. 2PM alone is a band.
+fn time_at_end(text: Str, begins_title: Bool) -> Text? {
+  words = text.words().list()
+  if begins_title and words.size == 1 { return none }
+  word = try words.last_where(each => each is not "show" | "set" | "performance")
+  if word.bytes[0].is_digit() and (word.contains(":") or word.ends_with("m")) {
+    copy word
+  } else {
+    none
+  }
 }
 
 fn read_price(row: Row, edit ignored: List<Text>) -> Price? {

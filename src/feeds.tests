@@ -41,7 +41,8 @@ test "a time in the title is used if there's no other" {
 }
 
 test "a name isn't taken for a time" {
-  title = each("2PM", "2PM - World Tour", "2PM (Late Show)", "Muse at the 9:30 Club", "Muse - 3AM Tour")
+  title =
+    each("2PM", "2PM - World Tour", "2PM (Late Show)", "Muse at the 9:30 Club", "Muse - 3AM Tour")
   expect times_in("title", [title]) == [""]
 }
 

@@ -64,8 +64,12 @@ test "two sets get their own rows, however and wherever their titles name them" 
     ("Early Show", "Late Show"),
     ("Set 1", "Set 2"),
   )
-  act = each("Muse", "John Early", "Never Too Late", "2PM")
-  title = each("{act} (_)", "{act} - _", "_: {act}", "{act} _", "{act} _ w/ Luna Vega")
+  act = each("Muse", "John Early", "Never Too Late", "Thursday", "2PM")
+
+  // A title that begins with a bare time may be for the band 2PM, and a later "2PM" is a time.
+  leading = if early is "7pm" | "7 P.M." { "_ Show: {act}" } else { "_: {act}" }
+  title = each("{act} (_)", "{act} - _", leading, "{act} _", "{act} _ w/ Luna Vega")
+  if title.ends_with(": 2PM") { return }
   titled = [early, late].map(mark => "a | {title.replace("_", mark)}")
   expect merged([titled[0], titled[1]]).words().list().sorted() == ["1", "2"]
   expect merged([titled[0], titled[1], "b | {act} | 19:00", "c | {act} | 22:00"]) == "1+3 2+4"

@@ -22,19 +22,30 @@ table phrases(sitting: Sitting) -> Str {
 
 // A title that names several, as "Early & Late Show" does, names none. Nor does "Second
 // show added", which is usually on another night.
-pub fn parse(title: Str) -> Sitting? {
-  segments = bills.segments_of(title).map(segment => names.words_of(segment))
-  if segments.any(words => names.has_any_phrase(words, "early and late, show added")) {
+pub fn parse(title: Str, start: Minute? = none) -> Sitting? {
+  segments = bills.segments_of(title).map(segment => names.words_of(segment.replace("/", "&")))
+  if segments.any(words => names.has_any_phrase(words, "early and late, set 1 and 2, show added")) {
     return none
   }
 
-  [sitting] =
-    Sitting.all.filter(each => segments.any(words => is_named(each, words))) else return none
+  named = Sitting.all.filter(each => segments.any(words => is_named(each, words)))
+  hinted = Sitting.all.filter(each => segments.any(words => is_hinted(each, words, start)))
+  [sitting] = (if named.is_empty() { hinted } else { named }) else return none
   sitting
 }
 
 fn is_named(sitting: Sitting, words: [Text]) -> Bool {
-  words.last() == sitting.name or names.has_any_phrase(words, phrases(sitting))
+  if names.has_phrase(words, "set 1") { return sitting == :early }
+  if names.has_phrase(words, "set 2") { return sitting == :late }
+  (words is [word] and word == sitting.name) or names.has_any_phrase(words, phrases(sitting))
+}
+
+// The last word marks "Ana Ruiz Early", but not "Never Too Late", or John Early's show at ten.
+fn is_hinted(sitting: Sitting, words: [Text], start: Minute?) -> Bool {
+  [.., before, last] = words else return false
+  last == sitting.name
+    and before != "too"
+    and not (start is some(minute) and not sitting.allows(minute))
 }
 
 test parse {
