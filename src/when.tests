@@ -47,6 +47,8 @@ test clock {
   "12:00"                  => "12:00"
   "10:30am"                => "10:30"
   "10:00 - 11:30am"        => "10:00"
+  "9:00 - 11:00am"         => "9:00"
+  "07:30 - 10:00 PM"       => "19:30"
   "10:30 - 1am"            => "22:30"
   "10:30 - 12:00"          => "22:30"
   "1h30"                   => "1:30"
