@@ -119,3 +119,21 @@ test "no text makes a reader panic" (text: Text) {
   _ = parse_times(text, :in_12_hour_feed)
   _ = parse_times("Doors {text} / Show 8pm", :in_12_hour_feed)
 }
+
+type Length = Int where 1 <= it < 12 * 60
+
+fn on_dial(minute: Int, hour_digits: Size) -> Text {
+  "{((minute / 60 + 11) % 12 + 1).zero_pad(hour_digits)}:{(minute % 60).zero_pad(2)}"
+}
+
+test "a range is read as it was meant, if its end has an am or pm" (
+  start: ClockTime,
+  length: Length,
+  dial: Dial,
+) {
+  end = (start + length) % minutes_per_day
+  hour_digits = each(1, 2)
+  half = if end < 12 * 60 { "am" } else { "pm" }
+  expect parse_clock("{on_dial(start, hour_digits)} - {on_dial(end, hour_digits)}{half}", dial)
+    == start
+}
