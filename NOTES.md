@@ -35,6 +35,7 @@ Reading
   `doors` column does, and so does a skipped row, unless it has too many cells.
 - A bare time that begins a title is a name, as in "2PM: World Tour". "7pm Show: Muse" has a time. in the morning, and "10h30" is guessed as "10:30" is.
 - A range whose end has an am or pm needs no guess, so "10:00 - 11:30am" starts in the morning.
+  It's taken to last twelve hours at most.
 - A show before 05:00 belongs to the night before. Midnight in the time column ends its own date,
   and 00:00 in the date column means that there's no time.
 - If two feeds' files have the same name, all feeds go by their paths. One file can't be given twice.

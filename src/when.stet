@@ -114,14 +114,13 @@ fn parse_clock(text: Str, dial: Dial) -> ClockTime? {
   (first, last) = range.cut_text("doors").0.cut('-')
   start = first.trim_chars(filler).trim_prefix("at")
   guess = try parse_one_clock(start, dial)
-  by_day = try parse_one_clock(start, :in_24_hour_feed)
+  end_text = last else return guess
+  if start.contains("m") or not end_text.contains("m") { return guess }
 
-  // The end of "10:00 - 11:30am" leaves nothing to guess.
-  ends_by_day = last is some(end)
-    and end.contains("m")
-    and parse_one_clock(end.trim_chars(filler), dial) is some(clock)
-    and by_day <= clock < guess
-  if ends_by_day { by_day } else { guess }
+  // The end of "9:00 - 11:30am" leaves nothing to guess, as it's at most twelve hours later.
+  end = parse_one_clock(end_text.trim_chars(filler), dial) else return guess
+  morning = parse_one_clock("{start}am", dial) else return guess
+  if morning < end <= morning + 12 * 60 { morning } else { morning + 12 * 60 }
 }
 
 const filler = ascii_set(" :,/@()")
