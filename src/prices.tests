@@ -24,6 +24,19 @@ test price {
   "-5", ""                   => "refused"
   "-$5", ""                  => "refused"
   "1 250 EUR", ""            => "refused"
+  "€1 250,00", ""            => "refused"
+  "CHF 1'250", ""            => "refused"
+  "$1.5k", ""                => "refused"
+  "$25 18+", ""              => "$ 25.00"
+  "$25 (£20)", ""            => "$ 25.00"
+  "$25 - $40 CAD", ""        => "CAD 25.00"
+  "$20 / $25 CAD", ""        => "CAD 20.00"
+  "GA$25", ""                => "$ 25.00"
+  "HK$300", ""               => "HKD 300.00"
+  "¥300", "CNY"              => "CNY 300.00"
+  "$0 - $40", ""             => "$ 40.00"
+  "Kids free", ""            => "refused"
+  "Admission is free", ""    => " 0.00"
   "1,2,3", ""                => "refused"
   "99999999999999999999", "" => "refused"
   "ask", ""                  => "refused"
