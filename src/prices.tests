@@ -56,3 +56,14 @@ test "the median ignores an outlier, and splits the middle two" {
   expect median([25, 20]) == 22.50
   expect median([0.01, 0.02]) == 0.02
 }
+
+test "a price is never read as another amount, or in another currency" (amount: Amount) {
+  mark = each("", ",", " ", "\u{a0}", "\u{202f}", "'", "’")
+  number = amount.text().with_commas().replace(",", mark)
+  (form, currency) =
+    each(("$_", "$"), ("€_", "EUR"), ("_ €", "EUR"), ("CHF _", "CHF"), ("$_ CAD", "CAD"))
+  remark = each("", " (£20)", " / 30 SEK", ", try the box office")
+  found = parse("{form.replace("_", number)}{remark}", "")
+  is_plain = mark is "" | "," or amount < 1000
+  expect found == if is_plain { some(Price { currency, amount }) } else { none }
+}
