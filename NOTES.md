@@ -30,6 +30,8 @@ Reading
 - Cells may be separated by commas, semicolons, tabs or bars.
 - A row is skipped if it has no title, city or readable date, or more cells than the header.
 - A time, price or second date that can't be read is reported, and the row is used without it.
+- A price cell gives its first amount, or the top of a range from zero. "1 250" and "1.5k" can't be
+  read.
 - 03/05/2027 and times in UTC are refused as dates, since they don't say which night is meant.
 - A time in a title is guessed like one in the time column, but says nothing of the feed's clock. A
   `doors` column does, and so does a skipped row, unless it has too many cells.

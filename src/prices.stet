@@ -9,8 +9,10 @@ pub data Price { currency: Text, amount: Amount }
 Price is Ordered
 
 // Longer signs come before the ones that they end with.
-const signs: [(Str, Str); 13] = [
+const signs: [(Str, Str); 15] = [
   ("US$", "USD"),
+  ("S$", "SGD"),
+  ("HK$", "HKD"),
   ("CA$", "CAD"),
   ("C$", "CAD"),
   ("AU$", "AUD"),
@@ -39,7 +41,13 @@ fn currency_in(text: Str) -> Text? {
     if is_dollar(word) or other_codes.words().has(word) { return word }
   }
 
-  (try signs.first_where(sign => upper.contains(sign.0))).1
+  (try signs.first_where(sign => has_sign(upper, sign.0))).1
+}
+
+// The A in "GA$25" is no part of a sign.
+fn has_sign(text: Str, sign: Str) -> Bool {
+  (before, some(_)) = text.cut_text(sign) else return false
+  not (sign.bytes[0].is_letter() and before.bytes.last() is some(byte) and byte.is_letter())
 }
 
 const non_letters = ascii_set_where(c => c is not 'A'..='Z')
@@ -47,29 +55,66 @@ const digits = ascii_set("0123456789")
 const number_chars = ascii_set("0123456789.,")
 
 // Reads a price such as "25", "$25.00", "20,50 €" or "Free". Of "$25 - $40" or "$25 + $3 fee" it
-// takes the first amount. `stated` is the feed's own word for the currency, and may be empty.
+// takes the first amount, unless a range starts at zero. `stated` is the feed's own word for the
+// currency, and may be empty.
 pub fn parse(text: Str, stated: Str) -> Price? {
+  price = try parse_first(text, stated)
+  if price.amount > 0 { return price }
+  range = text.replace("–", "-").replace(" to ", "-")
+  top = parse_first(range.cut('-').1 else "", stated) else return price
+  Price { ..price, amount: top.amount }
+}
+
+fn parse_first(text: Str, stated: Str) -> Price? {
   start = text.find_in(digits) else {
-    if not names.words_of(text).has("free") { return none }
+    if not says_free(names.words_of(text)) { return none }
     return Price { currency: "", amount: 0 }
   }
 
-  end = text.skip(start, number_chars)
-  (before, after) = (text[..start].trim(), text[end..].trim())
+  number = text[start..text.skip(start, number_chars)].trim_suffix(",")
+  (before, rest) = (text[..start].trim(), text[start + number.size..])
   if before.ends_with("-") or before.starts_with("-") or before.ends_with(".") { return none }
+  if continues_number(rest) { return none }
 
   // Without this, "2 for $30" and "21+" would be prices.
-  is_bare = names.key_of(before) is "" | "from"
-  if currency_in(before) is none and not (is_bare and can_follow_amount(after)) { return none }
+  is_bare = names.key_of(before) is "" | "from" and can_follow_amount(rest.trim_prefix(","))
+  if currency_in(before) is none and not is_bare { return none }
 
-  written = currency_in(text) else ""
-  currency = if written is "" | "$" and not stated.is_empty() {
-    currency_in(stated) else stated.upper_ascii()
+  written = currency_beside(before, rest)
+  column = if stated.is_empty() {
+    none
   } else {
-    written
+    some(currency_in(stated) else stated.upper_ascii())
   }
 
-  Price { currency, amount: try parse_amount(text[start..end].trim_suffix(",")) }
+  is_open = written is "" | "$" or (column == "CNY" and text.contains("¥"))
+  currency = if is_open { column else written } else { written }
+  Price { currency, amount: try parse_amount(number) }
+}
+
+// "Kids free" and "not free" don't.
+fn says_free(words: [Text]) -> Bool {
+  words.has("free") and not names.has_any_phrase(words, "not, kids, children, members, students")
+}
+
+// Whether what follows some digits is more of their number, as in "1 250", "1'250" or "1.5k".
+fn continues_number(rest: Str) -> Bool {
+  match rest.char_list() {
+    ['k' | 'K'] | ['k' | 'K', ' ' | '-' | '+', ..] => true
+    [' ' | '\u{a0}' | '\u{202f}' | '\'' | '’', a, b, c, ..] =>
+      [a, b, c].all(each => each.is_digit())
+    else => false
+  }
+}
+
+// Returns the currency of an amount between these texts. One that's further on only fills in what
+// the nearest leaves open, as in "$25 - $40 CAD".
+fn currency_beside(before: Str, after: Str) -> Text {
+  next = after.words().first() else ""
+  further = currency_in(after) else ""
+  nearest = currency_in("{before} {if next.find_in(digits) is none { next } else { "" }}")
+    else return further
+  if nearest == "$" and is_dollar(further) { further } else { nearest }
 }
 
 fn can_follow_amount(text: Str) -> Bool {
