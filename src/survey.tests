@@ -414,3 +414,26 @@ test "two sets that one feed lists stay two, whatever the other rows say" (
     expect show.listings.count(listing => listing.feed == "hall") <= 1
   }
 }
+
+// Each place is a city and a venue, where a feed of its own lists Muse. Returns the shows' cities.
+fn cities_in(places: [(Str, Str)]) -> List<Text> {
+  given = List.filled_by(places.size, at => Feed {
+    name: "{at}",
+    text: "title,date,city,venue\nMuse,2027-03-05,\"{places[at].0}\",{places[at].1}",
+  })
+
+  of(given).market.shows.map(show => copy show.city())
+}
+
+test "a concert counts once, however its city's state is written" {
+  city = each("Austin, TX 78701", "Austin Texas", "Austin (TX)")
+  expect cities_in([("Austin, TX", "Stubb's"), (city, "Stubbs Waller Creek")]) == ["Austin"]
+}
+
+test "a plain Portland goes by its venue, however that's spelled" {
+  expect cities_in([
+    ("Portland, OR", "McMenamins Crystal Ballroom"),
+    ("Portland", "Crystal Ballroom"),
+    ("Portland, ME", "State Theatre"),
+  ]) == ["Portland, ME", "Portland, OR"]
+}
