@@ -35,3 +35,23 @@ test "every mention gets a name, whatever their order" (mentions: List<Mention>)
   expect mentions.all(mention => settled.has(mention))
   expect settled == settle(mentions.reversed())
 }
+
+test "any two ways to write a city and its state are one city, and another state's is not" {
+  (name, code, state) = each(
+    ("Austin", "TX", "Texas"),
+    ("Santa Fe", "NM", "New Mexico"),
+    ("Charleston", "WV", "West Virginia"),
+    ("Washington", "DC", "D.C."),
+  )
+  region = each(copy code, code.lower_ascii(), copy state)
+  written = each(", _", " _", " (_)", " - _", ", _ 78701", ", _ 78701-1234", ", _ USA", " _, USA")
+  city = "{name}{written.replace("_", region)}"
+  expect settled_names(["{name}, {code}/a", "{city}/b", "{name}/c"]) == "{name}; {name}; {name}"
+  expect settled_names(["{name}, ME/a", "{city}/a"]) == "{name}, ME; {name}, {code}"
+}
+
+test "a city's last word is only a region if what's left is a city that's listed" {
+  expect settled_names(["Toronto, ON/a", "Toronto ON/b"]) == "Toronto; Toronto"
+  expect settled_names(["Port Washington", "Washington", "Miami", "Miami Beach"])
+    == "Port Washington; Washington; Miami; Miami Beach"
+}
