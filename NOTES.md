@@ -62,6 +62,7 @@ Matching
   name's last word, as in "John Early", one gives way to a clearer mark or a time that it can't fit.
 - A listing without a venue may be at any. A show that moves to another venue counts at both.
 - "Portland" joins "Portland, OR" unless another Portland is listed, and then it goes by its venue.
+- A postcode is ignored. "Austin Texas" needs no comma if some listing has Austin.
 - A remark that ends in "available" doesn't make a listing a festival pass either. It never names
   the headliner, but an act that it names is on the bill.
 - A feed's `type` can mark a listing as an extra, but can't make an extra a concert. A `type` of

@@ -1,8 +1,9 @@
 // Gives each city one name, so that "Austin, TX" and "AUSTIN" are counted together, while the two
 // Portlands are counted apart.
 import ./names
+import ./venues { Venue }
 
-// A city as one listing writes it, and the key of that listing's venue.
+// A city as one listing writes it, and the name of that listing's venue.
 pub data Mention { city: Text, venue: Text }
 
 // `region` is a state's code, or what else follows the name, or empty.
@@ -39,16 +40,37 @@ table full_word(word: Str) -> Str? {
   else => none
 }
 
-fn read(mention: Mention) -> Reading {
-  (name, after) = split_off_region(mention.city)
-  key = names.key_of(after.cut(',').0)
-  region = if key is "us" | "usa" | "united states" {
-    ""
-  } else {
-    state_code(key) else key.upper_ascii()
+fn read(mention: Mention, name: Str, after: Str) -> Reading {
+  Reading {
+    mention,
+    name: full_name(names.key_of(name)) else names.tidy(name),
+    region: region_of(after),
+  }
+}
+
+// A postcode is no part of a region, and nor is the USA.
+fn region_of(text: Str) -> Text {
+  words = names.words_of(text.cut(',').0)
+    .filter(word => word is not "us" | "usa" and not word.bytes.any(byte => byte.is_digit()))
+  key = words.join(" ")
+  if key is "" | "united states" { "" } else { state_code(key) else key.upper_ascii() }
+}
+
+const before_region = ascii_set(" (-")
+
+// Finds a region that no comma sets off, as in "Austin Texas" or "Toronto (ON)". What's left has to
+// be a city that's `listed`, by its key, since Port Washington isn't in Washington.
+fn with_hidden_region(reading: Reading, listed: Map<Text, List<Reading>>) -> Reading {
+  if reading.region != "" { return reading }
+  words = reading.name.words().list()
+  for size in 1..words.size {
+    name = words[..size].join(" ")
+    split = read(reading.mention, name.trim_chars(before_region), words[size..].join(" "))
+    namesakes = listed.get(key_of(split.name)) else continue
+    if is_state(split.region) or namesakes.any(each => each.region == split.region) { return split }
   }
 
-  Reading { mention, name: full_name(names.key_of(name)) else names.tidy(name), region }
+  reading
 }
 
 fn split_off_region(city: Str) -> (Str, Str) {
@@ -67,7 +89,13 @@ fn key_of(name: Str) -> Text {
 // Returns the name to show for each mention. A region is added only where it tells cities apart.
 pub fn settle(mentions: [Mention]) -> Map<Mention, Text> {
   var settled = Map<Mention, Text>()
-  readings = Set.of(mentions).keys().map(mention => read(mention))
+  written = Set.of(mentions).keys().map(mention => {
+    (name, after) = split_off_region(mention.city)
+    read(mention, name, after)
+  })
+
+  listed = written.group_by(reading => key_of(reading.name))
+  readings = written.map(reading => with_hidden_region(reading, listed))
   for _, namesakes in readings.group_by(reading => key_of(reading.name)) {
     name = names.commonest(namesakes.map(each => copy each.name)) else panic("no group is empty")
     cities = tell_apart(namesakes)
@@ -85,7 +113,7 @@ pub fn settle(mentions: [Mention]) -> Map<Mention, Text> {
 }
 
 // One of the cities that share a name.
-data City { regions: List<Text>, venues: Set<Text> }
+data City { regions: List<Text>, venues: List<Venue>, venue_keys: Set<Text> }
 
 // Two states are two cities. Other regions, such as UK and England, are one if they share a venue.
 fn tell_apart(namesakes: [Reading]) -> List<City> {
@@ -93,16 +121,18 @@ fn tell_apart(namesakes: [Reading]) -> List<City> {
   with_region = namesakes.filter(each => each.region != "").sorted_by(each => copy each.region)
   for run in with_region.chunks_by(each => copy each.region) {
     region = run[0].region
-    venues = Set.of(run.map(each => copy each.mention.venue).filter(venue => venue != ""))
+    places = run.map(each => Venue(each.mention.venue)).filter(venue => venue.is_known())
+    venue_keys = Set.of(places.map(venue => venue.key()))
     known = cities.find_where(
-      city => city.venues.has_any(venues)
+      city => city.venue_keys.has_any(venue_keys)
         and not (is_state(region) and city.regions.any(other => is_state(other)))
     )
     if known is some(at) {
       cities[at].regions.push(region)
-      cities[at].venues.add_all(venues)
+      cities[at].venues.append(places)
+      cities[at].venue_keys.add_all(venue_keys)
     } else {
-      cities.push(City { regions: [region], venues })
+      cities.push(City { regions: [region], venues: places, venue_keys })
     }
   }
 
@@ -111,12 +141,17 @@ fn tell_apart(namesakes: [Reading]) -> List<City> {
 
 fn is_state(region: Str) -> Bool { state_code(region.lower_ascii()) is not none }
 
-// A plain "Portland" is the one that has its venue, if just one does.
+// A plain "Portland" is the one that has its venue, if just one does. An exact name comes first.
 fn city_of(reading: Reading, cities: [City]) -> Size? {
   if reading.region != "" {
     return cities.find_where(city => city.regions.has(reading.region))
   }
 
-  if cities.count(city => city.venues.has(reading.mention.venue)) != 1 { return none }
-  cities.find_where(city => city.venues.has(reading.mention.venue))
+  venue = Venue(reading.mention.venue)
+  if not venue.is_known() { return none }
+  all = List.filled_by(cities.size, at => at)
+  exact = all.filter(at => cities[at].venue_keys.has(venue.key()))
+  alike = all.filter(at => cities[at].venues.any(each => each.resembles(venue)))
+  [only] = (if exact.is_empty() { alike } else { exact }) else return none
+  only
 }

@@ -102,5 +102,5 @@ fn settle_cities(edit all: List<Listing>) {
 }
 
 fn mention_in(listing: Listing) -> Mention {
-  Mention { city: listing.city, venue: listing.venue.key() }
+  Mention { city: listing.city, venue: listing.venue.name }
 }
