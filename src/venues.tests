@@ -11,6 +11,9 @@ test are_alike {
   "HOB", "House of Blues"                           => true
   "Mohawk", "Mohwak"                                => true
   "TBA", "Mohawk"                                   => true
+  "Venue TBA", "Mohawk"                             => true
+  "To be announced", "Mohawk"                       => true
+  "TBA Brooklyn", "Mohawk"                          => false
   "", "Mohawk"                                      => true
   "Paramount Theatre", "State Theatre"              => false
   "Hall A", "Hall B"                                => false
