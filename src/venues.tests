@@ -31,3 +31,8 @@ test "the order of two venues doesn't matter" (a: Text, b: Text) {
   expect are_alike(a, b) == are_alike(b, a)
   expect Venue(a).differs_from(Venue(b)) == Venue(b).differs_from(Venue(a))
 }
+
+test "no way to say that the venue will be announced names a place" {
+  phrase = each("TBA", "T.B.A.", "tbc", "TBD", "To Be Announced", "to be confirmed")
+  expect not Venue(each("_", "(_)", "Venue _", "Location: _").replace("_", phrase)).is_known()
+}
