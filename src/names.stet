@@ -92,6 +92,8 @@ pub fn key_of(text: Str) -> Text { words_of(text).join(" ") }
 // Returns a text on one line, with single spaces between its words.
 pub fn tidy(text: Str) -> Text { unicode.words(text).join(" ") }
 
+pub const unannounced = "tba, tbc, tbd, to be announced, to be confirmed, to be determined"
+
 // Whether a cell is blank, or only says that it isn't known.
 pub fn is_unstated(cell: Str) -> Bool {
   tidy(cell).lower_ascii() is "" | "-" | "?" | "n/a" | "null" | "tba" | "tbc" | "tbd" | "unknown"

@@ -16,8 +16,6 @@ const leaving = """
 const arriving =
   "postponed from, rescheduled from, moved from, originally, originally scheduled for"
 
-const unannounced = "tba, tbc, tbd, to be announced, to be confirmed, to be determined"
-
 // A date without a year is taken to move the show later, unless it's only this much earlier.
 const max_days_sooner = 31
 
@@ -57,7 +55,7 @@ fn status_of(words: [Text], is_undated: Bool, has_arrived: Bool) -> Status {
 
 // Whether the words begin with "TBA" or the like.
 pub fn is_unannounced(words: [Text]) -> Bool {
-  unannounced.split(',').any(phrase => names.find_phrase(words, phrase.trim()) == 0)
+  names.unannounced.split(',').any(phrase => names.find_phrase(words, phrase.trim()) == 0)
 }
 
 fn awaits_date(words: [Text]) -> Bool {

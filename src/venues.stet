@@ -24,10 +24,13 @@ table usual_spelling(word: Str) -> Str? {
 }
 
 pub fn Venue.new(name: Str) -> Venue {
-  if names.is_unstated(name) { return Venue { name: "", full: Name([]), core: Name([]) } }
-  written = names.words_of(name)
-    .filter(word => word is not "the" | "and")
-    .map(word => copy (usual_spelling(word) else word))
+  all = names.words_of(name)
+  if names.is_unstated(name) or is_unannounced(all) {
+    return Venue { name: "", full: Name([]), core: Name([]) }
+  }
+
+  written =
+    all.filter(word => word is not "the" | "and").map(word => copy (usual_spelling(word) else word))
   words: List<Text> = if written.is_empty() { [name.lower_ascii()] } else { written }
   core = words.filter(word => not generic_words.words().has(word))
   Venue {
@@ -35,6 +38,12 @@ pub fn Venue.new(name: Str) -> Venue {
     full: Name(words),
     core: Name(if core.is_empty() { words } else { core }),
   }
+}
+
+// As "Venue TBA" is. TBA Brooklyn is a club.
+fn is_unannounced(words: [Text]) -> Bool {
+  key = words.filter(word => word is not "venue" | "location").join(" ")
+  names.unannounced.split(',').any(phrase => phrase.trim() == key)
 }
 
 pub fn Venue.is_known(self) -> Bool { not @full.words.is_empty() }
