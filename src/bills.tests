@@ -32,6 +32,9 @@ test are_alike {
   "Muse", "Muse Drones Tour"                           => true
   "Muse", "Muse Live in Austin"                        => true
   "Muse", "Muse Album Release Show"                    => true
+  "Muse", "Muse Past and Present Tour"                 => true
+  "Muse", "NEW DATE! Muse"                             => true
+  "New date April 2: Muse", "New date April 2: Iron Owls" => false
   "Muse", "Muse 18+"                                   => true
   "Muse", "Muse US$20"                                 => true
   "Panic! At the Disco", "Panic at the Disco"          => true
