@@ -12,6 +12,10 @@ const spellings: List<Text> = [
   "Night Hawks: The Midnight Sun Tour",
   "The Midnight Sun Tour - Night Hawks",
   "Night Hawks Midnight Sun Tour 2027",
+  "Night Hawks Past, Present & Future Tour",
+  "KUTX and C3 present Night Hawks",
+  "NEW DATE Night Hawks w/ Luna Vega",
+  "New Date: Night Hawks",
   "SOLD OUT Night Hawks (18+)",
   "Night Hawks Live at the Mohawk",
   "Riverside Festival: Night Hawks",
