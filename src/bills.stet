@@ -1,5 +1,6 @@
 // Finds the acts in a title, and decides whether two titles name the same bill.
 import ./names { Name }
+import ./notices
 import ./when
 
 // `runs_on` means that the name seems to run on into something else, as in "Muse Drones Tour".
@@ -172,10 +173,26 @@ fn words_in(segment: Str) -> List<Text> {
 }
 
 fn without_credits(words: [Text]) -> [Text] {
-  start = if words.find_last_where(word => presenting.has(word)) is some(at) { at + 1 } else { 0 }
-  rest = words[start..]
+  rest = without_banner(without_presenter(words))
   ends = remarks.filter_map(remark => names.find_phrase(rest, remark))
   rest[..ends.min() else rest.size]
+}
+
+// Nobody presents anything in "Past and Present".
+fn without_presenter(words: [Text]) -> [Text] {
+  at = words.find_last_where(word => presenting.has(word)) else return words
+  if not words[..at].last_items(2).has("past") { return words[at + 1..] }
+  earlier = words[..at].find_last_where(word => presenting.has(word)) else return words
+  words[earlier + 1..]
+}
+
+// What follows is an act in "NEW DATE Muse", but not in "new date April 2" or "new date TBA".
+fn without_banner(words: [Text]) -> [Text] {
+  if words is not ["new", "date", ..] { return words }
+  rest = words[2..]
+  is_remark =
+    rest.first_items(3).any(word => word.bytes[0].is_digit() or word is "added" | "announced")
+  if is_remark or notices.is_unannounced(rest) { words } else { rest }
 }
 
 // Turns a support act's "Luna Vega opening for Muse" around.

@@ -12,7 +12,6 @@ const spellings: List<Text> = [
   "Night Hawks: The Midnight Sun Tour",
   "The Midnight Sun Tour - Night Hawks",
   "Night Hawks Midnight Sun Tour 2027",
-  "Night Hawks Past, Present & Future Tour",
   "KUTX and C3 present Night Hawks",
   "NEW DATE Night Hawks w/ Luna Vega",
   "New Date: Night Hawks",
@@ -25,6 +24,11 @@ const spellings: List<Text> = [
 
 test "the ways to write one act all resemble each other" {
   expect are_alike(each(spellings), each(spellings))
+}
+
+test "a tour's name isn't taken for a presenter's credit" {
+  tour = "Night Hawks {each("Past, Present & Future", "Past Present Future")} Tour"
+  expect are_alike("{each("", "KUTX presents ")}{tour}", "Night Hawks")
 }
 
 test are_alike {
