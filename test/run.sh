@@ -22,6 +22,10 @@ printf 'title,venue,city,date\nMuse,Mohawk,Austin,2027-03-05\n' > venue.csv
 expect_exit 0 "$PROGRAM" venue.csv
 expect_text out '1 show in 1 city'
 
+ln -s venue.csv latest.csv
+expect_exit 2 "$PROGRAM" venue.csv latest.csv
+expect_text err 'latest.csv is given twice'
+
 expect_exit 2 "$PROGRAM" missing
 expect_text err 'no such file or folder'
 
