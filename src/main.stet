@@ -45,13 +45,17 @@ fn read_text(file: cli.File) -> Text {
 
 // A feed is named after its file. If two would get one name, all go by their whole paths.
 fn read_feeds(files: [cli.File]) -> List<Feed> {
-  namesakes = files.group_by(file => stem_of(file.text()))
-  for _, group in namesakes { refuse_repeats(group) }
-  is_clear = namesakes.size == files.size
+  for _, group in files.group_by(file => size_of(file)) { refuse_repeats(group) }
+  is_clear = Set.of(files.map(file => stem_of(file.text()))).size == files.size
   files.map(file => Feed {
     name: if is_clear { stem_of(file.text()) } else { file.text() },
     text: read_text(file),
   })
+}
+
+// A file that can't be looked at is reported when it's read.
+fn size_of(file: cli.File) -> Int? {
+  (io.stat(file.path()) catch _ { none })?.size
 }
 
 fn stem_of(path: Str) -> Text {
