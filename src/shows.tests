@@ -117,5 +117,6 @@ test "sets that only their titles tell apart stay apart" {
 
 test "a title that only looks marked adds no second show" {
   expect split_of(["a | Muse: Never Too Late", "b | Muse | 19:00"]) == "1+2"
+  expect split_of(["a | Jane Early", "b | Jane Early | 22:00"]) == "1+2"
   expect split_of(["a | Muse (Early/Late Show)", "b | Muse (Early Show)"]) == "1+2"
 }
