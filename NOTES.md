@@ -59,7 +59,7 @@ Matching
   only sold that way isn't counted. A festival's listing without a venue goes the way of that
   festival's other listings.
 - "Early", "late" and "matinee" in titles keep shows apart, and stand in for a missing time. As a
-  name's last word, as in "John Early", one gives way to a clearer mark or a time that it can't fit.
+  name's last word, one gives way to a clearer mark. "Too Late" and "John Early" mark nothing.
 - A listing without a venue may be at any. A show that moves to another venue counts at both.
 - "Portland" joins "Portland, OR" unless another Portland is listed, and then it goes by its venue.
 - A postcode is ignored. "Austin Texas" needs no comma if some listing has Austin.

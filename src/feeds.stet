@@ -210,7 +210,7 @@ fn read_listing(feed: Str, line: Size, row: Row, width: Size, edit ignored: List
     night: at.night,
     start: if is_all_day { none } else { at.start },
     doors: if is_all_day { none } else { at.doors },
-    sitting: sittings.parse(title, at.start),
+    sitting: sittings.parse(title),
     status,
     listed: if is_all_day { [] } else { showtimes_of(at, former) },
     former,

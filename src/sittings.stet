@@ -22,14 +22,14 @@ table phrases(sitting: Sitting) -> Str {
 
 // A title that names several, as "Early & Late Show" does, names none. Nor does "Second
 // show added", which is usually on another night.
-pub fn parse(title: Str, start: Minute? = none) -> Sitting? {
+pub fn parse(title: Str) -> Sitting? {
   segments = bills.segments_of(title).map(segment => names.words_of(segment.replace("/", "&")))
   if segments.any(words => names.has_any_phrase(words, "early and late, set 1 and 2, show added")) {
     return none
   }
 
   named = Sitting.all.filter(each => segments.any(words => is_named(each, words)))
-  hinted = Sitting.all.filter(each => segments.any(words => is_hinted(each, words, start)))
+  hinted = Sitting.all.filter(each => segments.any(words => is_hinted(each, words)))
   [sitting] = (if named.is_empty() { hinted } else { named }) else return none
   sitting
 }
@@ -40,13 +40,12 @@ fn is_named(sitting: Sitting, words: [Text]) -> Bool {
   (words is [word] and word == sitting.name) or names.has_any_phrase(words, phrases(sitting))
 }
 
-// The last word marks "Ana Ruiz Early", but not "Never Too Late", or John Early's show at ten.
-fn is_hinted(sitting: Sitting, words: [Text], start: Minute?) -> Bool {
-  [.., before, last] = words else return false
-  last == sitting.name
-    and before != "too"
-    and not (start is some(minute) and not sitting.allows(minute))
+// The last word marks "Ana Ruiz Early", but not "Never Too Late".
+fn is_hinted(sitting: Sitting, words: [Text]) -> Bool {
+  words.last() == sitting.name and not names.has_any_phrase(words.last_items(2), name_endings)
 }
+
+const name_endings = "too early, too late, john early"
 
 test parse {
   "Ana Ruiz (Early Show)"          => :early
