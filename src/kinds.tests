@@ -34,6 +34,8 @@ test kind {
   "Riverside Festival - Saturday Pass"         => :day_pass
   "Riverside Festival Single Day Ticket"       => :day_pass
   "Sun Fest Saturday Ticket"                   => :festival
+  "Riverside Fest March 15 Day Pass"           => :day_pass
+  "Riverside Festival, Weekend"                => :multi_day_pass
   "Lollapalooza Friday Pass"                   => :day_pass
   "Lollapalooza 1-Day Pass"                    => :day_pass
   "Riverside Festival 3-Day Pass"              => :multi_day_pass
