@@ -142,9 +142,15 @@ test "a label marks an extra, and a garage is for parking, whatever the venue is
 test "a festival's ticket is for one show just if it's for one day" {
   days = each(1..=14)
   ticket = each("Pass", "Wristband", "Tickets", "GA", "General Admission", "Ticket 2027")
-  festival = each("Riverside Festival ", "Riverside Fest 2027 - ", "Riverside Fest Weekend 2: ")
+  festival = each(
+    "Riverside Festival ",
+    "Riverside Fest, ",
+    "Riverside Fest 2027 - ",
+    "Riverside Fest Weekend 2: ",
+  )
   span = each("{days}-Day", "{days} Day", "{days}DAY", days.with_noun("Day", "Days"))
   expect kind("{festival}{span} {ticket}").is_admission() == (days == 1)
-  expect kind("{festival}{each("Day {days}", "Friday")} {ticket}").is_admission()
+  expect kind("{festival}{each("Day {days}", "Friday", "March {days} Day")} {ticket}")
+    .is_admission()
   expect not kind("{festival}Friday & Saturday {ticket}").is_admission()
 }
