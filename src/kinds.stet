@@ -31,7 +31,7 @@ const upgrades = """
   """
 
 const several = "two three four five six seven eight nine ten multi both"
-const one_day = "1 day, 1day, one day, single day, day pass, day passes, day ticket"
+const one_day = "1 day, 1day, one day, single day, day pass, day passes, day ticket, day wristband"
 const passes = "pass, passes, wristband, wristbands"
 const tickets = "ticket, tickets, ga, admission"
 
@@ -51,7 +51,13 @@ pub fn kind_of(title: Str, label: Str, venue: Str, is_festival: Bool) -> Kind {
 
 // "Park + Ride" and "Park-n-Ride" have the same words as "Park & Ride". A comma is an "and" too.
 fn words_in(text: Str) -> List<Text> {
-  names.words_of(text.replace("+", "&").replace(",", "&").replace("@", " at "))
+  // Only its hyphen shows that the number in "June 3-Day Pass" is no date, so that's one word.
+  var marked = text.lower_ascii()
+  if marked.contains("-day") {
+    for count in 2..=9 { marked = marked.replace("{count}-day", "{count}day") }
+  }
+
+  names.words_of(marked.replace("+", "&").replace(",", "&").replace("@", " at "))
     .map(word => if word == "n" { "and" } else { copy word })
 }
 
@@ -157,7 +163,8 @@ fn sells_several_days(words: [Text], is_festival: Bool) -> Bool {
         or (is_festival and not rest.is_empty())
         or words.get(at - 1) is some("all" | "both")
     } else {
-      is_festival and (at == 0 or bills.names_festival([copy words[at - 1]]))
+      before = words[..at].filter(each => each != "and")
+      is_festival and (before.is_empty() or bills.names_festival(before.last_items(1)))
     }
 
     if is_sure and is_only_ticket(rest) { return true }
@@ -173,10 +180,11 @@ fn is_only_ticket(words: [Text]) -> Bool {
   )
 }
 
-// As "3 day", "3day", "two nights" and "all days" do.
+// As "3 day", "3day", "two nights" and "all days" do, and "March 15 day" doesn't.
 fn ends_in_several_days(words: [Text]) -> Bool {
   match words {
     [.., "all", "days"] => true
+    [.., month, _, "day" | "night"] if when.month_of(month) is not none => false
     [.., count, "day" | "days" | "night" | "nights"] => is_several(count)
     [.., last] => last.strip_suffix("day") is some(count) and is_several(count)
     [] => false

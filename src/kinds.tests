@@ -36,6 +36,7 @@ test kind {
   "Sun Fest Saturday Ticket"                   => :festival
   "Riverside Fest March 15 Day Pass"           => :day_pass
   "Riverside Festival, Weekend"                => :multi_day_pass
+  "Riverside Fest June 3-Day Pass"             => :multi_day_pass
   "Lollapalooza Friday Pass"                   => :day_pass
   "Lollapalooza 1-Day Pass"                    => :day_pass
   "Riverside Festival 3-Day Pass"              => :multi_day_pass
