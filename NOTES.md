@@ -1,6 +1,24 @@
 # Notes
 
 ## Open questions
+- **May a vaguer listing join two that aren't alike?** Taken to be yes, which is right for "Austin
+  Symphony with Yo-Yo Ma", "Dvorak with Yo-Yo Ma" and "Yo-Yo Ma". But "Luna Vega" also makes one show
+  of "Muse w/ Luna Vega" at 7:00 and "Iron Owls w/ Luna Vega" at 8:30. If those are further apart, a
+  notice for Muse with no time moves or cancels both. And a row with no venue joins one title at St
+  Mary's Church and St David's Church. Saying no would count the symphony twice.
+- **Are "Summer Series: Muse" and "Summer Series: Iron Owls" one show,** at one venue and time? Taken
+  to be so, as "Muse: Drones" and "Muse: Album Release" are. A list of series would tell them apart.
+- **Does a word in a remark count?** Taken to be yes, unless the remark ends in "available". So "Muse
+  (parking not included)", "(VIP sold out)" and "(no admission under 18)" are extras, and "(support
+  act cancelled)" cancels the show. Each loses a concert. Sparing them could count a real extra.
+- **Is a row that says "postponed" and gives an old date going ahead?** Taken to be yes, on its own
+  date, unless its new date is "TBA". That counts a show that has been put off a second time.
+- **Which night is "March 5, Doors 11pm / Show 12:30am"?** Taken to be the 4th, as for any show
+  before 05:00. If the feed meant the doors' date, it counts beside other feeds' listings on the 5th.
+- **Are "London, UK" and "London, England" one city?** Only if they name a venue in the same words.
+  Otherwise a concert that's listed in both counts twice. A list of countries would settle it.
+- **Is "+00:00" a time in UTC?** Taken to be local, as in London's winter. Only "Z" is refused, so a
+  feed that writes UTC this way has its shows at the wrong times.
 - **Can a listing that gives both its doors and its show time take another's show time?** Taken to
   be no. "Doors 6pm / Show 8pm" and "Doors 8pm / Show 10pm" are an early and a late show, even from
   two feeds, since rule 3 comes first.
@@ -9,7 +27,8 @@
   two shows at 10pm. That counts one too many if the venue's 7pm row was only stale.
 - **Are "5th, moved to the 6th" and "6th, moved to the 7th" one show or two?** Taken to be one show
   that moved twice, though it could be a run of two nights that slipped by a day. The same goes for
-  two times on one night.
+  two times on one night, so "7pm, moved to 9pm" and "9pm, moved to 11pm" lose an early show unless
+  titles mark it. If a feed also lists both old times they count as two, but both are printed at 11pm.
 - **Does a notice about a festival go for its concerts, or the other way round?** Taken to be no. A
   canceled festival's concerts count until they're called off too, and a festival whose only listed
   concert is canceled counts as no show.
@@ -63,6 +82,9 @@ Matching
 - A listing without a venue may be at any. A show that moves to another venue counts at both.
 - "Portland" joins "Portland, OR" unless another Portland is listed, and then it goes by its venue.
 - A postcode is ignored. "Austin Texas" needs no comma if some listing has Austin.
+- "Parking Lot" begins a name only after "the", or before a plural or a word such as "party". "Free
+  parking" has to begin its phrase, since Home Free is a band.
+- A festival's orchestra or choir is an act, and not the festival.
 - A remark that ends in "available" doesn't make a listing a festival pass either. It never names
   the headliner, but an act that it names is on the bill.
 - A feed's `type` can mark a listing as an extra, but can't make an extra a concert. A `type` of
@@ -83,7 +105,8 @@ Postponements
   listing has the new date. So does "postponed" beside an old date, unless the new one is "TBA".
 - In a title or a status, a new time needs "at" and an am or pm: "moved to April 2 at 10pm".
 - A notice without a time applies to every performance that it could mean.
-- A support act that cancels doesn't cancel the show, but its new date moves the show.
+- A support act that cancels doesn't cancel the show, but its new date moves the show. An act after
+  "with", "+" or "special guest" is support, even in "Drones Tour with Muse".
 - A moved show keeps its time unless the notice gives another, and fits just that performance.
 - A listing that fits two performances stays if either stays. If both move, it goes to the later date.
 - A notice that gives its old date but not its old time may be for that night's only performance,
