@@ -6,25 +6,13 @@
   of "Muse w/ Luna Vega" at 7:00 and "Iron Owls w/ Luna Vega" at 8:30. If those are further apart, a
   notice for Muse with no time moves or cancels both. And a row with no venue joins one title at St
   Mary's Church and St David's Church. Saying no would count the symphony twice.
-- **Are "Summer Series: Muse" and "Summer Series: Iron Owls" one show,** at one venue and time? Taken
-  to be so, as "Muse: Drones" and "Muse: Album Release" are. A list of series would tell them apart.
 - **Does a word in a remark count?** Taken to be yes, unless the remark ends in "available". So "Muse
   (parking not included)", "(VIP sold out)" and "(no admission under 18)" are extras, and "(support
   act cancelled)" cancels the show. Each loses a concert. Sparing them could count a real extra.
-- **Is a row that says "postponed" and gives an old date going ahead?** Taken to be yes, on its own
-  date, unless its new date is "TBA". That counts a show that has been put off a second time.
 - **Which night is "March 5, Doors 11pm / Show 12:30am"?** Taken to be the 4th, as for any show
   before 05:00. If the feed meant the doors' date, it counts beside other feeds' listings on the 5th.
 - **Are "London, UK" and "London, England" one city?** Only if they name a venue in the same words.
   Otherwise a concert that's listed in both counts twice. A list of countries would settle it.
-- **Is "+00:00" a time in UTC?** Taken to be local, as in London's winter. Only "Z" is refused, so a
-  feed that writes UTC this way has its shows at the wrong times.
-- **Can a listing that gives both its doors and its show time take another's show time?** Taken to
-  be no. "Doors 6pm / Show 8pm" and "Doors 8pm / Show 10pm" are an early and a late show, even from
-  two feeds, since rule 3 comes first.
-- **Can another feed's notice join two sets that one feed lists?** Taken to be no, as rule 3 comes
-  first. If the venue lists 7pm and 10pm, and a promoter says that 7pm has moved to 10pm, there are
-  two shows at 10pm. That counts one too many if the venue's 7pm row was only stale.
 - **Are "5th, moved to the 6th" and "6th, moved to the 7th" one show or two?** Taken to be one show
   that moved twice, though it could be a run of two nights that slipped by a day. The same goes for
   two times on one night, so "7pm, moved to 9pm" and "9pm, moved to 11pm" lose an early show unless
@@ -45,7 +33,7 @@
 
 ## Other rules
 Reading
-- A feed's dates and times are local to the venue.
+- A feed's dates and times are local to the venue, even with "+00:00".
 - Cells may be separated by commas, semicolons, tabs or bars.
 - A row is skipped if it has no title, city or readable date, or more cells than the header.
 - A time, price or second date that can't be read is reported, and the row is used without it.
@@ -54,7 +42,8 @@ Reading
 - 03/05/2027 and times in UTC are refused as dates, since they don't say which night is meant.
 - A time in a title is guessed like one in the time column, but says nothing of the feed's clock. A
   `doors` column does, and so does a skipped row, unless it has too many cells.
-- A bare time that begins a title is a name, as in "2PM: World Tour". "7pm Show: Muse" has a time. in the morning, and "10h30" is guessed as "10:30" is.
+- A bare time that begins a title is a name, as in "2PM: World Tour". "7pm Show: Muse" has a time.
+- "8h30" is in the morning, and "10h30" is guessed as "10:30" is.
 - A range whose end has an am or pm needs no guess, so "10:00 - 11:30am" starts in the morning.
   It's taken to last twelve hours at most.
 - A show before 05:00 belongs to the night before. Midnight in the time column ends its own date,
@@ -68,6 +57,9 @@ Matching
   between two words is "and". Both signs in "Bada$$" count, but not the $ in "US$20" or the N in
   "T.N.T.". Titles are printed as the feeds wrote them.
 - A support act's listing joins the headliner's only if some listing names both.
+- A vaguer listing may join two bills at one venue that start within 90 minutes, as "Yo-Yo Ma" joins
+  "Austin Symphony with Yo-Yo Ma" and "Dvorak with Yo-Yo Ma".
+- "Summer Series: Muse" and "Summer Series: Iron Owls" at one venue and time are one show.
 - Two plain times over 90 minutes apart are two shows.
 - A feed that lists one act twice, over 60 minutes apart, means two shows. That goes by the times in
   its own rows, old or new, unless the two rows agree on one of them.
@@ -94,6 +86,7 @@ Doors
 - They're read from the time, from a `doors` column, or from a title that has the listing's only
   time. Doors that can't be read, or aren't before the show, are ignored if there's a show time.
 - A row whose time is only the doors takes a later time in its own date or title as its show's.
+- A listing with both its doors and its show time never takes another's time.
 - If a listing could take several show times, it takes the first that joins no two performances. One
   that's given with its doors comes before any other.
 - If one listing has to keep its time, so do the others at that time that could be the same show.
@@ -108,6 +101,8 @@ Postponements
 - A support act that cancels doesn't cancel the show, but its new date moves the show. An act after
   "with", "+" or "special guest" is support, even in "Drones Tour with Muse".
 - A moved show keeps its time unless the notice gives another, and fits just that performance.
+- Another feed's notice never joins two sets that one feed lists, even if it gives them one time.
+- A canceled festival's concerts count until they're called off too.
 - A listing that fits two performances stays if either stays. If both move, it goes to the later date.
 - A notice that gives its old date but not its old time may be for that night's only performance,
   whatever its time, unless its own feed still lists that as going ahead.

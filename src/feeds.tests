@@ -184,6 +184,10 @@ test "a row that says that it has moved isn't quietly counted on its old date" {
   expect fate_of("Muse", "postponed", "TBA", "2027-02-05") == "postponed 2027-03-05 20:00"
 }
 
+test "a row that says that it's postponed and gives its old date is going ahead" {
+  expect fate_of("Muse", "postponed", "", "2027-02-05") == "on 2027-03-05 20:00"
+}
+
 test "a new venue isn't taken for a date" {
   venue = each("the 9:30 Club", "40 Watt", "3TEN", "May Hall")
   expect fate_of("Muse", "moved to {venue}") == "on 2027-03-05 20:00"

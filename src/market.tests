@@ -74,3 +74,27 @@ test "two sets get their own rows, however and wherever their titles name them" 
   expect merged([titled[0], titled[1]]).words().list().sorted() == ["1", "2"]
   expect merged([titled[0], titled[1], "b | {act} | 19:00", "c | {act} | 22:00"]) == "1+3 2+4"
 }
+
+test "a vaguer listing joins two bills that start within 90 minutes" {
+  symphony = "a | Austin Symphony with Yo-Yo Ma"
+  (dvorak, soloist) = ("b | Dvorak with Yo-Yo Ma", "c | Yo-Yo Ma")
+  expect merged(["{symphony} | 19:00", "{dvorak} | {each("19:00", "20:30", "")}", soloist])
+    == "1+2+3"
+  expect merged([
+    "{symphony} | 14:00",
+    "{symphony} | 20:00",
+    "{dvorak} | 14:00",
+    "{dvorak} | 20:00",
+    soloist,
+  ]) == "1+3 2+4 5:undecided"
+}
+
+test "a series at one venue and time is one show" {
+  expect merged(["a | Summer Series: Muse | 20:00", "b | Summer Series: Iron Owls | 20:00"])
+    == "1+2"
+}
+
+test "a canceled festival's concerts still count" {
+  rows: List<Str> = ["a | Riverside Fest CANCELED", "b | Riverside Fest: Muse | 20:00"]
+  expect merge(samples.night_of(rows)).shows.map(show => show.status) == [:on]
+}

@@ -11,6 +11,7 @@ test stamp {
   "5 Sept 2027"               => "2027-09-05"
   "2027-03-05 8:30 PM"        => "2027-03-05 20:30"
   "2027-03-05T20:00:00-06:00" => "2027-03-05 20:00"
+  "2027-03-05T20:00:00+00:00" => "2027-03-05 20:00"
   "2027-03-05T10:30"          => "2027-03-05 10:30"
   "2027-03-05T00:00:00"       => "2027-03-05"
   "2027-03-06T00:30"          => "2027-03-05 00:30"
