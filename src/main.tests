@@ -294,3 +294,30 @@ test "a name that's written with a sign or an N is the same act" with scenarios 
     """
   expect_rows("listings", [("a.csv", a), ("b.csv", b)], expected)
 }
+
+test "a remark on parking, age, what's sold out or the support act loses no concert"
+    with scenarios {
+  venue = """
+    title,venue,city,date,time,status
+    Muse (parking not included),Mohawk,Austin,2027-03-01,8pm,
+    Muse (VIP sold out),Mohawk,Austin,2027-03-02,8pm,
+    Muse (no admission under 18),Mohawk,Austin,2027-03-03,8pm,
+    Muse (support act cancelled),Mohawk,Austin,2027-03-04,8pm,
+    Muse VIP Package (sold out),Mohawk,Austin,2027-03-05,8pm,
+    Muse (ticket not included),Mohawk,Austin,2027-03-06,8pm,
+    Muse Meet & Greet (parking not included),Mohawk,Austin,2027-03-07,8pm,
+    CANCELED: Muse (opener canceled),Mohawk,Austin,2027-03-08,8pm,
+    """
+  expected = """
+    feed,line,outcome,show,night,time,city,venue,title
+    venue,2,counted,1,2027-03-01,20:00,Austin,Mohawk,Muse (parking not included)
+    venue,3,counted,2,2027-03-02,20:00,Austin,Mohawk,Muse (VIP sold out)
+    venue,4,counted,3,2027-03-03,20:00,Austin,Mohawk,Muse (no admission under 18)
+    venue,5,counted,4,2027-03-04,20:00,Austin,Mohawk,Muse (support act cancelled)
+    venue,6,upgrade,,2027-03-05,20:00,Austin,Mohawk,Muse VIP Package (sold out)
+    venue,7,upgrade,,2027-03-06,20:00,Austin,Mohawk,Muse (ticket not included)
+    venue,8,upgrade,,2027-03-07,20:00,Austin,Mohawk,Muse Meet & Greet (parking not included)
+    venue,9,canceled,5,2027-03-08,20:00,Austin,Mohawk,CANCELED: Muse (opener canceled)
+    """
+  expect_rows("listings", [("venue.csv", venue)], expected)
+}
