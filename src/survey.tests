@@ -254,6 +254,62 @@ test "a remark on what's available changes nothing about a listing" (rows: List<
   expect outcomes_of(remarked) == outcomes_of(rows.map(row => copy row.headline.title))
 }
 
+// What becomes of a listing, beside another feed's that has no remark.
+fn fate_beside(title: Str, plain: Str) -> List<Text> {
+  found = of([night_feed("a", ["{title},8pm"]), night_feed("b", ["{plain},8pm"])]).market
+  found.shows.map(
+    show => "{show.status.name} {show.listings.map(each => each.kind.name).join("+")}"
+  ) + found.set_aside.map(each => copy each.listing.kind.label)
+}
+
+// Every remark that README.md says marks nothing, as it would follow a title.
+fn harmless_remarks() -> List<Text> {
+  var found = extra_words().flat_map(word => ["({word} sold out)", "[{word} SOLD OUT!]"])
+  caveats: List<Text> = [
+    "parking not included",
+    "Does Not Include Parking",
+    "no admission under 18",
+  ]
+  notices = ["support", "Support Act", "opener", "the opening act"].flat_map(act => [
+    "{act} canceled",
+    "{act} CANCELLED",
+    "{act} is postponed",
+    "canceled {act}",
+  ])
+  for remark in caveats + notices { found.extend(["({remark})", "- {remark}", "| {remark}"]) }
+  found + caveats + ["(sold out)", "(3-day passes sold out)", "(VIP sold out) (opener canceled)"]
+}
+
+test "a harmless remark leaves a listing's kind, its show and its status as they were" {
+  plain = each(Headline.all).title
+  for title in ["{plain}", "CANCELED: {plain}", "{plain} VIP Package"] {
+    expected = fate_beside(title, plain)
+    for remark in harmless_remarks() {
+      // Words that run on from a name with no letters, or from "Suites", would be part of it.
+      if remark.bytes[0].is_letter() and plain is "!!!" | "Muse - Suites" { continue }
+      expect (remark, fate_beside("{title} {remark}", plain)) == (remark, expected)
+    }
+  }
+}
+
+test "words that only look like a harmless remark still mark the listing" {
+  upgrade = each(
+    "Muse - VIP sold out",
+    "(VIP sold out) Muse",
+    "Muse (VIP) sold out",
+    "Muse (VIP - sold out)",
+    "Muse (no admission)",
+    "Muse (does not include admission)",
+  )
+  expect fate_beside(upgrade, "Muse") == ["on concert", "upgrade"]
+  canceled = each("Muse (show and support canceled)", "Muse (canceled - was sold out)")
+  expect fate_beside(canceled, "Muse") == ["canceled concert+concert"]
+}
+
+test "a set that has sold out is still the early or the late one" {
+  expect outcomes_of(["Muse (Early Show Sold Out)", "Muse (Late Show Sold Out)"]) == ["2", "3"]
+}
+
 type Wait = Int where 1 <= it <= 6  // From the doors to the show, in half hours.
 type Telling = show | both | doors | doors_unmarked
 
