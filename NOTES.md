@@ -6,9 +6,6 @@
   of "Muse w/ Luna Vega" at 7:00 and "Iron Owls w/ Luna Vega" at 8:30. If those are further apart, a
   notice for Muse with no time moves or cancels both. And a row with no venue joins one title at St
   Mary's Church and St David's Church. Saying no would count the symphony twice.
-- **Does a word in a remark count?** Taken to be yes, unless the remark ends in "available". So "Muse
-  (parking not included)", "(VIP sold out)" and "(no admission under 18)" are extras, and "(support
-  act cancelled)" cancels the show. Each loses a concert. Sparing them could count a real extra.
 - **Which night is "March 5, Doors 11pm / Show 12:30am"?** Taken to be the 4th, as for any show
   before 05:00. If the feed meant the doors' date, it counts beside other feeds' listings on the 5th.
 - **Are "London, UK" and "London, England" one city?** Only if they name a venue in the same words.
@@ -23,7 +20,8 @@
 
 ## Rules that must always hold
 1. A listing belongs to at most one show, and no listing goes missing from the account.
-2. A parking pass or an upgrade never counts as a show, and never sets a show's price.
+2. A parking pass or an upgrade never counts as a show, whatever remark follows it, and never sets
+   a show's price.
 3. An early and a late performance stay separate, even when a listing without a time resembles both,
    and whatever their doors.
 4. The order of the feeds, and of their rows, never changes the totals.
@@ -77,8 +75,10 @@ Matching
 - "Parking Lot" begins a name only after "the", or before a plural or a word such as "party". "Free
   parking" has to begin its phrase, since Home Free is a band.
 - A festival's orchestra or choir is an act, and not the festival.
-- A remark that ends in "available" doesn't make a listing a festival pass either. It never names
-  the headliner, but an act that it names is on the bill.
+- A remark that ends in "available" or "sold out" doesn't make a listing a festival pass either. It
+  never names the headliner, but an act that it names is on the bill. A time, a mark or a notice in
+  it still counts, as in "(Late Show Sold Out)" and "(canceled, refunds available)".
+- A dash or a colon ends a part even inside brackets, so "Muse (VIP - sold out)" is an upgrade.
 - A feed's `type` can mark a listing as an extra, but can't make an extra a concert. A `type` of
   "suite" marks an upgrade.
 

@@ -69,26 +69,61 @@ const note_words =
   "early late show set performance night day doors pm am over pass passes only live"
 
 // Splits a title at its dashes, colons and brackets.
-pub fn segments_of(title: Str) -> List<Text> {
+pub fn segments_of(title: Str) -> List<Text> { parts_of(title).map(part => copy part.text) }
+
+data Part { text: Text, is_bracketed: Bool }
+
+fn parts_of(title: Str) -> List<Part> {
   var marked = names.tidy(title)
   for mark in [" - ", " -- ", "–", "—", ": ", "•", "·"] { marked = marked.replace(mark, "|") }
-  marked.split_in(brackets).filter(part => not part.is_blank()).map(part => copy part.trim())
+  var parts = List<Part>(), at = 0, depth = 0
+  for text in marked.split_in(part_ends) {
+    if not text.is_blank() {
+      parts.push(Part { text: text.trim(), is_bracketed: depth > 0 })
+    }
+
+    at += text.size + 1
+    if marked.get(at - 1) is some('(' | '[') { depth += 1 }
+    if marked.get(at - 1) is some(')' | ']') and depth > 0 { depth -= 1 }
+  }
+
+  parts
 }
 
-const brackets = ascii_set("|()[]*")
+const part_ends = ascii_set("|()[]*")
 
-// A later segment that ends in "available" is an offer, as in "Muse (parking available)". It's only
-// a remark, and the other segments say what's being sold.
+// A later segment is an offer in "Muse (parking available)" and "Muse (VIP sold out)". It's only a
+// remark, and the other segments say what's being sold. One that calls off the support is neither.
 pub data Segments { subject: List<Text> = [], offers: List<Text> = [] }
 
 pub fn Segments.new(title: Str) -> Segments {
   var found = Segments {}
-  for at, segment in take segments_of(title) {
-    is_offer = at > 0 and names.words_of(segment).last() == "available"
-    if is_offer { found.offers.push(segment) } else { found.subject.push(segment) }
+  for at, part in take parts_of(title) {
+    words: List<Text> = if at > 0 { names.words_of(part.text) } else { [] }
+    if words is [.., "available"] or (part.is_bracketed and words is [.., "sold", "out"]) {
+      found.offers.push(part.text)
+    } else if not notices.is_about_support(words) {
+      found.subject.push(part.text)
+    }
   }
 
   found
+}
+
+// These only say what a ticket leaves out, or who may come, wherever they stand.
+const caveats: [Str; 3] = ["parking not included", "does not include parking", "no admission under"]
+
+pub fn without_caveats(take words: List<Text>) -> List<Text> {
+  for caveat in caveats {
+    while names.find_phrase(words, caveat) is some(at) {
+      end = at + caveat.words().count()
+      has_age =
+        caveat.ends_with("under") and words.get(end) is some(age) and age.bytes[0].is_digit()
+      words.remove_range(at, end + Int(has_age))
+    }
+  }
+
+  words
 }
 
 // `support` is the feed's own list of support acts, and may be empty.
@@ -169,7 +204,7 @@ fn units_of(segments: [Text]) -> List<Unit> {
 fn words_in(segment: Str) -> List<Text> {
   var text = segment.replace("w/", " with ").replace("W/", " with ").replace("@", " at ")
   for mark in ["+", ",", "/", ";"] { text = text.replace(mark, " and ") }
-  names.act_words_of(text)
+  without_caveats(names.act_words_of(text))
 }
 
 fn without_credits(words: [Text]) -> [Text] {

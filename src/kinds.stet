@@ -57,8 +57,8 @@ fn words_in(text: Str) -> List<Text> {
     for count in 2..=9 { marked = marked.replace("{count}-day", "{count}day") }
   }
 
-  names.words_of(marked.replace("+", "&").replace(",", "&").replace("@", " at "))
-    .map(word => if word == "n" { "and" } else { copy word })
+  words = names.words_of(marked.replace("+", "&").replace(",", "&").replace("@", " at "))
+  bills.without_caveats(words.map(word => if word == "n" { "and" } else { copy word }))
 }
 
 // "Night Hawks at the VIP Lounge" isn't an upgrade, if that's where they play.

@@ -1,5 +1,6 @@
 // Reads what a title or a status cell says about a show that's off, or on another date.
 import time { Date }
+import ./bills
 import ./names { has_any_phrase }
 import ./when { Stamp }
 
@@ -21,7 +22,7 @@ const max_days_sooner = 31
 
 // `date` is the one that the listing has.
 pub fn parse(title: Str, status: Str, date: Date) -> Notice {
-  text = "{title} {status}"
+  text = "{without_support_notices(title)} {status}"
   words = names.words_of(text)
   origins = words_after(words, arriving)
   targets = words_after(words, leaving) + origins.filter_map(origin => after_origin(origin))
@@ -45,6 +46,23 @@ pub fn parse(title: Str, status: Str, date: Date) -> Notice {
     ),
   }
 }
+
+// The show goes on in "Muse (support act cancelled)".
+fn without_support_notices(title: Str) -> Text {
+  segments = bills.segments_of(title)
+  [first, _, ..] = segments else return copy title
+  ([first] + segments[1..].filter(each => not is_about_support(names.words_of(each)))).join(" ")
+}
+
+// Whether the words say only that the support act is off.
+pub fn is_about_support(words: [Text]) -> Bool {
+  if not words.any(word => says_off(word)) { return false }
+  subject =
+    words.filter(word => not says_off(word) and word is not "the" | "is" | "was" | "has" | "been")
+  subject.join(" ") is "support" | "support act" | "opener" | "opening act"
+}
+
+fn says_off(word: Str) -> Bool { word is "canceled" | "cancelled" | "postponed" }
 
 // "Rescheduled" by itself means that the listing already has the new date.
 fn status_of(words: [Text], is_undated: Bool, has_arrived: Bool) -> Status {
