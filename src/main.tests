@@ -321,3 +321,25 @@ test "a remark on parking, age, what's sold out or the support act loses no conc
     """
   expect_rows("listings", [("venue.csv", venue)], expected)
 }
+
+test "London is one city, however its country is written" with scenarios {
+  a = """
+    title,venue,city,date,time,status
+    Muse,Roundhouse,"London, UK",2027-03-05,8pm,
+    Ana Ruiz,Barbican,"London, United Kingdom",2027-03-07,8pm,
+    """
+  b = """
+    title,venue,city,date,time,status
+    Muse,TBA,"London, England",2027-03-05,8pm,
+    Iron Owls,Koko,"London, England",2027-03-06,8pm,
+    Paper Lanterns,Scala,London,2027-03-08,8pm,
+    """
+  expected = """
+    show,night,time,city,venue,title,genre,price,feeds
+    1,2027-03-05,20:00,London,Roundhouse,Muse,unknown,,a / b
+    2,2027-03-06,20:00,London,Koko,Iron Owls,unknown,,b
+    3,2027-03-07,20:00,London,Barbican,Ana Ruiz,unknown,,a
+    4,2027-03-08,20:00,London,Scala,Paper Lanterns,unknown,,b
+    """
+  expect_rows("shows", [("a.csv", a), ("b.csv", b)], expected)
+}
