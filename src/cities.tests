@@ -55,3 +55,23 @@ test "a city's last word is only a region if what's left is a city that's listed
   expect settled_names(["Port Washington", "Washington", "Miami", "Miami Beach"])
     == "Port Washington; Washington; Miami; Miami Beach"
 }
+
+const british_regions: List<Text> = [
+  "UK", "U.K.", "gb", "United Kingdom", "Great Britain", "England", "SCOTLAND", "Wales",
+  "Northern Ireland",
+]
+
+test "any two ways to say that a town is British are one city, and one abroad is not" {
+  written = each(", _", " _", " (_)", " - _", ", _ NP20 1GA", ", _, UK", ", Gwent, _")
+  city = "Newport{written.replace("_", each(british_regions))}"
+  other = "Newport, {each(british_regions)}"
+  expect settled_names(["{city}/a", "{other}/b", "Newport/c"]) == "Newport; Newport; Newport"
+  expect settled_names(["{city}/a", "Newport/c"]) == "Newport; Newport"
+  expect settled_names(["{city}/a", "Newport, RI/b"]) == "Newport, UK; Newport, RI"
+}
+
+test "a region that only has a British name in it is another" {
+  region = each("Ireland", "New South Wales", "New England")
+  expect settled_names(["Newport, UK/a", "Newport, {region}/b"])
+    == "Newport, UK; Newport, {region.upper_ascii()}"
+}
