@@ -8,8 +8,6 @@
   Mary's Church and St David's Church. Saying no would count the symphony twice.
 - **Which night is "March 5, Doors 11pm / Show 12:30am"?** Taken to be the 4th, as for any show
   before 05:00. If the feed meant the doors' date, it counts beside other feeds' listings on the 5th.
-- **Are "London, UK" and "London, England" one city?** Only if they name a venue in the same words.
-  Otherwise a concert that's listed in both counts twice. A list of countries would settle it.
 - **Are "5th, moved to the 6th" and "6th, moved to the 7th" one show or two?** Taken to be one show
   that moved twice, though it could be a run of two nights that slipped by a day. The same goes for
   two times on one night, so "7pm, moved to 9pm" and "9pm, moved to 11pm" lose an early show unless

@@ -6,7 +6,7 @@ import ./venues { Venue }
 // A city as one listing writes it, and the name of that listing's venue.
 pub data Mention { city: Text, venue: Text }
 
-// `region` is a state's code, or what else follows the name, or empty.
+// `region` is a state's code, or UK, or what else follows the name, or empty.
 data Reading { mention: Mention, name: Text, region: Text }
 
 const states = """
@@ -48,12 +48,22 @@ fn read(mention: Mention, name: Str, after: Str) -> Reading {
   }
 }
 
-// A postcode is no part of a region, and nor is the USA.
+const british: [Str; 8] = [
+  "uk", "gb", "united kingdom", "great britain", "england", "scotland", "wales", "northern ireland",
+]
+
+// Britain is one region, even after a county.
 fn region_of(text: Str) -> Text {
-  words = names.words_of(text.cut(',').0)
-    .filter(word => word is not "us" | "usa" and not word.bytes.any(byte => byte.is_digit()))
-  key = words.join(" ")
+  if text.split(',').any(part => british.has(region_key(part))) { return "UK" }
+  key = region_key(text.cut(',').0)
   if key is "" | "united states" { "" } else { state_code(key) else key.upper_ascii() }
+}
+
+// A postcode is no part of a region, and nor is the USA.
+fn region_key(text: Str) -> Text {
+  names.words_of(text)
+    .filter(word => word is not "us" | "usa" and not word.bytes.any(byte => byte.is_digit()))
+    .join(" ")
 }
 
 const before_region = ascii_set(" (-")
@@ -67,7 +77,8 @@ fn with_hidden_region(reading: Reading, listed: Map<Text, List<Reading>>) -> Rea
     name = words[..size].join(" ")
     split = read(reading.mention, name.trim_chars(before_region), words[size..].join(" "))
     namesakes = listed.get(key_of(split.name)) else continue
-    if is_state(split.region) or namesakes.any(each => each.region == split.region) { return split }
+    is_known = is_state(split.region) or split.region == "UK"
+    if is_known or namesakes.any(each => each.region == split.region) { return split }
   }
 
   reading
@@ -115,7 +126,7 @@ pub fn settle(mentions: [Mention]) -> Map<Mention, Text> {
 // One of the cities that share a name.
 data City { regions: List<Text>, venues: List<Venue>, venue_keys: Set<Text> }
 
-// Two states are two cities. Other regions, such as UK and England, are one if they share a venue.
+// Two states are two cities. Other regions, such as FR and France, are one if they share a venue.
 fn tell_apart(namesakes: [Reading]) -> List<City> {
   var cities = List<City>()
   with_region = namesakes.filter(each => each.region != "").sorted_by(each => copy each.region)
