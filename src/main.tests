@@ -343,3 +343,21 @@ test "London is one city, however its country is written" with scenarios {
     """
   expect_rows("shows", [("a.csv", a), ("b.csv", b)], expected)
 }
+
+test "a show after midnight is on the date of its doors" with scenarios {
+  venue = """
+    title,venue,city,date,time,price
+    DJ Koze,Kingdom,Austin,2027-03-05,Doors 11pm / Show 12:30am,30 USD
+    Iron Owls,Kingdom,Austin,2027-03-13,12:30am,10 USD
+    """
+  promoter = """
+    title,venue,city,date,time,price
+    DJ Koze,Kingdom,Austin,2027-03-05,11pm,25 USD
+    """
+  expected = """
+    show,night,time,city,venue,title,genre,price,feeds
+    1,2027-03-05,00:30,Austin,Kingdom,DJ Koze,unknown,USD 25.00,promoter / venue
+    2,2027-03-12,00:30,Austin,Kingdom,Iron Owls,unknown,USD 10.00,venue
+    """
+  expect_rows("shows", [("venue.csv", venue), ("promoter.csv", promoter)], expected)
+}
