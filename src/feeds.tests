@@ -226,3 +226,37 @@ test "however a new date is announced, it's followed, or else reported" {
   expect fate_of("Muse", notice) == whole
   expect fate_of("Muse ({notice})", "") == whole
 }
+
+// Writes the listing's night, and then each that it has left.
+fn nights_in(headings: Str, cells: Str) -> Text {
+  contents = contents_of("venue,city,{headings}\nMohawk,Austin,{cells}")
+  [listing] = contents.listings else panic("the row is usable")
+  ([listing.night] + listing.former.map(each => each.at.night)).map(night => "{night}").join(" ")
+}
+
+type Evening = Int where 17 * 60 <= it < 24 * 60
+type SmallHours = Int where 24 * 60 < it < 29 * 60
+
+test "a night that runs past midnight keeps its date, wherever its row gives the times" (
+  opens: Evening,
+  starts: SmallHours,
+) {
+  (doors, show) = (when.clock_text(opens), when.clock_text(starts))
+  (headings, cells) = each(
+    ("title,date,time", "Muse,2027-03-05,Doors {doors} / Show {show}"),
+    ("title,date,doors,time", "Muse,2027-03-05,{doors},{show}"),
+    ("title,date", "Muse (Doors {doors} / Show {show}),2027-03-05"),
+    ("title,date,doors", "Muse ({show} show),2027-03-05,{doors}"),
+    ("title,date,time", "Muse,2027-03-05T{doors},Doors {doors} / Show {show}"),
+    // These give the date on which the show itself begins.
+    ("title,date,time", "Muse,2027-03-06,{show}"),
+    ("title,date,time", "Muse,2027-03-06,Doors 00:00 / Show {show}"),
+    ("title,date,doors", "Muse,2027-03-06T{show},{doors}"),
+  )
+  expect nights_in(headings, cells) == "2027-03-05"
+
+  both = "Muse,2027-03-05,Doors {doors} / Show {show}"
+  other = each("2027-04-02", "2027-04-03T{show}")
+  expect nights_in("title,date,time,new date", "{both},{other}") == "2027-04-02 2027-03-05"
+  expect nights_in("title,date,time,old date", "{both},{other}") == "2027-03-05 2027-04-02"
+}
