@@ -6,8 +6,6 @@
   of "Muse w/ Luna Vega" at 7:00 and "Iron Owls w/ Luna Vega" at 8:30. If those are further apart, a
   notice for Muse with no time moves or cancels both. And a row with no venue joins one title at St
   Mary's Church and St David's Church. Saying no would count the symphony twice.
-- **Which night is "March 5, Doors 11pm / Show 12:30am"?** Taken to be the 4th, as for any show
-  before 05:00. If the feed meant the doors' date, it counts beside other feeds' listings on the 5th.
 - **Are "5th, moved to the 6th" and "6th, moved to the 7th" one show or two?** Taken to be one show
   that moved twice, though it could be a run of two nights that slipped by a day. The same goes for
   two times on one night, so "7pm, moved to 9pm" and "9pm, moved to 11pm" lose an early show unless
@@ -44,6 +42,8 @@ Reading
   It's taken to last twelve hours at most.
 - A show before 05:00 belongs to the night before. Midnight in the time column ends its own date,
   and 00:00 in the date column means that there's no time.
+- But if the doors are before midnight and the show is after, the date is the doors', and so is a new
+  or an old date. One that's written with the show's time, as in 2027-03-06T00:30, is the show's.
 - If two feeds' files have the same name, all feeds go by their paths. One file can't be given twice.
 
 Matching

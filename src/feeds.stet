@@ -234,7 +234,7 @@ fn read_schedule(title: Str, row: Row, edit ignored: List<Text>) -> Schedule {
   elsewhere = stamp.times() else times_in_title(title, row.dial)
   given = with_doors_column(read_times(row, edit ignored) else elsewhere, row)
   times = given.map(own => own.with_show(elsewhere))
-  listed = when.night_of(stamp.date, times) else fail bad_date
+  listed = when.night_of(stamp, times) else fail bad_date
 
   notice = notices.parse(title, row.get(:status), stamp.date)
   if notice.has_bad_date { ignored.push("can't read a date in the title or the status") }
@@ -256,7 +256,7 @@ fn read_schedule(title: Str, row: Row, edit ignored: List<Text>) -> Schedule {
 }
 
 fn other_night(other: Stamp, own: Times?, edit ignored: List<Text>) -> When? {
-  night = when.night_of(other.date, times_on(other, own))
+  night = when.night_of(other, times_on(other, own))
   if night is none { ignored.push("can't read the date \"{other.date}\"") }
   night
 }

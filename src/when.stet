@@ -46,10 +46,13 @@ pub data Stamp { date: Date, clock: ClockTime? }
 pub fn Stamp.times(self) -> Times? { Times { start: try @clock } }
 
 // Returns the night that a date and a time fall in, or none if that's before the calendar begins.
-// Midnight itself is taken to end its date, as it does on a poster.
-pub fn night_of(date: Date, times: Times?) -> When? {
+// Midnight itself is taken to end its date, as it does on a poster. If the doors open before
+// midnight the date is theirs, unless it's stamped with a time after midnight.
+pub fn night_of(stamp: Stamp, times: Times?) -> When? {
+  date = stamp.date
   Times { start, doors } = times else return When { night: date, start: none }
-  night = if 0 < start < dawn { try date.plus_days(-1) } else { date }
+  is_doors_date = doors is some(opens) and opens >= dawn and (stamp.clock else opens) >= dawn
+  night = if 0 < start < dawn and not is_doors_date { try date.plus_days(-1) } else { date }
   When { night, start: minute_of_night(start), doors: doors.map(clock => minute_of_night(clock)) }
 }
 

@@ -1,6 +1,6 @@
 fn stamp(text: Str) -> Text {
   found = parse_stamp(text) else return "refused"
-  at = night_of(found.date, found.times()) else return "refused"
+  at = night_of(found, found.times()) else return "refused"
   if at.start is some(start) { "{at.night} {clock_text(start)}" } else { "{at.night}" }
 }
 
@@ -105,7 +105,8 @@ test doors {
 
 test "midnight ends its own date, and sorts after the evening" {
   date = Date.of(2027, 3, 5) else panic("that's a date")
-  expect night_of(date, Times { start: 0 }) == When { night: date, start: 24 * 60 }
+  expect night_of(Stamp { date, clock: none }, Times { start: 0 })
+    == When { night: date, start: 24 * 60 }
 }
 
 test "every date and time that's printed reads back" (date: Date, start: Minute) {
