@@ -361,3 +361,24 @@ test "a show after midnight is on the date of its doors" with scenarios {
     """
   expect_rows("shows", [("venue.csv", venue), ("promoter.csv", promoter)], expected)
 }
+
+test "a festival's day counts if its only listed concert is canceled" with scenarios {
+  fest = """
+    title,venue,city,date,time,status
+    Trinity Fest Saturday,Zilker Park,Austin,2027-03-13,12pm,
+    Trinity Fest Sunday,Zilker Park,Austin,2027-03-14,12pm,
+    """
+  band = """
+    title,venue,city,date,time,status
+    Muse,Zilker Park,Austin,2027-03-13,8pm,canceled
+    Iron Owls,Zilker Park,Austin,2027-03-14,8pm,
+    """
+  expected = """
+    feed,line,outcome,show,night,time,city,venue,title
+    band,2,canceled,2,2027-03-13,20:00,Austin,Zilker Park,Muse
+    band,3,counted,3,2027-03-14,20:00,Austin,Zilker Park,Iron Owls
+    fest,2,counted,1,2027-03-13,12:00,Austin,Zilker Park,Trinity Fest Saturday
+    fest,3,festival day with its own concerts,,2027-03-14,12:00,Austin,Zilker Park,Trinity Fest Sunday
+    """
+  expect_rows("listings", [("fest.csv", fest), ("band.csv", band)], expected)
+}
