@@ -98,3 +98,34 @@ test "a canceled festival's concerts still count" {
   rows: List<Str> = ["a | Riverside Fest CANCELED", "b | Riverside Fest: Muse | 20:00"]
   expect merge(samples.night_of(rows)).shows.map(show => show.status) == [:on]
 }
+
+test "a festival's day counts just if no concert goes ahead there, whatever the two are called" {
+  (day, concert) = each(
+    ("Riverside Fest | 12:00", "Muse w/ Luna Vega"),
+    ("Riverside Fest - Friday Pass", "Riverside Fest: Muse w/ Luna Vega"),
+    ("Lollapalooza Friday Pass", "Lollapalooza: Muse w/ Luna Vega"),
+  )
+  (notice, is_off) = each(
+    ("Muse CANCELED", true),
+    ("Muse (postponed) | 20:00 | TBA", true),
+    ("Luna Vega CANCELED", false),
+    ("Muse CANCELED | 20:00 | Antone's", false),
+  )
+  found = merge(samples.night_of(["a | {day}", "b | {concert} | 20:00", "c | {notice}"]))
+  counted = found.shows.filter(show => show.status == :on)
+  expect counted.map(show => show.listings.any(listing => listing.line == 1)) == [is_off]
+}
+
+test "a concert stands in for the day, though only an undecided listing says where it is" {
+  expect merged([
+    "a | Riverside Fest",
+    "b | Muse | 19:00 | TBA",
+    "b | Muse | 22:00 | TBA",
+    "c | Muse",
+  ]) == "2 3 1:festival_cover 4:undecided"
+}
+
+test "a festival that isn't called one can still be called off" {
+  rows: List<Str> = ["a | Lollapalooza Friday Pass", "b | Lollapalooza CANCELED"]
+  expect merge(samples.night_of(rows)).shows.map(show => show.status) == [:canceled]
+}

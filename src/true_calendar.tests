@@ -77,12 +77,14 @@ table Ticket | title: Str                           | time: Str {
   low        | "Low at Riverside Fest"              | "20:30"
 }
 
+// `notice` is what a concert's row says of that concert. The festival itself always goes ahead.
 data FestivalRow {
   source: Source,
   ticket: Ticket,
   town: Town,
   is_saturday: Bool,
   hides_venue: Bool,
+  notice: Status,
   price: Dollars?,
 }
 
@@ -180,12 +182,22 @@ fn written_booking(booking: Booking) -> List<Written> {
   found
 }
 
+// What has become of one of that day's concerts, if it's listed. Any feed can call it off.
+fn fate_of(concert: Ticket, row: FestivalRow, all: [FestivalRow]) -> Status? {
+  all
+    .filter(
+      other => (other.ticket, other.town, other.is_saturday) == (concert, row.town, row.is_saturday)
+    )
+    .map(other => other.notice)
+    .max_by(notice => Int(notice))
+}
+
 fn written_festival(row: FestivalRow, all: [FestivalRow]) -> Written {
   day = 5 + Int(row.is_saturday)
-  has_concerts = all.any(
-    other => other.ticket is :owls | :low
-      and (other.town, other.is_saturday) == (row.town, row.is_saturday)
-  )
+  has_concerts = [Ticket.owls, :low].any(concert => fate_of(concert, row, all) == Status.on)
+  is_concert = row.ticket is :owls | :low
+  status = if is_concert and fate_of(row.ticket, row, all) is some(fate) { fate } else { Status.on }
+  notice = if is_concert { row.notice.name } else { "" }
 
   name: Str? = match row.ticket {
     :day | :day_pass => if has_concerts { none } else { "festival" }
@@ -208,9 +220,9 @@ fn written_festival(row: FestivalRow, all: [FestivalRow]) -> Written {
 
   Written {
     source: row.source,
-    cells: "{row.ticket.title},{venue},{row.town.name},{row.ticket.time},{date_text(day)},,,",
+    cells: "{row.ticket.title},{venue},{row.town.name},{row.ticket.time},{date_text(day)},,,{notice}",
     price: row.price,
-    show: name.map(each => TrueShow { name: each, town: row.town, day, status: :on }),
+    show: name.map(each => TrueShow { name: each, town: row.town, day, status }),
   }
 }
 
