@@ -10,9 +10,6 @@
   that moved twice, though it could be a run of two nights that slipped by a day. The same goes for
   two times on one night, so "7pm, moved to 9pm" and "9pm, moved to 11pm" lose an early show unless
   titles mark it. If a feed also lists both old times they count as two, but both are printed at 11pm.
-- **Does a notice about a festival go for its concerts, or the other way round?** Taken to be no. A
-  canceled festival's concerts count until they're called off too, and a festival whose only listed
-  concert is canceled counts as no show.
 
 ## Rules that must always hold
 1. A listing belongs to at most one show, and no listing goes missing from the account.
@@ -61,10 +58,12 @@ Matching
   its own rows, old or new, unless the two rows agree on one of them.
 - A listing without a time that fits an early and a late show joins neither. It adds no show, and
   its feed gets no credit for one.
-- Each day of a festival that's listed is one show, unless concerts are listed at its venue that
+- Each day of a festival that's listed is one show, unless concerts go ahead at its venue that
   day, which are then counted in its place. A pass for several days never is, so a festival that's
   only sold that way isn't counted. A festival's listing without a venue goes the way of that
   festival's other listings.
+- A day's pass isn't the same show as a concert at its venue that names another act, so a notice for
+  "Lollapalooza: Muse" isn't one for "Lollapalooza Friday Pass".
 - "Early", "late" and "matinee" in titles keep shows apart, and stand in for a missing time. As a
   name's last word, one gives way to a clearer mark. "Too Late" and "John Early" mark nothing.
 - A listing without a venue may be at any. A show that moves to another venue counts at both.

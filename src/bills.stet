@@ -337,6 +337,10 @@ pub fn Bill.has_headliner_of(self, other: Bill) -> Bool {
   other.headliner.any(headliner => @acts.any(act => act.is_same(headliner)))
 }
 
+pub fn Bill.has_all_acts_of(self, other: Bill) -> Bool {
+  other.acts.all(theirs => @acts.any(act => act.is_same(theirs)))
+}
+
 // Whether this is only the listing of an act that opens for the other's headliner.
 pub fn Bill.opens_for(self, other: Bill) -> Bool {
   other.has_headliner_of(self)

@@ -20,7 +20,21 @@ pub fn tell_apart(a: Listing, b: Listing) -> Bool {
 pub fn clash(a: Listing, b: Listing) -> Bool {
   claim result == (rules_out_joining(a, b) or rules_out_joining(b, a))
 
-  times_clash(a, b) or sittings_clash(a, b) or venues_clash(a, b)
+  times_clash(a, b)
+    or sittings_clash(a, b)
+    or venues_clash(a, b)
+    or is_day_of(a, b)
+    or is_day_of(b, a)
+}
+
+// A festival's day isn't one of the concerts at its venue, even if both go by its name, as
+// "Lollapalooza Friday Pass" and "Lollapalooza: Muse" do.
+fn is_day_of(day: Listing, concert: Listing) -> Bool {
+  day.kind != :concert
+    and concert.kind == :concert
+    and day.venue.is_known()
+    and concert.venue.is_known()
+    and not day.bill.has_all_acts_of(concert.bill)
 }
 
 // It asks both ways round, since `differs_from` is only tested to give the same answer.
@@ -94,6 +108,7 @@ spec fn rules_out_joining(a: Listing, b: Listing) -> Bool {
       and b.start is some(start)
       and not own.allows(start))
     or (a.venue.differs_from(b.venue) and b.venue.differs_from(a.venue))
+    or is_day_of(a, b)
 }
 
 // Whether the listings say that the first is for an earlier performance than the second.

@@ -8,7 +8,7 @@ import ./shows { Show, Split }
 import ./venues { Venue }
 
 // - :extra isn't a ticket to one show.
-// - :festival_cover is for a festival day whose concerts are listed themselves.
+// - :festival_cover is for a festival day with a listed concert that goes ahead.
 // - :undecided fits several shows equally well.
 pub type Reason = extra | festival_cover | undecided
 
@@ -296,13 +296,26 @@ fn in_order(take all: List<Show>) -> List<Show> {
   all
 }
 
-// The venues that have a concert, for each city and night.
+// The venues where a concert goes ahead, for each city and night that has a festival.
 type Stages = Map<(Text, Date), Set<Venue>>
 
 fn stages_of(listings: [Listing]) -> Stages {
+  days = listings.filter(each => each.kind is :festival | :day_pass)
+  nights = Set.of(days.map(day => (copy day.city, day.night)))
+
+  // Any feed may call a concert off, so it takes all of them to know.
+  found = split_all(
+    listings.filter(each => each.kind == :concert and nights.has((copy each.city, each.night)))
+  )
+  ahead = found.shows.filter(show => show.status == :on).flat_map(show => show.listings)
+
+  // An undecided listing may be the only one that gives the venue.
+  unplaced = ahead.filter(each => not each.venue.is_known())
+  hints = found.undecided.filter(each => unplaced.any(own => engagements.are_alike(own, each)))
+
   var stages: Stages = Map()
-  for listing in listings {
-    if listing.kind != :concert or not listing.venue.is_known() { continue }
+  for listing in ahead + hints {
+    if not listing.venue.is_known() { continue }
     _ = stages.get_or_insert((copy listing.city, listing.night), Set()).add(listing.venue)
   }
 
@@ -316,7 +329,7 @@ fn is_festival_cover(listing: Listing, stages: Stages) -> Bool {
     and busy.any(venue => venue.resembles(listing.venue))
 }
 
-// The festivals whose own concerts are listed, for each city and night.
+// The festivals whose own concerts stand in for them, for each city and night.
 type Festivals = Map<(Text, Date), Set<Bill>>
 
 fn covered_festivals(listings: [Listing], stages: Stages) -> Festivals {
