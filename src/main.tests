@@ -382,3 +382,25 @@ test "a festival's day counts if its only listed concert is canceled" with scena
     """
   expect_rows("listings", [("fest.csv", fest), ("band.csv", band)], expected)
 }
+
+test "a row with no venue doesn't join two churches" with scenarios {
+  a = """
+    title,venue,city,date,time,status
+    Messiah,St Mary's Church,Austin,2027-03-05,8pm,canceled
+    """
+  b = """
+    title,venue,city,date,time,status
+    Messiah,St David's Church,Austin,2027-03-05,8pm,
+    """
+  c = """
+    title,venue,city,date,time,status
+    Messiah,TBA,Austin,2027-03-05,8pm,
+    """
+  expected = """
+    feed,line,outcome,show,night,time,city,venue,title
+    a,2,canceled,2,2027-03-05,20:00,Austin,St Mary's Church,Messiah
+    b,2,counted,1,2027-03-05,20:00,Austin,St David's Church,Messiah
+    c,2,undecided,,2027-03-05,20:00,Austin,,Messiah
+    """
+  expect_rows("listings", [("a.csv", a), ("b.csv", b), ("c.csv", c)], expected)
+}
