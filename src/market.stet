@@ -5,6 +5,7 @@ import ./clashes { are_apart }
 import ./engagements
 import ./listings { Listing }
 import ./shows { Show, Split }
+import ./strangers
 import ./venues { Venue }
 
 // - :extra isn't a ticket to one show.
@@ -45,6 +46,9 @@ pub fn merge(take listings: List<Listing>) -> Market {
 
   // A show has only listings that belong together, and is off just when they or their like say so.
   claim every show in result.shows { is_faithful(show, old listings) }
+
+  // No show is at two places, whatever rows without a venue there are.
+  claim every show in result.shows { is_at_one_place(show, old listings) }
 
   var market = Market {}, tickets = List<Listing>()
   stages = stages_of(listings)
@@ -117,6 +121,12 @@ spec fn is_faithful(show: Show, listings: [Listing]) -> Bool {
     and (every own in show.listings { shows.obeys(show, own, listings) })
     and obeys_its_like(show, listings)
     and has_own_cause(show, listings)
+}
+
+spec fn is_at_one_place(show: Show, listings: [Listing]) -> Bool {
+  every a in show.listings {
+    every b in show.listings { not strangers.are_two_places(a, b, listings) }
+  }
 }
 
 spec fn obeys_its_like(show: Show, listings: [Listing]) -> Bool {

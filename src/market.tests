@@ -129,3 +129,17 @@ test "a festival that isn't called one can still be called off" {
   rows: List<Str> = ["a | Lollapalooza Friday Pass", "b | Lollapalooza CANCELED"]
   expect merge(samples.night_of(rows)).shows.map(show => show.status) == [:canceled]
 }
+
+test "a row with no venue is undecided between two, even if it alone has a time" {
+  churches: List<Str> = ["a | Messiah | | St Mary's Church", "b | Messiah | | St David's Church"]
+  expect merged(churches + ["c | Messiah | {each("", "20:00")} | TBA"]) == "2 1 3:undecided"
+}
+
+test "a venue's short name still joins two longer ones" {
+  expect merged([
+    "a | Muse | 20:00 | Blue Note NYC",
+    "b | Muse | 20:00 | Blue Note Upstairs",
+    "c | Muse |       | Blue Note",
+    "d | Muse | 20:00 | TBA",
+  ]) == "1+2+3+4"
+}

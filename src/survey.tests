@@ -493,3 +493,47 @@ test "a plain Portland goes by its venue, however that's spelled" {
     ("Portland, ME", "State Theatre"),
   ]) == ["Portland, ME", "Portland, OR"]
 }
+
+// Each row is a title, a venue, a date, a time and a status, and has a feed to itself. Writes each
+// show that's counted.
+fn counted_from(rows: [Text]) -> List<Text> {
+  given = List.filled_by(rows.size, at => Feed {
+    name: "{at}",
+    text: "city,title,venue,date,time,status\nAustin,{rows[at]}",
+  })
+
+  of(given).market.shows
+    .filter(show => show.status == :on)
+    .map(show => {
+      start = show.start().map(minute => when.clock_text(minute)) else "-"
+      "{show.title()}, {show.venue() else "-"}, {show.night()} {start}"
+    })
+    .sorted()
+}
+
+// What a second feed may say about a show of March 5, as a date, a time and a status.
+const news: List<Text> = [
+  "2027-03-05,,",
+  "2027-03-05,,canceled",
+  "2027-03-05,_,postponed",
+  "2027-03-05,,moved to April 2",
+  "2027-03-05,_,moved to March 2",
+  "2027-04-02,3pm,rescheduled from March 5",
+]
+
+test "two venues' shows turn out as each would alone, beside a row that has no venue" {
+  (here, there) = each(
+    ("St Mary's Church", "St David's Church"),
+    ("Red Lion", "Red Rocks"),
+    ("Blue Note NYC", "Blue Note Upstairs"),
+    ("Mohawk", "Antone's"),
+  )
+  (time, other_time) = each(("8pm", "8pm"), ("8pm", "9pm"), ("Doors 6pm", "8pm"), ("", ""))
+  own: List<Text> = [
+    "Messiah,{here},2027-03-05,{time},",
+    "Messiah,{here},{each(news).replace("_", time)}",
+  ]
+  other: List<Text> = ["Messiah,{there},2027-03-05,{other_time},"]
+  vague = "Messiah,{each("TBA", "")},2027-03-05,{each("", copy other_time)},"
+  expect counted_from(own + other + [vague]) == (counted_from(own) + counted_from(other)).sorted()
+}
