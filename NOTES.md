@@ -4,8 +4,7 @@
 - **May a vaguer listing join two that aren't alike?** Taken to be yes, which is right for "Austin
   Symphony with Yo-Yo Ma", "Dvorak with Yo-Yo Ma" and "Yo-Yo Ma". But "Luna Vega" also makes one show
   of "Muse w/ Luna Vega" at 7:00 and "Iron Owls w/ Luna Vega" at 8:30. If those are further apart, a
-  notice for Muse with no time moves or cancels both. And a row with no venue joins one title at St
-  Mary's Church and St David's Church. Saying no would count the symphony twice.
+  notice for Muse with no time moves or cancels both. Saying no would count the symphony twice.
 - **Are "5th, moved to the 6th" and "6th, moved to the 7th" one show or two?** Taken to be one show
   that moved twice, though it could be a run of two nights that slipped by a day. The same goes for
   two times on one night, so "7pm, moved to 9pm" and "9pm, moved to 11pm" lose an early show unless
@@ -66,7 +65,10 @@ Matching
   "Lollapalooza: Muse" isn't one for "Lollapalooza Friday Pass".
 - "Early", "late" and "matinee" in titles keep shows apart, and stand in for a missing time. As a
   name's last word, one gives way to a clearer mark. "Too Late" and "John Early" mark nothing.
-- A listing without a venue may be at any. A show that moves to another venue counts at both.
+- A listing without a venue may be at any, but never joins two. If it fits both it's undecided, and
+  its notice goes for both. Only a name that's alike to both joins them, as "Blue Note" joins "Blue
+  Note NYC" and "Blue Note Upstairs".
+- A show that moves to another venue counts at both.
 - "Portland" joins "Portland, OR" unless another Portland is listed, and then it goes by its venue.
 - A postcode is ignored. "Austin Texas" needs no comma if some listing has Austin.
 - "Parking Lot" begins a name only after "the", or before a plural or a word such as "party". "Free

@@ -4,6 +4,7 @@ import ./clashes { are_apart }
 import ./engagements { are_chained }
 import ./listings { Listing, TieBreak }
 import ./shows { Show }
+import ./strangers
 import ./when { When }
 
 // A forwarding note. `trace` is the moved show's listing as it would have stood on its old date.
@@ -202,15 +203,16 @@ fn ways_of(tickets: [Listing], moves: [Move], goes_later: Bool) -> List<When?> {
     return List.filled<When?>(tickets.size, none)
   }
 
-  performances = performances_of(tickets, moves)
-  targets = targets_of(performances, moves.filter(move => move.goes_later() == goes_later))
-  opposite = targets_of(performances, moves.filter(move => move.goes_later() != goes_later))
+  all = context_of(tickets, moves)
+  performances = performances_of(tickets, moves, all)
+  targets = targets_of(performances, moves.filter(move => move.goes_later() == goes_later), all)
+  opposite = targets_of(performances, moves.filter(move => move.goes_later() != goes_later), all)
 
   var ways = List<When?>()
   spec is_sure = is_one_performance(tickets, moves)
   for ticket in tickets {
     // A performance that goes the other way doesn't hold back a listing that could be either.
-    fits = shows.best_fits(performances, ticket)
+    fits = shows.best_fits(performances, ticket, all)
     prove if is_sure { fits == [0] }
     choices =
       fits.filter(at => targets[at] is not none or opposite[at] is none).map(at => targets[at])
@@ -220,9 +222,13 @@ fn ways_of(tickets: [Listing], moves: [Move], goes_later: Bool) -> List<When?> {
   ways
 }
 
+pub fn context_of(tickets: [Listing], moves: [Move]) -> List<Listing> {
+  strangers.context_of(tickets) + moves.map(move => copy move.trace)
+}
+
 // A notice that gives its old time shows that there was a performance then, even if no feed still
 // lists it. Otherwise a late show's notice could take the early show's listings along.
-pub fn performances_of(tickets: [Listing], moves: [Move]) -> List<Show> {
+pub fn performances_of(tickets: [Listing], moves: [Move], all: [Listing]) -> List<Show> {
   proved require every ticket in tickets { ticket.kind.is_admission() }
 
   claim if tickets.size > 0 and is_one_performance(tickets, moves) {
@@ -232,9 +238,7 @@ pub fn performances_of(tickets: [Listing], moves: [Move]) -> List<Show> {
   }
 
   timed = moves.filter(move => move.is_time_given and move.trace.start is not none)
-  all = tickets + timed.map(move => copy move.trace)
-
-  shows.split(all).shows
+  shows.performances_in(tickets + timed.map(move => copy move.trace), all)
 }
 
 // A listing that could be either of two shows only goes if both do, and then takes neither's time.
@@ -251,7 +255,7 @@ fn common_way(ways: [When?]) -> When? {
 }
 
 // Returns where each performance goes. A target has no time if the listings should keep their own.
-fn targets_of(performances: [Show], moves: [Move]) -> List<When?> {
+fn targets_of(performances: [Show], moves: [Move], all: [Listing]) -> List<When?> {
   claim result.size == performances.size
   claim every target in result { is_announced(target, moves) }
   claim if performances.size == 1
@@ -264,7 +268,7 @@ fn targets_of(performances: [Show], moves: [Move]) -> List<When?> {
   // A move overrides those before it, so the sure ones and the latest dates come last.
   ordered = moves.sorted_by(each => each.order())
   for move in ordered {
-    if performances is [only] and has_changed_time(only, move) { targets[0] = move.to }
+    if only_performance(performances, move, all) is some(at) { targets[at] = move.to }
   }
 
   for done, move in ordered {
@@ -275,7 +279,7 @@ fn targets_of(performances: [Show], moves: [Move]) -> List<When?> {
       targets[0] is not none
     }
 
-    fits = shows.best_fits(performances, move.trace)
+    fits = shows.best_fits(performances, move.trace, all)
     spec before = targets
     for index, at in fits {
       invariant if performances.size == 1 and (index > 0 or before[0] is not none) {
@@ -291,8 +295,17 @@ fn targets_of(performances: [Show], moves: [Move]) -> List<When?> {
 
 // A listing that gives only its old date may have had another time then. It's taken to be that
 // night's one performance, unless its own feed still lists that as going ahead.
-fn has_changed_time(only: Show, move: Move) -> Bool {
-  not move.is_time_given
-    and not only.listings.any(own => own.feed == move.trace.feed and own.status == :on)
-    and shows.best_fits([only], Listing { ..move.trace, start: none }).size == 1
+fn only_performance(performances: [Show], move: Move, all: [Listing]) -> Int? {
+  if move.is_time_given { return none }
+  own = List
+    .filled_by(performances.size, at => at)
+    .filter(at => not performances[at].is_elsewhere(move.trace, all))
+  [at] = own else return none
+  only = performances[at]
+  if only.listings.any(each => each.feed == move.trace.feed and each.status == :on) { return none }
+  if shows.best_fits([only], Listing { ..move.trace, start: none }, all).is_empty() {
+    none
+  } else {
+    at
+  }
 }

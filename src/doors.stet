@@ -2,6 +2,7 @@
 import ./clashes
 import ./engagements
 import ./listings { Listing }
+import ./strangers { at_two_places }
 import ./when { Minute }
 
 // A show starts at most this long after its doors, unless a listing gives both times.
@@ -131,6 +132,7 @@ fn changes_in_engagement(listings: [Listing], positions: [Int]) -> List<Change> 
   claim every change in result { is_due(change, listings) }
 
   var slots = slots_of(listings, positions)
+  all = strangers.context_of(positions.map(at => copy listings[at]))
 
   // The latest time goes first, so that each slot knows where those after it have ended up. At one
   // time, an early show chooses before a late one.
@@ -145,13 +147,13 @@ fn changes_in_engagement(listings: [Listing], positions: [Int]) -> List<Change> 
         is_slot_of(slot, listings, positions) and has_fair_time(slot, listings)
       }
 
-      slots[at].start = show_time(slots[at], slots)
+      slots[at].start = show_time(slots[at], slots, all)
     }
 
     // If one has to stay, a performance starts at this time, and any that could be it stay too.
     staying = here.filter(at => not slots[at].has_moved())
     for at in here {
-      if staying.any(other => not clashes.clash(slots[at].given, slots[other].given)) {
+      if staying.any(other => could_be_one(slots[at].given, slots[other].given, all)) {
         slots[at].start = slots[at].listed
       }
     }
@@ -168,8 +170,12 @@ fn changes_in_engagement(listings: [Listing], positions: [Int]) -> List<Change> 
   changes
 }
 
+fn could_be_one(a: Listing, b: Listing, all: [Listing]) -> Bool {
+  not clashes.clash(a, b) and not at_two_places(a, b, all)
+}
+
 // Returns the slot's own time if that isn't the doors of any later one.
-fn show_time(slot: Slot, slots: [Slot]) -> Minute {
+fn show_time(slot: Slot, slots: [Slot], all: [Listing]) -> Minute {
   claim result == slot.listed
     or any other in slots { other.listed == result and may_take(slot, other) }
 
@@ -183,6 +189,7 @@ fn show_time(slot: Slot, slots: [Slot]) -> Minute {
     }
 
     if other.start <= slot.listed or other.given.venue.differs_from(slot.given.venue) { continue }
+    if at_two_places(other.given, slot.given, all) { continue }
     later.push(other)
     if other.has_moved() or other.is_doors_only() { continue }
     has_these_doors = other.given.doors == slot.listed

@@ -212,17 +212,19 @@ fn replacements(moves: Map<Night, List<Move>>, given: ProofOnly<List<Listing>>) 
       if later.is_empty() { continue }
 
       // The later notice may be for another of that night's performances, or for several.
-      performances =
-        departures.performances_of([], night.filter(other => is_same_engagement(move, other)))
-      own = shows.best_fits(performances, move.trace)
+      notes = night.filter(other => is_same_engagement(move, other))
+      all = departures.context_of([], notes)
+      performances = departures.performances_of([], notes, all)
+      own = shows.best_fits(performances, move.trace, all)
       meant = later.filter(
-        other => own.is_empty() or shows.best_fits(performances, other.trace).any(at => own.has(at))
+        other => own.is_empty()
+          or shows.best_fits(performances, other.trace, all).any(at => own.has(at))
       )
 
       last = meant.max_by(other => other.order()) else continue
       times = if move.to.start is none { last.trace.at() } else { move.to }
       trace = last.trace.placed(When { ..times, night: move.to.night })
-      to = last.target(shows.best_fits(performances, last.trace).size)
+      to = last.target(shows.best_fits(performances, last.trace, all).size)
       found.push(Move { trace, is_time_given: true, to })
     }
   }

@@ -6,6 +6,7 @@ import ./engagements { are_alike }
 import ./listings { Listing }
 import ./names
 import ./notices { Status }
+import ./strangers { are_two_places }
 import ./when { Minute }
 
 pub type Show { pub readonly listings: List<Listing>, pub readonly status: Status = :on }
@@ -30,12 +31,21 @@ pub spec fn agrees_with(listings: [Listing], listing: Listing) -> Bool {
   every own in listings { not are_apart(own, listing) }
 }
 
+// Whether the listing may be one of theirs. `all` is their engagement, as in the rest of this file.
+pub spec fn belongs_with(listings: [Listing], listing: Listing, all: [Listing]) -> Bool {
+  agrees_with(listings, listing) and every own in listings { not are_two_places(own, listing, all) }
+}
+
 // A listing has to agree with all of a show's listings, and not just one. Otherwise a listing at
 // eight would chain a show at seven to one at nine.
-fn Show.admits(self, listing: Listing) -> Bool {
-  claim result == agrees_with(@listings, listing)
+fn Show.admits(self, listing: Listing, all: [Listing]) -> Bool {
+  claim result == belongs_with(@listings, listing, all)
 
-  @listings.all(own => not clashes.tell_apart(own, listing))
+  @listings.all(own => not clashes.tell_apart(own, listing)) and not @is_elsewhere(listing, all)
+}
+
+pub fn Show.is_elsewhere(self, listing: Listing, all: [Listing]) -> Bool {
+  @listings.any(own => strangers.at_two_places(own, listing, all))
 }
 
 fn Show.add(edit self, take listing: Listing) {
@@ -110,16 +120,16 @@ pub spec fn surely_fits(listings: [Listing], listing: Listing) -> Bool {
 
 // Returns the positions of the shows that a listing fits best, among one engagement's. There are
 // several if nothing in the listing tells them apart.
-pub fn best_fits(shows: [Show], listing: Listing) -> List<Int> {
+pub fn best_fits(shows: [Show], listing: Listing, all: [Listing]) -> List<Int> {
   claim every at in result {
-    0 <= at < shows.size and agrees_with(shows[at].listings, listing)
+    0 <= at < shows.size and belongs_with(shows[at].listings, listing, all)
   }
 
   claim result.size <= shows.count(show => agrees_with(show.listings, listing))
 
   // If any show agrees with the listing, one is chosen.
   claim if result.is_empty() {
-    every show in shows { not agrees_with(show.listings, listing) }
+    every show in shows { not belongs_with(show.listings, listing, all) }
   }
 
   claim every at, show in shows {
@@ -128,9 +138,9 @@ pub fn best_fits(shows: [Show], listing: Listing) -> List<Int> {
 
   var fits = List<Int>()
   for at, show in shows {
-    invariant fits.size == shows[..at].count(each => agrees_with(each.listings, listing))
+    invariant fits.size <= shows[..at].count(each => agrees_with(each.listings, listing))
 
-    if show.admits(listing) { fits.push(at) }
+    if show.admits(listing, all) { fits.push(at) }
   }
 
   if fits.size <= 1 { return fits }
@@ -195,21 +205,11 @@ pub fn split(take engagement: List<Listing>) -> Split {
   // No other show is off.
   claim every show in result.shows { has_cause(show, old engagement) }
 
-  var split = Split {}
-  ordered = clearest_first(engagement)
-  for done, listing in ordered {
-    invariant every each: Listing {
-      times_in(split.shows, each) + split.undecided.count_of(each) == ordered[..done].count_of(each)
-    }
-
-    invariant split.is_justified()
-    invariant every show in split.shows { show.status == :on }
-
-    split.place(listing)
-  }
-
+  context = strangers.context_of(engagement)
+  ordered = clearest_first(engagement, context)
+  var split = place_all(ordered, context)
   spec placed = split
-  call_off_all(edit split.shows, ordered)
+  call_off_all(edit split.shows, ordered, context)
   proof only_listings_matter(placed, split)
   prove every show in split.shows {
     every each in show.listings { (old engagement).has(each) }
@@ -233,6 +233,31 @@ pub fn split(take engagement: List<Listing>) -> Split {
   split
 }
 
+// Like `split`, but calls nothing off, and `all` may tell of other listings than these.
+pub fn performances_in(take listings: List<Listing>, all: [Listing]) -> List<Show> {
+  proved require every listing in listings { listing.kind.is_admission() }
+
+  place_all(clearest_first(listings, all), all).shows
+}
+
+fn place_all(ordered: [Listing], all: [Listing]) -> Split {
+  proved require every listing in ordered { listing.kind.is_admission() }
+
+  var split = Split {}
+  for done, listing in ordered {
+    invariant every each: Listing {
+      times_in(split.shows, each) + split.undecided.count_of(each) == ordered[..done].count_of(each)
+    }
+
+    invariant split.is_justified()
+    invariant every show in split.shows { show.status == :on }
+
+    split.place(listing, all)
+  }
+
+  split
+}
+
 proof fn only_listings_matter(a: Split, b: Split) {
   require a.undecided == b.undecided and have_same_listings(a.shows, b.shows)
   claim if a.is_justified() { b.is_justified() }
@@ -249,7 +274,7 @@ spec fn Split.is_justified(self) -> Bool {
   }) and every listing in @undecided { choices_for(@shows, listing) >= 2 }
 }
 
-fn Split.place(edit self, listing: Listing) {
+fn Split.place(edit self, listing: Listing, all: [Listing]) {
   proved require listing.kind.is_admission()
   claim every each: Listing {
     times_in(@shows, each) + @undecided.count_of(each)
@@ -271,7 +296,7 @@ fn Split.place(edit self, listing: Listing) {
 
   proof clashes.never_apart_from_itself(listing)
   prove choices_for(@shows, listing) >= @shows.count(each => agrees_with(each.listings, listing))
-  match best_fits(@shows, listing) {
+  match best_fits(@shows, listing, all) {
     [] => @shows.push(Show { listings: [listing] })
     [at] => @shows[at].add(listing)
     else => @undecided.push(listing)
@@ -333,7 +358,7 @@ fn shares_billing(own: Listing, billed: Listing, notice: Listing) -> Bool {
 }
 
 // A notice that doesn't say which performance it means calls off each that it could.
-fn call_off_all(edit shows: List<Show>, all: [Listing]) {
+fn call_off_all(edit shows: List<Show>, all: [Listing], context: [Listing]) {
   proved require every show in shows { show.status == :on }
   claim have_same_listings(old shows, shows)
   claim every show in shows {
@@ -346,11 +371,11 @@ fn call_off_all(edit shows: List<Show>, all: [Listing]) {
       every each in all[..done] { obeys(show, each, all) }
     }
 
-    if notice.status != :on { apply(edit shows, notice, all) }
+    if notice.status != :on { apply(edit shows, notice, all, context) }
   }
 }
 
-fn apply(edit shows: List<Show>, notice: Listing, all: [Listing]) {
+fn apply(edit shows: List<Show>, notice: Listing, all: [Listing], context: [Listing]) {
   proved require notice.status != :on
   claim have_same_listings(old shows, shows)
   claim every show in shows { obeys(show, notice, all) }
@@ -361,7 +386,7 @@ fn apply(edit shows: List<Show>, notice: Listing, all: [Listing]) {
         and is_cause(show, notice, all))
   }
 
-  fits = best_fits(shows, notice)
+  fits = best_fits(shows, notice, context)
   for at, edit show in shows {
     if fits.has(at) { show.call_off(notice, all) }
   }
@@ -389,7 +414,7 @@ fn Show.call_off(edit self, notice: Listing, all: [Listing]) {
 
 // The listings that say the most set out the performances, before the vaguer ones choose among
 // them.
-fn clearest_first(take listings: List<Listing>) -> List<Listing> {
+fn clearest_first(take listings: List<Listing>, all: [Listing]) -> List<Listing> {
   claim is_permutation(result, old listings)
 
   var times = Map<Text, Timetable>()
@@ -398,17 +423,22 @@ fn clearest_first(take listings: List<Listing>) -> List<Listing> {
     _ = times.get_or_insert(listing.feed, Map()).get_or_insert(start, Set()).add(listing.bill)
   }
 
+  // If there's a choice of places, a venue says more than a time.
+  has_two_places = all.any(each => not each.venue.is_known())
+    and all.any(a => all.any(b => strangers.at_two_places(a, b, all)))
+
   listings.sort_by(listing => {
     own: read Timetable? = times.get(listing.feed)
-    (has_earlier, has_later) = if own is some(all) {
-      other_sets(listing, all)
+    (has_earlier, has_later) = if own is some(timetable) {
+      other_sets(listing, timetable)
     } else {
       (false, false)
     }
 
+    is_unplaced = not listing.venue.is_known()
     (
-      (listing.start is none, not listing.venue.is_known(), not (has_earlier or has_later)),
-      (listing.sitting is none, (own?.size else 0) < 2),
+      (has_two_places and is_unplaced, listing.start is none, is_unplaced),
+      (not (has_earlier or has_later), listing.sitting is none, (own?.size else 0) < 2),
       (listing.start else 0, not has_earlier),
       listing.tie_break(),
     )

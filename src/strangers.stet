@@ -3,6 +3,46 @@
 import ./engagements { are_alike }
 import ./listings { Listing }
 
+// Returns one of each of an engagement's listings that say the same but for the seat, so that a
+// feed with a row for every seat isn't searched row by row. It's the `all` for the functions below.
+pub fn context_of(listings: [Listing]) -> List<Listing> {
+  claim stands_for(result, listings)
+
+  var context = List<Listing>()
+  for done, listing in listings {
+    invariant stands_for(context, listings[..done])
+
+    if context.find_last_where(each => say_the_same(each, listing)) is none {
+      context.push(listing)
+    }
+  }
+
+  context
+}
+
+fn say_the_same(a: Listing, b: Listing) -> Bool {
+  a.feed == b.feed
+    and a.at() == b.at()
+    and (a.kind, a.sitting, a.status) == (b.kind, b.sitting, b.status)
+    and a.bill == b.bill
+    and a.venue == b.venue
+    and a.city == b.city
+    and a.listed == b.listed
+    and a.former == b.former
+}
+
+pub spec fn stands_for(context: [Listing], listings: [Listing]) -> Bool {
+  (every each in context { listings.has(each) }) and every listing in listings {
+    any each in context { say_the_same(each, listing) }
+  }
+}
+
+pub fn at_two_places(a: Listing, b: Listing, all: [Listing]) -> Bool {
+  claim result == are_two_places(a, b, all)
+
+  have_unlike_venues(a, b) and not all.any(link => links_venues(link, a, b))
+}
+
 // Whether both give a venue, those aren't alike, and none of `all` shows that they're one place.
 pub spec fn are_two_places(a: Listing, b: Listing, all: [Listing]) -> Bool {
   opaque

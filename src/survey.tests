@@ -534,6 +534,6 @@ test "two venues' shows turn out as each would alone, beside a row that has no v
     "Messiah,{here},{each(news).replace("_", time)}",
   ]
   other: List<Text> = ["Messiah,{there},2027-03-05,{other_time},"]
-  vague = "Messiah,{each("TBA", "")},2027-03-05,{each("", copy other_time)},"
+  vague = "Messiah,{each("TBA", "")},2027-03-05,{each("", copy time)},"
   expect counted_from(own + other + [vague]) == (counted_from(own) + counted_from(other)).sorted()
 }
