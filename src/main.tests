@@ -404,3 +404,42 @@ test "a row with no venue doesn't join two churches" with scenarios {
     """
   expect_rows("listings", [("a.csv", a), ("b.csv", b), ("c.csv", c)], expected)
 }
+
+test "a headliner's cancellation leaves another's show, though they share a support act"
+    with scenarios {
+  venue = """
+    title,venue,city,date,time,status
+    Muse w/ Luna Vega,Mohawk,Austin,2027-03-05,6pm,
+    Iron Owls w/ Luna Vega,Mohawk,Austin,2027-03-05,10pm,
+    Luna Vega,Mohawk,Austin,2027-03-05,,
+    """
+  promoter = """
+    title,venue,city,date,time,status
+    Muse,Mohawk,Austin,2027-03-05,,canceled
+    """
+  expected = """
+    show,night,time,city,venue,title,genre,price,feeds
+    2,2027-03-05,22:00,Austin,Mohawk,Iron Owls w/ Luna Vega,unknown,,venue
+    """
+  expect_rows("shows", [("venue.csv", venue), ("promoter.csv", promoter)], expected)
+}
+
+test "a headliner's new date leaves another's show, though they share a support act"
+    with scenarios {
+  venue = """
+    title,venue,city,date,time,status
+    Muse w/ Luna Vega,Mohawk,Austin,2027-03-05,6pm,
+    Iron Owls w/ Luna Vega,Mohawk,Austin,2027-03-05,10pm,
+    Luna Vega,Mohawk,Austin,2027-03-05,,
+    """
+  promoter = """
+    title,venue,city,date,time,status
+    Muse w/ Luna Vega,Mohawk,Austin,2027-03-05,,moved to April 2
+    """
+  expected = """
+    show,night,time,city,venue,title,genre,price,feeds
+    1,2027-03-05,22:00,Austin,Mohawk,Iron Owls w/ Luna Vega,unknown,,venue
+    2,2027-04-02,18:00,Austin,Mohawk,Muse w/ Luna Vega,unknown,,promoter / venue
+    """
+  expect_rows("shows", [("venue.csv", venue), ("promoter.csv", promoter)], expected)
+}
