@@ -337,6 +337,17 @@ pub fn Bill.has_headliner_of(self, other: Bill) -> Bool {
   other.headliner.any(headliner => @acts.any(act => act.is_same(headliner)))
 }
 
+// Whether one's headliner is the other's too, and isn't just somewhere on its bill.
+pub fn Bill.shares_lead(self, other: Bill) -> Bool {
+  self == other or @is_led_by(other) or other.is_led_by(self)
+}
+
+fn Bill.is_led_by(self, other: Bill) -> Bool {
+  other.headliner.any(
+    theirs => @headliner.any(act => act.is_same(theirs)) or @leads.any(act => act.is_same(theirs))
+  )
+}
+
 pub fn Bill.has_all_acts_of(self, other: Bill) -> Bool {
   other.acts.all(theirs => @acts.any(act => act.is_same(theirs)))
 }

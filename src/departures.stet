@@ -257,7 +257,15 @@ fn common_way(ways: [When?]) -> When? {
 // Returns where each performance goes. A target has no time if the listings should keep their own.
 fn targets_of(performances: [Show], moves: [Move], all: [Listing]) -> List<When?> {
   claim result.size == performances.size
-  claim every target in result { is_announced(target, moves) }
+
+  // A notice for one headliner never moves another's show.
+  claim every at, target in result {
+    target is none or any move in moves {
+      target?.night == move.to.night
+        and not strangers.is_anothers(performances[at].listings, move.trace, all)
+    }
+  }
+
   claim if performances.size == 1
       and (any move in moves { shows.agrees_with(performances[0].listings, move.trace) }) {
     result[0] is not none

@@ -314,7 +314,8 @@ pub spec fn obeys(show: Show, notice: Listing, all: [Listing]) -> Bool {
   }
 }
 
-// Whether the show is going ahead, or else one of the listings says so and could be about it.
+// Whether the show is going ahead, or else one of the listings says so and could be about it. A
+// notice for one headliner is never about another's show.
 pub spec fn has_cause(show: Show, all: [Listing]) -> Bool {
   show.status == :on or any notice in all { is_cause(show, notice, all) }
 }
@@ -323,6 +324,7 @@ pub spec fn is_cause(show: Show, notice: Listing, all: [Listing]) -> Bool {
   notice.status == show.status
     and agrees_with(show.listings, notice)
     and not is_support(notice, show.listings, all)
+    and not strangers.is_anothers(show.listings, notice, all)
 }
 
 // Whether the notice's act only opens for that of a show's `listings`. The one that bills both may

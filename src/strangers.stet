@@ -64,3 +64,34 @@ fn links_venues(link: Listing, a: Listing, b: Listing) -> Bool {
     and link.venue.resembles(b.venue)
     and (are_alike(a, link) or are_alike(b, link))
 }
+
+// Whether they have different headliners, and none of `all` shows that one is only a support act or
+// that they're one bill.
+pub spec fn are_rivals(a: Listing, b: Listing, all: [Listing]) -> Bool {
+  opaque
+  have_unlike_bills(a, b) and every link in all { not links_bills(link, a, b) }
+}
+
+fn have_unlike_bills(a: Listing, b: Listing) -> Bool {
+  a.bill != b.bill and not a.bill.has_headliner_of(b.bill) and not b.bill.has_headliner_of(a.bill)
+}
+
+// "Muse" links "Muse Drones Tour" and "Muse Album Release". A support act's listing links nobody.
+fn links_bills(link: Listing, a: Listing, b: Listing) -> Bool {
+  if not are_alike(a, link) and not are_alike(b, link) { return false }
+  if a.bill.opens_for(link.bill) or b.bill.opens_for(link.bill) { return true }
+  link.bill.resembles(a.bill)
+    and link.bill.resembles(b.bill)
+    and not link.bill.opens_for(a.bill)
+    and not link.bill.opens_for(b.bill)
+}
+
+// Whether a show's `listings` have another headliner, and none of them has this listing's.
+pub spec fn is_anothers(listings: [Listing], listing: Listing, all: [Listing]) -> Bool {
+  (every own in listings { not names_headliner(own, listing) })
+    and any own in listings { are_rivals(own, listing, all) }
+}
+
+fn names_headliner(own: Listing, listing: Listing) -> Bool {
+  own.bill.shares_lead(listing.bill) or own.bill.has_headliner_of(listing.bill)
+}

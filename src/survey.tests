@@ -537,3 +537,74 @@ test "two venues' shows turn out as each would alone, beside a row that has no v
   vague = "Messiah,{each("TBA", "")},2027-03-05,{each("", copy time)},"
   expect counted_from(own + other + [vague]) == (counted_from(own) + counted_from(other)).sorted()
 }
+
+// The rows of one venue's night. Each is a title and a time.
+fn at_mohawk(rows: [(Str, Str)]) -> List<Text> {
+  rows.map(((title, time)) => "{title},Mohawk,2027-03-05,{time},")
+}
+
+// Leaves out the titles, which a second feed may change.
+fn nights_from(rows: [Text]) -> List<Text> {
+  counted_from(rows).map(show => copy (show.cut_text(", Mohawk, ").1 else "")).sorted()
+}
+
+test "a headliner's notice does just what it would alone, whoever shares its support act" {
+  (time, doors, other_time) =
+    each(("6pm", "5pm", "10pm"), ("10pm", "9pm", "6pm"), ("8pm", "7pm", "6pm"))
+  notice = "{each("Muse", "Muse w/ Luna Vega")},Mohawk,{each(news).replace("_", each(time, doors))}"
+  own = at_mohawk([("Muse w/ Luna Vega", time)]) + [notice]
+  other = at_mohawk([("Iron Owls w/ Luna Vega", other_time)])
+
+  // These add no show, so they change nothing.
+  vague = at_mohawk([("Luna Vega", each("", time, other_time)), ("Iron Owls", "")])
+    + at_mohawk([(each("Muse", "Muse w/ Luna Vega"), "")])
+  expect nights_from(own + other + vague) == (nights_from(own) + nights_from(other)).sorted()
+}
+
+test "nor does it reach a show whose headliner is its support act, or that it supports" {
+  notice = "{each("Muse", "Muse w/ Luna Vega")},Mohawk,{each(news[..4]).replace("_", "6pm")}"
+  own = at_mohawk([("Muse w/ Luna Vega", "6pm"), ("Muse", "")]) + [notice]
+  other = at_mohawk([(each("Luna Vega", "Luna Vega w/ Muse", "Iron Owls w/ Muse"), "10pm")])
+  expect nights_from(own + other) == (nights_from(own) + nights_from(other)).sorted()
+}
+
+test "nor does it take another's show for its own, if that's no longer listed" {
+  notice = "Muse w/ Luna Vega,Mohawk,{each(news[1..]).replace("_", "")}"
+  other = at_mohawk([("Iron Owls w/ Luna Vega", "10pm"), ("Luna Vega", each("", "10pm"))])
+  expect nights_from(other + [notice]) == (nights_from(other) + nights_from([notice])).sorted()
+}
+
+test "nor does it take another's show by giving that show's time" {
+  other =
+    at_mohawk([("Muse w/ Luna Vega", "6pm"), ("Iron Owls w/ Luna Vega", "10pm"), ("Luna Vega", "")])
+  notice = "Muse,Mohawk,2027-03-05,10pm,{each("canceled", "moved to April 2")}"
+  expect nights_from(other + [notice]) == (nights_from(other) + nights_from([notice])).sorted()
+}
+
+test "a headliner's doors are for its own show before another's" {
+  expect nights_from(
+    at_mohawk([
+      ("Muse w/ Luna Vega", "Doors 6pm"),
+      ("Iron Owls w/ Luna Vega", "7pm"),
+      ("Muse", "9pm"),
+      ("Luna Vega", ""),
+    ]) + ["Muse,Mohawk,2027-03-05,,canceled"]
+  ) == ["2027-03-05 19:00"]
+}
+
+test "two bills that are one show are called off or moved together, under either name" {
+  bills = at_mohawk([
+    ("Austin Symphony with Yo-Yo Ma", "8pm"),
+    ("Dvorak with Yo-Yo Ma", each("8pm", "")),
+    ("Yo-Yo Ma", ""),
+  ])
+  title = each("Austin Symphony", "Dvorak", "Dvorak with Yo-Yo Ma")
+  notice = "{title},Mohawk,{each(news).replace("_", "8pm")}"
+  expect nights_from(bills + [notice]) == nights_from(at_mohawk([(title, "8pm")]) + [notice])
+}
+
+test "a support act's own new date still moves each show that it's in" {
+  bills = at_mohawk([("Muse w/ Luna Vega", "6pm"), ("Iron Owls w/ Luna Vega", "10pm")])
+  expect nights_from(bills + ["Luna Vega,Mohawk,2027-03-05,,moved to April 2"])
+    == ["2027-04-02 18:00", "2027-04-02 22:00"]
+}
