@@ -1,10 +1,6 @@
 # Notes
 
 ## Open questions
-- **May a vaguer listing join two that aren't alike?** Taken to be yes, which is right for "Austin
-  Symphony with Yo-Yo Ma", "Dvorak with Yo-Yo Ma" and "Yo-Yo Ma". But "Luna Vega" also makes one show
-  of "Muse w/ Luna Vega" at 7:00 and "Iron Owls w/ Luna Vega" at 8:30. If those are further apart, a
-  notice for Muse with no time moves or cancels both. Saying no would count the symphony twice.
 - **Are "5th, moved to the 6th" and "6th, moved to the 7th" one show or two?** Taken to be one show
   that moved twice, though it could be a run of two nights that slipped by a day. The same goes for
   two times on one night, so "7pm, moved to 9pm" and "9pm, moved to 11pm" lose an early show unless
@@ -20,6 +16,7 @@
 5. A concert counts once, however many feeds list it and however they spell it.
 6. A postponed show counts once, on its new date, and a canceled one doesn't count.
 7. The shows by city, by genre and by week add up to the same total.
+8. A notice for one headliner never moves or cancels another's separate show.
 
 ## Other rules
 Reading
@@ -50,7 +47,9 @@ Matching
   "T.N.T.". Titles are printed as the feeds wrote them.
 - A support act's listing joins the headliner's only if some listing names both.
 - A vaguer listing may join two bills at one venue that start within 90 minutes, as "Yo-Yo Ma" joins
-  "Austin Symphony with Yo-Yo Ma" and "Dvorak with Yo-Yo Ma".
+  "Austin Symphony with Yo-Yo Ma" and "Dvorak with Yo-Yo Ma". It doesn't if one of them could as
+  well be for a show of its own headliner's that can't be the other's.
+- A listing that fits two shows equally well goes to the one that its act headlines, if just one is.
 - "Summer Series: Muse" and "Summer Series: Iron Owls" at one venue and time are one show.
 - Two plain times over 90 minutes apart are two shows.
 - A feed that lists one act twice, over 60 minutes apart, means two shows. That goes by the times in
@@ -87,7 +86,7 @@ Doors
 - A row whose time is only the doors takes a later time in its own date or title as its show's.
 - A listing with both its doors and its show time never takes another's time.
 - If a listing could take several show times, it takes the first that joins no two performances. One
-  that's given with its doors comes before any other.
+  of its own headliner's comes before any other, and then one that's given with its doors.
 - If one listing has to keep its time, so do the others at that time that could be the same show.
 - A notice of a new date finds its show by the doors too.
 
@@ -96,15 +95,18 @@ Postponements
 - A show that's postponed with no new date isn't counted. "Rescheduled" alone means that the
   listing has the new date. So does "postponed" beside an old date, unless the new one is "TBA".
 - In a title or a status, a new time needs "at" and an am or pm: "moved to April 2 at 10pm".
-- A notice without a time applies to every performance that it could mean.
+- A notice without a time applies to every performance that it could mean. If its act headlines some
+  of those, it means only them.
+- A notice only reaches another headliner's show if the two bills are one show. A notice with no
+  time, or that doesn't name the act that they share, isn't enough to make them one.
 - A support act that cancels doesn't cancel the show, but its new date moves the show. An act after
   "with", "+" or "special guest" is support, even in "Drones Tour with Muse".
 - A moved show keeps its time unless the notice gives another, and fits just that performance.
 - Another feed's notice never joins two sets that one feed lists, even if it gives them one time.
 - A canceled festival's concerts count until they're called off too.
 - A listing that fits two performances stays if either stays. If both move, it goes to the later date.
-- A notice that gives its old date but not its old time may be for that night's only performance,
-  whatever its time, unless its own feed still lists that as going ahead.
+- A notice that gives its old date but not its old time may be for its bill's only performance that
+  night, whatever its time, unless its own feed still lists that as going ahead.
 - If feeds give two new dates, or point at each other's, the later wins.
 
 The digest

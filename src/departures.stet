@@ -287,7 +287,7 @@ fn targets_of(performances: [Show], moves: [Move], all: [Listing]) -> List<When?
       targets[0] is not none
     }
 
-    fits = shows.best_fits(performances, move.trace, all)
+    fits = shows.meant_by(performances, move.trace, all)
     spec before = targets
     for index, at in fits {
       invariant if performances.size == 1 and (index > 0 or before[0] is not none) {
@@ -302,12 +302,12 @@ fn targets_of(performances: [Show], moves: [Move], all: [Listing]) -> List<When?
 }
 
 // A listing that gives only its old date may have had another time then. It's taken to be that
-// night's one performance, unless its own feed still lists that as going ahead.
+// night's one performance of its bill, unless its own feed still lists that as going ahead.
 fn only_performance(performances: [Show], move: Move, all: [Listing]) -> Int? {
   if move.is_time_given { return none }
   own = List
     .filled_by(performances.size, at => at)
-    .filter(at => not performances[at].is_elsewhere(move.trace, all))
+    .filter(at => performances[at].is_subject_of(move.trace, all))
   [at] = own else return none
   only = performances[at]
   if only.listings.any(each => each.feed == move.trace.feed and each.status == :on) { return none }

@@ -182,7 +182,7 @@ fn show_time(slot: Slot, slots: [Slot], all: [Listing]) -> Minute {
   // A listing that gives both times has already said which is the show's.
   if slot.given.doors is not none and not slot.is_doors_only() { return slot.listed }
 
-  var later = List<read Slot>(), choices = Set<(Bool, Minute)>()
+  var later = List<read Slot>(), choices = Set<((Bool, Bool), Minute)>()
   for other in slots {
     invariant every choice in choices {
       any each in slots { each.listed == choice.1 and may_take(slot, each) }
@@ -194,7 +194,9 @@ fn show_time(slot: Slot, slots: [Slot], all: [Listing]) -> Minute {
     if other.has_moved() or other.is_doors_only() { continue }
     has_these_doors = other.given.doors == slot.listed
     follows = slot.is_doors_only() and other.start - slot.listed <= max_minutes_to_show
-    if has_these_doors or follows { _ = choices.add((not has_these_doors, other.start)) }
+    if not has_these_doors and not follows { continue }
+    is_rivals = strangers.have_two_headliners(slot.given, other.given, all)
+    _ = choices.add(((is_rivals, not has_these_doors), other.start))
   }
 
   starts = choices.keys().sorted().map(choice => choice.1)

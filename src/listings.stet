@@ -38,6 +38,11 @@ pub data Listing {
 
 pub fn Listing.at(self) -> When { When { night: @night, start: @start, doors: @doors } }
 
+// Whether it says that a show on its night is off, or has moved.
+pub fn Listing.is_notice(self) -> Bool {
+  @status != :on or @former.any(each => each.at.night == @night)
+}
+
 pub fn Listing.placed(self, at: When) -> Listing {
   Listing { ..self, night: at.night, start: at.start, doors: at.doors }
 }

@@ -6,7 +6,7 @@ import ./engagements { are_alike }
 import ./listings { Listing }
 import ./names
 import ./notices { Status }
-import ./strangers { are_two_places }
+import ./strangers { are_two_places, is_anothers }
 import ./when { Minute }
 
 pub type Show { pub readonly listings: List<Listing>, pub readonly status: Status = :on }
@@ -31,21 +31,49 @@ pub spec fn agrees_with(listings: [Listing], listing: Listing) -> Bool {
   every own in listings { not are_apart(own, listing) }
 }
 
-// Whether the listing may be one of theirs. `all` is their engagement, as in the rest of this file.
-pub spec fn belongs_with(listings: [Listing], listing: Listing, all: [Listing]) -> Bool {
+// `all` is the listings' engagement, here and below.
+pub spec fn may_join(listings: [Listing], listing: Listing, all: [Listing]) -> Bool {
   agrees_with(listings, listing) and every own in listings { not are_two_places(own, listing, all) }
+}
+
+pub spec fn belongs_with(listings: [Listing], listing: Listing, all: [Listing]) -> Bool {
+  may_join(listings, listing, all) and not is_anothers(listings, listing, all)
 }
 
 // A listing has to agree with all of a show's listings, and not just one. Otherwise a listing at
 // eight would chain a show at seven to one at nine.
 fn Show.admits(self, listing: Listing, all: [Listing]) -> Bool {
-  claim result == belongs_with(@listings, listing, all)
+  claim if result { may_join(@listings, listing, all) }
+  claim if belongs_with(@listings, listing, all) { result }
 
-  @listings.all(own => not clashes.tell_apart(own, listing)) and not @is_elsewhere(listing, all)
+  @listings.all(own => not clashes.tell_apart(own, listing))
+    and not strangers.keep_out(@listings, listing, all)
 }
 
-pub fn Show.is_elsewhere(self, listing: Listing, all: [Listing]) -> Bool {
-  @listings.any(own => strangers.at_two_places(own, listing, all))
+// Whether it's at the notice's venue, and has its headliner or else no other.
+pub fn Show.is_subject_of(self, notice: Listing, all: [Listing]) -> Bool {
+  claim result
+    == (not is_anothers(@listings, notice, all)
+      and every own in @listings { not are_two_places(own, notice, all) })
+
+  not strangers.has_other_headliner(@listings, notice, all)
+    and not @listings.any(own => strangers.at_two_places(own, notice, all))
+}
+
+// Whether it's the show of the listing's headliner, and not one that this only opens.
+fn Show.is_headed_by(self, listing: Listing, all: [Listing]) -> Bool {
+  claim if result { is_led(@listings, listing) }
+  claim if is_led(@listings, listing) and not is_support(listing, @listings, all) { result }
+
+  @listings.any(own => own.bill.shares_lead(listing.bill))
+    and not all.any(
+      billed => listing.bill.opens_for(billed.bill)
+        and @listings.any(own => own.bill == billed.bill or shares_billing(own, billed, listing))
+    )
+}
+
+pub spec fn is_led(listings: [Listing], listing: Listing) -> Bool {
+  any own in listings { own.bill.shares_lead(listing.bill) }
 }
 
 fn Show.add(edit self, take listing: Listing) {
@@ -118,11 +146,18 @@ pub spec fn surely_fits(listings: [Listing], listing: Listing) -> Bool {
     and (listings.has(listing) or (listing.start is none and listing.sitting is none))
 }
 
+spec fn is_own_show(listings: [Listing], listing: Listing, all: [Listing]) -> Bool {
+  surely_fits(listings, listing)
+    and may_join(listings, listing, all)
+    and is_led(listings, listing)
+    and not is_support(listing, listings, all)
+}
+
 // Returns the positions of the shows that a listing fits best, among one engagement's. There are
 // several if nothing in the listing tells them apart.
 pub fn best_fits(shows: [Show], listing: Listing, all: [Listing]) -> List<Int> {
   claim every at in result {
-    0 <= at < shows.size and belongs_with(shows[at].listings, listing, all)
+    0 <= at < shows.size and may_join(shows[at].listings, listing, all)
   }
 
   claim result.size <= shows.count(show => agrees_with(show.listings, listing))
@@ -132,8 +167,11 @@ pub fn best_fits(shows: [Show], listing: Listing, all: [Listing]) -> List<Int> {
     every show in shows { not belongs_with(show.listings, listing, all) }
   }
 
+  // If it could be for its headliner's own show, it's for that one, and for nobody else's.
   claim every at, show in shows {
-    if surely_fits(show.listings, listing) { result.has(at) }
+    if is_own_show(show.listings, listing, all) {
+      result.has(at) and every other in result { is_led(shows[other].listings, listing) }
+    }
   }
 
   var fits = List<Int>()
@@ -146,7 +184,15 @@ pub fn best_fits(shows: [Show], listing: Listing, all: [Listing]) -> List<Int> {
   if fits.size <= 1 { return fits }
   distances = shows.map(show => show.distance_to(listing))
   nearest = fits.map(at => distances[at]).min()
-  fits.filter(at => distances[at] == nearest)
+  near = fits.filter(at => distances[at] == nearest)
+  if near.size <= 1 { return near }
+  own = near.filter(at => shows[at].is_headed_by(listing, all))
+  if own.is_empty() { near } else { own }
+}
+
+// Returns the positions of the shows that a notice calls off or moves.
+pub fn meant_by(shows: [Show], notice: Listing, all: [Listing]) -> List<Int> {
+  best_fits(shows, notice, all).filter(at => shows[at].is_subject_of(notice, all))
 }
 
 // `undecided` has the listings that fit several of the shows equally well.
@@ -324,7 +370,7 @@ pub spec fn is_cause(show: Show, notice: Listing, all: [Listing]) -> Bool {
   notice.status == show.status
     and agrees_with(show.listings, notice)
     and not is_support(notice, show.listings, all)
-    and not strangers.is_anothers(show.listings, notice, all)
+    and not is_anothers(show.listings, notice, all)
 }
 
 // Whether the notice's act only opens for that of a show's `listings`. The one that bills both may
@@ -388,7 +434,7 @@ fn apply(edit shows: List<Show>, notice: Listing, all: [Listing], context: [List
         and is_cause(show, notice, all))
   }
 
-  fits = best_fits(shows, notice, context)
+  fits = meant_by(shows, notice, context)
   for at, edit show in shows {
     if fits.has(at) { show.call_off(notice, all) }
   }

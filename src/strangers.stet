@@ -1,5 +1,6 @@
 // A vague listing can bring others into one engagement that have nothing to do with each other.
 // This tells them from those that are only written differently.
+import ./clashes
 import ./engagements { are_alike }
 import ./listings { Listing }
 
@@ -65,6 +66,12 @@ fn links_venues(link: Listing, a: Listing, b: Listing) -> Bool {
     and (are_alike(a, link) or are_alike(b, link))
 }
 
+pub fn have_two_headliners(a: Listing, b: Listing, all: [Listing]) -> Bool {
+  claim result == are_rivals(a, b, all)
+
+  have_unlike_bills(a, b) and not all.any(link => links_bills(link, a, b))
+}
+
 // Whether they have different headliners, and none of `all` shows that one is only a support act or
 // that they're one bill.
 pub spec fn are_rivals(a: Listing, b: Listing, all: [Listing]) -> Bool {
@@ -86,6 +93,13 @@ fn links_bills(link: Listing, a: Listing, b: Listing) -> Bool {
     and not link.bill.opens_for(b.bill)
 }
 
+pub fn has_other_headliner(listings: [Listing], listing: Listing, all: [Listing]) -> Bool {
+  claim result == is_anothers(listings, listing, all)
+
+  listings.find_last_where(own => names_headliner(own, listing)) is none
+    and listings.any(own => have_two_headliners(own, listing, all))
+}
+
 // Whether a show's `listings` have another headliner, and none of them has this listing's.
 pub spec fn is_anothers(listings: [Listing], listing: Listing, all: [Listing]) -> Bool {
   (every own in listings { not names_headliner(own, listing) })
@@ -94,4 +108,37 @@ pub spec fn is_anothers(listings: [Listing], listing: Listing, all: [Listing]) -
 
 fn names_headliner(own: Listing, listing: Listing) -> Bool {
   own.bill.shares_lead(listing.bill) or own.bill.has_headliner_of(listing.bill)
+}
+
+// Whether the listing has to stay out of the show that has these `listings`. Another headliner
+// alone isn't reason enough, since a symphony may be billed under its orchestra and under its
+// composer.
+pub fn keep_out(listings: [Listing], listing: Listing, all: [Listing]) -> Bool {
+  claim if any own in listings { are_two_places(own, listing, all) } { result }
+  claim if result {
+    is_anothers(listings, listing, all) or any own in listings { are_two_places(own, listing, all) }
+  }
+
+  if listings.any(own => at_two_places(own, listing, all)) { return true }
+  has_other_headliner(listings, listing, all)
+    and listings.any(
+      own => have_two_headliners(own, listing, all)
+        and (has_own_show(own, listing, all) or has_own_show(listing, own, all))
+    )
+}
+
+// Whether something shows that the listing isn't for its rival's concert under another name.
+fn has_own_show(listing: Listing, rival: Listing, all: [Listing]) -> Bool {
+  own = all.filter(
+    each => each.bill.shares_lead(listing.bill) and not clashes.tell_apart(each, listing)
+  )
+  if own.any(each => clashes.tell_apart(each, rival)) { return true }
+
+  // A notice would take the rival's show with it. So its performance has to bill the support act,
+  // in a listing that has a time or isn't just another notice.
+  listing.is_notice()
+    and not own.any(
+      each => (each.start is not none or not each.is_notice())
+        and all.any(support => support.bill.opens_for(each.bill))
+    )
 }
