@@ -137,3 +137,17 @@ pub spec fn were_two_sets(a: Listing, b: Listing) -> Bool {
       every y in b.listed { x.night != y.night or (x.start - y.start).abs() > 60 }
     })
 }
+
+// Whether one feed moved the two from one night, and their times were over an hour apart both
+// before and after. It makes no difference if one has taken the other's old time.
+pub spec fn were_moved_apart(a: Listing, b: Listing) -> Bool {
+  is_relisted(a, b)
+    and (any x in a.listed {
+      any y in b.listed { x.is_old and y.is_old and x.night == y.night }
+    })
+    and (every x in a.listed {
+      every y in b.listed {
+        x.is_old != y.is_old or x.night != y.night or (x.start - y.start).abs() > 60
+      }
+    })
+}

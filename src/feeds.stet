@@ -220,8 +220,12 @@ fn read_listing(feed: Str, line: Size, row: Row, width: Size, edit ignored: List
 }
 
 fn showtimes_of(at: When, former: [Former]) -> List<Showtime> {
-  given = [at] + former.filter(each => each.is_time_given).map(each => each.at)
-  given.filter_map(each => Showtime { night: each.night, start: try each.start })
+  given = [(at, false)] + former.filter(each => each.is_time_given).map(each => (each.at, true))
+  given.filter_map(((each, is_old)) => Showtime {
+    night: each.night,
+    start: try each.start,
+    is_old,
+  })
 }
 
 data Schedule { at: When, status: Status, former: List<Former> }

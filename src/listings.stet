@@ -11,7 +11,8 @@ import ./when { Minute, When }
 // When a show was going to be. If the feed didn't give that time, `at` has the present one.
 pub data Former { at: When, is_time_given: Bool }
 
-pub data Showtime { night: Date, start: Minute }
+// `is_old` means that the row says that the show has moved from then.
+pub data Showtime { night: Date, start: Minute, is_old: Bool }
 pub Showtime is Ordered
 
 // `night` and `start` are the newest that the listing knows of. `doors` is before `start`, or equal

@@ -175,3 +175,83 @@ test "another act, another night and a parking pass move nothing" {
     == "5 - on x1, 6 - on x1, 19 - on x1"
   expect calendar_of(["a | Muse | 05", "b | Muse - Parking | 05 | | 19"]) == "5 - on x1"
 }
+
+// A set's old and new times are so many steps of two hours after 13:00.
+type Step = Int where 0 <= it <= 5
+data Shift { from: Step, to: Step }
+type Shifts = List<Shift> where it.size <= 4
+
+// What a feed lists for every set.
+type Knows = old_times | new_times | notices | old_time_beside_new
+
+fn hour_of(step: Step) -> Text { "{13 + 2 * step}:00" }
+
+fn row_of(feed: Str, knows: Knows, shift: Shift) -> Text {
+  (from, to) = (hour_of(shift.from), hour_of(shift.to))
+  match knows {
+    :old_times => "{feed} | Muse | 05 | {from}"
+    :new_times => "{feed} | Muse | 05 | {to}"
+    :notices => "{feed} | Muse | 05 | {from} | 05 {to}"
+    :old_time_beside_new => "{feed} | Muse | 05 | {to} | | 05 {from}"
+  }
+}
+
+test "however one feed moves a night's sets, each ends at its new time with a row from each feed" (
+  drawn: Shifts,
+  others: [Knows; 2],
+) {
+  // No two sets were at one time, and no two will be. One that stays has no notice to draw.
+  var sets = List<Shift>()
+  for shift in drawn {
+    is_free = sets.all(other => other.from != shift.from and other.to != shift.to)
+    if is_free and shift.from != shift.to { sets.push(shift) }
+  }
+
+  announced = each(Knows.notices, :old_time_beside_new)
+  rows = sets.flat_map(shift => [
+    row_of("v", announced, shift),
+    row_of("a", others[0], shift),
+    row_of("b", others[1], shift),
+  ])
+  expect calendar_of(rows.map(row => row[..]))
+    == sets.map(shift => "5 {hour_of(shift.to)} on x3").sorted().join(", ")
+}
+
+const slipped: [Str; 2] = ["v | Muse | 05 | 19:00 | 05 21:00", "v | Muse | 05 | 21:00 | 05 23:00"]
+
+test "the notices' own feed may list the old times or the new ones too" {
+  first = each("v | Muse | 05 | 19:00", "v | Muse | 05 | 23:00")
+  expect calendar_of(copy slipped[..] + [first, "v | Muse | 05 | 21:00"])
+    == "5 21:00 on x2, 5 23:00 on x2"
+}
+
+test "another feed may repeat just one of the notices, or move a set on" {
+  both: List<Str> = [slipped[0], slipped[1]]
+  expect calendar_of(both + ["a | Muse | 05 | 19:00 | 05 21:00"]) == "5 21:00 on x2, 5 23:00 on x1"
+  expect calendar_of(both + ["a | Muse | 05 | 21:00 | 05 23:00"]) == "5 21:00 on x1, 5 23:00 on x2"
+  expect calendar_of(both + ["a | Muse | 05 | 23:00 | 19"]) == "5 21:00 on x1, 19 23:00 on x2"
+}
+
+test "a lone row at the time that both sets have had is for the one that has it now" {
+  expect calendar_of([slipped[0], slipped[1], "a | Muse | 05 | 21:00"])
+    == "5 21:00 on x2, 5 23:00 on x1"
+}
+
+test "a set may take the time of one that has left for another date" {
+  stale: List<Str> = ["a | Muse | 05 | 19:00", "a | Muse | 05 | 21:00", slipped[0]]
+  expect calendar_of(stale + ["v | Muse | 05 | 21:00 | 19"]) == "5 21:00 on x2, 19 21:00 on x2"
+  expect calendar_of(stale + ["v | Muse | 05 | 21:00 | 02"]) == "2 21:00 on x2, 5 21:00 on x2"
+}
+
+test "two sets that slip past each other's times keep their own rows" {
+  notices: List<Str> = ["v | Muse | 05 | 19:00 | 05 20:00", "v | Muse | 05 | 20:30 | 05 21:30"]
+  expect calendar_of(notices + ["a | Muse | 05 | 20:30"]) == "5 20:00 on x1, 5 21:30 on x2"
+  expect calendar_of(notices + ["a | Muse | 05 | 20:00"]) == "5 20:00 on x2, 5 21:30 on x1"
+}
+
+test "such notices from two feeds, or from date to date, are one show that moved twice" {
+  expect calendar_of([slipped[0], "b | Muse | 05 | 21:00 | 05 23:00", "a | Muse | 05 | 19:00"])
+    == "5 23:00 on x3"
+  expect calendar_of(["v | Muse | 05 | 20:00 | 06", "v | Muse | 06 | 20:00 | 07"])
+    == "7 20:00 on x2"
+}

@@ -22,7 +22,9 @@ pub type Show { pub readonly listings: List<Listing>, pub readonly status: Statu
 pub proof fn keeps_early_from_late(show: Show) {
   claim every a in show.listings {
     every b in show.listings {
-      not clashes.is_before(a, b) and not clashes.were_two_sets(a, b)
+      not clashes.is_before(a, b)
+        and not clashes.were_two_sets(a, b)
+        and not clashes.were_moved_apart(a, b)
     }
   }
 }
