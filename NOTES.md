@@ -1,17 +1,15 @@
 # Notes
 
 ## Open questions
-- **Are "5th, moved to the 6th" and "6th, moved to the 7th" one show or two?** Taken to be one show
-  that moved twice, though it could be a run of two nights that slipped by a day. The same goes for
-  two times on one night, so "7pm, moved to 9pm" and "9pm, moved to 11pm" lose an early show unless
-  titles mark it. If a feed also lists both old times they count as two, but both are printed at 11pm.
+- **Are one feed's "7pm, moved to 9pm" and "9pm, moved to April 2" two sets?** Taken to be yes, as
+  rule 3 comes first, though it could be one show that moved twice.
 
 ## Rules that must always hold
 1. A listing belongs to at most one show, and no listing goes missing from the account.
 2. A parking pass or an upgrade never counts as a show, whatever remark follows it, and never sets
    a show's price.
 3. An early and a late performance stay separate, even when a listing without a time resembles both,
-   and whatever their doors.
+   whatever their doors, and even when one moves to the other's old time.
 4. The order of the feeds, and of their rows, never changes the totals.
 5. A concert counts once, however many feeds list it and however they spell it.
 6. A postponed show counts once, on its new date, and a canceled one doesn't count.
@@ -54,6 +52,9 @@ Matching
 - Two plain times over 90 minutes apart are two shows.
 - A feed that lists one act twice, over 60 minutes apart, means two shows. That goes by the times in
   its own rows, old or new, unless the two rows agree on one of them.
+- One feed's "7pm, moved to 9pm" and "9pm, moved to 11pm" are two sets all the same. A row for 9pm is
+  then for the set that's now at 9pm, unless its feed still lists 7pm. Such notices from different
+  feeds, or from date to date, are one show that moved twice.
 - A listing without a time that fits an early and a late show joins neither. It adds no show, and
   its feed gets no credit for one.
 - Each day of a festival that's listed is one show, unless concerts go ahead at its venue that

@@ -56,20 +56,28 @@ fn is_listed_twice(a: Listing, b: Listing) -> Bool {
 pub fn is_same_act(a: Bill, b: Bill) -> Bool { a.has_headliner_of(b) and b.has_headliner_of(a) }
 
 // Whether one feed's rows gave the two different times, whatever has become of those since. Rows
-// that agree on any time, old or new, are about one show that has moved.
-fn were_listed_apart(a: Listing, b: Listing) -> Bool {
-  claim result == were_two_sets(a, b)
+// that agree on a time are about one show that has moved. But if both have moved from one night,
+// one may just have taken the other's old time.
+pub fn were_listed_apart(a: Listing, b: Listing) -> Bool {
+  claim result == (were_two_sets(a, b) or were_moved_apart(a, b))
+  claim if result { are_apart(a, b) }
 
-  var differ = false
+  var differ = false, both_left = false, cross = false
   for own in a.listed {
     for theirs in b.listed {
       if own.night != theirs.night { continue }
-      if (own.start - theirs.start).abs() <= max_minutes_apart_in_feed { return false }
-      differ = true
+      if (own.start - theirs.start).abs() > max_minutes_apart_in_feed {
+        differ = true
+        if own.is_old and theirs.is_old { both_left = true }
+      } else if own.is_old == theirs.is_old {
+        return false
+      } else {
+        cross = true
+      }
     }
   }
 
-  differ and is_listed_twice(a, b)
+  (both_left or (differ and not cross)) and is_listed_twice(a, b)
 }
 
 fn sittings_clash(a: Listing, b: Listing) -> Bool {
@@ -88,7 +96,10 @@ fn rules_out(listing: Listing, start: Minute?) -> Bool {
 // These are the only reasons that alike listings may be in different shows.
 pub spec fn are_apart(a: Listing, b: Listing) -> Bool {
   opaque
-  rules_out_joining(a, b) or rules_out_joining(b, a) or were_two_sets(a, b)
+  rules_out_joining(a, b)
+    or rules_out_joining(b, a)
+    or were_two_sets(a, b)
+    or were_moved_apart(a, b)
 }
 
 pub proof fn apart_is_mutual(a: Listing, b: Listing) { claim are_apart(a, b) == are_apart(b, a) }
@@ -96,7 +107,7 @@ pub proof fn apart_is_mutual(a: Listing, b: Listing) { claim are_apart(a, b) == 
 pub proof fn never_apart_from_itself(a: Listing) { claim not are_apart(a, a) }
 
 pub proof fn early_and_late_are_apart(a: Listing, b: Listing) {
-  claim if is_before(a, b) or were_two_sets(a, b) { are_apart(a, b) }
+  claim if is_before(a, b) or were_two_sets(a, b) or were_moved_apart(a, b) { are_apart(a, b) }
 }
 
 spec fn rules_out_joining(a: Listing, b: Listing) -> Bool {

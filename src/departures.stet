@@ -4,6 +4,7 @@ import ./clashes { are_apart }
 import ./engagements { are_chained }
 import ./listings { Listing, TieBreak }
 import ./shows { Show }
+import ./slips
 import ./strangers
 import ./when { When }
 
@@ -204,13 +205,14 @@ fn ways_of(tickets: [Listing], moves: [Move], goes_later: Bool) -> List<When?> {
   }
 
   all = context_of(tickets, moves)
-  performances = performances_of(tickets, moves, all)
+  unslipped = slips.undone(tickets, moves, all)
+  performances = performances_of(unslipped, moves, all)
   targets = targets_of(performances, moves.filter(move => move.goes_later() == goes_later), all)
   opposite = targets_of(performances, moves.filter(move => move.goes_later() != goes_later), all)
 
   var ways = List<When?>()
   spec is_sure = is_one_performance(tickets, moves)
-  for ticket in tickets {
+  for ticket in unslipped {
     // A performance that goes the other way doesn't hold back a listing that could be either.
     fits = shows.best_fits(performances, ticket, all)
     prove if is_sure { fits == [0] }
