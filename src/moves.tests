@@ -255,3 +255,15 @@ test "such notices from two feeds, or from date to date, are one show that moved
   expect calendar_of(["v | Muse | 05 | 20:00 | 06", "v | Muse | 06 | 20:00 | 07"])
     == "7 20:00 on x2"
 }
+
+test "two headliners' new dates aren't taken for one show that was put off twice" {
+  other = each("Luna Vega", "Luna Vega w/ Muse", "Iron Owls w/ Muse", "Iron Owls w/ Luna Vega")
+  sets = ["v | Muse w/ Luna Vega | 05 | 19:00", "v | {other} | 05 | 23:00"]
+  (day, other_day) = each((12, 19), (19, 12))
+  notices = [
+    "a | Muse w/ Luna Vega | 05 | {each("", "19:00")} | {day}",
+    "b | {other} | 05 | {each("", "23:00")} | {other_day}",
+  ]
+  expect calendar_of((sets[..] + notices).map(row => row[..]))
+    == ["{day} 19:00 on x2", "{other_day} 23:00 on x2"].sorted().join(", ")
+}
