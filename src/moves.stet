@@ -3,6 +3,7 @@ import time { Date }
 import ./clashes
 import ./departures { Move }
 import ./doors
+import ./engagements
 import ./listings { Listing }
 import ./shows
 import ./when { When }
@@ -75,7 +76,7 @@ pub fn follow(edit listings: List<Listing>) {
     )
   }
 
-  for move in take replacements(moves, proof_only(old listings)) {
+  for move in take replacements(moves, listings, residents, proof_only(old listings)) {
     invariant are_filed(moves, old listings)
 
     file(edit moves, move, proof_only(old listings))
@@ -201,7 +202,12 @@ fn moves_in(listings: [Listing]) -> List<Move> {
 }
 
 // If feeds give a show two new dates, it was put off twice, so the earlier forwards to the later.
-fn replacements(moves: Map<Night, List<Move>>, given: ProofOnly<List<Listing>>) -> List<Move> {
+fn replacements(
+  moves: Map<Night, List<Move>>,
+  listings: [Listing],
+  residents: Map<Night, List<Int>>,
+  given: ProofOnly<List<Listing>>,
+) -> List<Move> {
   proved require are_filed(moves, given)
   claim every move in result { is_news(move, given) }
 
@@ -213,8 +219,17 @@ fn replacements(moves: Map<Night, List<Move>>, given: ProofOnly<List<Listing>>) 
 
       // The later notice may be for another of that night's performances, or for several.
       notes = night.filter(other => is_same_engagement(move, other))
-      all = departures.context_of([], notes)
-      performances = departures.performances_of([], notes, all)
+
+      // If it names another headliner, only the night's listings can say whether that's one show.
+      var tickets = List<Listing>()
+      if later.any(other => not other.trace.bill.shares_lead(move.trace.bill)) {
+        tickets = (residents.get(night_of(move.trace)) else [])
+          .map(at => copy listings[at])
+          .filter(each => each.kind.is_admission() and engagements.are_alike(each, move.trace))
+      }
+
+      all = departures.context_of(tickets, notes)
+      performances = departures.performances_of(tickets, notes, all)
       own = shows.best_fits(performances, move.trace, all)
       meant = later.filter(
         other => own.is_empty()
