@@ -309,7 +309,7 @@ fn only_performance(performances: [Show], move: Move, all: [Listing]) -> Int? {
   if move.is_time_given { return none }
   own = List
     .filled_by(performances.size, at => at)
-    .filter(at => performances[at].is_subject_of(move.trace, all))
+    .filter(at => is_own_bill(performances[at].listings, move.trace, all))
   [at] = own else return none
   only = performances[at]
   if only.listings.any(each => each.feed == move.trace.feed and each.status == :on) { return none }
@@ -318,4 +318,9 @@ fn only_performance(performances: [Show], move: Move, all: [Listing]) -> Int? {
   } else {
     at
   }
+}
+
+fn is_own_bill(listings: [Listing], trace: Listing, all: [Listing]) -> Bool {
+  not strangers.has_other_headliner(listings, trace, all)
+    and not listings.any(own => strangers.at_two_places(own, trace, all))
 }

@@ -48,18 +48,9 @@ fn Show.admits(self, listing: Listing, all: [Listing]) -> Bool {
   claim if result { may_join(@listings, listing, all) }
   claim if belongs_with(@listings, listing, all) { result }
 
-  @listings.all(own => not clashes.tell_apart(own, listing))
-    and not strangers.keep_out(@listings, listing, all)
-}
-
-// Whether it's at the notice's venue, and has its headliner or else no other.
-pub fn Show.is_subject_of(self, notice: Listing, all: [Listing]) -> Bool {
-  claim result
-    == (not is_anothers(@listings, notice, all)
-      and every own in @listings { not are_two_places(own, notice, all) })
-
-  not strangers.has_other_headliner(@listings, notice, all)
-    and not @listings.any(own => strangers.at_two_places(own, notice, all))
+  @listings.all(
+    own => not clashes.tell_apart(own, listing) and not strangers.at_two_places(own, listing, all)
+  ) and not strangers.rivals_keep_out(@listings, listing, all)
 }
 
 // Whether it's the show of the listing's headliner, and not one that this only opens.
@@ -194,7 +185,8 @@ pub fn best_fits(shows: [Show], listing: Listing, all: [Listing]) -> List<Int> {
 
 // Returns the positions of the shows that a notice calls off or moves.
 pub fn meant_by(shows: [Show], notice: Listing, all: [Listing]) -> List<Int> {
-  best_fits(shows, notice, all).filter(at => shows[at].is_subject_of(notice, all))
+  best_fits(shows, notice, all)
+    .filter(at => not strangers.has_other_headliner(shows[at].listings, notice, all))
 }
 
 // `undecided` has the listings that fit several of the shows equally well.

@@ -113,13 +113,9 @@ fn names_headliner(own: Listing, listing: Listing) -> Bool {
 // Whether the listing has to stay out of the show that has these `listings`. Another headliner
 // alone isn't reason enough, since a symphony may be billed under its orchestra and under its
 // composer.
-pub fn keep_out(listings: [Listing], listing: Listing, all: [Listing]) -> Bool {
-  claim if any own in listings { are_two_places(own, listing, all) } { result }
-  claim if result {
-    is_anothers(listings, listing, all) or any own in listings { are_two_places(own, listing, all) }
-  }
+pub fn rivals_keep_out(listings: [Listing], listing: Listing, all: [Listing]) -> Bool {
+  claim if result { is_anothers(listings, listing, all) }
 
-  if listings.any(own => at_two_places(own, listing, all)) { return true }
   has_other_headliner(listings, listing, all)
     and listings.any(
       own => have_two_headliners(own, listing, all)
