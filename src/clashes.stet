@@ -1,6 +1,6 @@
 // Decides whether two listings of one bill on one night are for different performances.
 import ./bills { Bill }
-import ./listings { Listing }
+import ./listings { Listing, Showtime }
 import ./when { Minute }
 
 // One feed gives the time of the doors and another the time of the music, so they needn't agree.
@@ -62,23 +62,19 @@ pub fn were_listed_apart(a: Listing, b: Listing) -> Bool {
   claim result == (were_two_sets(a, b) or were_moved_apart(a, b))
   claim if result { are_apart(a, b) }
 
-  var differ = false, both_left = false, cross = false
-  for own in a.listed {
-    for theirs in b.listed {
-      if own.night != theirs.night { continue }
-      if (own.start - theirs.start).abs() > max_minutes_apart_in_feed {
-        differ = true
-        if own.is_old and theirs.is_old { both_left = true }
-      } else if own.is_old == theirs.is_old {
-        return false
-      } else {
-        cross = true
-      }
-    }
-  }
-
-  (both_left or (differ and not cross)) and is_listed_twice(a, b)
+  if any_times(a, b, (x, y) => is_near(x.start, y.start) and x.is_old == y.is_old) { return false }
+  differ =
+    any_times(a, b, (_, _) => true) and not any_times(a, b, (x, y) => is_near(x.start, y.start))
+  (differ or any_times(a, b, (x, y) => x.is_old and y.is_old)) and is_listed_twice(a, b)
 }
+
+// Whether it holds for a time from each of the two rows, on one night.
+inline fn any_times(a: Listing, b: Listing, holds: fn(Showtime, Showtime) -> Bool) -> Bool {
+  a.listed.any(x => b.listed.any(y => x.night == y.night and holds(x, y)))
+}
+
+// Whether one feed could mean one performance by both times.
+pub fn is_near(a: Minute, b: Minute) -> Bool { (a - b).abs() <= max_minutes_apart_in_feed }
 
 fn sittings_clash(a: Listing, b: Listing) -> Bool {
   if a.sitting is not none and b.sitting is not none { return a.sitting != b.sitting }

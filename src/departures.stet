@@ -90,7 +90,7 @@ spec fn has_notice(way: When?, ticket: Listing, moves: [Move], all: [Listing]) -
 }
 
 // Whether the move is alike to the ticket, nothing in their engagement tells of a second
-// performance, and none of its moves is to another date.
+// performance, place or headliner, and none of its moves is to another date.
 spec fn is_plain(ticket: Listing, move: Move, moves: [Move], all: [Listing]) -> Bool {
   engagements.are_alike(ticket, move.trace)
     and (every other in moves {
@@ -98,7 +98,9 @@ spec fn is_plain(ticket: Listing, move: Move, moves: [Move], all: [Listing]) -> 
     })
     and every a in all {
       every b in all {
-        if are_chained(ticket, a, all) and are_chained(ticket, b, all) { not are_apart(a, b) }
+        if are_chained(ticket, a, all) and are_chained(ticket, b, all) {
+          not are_apart(a, b) and not strangers.are_strangers(a, b, all)
+        }
       }
     }
 }
@@ -160,6 +162,7 @@ fn ways_in(tickets: [Listing], moves: [Move], group: [Int], goes_later: Bool) ->
 
   ways = ways_of(members, notes, goes_later)
   prove every index, way in ways { has_notice(way, members[index], moves, all) }
+  proof is_closed(tickets, moves, group, members, notes)
   prove every a in members {
     every move in moves {
       if is_plain(a, move, moves, all) { is_one_performance(members, notes) }
@@ -170,18 +173,50 @@ fn ways_in(tickets: [Listing], moves: [Move], group: [Int], goes_later: Bool) ->
   ways
 }
 
-spec fn is_one_performance(tickets: [Listing], moves: [Move]) -> Bool {
-  (every a in tickets {
-    every b in tickets { not are_apart(a, b) }
-  })
-    and (every a in tickets {
-      every move in moves {
-        not are_apart(a, move.trace) and not are_apart(move.trace, a)
-      }
-    })
-    and every a in moves {
-      every b in moves { not are_apart(a.trace, b.trace) }
+// An engagement's own listings are all that it takes to know which of them are strangers.
+proof fn is_closed(
+  tickets: [Listing],
+  moves: [Move],
+  group: [Int],
+  members: [Listing],
+  notes: [Move],
+) {
+  spec all = with_traces(tickets, moves)
+  spec own = with_traces(members, notes)
+
+  require engagements.is_engagement(all, group)
+  require members == group.filter(at => at < tickets.size).map(at => tickets[at])
+  require notes == group.filter(at => at >= tickets.size).map(at => moves[at - tickets.size])
+
+  claim every a in own {
+    all.has(a) and every b in own {
+      are_chained(a, b, all)
+        and if strangers.are_strangers(a, b, own) { strangers.are_strangers(a, b, all) }
     }
+  }
+
+  prove every at in group { own.has(all[at]) }
+  prove every a in own {
+    any at in group { all[at] == a }
+  }
+
+  prove every a in own {
+    every each in all {
+      if engagements.are_alike(a, each) { own.has(each) }
+    }
+  }
+
+  prove every a in own {
+    every b in own {
+      if strangers.are_strangers(a, b, own) { strangers.are_strangers(a, b, all) }
+    }
+  } by {
+    strangers.only_alike_link(a, b, own, all)
+  }
+}
+
+spec fn is_one_performance(tickets: [Listing], moves: [Move]) -> Bool {
+  shows.are_one(with_traces(tickets, moves), with_traces(tickets, moves))
 }
 
 // Whether it's nowhere, or else on the new date of one of the moves.
@@ -205,6 +240,7 @@ fn ways_of(tickets: [Listing], moves: [Move], goes_later: Bool) -> List<When?> {
   }
 
   all = context_of(tickets, moves)
+  proof strangers.context_links_the_same(all, with_traces(tickets, moves))
   unslipped = slips.undone(tickets, moves, all)
   performances = performances_of(unslipped, moves, all)
   targets = targets_of(performances, moves.filter(move => move.goes_later() == goes_later), all)
@@ -225,6 +261,8 @@ fn ways_of(tickets: [Listing], moves: [Move], goes_later: Bool) -> List<When?> {
 }
 
 pub fn context_of(tickets: [Listing], moves: [Move]) -> List<Listing> {
+  claim strangers.stands_for(result, with_traces(tickets, moves))
+
   strangers.context_of(tickets) + moves.map(move => copy move.trace)
 }
 
@@ -233,10 +271,10 @@ pub fn context_of(tickets: [Listing], moves: [Move]) -> List<Listing> {
 pub fn performances_of(tickets: [Listing], moves: [Move], all: [Listing]) -> List<Show> {
   proved require every ticket in tickets { ticket.kind.is_admission() }
 
-  claim if tickets.size > 0 and is_one_performance(tickets, moves) {
+  claim if tickets.size > 0 and shows.are_one(with_traces(tickets, moves), all) {
     result.size == 1
-      and (every ticket in tickets { shows.agrees_with(result[0].listings, ticket) })
-      and every move in moves { shows.agrees_with(result[0].listings, move.trace) }
+      and (every ticket in tickets { shows.belongs_with(result[0].listings, ticket, all) })
+      and every move in moves { shows.belongs_with(result[0].listings, move.trace, all) }
   }
 
   timed = moves.filter(move => move.is_time_given and move.trace.start is not none)
@@ -269,7 +307,9 @@ fn targets_of(performances: [Show], moves: [Move], all: [Listing]) -> List<When?
   }
 
   claim if performances.size == 1
-      and (any move in moves { shows.agrees_with(performances[0].listings, move.trace) }) {
+      and (any move in moves {
+        shows.belongs_with(performances[0].listings, move.trace, all)
+      }) {
     result[0] is not none
   }
 
@@ -284,7 +324,7 @@ fn targets_of(performances: [Show], moves: [Move], all: [Listing]) -> List<When?
   for done, move in ordered {
     invariant if performances.size == 1
         and (any each in ordered[..done] {
-          shows.agrees_with(performances[0].listings, each.trace)
+          shows.belongs_with(performances[0].listings, each.trace, all)
         }) {
       targets[0] is not none
     }
@@ -306,6 +346,11 @@ fn targets_of(performances: [Show], moves: [Move], all: [Listing]) -> List<When?
 // A listing that gives only its old date may have had another time then. It's taken to be that
 // night's one performance of its bill, unless its own feed still lists that as going ahead.
 fn only_performance(performances: [Show], move: Move, all: [Listing]) -> Int? {
+  claim if result is some(at) {
+    0 <= at < performances.size
+      and not strangers.is_anothers(performances[at].listings, move.trace, all)
+  }
+
   if move.is_time_given { return none }
   own = List
     .filled_by(performances.size, at => at)

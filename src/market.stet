@@ -39,7 +39,7 @@ pub fn merge(take listings: List<Listing>) -> Market {
   }
 
   // Alike listings are only in different shows if something tells those shows apart.
-  claim are_distinct(result.shows)
+  claim are_distinct(result.shows, concerts_in(old listings))
 
   // A listing is only undecided if it had two of that night's shows to choose from.
   claim has_real_doubts(result)
@@ -48,7 +48,7 @@ pub fn merge(take listings: List<Listing>) -> Market {
   claim every show in result.shows { is_faithful(show, old listings) }
 
   // No show is at two places, whatever rows without a venue there are.
-  claim every show in result.shows { is_at_one_place(show, old listings) }
+  claim every show in result.shows { shows.is_at_one_place(show.listings, old listings) }
 
   var market = Market {}, tickets = List<Listing>()
   stages = stages_of(listings)
@@ -85,21 +85,39 @@ pub fn merge(take listings: List<Listing>) -> Market {
     stays_faithful(show, all_tickets, old listings)
   }
 
-  market.shows = in_order(found)
+  proof strangers.part_links_no_more(all_tickets, old listings)
+  proof stay_distinct(found, concerts_in(old listings), all_tickets)
+  market.shows = in_order(found, proof_only(concerts_in(old listings)))
+  prove every each: Listing {
+    times_placed(market, each) + undecided.count_of(each) == (old listings).count_of(each)
+  }
+
   market.set_aside.append(undecided.map(listing => SetAside { listing, reason: :undecided }))
   market
 }
 
-spec fn are_distinct(all: [Show]) -> Bool {
+spec fn concerts_in(listings: [Listing]) -> [Listing] {
+  listings.filter(each => each.kind == :concert)
+}
+
+// `links` has the listings that may show two venues to be one, or an act to be only the support.
+spec fn are_distinct(all: [Show], links: [Listing]) -> Bool {
   every j in 0..all.size {
-    every i in 0..j { differ(all[i], all[j]) }
+    every i in 0..j { differ(all[i], all[j], links) }
   }
 }
 
-spec fn differ(one: Show, other: Show) -> Bool {
+spec fn differ(one: Show, other: Show, links: [Listing]) -> Bool {
   opaque
   engagements.are_unlike(one.listings, other.listings)
-    or shows.are_two(one.listings, other.listings)
+    or shows.are_two(one.listings, other.listings, links)
+}
+
+proof fn stay_distinct(all: [Show], few: [Listing], many: [Listing]) {
+  require are_distinct(all, many) and every each in few { many.has(each) }
+  claim are_distinct(all, few)
+
+  strangers.part_links_no_more(few, many)
 }
 
 spec fn choices_that_night(all: [Show], listing: Listing) -> Int {
@@ -121,12 +139,6 @@ spec fn is_faithful(show: Show, listings: [Listing]) -> Bool {
     and (every own in show.listings { shows.obeys(show, own, listings) })
     and obeys_its_like(show, listings)
     and has_own_cause(show, listings)
-}
-
-spec fn is_at_one_place(show: Show, listings: [Listing]) -> Bool {
-  every a in show.listings {
-    every b in show.listings { not strangers.are_two_places(a, b, listings) }
-  }
 }
 
 spec fn obeys_its_like(show: Show, listings: [Listing]) -> Bool {
@@ -155,6 +167,7 @@ proof fn stays_faithful(show: Show, tickets: [Listing], listings: [Listing]) {
   claim is_faithful(show, listings)
 
   shows.same_support(show.listings, tickets, listings)
+  strangers.part_links_no_more(tickets, listings)
   prove every part: List<Listing> {
     if engagements.stands_alone(part, listings) { engagements.stands_alone(part, tickets) }
   }
@@ -168,7 +181,8 @@ fn split_all(take tickets: List<Listing>) -> Split {
       == (old tickets).count_of(each)
   }
 
-  claim are_distinct(result.shows)
+  claim are_distinct(result.shows, old tickets)
+  claim every show in result.shows { shows.is_at_one_place(show.listings, old tickets) }
   claim every each in result.undecided {
     each.kind.is_admission() and choices_that_night(result.shows, each) >= 2
   }
@@ -186,7 +200,8 @@ fn split_all(take tickets: List<Listing>) -> Split {
         == (old tickets).count_of(each)
     }
 
-    invariant are_distinct(all.shows)
+    invariant are_distinct(all.shows, old tickets)
+    invariant every show in all.shows { shows.is_at_one_place(show.listings, old tickets) }
     invariant every show in all.shows {
       every at in done..all_groups.size { engagements.are_unlike(show.listings, all_groups[at]) }
     }
@@ -200,7 +215,7 @@ fn split_all(take tickets: List<Listing>) -> Split {
     proof holds_its_like(all_groups, done, old tickets)
     found = split_one(engagement, proof_only(old tickets))
     prove every one in all.shows {
-      every other in found.shows { differ(one, other) }
+      every other in found.shows { differ(one, other, old tickets) }
     }
 
     all.shows.append(found.shows)
@@ -240,7 +255,8 @@ fn split_one(take engagement: List<Listing>, tickets: ProofOnly<List<Listing>>) 
       == (old engagement).count_of(each)
   }
 
-  claim are_distinct(result.shows)
+  claim are_distinct(result.shows, tickets)
+  claim every show in result.shows { shows.is_at_one_place(show.listings, tickets) }
   claim every show in result.shows {
     every each in show.listings { (old engagement).has(each) }
   }
@@ -275,6 +291,15 @@ fn split_one(take engagement: List<Listing>, tickets: ProofOnly<List<Listing>>) 
     shows.same_support(show.listings, old engagement, tickets)
   }
 
+  proof strangers.part_links_no_more(old engagement, tickets)
+  prove every a in old engagement {
+    every b in old engagement {
+      if strangers.are_strangers(a, b, old engagement) { strangers.are_strangers(a, b, tickets) }
+    }
+  } by {
+    strangers.only_alike_link(a, b, old engagement, tickets)
+  }
+
   // These say, part by part, what makes each show faithful.
   prove every show in found.shows {
     engagements.hangs_together(show.listings, tickets)
@@ -290,13 +315,14 @@ fn split_one(take engagement: List<Listing>, tickets: ProofOnly<List<Listing>>) 
   found
 }
 
-fn in_order(take all: List<Show>) -> List<Show> {
+fn in_order(take all: List<Show>, links: ProofOnly<List<Listing>>) -> List<Show> {
   claim is_permutation(result, old all)
-  claim if are_distinct(old all) { are_distinct(result) }
+  claim if are_distinct(old all, links) { are_distinct(result, links) }
 
+  proof strangers.is_mutual(links)
   prove every one in all {
     every other in all {
-      if differ(one, other) { differ(other, one) }
+      if differ(one, other, links) { differ(other, one, links) }
     }
   }
 

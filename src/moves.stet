@@ -214,37 +214,48 @@ fn replacements(
   var found = List<Move>()
   for _, night in moves {
     for move in night {
-      later = night.filter(other => other.to.night > move.to.night and is_same_show(move, other))
-      if later.is_empty() { continue }
-
-      // The later notice may be for another of that night's performances, or for several.
-      notes = night.filter(other => is_same_engagement(move, other))
-
-      // If it names another headliner, only the night's listings can say whether that's one show.
-      var tickets = List<Listing>()
-      if later.any(other => not other.trace.bill.shares_lead(move.trace.bill)) {
-        tickets = (residents.get(night_of(move.trace)) else [])
-          .map(at => copy listings[at])
-          .filter(each => each.kind.is_admission() and engagements.are_alike(each, move.trace))
-      }
-
-      all = departures.context_of(tickets, notes)
-      performances = departures.performances_of(tickets, notes, all)
-      own = shows.best_fits(performances, move.trace, all)
-      meant = later.filter(
-        other => own.is_empty()
-          or shows.best_fits(performances, other.trace, all).any(at => own.has(at))
-      )
-
-      last = meant.max_by(other => other.order()) else continue
-      times = if move.to.start is none { last.trace.at() } else { move.to }
-      trace = last.trace.placed(When { ..times, night: move.to.night })
-      to = last.target(shows.best_fits(performances, last.trace, all).size)
-      found.push(Move { trace, is_time_given: true, to })
+      here: [Int] = residents.get(night_of(move.trace)) else []
+      if replacement(move, night, listings, here) is some(forward) { found.push(forward) }
     }
   }
 
   found
+}
+
+// `night` has the moves from the same night, whose listings are at the positions in `here`.
+fn replacement(move: Move, night: [Move], listings: [Listing], here: [Int]) -> Move? {
+  claim if result is some(forward) {
+    forward.trace.night == move.to.night and any other in night {
+      forward.trace.city == other.trace.city and forward.to.night == other.to.night
+    }
+  }
+
+  later = night.filter(other => other.to.night > move.to.night and is_same_show(move, other))
+  if later.is_empty() { return none }
+
+  // If one names another headliner, only the night's listings can say whether that's one show.
+  var tickets = List<Listing>()
+  if later.any(other => not other.trace.bill.shares_lead(move.trace.bill)) {
+    tickets = here
+      .map(at => copy listings[at])
+      .filter(each => each.kind.is_admission() and engagements.are_alike(each, move.trace))
+  }
+
+  // The later notice may be for another of that night's performances, or for several.
+  notes = night.filter(other => is_same_engagement(move, other))
+  all = departures.context_of(tickets, notes)
+  performances = departures.performances_of(tickets, notes, all)
+  own = shows.best_fits(performances, move.trace, all)
+  meant = later.filter(
+    other => own.is_empty()
+      or shows.best_fits(performances, other.trace, all).any(at => own.has(at))
+  )
+
+  last = try meant.max_by(other => other.order())
+  times = if move.to.start is none { last.trace.at() } else { move.to }
+  trace = last.trace.placed(When { ..times, night: move.to.night })
+  to = last.target(shows.best_fits(performances, last.trace, all).size)
+  Move { trace, is_time_given: true, to }
 }
 
 fn is_same_engagement(a: Move, b: Move) -> Bool {

@@ -6,7 +6,7 @@ import ./engagements { are_alike }
 import ./listings { Listing }
 import ./names
 import ./notices { Status }
-import ./strangers { are_two_places, is_anothers }
+import ./strangers { are_strangers, are_two_places, is_anothers }
 import ./when { Minute }
 
 pub type Show { pub readonly listings: List<Listing>, pub readonly status: Status = :on }
@@ -139,7 +139,7 @@ pub spec fn surely_fits(listings: [Listing], listing: Listing) -> Bool {
     and (listings.has(listing) or (listing.start is none and listing.sitting is none))
 }
 
-spec fn is_own_show(listings: [Listing], listing: Listing, all: [Listing]) -> Bool {
+pub spec fn is_own_show(listings: [Listing], listing: Listing, all: [Listing]) -> Bool {
   surely_fits(listings, listing)
     and may_join(listings, listing, all)
     and is_led(listings, listing)
@@ -171,7 +171,15 @@ pub fn best_fits(shows: [Show], listing: Listing, all: [Listing]) -> List<Int> {
   for at, show in shows {
     invariant fits.size <= shows[..at].count(each => agrees_with(each.listings, listing))
 
+    invariant every done, each in shows[..at] {
+      if belongs_with(each.listings, listing, all) { fits.has(done) }
+    }
+
     if show.admits(listing, all) { fits.push(at) }
+  }
+
+  prove every at, show in shows {
+    if is_own_show(show.listings, listing, all) { fits.has(at) }
   }
 
   if fits.size <= 1 { return fits }
@@ -185,6 +193,17 @@ pub fn best_fits(shows: [Show], listing: Listing, all: [Listing]) -> List<Int> {
 
 // Returns the positions of the shows that a notice calls off or moves.
 pub fn meant_by(shows: [Show], notice: Listing, all: [Listing]) -> List<Int> {
+  claim every at in result {
+    0 <= at < shows.size and belongs_with(shows[at].listings, notice, all)
+  }
+
+  claim if shows is [only] and belongs_with(only.listings, notice, all) { result == [0] }
+  claim every at, show in shows {
+    if is_own_show(show.listings, notice, all) {
+      result.has(at) and every other in result { is_led(shows[other].listings, notice) }
+    }
+  }
+
   best_fits(shows, notice, all)
     .filter(at => not strangers.has_other_headliner(shows[at].listings, notice, all))
 }
@@ -196,10 +215,23 @@ pub spec fn times_in(shows: [Show], listing: Listing) -> Int {
   shows.sum(show => show.listings.count_of(listing))
 }
 
-// Whether a listing of one show can't be the same performance as a listing of the other.
-pub spec fn are_two(one: [Listing], other: [Listing]) -> Bool {
+// Whether a listing of one show can't be the same performance as a listing of the other, or is at
+// another place or has another headliner.
+pub spec fn are_two(one: [Listing], other: [Listing], all: [Listing]) -> Bool {
   any a in one {
-    any b in other { are_apart(a, b) }
+    any b in other { are_apart(a, b) or are_strangers(a, b, all) }
+  }
+}
+
+pub spec fn are_one(listings: [Listing], all: [Listing]) -> Bool {
+  every a in listings {
+    every b in listings { not are_apart(a, b) and not are_strangers(a, b, all) }
+  }
+}
+
+pub spec fn is_at_one_place(listings: [Listing], all: [Listing]) -> Bool {
+  every a in listings {
+    every b in listings { not are_two_places(a, b, all) }
   }
 }
 
@@ -222,22 +254,24 @@ pub fn split(take engagement: List<Listing>) -> Split {
   }
 
   // If nothing tells its listings apart, they're one show.
-  claim if (old engagement).size > 0
-      and (every a in old engagement {
-        every b in old engagement { not are_apart(a, b) }
-      }) {
+  claim if (old engagement).size > 0 and are_one(old engagement, old engagement) {
     result.shows.size == 1 and result.undecided.is_empty()
   }
 
   // There's no second show without a reason.
   claim every j in 0..result.shows.size {
-    every i in 0..j { are_two(result.shows[i].listings, result.shows[j].listings) }
+    every i in 0..j {
+      are_two(result.shows[i].listings, result.shows[j].listings, old engagement)
+    }
   }
+
+  // No show is at two places.
+  claim every show in result.shows { is_at_one_place(show.listings, old engagement) }
 
   // Doubt is no excuse unless the listing had two shows to choose from.
   claim every listing in result.undecided { choices_for(result.shows, listing) >= 2 }
 
-  // A notice calls off its own show, and each that it could mean if it doesn't say which.
+  // A notice calls off its own show, and each of its headliner's if it doesn't say which.
   claim every show in result.shows {
     every notice in old engagement { obeys(show, notice, old engagement) }
   }
@@ -246,28 +280,23 @@ pub fn split(take engagement: List<Listing>) -> Split {
   claim every show in result.shows { has_cause(show, old engagement) }
 
   context = strangers.context_of(engagement)
+  proof strangers.context_links_the_same(context, engagement)
   ordered = clearest_first(engagement, context)
+  proof strangers.part_links_no_more(ordered, old engagement)
   var split = place_all(ordered, context)
   spec placed = split
   call_off_all(edit split.shows, ordered, context)
-  proof only_listings_matter(placed, split)
+  proof only_listings_matter(placed, split, context)
   prove every show in split.shows {
     every each in show.listings { (old engagement).has(each) }
-  } by {
-    prove times_in(split.shows, each) > 0
   }
 
+  proof strangers.part_links_no_more(context, old engagement)
   prove every show in split.shows {
     has_cause(show, old engagement)
       and every notice in old engagement { obeys(show, notice, old engagement) }
   } by {
     same_support(show.listings, ordered, old engagement)
-  }
-
-  prove if split.shows.size > 1 { are_two(split.shows[0].listings, split.shows[1].listings) }
-  prove if split.undecided.size > 0 { choices_for(split.shows, split.undecided[0]) >= 2 }
-  prove if (old engagement).size > 0 {
-    times_in(split.shows, (old engagement)[0]) + split.undecided.count_of((old engagement)[0]) > 0
   }
 
   split
@@ -276,12 +305,30 @@ pub fn split(take engagement: List<Listing>) -> Split {
 // Like `split`, but calls nothing off, and `all` may tell of other listings than these.
 pub fn performances_in(take listings: List<Listing>, all: [Listing]) -> List<Show> {
   proved require every listing in listings { listing.kind.is_admission() }
+  claim every show in result {
+    every listing in show.listings { (old listings).has(listing) }
+  }
+
+  claim if (old listings).size > 0 and are_one(old listings, all) { result.size == 1 }
 
   place_all(clearest_first(listings, all), all).shows
 }
 
 fn place_all(ordered: [Listing], all: [Listing]) -> Split {
   proved require every listing in ordered { listing.kind.is_admission() }
+  claim every listing: Listing {
+    times_in(result.shows, listing) + result.undecided.count_of(listing)
+      == ordered.count_of(listing)
+  }
+
+  claim every show in result.shows {
+    show.status == :on and every listing in show.listings { ordered.has(listing) }
+  }
+
+  claim result.is_justified(all)
+  claim if ordered.size > 0 and are_one(ordered, all) {
+    result.shows.size == 1 and result.undecided.is_empty()
+  }
 
   var split = Split {}
   for done, listing in ordered {
@@ -289,18 +336,33 @@ fn place_all(ordered: [Listing], all: [Listing]) -> Split {
       times_in(split.shows, each) + split.undecided.count_of(each) == ordered[..done].count_of(each)
     }
 
-    invariant split.is_justified()
+    invariant split.is_justified(all)
     invariant every show in split.shows { show.status == :on }
 
     split.place(listing, all)
   }
 
+  prove every show in split.shows {
+    every each in show.listings { ordered.has(each) }
+  } by {
+    prove times_in(split.shows, each) > 0
+  }
+
+  prove if split.shows.size > 1 {
+    are_two(split.shows[0].listings, split.shows[1].listings, all)
+  }
+
+  prove if split.undecided.size > 0 { choices_for(split.shows, split.undecided[0]) >= 2 }
+  prove if ordered.size > 0 {
+    times_in(split.shows, ordered[0]) + split.undecided.count_of(ordered[0]) > 0
+  }
+
   split
 }
 
-proof fn only_listings_matter(a: Split, b: Split) {
+proof fn only_listings_matter(a: Split, b: Split, all: [Listing]) {
   require a.undecided == b.undecided and have_same_listings(a.shows, b.shows)
-  claim if a.is_justified() { b.is_justified() }
+  claim if a.is_justified(all) { b.is_justified(all) }
   claim every each: Listing { times_in(a.shows, each) == times_in(b.shows, each) }
 }
 
@@ -308,10 +370,12 @@ spec fn have_same_listings(a: [Show], b: [Show]) -> Bool {
   a.size == b.size and every at in 0..a.size { a[at].listings == b[at].listings }
 }
 
-spec fn Split.is_justified(self) -> Bool {
+spec fn Split.is_justified(self, all: [Listing]) -> Bool {
   (every j in 0..@shows.size {
-    every i in 0..j { are_two(@shows[i].listings, @shows[j].listings) }
-  }) and every listing in @undecided { choices_for(@shows, listing) >= 2 }
+    every i in 0..j { are_two(@shows[i].listings, @shows[j].listings, all) }
+  })
+    and (every show in @shows { is_at_one_place(show.listings, all) })
+    and every listing in @undecided { choices_for(@shows, listing) >= 2 }
 }
 
 fn Split.place(edit self, listing: Listing, all: [Listing]) {
@@ -321,20 +385,21 @@ fn Split.place(edit self, listing: Listing, all: [Listing]) {
       == times_in(old @shows, each) + (old @undecided).count_of(each) + [listing].count_of(each)
   }
 
-  claim if (old self).is_justified() { @is_justified() }
+  claim if (old self).is_justified(all) { @is_justified(all) }
   claim if every show in old @shows { show.status == :on } {
     every show in @shows { show.status == :on }
   }
 
-  // A listing that agrees with just one show joins it.
+  // A listing that agrees with just one show joins it, unless that's elsewhere or another's.
   claim every at, show in old @shows {
-    if agrees_with(show.listings, listing)
+    if belongs_with(show.listings, listing, all)
         and (old @shows).count(each => agrees_with(each.listings, listing)) == 1 {
       @shows[at].listings == show.listings + [listing]
     }
   }
 
   proof clashes.never_apart_from_itself(listing)
+  proof strangers.is_mutual(all)
   prove choices_for(@shows, listing) >= @shows.count(each => agrees_with(each.listings, listing))
   match best_fits(@shows, listing, all) {
     [] => @shows.push(Show { listings: [listing] })
@@ -347,11 +412,18 @@ fn Split.place(edit self, listing: Listing, all: [Listing]) {
 pub spec fn obeys(show: Show, notice: Listing, all: [Listing]) -> Bool {
   if notice.status != :on
       and surely_fits(show.listings, notice)
+      and (show.listings.has(notice) or is_led_there(show.listings, notice))
       and not is_support(notice, show.listings, all) {
     show.status == :canceled or show.status == notice.status
   } else {
     true
   }
+}
+
+// Whether one of them has the notice's headliner, and none has a venue that's unlike its own.
+pub spec fn is_led_there(listings: [Listing], notice: Listing) -> Bool {
+  is_led(listings, notice)
+    and every own in listings { not strangers.have_unlike_venues(own, notice) }
 }
 
 // Whether the show is going ahead, or else one of the listings says so and could be about it. A
@@ -362,7 +434,7 @@ pub spec fn has_cause(show: Show, all: [Listing]) -> Bool {
 
 pub spec fn is_cause(show: Show, notice: Listing, all: [Listing]) -> Bool {
   notice.status == show.status
-    and agrees_with(show.listings, notice)
+    and may_join(show.listings, notice, all)
     and not is_support(notice, show.listings, all)
     and not is_anothers(show.listings, notice, all)
 }
@@ -402,6 +474,8 @@ fn shares_billing(own: Listing, billed: Listing, notice: Listing) -> Bool {
 // A notice that doesn't say which performance it means calls off each that it could.
 fn call_off_all(edit shows: List<Show>, all: [Listing], context: [Listing]) {
   proved require every show in shows { show.status == :on }
+  proved require strangers.stands_for(context, all)
+  proved require every show in shows { is_at_one_place(show.listings, context) }
   claim have_same_listings(old shows, shows)
   claim every show in shows {
     has_cause(show, all) and every notice in all { obeys(show, notice, all) }
@@ -419,6 +493,8 @@ fn call_off_all(edit shows: List<Show>, all: [Listing], context: [Listing]) {
 
 fn apply(edit shows: List<Show>, notice: Listing, all: [Listing], context: [Listing]) {
   proved require notice.status != :on
+  proved require strangers.stands_for(context, all)
+  proved require every show in shows { is_at_one_place(show.listings, context) }
   claim have_same_listings(old shows, shows)
   claim every show in shows { obeys(show, notice, all) }
   claim every at, show in shows {
@@ -426,6 +502,11 @@ fn apply(edit shows: List<Show>, notice: Listing, all: [Listing], context: [List
       or ((old shows)[at].status != :canceled
         and show.status != :on
         and is_cause(show, notice, all))
+  }
+
+  proof strangers.part_links_no_more(context, all)
+  prove every show in shows {
+    if is_support(notice, show.listings, context) { is_support(notice, show.listings, all) }
   }
 
   fits = meant_by(shows, notice, context)

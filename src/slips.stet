@@ -1,5 +1,5 @@
 // When one feed moves a set to another's old time, a listing for that time could be for either.
-import ./clashes
+import ./clashes { is_near }
 import ./departures { Move }
 import ./listings { Listing }
 import ./strangers
@@ -57,8 +57,6 @@ fn slips_in(moves: [Move], all: [Listing]) -> List<Slip> {
 
   slips
 }
-
-fn is_near(a: Minute, b: Minute) -> Bool { (a - b).abs() <= clashes.max_minutes_apart_in_feed }
 
 // Whether the ticket has the set's new time, at least as nearly as the other set's old one.
 fn Slip.has_brought(self, ticket: Listing, all: [Listing]) -> Bool {

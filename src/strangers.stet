@@ -50,7 +50,7 @@ pub spec fn are_two_places(a: Listing, b: Listing, all: [Listing]) -> Bool {
   have_unlike_venues(a, b) and every link in all { not links_venues(link, a, b) }
 }
 
-fn have_unlike_venues(a: Listing, b: Listing) -> Bool {
+pub fn have_unlike_venues(a: Listing, b: Listing) -> Bool {
   a.venue.name != b.venue.name
     and a.venue.is_known()
     and b.venue.is_known()
@@ -96,8 +96,12 @@ fn links_bills(link: Listing, a: Listing, b: Listing) -> Bool {
 pub fn has_other_headliner(listings: [Listing], listing: Listing, all: [Listing]) -> Bool {
   claim result == is_anothers(listings, listing, all)
 
-  listings.find_last_where(own => names_headliner(own, listing)) is none
-    and listings.any(own => have_two_headliners(own, listing, all))
+  // A show's latest listings are the likeliest to be like the next.
+  for own in reverse listings {
+    if names_headliner(own, listing) { return false }
+  }
+
+  listings.any(own => have_two_headliners(own, listing, all))
 }
 
 // Whether a show's `listings` have another headliner, and none of them has this listing's.
@@ -137,4 +141,46 @@ fn has_own_show(listing: Listing, rival: Listing, all: [Listing]) -> Bool {
       each => (each.start is not none or not each.is_notice())
         and all.any(support => support.bill.opens_for(each.bill))
     )
+}
+
+pub spec fn are_strangers(a: Listing, b: Listing, all: [Listing]) -> Bool {
+  are_two_places(a, b, all) or are_rivals(a, b, all)
+}
+
+pub proof fn is_mutual(all: [Listing]) {
+  claim every a: Listing {
+    not are_two_places(a, a, all) and every b: Listing {
+      are_two_places(a, b, all) == are_two_places(b, a, all)
+        and are_rivals(a, b, all) == are_rivals(b, a, all)
+    }
+  }
+}
+
+// Whether any two that are strangers among `many` are strangers among `few`.
+pub spec fn links_no_more(few: [Listing], many: [Listing]) -> Bool {
+  every a: Listing {
+    every b: Listing {
+      (if are_two_places(a, b, many) { are_two_places(a, b, few) })
+        and (if are_rivals(a, b, many) { are_rivals(a, b, few) })
+    }
+  }
+}
+
+pub proof fn part_links_no_more(part: [Listing], all: [Listing]) {
+  require every each in part { all.has(each) }
+  claim links_no_more(part, all)
+}
+
+pub proof fn context_links_the_same(context: [Listing], listings: [Listing]) {
+  require stands_for(context, listings)
+  claim links_no_more(context, listings) and links_no_more(listings, context)
+}
+
+// Only a listing that's alike to one of two can link them.
+pub proof fn only_alike_link(a: Listing, b: Listing, part: [Listing], all: [Listing]) {
+  require every each in all {
+    if are_alike(a, each) or are_alike(b, each) { part.has(each) }
+  }
+
+  claim if are_strangers(a, b, part) { are_strangers(a, b, all) }
 }
