@@ -1,8 +1,21 @@
 # Notes
 
 ## Open questions
+- **Are two bills that share a support act one show, if one has no time?** If that act has a listing,
+  taken to be yes, as before. So Muse's notice takes "Iron Owls w/ Luna Vega" with it unless times
+  tell the two apart. The same goes where one gives only its doors, and takes the other's time. But if
+  a notice with no time is all that's listed for Muse, it's a show apart, as rule 8 comes first. That
+  leaves the symphony counted if only a notice with no time calls it "Dvorak with Yo-Yo Ma".
+- **Is a support act's listing its own show, if it's over 90 minutes from the headliner's?** It has
+  always counted as one, so by rule 8 the headliner's notice now leaves it. If it was really the
+  headliner's other set, that set still counts.
+- **Is a series a headliner?** Taken to be yes, since its bills at one time are one show. So a notice
+  for "Summer Series: Muse" with no time also reaches "Summer Series: Iron Owls" later that night,
+  though one for "Muse" doesn't. A list of series would tell them from "Muse: Drones".
 - **Are one feed's "7pm, moved to 9pm" and "9pm, moved to April 2" two sets?** Taken to be yes, as
   rule 3 comes first, though it could be one show that moved twice.
+- **Where are two sets that one feed lists at 7pm and 9pm, if two other feeds move 7pm to 9pm and 9pm
+  to 11pm?** They stay two, but the notices mean one show that moved twice, so both are at 11pm.
 
 ## Rules that must always hold
 1. A listing belongs to at most one show, and no listing goes missing from the account.
