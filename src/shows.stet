@@ -171,10 +171,6 @@ pub fn best_fits(shows: [Show], listing: Listing, all: [Listing]) -> List<Int> {
   for at, show in shows {
     invariant fits.size <= shows[..at].count(each => agrees_with(each.listings, listing))
 
-    invariant every done, each in shows[..at] {
-      if belongs_with(each.listings, listing, all) { fits.has(done) }
-    }
-
     if show.admits(listing, all) { fits.push(at) }
   }
 
@@ -284,14 +280,11 @@ pub fn split(take engagement: List<Listing>) -> Split {
   ordered = clearest_first(engagement, context)
   proof strangers.part_links_no_more(ordered, old engagement)
   var split = place_all(ordered, context)
-  spec placed = split
   call_off_all(edit split.shows, ordered, context)
-  proof only_listings_matter(placed, split, context)
   prove every show in split.shows {
     every each in show.listings { (old engagement).has(each) }
   }
 
-  proof strangers.part_links_no_more(context, old engagement)
   prove every show in split.shows {
     has_cause(show, old engagement)
       and every notice in old engagement { obeys(show, notice, old engagement) }
@@ -358,12 +351,6 @@ fn place_all(ordered: [Listing], all: [Listing]) -> Split {
   }
 
   split
-}
-
-proof fn only_listings_matter(a: Split, b: Split, all: [Listing]) {
-  require a.undecided == b.undecided and have_same_listings(a.shows, b.shows)
-  claim if a.is_justified(all) { b.is_justified(all) }
-  claim every each: Listing { times_in(a.shows, each) == times_in(b.shows, each) }
 }
 
 spec fn have_same_listings(a: [Show], b: [Show]) -> Bool {
