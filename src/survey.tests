@@ -613,3 +613,23 @@ test "a support act's own new date still moves each show that it's in" {
   expect nights_from(bills + ["Luna Vega,Mohawk,2027-03-05,,moved to April 2"])
     == ["2027-04-02 18:00", "2027-04-02 22:00"]
 }
+
+test "a notice for one act of a series leaves the next act's show" {
+  title = each("Summer Series: _", "_ - Summer Series", "Summer Series (_)")
+  muse = title.replace("_", "Muse")
+  own = at_mohawk([(muse, "6pm"), (muse, "")])
+    + ["{each(copy muse, "Muse")},Mohawk,{each(news[..5]).replace("_", "6pm")}"]
+  other = at_mohawk([(title.replace("_", "Iron Owls"), "10pm")])
+    + ["{title.replace("_", "Iron Owls")},Mohawk,{each(news[0], "2027-03-05,,moved to April 9")}"]
+  expect nights_from(own + other) == (nights_from(own) + nights_from(other)).sorted()
+}
+
+test "a notice still reaches both of one act's sets, whatever their titles add" {
+  (early, late, notice) = each(
+    ("Muse", "Muse - Austin", "Muse - CANCELED due to illness"),
+    ("Muse: Drones", "Muse", "Muse: Drones CANCELED"),
+    ("Muse - Drones Tour", "Muse - Extra Show", "Muse - Drones Tour CANCELED"),
+    ("Muse w/ Luna Vega", "Muse w/ Iron Owls", "Muse w/ Luna Vega CANCELED"),
+  )
+  expect nights_from(at_mohawk([(early, "6pm"), (late, "10pm"), (notice, "")])).is_empty()
+}
