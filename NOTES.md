@@ -9,9 +9,6 @@
 - **Is a support act's listing its own show, if it's over 90 minutes from the headliner's?** It has
   always counted as one, so by rule 8 the headliner's notice now leaves it. If it was really the
   headliner's other set, that set still counts.
-- **Is a series a headliner?** Taken to be yes, since its bills at one time are one show. So a notice
-  for "Summer Series: Muse" with no time also reaches "Summer Series: Iron Owls" later that night,
-  though one for "Muse" doesn't. A list of series would tell them from "Muse: Drones".
 - **Are one feed's "7pm, moved to 9pm" and "9pm, moved to April 2" two sets?** Taken to be yes, as
   rule 3 comes first, though it could be one show that moved twice.
 - **Where are two sets that one feed lists at 7pm and 9pm, if two other feeds move 7pm to 9pm and 9pm
@@ -110,7 +107,8 @@ Postponements
   listing has the new date. So does "postponed" beside an old date, unless the new one is "TBA".
 - In a title or a status, a new time needs "at" and an am or pm: "moved to April 2 at 10pm".
 - A notice without a time applies to every performance that it could mean. If its act headlines some
-  of those, it means only them.
+  of those, it means only them. One for "Summer Series: Muse" isn't for "Summer Series: Iron Owls",
+  if Muse has a show that it fits as well.
 - A notice only reaches another headliner's show if the two bills are one show. A notice with no
   time, or that doesn't name the act that they share, isn't enough to make them one.
 - A support act that cancels doesn't cancel the show, but its new date moves the show. An act after

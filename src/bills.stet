@@ -348,6 +348,15 @@ fn Bill.is_led_by(self, other: Bill) -> Bool {
   )
 }
 
+// Whether a part of its title begins with a name that the other lacks, as "Summer Series: Muse"
+// does beside "Summer Series". A description, such as "Drones Tour", is no name.
+pub fn Bill.adds_lead_to(self, other: Bill) -> Bool {
+  self != other
+    and @leads.any(
+      lead => not lead.runs_on and @acts.has(lead) and not other.acts.any(act => act.is_same(lead))
+    )
+}
+
 pub fn Bill.has_all_acts_of(self, other: Bill) -> Bool {
   other.acts.all(theirs => @acts.any(act => act.is_same(theirs)))
 }

@@ -282,37 +282,64 @@ fn split_one(take engagement: List<Listing>, tickets: ProofOnly<List<Listing>>) 
     choices_that_night(found.shows, each) >= shows.choices_for(found.shows, each)
   }
 
-  prove every show in found.shows {
-    every notice: Listing {
-      shows.is_support(notice, show.listings, old engagement)
-        == shows.is_support(notice, show.listings, tickets)
-    }
-  } by {
-    shows.same_support(show.listings, old engagement, tickets)
+  proof only_its_like_matter(found.shows, old engagement, tickets)
+  prove every show in found.shows { is_faithful(show, tickets) } by {
+    is_faithful_to_all(show, old engagement, tickets)
   }
-
-  proof strangers.part_links_no_more(old engagement, tickets)
-  prove every a in old engagement {
-    every b in old engagement {
-      if strangers.are_strangers(a, b, old engagement) { strangers.are_strangers(a, b, tickets) }
-    }
-  } by {
-    strangers.only_alike_link(a, b, old engagement, tickets)
-  }
-
-  // These say, part by part, what makes each show faithful.
-  prove every show in found.shows {
-    engagements.hangs_together(show.listings, tickets)
-      and every own in show.listings { shows.obeys(show, own, tickets) }
-  }
-
-  // An alike notice is in the same engagement.
-  prove every show in found.shows { obeys_its_like(show, tickets) }
-
-  // So is the one that called it off.
-  prove every show in found.shows { has_own_cause(show, tickets) }
 
   found
+}
+
+proof fn only_its_like_matter(found: [Show], engagement: [Listing], tickets: [Listing]) {
+  require (every each in engagement { tickets.has(each) }) and has_its_like(engagement, tickets)
+  require every show in found {
+    shows.is_at_one_place(show.listings, engagement)
+      and every each in show.listings { engagement.has(each) }
+  }
+
+  require every j in 0..found.size {
+    every i in 0..j {
+      shows.are_two(found[i].listings, found[j].listings, engagement)
+    }
+  }
+
+  claim are_distinct(found, tickets)
+  claim every show in found { shows.is_at_one_place(show.listings, tickets) }
+
+  strangers.part_links_no_more(engagement, tickets)
+  prove every a in engagement {
+    every b in engagement {
+      if strangers.are_strangers(a, b, engagement) { strangers.are_strangers(a, b, tickets) }
+    }
+  } by {
+    strangers.only_alike_link(a, b, engagement, tickets)
+  }
+}
+
+proof fn is_faithful_to_all(show: Show, engagement: [Listing], tickets: [Listing]) {
+  require (every each in engagement { tickets.has(each) }) and has_its_like(engagement, tickets)
+  require engagements.hangs_together(engagement, tickets)
+  require every each in show.listings { engagement.has(each) }
+  require shows.has_cause(show, engagement)
+  require every notice in engagement { shows.obeys(show, notice, engagement) }
+  claim is_faithful(show, tickets)
+
+  shows.same_support(show.listings, engagement, tickets)
+  strangers.part_links_no_more(engagement, tickets)
+
+  // These say, part by part, what makes the show faithful.
+  prove engagements.hangs_together(show.listings, tickets)
+    and every own in show.listings { shows.obeys(show, own, tickets) }
+
+  // An alike notice is in the same engagement.
+  prove obeys_its_like(show, tickets)
+
+  // So is the one that called it off.
+  prove every notice in engagement {
+    if shows.is_cause(show, notice, engagement) { shows.is_cause(show, notice, tickets) }
+  }
+
+  prove has_own_cause(show, tickets)
 }
 
 fn in_order(take all: List<Show>, links: ProofOnly<List<Listing>>) -> List<Show> {

@@ -235,7 +235,10 @@ fn replacement(move: Move, night: [Move], listings: [Listing], here: [Int]) -> M
 
   // If one names another headliner, only the night's listings can say whether that's one show.
   var tickets = List<Listing>()
-  if later.any(other => not other.trace.bill.shares_lead(move.trace.bill)) {
+  bill = move.trace.bill
+  if later.any(
+    other => not other.trace.bill.shares_lead(bill) or other.trace.bill.adds_lead_to(bill)
+  ) {
     tickets = here
       .map(at => copy listings[at])
       .filter(each => each.kind.is_admission() and engagements.are_alike(each, move.trace))

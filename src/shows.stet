@@ -65,6 +65,22 @@ fn Show.is_headed_by(self, listing: Listing, all: [Listing]) -> Bool {
     )
 }
 
+fn Show.lacks_lead_of(self, listing: Listing) -> Bool {
+  @listings.all(own => listing.bill.adds_lead_to(own.bill))
+}
+
+fn Show.has_other_lead(self, listing: Listing) -> Bool {
+  claim result == differs_in_lead(@listings, listing)
+
+  @lacks_lead_of(listing) and @listings.any(own => own.bill.adds_lead_to(listing.bill))
+}
+
+// As a show of "Summer Series: Iron Owls" does from "Summer Series: Muse".
+pub spec fn differs_in_lead(listings: [Listing], listing: Listing) -> Bool {
+  (every own in listings { listing.bill.adds_lead_to(own.bill) })
+    and any own in listings { own.bill.adds_lead_to(listing.bill) }
+}
+
 pub spec fn is_led(listings: [Listing], listing: Listing) -> Bool {
   any own in listings { own.bill.shares_lead(listing.bill) }
 }
@@ -143,6 +159,7 @@ pub spec fn is_own_show(listings: [Listing], listing: Listing, all: [Listing]) -
   surely_fits(listings, listing)
     and may_join(listings, listing, all)
     and is_led(listings, listing)
+    and not differs_in_lead(listings, listing)
     and not is_support(listing, listings, all)
 }
 
@@ -182,9 +199,26 @@ pub fn best_fits(shows: [Show], listing: Listing, all: [Listing]) -> List<Int> {
   distances = shows.map(show => show.distance_to(listing))
   nearest = fits.map(at => distances[at]).min()
   near = fits.filter(at => distances[at] == nearest)
-  if near.size <= 1 { return near }
+  if near.size <= 1 { near } else { own_among(near, shows, listing, all) }
+}
+
+// Of the shows at `near`, which fit it equally well, returns those of the listing's headliner if
+// any.
+fn own_among(near: [Int], shows: [Show], listing: Listing, all: [Listing]) -> List<Int> {
+  proved require near.size > 0 and every at in near { 0 <= at < shows.size }
+  claim 0 < result.size <= near.size and every at in result { near.has(at) }
+  claim every at in near {
+    if is_own_show(shows[at].listings, listing, all) {
+      result.has(at) and every other in result { is_led(shows[other].listings, listing) }
+    }
+  }
+
   own = near.filter(at => shows[at].is_headed_by(listing, all))
-  if own.is_empty() { near } else { own }
+  if own.is_empty() { return copy near }
+
+  // A series heads each of its shows, so if the rest of the title names one, it's for no other.
+  if own.all(at => shows[at].lacks_lead_of(listing)) { return own }
+  own.filter(at => not shows[at].has_other_lead(listing))
 }
 
 // Returns the positions of the shows that a notice calls off or moves.
@@ -410,6 +444,7 @@ pub spec fn obeys(show: Show, notice: Listing, all: [Listing]) -> Bool {
 // Whether one of them has the notice's headliner, and none has a venue that's unlike its own.
 pub spec fn is_led_there(listings: [Listing], notice: Listing) -> Bool {
   is_led(listings, notice)
+    and not differs_in_lead(listings, notice)
     and every own in listings { not strangers.have_unlike_venues(own, notice) }
 }
 
