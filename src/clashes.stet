@@ -89,7 +89,8 @@ fn rules_out(listing: Listing, start: Minute?) -> Bool {
     and not sitting.allows(minute)
 }
 
-// These are the only reasons that alike listings may be in different shows.
+// These are the only reasons that two listings, by themselves, give to be in different shows.
+// strangers.stet has those that take the rest of the engagement to see.
 pub spec fn are_apart(a: Listing, b: Listing) -> Bool {
   opaque
   rules_out_joining(a, b)

@@ -306,7 +306,6 @@ proof fn only_its_like_matter(found: [Show], engagement: [Listing], tickets: [Li
   claim are_distinct(found, tickets)
   claim every show in found { shows.is_at_one_place(show.listings, tickets) }
 
-  strangers.part_links_no_more(engagement, tickets)
   prove every a in engagement {
     every b in engagement {
       if strangers.are_strangers(a, b, engagement) { strangers.are_strangers(a, b, tickets) }

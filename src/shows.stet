@@ -172,7 +172,7 @@ pub fn best_fits(shows: [Show], listing: Listing, all: [Listing]) -> List<Int> {
 
   claim result.size <= shows.count(show => agrees_with(show.listings, listing))
 
-  // If any show agrees with the listing, one is chosen.
+  // If it belongs with any show, one is chosen.
   claim if result.is_empty() {
     every show in shows { not belongs_with(show.listings, listing, all) }
   }
@@ -202,8 +202,7 @@ pub fn best_fits(shows: [Show], listing: Listing, all: [Listing]) -> List<Int> {
   if near.size <= 1 { near } else { own_among(near, shows, listing, all) }
 }
 
-// Of the shows at `near`, which fit it equally well, returns those of the listing's headliner if
-// any.
+// Of the shows at `near`, which fit the listing equally well, prefers those of its own headliner.
 fn own_among(near: [Int], shows: [Show], listing: Listing, all: [Listing]) -> List<Int> {
   proved require near.size > 0 and every at in near { 0 <= at < shows.size }
   claim 0 < result.size <= near.size and every at in result { near.has(at) }

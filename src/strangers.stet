@@ -115,8 +115,7 @@ fn names_headliner(own: Listing, listing: Listing) -> Bool {
 }
 
 // Whether the listing has to stay out of the show that has these `listings`. Another headliner
-// alone isn't reason enough, since a symphony may be billed under its orchestra and under its
-// composer.
+// alone isn't enough, since a symphony may be billed under its orchestra or its composer.
 pub fn rivals_keep_out(listings: [Listing], listing: Listing, all: [Listing]) -> Bool {
   claim if result { is_anothers(listings, listing, all) }
 
