@@ -362,26 +362,28 @@ fn in_order(take all: List<Show>, links: ProofOnly<List<Listing>>) -> List<Show>
 type Stages = Map<(Text, Date), Set<Venue>>
 
 fn stages_of(listings: [Listing]) -> Stages {
-  days = listings.filter(each => each.kind is :festival | :day_pass)
-  nights = Set.of(days.map(day => (copy day.city, day.night)))
+  var stages: Stages = Map()
+  for night in engagements.nights_in(listings) {
+    if not night.any(at => listings[at].kind is :festival | :day_pass) { continue }
+    concerts = night.map(at => copy listings[at]).filter(each => each.kind == :concert)
+    first = listings[night[0]]
+    stages[(copy first.city, first.night)] = venues_going_ahead(concerts)
+  }
 
-  // Any feed may call a concert off, so it takes all of them to know.
-  found = split_all(
-    listings.filter(each => each.kind == :concert and nights.has((copy each.city, each.night)))
-  )
+  stages
+}
+
+// Any feed may call a concert off, so it takes all of the night's to know.
+fn venues_going_ahead(take concerts: List<Listing>) -> Set<Venue> {
+  proved require every each in concerts { each.kind == :concert }
+
+  found = split_all(concerts)
   ahead = found.shows.filter(show => show.status == :on).flat_map(show => show.listings)
 
   // An undecided listing may be the only one that gives the venue.
   unplaced = ahead.filter(each => not each.venue.is_known())
   hints = found.undecided.filter(each => unplaced.any(own => engagements.are_alike(own, each)))
-
-  var stages: Stages = Map()
-  for listing in ahead + hints {
-    if not listing.venue.is_known() { continue }
-    _ = stages.get_or_insert((copy listing.city, listing.night), Set()).add(listing.venue)
-  }
-
-  stages
+  Set.of((ahead + hints).map(each => copy each.venue).filter(venue => venue.is_known()))
 }
 
 // Counting a festival's day as well as its concerts would count the same music twice.
