@@ -1,18 +1,13 @@
 # Notes
 
 ## Open questions
-- **Are two bills that share a support act one show, if one has no time?** If that act has a listing,
-  taken to be yes, as before. So Muse's notice takes "Iron Owls w/ Luna Vega" with it unless times
-  tell the two apart. The same goes where one gives only its doors, and takes the other's time. But if
-  a notice with no time is all that's listed for Muse, it's a show apart, as rule 8 comes first. That
-  leaves the symphony counted if only a notice with no time calls it "Dvorak with Yo-Yo Ma".
-- **Is a support act's listing its own show, if it's over 90 minutes from the headliner's?** It has
-  always counted as one, so by rule 8 the headliner's notice now leaves it. If it was really the
-  headliner's other set, that set still counts.
-- **Are one feed's "7pm, moved to 9pm" and "9pm, moved to April 2" two sets?** Taken to be yes, as
-  rule 3 comes first, though it could be one show that moved twice.
-- **Where are two sets that one feed lists at 7pm and 9pm, if two other feeds move 7pm to 9pm and 9pm
-  to 11pm?** They stay two, but the notices mean one show that moved twice, so both are at 11pm.
+- **Is the `city` column of a correction itself corrected?** Taken to be no. Once Brooklyn is
+  corrected to New York, a row that's limited to Brooklyn matches nothing, and has to say New York.
+- **Does a corrected city keep its region?** Taken to be no, so that "Hoboken, NJ" can join "New York,
+  NY". But it does if the row only respells the city, or the two Portlands would become one.
+- **What if an act's name has a mark, a time, a notice or a pass in it?** Rewriting "Muse Early" and
+  "Muse Late" by hand would join them, so rules 3 and 6 come before rule 9, and those go by what the
+  feed wrote. The price is that a band called Jane Early stays marked early under any other name.
 
 ## Rules that must always hold
 1. A listing belongs to at most one show, and no listing goes missing from the account.
@@ -25,6 +20,9 @@
 6. A postponed show counts once, on its new date, and a canceled one doesn't count.
 7. The shows by city, by genre and by week add up to the same total.
 8. A notice for one headliner never moves or cancels another's separate show.
+9. Extras and printed titles aside, corrections give the same shows as rewriting the feeds by hand,
+   whatever the order of their rows.
+10. No correction makes an extra a show, or joins an early and a late performance.
 
 ## Other rules
 Reading
@@ -57,6 +55,12 @@ Matching
 - A vaguer listing may join two bills at one venue that start within 90 minutes, as "Yo-Yo Ma" joins
   "Austin Symphony with Yo-Yo Ma" and "Dvorak with Yo-Yo Ma". It doesn't if one of them could as
   well be for a show of its own headliner's that can't be the other's.
+- Two bills that share a listed support act are one show if one has no time, or gives only its doors
+  and takes the other's time. So Muse's notice takes "Iron Owls w/ Luna Vega" with it unless times tell
+  the two apart. But if a notice with no time is all that's listed for Muse, it's a show apart. That
+  leaves the symphony counted if only such a notice calls it "Dvorak with Yo-Yo Ma".
+- A support act's listing that's over 90 minutes from the headliner's is a show of its own, and the
+  headliner's notice leaves it.
 - A listing that fits two shows equally well goes to the one that its act headlines, if just one is.
 - "Summer Series: Muse" and "Summer Series: Iron Owls" at one venue and time are one show.
 - Two plain times over 90 minutes apart are two shows.
@@ -65,6 +69,9 @@ Matching
 - One feed's "7pm, moved to 9pm" and "9pm, moved to 11pm" are two sets all the same. A row for 9pm is
   then for the set that's now at 9pm, unless its feed still lists 7pm. Such notices from different
   feeds, or from date to date, are one show that moved twice.
+- One feed's "7pm, moved to 9pm" and "9pm, moved to April 2" are two sets too.
+- If one feed lists sets at 7pm and 9pm, and two others move 7pm to 9pm and 9pm to 11pm, the sets stay
+  two, and both are at 11pm.
 - A listing without a time that fits an early and a late show joins neither. It adds no show, and
   its feed gets no credit for one.
 - Each day of a festival that's listed is one show, unless concerts go ahead at its venue that
@@ -120,6 +127,30 @@ Postponements
 - A notice that gives its old date but not its old time may be for its bill's only performance that
   night, whatever its time, unless its own feed still lists that as going ahead.
 - If feeds give two new dates, or point at each other's, the later wins.
+
+Corrections
+- The file's separators, headings and kinds are read as loosely as a feed's, and other columns are
+  ignored. A row with more cells than the header stops the run. So does a city's `for` that names no
+  city, such as "TBA".
+- Spaces, "&" and "and" are ignored in a name too. "TBA" is no venue, so no row corrects it.
+- A venue or a city is only corrected in its own column, and not in a title.
+- "NYC" and "St. Louis" are short forms as a row's `name`. In the `city` column they're the same
+  cities as New York and Saint Louis.
+- A state's name and code are one region, as are Britain's names. "FR" and "France" need a row each.
+- A row that's limited to "Portland, OR" wins over one for "Portland". Each step of a chain takes the
+  row that wins in that city, so rows for two different cities make no circle.
+- Two rows differ if their `for` isn't the same text, even if chains would bring them together. An
+  act's only has to be the same name, since it's never printed.
+- An act is whole if just a tour's name, a time or the like follows it, as in "Muse Drones Tour", or
+  if it's one of a list, as in "Muse & Luna Vega". It isn't in "Muse Trio" or "Muse Tribute Show".
+  Where two names overlap in a title, the first is corrected, and then the longer.
+- An act's correction can make a concert a festival, or a festival a concert. It can add a mark such
+  as "late", but never takes one away.
+- `opener` rows make no chain, clash or circle. Muse headlines "Summer Series: Muse" too.
+
+Doubles
+- A show's headliner is that of its printed title, after corrections. Headliners are compared as in
+  matching, so a typo makes no difference, and "Summer Series: Muse" has the same one as "Muse".
 
 The digest
 - Weeks start on Monday, and those with no show aren't listed.
