@@ -9,6 +9,7 @@ import time { Date }
 import ./audit
 import ./calendar { Period }
 import ./digest
+import ./doubles
 import ./feeds { Feed }
 import ./report
 import ./show_list
@@ -18,14 +19,14 @@ import ./survey { Survey }
 // venue, city and date.
 data Options {
   feeds: Files,
-  format: Format = :text,  // the digest, or a CSV row for each show or each listing
+  format: Format = :text,  // the digest, or a CSV row for each show, listing or likely double
   from: Date?,             // the first night to count, as YYYY-MM-DD
   to: Date?,               // the last night to count
   crowded: Positive = 3,   // how many shows make a night crowded
   top: Positive = 5,       // how many busy nights and gaps the text lists for each city
 } where not (from is some(first) and to is some(last) and first > last), "--from is after --to"
 
-type Format = text | json | shows | listings
+type Format = text | json | shows | listings | doubles
 type Positive = Int where it >= 1
 
 type Files = List<cli.File> where it.size > 0, "name at least one feed"
@@ -85,6 +86,7 @@ fn output_of(found: Survey, options: Options) -> Text {
     :json => "{json.pretty(json.encode(digest.of(found, period, options.crowded)))}\n"
     :shows => show_list.write(calendar.entries_of(found.market.shows, period))
     :listings => audit.write(found.market, period)
+    :doubles => doubles.write(found.market.shows, period)
   }
 }
 

@@ -130,10 +130,13 @@ test "a reader that goes away ends the tool with 141" with scenarios {
 
 // Runs the command on feeds that are given as a file's name and its text.
 fn expect_rows(format: Str, given: [(Str, Str)], expected: Str) {
+  expect_output("--format {format} {given.map(feed => copy feed.0).join(" ")}", given, expected)
+}
+
+fn expect_output(arguments: Str, files: [(Str, Str)], expected: Str) {
   scenarios.run(main, autostart: false, () => {
-    for (name, text) in given { write_file(name, text) }
-    result = run_command("--format {format} {given.map(feed => copy feed.0).join(" ")}")
-    expect result == CommandResult { stdout: "{expected}\n" }
+    for (name, text) in files { write_file(name, text) }
+    expect run_command(arguments) == CommandResult { stdout: "{expected}\n" }
   })
 }
 
@@ -469,4 +472,52 @@ test "two sets stay two when one moves to the other's old time" with scenarios {
     3,2027-05-07,20:00,Austin,Mohawk,Muse,unknown,,venue
     """
   expect_rows("shows", [("venue.csv", venue), ("band.csv", band), ("seller.csv", seller)], expected)
+}
+
+// The feeds of an editor's round, in which four shows count twice.
+const round_venue = """
+  title,venue,city,date,time,price
+  Glass Harbor,Moody Theater,Austin,2027-03-05,8pm,45 USD
+  Twenty One Pilots,Germania Amphitheater,Austin,2027-03-06,8pm,80 USD
+  Iron Owls,Warsaw,New York,2027-03-07,8pm,30 USD
+  Muse,Mohawk,Austin,2027-03-08,9pm,60 USD
+  Ana Ruiz,Elephant Room,Austin,2027-03-09,7pm,20 USD
+  Paper Lanterns,Elephant Room,Austin,2027-03-09,8:30pm,10 USD
+  """
+
+const round_seller = """
+  title,venue,city,date,time,price
+  Glass Harbor,ACL Live,Austin,2027-03-05,7pm,40 USD
+  21 Pilots,Germania Amphitheater,Austin,2027-03-06,7:30pm,75 USD
+  Iron Owls,Warsaw,Brooklyn,2027-03-07,8pm,35 USD
+  """
+
+const round_bands = """
+  title,venue,city,date,time,price
+  Twenty One Pilots,Germania Amphitheater,Austin,2027-03-06,8pm,
+  Luna Vega,Mohawk,Austin,2027-03-08,8pm,
+  """
+
+test "shows that differ in just their venue, act or city are listed as doubles" with scenarios {
+  expected = """
+    night,differs,show,city,venue,title,other_show,other_city,other_venue,other_title
+    2027-03-05,venue,1,Austin,ACL Live,Glass Harbor,2,Austin,Moody Theater,Glass Harbor
+    2027-03-06,act,3,Austin,Germania Amphitheater,21 Pilots,4,Austin,Germania Amphitheater,Twenty One Pilots
+    2027-03-07,city,5,Brooklyn,Warsaw,Iron Owls,6,New York,Warsaw,Iron Owls
+    2027-03-08,act,7,Austin,Mohawk,Luna Vega,8,Austin,Mohawk,Muse
+    2027-03-09,act,9,Austin,Elephant Room,Ana Ruiz,10,Austin,Elephant Room,Paper Lanterns
+    """
+  expect_output(
+    "--format doubles venue.csv seller.csv bands.csv",
+    [("venue.csv", round_venue), ("seller.csv", round_seller), ("bands.csv", round_bands)],
+    expected,
+  )
+}
+
+test "the doubles' header is printed even if the period has no pair" with scenarios {
+  expect_output(
+    "--format doubles --to 2027-03-04 venue.csv",
+    [("venue.csv", round_venue)],
+    "night,differs,show,city,venue,title,other_show,other_city,other_venue,other_title",
+  )
 }
