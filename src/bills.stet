@@ -348,6 +348,12 @@ fn Bill.is_led_by(self, other: Bill) -> Bool {
   )
 }
 
+// If two bills share a lead, one of either's headliner keys is among the other's lead keys.
+pub fn Bill.headliner_keys(self) -> List<Text> { keys_of(@headliner) }
+pub fn Bill.lead_keys(self) -> List<Text> { keys_of(@headliner + @leads) }
+
+fn keys_of(acts: [Act]) -> List<Text> { Set.of(acts.flat_map(act => act.name.beginnings())).keys() }
+
 // Whether a part of its title begins with a name that the other lacks, as "Summer Series: Muse"
 // does beside "Summer Series". A description, such as "Drones Tour", is no name.
 pub fn Bill.adds_lead_to(self, other: Bill) -> Bool {

@@ -42,16 +42,50 @@ fn suspect_of(entry: Entry, show: Show) -> Suspect? {
 
 fn Suspect.cells(self) -> List<Text> { ["{@entry.number}", @entry.city, @venue.name, @entry.title] }
 
+// A pair shares its city or its headliner, so a show is only compared with those that these find.
+type Clue = in_city(Text) | headed_by(Text) | led_by(Text)
+
+fn Suspect.clues(self) -> List<Clue> {
+  [Clue.in_city(@entry.city)]
+    + @bill.headliner_keys().map(key => Clue.headed_by(key))
+    + @bill.lead_keys().map(key => Clue.led_by(key))
+}
+
+// What the other show of the pair would have.
+fn Clue.counterpart(self) -> Clue {
+  match self {
+    :in_city(city) => :in_city(city)
+    :headed_by(key) => :led_by(key)
+    :led_by(key) => :headed_by(key)
+  }
+}
+
 fn pairs_in(night: [Suspect]) -> List<Pair> {
-  var pairs = List<Pair>()
-  for first in 0..night.size {
-    for second in first + 1..night.size {
-      differs = difference(night[first], night[second]) else continue
-      pairs.push(Pair { first, second, differs })
+  claim every pair in result { is_double(pair, night) }
+
+  var pairs = List<Pair>(), earlier = Map<Clue, List<Int>>()
+  var last_compared = List.filled(night.size, -1)
+  for second, suspect in night {
+    clues = suspect.clues()
+    for clue in clues {
+      for first in earlier.get(clue.counterpart()) else continue {
+        if replace(edit last_compared[first], second) == second { continue }
+        differs = difference(night[first], suspect) else continue
+        pairs.push(Pair { first, second, differs })
+      }
     }
+
+    for clue in clues { earlier.get_or_insert(clue, []).push(second) }
   }
 
-  pairs
+  pairs.sorted_by(pair => (pair.first, pair.second))
+}
+
+spec fn is_double(pair: Pair, night: [Suspect]) -> Bool {
+  0 <= pair.first < pair.second < night.size
+    and could_start_together(night[pair.first], night[pair.second])
+    and differences(night[pair.first], night[pair.second]) == 1
+    and differ_in(pair.differs, night[pair.first], night[pair.second])
 }
 
 // Returns the one thing that two shows of a night differ in, if they start close enough together.

@@ -52,3 +52,53 @@ test "a show goes by its printed title and time, and not by its support act's li
   other = each("Luna Vega,Parish,Austin,5,9pm", "Muse,Parish,Austin,5,7pm")
   expect pairs_of(shows_from(muse + [other])).is_empty()
 }
+
+const titles: [Str; 14] = [
+  "Muse",
+  "Muse Drones Tour",
+  "Summer Series: Muse",
+  "Muse & Luna Vega",
+  "Luna Vega w/ Muse",
+  "U2",
+  "U2 Joshua Tour",
+  "Glass Harbor",
+  "Lgass Harbour",
+  "Class Harbor",
+  "Lass Harbor",
+  "GlassHarbor",
+  "Кошки Мышки",
+  "Мошки Мышки",
+]
+
+const halls: [Str; 4] = ["Mohawk", "Mohawk Indoor", "Madison Square Garden", "MSG"]
+
+type TitleNumber = Int where 0 <= it < titles.size
+type HallNumber = Int where 0 <= it < halls.size
+type Town = austin | dallas | waco
+type Hour = Int where 6 <= it <= 9
+
+test "the pairs are those that comparing every two shows finds" (
+  drawn: List<(TitleNumber, HallNumber, Town, Hour?)>,
+) {
+  all = shows_from(drawn.map(((title, hall, town, hour)) => {
+    "{titles[title]},{halls[hall]},{town.name},5,{hour.map(each => "{each}pm") else ""}"
+  }))
+
+  night =
+    calendar.entries_of(all, Period {}).filter_map(each => suspect_of(each, all[each.number - 1]))
+  var expected = List<Text>()
+  for at, a in night {
+    for b in night[at + 1..] {
+      differs = difference(a, b) else continue
+      expected.push("{differs.name} {a.entry.number} {b.entry.number}")
+    }
+  }
+
+  expect pairs_of(all) == expected
+}
+
+test "one headliner is found in another city, however it's spelled" {
+  (here, there) = (titles[each(0..titles.size)], titles[each(0..titles.size)])
+  found = pairs_of(shows_from(["{here},Mohawk,Austin,5,", "{there},Mohawk,Dallas,5,"]))
+  expect found.size == Int(Bill(here, "").shares_lead(Bill(there, "")))
+}

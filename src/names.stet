@@ -144,6 +144,24 @@ pub fn Name.could_be(self, words: Int, bytes: Int) -> Bool {
   words == @words.size or (bytes - @joined.size).abs() <= 4
 }
 
+// Two spellings of a name have one of these in common, even if one goes on with more words. A word
+// with a typo has at least four characters, so a name's first four have at most one slip.
+pub fn Name.beginnings(self) -> List<Text> {
+  size = min_word_for_typo - 1
+  var found = List<Text>(), so_far = ""
+  for word in @words {
+    so_far.add(word)
+    if so_far.char_count() >= size {
+      chars = so_far.char_list()[..size].map(c => "{c}")
+      return found + List.filled_by(size, at => (chars[..at] + chars[at + 1..]).join(""))
+    }
+
+    found.push(so_far)
+  }
+
+  found
+}
+
 // The B in "Ensemble B" and the II in "Part II" aren't slips of the finger.
 fn tiny_words(words: [Text]) -> List<Text> { words.filter(word => word.size <= 2) }
 
