@@ -1,6 +1,7 @@
 // Reads a feed's CSV into listings.
 import csv
 import ./bills { Bill }
+import ./corrections { Corrections, Wording }
 import ./genres
 import ./kinds
 import ./listings { Former, Listing, Showtime }
@@ -59,11 +60,16 @@ fn Row.overflows(self, width: Size) -> Bool {
   @cells.size > width and @cells[width..].any(cell => not cell.is_blank())
 }
 
-pub fn read(feed: Feed) -> Contents {
+pub const leniency = csv.Leniency {
+  quotes: :allow_stray,
+  trim_around_quotes: true,
+  allow_lone_cr: true,
+}
+
+pub fn read(feed: Feed, fixes: Corrections? = none) -> Contents {
   separator = csv.guess_separator(feed.text)
-  leniency = csv.Leniency { quotes: :allow_stray, trim_around_quotes: true, allow_lone_cr: true }
   text = csv.repair(feed.text, separator, leniency)
-  read_rows(feed.name, text, separator) catch csv.ParseError(e) {
+  read_rows(feed.name, text, separator, fixes) catch csv.ParseError(e) {
     fail Unreadable { feed: feed.name, message: "{e}" }
   }
 }
@@ -84,7 +90,7 @@ spec fn is_blank_row(row: [List<u8>]) -> Bool {
   }
 }
 
-fn read_rows(feed: Str, text: Str, separator: csv.Separator) -> Contents {
+fn read_rows(feed: Str, text: Str, separator: csv.Separator, fixes: Corrections?) -> Contents {
   // Each row after the header that isn't blank is a listing or is reported as skipped, and not
   // both.
   claim if succeeds {
@@ -121,13 +127,14 @@ fn read_rows(feed: Str, text: Str, separator: csv.Separator) -> Contents {
       == Int(not is_blank_row(cells)) + filled_rows(reader.remaining(), separator)
     spec rest = reader.remaining()
     if reader.row.all(cell => cell.is_blank()) { continue }
-    contents.add(feed, reader.line, Row { cells: reader.row, positions, dial }, headings.size)
+    row = Row { cells: reader.row, positions, dial }
+    contents.add(feed, reader.line, row, headings.size, fixes)
   }
 
   contents
 }
 
-fn Contents.add(edit self, feed: Str, line: Size, row: Row, width: Size) {
+fn Contents.add(edit self, feed: Str, line: Size, row: Row, width: Size, fixes: Corrections?) {
   claim @row_count() == (old self).row_count() + 1
 
   // A usable row is never skipped, and no earlier listing is lost.
@@ -139,7 +146,7 @@ fn Contents.add(edit self, feed: Str, line: Size, row: Row, width: Size) {
   }
 
   var ignored = List<Text>()
-  listing = read_listing(feed, line, row, width, edit ignored) catch BadRow(bad) {
+  listing = read_listing(feed, line, row, width, fixes, edit ignored) catch BadRow(bad) {
     @problems.push(Problem { feed, line, message: bad.message, is_skipped: true })
     return
   }
@@ -180,7 +187,14 @@ fn position_of(column: Column, headings: [Text]) -> Size? {
 data BadRow { message: Text }
 
 // A cell that the listing can do without is described in `ignored`, and the rest is still used.
-fn read_listing(feed: Str, line: Size, row: Row, width: Size, edit ignored: List<Text>) -> Listing {
+fn read_listing(
+  feed: Str,
+  line: Size,
+  row: Row,
+  width: Size,
+  fixes: Corrections?,
+  edit ignored: List<Text>,
+) -> Listing {
   claim if row.is_usable(width) { succeeds }
   claim if succeeds { result.feed == feed and result.line == line }
 
@@ -194,7 +208,9 @@ fn read_listing(feed: Str, line: Size, row: Row, width: Size, edit ignored: List
   if names.key_of(city.cut(',').0).is_empty() { fail BadRow { message: "it has no city" } }
 
   Schedule { at, status, former } = read_schedule(title, row, edit ignored)
-  bill = Bill(title, row.get(:support))
+  var wording = Wording { title, support: row.get(:support), venue: row.as_written(:venue), city }
+  if fixes is some(given) { wording = given.rewrite(wording) }
+  bill = Bill(wording.title, wording.support)
   kind = kinds.kind_of(title, row.get(:kind), row.get(:venue), bill.is_festival)
 
   // A pass is good all day, whenever its feed says that the gates open.
@@ -205,8 +221,8 @@ fn read_listing(feed: Str, line: Size, row: Row, width: Size, edit ignored: List
     title,
     bill,
     kind,
-    city,
-    venue: Venue(row.get(:venue)),
+    city: wording.city,
+    venue: Venue(wording.venue),
     night: at.night,
     start: if is_all_day { none } else { at.start },
     doors: if is_all_day { none } else { at.doors },

@@ -8,6 +8,7 @@ import system
 import time { Date }
 import ./audit
 import ./calendar { Period }
+import ./correction_file
 import ./digest
 import ./doubles
 import ./feeds { Feed }
@@ -20,6 +21,7 @@ import ./survey { Survey }
 data Options {
   feeds: Files,
   format: Format = :text,  // the digest, or a CSV row for each show, listing or likely double
+  corrections: cli.File?,  // a CSV file of names to correct, with the columns kind, name and for
   from: Date?,             // the first night to count, as YYYY-MM-DD
   to: Date?,               // the last night to count
   crowded: Positive = 3,   // how many shows make a night crowded
@@ -90,9 +92,22 @@ fn output_of(found: Survey, options: Options) -> Text {
   }
 }
 
+fn survey_of(options: Options) -> Survey {
+  given = read_feeds(options.feeds)
+  file = options.corrections else return survey.of(given)
+  survey.of(given, correction_file.read(read_text(file)))
+}
+
 fn run(options: Options) -> u8 {
-  found = survey.of(read_feeds(options.feeds)) catch feeds.Unreadable(e) {
-    fail Stop { exit_code: bad_input, message: "{e.feed}: {e.message}" }
+  found = survey_of(options) catch failure {
+    message = match failure {
+      feeds.Unreadable(e) => "{e.feed}: {e.message}"
+      correction_file.Invalid(e) =>
+        e.describe(options.corrections?.text() else panic("it's from a file"))
+      Stop(stop) => fail stop
+    }
+
+    fail Stop { exit_code: bad_input, message }
   }
 
   for problem in found.problems {

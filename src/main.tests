@@ -521,3 +521,29 @@ test "the doubles' header is printed even if the period has no pair" with scenar
     "night,differs,show,city,venue,title,other_show,other_city,other_venue,other_title",
   )
 }
+
+fn expect_refusal(format: Str, fixes: Str, message: Str) {
+  with_tool(() => {
+    write_file("fixes.csv", fixes)
+    expect run_command("--corrections fixes.csv --format {format} band.csv") == refusal(message)
+  })
+}
+
+test "a circle of corrections stops the run, though it matches nothing" with scenarios {
+  fixes = """
+    kind,name,for
+    venue,ACL Live,Moody Theater
+    venue,Moody Theater,Block 21
+    venue,Block 21,acl live
+    """
+  message = "fixes.csv, line 2, line 3, line 4: these go round in a circle"
+  expect_refusal(each(Format.all).name, fixes, message)
+}
+
+test "corrections that can't be read stop the run" with scenarios {
+  with_tool(() => {
+    expect run_command("--corrections x band.csv") == refusal("\"x\": no such file or folder")
+    expect run_command("--corrections venue.csv band.csv")
+      == refusal("venue.csv, line 1: there's no \"kind\" column")
+  })
+}

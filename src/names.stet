@@ -89,6 +89,13 @@ fn is_word_char(c: Char) -> Bool {
 // Returns one spelling for all the ways to punctuate a text.
 pub fn key_of(text: Str) -> Text { words_of(text).join(" ") }
 
+// Returns one spelling for a name, whatever its case, accents, punctuation and "the". Spaces and
+// "and" count as punctuation, since "Hi-Fi" is "Hi Fi" and "&" is "and".
+pub fn exact_key(name: Str) -> Text {
+  key = words_of(name).filter(word => word is not "the" | "and").join("")
+  if key.is_empty() { tidy(name).lower_ascii() } else { key }
+}
+
 // Returns a text on one line, with single spaces between its words.
 pub fn tidy(text: Str) -> Text { unicode.words(text).join(" ") }
 

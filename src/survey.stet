@@ -1,6 +1,8 @@
 // Takes the feeds all the way from their text to a market of shows.
 import time { Date }
 import ./cities { Mention }
+import ./correction_file { Correction }
+import ./corrections { Corrections }
 import ./doors
 import ./feeds { Contents, Feed, Problem }
 import ./listings { Listing }
@@ -9,12 +11,13 @@ import ./moves
 
 pub data Survey { feeds: List<Text>, market: Market, problems: List<Problem> }
 
-pub fn of(given: [Feed]) -> Survey {
+pub fn of(given: [Feed], rows: [Correction] = []) -> Survey {
   claim if succeeds {
-    read_all(given.sorted()) returns contents and accounts_for(result.market, contents.listings)
+    read_corrected(given.sorted(), rows) returns contents
+      and accounts_for(result.market, contents.listings)
   }
 
-  of_sorted(given.sorted())
+  of_sorted(given.sorted(), rows)
 }
 
 // Whether the market has each of the listings once, in a show or set aside, and nothing else.
@@ -44,33 +47,38 @@ spec fn is_named(night: Date, listings: [Listing]) -> Bool {
 }
 
 // The order of the feeds changes nothing, so it changes nothing that's made from a survey.
-pub proof fn order_is_ignored(given: [Feed], shuffled: [Feed]) {
+pub proof fn order_is_ignored(given: [Feed], shuffled: [Feed], rows: [Correction]) {
   require is_permutation(given, shuffled)
 
-  claim if of(given) returns found { of(shuffled) == found }
+  claim if of(given, rows) returns found { of(shuffled, rows) == found }
 
   prove given.sorted() == shuffled.sorted()
 }
 
-fn of_sorted(sorted: [Feed]) -> Survey {
+fn of_sorted(sorted: [Feed], rows: [Correction]) -> Survey {
   claim if succeeds {
-    read_all(sorted) returns contents and accounts_for(result.market, contents.listings)
+    read_corrected(sorted, rows) returns contents and accounts_for(result.market, contents.listings)
   }
 
-  Contents { listings, problems } = take read_all(sorted)
+  Contents { listings, problems } = take read_corrected(sorted, rows)
   all = settle(listings)
   found = market.merge(all)
   Survey { feeds: sorted.map(feed => copy feed.name), market: found, problems }
 }
 
-fn read_all(given: [Feed]) -> Contents {
+fn read_corrected(given: [Feed], rows: [Correction]) -> Contents {
+  if rows.is_empty() { return read_all(given, none) }
+  read_all(given, Corrections(rows))
+}
+
+fn read_all(given: [Feed], fixes: Corrections?) -> Contents {
   claim if succeeds {
-    result.listings == given.flat_map(feed => listings_in(feed) else [])
+    result.listings == given.flat_map(feed => listings_in(feed, fixes) else [])
   }
 
   var all = Contents {}
   for feed in given {
-    Contents { listings, problems } = feeds.read(feed)
+    Contents { listings, problems } = feeds.read(feed, fixes)
     all.listings.append(listings)
     all.problems.append(problems)
   }
@@ -78,8 +86,8 @@ fn read_all(given: [Feed]) -> Contents {
   all
 }
 
-spec fn listings_in(feed: Feed) -> List<Listing>? {
-  if feeds.read(feed) returns contents { contents.listings } else { none }
+spec fn listings_in(feed: Feed, fixes: Corrections?) -> List<Listing>? {
+  if feeds.read(feed, fixes) returns contents { contents.listings } else { none }
 }
 
 fn settle(take all: List<Listing>) -> List<Listing> {

@@ -1,0 +1,68 @@
+// Reads the rows of an editor's corrections. Whether they agree is for renames.stet to say.
+import csv
+import ./feeds
+import ./names
+
+pub type Kind = venue
+
+// `stands_for` is the column that's headed "for".
+pub data Correction { line: Size, kind: Kind, name: Text, stands_for: Text }
+
+// The file can't be used, because of these lines.
+pub data Invalid { lines: List<Size>, message: Text }
+
+pub fn Invalid.describe(self, file: Str) -> Text {
+  "{file}{@lines.map(line => ", line {line}").join("")}: {@message}"
+}
+
+pub fn read(text: Str) -> List<Correction> {
+  separator = csv.guess_separator(text)
+  read_rows(csv.repair(text, separator, feeds.leniency), separator) catch csv.ParseError(e) {
+    fail Invalid { lines: [e.line], message: "{e.kind.message()}" }
+  }
+}
+
+data Row { line: Size, cells: [Text], headings: [Text] }
+
+fn Row.get(self, heading: Str) -> Text {
+  at = @headings.find(heading) else return ""
+  names.tidy(@cells.get(at) else "")
+}
+
+fn Row.invalid(self, message: Str) -> Invalid { Invalid { lines: [@line], message } }
+
+fn read_rows(text: Str, separator: csv.Separator) -> List<Correction> {
+  var reader = csv.reader(text, separator)
+  if not reader.next() { fail Invalid { lines: [], message: "there's no header row" } }
+
+  headings = reader.row.map(cell => names.key_of(cell))
+  for heading in ["kind", "name", "for"] {
+    if not headings.has(heading) {
+      fail Invalid { lines: [reader.line], message: "there's no \"{heading}\" column" }
+    }
+  }
+
+  var all = List<Correction>()
+  while reader.next() {
+    if reader.row.all(cell => cell.is_blank()) { continue }
+    all.push(correction_in(Row { line: reader.line, cells: reader.row, headings }))
+  }
+
+  all
+}
+
+fn correction_in(row: Row) -> Correction {
+  // Extra cells come from a comma that wasn't quoted, so the others may be in the wrong columns.
+  width = row.headings.size
+  if row.cells.size > width and row.cells[width..].any(cell => not cell.is_blank()) {
+    fail row.invalid("it has {row.cells.size} cells, and the header has {width}")
+  }
+
+  kind = Kind.from_name(names.key_of(row.get("kind")))
+    else fail row.invalid("the kind \"{row.get("kind")}\" is unknown")
+  for heading in ["name", "for"] {
+    if row.get(heading).is_empty() { fail row.invalid("its \"{heading}\" is empty") }
+  }
+
+  Correction { line: row.line, kind, name: row.get("name"), stands_for: row.get("for") }
+}

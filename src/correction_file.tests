@@ -1,0 +1,21 @@
+// Bars stand for line breaks.
+fn outcome_of(text: Str) -> Text {
+  rows = read(text.replace("|", "\n")) catch e { return e.describe("f") }
+  rows.map(row => "{row.line} {row.kind.name} {row.name}={row.stands_for}").join("; ")
+}
+
+test outcome_of {
+  "kind,name,for"                           => ""
+  "kind,name,for||,,|venue,A,B,"            => "4 venue A=B"
+  "\u{feff}For;Why;NAME;Kind|B;;A  A;Venue" => "2 venue A A=B"
+  ""                                        => "f: there's no header row"
+  "kind,name,city|venue,A,B"                => "f, line 1: there's no \"for\" column"
+  "kind,name,for|venue,A,B|hall,A,B"        => "f, line 3: the kind \"hall\" is unknown"
+  "kind,name,for|venue, ,B"                 => "f, line 2: its \"name\" is empty"
+  "kind,name,for|venue,A"                   => "f, line 2: its \"for\" is empty"
+  "kind,name,for|venue,A,B, C"              => "f, line 2: it has 4 cells, and the header has 3"
+}
+
+expect outcome_of("kind,name,for|venue,\"A,B").starts_with("f, line 2: ")
+
+test "any text is read or refused" (text: Text) { _ = outcome_of("kind,name,for,city|{text}") }
