@@ -3,8 +3,9 @@
 ## Open questions
 - **Is the `city` column of a correction itself corrected?** Taken to be no. Once Brooklyn is
   corrected to New York, a row that's limited to Brooklyn matches nothing, and has to say New York.
-- **Does a corrected city keep its region?** Taken to be no, so that "Hoboken, NJ" can join "New York,
-  NY". But it does if the row only respells the city, or the two Portlands would become one.
+- **Does a corrected city keep its region?** If the row gives none, taken to be only where some
+  listing has the new city in that region. So "Hoboken, NJ" can join "New York, NY", while "PDX, OR"
+  joins the right Portland.
 - **What if an act's name has a mark, a time, a notice or a pass in it?** Rewriting "Muse Early" and
   "Muse Late" by hand would join them, so rules 3 and 6 come before rule 9, and those go by what the
   feed wrote. The price is that a band called Jane Early stays marked early under any other name.
@@ -132,7 +133,7 @@ Corrections
 - The file's separators, headings and kinds are read as loosely as a feed's, and other columns are
   ignored. A row with more cells than the header stops the run. So does a city's `for` that names no
   city, such as "TBA".
-- Spaces, "&" and "and" are ignored in a name too. "TBA" is no venue, so no row corrects it.
+- Spaces, "&" and "and" are ignored in a name too. A row that's skipped stays skipped.
 - A venue or a city is only corrected in its own column, and not in a title.
 - "NYC" and "St. Louis" are short forms as a row's `name`. In the `city` column they're the same
   cities as New York and Saint Louis.

@@ -6,8 +6,9 @@ import ./venues { Venue }
 // A city as one listing writes it, and the name of that listing's venue.
 pub data Mention { city: Text, venue: Text }
 
-// `region` is a state's code, or UK, or what else follows the name, or empty.
-data Reading { mention: Mention, name: Text, region: Text }
+// `region` is a state's code, or UK, or what else follows the name, or empty. `name` is the same as
+// `written`, unless that's a short form.
+data Reading { mention: Mention, written: Text, name: Text, region: Text }
 
 const states = """
   al alabama, ak alaska, az arizona, ar arkansas, ca california, co colorado, ct connecticut,
@@ -43,6 +44,7 @@ table full_word(word: Str) -> Str? {
 fn read(mention: Mention, name: Str, after: Str) -> Reading {
   Reading {
     mention,
+    written: names.tidy(name),
     name: full_name(names.key_of(name)) else names.tidy(name),
     region: region_of(after),
   }
@@ -97,14 +99,36 @@ fn key_of(name: Str) -> Text {
   names.words_of(name).map(word => copy (full_word(word) else word)).join("")
 }
 
+// Names with one key are counted as one city, unless their regions differ. It's never empty.
+pub fn usual_key(name: Str) -> Text {
+  key = key_of(full_name(names.key_of(name)) else name)
+  if key.is_empty() { "?" } else { key }
+}
+
+fn reading_of(mention: Mention) -> Reading {
+  (name, after) = split_off_region(mention.city)
+  read(mention, name, after)
+}
+
+// A city's name as it was written, and a region like a Reading's.
+pub data Place { name: Text, region: Text }
+
+// Parts each city from its region. One that's only `sought` doesn't show "Port Washington" to be a
+// Port, unless it gives a region itself.
+pub fn places_of(listed: [Text], sought: [Text]) -> Map<Text, Place> {
+  all = (listed + sought).map(city => reading_of(Mention { city, venue: "" }))
+  sure = all[..listed.size] + all[listed.size..].filter(reading => reading.region != "")
+  known = sure.group_by(reading => key_of(reading.name))
+  Map.of(all, reading => {
+    split = with_hidden_region(reading, known)
+    (copy reading.mention.city, Place { name: split.written, region: split.region })
+  })
+}
+
 // Returns the name to show for each mention. A region is added only where it tells cities apart.
 pub fn settle(mentions: [Mention]) -> Map<Mention, Text> {
   var settled = Map<Mention, Text>()
-  written = Set.of(mentions).keys().map(mention => {
-    (name, after) = split_off_region(mention.city)
-    read(mention, name, after)
-  })
-
+  written = Set.of(mentions).keys().map(mention => reading_of(mention))
   listed = written.group_by(reading => key_of(reading.name))
   readings = written.map(reading => with_hidden_region(reading, listed))
   for _, namesakes in readings.group_by(reading => key_of(reading.name)) {

@@ -3,10 +3,10 @@ import csv
 import ./feeds
 import ./names
 
-pub type Kind = venue
+pub type Kind = venue | city
 
-// `stands_for` is the column that's headed "for".
-pub data Correction { line: Size, kind: Kind, name: Text, stands_for: Text }
+// `stands_for` is the column that's headed "for", and `city` is the one that the row is limited to.
+pub data Correction { line: Size, kind: Kind, name: Text, stands_for: Text, city: Text? }
 
 // The file can't be used, because of these lines.
 pub data Invalid { lines: List<Size>, message: Text }
@@ -64,5 +64,13 @@ fn correction_in(row: Row) -> Correction {
     if row.get(heading).is_empty() { fail row.invalid("its \"{heading}\" is empty") }
   }
 
-  Correction { line: row.line, kind, name: row.get("name"), stands_for: row.get("for") }
+  city: Text? = if row.get("city").is_empty() { none } else { row.get("city") }
+  if kind == :city and city is not none { fail row.invalid("a city can't be limited to a city") }
+  stands_for = row.get("for")
+  if kind == :city
+      and (names.is_unstated(stands_for) or names.key_of(stands_for.cut(',').0).is_empty()) {
+    fail row.invalid("\"{stands_for}\" is no city")
+  }
+
+  Correction { line: row.line, kind, name: row.get("name"), stands_for, city }
 }

@@ -14,6 +14,8 @@ test outcome_of {
   "kind,name,for|venue, ,B"                 => "f, line 2: its \"name\" is empty"
   "kind,name,for|venue,A"                   => "f, line 2: its \"for\" is empty"
   "kind,name,for|venue,A,B, C"              => "f, line 2: it has 4 cells, and the header has 3"
+  "kind,name,for,city|city,A,B,C"           => "f, line 2: a city can't be limited to a city"
+  "kind,name,for|city,A,TBA"                => "f, line 2: \"TBA\" is no city"
 }
 
 expect outcome_of("kind,name,for|venue,\"A,B").starts_with("f, line 2: ")

@@ -1,26 +1,89 @@
 // Rewrites the names in a feed's row, as an editor would by hand.
-import ./correction_file { Correction }
+import ./cities { Place }
+import ./correction_file { Correction, Kind }
 import ./names
-import ./renames { Renames, Rule, Spelling }
+import ./renames { Renames, Rule, Scope, Spelling }
 
 // The cells of a row that have names in them.
 pub data Wording { title: Text, support: Text, venue: Text, city: Text }
 
-pub type Corrections { venues: Renames }
+// A city as it's written once it's corrected, and as the other kinds of row find it.
+data City { text: Text, scope: Scope }
 
-pub fn Corrections.new(rows: [Correction]) -> Corrections {
-  Corrections { venues: Renames(rows.map(row => rule_of(row))) }
-}
+// `cities` has an entry for each way that the feeds write one.
+pub type Corrections { cities: Map<Text, City>, venues: Renames }
 
-fn rule_of(row: Correction) -> Rule {
-  Rule {
-    line: row.line,
-    from: names.exact_key(row.name),
-    to: Spelling { text: row.stands_for, key: names.exact_key(row.stands_for) },
+// `listed` has every listing's city, since it takes all of them to tell a name from its region.
+pub fn Corrections.new(rows: [Correction], listed: [Text]) -> Corrections {
+  atlas = Atlas(rows, listed)
+  moves = Renames(rules_of(:city, rows, atlas))
+  Corrections {
+    cities: Map.of(listed, city => (copy city, corrected_city(city, moves, atlas))),
+    venues: Renames(rules_of(:venue, rows, atlas)),
   }
 }
 
+// `places` has each city that a listing or a row writes, and `listed` says where the listings are.
+data Atlas { places: Map<Text, Place>, listed: Set<Scope> }
+
+fn Atlas.new(rows: [Correction], listed: [Text]) -> Atlas {
+  moves = rows.filter(row => row.kind == :city)
+  sought = moves.map(row => copy row.name) + rows.filter_map(row => copy row.city)
+  places = cities.places_of(listed + moves.map(row => copy row.stands_for), sought)
+  var atlas = Atlas { places, listed: Set() }
+  atlas.listed = Set.of(listed.map(city => atlas.scope_of(city)))
+  atlas
+}
+
+fn Atlas.place_of(self, city: Str) -> read Place { @places.get(city) else panic("it was read") }
+
+fn Atlas.scope_of(self, city: Str) -> Scope {
+  place = @place_of(city)
+  Scope { city: cities.usual_key(place.name), region: place.region }
+}
+
+fn Atlas.limit_of(self, row: Correction) -> Scope {
+  if row.city is some(city) { @scope_of(city) } else { Scope {} }
+}
+
+fn rules_of(kind: Kind, rows: [Correction], atlas: Atlas) -> List<Rule> {
+  rows.filter(row => row.kind == kind).map(row => match kind {
+    :venue => name_rule(row, atlas, names.exact_key)
+    :city => city_rule(row, atlas)
+  })
+}
+
+fn name_rule(row: Correction, atlas: Atlas, key_of: fn(Str) -> Text) -> Rule {
+  to = Spelling { text: row.stands_for, key: key_of(row.stands_for) }
+  Rule { line: row.line, from: key_of(row.name), scope: atlas.limit_of(row), to }
+}
+
+fn city_rule(row: Correction, atlas: Atlas) -> Rule {
+  (from, to) = (atlas.place_of(row.name), atlas.place_of(row.stands_for))
+  region: Text? = if from.region == "" and to.region == "" { none } else { to.region }
+  Rule {
+    line: row.line,
+    from: names.exact_key(from.name),
+    scope: Scope { region: from.region },
+    to: Spelling { text: to.name, key: names.exact_key(to.name), region },
+  }
+}
+
+fn corrected_city(written: Str, moves: Renames, atlas: Atlas) -> City {
+  own = atlas.scope_of(written)
+  last = moves.follow(names.exact_key(atlas.place_of(written).name), own)
+    else return City { text: written, scope: own }
+  to = last.rule.to
+  scope = Scope { city: cities.usual_key(to.text), region: last.region }
+
+  // The listing's own region tells the two Portlands apart, but mustn't make a "New York, NJ".
+  has_region = scope.region != "" and (to.region is not none or atlas.listed.has(scope))
+  City { text: if has_region { "{to.text}, {scope.region}" } else { to.text }, scope }
+}
+
 pub fn Corrections.rewrite(self, written: Wording) -> Wording {
-  venue = @venues.follow(names.exact_key(written.venue))?.to.text else written.venue
-  Wording { ..written, venue }
+  city = @cities.get(written.city) else panic("every listing's city was given")
+  venue =
+    @venues.follow(names.exact_key(written.venue), city.scope)?.rule.to.text else written.venue
+  Wording { ..written, venue, city: city.text }
 }

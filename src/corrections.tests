@@ -40,6 +40,50 @@ test venue_after {
   "venue,The,Moody|venue,!!!,Moody", ""         => ""
 }
 
+// Writes what each of the cities becomes, and its venue, which is Annex unless that's corrected.
+fn places_after(fixes: Str, towns: Str) -> Text {
+  listings = towns.split('|').map(city => "Muse,Annex,\"{city}\"").join("|")
+  corrected(fixes, listings)
+    .map(each => "{each.city}:{each.venue.name}".replace(":Annex", ""))
+    .join("|")
+}
+
+test "a city with no region matches in any, and one with a region only in that" {
+  expect places_after("city,Brooklyn,New York", "BROOKLYN|Brooklyn NY|Brooklyn New York|Brooklin")
+    == "New York|New York|New York|Brooklin"
+  expect places_after("city,Hollywood CA,LA", "Hollywood California|Hollywood, FL|Hollywood")
+    == "Los Angeles|Hollywood|Hollywood"
+  expect places_after("city,\"Leith, UK\",Edinburgh", "Leith, Scotland") == "Edinburgh"
+  expect places_after("city,A TX,B|city,A,C", "A, Texas|A, OK|A") == "B|C|C"
+}
+
+test "a short form or a part of a city's name doesn't match" {
+  expect places_after("city,New York,X|city,Port,X", "NYC|Port Washington")
+    == "New York|Port Washington"
+}
+
+test "a corrected city keeps its region only if it's listed there" {
+  expect places_after("city,Hoboken,New York", "Hoboken, NJ|New York, NY") == "New York|New York"
+  expect places_after(
+    "city,PDX,Portland|city,PORTLAND,Portland",
+    "PDX, OR|PORTLAND, OR|portland, ME",
+  ) == "Portland, OR|Portland, OR|Portland, ME"
+  expect places_after("city,Kansas City KS,Kansas City", "Kansas City, KS|Kansas City, MO")
+    == "Kansas City|Kansas City"
+  expect places_after("city,Portland,Portland OR", "Portland|Portland, ME") == "Portland|Portland"
+  expect places_after("city,A,B TX|city,B TX,C", "A, OK|B, OK") == "C|B"
+}
+
+test "the row that's limited to the corrected city wins, at each step of a chain" {
+  fixes = "venue,Annex,A|venue,Annex,B,Portland|venue,Annex,C,Portland OR|city,PDX,Portland OR"
+  expect places_after(fixes, "Waco|Portland|Portland, Oregon|PDX")
+    == "Waco:A|Portland:B|Portland:C|Portland:C"
+  expect places_after("venue,Annex,A|venue,A,B,New York", "Waco|NYC") == "Waco:A|New York:B"
+  expect places_after("venue,Annex,A|venue,Annex,Annex,Waco", "Waco") == "Waco"
+  expect places_after("venue,Annex,A,Brooklyn|city,Brooklyn,New York", "Brooklyn") == "New York"
+  expect places_after("venue,Annex,A,Waco Texas|venue,Annex,B,-", "Waco, TX|Waco") == "Waco:A|Waco"
+}
+
 fn refusal_of(fixes: Str) -> Text {
   _ = corrected(fixes, "Muse,Mohawk,Austin") catch correction_file.Invalid(e) {
     return e.describe("f")
@@ -49,6 +93,12 @@ fn refusal_of(fixes: Str) -> Text {
 }
 
 test refusal_of {
+  "venue,A,B,NYC|venue,A,C,New York"        => "f, line 2, line 3: one name is corrected in two ways"
+  "city,A TX,B|city,\"A, Texas\",C"         => "f, line 2, line 3: one name is corrected in two ways"
+  "venue,A,B,Waco|venue,B,A"                => "f, line 2, line 3: these go round in a circle"
+  "city,A,B|city,B TX,A TX"                 => "f, line 2, line 3: these go round in a circle"
+  "venue,A,B,Waco|venue,B,A,Dallas"         => ""
+  "city,A,B TX|city,A,\"B, Texas\""         => ""
   "venue,A,B|venue,a,C"                     => "f, line 2, line 3: one name is corrected in two ways"
   "venue,A,B|venue,A,The B"                 => "f, line 2, line 3: one name is corrected in two ways"
   "venue,X,A|venue,A,B|venue,B,the a"       => "f, line 3, line 4: these go round in a circle"

@@ -66,9 +66,11 @@ fn of_sorted(sorted: [Feed], rows: [Correction]) -> Survey {
   Survey { feeds: sorted.map(feed => copy feed.name), market: found, problems }
 }
 
+// Corrections need to know all of the cities first, so they take a second reading.
 fn read_corrected(given: [Feed], rows: [Correction]) -> Contents {
   if rows.is_empty() { return read_all(given, none) }
-  read_all(given, Corrections(rows))
+  listed = Set.of(read_all(given, none).listings.map(listing => copy listing.city)).keys()
+  read_all(given, Corrections(rows, listed))
 }
 
 fn read_all(given: [Feed], fixes: Corrections?) -> Contents {
