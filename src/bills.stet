@@ -58,7 +58,8 @@ const support_dividers: [Str; 10] = [
 ]
 
 // Feeds add these to the end of a name, or leave them off.
-const suffixes = "live tour world band trio quartet quintet music festival fest pass passes only"
+const suffixes = "live tour world {group_words} pass passes only"
+const group_words = "band trio quartet quintet music festival fest"
 
 // These are seldom in an act's own name.
 const descriptions =
@@ -311,7 +312,60 @@ pub fn is_year(word: Str) -> Bool {
   word.parse_digits(10) is some(number) and 2000 <= number < 2100
 }
 
-fn without_articles(words: [Text]) -> List<Text> { words.filter(word => word is not "the" | "and") }
+pub fn without_articles(words: [Text]) -> List<Text> {
+  words.filter(word => word is not "the" | "and")
+}
+
+// A name may have any words in it, as "Sleeping with Sirens" does. So to see where it stands, a
+// title is read with this word in its place.
+const stand_in = "qzxstandinxzq"
+
+// Whether `name` is all of an act's name, in a title that has it between `before` and `after`.
+pub fn is_whole_act(before: Str, name: Str, after: Str) -> Bool {
+  units = units_of(segments_of("{before}{stand_in}{after}"))
+  own = units.first_where(unit => unit.words.has(stand_in)) else return false
+
+  // Thursday is a band in "Thursday w/ Cursive", but not in "Thursday: Cursive".
+  if not own.is_support
+      and units.any(unit => unit != own and could_headline(unit))
+      and looks_like_note(name) {
+    return false
+  }
+
+  own.words.split_where(word => word == "and").any(part => {
+    words = without_articles(part)
+    words.first() == stand_in and ends_name(words[1..], after)
+  })
+}
+
+fn could_headline(unit: Unit) -> Bool {
+  not unit.is_support
+    and not is_note(unit.words)
+    and not names_festival(unit.words)
+    and not unit.words.has("tour")
+}
+
+fn looks_like_note(name: Str) -> Bool {
+  not without_articles(words_in(name)).is_empty()
+    and units_of(segments_of(name)).all(unit => is_note(unit.words))
+}
+
+// Whether the words that follow a name, which begin the text `after` it, are no part of it.
+fn ends_name(words: [Text], after: Str) -> Bool {
+  first = words.first() else return true
+  if words.has("tribute") or group_words.words().has(first) { return false }
+
+  // The number in "Maroon 5" is in the name, unlike those in "18+", "19:30" and "8 pm".
+  if first.parse_digits(10) is not none and not is_year(first) {
+    (_, rest) = after.cut_text(first)
+    return rest?.get(0) is some('+' | ':') or words.get(1) is some("am" | "pm")
+  }
+
+  is_description(first)
+    or words.all(word => is_suffix(word))
+    or (words.size > 1 and is_note(words))
+    or words.any(word => word is "tour" | "release" | "anniversary")
+}
 
 fn Act.is_same(self, other: Act) -> Bool {
   @name.is_same(other.name) or @is_short_for(other) or other.is_short_for(self)

@@ -30,7 +30,7 @@ fn folded(text: Str) -> Text {
 }
 
 // Joins the letters of "N.W.A" and "W. C. Clark", but not those of "w. K. Flay".
-fn with_initials_joined(text: Str) -> Text {
+pub fn with_initials_joined(text: Str) -> Text {
   chars = text.char_list()
   var joined = ""
   for at, c in chars {
@@ -82,7 +82,7 @@ fn is_letter_at(chars: [Char], at: Int) -> Bool {
 }
 
 // Many scripts write their vowels as marks, which aren't letters.
-fn is_word_char(c: Char) -> Bool {
+pub fn is_word_char(c: Char) -> Bool {
   unicode.is_letter(c) or unicode.is_digit(c) or unicode.category(c).label.starts_with("M")
 }
 

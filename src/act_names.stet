@@ -1,0 +1,118 @@
+// Finds given acts in a title or a list of support acts, by their whole names.
+import unicode
+import ./bills
+import ./names
+
+// A word, or a sign by itself, from byte `start` of its text to `end`. `key` is empty if it's
+// ignored.
+data Token { start: Size, end: Size, key: Text }
+
+fn tokens_of(text: Str) -> List<Token> {
+  var tokens = List<Token>(), at = 0, is_in_word = false
+  for c in text.chars {
+    end = at + c.utf8_size()
+    if is_in_word and is_in_words(c) {
+      tokens[tokens.size - 1].end = end
+    } else if not c.is_space() {
+      tokens.push(Token { start: at, end, key: "" })
+    }
+
+    is_in_word = is_in_words(c)
+    at = end
+  }
+
+  for edit token in tokens {
+    token.key = bills.without_articles(names.act_words_of(text[token.start..token.end])).join("")
+  }
+
+  tokens
+}
+
+fn is_in_words(c: Char) -> Bool {
+  names.is_word_char(c)
+    or c is '\'' | '’' | '‘' | '`' | '$' | '!'
+    or unicode.is_default_ignorable(c)
+}
+
+// The N in "Guns N' Roses" is "and". A name such as "!!!" or "The The" has only its spelling.
+fn key_of_run(text: Str, run: [Token]) -> Text {
+  words = run.filter(token => not token.key.is_empty())
+  if words.is_empty() {
+    return run.map(token => text[token.start..token.end].lower_ascii()).join("")
+  }
+
+  var key = ""
+  for at, word in words {
+    if word.key != "n" or at == 0 or at == words.size - 1 { key.add(word.key) }
+  }
+
+  key
+}
+
+// This changes nothing in how a title is read.
+fn plain(text: Str) -> Text { names.with_initials_joined(names.tidy(text)) }
+
+// Like `names.exact_key`, but reads "Ke$ha" and "Guns N' Roses" as a bill does.
+pub fn key_of(name: Str) -> Text {
+  text = plain(name)
+  key_of_run(text, tokens_of(text))
+}
+
+// The acts to look for. `beginnings` has every prefix of their keys, so that a search can end
+// early.
+pub type Roster { keys: Set<Text>, beginnings: Set<Text> }
+
+pub fn Roster.new(keys: [Text]) -> Roster {
+  beginnings =
+    keys.flat_map(key => List.filled_by(key.size + 1, size => copy key.first_bytes(size)))
+  Roster { keys: Set.of(keys), beginnings: Set.of(beginnings) }
+}
+
+// Returns each run of words that spells one of the names, in order, and the longer before the
+// shorter.
+fn Roster.runs_in(self, text: Str) -> List<Token> {
+  tokens = tokens_of(text)
+
+  // If the name is all of the text, any signs around it are its own.
+  whole = Token { start: 0, end: text.size, key: key_of_run(text, tokens) }
+  var found = [whole].filter(run => @keys.has(run.key))
+  for first, token in tokens {
+    start = token.start
+    can_begin = not token.key.is_empty() or is_prefix(text[start..token.end].lower_ascii())
+    var has_word = false
+    for last in first..tokens.size {
+      is_word = not tokens[last].key.is_empty()
+      if is_word and not can_begin { break }
+      if has_word and not is_word { continue }
+      has_word = is_word
+      key = key_of_run(text, tokens[first..=last])
+      if @keys.has(key) { found.push(Token { start, end: tokens[last].end, key }) }
+
+      // A prefix and a last N leave the key once another word follows.
+      if not is_prefix(key) and not @beginnings.has(key.trim_suffix("n")) { break }
+    }
+  }
+
+  found.sorted_by(run => (run.start, -run.end))
+}
+
+// It's ignored, but is replaced along with the name that it begins.
+fn is_prefix(lower: Str) -> Bool { lower is "the" | "@" }
+
+// Returns the text with each of the acts called by its `new_name`, which is given the act's key.
+pub fn Roster.rename_in(self, written: Str, new_name: fn(Str) -> Text?) -> Text {
+  if @keys.is_empty() { return copy written }
+  text = plain(written)
+  var renamed = "", done = 0
+  for run in @runs_in(text) {
+    if run.start < done { continue }
+    name = new_name(run.key) else continue
+    before = renamed + text[done..run.start]
+    if bills.is_whole_act(before, text[run.start..run.end], text[run.end..]) {
+      renamed = before + name
+      done = run.end
+    }
+  }
+
+  if done == 0 { copy written } else { renamed + text[done..] }
+}
