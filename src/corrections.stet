@@ -1,4 +1,5 @@
 // Rewrites the names in a feed's row, as an editor would by hand.
+import ./act_names { Roster }
 import ./cities { Place }
 import ./correction_file { Correction, Kind }
 import ./names
@@ -10,16 +11,20 @@ pub data Wording { title: Text, support: Text, venue: Text, city: Text }
 // A city as it's written once it's corrected, and as the other kinds of row find it.
 data City { text: Text, scope: Scope }
 
-// `cities` has an entry for each way that the feeds write one.
-pub type Corrections { cities: Map<Text, City>, venues: Renames }
+// `cities` has an entry for each way that the feeds write one. `renamed` has the acts that some
+// row corrects.
+pub type Corrections { cities: Map<Text, City>, venues: Renames, acts: Renames, renamed: Roster }
 
 // `listed` has every listing's city, since it takes all of them to tell a name from its region.
 pub fn Corrections.new(rows: [Correction], listed: [Text]) -> Corrections {
   atlas = Atlas(rows, listed)
   moves = Renames(rules_of(:city, rows, atlas))
+  act_rules = spelled_alike(rules_of(:act, rows, atlas))
   Corrections {
     cities: Map.of(listed, city => (copy city, corrected_city(city, moves, atlas))),
     venues: Renames(rules_of(:venue, rows, atlas)),
+    acts: Renames(act_rules),
+    renamed: Roster(act_rules.map(rule => copy rule.from)),
   }
 }
 
@@ -49,6 +54,7 @@ fn Atlas.limit_of(self, row: Correction) -> Scope {
 fn rules_of(kind: Kind, rows: [Correction], atlas: Atlas) -> List<Rule> {
   rows.filter(row => row.kind == kind).map(row => match kind {
     :venue => name_rule(row, atlas, names.exact_key)
+    :act => name_rule(row, atlas, act_names.key_of)
     :city => city_rule(row, atlas)
   })
 }
@@ -56,6 +62,12 @@ fn rules_of(kind: Kind, rows: [Correction], atlas: Atlas) -> List<Rule> {
 fn name_rule(row: Correction, atlas: Atlas, key_of: fn(Str) -> Text) -> Rule {
   to = Spelling { text: row.stands_for, key: key_of(row.stands_for) }
   Rule { line: row.line, from: key_of(row.name), scope: atlas.limit_of(row), to }
+}
+
+// An act's new name is never printed, so rows that only spell it differently are repeats.
+fn spelled_alike(rules: [Rule]) -> List<Rule> {
+  repeats = rules.group_by(rule => (copy rule.from, copy rule.scope, copy rule.to.key)).values()
+  repeats.filter_map(same => copy same.min_by(rule => rule.to.text[..]))
 }
 
 fn city_rule(row: Correction, atlas: Atlas) -> Rule {
@@ -85,5 +97,11 @@ pub fn Corrections.rewrite(self, written: Wording) -> Wording {
   city = @cities.get(written.city) else panic("every listing's city was given")
   venue =
     @venues.follow(names.exact_key(written.venue), city.scope)?.rule.to.text else written.venue
-  Wording { ..written, venue, city: city.text }
+  title = @with_acts_corrected(written.title, city.scope)
+  support = @with_acts_corrected(written.support, city.scope)
+  Wording { title, support, venue, city: city.text }
+}
+
+fn Corrections.with_acts_corrected(self, text: Str, place: Scope) -> Text {
+  @renamed.rename_in(text, key => copy @acts.follow(key, place)?.rule.to.text)
 }

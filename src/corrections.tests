@@ -1,6 +1,7 @@
 import ./correction_file
 import ./feeds { Feed }
 import ./listings { Listing }
+import ./samples
 import ./survey
 
 // Bars stand for line breaks, here and in the listings.
@@ -93,6 +94,8 @@ fn refusal_of(fixes: Str) -> Text {
 }
 
 test refusal_of {
+  "act,A,B|act,a,The B|venue,A,C|city,B,A"  => ""
+  "act,A,B|act,B,A"                         => "f, line 2, line 3: these go round in a circle"
   "venue,A,B,NYC|venue,A,C,New York"        => "f, line 2, line 3: one name is corrected in two ways"
   "city,A TX,B|city,\"A, Texas\",C"         => "f, line 2, line 3: one name is corrected in two ways"
   "venue,A,B,Waco|venue,B,A"                => "f, line 2, line 3: these go round in a circle"
@@ -109,4 +112,54 @@ test "what's an extra goes by the venue that the feed wrote" {
   fixes = "venue,Moody Parking,Moody|venue,VIP Lounge,Garage Parking"
   found = corrected(fixes, "Muse,Moody Parking,Austin|Muse at the VIP Lounge,VIP Lounge,Austin")
   expect found.map(listing => listing.kind) == [:parking, :concert]
+}
+
+// Writes the lines of each show that's counted. Each listing is a title, and then any time and
+// support.
+fn shows_after(fixes: Str, listings: Str) -> Text {
+  placed = listings.split('|').map(line => {
+    (title, rest) = line.cut(',')
+    "{title},Mohawk,Austin,{rest else ""}"
+  })
+
+  all = survey.of([feed_of(placed.join("|"))], rows_of(fixes)).market.shows
+  all
+    .filter(show => show.status == :on)
+    .map(show => samples.lines_of(show.listings))
+    .sorted()
+    .join(" ")
+}
+
+test "an act is corrected once, to the end of its chain, and only in its row's city" {
+  expect shows_after("act,Ye,Yeezy|act,Kanye,Ye,Austin", "Kanye|Ye|Muse w/ Yeezy") == "2+3+4"
+  expect shows_after("act,Kanye,Ye,Dallas", "Kanye|Ye") == "2 3"
+  expect shows_after("act,Kanye West,Ye", "Kanye|Kanye Wests|Ye") == "2 3 4"
+}
+
+test "no correction makes an extra a show, or a show an extra" {
+  extra = each("Muse Parking", "Muse VIP", "Muse 3-Day Pass", "Muse - Suites")
+  expect shows_after("act,{extra},Muse", extra) == ""
+  expect shows_after("act,Muse,{extra}", "Muse") == "2"
+}
+
+test "no correction joins an early and a late performance" {
+  (early, late) = each(
+    ("Muse Early", "Muse Late"),
+    ("Muse (Early Show)", "Muse (Late Show)"),
+    ("Muse 7pm", "Muse 10pm"),
+  )
+  act = each("Muse", "Muse Late", "Muse - Early & Late")
+  expect shows_after("act,{early},{act}|act,{late},{act}", "{early}|{late}") == "2 3"
+}
+
+test "no correction undoes a notice" {
+  expect shows_after("act,Muse Canceled,Muse", "Muse Canceled|Muse") == ""
+}
+
+test "a corrected name can be a festival's" {
+  found = corrected(
+    "act,ACL,Zilker Fest|act,Fest,Muse",
+    "ACL,Zilker,Austin|ACL - Single Day,Zilker,Austin|Fest,Mohawk,Austin",
+  )
+  expect found.map(listing => listing.kind) == [:festival, :day_pass, :concert]
 }

@@ -3,12 +3,12 @@ import csv
 import ./bills { Bill }
 import ./corrections { Corrections, Wording }
 import ./genres
-import ./kinds
+import ./kinds { Kind }
 import ./listings { Former, Listing, Showtime }
 import ./names
 import ./notices { Status }
 import ./prices { Price }
-import ./sittings
+import ./sittings { Sitting }
 import ./venues { Venue }
 import ./when { Dial, Stamp, Times, When }
 
@@ -211,7 +211,7 @@ fn read_listing(
   var wording = Wording { title, support: row.get(:support), venue: row.as_written(:venue), city }
   if fixes is some(given) { wording = given.rewrite(wording) }
   bill = Bill(wording.title, wording.support)
-  kind = kinds.kind_of(title, row.get(:kind), row.get(:venue), bill.is_festival)
+  kind = kind_of(row, title, wording.title, bill.is_festival)
 
   // A pass is good all day, whenever its feed says that the gates open.
   is_all_day = kind == :day_pass
@@ -226,13 +226,27 @@ fn read_listing(
     night: at.night,
     start: if is_all_day { none } else { at.start },
     doors: if is_all_day { none } else { at.doors },
-    sitting: sittings.parse(title),
+    sitting: sitting_of(title, wording.title),
     status,
     listed: if is_all_day { [] } else { showtimes_of(at, former) },
     former,
     genre: genres.parse(row.get(:genre)),
     price: read_price(row, edit ignored),
   }
+}
+
+// What's an extra goes by the title as it was `written`.
+fn kind_of(row: Row, written: Str, corrected: Str, is_festival: Bool) -> Kind {
+  given = kinds.kind_of(written, row.get(:kind), row.get(:venue), is_festival)
+  if corrected == written or not given.is_admission() { return given }
+  kind = kinds.kind_of(corrected, row.get(:kind), row.get(:venue), is_festival)
+  if kind.is_admission() { kind } else { given }
+}
+
+// If "Muse Early" and "Muse Late" lost their marks on becoming "Muse", they'd be one show.
+fn sitting_of(written: Str, corrected: Str) -> Sitting? {
+  given = sittings.parse(written)
+  if corrected == written or given is not none { given } else { sittings.parse(corrected) }
 }
 
 fn showtimes_of(at: When, former: [Former]) -> List<Showtime> {

@@ -547,3 +547,53 @@ test "corrections that can't be read stop the run" with scenarios {
       == refusal("venue.csv, line 1: there's no \"kind\" column")
   })
 }
+
+test "venues and cities are corrected by their whole names, along chains" with scenarios {
+  a = """
+    title,venue,city,date,time
+    Muse,the a.c.l. live,"Austin, TX",2027-03-01,8pm
+    Muse,ACL Live Rooftop,Austin,2027-03-02,8pm
+    Muse,ACL Live,Dallas,2027-03-03,8pm
+    Muse,The Annex,Austin,2027-03-04,8pm
+    Muse,Annex,Dallas,2027-03-05,8pm
+    Muse,Annex,"Brooklyn, New York",2027-03-06,8pm
+    Muse,MOHAWK,Austin,2027-03-07,8pm
+    Muse,Palladium,"Hollywood, California",2027-03-08,8pm
+    Muse,Hard Rock,"Hollywood, FL",2027-03-09,8pm
+    """
+  fixes = """
+    kind,name,for,city
+    venue,Moody Theater,Block 21,
+    venue,ACL Live,Moody Theater,Austin
+    venue,Annex,Side Room,
+    venue,Annex,Parish,Austin
+    venue,Annex,Warsaw,New York
+    venue,Annex,Side Room,
+    venue,Mohawk,The Mohawk,
+    city,Brooklyn,New York,
+    city,"Hollywood, CA",Los Angeles,
+    act,Kanye West,Ye,
+    """
+  expected = """
+    feed,line,outcome,show,night,time,city,venue,title
+    a,2,counted,1,2027-03-01,20:00,Austin,Block 21,Muse
+    a,3,counted,2,2027-03-02,20:00,Austin,ACL Live Rooftop,Muse
+    a,4,counted,3,2027-03-03,20:00,Dallas,ACL Live,Muse
+    a,5,counted,4,2027-03-04,20:00,Austin,Parish,Muse
+    a,6,counted,5,2027-03-05,20:00,Dallas,Side Room,Muse
+    a,7,counted,6,2027-03-06,20:00,New York,Warsaw,Muse
+    a,8,counted,7,2027-03-07,20:00,Austin,The Mohawk,Muse
+    a,9,counted,8,2027-03-08,20:00,Los Angeles,Palladium,Muse
+    a,10,counted,9,2027-03-09,20:00,Hollywood,Hard Rock,Muse
+    """
+  expect_output(
+    "--corrections fixes.csv --format listings a.csv",
+    [("a.csv", a), ("fixes.csv", fixes)],
+    expected,
+  )
+}
+
+test "two corrections of one act stop the run" with scenarios {
+  fixes = "kind,name,for\nact,Mos Def,Yasiin Bey\nact,MOS DEF,Black Star\n"
+  expect_refusal("json", fixes, "fixes.csv, line 2, line 3: one name is corrected in two ways")
+}
