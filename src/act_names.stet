@@ -116,3 +116,12 @@ pub fn Roster.rename_in(self, written: Str, new_name: fn(Str) -> Text?) -> Text 
 
   if done == 0 { copy written } else { renamed + text[done..] }
 }
+
+// Returns the keys of those of the acts that headline the title.
+pub fn Roster.headliners_of(self, title: Str) -> List<Text> {
+  if @keys.is_empty() { return [] }
+  text = plain(title)
+  @runs_in(text)
+    .filter(run => bills.is_headliner(text[..run.start], text[run.start..run.end], text[run.end..]))
+    .map(run => copy run.key)
+}

@@ -338,6 +338,14 @@ pub fn is_whole_act(before: Str, name: Str, after: Str) -> Bool {
   })
 }
 
+// Whether such an act heads the bill, or a part of the title, as Muse does in "Summer Series:
+// Muse". A festival doesn't headline its concerts.
+pub fn is_headliner(before: Str, name: Str, after: Str) -> Bool {
+  is_whole_act(before, name, after)
+    and Bill("{before}{stand_in}{after}", "").is_led_by(Bill(stand_in, ""))
+    and (not Bill(name, "").is_festival or Bill("{before}{name}{after}", "").is_festival)
+}
+
 fn could_headline(unit: Unit) -> Bool {
   not unit.is_support
     and not is_note(unit.words)

@@ -3,7 +3,7 @@ import csv
 import ./feeds
 import ./names
 
-pub type Kind = venue | act | city
+pub type Kind = venue | act | city | opener
 
 // `stands_for` is the column that's headed "for", and `city` is the one that the row is limited to.
 pub data Correction { line: Size, kind: Kind, name: Text, stands_for: Text, city: Text? }

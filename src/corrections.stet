@@ -3,6 +3,7 @@ import ./act_names { Roster }
 import ./cities { Place }
 import ./correction_file { Correction, Kind }
 import ./names
+import ./openers { Openers }
 import ./renames { Renames, Rule, Scope, Spelling }
 
 // The cells of a row that have names in them.
@@ -13,18 +14,26 @@ data City { text: Text, scope: Scope }
 
 // `cities` has an entry for each way that the feeds write one. `renamed` has the acts that some
 // row corrects.
-pub type Corrections { cities: Map<Text, City>, venues: Renames, acts: Renames, renamed: Roster }
+pub type Corrections {
+  cities: Map<Text, City>,
+  venues: Renames,
+  acts: Renames,
+  renamed: Roster,
+  openers: Openers,
+}
 
 // `listed` has every listing's city, since it takes all of them to tell a name from its region.
 pub fn Corrections.new(rows: [Correction], listed: [Text]) -> Corrections {
   atlas = Atlas(rows, listed)
   moves = Renames(rules_of(:city, rows, atlas))
   act_rules = spelled_alike(rules_of(:act, rows, atlas))
+  acts = Renames(act_rules)
   Corrections {
     cities: Map.of(listed, city => (copy city, corrected_city(city, moves, atlas))),
     venues: Renames(rules_of(:venue, rows, atlas)),
-    acts: Renames(act_rules),
+    acts,
     renamed: Roster(act_rules.map(rule => copy rule.from)),
+    openers: Openers(rules_of(:opener, rows, atlas), acts),
   }
 }
 
@@ -56,6 +65,7 @@ fn rules_of(kind: Kind, rows: [Correction], atlas: Atlas) -> List<Rule> {
     :venue => name_rule(row, atlas, names.exact_key)
     :act => name_rule(row, atlas, act_names.key_of)
     :city => city_rule(row, atlas)
+    :opener => opener_rule(row, atlas)
   })
 }
 
@@ -68,6 +78,11 @@ fn name_rule(row: Correction, atlas: Atlas, key_of: fn(Str) -> Text) -> Rule {
 fn spelled_alike(rules: [Rule]) -> List<Rule> {
   repeats = rules.group_by(rule => (copy rule.from, copy rule.scope, copy rule.to.key)).values()
   repeats.filter_map(same => copy same.min_by(rule => rule.to.text[..]))
+}
+
+fn opener_rule(row: Correction, atlas: Atlas) -> Rule {
+  to = Spelling { text: row.name, key: act_names.key_of(row.name) }
+  Rule { line: row.line, from: act_names.key_of(row.stands_for), scope: atlas.limit_of(row), to }
 }
 
 fn city_rule(row: Correction, atlas: Atlas) -> Rule {
@@ -98,7 +113,10 @@ pub fn Corrections.rewrite(self, written: Wording) -> Wording {
   venue =
     @venues.follow(names.exact_key(written.venue), city.scope)?.rule.to.text else written.venue
   title = @with_acts_corrected(written.title, city.scope)
-  support = @with_acts_corrected(written.support, city.scope)
+  var support = @with_acts_corrected(written.support, city.scope)
+
+  // A bar ends a name, which a comma doesn't after "Panic! at the Disco".
+  for opener in @openers.for_title(title, city.scope, @acts) { support.add(" | {opener}") }
   Wording { title, support, venue, city: city.text }
 }
 

@@ -163,3 +163,33 @@ test "a corrected name can be a festival's" {
   )
   expect found.map(listing => listing.kind) == [:festival, :day_pass, :concert]
 }
+
+test "an opener joins each listing that its headliner heads, and no other" {
+  fixes = "opener,Luna Vega,Muse"
+  own = each(
+    "KUTX presents MUSE",
+    "Muse w/ Panic! at the Disco",
+    "Summer Series: Muse",
+    "Muse Drones Tour",
+  )
+  other = each(
+    "Iron Owls w/ Muse",
+    "Iron Owls & Muse",
+    "Muse opening for Iron Owls",
+    "Muse Tribute",
+    "Iron Owls,,Muse",
+  )
+  expect shows_after(fixes, "{own}|Luna Vega") == "2+3"
+  expect shows_after(fixes, "{other}|Luna Vega") == "2 3"
+}
+
+test shows_after {
+  "opener,Luna Vega,Muse,Dallas", "Muse|Luna Vega"                   => "2 3"
+  "opener,Luna Vega,Muse|opener,Ye,Muse,Austin", "Muse|Luna Vega|Ye" => "2+3+4"
+  "opener,Luna Vega,Muse|opener,Ye,Luna Vega", "Muse|Ye"             => "2 3"
+  "opener,Luna Vega,Muse|opener,Muse,Luna Vega", "Muse|Luna Vega"    => "2+3"
+  "opener,Luna Vega,Muse", "Muse,7pm|Muse,8:30pm|Luna Vega"          => "2 3"
+  "opener,Kanye,MVSE|act,Kanye,Ye|act,MVSE,Muse,Austin", "Muse|Ye"   => "2+3"
+  "opener,Ye,MVSE|act,MVSE,Muse,Dallas", "Muse|Ye"                   => "2 3"
+  "opener,Ye,Zilker Fest", "Zilker Fest: Muse|Ye"                    => "2 3"
+}

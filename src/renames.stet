@@ -68,9 +68,16 @@ pub fn Renames.follow(self, key: Str, place: Scope) -> Step? {
   last
 }
 
+fn Renames.by_scope(self) -> Map<Scope, List<Rule>> {
+  @rules.values().flat_map(each => each).group_by(rule => copy rule.scope)
+}
+
+// A name is corrected in any place as it is in one of these, or else as it is with no limit.
+pub fn Renames.scopes(self) -> List<Scope> { @by_scope().keys() }
+
 // A circle that any listing could enter is also entered from its narrowest rule's own scope.
 fn Renames.refuse_circles(self) {
-  for scope, rules in @rules.values().flat_map(each => each).group_by(rule => copy rule.scope) {
+  for scope, rules in @by_scope() {
     var seen = Set<(Size, Text)>()
     for first in rules {
       var path = List<(Size, Text)>(), next = @step(first.from, scope.city, scope.region)
