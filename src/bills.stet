@@ -327,7 +327,7 @@ pub fn is_whole_act(before: Str, name: Str, after: Str) -> Bool {
 
   // Thursday is a band in "Thursday w/ Cursive", but not in "Thursday: Cursive".
   if not own.is_support
-      and units.any(unit => unit != own and could_headline(unit))
+      and units.any(unit => unit != own and not unit.is_support and names_performer(unit))
       and looks_like_note(name) {
     return false
   }
@@ -343,14 +343,12 @@ pub fn is_whole_act(before: Str, name: Str, after: Str) -> Bool {
 pub fn is_headliner(before: Str, name: Str, after: Str) -> Bool {
   is_whole_act(before, name, after)
     and Bill("{before}{stand_in}{after}", "").is_led_by(Bill(stand_in, ""))
-    and (not Bill(name, "").is_festival or Bill("{before}{name}{after}", "").is_festival)
+    and (not Bill(name, "").is_festival
+      or not units_of(segments_of("{before}{name}{after}")).any(unit => names_performer(unit)))
 }
 
-fn could_headline(unit: Unit) -> Bool {
-  not unit.is_support
-    and not is_note(unit.words)
-    and not names_festival(unit.words)
-    and not unit.words.has("tour")
+fn names_performer(unit: Unit) -> Bool {
+  not is_note(unit.words) and not names_festival(unit.words) and not unit.words.has("tour")
 }
 
 fn looks_like_note(name: Str) -> Bool {

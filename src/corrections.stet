@@ -1,5 +1,6 @@
 // Rewrites the names in a feed's row, as an editor would by hand.
 import ./act_names { Roster }
+import ./bills
 import ./cities { Place }
 import ./correction_file { Correction, Kind }
 import ./names
@@ -113,13 +114,25 @@ pub fn Corrections.rewrite(self, written: Wording) -> Wording {
   venue =
     @venues.follow(names.exact_key(written.venue), city.scope)?.rule.to.text else written.venue
   title = @with_acts_corrected(written.title, city.scope)
-  var support = @with_acts_corrected(written.support, city.scope)
-
-  // A bar ends a name, which a comma doesn't after "Panic! at the Disco".
-  for opener in @openers.for_title(title, city.scope, @acts) { support.add(" | {opener}") }
+  listed = @with_acts_corrected(written.support, city.scope)
+  support = with_acts(listed, @openers.for_title(title, city.scope, @acts))
   Wording { title, support, venue, city: city.text }
 }
 
 fn Corrections.with_acts_corrected(self, text: Str, place: Scope) -> Text {
   @renamed.rename_in(text, key => copy @acts.follow(key, place)?.rule.to.text)
+}
+
+// After "Panic! at the Disco", it takes a bar to keep a name from being read as part of a place.
+fn with_acts(take support: Text, acts: [Text]) -> Text {
+  for at, act in acts {
+    if not support.is_empty() {
+      before = "{acts.get(at - 1) else support}; "
+      support.add(if bills.is_whole_act(before, act, "") { "; " } else { " | " })
+    }
+
+    support.add(act)
+  }
+
+  support
 }

@@ -184,6 +184,8 @@ test "an opener joins each listing that its headliner heads, and no other" {
 }
 
 test shows_after {
+  "opener,Ye,Zilker Fest", "Zilker Fest - World Tour|Ye"             => "2+3"
+  "opener,Ye,Muse", "Muse,,Panic! at the Disco|Ye"                   => "2+3"
   "opener,Luna Vega,Muse,Dallas", "Muse|Luna Vega"                   => "2 3"
   "opener,Luna Vega,Muse|opener,Ye,Muse,Austin", "Muse|Luna Vega|Ye" => "2+3+4"
   "opener,Luna Vega,Muse|opener,Ye,Luna Vega", "Muse|Ye"             => "2 3"
@@ -192,4 +194,10 @@ test shows_after {
   "opener,Kanye,MVSE|act,Kanye,Ye|act,MVSE,Muse,Austin", "Muse|Ye"   => "2+3"
   "opener,Ye,MVSE|act,MVSE,Muse,Dallas", "Muse|Ye"                   => "2 3"
   "opener,Ye,Zilker Fest", "Zilker Fest: Muse|Ye"                    => "2 3"
+}
+
+test "an opener goes on the feed's own list of support acts, as it would by hand" {
+  pass = "Zilker Fest - Single Day,,Muse; Ye"
+  expect shows_after("opener,Ye,Muse", "{pass}|Muse CANCELED,,Zilker Fest")
+    == shows_after("", "{pass}|Muse CANCELED,,Zilker Fest; Ye")
 }

@@ -219,6 +219,7 @@ fn read_listing(
     feed,
     line,
     title,
+    corrected_title: if wording.title == title { none } else { wording.title },
     bill,
     kind,
     city: wording.city,

@@ -17,11 +17,12 @@ pub Showtime is Ordered
 
 // `night` and `start` are the newest that the listing knows of. `doors` is before `start`, or equal
 // to it if the doors are all that's known. Other rows may change those three, but not `listed`,
-// which has each time that its own row gave, old or new.
+// which has each time that its own row gave, old or new. `title` is as the feed wrote it.
 pub data Listing {
   feed: Text,
   line: Size,
   title: Text,
+  corrected_title: Text?,
   bill: Bill,
   kind: Kind,
   city: Text,
@@ -49,10 +50,19 @@ pub fn Listing.placed(self, at: When) -> Listing {
 }
 
 // The rest of what can decide a listing's show. It ends a sort's key, so that the order of a feed's
-// rows makes no difference.
-pub data TieBreak { title: Str, venue: Str, feed: Str, listed: [Showtime], bill: read Bill }
+// rows makes no difference. A corrected title sorts as it would if the feed had written it.
+pub data TieBreak {
+  title: Str,
+  venue: Str,
+  feed: Str,
+  listed: [Showtime],
+  bill: read Bill,
+  written: Str,
+}
+
 pub TieBreak is Ordered
 
 pub fn Listing.tie_break(self) -> TieBreak {
-  TieBreak { title: @title, venue: @venue.name, feed: @feed, listed: @listed, bill: @bill }
+  title = if @corrected_title is some(corrected) { corrected[..] } else { @title[..] }
+  TieBreak { title, venue: @venue.name, feed: @feed, listed: @listed, bill: @bill, written: @title }
 }

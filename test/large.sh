@@ -55,3 +55,25 @@ sed 's|,8pm,|,Doors 6pm,|' seats.csv > seat_doors.csv
 printf 'title,venue,city,date,time\nMuse,Moody Center,Austin,2027-03-05,8pm\n' > hall.csv
 "$PROGRAM" seat_doors.csv hall.csv > seats.txt
 grep -q '^1 show in 1 city' seats.txt
+
+# A seller has 2,000 of the shows under another venue, act or city, or by an opener that nobody bills.
+awk -F, 'BEGIN {
+  print "title,venue,city,date,time" > "seller.csv"
+  print "kind,name,for,city" > "fixes.csv"
+}
+NR > 1 && NR <= 4001 && NR % 2 == 1 {
+  i = NR - 2; act = "Hawks" i; venue = $2; city = $3
+  if (i % 8 == 1) { fix = "venue,Annex" i "," venue "," city; venue = "Annex" i }
+  if (i % 8 == 3) { fix = "act,Falcons" i "," act ","; act = "Falcons" i }
+  if (i % 8 == 5) { fix = "city,Suburb" i "," city ","; city = "Suburb" i }
+  if (i % 8 == 7) { fix = "opener,Wren" i "," act ","; act = "Wren" i }
+  print act "," venue "," city "," $4 ",8pm" > "seller.csv"
+  print fix > "fixes.csv"
+}' venues.csv
+feeds="venues.csv promoter.csv bands.csv seller.csv"
+"$PROGRAM" --format doubles $feeds > doubles.csv
+test "$(wc -l < doubles.csv)" -eq "$(wc -l < fixes.csv)"
+"$PROGRAM" --corrections fixes.csv --format doubles $feeds > doubles.csv
+test "$(wc -l < doubles.csv)" -eq 1
+"$PROGRAM" --corrections fixes.csv --format json $feeds > corrected.json
+grep -qx "  \"shows\": $shows," corrected.json
