@@ -66,6 +66,8 @@ fn pairs_in(night: [Suspect]) -> List<Pair> {
   var pairs = List<Pair>(), earlier = Map<Clue, List<Int>>()
   var last_compared = List.filled(night.size, -1)
   for second, suspect in night {
+    invariant are_before(earlier, second) and every pair in pairs { is_double(pair, night) }
+
     clues = suspect.clues()
     for clue in clues {
       for first in earlier.get(clue.counterpart()) else continue {
@@ -75,10 +77,20 @@ fn pairs_in(night: [Suspect]) -> List<Pair> {
       }
     }
 
-    for clue in clues { earlier.get_or_insert(clue, []).push(second) }
+    for clue in clues {
+      invariant are_before(earlier, second + 1)
+
+      earlier.get_or_insert(clue, []).push(second)
+    }
   }
 
   pairs.sorted_by(pair => (pair.first, pair.second))
+}
+
+spec fn are_before(index: Map<Clue, List<Int>>, end: Int) -> Bool {
+  every _, positions in index {
+    every at in positions { 0 <= at < end }
+  }
 }
 
 spec fn is_double(pair: Pair, night: [Suspect]) -> Bool {

@@ -184,6 +184,16 @@ fn position_of(column: Column, headings: [Text]) -> Size? {
   try column.headings.split(',').filter_map(heading => headings.find(heading)).first()
 }
 
+// Whatever the corrections, the listing has the row's own title, is an extra just if the row's own
+// words make it one, and has any mark as early or late that they give.
+spec fn Row.is_kept_by(self, listing: Listing) -> Bool {
+  listing.title == names.tidy(@get(:title))
+    and (if kinds.kind_of(listing.title, @get(:kind), @get(:venue), false) returns kind {
+      if kind.is_admission() { listing.kind.is_admission() } else { listing.kind == kind }
+    })
+    and if sittings.parse(listing.title) returns some(mark) { listing.sitting == mark }
+}
+
 data BadRow { message: Text }
 
 // A cell that the listing can do without is described in `ignored`, and the rest is still used.
@@ -197,6 +207,7 @@ fn read_listing(
 ) -> Listing {
   claim if row.is_usable(width) { succeeds }
   claim if succeeds { result.feed == feed and result.line == line }
+  claim if succeeds { row.is_kept_by(result) }
 
   if row.overflows(width) {
     fail BadRow { message: "it has {row.cells.size} cells, and the header has {width}" }

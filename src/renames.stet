@@ -11,6 +11,11 @@ pub fn Scope.covers(self, city: Str, region: Str) -> Bool {
 
 fn Scope.narrowness(self) -> Int { 2 * Int(@city != "") + Int(@region != "") }
 
+spec fn Scope.beats(self, other: Scope) -> Bool {
+  (@city != "" and other.city == "")
+    or (@city == other.city and @region != "" and other.region == "")
+}
+
 // Names match if they have the same key. A `region`, even an empty one, replaces the listing's.
 pub data Spelling { text: Text, key: Text, region: Text? = none }
 
@@ -36,6 +41,19 @@ fn Renames.add(edit self, rule: Rule) {
 }
 
 fn Renames.winner(self, key: Str, city: Str, region: Str) -> read Rule? {
+  // If any of the name's rules applies there, one that does is chosen, and none is narrower.
+  claim if result is some(chosen) {
+    chosen.scope.covers(city, region) and @rules.get(key) is some(own) and own.has(chosen)
+  }
+
+  claim if @rules.get(key) is some(own) {
+    every rule in own {
+      if rule.scope.covers(city, region) {
+        result is some(chosen) and not rule.scope.beats(chosen.scope)
+      }
+    }
+  }
+
   var best: read Rule? = none
   for rule in try @rules.get(key) {
     if rule.scope.covers(city, region)
@@ -63,6 +81,13 @@ fn Renames.after(self, last: Step, city: Str) -> Step? {
 
 // Returns the last step of the name's chain, or none if no rule corrects it there.
 pub fn Renames.follow(self, key: Str, place: Scope) -> Step? {
+  claim (result is none) == (@winner(key, place.city, place.region) is none)
+
+  // No other rule is left to correct the name that it ends with.
+  claim if result is some(end) and @winner(end.rule.to.key, place.city, end.region) is some(rule) {
+    rule.line == end.rule.line
+  }
+
   var last = try @step(key, place.city, place.region)
   while @after(last, place.city) is some(next) { last = next }
   last
