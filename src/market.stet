@@ -4,6 +4,7 @@ import ./bills { Bill }
 import ./clashes { are_apart }
 import ./engagements
 import ./listings { Listing }
+import ./lone_sets { concerts_in, is_kept_whole }
 import ./shows { Show, Split }
 import ./strangers
 import ./venues { Venue }
@@ -50,6 +51,12 @@ pub fn merge(take listings: List<Listing>) -> Market {
   // No show is at two places, whatever rows without a venue there are.
   claim every show in result.shows { shows.is_at_one_place(show.listings, old listings) }
 
+  // With no notice and no other set, all the bills that a listing is alike to are one show, even
+  // if they have different headliners.
+  claim every listing in concerts_in(old listings) {
+    is_kept_whole(listing, result.shows, old listings)
+  }
+
   var market = Market {}, tickets = List<Listing>()
   stages = stages_of(listings)
   covered = covered_festivals(listings, stages)
@@ -85,19 +92,23 @@ pub fn merge(take listings: List<Listing>) -> Market {
     stays_faithful(show, all_tickets, old listings)
   }
 
+  prove every listing in concerts_in(old listings) {
+    is_kept_whole(listing, found, old listings)
+  } by {
+    lone_sets.stays_whole(listing, found, all_tickets, old listings)
+  }
+
+  spec unordered = found
   proof strangers.part_links_no_more(all_tickets, old listings)
   proof stay_distinct(found, concerts_in(old listings), all_tickets)
   market.shows = in_order(found, proof_only(concerts_in(old listings)))
+  proof lone_sets.other_shows_change_nothing(unordered, market.shows, old listings)
   prove every each: Listing {
     times_placed(market, each) + undecided.count_of(each) == (old listings).count_of(each)
   }
 
   market.set_aside.append(undecided.map(listing => SetAside { listing, reason: :undecided }))
   market
-}
-
-spec fn concerts_in(listings: [Listing]) -> [Listing] {
-  listings.filter(each => each.kind == :concert)
 }
 
 // `links` has the listings that may show two venues to be one, or an act to be only the support.
@@ -188,6 +199,7 @@ fn split_all(take tickets: List<Listing>) -> Split {
   }
 
   claim every show in result.shows { is_faithful(show, old tickets) }
+  claim every each in old tickets { is_kept_whole(each, result.shows, old tickets) }
 
   var all = Split {}
   groups = engagements.gather(tickets)
@@ -211,6 +223,9 @@ fn split_all(take tickets: List<Listing>) -> Split {
     }
 
     invariant every show in all.shows { is_faithful(show, old tickets) }
+    invariant every at in 0..done {
+      every each in all_groups[at] { is_kept_whole(each, all.shows, old tickets) }
+    }
 
     proof holds_its_like(all_groups, done, old tickets)
     found = split_one(engagement, proof_only(old tickets))
@@ -218,6 +233,8 @@ fn split_all(take tickets: List<Listing>) -> Split {
       every other in found.shows { differ(one, other, old tickets) }
     }
 
+    proof lone_sets.other_shows_change_nothing(all.shows, all.shows + found.shows, old tickets)
+    proof lone_sets.other_shows_change_nothing(found.shows, all.shows + found.shows, old tickets)
     all.shows.append(found.shows)
     all.undecided.append(found.undecided)
   }
@@ -266,6 +283,7 @@ fn split_one(take engagement: List<Listing>, tickets: ProofOnly<List<Listing>>) 
   }
 
   claim every show in result.shows { is_faithful(show, tickets) }
+  claim every each in old engagement { is_kept_whole(each, result.shows, tickets) }
 
   found = shows.split(engagement)
   prove every show in found.shows {
@@ -285,6 +303,14 @@ fn split_one(take engagement: List<Listing>, tickets: ProofOnly<List<Listing>>) 
   proof only_its_like_matter(found.shows, old engagement, tickets)
   prove every show in found.shows { is_faithful(show, tickets) } by {
     is_faithful_to_all(show, old engagement, tickets)
+  }
+
+  prove if found.shows is [only] and found.undecided.is_empty() {
+    every each in old engagement { only.listings.has(each) }
+  }
+
+  prove every each in old engagement { is_kept_whole(each, found.shows, tickets) } by {
+    lone_sets.is_one_set(each, old engagement, tickets)
   }
 
   found

@@ -42,11 +42,17 @@ pub spec fn belongs_with(listings: [Listing], listing: Listing, all: [Listing]) 
   may_join(listings, listing, all) and not is_anothers(listings, listing, all)
 }
 
+// With no notice and no other set to go by, it makes no difference who headlines.
+spec fn is_same_set(listings: [Listing], listing: Listing, all: [Listing]) -> Bool {
+  may_join(listings, listing, all) and strangers.are_undisputed(listings, listing, all)
+}
+
 // A listing has to agree with all of a show's listings, and not just one. Otherwise a listing at
 // eight would chain a show at seven to one at nine.
 fn Show.admits(self, listing: Listing, all: [Listing]) -> Bool {
   claim if result { may_join(@listings, listing, all) }
   claim if belongs_with(@listings, listing, all) { result }
+  claim if is_same_set(@listings, listing, all) { result }
 
   @listings.all(
     own => not clashes.tell_apart(own, listing) and not strangers.at_two_places(own, listing, all)
@@ -177,6 +183,8 @@ pub fn best_fits(shows: [Show], listing: Listing, all: [Listing]) -> List<Int> {
     every show in shows { not belongs_with(show.listings, listing, all) }
   }
 
+  claim if shows is [only] and is_same_set(only.listings, listing, all) { result == [0] }
+
   // If it could be for its headliner's own show, it's for that one, and for nobody else's.
   claim every at, show in shows {
     if is_own_show(show.listings, listing, all) {
@@ -264,6 +272,11 @@ pub spec fn is_at_one_place(listings: [Listing], all: [Listing]) -> Bool {
   }
 }
 
+pub spec fn is_one_set(listings: [Listing], all: [Listing]) -> Bool {
+  is_at_one_place(listings, all)
+    and every a in listings { strangers.is_undisputed(a, all) and agrees_with(listings, a) }
+}
+
 // How many of the shows began with a listing that could be the same performance as this one.
 pub spec fn choices_for(shows: [Show], listing: Listing) -> Int {
   shows.count(show => not are_apart(show.listings[0], listing))
@@ -284,6 +297,11 @@ pub fn split(take engagement: List<Listing>) -> Split {
 
   // If nothing tells its listings apart, they're one show.
   claim if (old engagement).size > 0 and are_one(old engagement, old engagement) {
+    result.shows.size == 1 and result.undecided.is_empty()
+  }
+
+  // So are a symphony's two bills, or any other rivals, if there's no notice and no other set.
+  claim if (old engagement).size > 0 and is_one_set(old engagement, old engagement) {
     result.shows.size == 1 and result.undecided.is_empty()
   }
 
@@ -312,6 +330,7 @@ pub fn split(take engagement: List<Listing>) -> Split {
   proof strangers.context_links_the_same(context, engagement)
   ordered = clearest_first(engagement, context)
   proof strangers.part_links_no_more(ordered, old engagement)
+  prove if is_one_set(old engagement, old engagement) { is_one_set(ordered, context) }
   var split = place_all(ordered, context)
   call_off_all(edit split.shows, ordered, context)
   prove every show in split.shows {
@@ -356,6 +375,10 @@ fn place_all(ordered: [Listing], all: [Listing]) -> Split {
     result.shows.size == 1 and result.undecided.is_empty()
   }
 
+  claim if ordered.size > 0 and is_one_set(ordered, all) {
+    result.shows.size == 1 and result.undecided.is_empty()
+  }
+
   var split = Split {}
   for done, listing in ordered {
     invariant every each: Listing {
@@ -364,6 +387,11 @@ fn place_all(ordered: [Listing], all: [Listing]) -> Split {
 
     invariant split.is_justified(all)
     invariant every show in split.shows { show.status == :on }
+    invariant if is_one_set(ordered, all) {
+      split.undecided.is_empty()
+        and split.shows.size == min(done, 1)
+        and every show in split.shows { show.listings == ordered[..done] }
+    }
 
     split.place(listing, all)
   }
@@ -416,6 +444,14 @@ fn Split.place(edit self, listing: Listing, all: [Listing]) {
         and (old @shows).count(each => agrees_with(each.listings, listing)) == 1 {
       @shows[at].listings == show.listings + [listing]
     }
+  }
+
+  claim if (old @shows).is_empty() {
+    @shows is [only] and only.listings == [listing] and @undecided == old @undecided
+  }
+
+  claim if old @shows is [was] and is_same_set(was.listings, listing, all) {
+    @shows is [only] and only.listings == was.listings + [listing] and @undecided == old @undecided
   }
 
   proof clashes.never_apart_from_itself(listing)

@@ -118,6 +118,7 @@ fn names_headliner(own: Listing, listing: Listing) -> Bool {
 // alone isn't enough, since a symphony may be billed under its orchestra or its composer.
 pub fn rivals_keep_out(listings: [Listing], listing: Listing, all: [Listing]) -> Bool {
   claim if result { is_anothers(listings, listing, all) }
+  claim if are_undisputed(listings, listing, all) { not result }
 
   has_other_headliner(listings, listing, all)
     and listings.any(
@@ -126,8 +127,20 @@ pub fn rivals_keep_out(listings: [Listing], listing: Listing, all: [Listing]) ->
     )
 }
 
+// Whether it's no notice, and none of `all` is for another performance.
+pub spec fn is_undisputed(listing: Listing, all: [Listing]) -> Bool {
+  opaque
+  not listing.is_notice() and every each in all { not clashes.are_apart(each, listing) }
+}
+
+pub spec fn are_undisputed(listings: [Listing], listing: Listing, all: [Listing]) -> Bool {
+  is_undisputed(listing, all) and every own in listings { is_undisputed(own, all) }
+}
+
 // Whether something shows that the listing isn't for its rival's concert under another name.
 fn has_own_show(listing: Listing, rival: Listing, all: [Listing]) -> Bool {
+  claim if is_undisputed(listing, all) and is_undisputed(rival, all) { not result }
+
   own = all.filter(
     each => each.bill.shares_lead(listing.bill) and not clashes.tell_apart(each, listing)
   )
@@ -182,4 +195,5 @@ pub proof fn only_alike_link(a: Listing, b: Listing, part: [Listing], all: [List
   }
 
   claim if are_strangers(a, b, part) { are_strangers(a, b, all) }
+  claim if are_two_places(a, b, part) { are_two_places(a, b, all) }
 }
