@@ -109,10 +109,11 @@ fn difference(a: Suspect, b: Suspect) -> Difference? {
     return none
   }
 
-  match (a.entry.city == b.entry.city, a.bill.shares_lead(b.bill), a.venue.resembles(b.venue)) {
-    (true, true, false) => :venue
-    (true, false, true) => :act
-    (false, true, true) => :city
+  // Bills take the longest to compare, so they come last.
+  match (a.entry.city == b.entry.city, a.venue.resembles(b.venue)) {
+    (true, false) if a.bill.shares_lead(b.bill) => :venue
+    (true, true) if not a.bill.shares_lead(b.bill) => :act
+    (false, true) if a.bill.shares_lead(b.bill) => :city
     else => none
   }
 }
