@@ -341,8 +341,11 @@ pub fn is_whole_act(before: Str, name: Str, after: Str) -> Bool {
 // Whether such an act heads the bill, or a part of the title, as Muse does in "Summer Series:
 // Muse". A festival doesn't headline its concerts.
 pub fn is_headliner(before: Str, name: Str, after: Str) -> Bool {
+  (bill, own) = (Bill("{before}{stand_in}{after}", ""), act_of([stand_in]))
+  is_guest = words_in(before).last() is some("featuring" | "feat" | "ft")
+  heads = if is_guest { bill.headliner } else { bill.headliner + bill.leads }
   is_whole_act(before, name, after)
-    and Bill("{before}{stand_in}{after}", "").is_led_by(Bill(stand_in, ""))
+    and heads.any(act => act.is_same(own))
     and (not Bill(name, "").is_festival
       or not units_of(segments_of("{before}{name}{after}")).any(unit => names_performer(unit)))
 }

@@ -175,6 +175,7 @@ test "an opener joins each listing that its headliner heads, and no other" {
   other = each(
     "Iron Owls w/ Muse",
     "Iron Owls & Muse",
+    "Iron Owls (feat. Muse)",
     "Muse opening for Iron Owls",
     "Muse Tribute",
     "Iron Owls,,Muse",
