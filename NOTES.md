@@ -6,7 +6,7 @@
 - **Does a corrected city keep its region?** If the row gives none, taken to be only where some
   listing has the new city in that region. So "Hoboken, NJ" can join "New York, NY", while "PDX, OR"
   joins the right Portland.
-- **What if an act's name has a mark, a time, a notice or a pass in it?** Rewriting "Muse Early" and
+- **What if an act's name has a mark, a time or a notice in it?** Rewriting "Muse Early" and
   "Muse Late" by hand would join them, so rules 3 and 6 come before rule 9, and those go by what the
   feed wrote. The price is that a band called Jane Early stays marked early under any other name.
 
@@ -145,9 +145,11 @@ Corrections
 - An act is whole if just a tour's name, a time or the like follows it, as in "Muse Drones Tour", or
   if it's one of a list, as in "Muse & Luna Vega". It isn't in "Muse Trio" or "Muse Tribute Show".
   Where two names overlap in a title, the first is corrected, and then the longer.
+- A row for Thursday or Live corrects the band, and not "Thursday: Muse" or "Muse (Live)".
 - An act's correction can make a concert a festival, or a festival a concert. It can add a mark such
   as "late", but never takes one away.
-- `opener` rows make no chain, clash or circle. Muse headlines "Summer Series: Muse" too.
+- `opener` rows make no chain, clash or circle. Muse headlines "Summer Series: Muse" too, but not
+  "Iron Owls (feat. Muse)". A festival doesn't headline its concerts.
 
 Doubles
 - A show's headliner is that of its printed title, after corrections. Headliners are compared as in

@@ -750,3 +750,22 @@ test "acts are corrected in titles, in the support column and in opener rows" wi
     expected,
   )
 }
+
+const round = embed "../example/round/"
+const readme: [u8] = embed "../README.md"
+
+// Returns the indented block of README.md that begins with these words.
+fn block_in_readme(start: Str) -> Text {
+  rest = copy readme.utf8_lossy().cut_text("    {start}").1 else panic("README.md has that block")
+  "{start}{rest.cut_text("\n\n").0.replace("\n    ", "\n")}\n"
+}
+
+test "the editor's round goes as README.md says" with scenarios {
+  scenarios.run(main, autostart: false, files: round, () => {
+    expect run_command("--format doubles seller.csv venue.csv").stdout == block_in_readme("night,")
+    write_file("fixes.csv", block_in_readme("kind,"))
+    expect run_command("seller.csv venue.csv").stdout.contains("8 shows in 3 cities")
+    expect run_command("--corrections fixes.csv seller.csv venue.csv").stdout
+      .contains("4 shows in 2 cities")
+  })
+}
