@@ -147,7 +147,8 @@ Corrections
   Where two names overlap in a title, the first is corrected, and then the longer.
 - A row for Thursday or Live corrects the band, and not "Thursday: Muse" or "Muse (Live)".
 - An act's correction can make a concert a festival, or a festival a concert. It can add a mark such
-  as "late", but never takes one away.
+  as "late", but never takes one away. It can't make a day's pass of a listing with a time, unless the
+  feed's words for a pass lacked only the festival, as in "ACL - Single Day".
 - `opener` rows make no chain, clash or circle. Muse headlines "Summer Series: Muse" too, but not
   "Iron Owls (feat. Muse)". A festival doesn't headline its concerts.
 

@@ -148,7 +148,7 @@ test "no correction joins an early and a late performance" {
     ("Muse (Early Show)", "Muse (Late Show)"),
     ("Muse 7pm", "Muse 10pm"),
   )
-  act = each("Muse", "Muse Late", "Muse - Early & Late")
+  act = each("Muse", "Muse Late", "Muse - Early & Late", "Day Pass")
   expect shows_after("act,{early},{act}|act,{late},{act}", "{early}|{late}") == "2 3"
 }
 

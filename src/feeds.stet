@@ -222,7 +222,7 @@ fn read_listing(
   var wording = Wording { title, support: row.get(:support), venue: row.as_written(:venue), city }
   if fixes is some(given) { wording = given.rewrite(wording) }
   bill = Bill(wording.title, wording.support)
-  kind = kind_of(row, title, wording.title, bill.is_festival)
+  kind = kind_of(row, title, wording.title, bill.is_festival, at)
 
   // A pass is good all day, whenever its feed says that the gates open.
   is_all_day = kind == :day_pass
@@ -248,11 +248,17 @@ fn read_listing(
 }
 
 // What's an extra goes by the title as it was `written`.
-fn kind_of(row: Row, written: Str, corrected: Str, is_festival: Bool) -> Kind {
+fn kind_of(row: Row, written: Str, corrected: Str, is_festival: Bool, at: When) -> Kind {
   given = kinds.kind_of(written, row.get(:kind), row.get(:venue), is_festival)
   if corrected == written or not given.is_admission() { return given }
   kind = kinds.kind_of(corrected, row.get(:kind), row.get(:venue), is_festival)
-  if kind.is_admission() { kind } else { given }
+
+  // A pass loses its time, which could join two sets. So the feed has to call it one, and all that
+  // a correction can add is that it's a festival's.
+  is_made_up = kind == :day_pass
+    and at.start is not none
+    and kinds.kind_of("Festival: {written}", row.get(:kind), row.get(:venue), true) == :festival
+  if kind.is_admission() and not is_made_up { kind } else { given }
 }
 
 // If "Muse Early" and "Muse Late" lost their marks on becoming "Muse", they'd be one show.
