@@ -72,9 +72,6 @@ pub proof fn stays_whole(listing: Listing, all: [Show], tickets: [Listing], list
   claim is_kept_whole(listing, all, listings)
 
   strangers.part_links_no_more(concerts_in(listings), concerts_in(tickets))
-  prove every part: List<Listing> {
-    if engagements.stands_alone(part, listings) { engagements.stands_alone(part, tickets) }
-  }
 
   prove every each in tickets {
     if are_chained(listing, each, tickets) { are_chained(listing, each, listings) }

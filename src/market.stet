@@ -298,6 +298,8 @@ fn split_one(take engagement: List<Listing>, tickets: ProofOnly<List<Listing>>) 
 
   prove every each in found.undecided {
     choices_that_night(found.shows, each) >= shows.choices_for(found.shows, each)
+  } by {
+    choices_are_that_night(found.shows, each)
   }
 
   proof only_its_like_matter(found.shows, old engagement, tickets)
@@ -314,6 +316,12 @@ fn split_one(take engagement: List<Listing>, tickets: ProofOnly<List<Listing>>) 
   }
 
   found
+}
+
+// It's a lemma because the same step takes a long search inside `split_one`.
+proof fn choices_are_that_night(all: [Show], listing: Listing) {
+  require every show in all { engagements.share_night(show.listings[0], listing) }
+  claim choices_that_night(all, listing) >= shows.choices_for(all, listing)
 }
 
 proof fn only_its_like_matter(found: [Show], engagement: [Listing], tickets: [Listing]) {
