@@ -1,14 +1,10 @@
 # Notes
 
 ## Open questions
-- **Is the `city` column of a correction itself corrected?** Taken to be no. Once Brooklyn is
-  corrected to New York, a row that's limited to Brooklyn matches nothing, and has to say New York.
-- **Does a corrected city keep its region?** If the row gives none, taken to be only where some
-  listing has the new city in that region. So "Hoboken, NJ" can join "New York, NY", while "PDX, OR"
-  joins the right Portland.
-- **What if an act's name has a mark, a time or a notice in it?** Rewriting "Muse Early" and
-  "Muse Late" by hand would join them, so rules 3 and 6 come before rule 9, and those go by what the
-  feed wrote. The price is that a band called Jane Early stays marked early under any other name.
+- **What if a show is corrected for one night, and then postponed?** Say that Mohawk is Emo's on
+  March 5, a feed moves Muse at Emo's to April 2, and a stale feed still has Muse at Mohawk. By rule 6
+  the notice has to take the stale listing along, and by rule 11 the row can't rename it on April 2.
+  Taken to be one show at the notice's venue, while `--format listings` prints Mohawk for that listing.
 
 ## Rules that must always hold
 1. A listing belongs to at most one show, and no listing goes missing from the account.
@@ -22,8 +18,10 @@
 7. The shows by city, by genre and by week add up to the same total.
 8. A notice for one headliner never moves or cancels another's separate show.
 9. Extras and printed titles aside, corrections give the same shows as rewriting the feeds by hand,
-   whatever the order of their rows.
+   whatever the order of their rows. A row with a night rewrites the listings that end up on that
+   night, and not one that a postponement takes away.
 10. No correction makes an extra a show, or joins an early and a late performance.
+11. A row with a night never changes the venue that's printed for another night.
 
 ## Other rules
 Reading
@@ -86,7 +84,7 @@ Matching
 - A listing without a venue may be at any, but never joins two. If it fits both it's undecided, and
   its notice goes for both. Only a name that's alike to both joins them, as "Blue Note" joins "Blue
   Note NYC" and "Blue Note Upstairs".
-- A show that moves to another venue counts at both.
+- A show that moves to another venue counts at both, until a correction says that they're one.
 - "Portland" joins "Portland, OR" unless another Portland is listed, and then it goes by its venue.
 - A postcode is ignored. "Austin Texas" needs no comma if some listing has Austin.
 - "Parking Lot" begins a name only after "the", or before a plural or a word such as "party". "Free
@@ -137,6 +135,13 @@ Corrections
 - A venue or a city is only corrected in its own column, and not in a title.
 - "NYC" and "St. Louis" are short forms as a row's `name`. In the `city` column they're the same
   cities as New York and Saint Louis.
+- The `city` column isn't itself corrected. Once Brooklyn is corrected to New York, a row that's
+  limited to Brooklyn matches nothing, and has to say New York.
+- If a row gives no region, a corrected city keeps its own only where some listing has the new city in
+  that region. So "Hoboken, NJ" can join "New York, NY", while "PDX, OR" joins the right Portland.
+- A mark, a time or a notice in an act's name goes by what the feed wrote, since rules 3 and 6 come
+  before rule 9. So "Muse Early" and "Muse Late" stay apart when both are corrected to Muse, and a
+  band called Jane Early stays marked early under any other name.
 - A state's name and code are one region, as are Britain's names. "FR" and "France" need a row each.
 - A row that's limited to "Portland, OR" wins over one for "Portland". Each step of a chain takes the
   row that wins in that city, so rows for two different cities make no circle.
@@ -151,6 +156,18 @@ Corrections
   feed's words for a pass lacked only the festival, as in "ACL - Single Day".
 - `opener` rows make no chain, clash or circle. Muse headlines "Summer Series: Muse" too, but not
   "Iron Owls (feat. Muse)". A festival doesn't headline its concerts.
+
+Corrections for one night
+- A listing's night is the one that's printed for it, after any postponement. So a row for the new
+  date corrects a moved show's stale listings too, and a row for the old date renames none of them.
+  Parking and other extras don't move, and go by their own night.
+- A row with a night beats any without one. Among a night's rows, one with a city or region wins.
+- Rows that clash or make a circle on one night, in any city, stop the run even if they match nothing.
+- A row that corrects a name to itself on one night is an exception to the row for every night.
+- On a corrected night, a notice finds its show by the venue's usual name or by that night's. If only
+  that night's name sends a listing to another date, it joins the show at the notice's venue, and has
+  no vote on that venue's name.
+- A plain "Portland" goes by its venue as it's corrected for its night.
 
 Doubles
 - A show's headliner is that of its printed title, after corrections. Headliners are compared as in
