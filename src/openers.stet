@@ -29,7 +29,8 @@ pub fn Openers.for_title(self, title: Str, place: Scope, acts: Renames) -> List<
   var found = Set<Text>()
   for key in @headliners.headliners_of(title) {
     for rule in @rules.get(key) else panic("the roster has just these keys") {
-      if rule.scope.covers(place.city, place.region) and headliner_of(rule, acts, place) == key {
+      if rule.scope.covers(place.city, place.region, place.night)
+          and headliner_of(rule, acts, place) == key {
         _ = found.add(acts.follow(rule.to.key, place)?.rule.to.text else rule.to.text)
       }
     }
