@@ -1,12 +1,20 @@
 // Reads the rows of an editor's corrections. Whether they agree is for renames.stet to say.
 import csv
+import time { Date }
 import ./feeds
 import ./names
 
 pub type Kind = venue | act | city | opener
 
-// `stands_for` is the column that's headed "for", and `city` is the one that the row is limited to.
-pub data Correction { line: Size, kind: Kind, name: Text, stands_for: Text, city: Text? }
+// `stands_for` is the column that's headed "for". The row is limited to any `city` and `night`.
+pub data Correction {
+  line: Size,
+  kind: Kind,
+  name: Text,
+  stands_for: Text,
+  city: Text?,
+  night: Date?,
+}
 
 // The file can't be used, because of these lines.
 pub data Invalid { lines: List<Size>, message: Text }
@@ -72,5 +80,17 @@ fn correction_in(row: Row) -> Correction {
     fail row.invalid("\"{stands_for}\" is no city")
   }
 
-  Correction { line: row.line, kind, name: row.get("name"), stands_for, city }
+  night = night_in(row)
+  if kind != :venue and night is not none {
+    fail row.invalid("only a venue can be limited to a night")
+  }
+
+  Correction { line: row.line, kind, name: row.get("name"), stands_for, city, night }
+}
+
+fn night_in(row: Row) -> Date? {
+  cell = row.get("night")
+  if cell.is_empty() { return none }
+  night = Date.parse(cell) else fail row.invalid("the night \"{cell}\" isn't a date as YYYY-MM-DD")
+  night
 }

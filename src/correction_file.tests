@@ -21,3 +21,17 @@ test outcome_of {
 expect outcome_of("kind,name,for|venue,\"A,B").starts_with("f, line 2: ")
 
 test "any text is read or refused" (text: Text) { _ = outcome_of("kind,name,for,city|{text}") }
+
+test "a night is a real date, in just one form" {
+  expect read("kind,name,for,Night\nvenue,A,B, 2028-02-29 \nvenue,A,B, \nact,A,B")
+      .map(row => row.night)
+    == [Date.of(2028, 2, 29), none, none]
+  night = each("2027-02-29", "2027-3-5", "5 March 2027", "03/05/2027", "2027-03-05T20:00", "TBA")
+  expect outcome_of("kind,name,for,night|venue,A,B,{night}")
+    == "f, line 2: the night \"{night}\" isn't a date as YYYY-MM-DD"
+}
+
+test "only a venue's row may have a night" {
+  expect outcome_of("kind,name,for,night|{each("act", "city", "opener")},A,B,2027-03-05")
+    == "f, line 2: only a venue can be limited to a night"
+}

@@ -1,4 +1,5 @@
 // Rewrites the names in a feed's row, as an editor would by hand.
+import time { Date }
 import ./act_names { Roster }
 import ./bills
 import ./cities { Place }
@@ -6,6 +7,7 @@ import ./correction_file { Correction, Kind }
 import ./names
 import ./openers { Openers }
 import ./renames { Renames, Rule, Scope, Spelling }
+import ./venues { Venue }
 
 // The cells of a row that have names in them.
 pub data Wording { title: Text, support: Text, venue: Text, city: Text }
@@ -13,11 +15,17 @@ pub data Wording { title: Text, support: Text, venue: Text, city: Text }
 // A city as it's written once it's corrected, and as the other kinds of row find it.
 data City { text: Text, scope: Scope }
 
-// `cities` has an entry for each way that the feeds write one. `renamed` has the acts that some
-// row corrects.
+// A venue as a feed wrote it, in its corrected city. A row for one night starts from this and not
+// from the venue's usual name, since it may win at any step of a chain.
+pub data Site { name: Text, city: Text, region: Text }
+pub Site is Ordered
+
+// `cities` has an entry for each way that the feeds write one. `nights` has those that some row is
+// limited to, and `renamed` has the acts that some row corrects.
 pub type Corrections {
   cities: Map<Text, City>,
   venues: Renames,
+  pub readonly nights: Set<Date>,
   acts: Renames,
   renamed: Roster,
   openers: Openers,
@@ -32,6 +40,7 @@ pub fn Corrections.new(rows: [Correction], listed: [Text]) -> Corrections {
   Corrections {
     cities: Map.of(listed, city => (copy city, corrected_city(city, moves, atlas))),
     venues: Renames(rules_of(:venue, rows, atlas)),
+    nights: Set.of(rows.filter_map(row => row.night)),
     acts,
     renamed: Roster(act_rules.map(rule => copy rule.from)),
     openers: Openers(rules_of(:opener, rows, atlas), acts),
@@ -58,7 +67,8 @@ fn Atlas.scope_of(self, city: Str) -> Scope {
 }
 
 fn Atlas.limit_of(self, row: Correction) -> Scope {
-  if row.city is some(city) { @scope_of(city) } else { Scope {} }
+  place = if row.city is some(city) { @scope_of(city) } else { Scope {} }
+  Scope { ..place, night: row.night }
 }
 
 fn rules_of(kind: Kind, rows: [Correction], atlas: Atlas) -> List<Rule> {
@@ -109,10 +119,29 @@ fn corrected_city(written: Str, moves: Renames, atlas: Atlas) -> City {
   City { text: if has_region { "{to.text}, {scope.region}" } else { to.text }, scope }
 }
 
+fn Corrections.city_of(self, written: Wording) -> read City {
+  @cities.get(written.city) else panic("every listing's city was given")
+}
+
+fn Corrections.venue_name(self, written: Str, place: Scope) -> Text {
+  @venues.follow(names.exact_key(written), place)?.rule.to.text else written
+}
+
+// Returns none if no row has a night, as the venue's usual name is then all that's needed.
+pub fn Corrections.site_of(self, written: Wording) -> Frozen<Site>? {
+  if @nights.is_empty() { return none }
+  place = @city_of(written).scope
+  Frozen.of(Site { name: written.venue, city: place.city, region: place.region })
+}
+
+pub fn Corrections.venue_on(self, night: Date, site: Site) -> Venue {
+  Venue(@venue_name(site.name, Scope { city: site.city, region: site.region, night }))
+}
+
+// This leaves out the rows for one night, since a postponement may yet change the listing's.
 pub fn Corrections.rewrite(self, written: Wording) -> Wording {
-  city = @cities.get(written.city) else panic("every listing's city was given")
-  venue =
-    @venues.follow(names.exact_key(written.venue), city.scope)?.rule.to.text else written.venue
+  city = @city_of(written)
+  venue = @venue_name(written.venue, city.scope)
   title = @with_acts_corrected(written.title, city.scope)
   listed = @with_acts_corrected(written.support, city.scope)
   support = with_acts(listed, @openers.for_title(title, city.scope, @acts))

@@ -220,6 +220,7 @@ fn read_listing(
 
   Schedule { at, status, former } = read_schedule(title, row, edit ignored)
   var wording = Wording { title, support: row.get(:support), venue: row.as_written(:venue), city }
+  site = fixes?.site_of(wording)
   if fixes is some(given) { wording = given.rewrite(wording) }
   bill = Bill(wording.title, wording.support)
   kind = kind_of(row, title, wording.title, bill.is_festival, at)
@@ -235,6 +236,7 @@ fn read_listing(
     kind,
     city: wording.city,
     venue: Venue(wording.venue),
+    site,
     night: at.night,
     start: if is_all_day { none } else { at.start },
     doors: if is_all_day { none } else { at.doors },

@@ -1,6 +1,7 @@
 // One row of a feed, once it has been read.
 import time { Date }
 import ./bills { Bill }
+import ./corrections { Site }
 import ./kinds { Kind }
 import ./notices { Status }
 import ./prices { Price }
@@ -17,7 +18,8 @@ pub Showtime is Ordered
 
 // `night` and `start` are the newest that the listing knows of. `doors` is before `start`, or equal
 // to it if the doors are all that's known. Other rows may change those three, but not `listed`,
-// which has each time that its own row gave, old or new. `title` is as the feed wrote it.
+// which has each time that its own row gave, old or new. `title` is as the feed wrote it. There's a
+// `site` if any correction is for one night.
 pub data Listing {
   feed: Text,
   line: Size,
@@ -27,6 +29,7 @@ pub data Listing {
   kind: Kind,
   city: Text,
   venue: Venue,
+  site: Frozen<Site>?,
   night: Date,
   start: Minute?,
   doors: Minute?,

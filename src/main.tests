@@ -769,3 +769,163 @@ test "the editor's round goes as README.md says" with scenarios {
       .contains("4 shows in 2 cities")
   })
 }
+
+test "a row with a night corrects that night alone" with scenarios {
+  seller = """
+    title,venue,city,date,time,price
+    Glass Harbor,Mohawk,Austin,2027-03-04,8pm,20 USD
+    Muse,The Mohawk,Austin,2027-03-05,8pm,45 USD
+    Iron Owls,Mohawk,Austin,2027-03-06,8pm,25 USD
+    """
+  promoter = """
+    title,venue,city,date,time,price
+    Muse,Emo's,Austin,2027-03-05,7:30pm,50 USD
+    """
+  fixes = """
+    kind,name,for,city,night
+    venue,Mohawk,Emo's,Austin,2027-03-05
+    """
+  expected = """
+    show,night,time,city,venue,title,genre,price,feeds
+    1,2027-03-04,20:00,Austin,Mohawk,Glass Harbor,unknown,USD 20.00,seller
+    2,2027-03-05,20:00,Austin,Emo's,Muse,unknown,USD 45.00,promoter / seller
+    3,2027-03-06,20:00,Austin,Mohawk,Iron Owls,unknown,USD 25.00,seller
+    """
+  expect_output(
+    "--corrections fixes.csv --format shows seller.csv promoter.csv",
+    [("seller.csv", seller), ("promoter.csv", promoter), ("fixes.csv", fixes)],
+    expected,
+  )
+}
+
+test "a row with a night leaves another night's double" with scenarios {
+  seller = """
+    title,venue,city,date,time,price
+    Muse,Mohawk,Austin,2027-03-05,8pm,
+    Iron Owls,Mohawk,Austin,2027-03-06,8pm,
+    """
+  promoter = """
+    title,venue,city,date,time,price
+    Muse,Emo's,Austin,2027-03-05,8pm,
+    Iron Owls,Emo's,Austin,2027-03-06,8pm,
+    """
+  fixes = """
+    kind,name,for,city,night
+    venue,Mohawk,Emo's,,2027-03-05
+    """
+  expected = """
+    night,differs,show,city,venue,title,other_show,other_city,other_venue,other_title
+    2027-03-06,venue,2,Austin,Emo's,Iron Owls,3,Austin,Mohawk,Iron Owls
+    """
+  expect_output(
+    "--corrections fixes.csv --format doubles seller.csv promoter.csv",
+    [("seller.csv", seller), ("promoter.csv", promoter), ("fixes.csv", fixes)],
+    expected,
+  )
+}
+
+test "a row's night runs past midnight, and covers parking" with scenarios {
+  seller = """
+    title,venue,city,date,time,price
+    Glass Harbor,Mohawk,Austin,2027-03-05,12:30am,
+    Muse,Mohawk,Austin,2027-03-06,12:30am,
+    Muse Parking,Mohawk,Austin,2027-03-05,11pm,5 USD
+    Iron Owls,Mohawk,Buffalo,2027-03-05,8pm,
+    """
+  promoter = """
+    title,venue,city,date,time,price
+    Muse,Emo's,Austin,2027-03-05,11:30pm,
+    """
+  fixes = """
+    kind,name,for,city,night
+    venue,Mohawk,Emo's,Austin,2027-03-05
+    """
+  expected = """
+    feed,line,outcome,show,night,time,city,venue,title
+    promoter,2,counted,2,2027-03-05,23:30,Austin,Emo's,Muse
+    seller,2,counted,1,2027-03-04,00:30,Austin,Mohawk,Glass Harbor
+    seller,3,counted,2,2027-03-05,00:30,Austin,Emo's,Muse
+    seller,4,parking,,2027-03-05,23:00,Austin,Emo's,Muse Parking
+    seller,5,counted,3,2027-03-05,20:00,Buffalo,Mohawk,Iron Owls
+    """
+  expect_output(
+    "--corrections fixes.csv --format listings seller.csv promoter.csv",
+    [("seller.csv", seller), ("promoter.csv", promoter), ("fixes.csv", fixes)],
+    expected,
+  )
+}
+
+test "a row with a night wins, and among those the city decides" with scenarios {
+  seller = """
+    title,venue,city,date,time,price
+    Muse,Annex,Austin,2027-03-05,8pm,
+    Iron Owls,Annex,Dallas,2027-03-05,8pm,
+    Glass Harbor,Annex,Austin,2027-03-06,8pm,
+    Ana Ruiz,Annex,Dallas,2027-03-06,8pm,
+    """
+  fixes = """
+    kind,name,for,city,night
+    venue,Annex,Moody Theater,Austin,
+    venue,Annex,Paramount,,2027-03-05
+    venue,Annex,Granada,Dallas,2027-03-05
+    """
+  expected = """
+    show,night,time,city,venue,title,genre,price,feeds
+    1,2027-03-05,20:00,Austin,Paramount,Muse,unknown,,seller
+    2,2027-03-05,20:00,Dallas,Granada,Iron Owls,unknown,,seller
+    3,2027-03-06,20:00,Austin,Moody Theater,Glass Harbor,unknown,,seller
+    4,2027-03-06,20:00,Dallas,Annex,Ana Ruiz,unknown,,seller
+    """
+  expect_output(
+    "--corrections fixes.csv --format shows seller.csv",
+    [("seller.csv", seller), ("fixes.csv", fixes)],
+    expected,
+  )
+}
+
+test "each step of a chain takes the row that wins on that night" with scenarios {
+  seller = """
+    title,venue,city,date,time,price
+    Muse,Red River Stage,Austin,2027-03-05,8pm,
+    Iron Owls,Red River Stage,Austin,2027-03-06,8pm,
+    Glass Harbor,Mohawk,Austin,2027-03-07,8pm,
+    """
+  promoter = """
+    title,venue,city,date,time,price
+    Muse,Emo's,Austin,2027-03-05,8pm,
+    Iron Owls,Emo's,Austin,2027-03-06,8pm,
+    """
+  fixes = """
+    kind,name,for,city,night
+    venue,Mohawk,Emo's,,2027-03-05
+    venue,Emo's,Mohawk,,2027-03-06
+    venue,Red River Stage,Mohawk,,
+    venue,Mohawk,Antone's,,2027-03-07
+    """
+  expected = """
+    show,night,time,city,venue,title,genre,price,feeds
+    1,2027-03-05,20:00,Austin,Emo's,Muse,unknown,,promoter / seller
+    2,2027-03-06,20:00,Austin,Mohawk,Iron Owls,unknown,,promoter / seller
+    3,2027-03-07,20:00,Austin,Antone's,Glass Harbor,unknown,,seller
+    """
+  expect_output(
+    "--corrections fixes.csv --format shows seller.csv promoter.csv",
+    [("seller.csv", seller), ("promoter.csv", promoter), ("fixes.csv", fixes)],
+    expected,
+  )
+}
+
+test "a bad night, or a circle on one night, stops the run" with scenarios {
+  (rows, message) = each(
+    (
+      "venue,Mohawk,Emo's,Austin,2027-03-05\nvenue,Paramount,Antone's,Austin,2027-02-30",
+      "line 3: the night \"2027-02-30\" isn't a date as YYYY-MM-DD",
+    ),
+    ("opener,Luna Vega,Muse,,2027-03-05", "line 2: only a venue can be limited to a night"),
+    (
+      "venue,Emo's,Mohawk,,\nvenue,Mohawk,Emo's,,2027-03-05",
+      "line 2, line 3: these go round in a circle",
+    ),
+  )
+  expect_refusal("text", "kind,name,for,city,night\n{rows}\n", "fixes.csv, {message}")
+}

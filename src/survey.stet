@@ -8,12 +8,14 @@ import ./feeds { Contents, Feed, Problem }
 import ./listings { Listing }
 import ./market { Market }
 import ./moves
+import ./one_night
 
 pub data Survey { feeds: List<Text>, market: Market, problems: List<Problem> }
 
 pub fn of(given: [Feed], rows: [Correction] = []) -> Survey {
   claim if succeeds {
-    read_corrected(given.sorted(), rows) returns contents
+    corrections_for(given.sorted(), rows) returns fixes
+      and read_all(given.sorted(), fixes) returns contents
       and accounts_for(result.market, contents.listings)
   }
 
@@ -57,20 +59,23 @@ pub proof fn order_is_ignored(given: [Feed], shuffled: [Feed], rows: [Correction
 
 fn of_sorted(sorted: [Feed], rows: [Correction]) -> Survey {
   claim if succeeds {
-    read_corrected(sorted, rows) returns contents and accounts_for(result.market, contents.listings)
+    corrections_for(sorted, rows) returns fixes
+      and read_all(sorted, fixes) returns contents
+      and accounts_for(result.market, contents.listings)
   }
 
-  Contents { listings, problems } = take read_corrected(sorted, rows)
-  all = settle(listings)
+  fixes = corrections_for(sorted, rows)
+  Contents { listings, problems } = take read_all(sorted, fixes)
+  all = settle(listings, fixes)
   found = market.merge(all)
   Survey { feeds: sorted.map(feed => copy feed.name), market: found, problems }
 }
 
 // Corrections need to know all of the cities first, so they take a second reading.
-fn read_corrected(given: [Feed], rows: [Correction]) -> Contents {
-  if rows.is_empty() { return read_all(given, none) }
+fn corrections_for(given: [Feed], rows: [Correction]) -> Corrections? {
+  if rows.is_empty() { return none }
   listed = Set.of(read_all(given, none).listings.map(listing => copy listing.city)).keys()
-  read_all(given, Corrections(rows, listed))
+  Corrections(rows, listed)
 }
 
 fn read_all(given: [Feed], fixes: Corrections?) -> Contents {
@@ -92,11 +97,15 @@ spec fn listings_in(feed: Feed, fixes: Corrections?) -> List<Listing>? {
   if feeds.read(feed, fixes) returns contents { contents.listings } else { none }
 }
 
-fn settle(take all: List<Listing>) -> List<Listing> {
+fn settle(take all: List<Listing>, fixes: Corrections?) -> List<Listing> {
   claim are_kept(old all, result)
 
   settle_cities(edit all)
   moves.follow(edit all)
+  if fixes is some(given) {
+    for edit listing in all { one_night.correct(edit listing, given) }
+  }
+
   doors.settle(edit all)
   all
 }

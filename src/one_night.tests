@@ -1,0 +1,61 @@
+import ./correction_file
+import ./feeds { Feed }
+import ./market { Market }
+import ./survey
+
+// Bars stand for line breaks. Each fix is a name, what it stands for and a day of March. Each
+// listing is a feed of its own, with a venue and a day, and then any new day, time, title and city.
+fn market_of(fixes: Str, listings: Str) -> Market {
+  rows = fixes.split('|').map(fix => {
+    (both, day) = fix.cut_last(',')
+    "venue,{both},{date_of(day else "")}\n"
+  })
+
+  given = listings.split('|').map(listing => {
+    cells = listing.split(',').list()
+    dates = "{date_of(cells[1])},{date_of(cells.get(2) else "")}"
+    rest = "{cells.get(3) else "8pm"},{cells.get(4) else "Muse"},{cells.get(5) else "Austin"}"
+    Feed { name: listing, text: "venue,date,new date,time,title,city\n{cells[0]},{dates},{rest}" }
+  })
+
+  survey.of(given, correction_file.read("kind,name,for,night\n{rows.join("")}")).market
+}
+
+fn date_of(day: Str) -> Text {
+  if day.is_empty() { "" } else { "2027-03-{day.pad_start(2, '0')}" }
+}
+
+// Writes the day, venue and number of listings of each show that's counted.
+fn shows_after(fixes: Str, listings: Str) -> Text {
+  market_of(fixes, listings).shows
+    .filter(show => show.status == :on)
+    .map(show => "{show.night().day} {show.venue() else "?"} x{show.listings.size}")
+    .join(", ")
+}
+
+test "a row for a show's old night doesn't rename it, or part it from its notice" {
+  expect shows_after("Mohawk,Emo's,5", "Mohawk,5|Mohawk,5,9") == "9 Mohawk x2"
+  expect shows_after("Mohawk,Emo's,5", "Mohawk,5|Mohawk Austin,5,9") == "9 Mohawk x2"
+  expect shows_after("Mohawk,Emo's,5", "Mohawk,5|Mohawk,5,2") == "2 Mohawk x2"
+  expect shows_after("Mohawk,Emo's,5", "Mohawk,2|Mohawk,2,5|Mohawk,5,9") == "9 Mohawk x3"
+}
+
+test "a row for a show's new night corrects its stale listings too" {
+  expect shows_after("Mohawk,Emo's,9", "Mohawk,5|Mohawk,5,9|Emo's,9") == "9 Emo's x3"
+  expect shows_after("Mohawk,Emo's,5|Mohawk,Parish,9", "Mohawk,5|Mohawk,5,9") == "9 Parish x2"
+}
+
+test "a row for one night starts from the name that the feed wrote" {
+  expect shows_after("Annex,Mohawk,|Annex,Emo's,5", "Annex,5|Mohawk,5|Annex,6")
+    == "5 Emo's x1, 5 Mohawk x1, 6 Mohawk x1"
+  expect shows_after("TBA,Emo's,5", "TBA,5|TBA,6") == "5 Emo's x1, 6 ? x1"
+}
+
+test "a cancellation reaches the show at its corrected venue" {
+  expect shows_after("Mohawk,Emo's,5", "Mohawk,5,,8pm,Muse CANCELED|Emo's,5") == ""
+}
+
+test "a row for one night joins no early and late performance" {
+  expect shows_after("Mohawk,Emo's,5", "Mohawk,5,,7pm|Emo's,5,,10pm|Mohawk,5,,")
+    == "5 Emo's x1, 5 Emo's x1"
+}
