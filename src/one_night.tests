@@ -59,3 +59,15 @@ test "a row for one night joins no early and late performance" {
   expect shows_after("Mohawk,Emo's,5", "Mohawk,5,,7pm|Emo's,5,,10pm|Mohawk,5,,")
     == "5 Emo's x1, 5 Emo's x1"
 }
+
+test "a plain Portland goes by its venue on that night" {
+  (stale, fresh) = each(("Portland", "Portland OR"), ("Portland OR", "Portland"))
+  listings = "Mohawk,5,,8pm,Muse,{stale}|Emo's,5,,8pm,Muse,{fresh}|Aura,6,,8pm,Ye,Portland ME"
+  expect shows_after("Mohawk,Emo's,5", listings) == "5 Emo's x2, 6 Aura x1"
+}
+
+test "a row for the old night doesn't part a plain Portland from its notice" {
+  listings =
+    "Mohawk,5,,8pm,Muse,Portland|Mohawk,5,9,8pm,Muse,Portland OR|Aura,6,,8pm,Ye,Portland ME"
+  expect shows_after("Mohawk,Emo's,5", listings) == "6 Aura x1, 9 Mohawk x2"
+}

@@ -100,14 +100,29 @@ spec fn listings_in(feed: Feed, fixes: Corrections?) -> List<Listing>? {
 fn settle(take all: List<Listing>, fixes: Corrections?) -> List<Listing> {
   claim are_kept(old all, result)
 
-  settle_cities(edit all)
-  moves.follow(edit all)
-  if fixes is some(given) {
-    for edit listing in all { one_night.correct(edit listing, given) }
+  if fixes is some(given) and not given.nights.is_empty() {
+    place_by_night(edit all, given)
+  } else {
+    settle_cities(edit all)
+    moves.follow(edit all)
   }
 
   doors.settle(edit all)
   all
+}
+
+// Postponements need the cities, and decide the nights. Those decide the venues, which tell the two
+// Portlands apart, so the cities are settled a second time.
+fn place_by_night(edit all: List<Listing>, fixes: Corrections) {
+  written = all.map(listing => copy listing.city)
+  settle_cities(edit all)
+  moves.follow(edit all)
+  for at, edit listing in all {
+    listing.city = written[at]
+    one_night.correct(edit listing, fixes)
+  }
+
+  settle_cities(edit all)
 }
 
 fn settle_cities(edit all: List<Listing>) {
