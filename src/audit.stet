@@ -45,7 +45,7 @@ fn cells_of(entry: Entry) -> List<Text> {
     "{listing.night}",
     listing.start.map(start => when.clock_text(start)) else "",
     listing.city,
-    listing.venue.name,
+    listing.printed_venue(),
     listing.title,
   ]
 }

@@ -23,6 +23,13 @@ pub fn Move.order(self) -> ((Date, Int, Int), TieBreak, (Int, Int, Bool)) {
 
 pub fn Move.goes_later(self) -> Bool { @to.night >= @trace.night }
 
+// Takes a trace whose doors have been settled. A show that keeps its time takes the new one along.
+pub fn Move.retraced(self, trace: Listing) -> Move {
+  keeps_its_time = @to.start == @trace.start
+  to = if keeps_its_time { When { ..@to, start: trace.start, doors: trace.doors } } else { @to }
+  Move { trace, is_time_given: @is_time_given, to }
+}
+
 // A notice that fits several performances gives none of them its time.
 pub fn Move.target(self, performances: Int) -> When {
   if performances > 1 { When { night: @to.night, start: none } } else { @to }

@@ -18,8 +18,10 @@ pub Showtime is Ordered
 
 // `night` and `start` are the newest that the listing knows of. `doors` is before `start`, or equal
 // to it if the doors are all that's known. Other rows may change those three, but not `listed`,
-// which has each time that its own row gave, old or new. `title` is as the feed wrote it. There's a
-// `site` if any correction is for one night.
+// which has each time that its own row gave, old or new. `title` is as the feed wrote it.
+//
+// There's a `site` if any correction is for one night. A listing that such a correction has sent
+// after a notice takes the notice's `venue` and `site`, but is printed with its `own_venue`.
 pub data Listing {
   feed: Text,
   line: Size,
@@ -30,6 +32,7 @@ pub data Listing {
   city: Text,
   venue: Venue,
   site: Frozen<Site>?,
+  own_venue: Text? = none,
   night: Date,
   start: Minute?,
   doors: Minute?,
@@ -42,6 +45,10 @@ pub data Listing {
 }
 
 pub fn Listing.at(self) -> When { When { night: @night, start: @start, doors: @doors } }
+
+pub fn Listing.printed_venue(self) -> Str {
+  if @own_venue is some(own) { own[..] } else { @venue.name[..] }
+}
 
 // Whether it says that a show on its night is off, or has moved.
 pub fn Listing.is_notice(self) -> Bool {

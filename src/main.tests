@@ -929,3 +929,24 @@ test "a bad night, or a circle on one night, stops the run" with scenarios {
   )
   expect_refusal("text", "kind,name,for,city,night\n{rows}\n", "fixes.csv, {message}")
 }
+
+test "a postponed show counts once, and its old night's row renames no listing" with scenarios {
+  a = """
+    title,venue,city,date,time,new date
+    Muse,Mohawk,Austin,2027-03-05,8pm,
+    Muse Parking,Mohawk,Austin,2027-03-05,8pm,
+    Muse,Emo's,Austin,2027-03-05,8pm,2027-04-02
+    """
+  fixes = "kind,name,for,night\nvenue,Mohawk,Emo's,2027-03-05"
+  expected = """
+    feed,line,outcome,show,night,time,city,venue,title
+    a,2,counted,1,2027-04-02,20:00,Austin,Mohawk,Muse
+    a,3,parking,,2027-03-05,20:00,Austin,Emo's,Muse Parking
+    a,4,counted,1,2027-04-02,20:00,Austin,Emo's,Muse
+    """
+  expect_output(
+    "--corrections fixes.csv --format listings a.csv",
+    [("a.csv", a), ("fixes.csv", fixes)],
+    expected,
+  )
+}

@@ -1,10 +1,12 @@
 // When one feed says that a show has moved, this moves the other feeds' stale listings after it.
 import time { Date }
 import ./clashes
+import ./corrections { Corrections }
 import ./departures { Move }
 import ./doors
 import ./engagements
 import ./listings { Listing }
+import ./one_night { Way }
 import ./shows
 import ./when { When }
 
@@ -43,7 +45,7 @@ spec fn have_followed(was: [Listing], now: [Listing]) -> Bool {
   now.size == was.size and every at, listing in now { has_followed(was[at], listing, was) }
 }
 
-pub fn follow(edit listings: List<Listing>) {
+pub fn follow(edit listings: List<Listing>, fixes: Corrections? = none) {
   // Every listing is kept. Only a ticket's date, times and status change, and only on the nights
   // that notices name.
   claim have_followed(old listings, listings)
@@ -104,7 +106,7 @@ pub fn follow(edit listings: List<Listing>) {
       // Listings may have arrived since this night's doors were settled.
       settle_doors(edit listings, here, edit notes, proof_only(old listings), proof_only(night))
       prove are_housed(residents, listings)
-      move_out(edit listings, here, notes, goes_later, edit stayed)
+      move_out(edit listings, here, notes, goes_later, fixes, edit stayed)
       prove are_housed(residents, listings)
       prove have_followed(old listings, listings)
       for at in here {
@@ -170,15 +172,7 @@ fn settle_doors(
   var all = here.map(at => copy listings[at]) + moves.map(move => copy move.trace)
   doors.settle(edit all)
   for index, at in here { listings[at] = all[index] }
-  for index, edit move in moves {
-    trace = all[here.size + index]
-    keeps_its_time = move.to.start == move.trace.start
-    if keeps_its_time {
-      move.to = When { ..move.to, start: trace.start, doors: trace.doors }
-    }
-
-    move.trace = trace
-  }
+  for index, edit move in moves { move = move.retraced(all[here.size + index]) }
 }
 
 // Rows that differ only in their seats' prices make one move, so that they aren't compared in
@@ -275,6 +269,7 @@ fn move_out(
   here: [Int],
   moves: [Move],
   goes_later: Bool,
+  fixes: Corrections?,
   edit stayed: Set<Stay>,
 ) {
   proved require every at in here { 0 <= at < listings.size }
@@ -284,11 +279,11 @@ fn move_out(
   }
 
   positions = here.filter(at => listings[at].kind.is_admission())
-  ways = departures.of_night(positions.map(at => copy listings[at]), moves, goes_later)
+  ways = one_night.ways_of(positions.map(at => copy listings[at]), moves, goes_later, fixes)
   for index, at in positions {
     stay = Stay { at, night: listings[at].night, goes_later }
-    if ways[index] is some(to) and not stayed.has(stay) {
-      move_listing(edit listings[at], to)
+    if ways[index] is some(way) and not stayed.has(stay) {
+      move_listing(edit listings[at], way)
     } else {
       _ = stayed.add(stay)
     }
@@ -302,9 +297,15 @@ spec fn has_left(was: Listing, now: Listing, moves: [Move]) -> Bool {
 }
 
 // Whatever the listing said about the old date being off is now explained.
-fn move_listing(edit listing: Listing, to: When) {
-  claim listing.night == to.night and is_rescheduling(old listing, listing)
+fn move_listing(edit listing: Listing, way: Way) {
+  claim listing.night == way.to.night and is_rescheduling(old listing, listing)
 
+  if way.notice is some(notice) {
+    listing.venue = notice.venue
+    listing.site = notice.site
+  }
+
+  to = way.to
   if to.night != listing.night { listing.status = :on }
   listing.night = to.night
   if to.start is none or to.start == listing.start { return }

@@ -1,11 +1,84 @@
 // Applies the corrections that are for one night. A listing keeps its venue's usual name until
 // postponements have been followed, since only then is its night known.
+import time { Date }
 import ./corrections { Corrections }
+import ./departures { Move }
+import ./doors
+import ./engagements
 import ./listings { Listing }
+import ./when { When }
 
 // Gives the listing its venue's name on the night where it now is.
 pub fn correct(edit listing: Listing, fixes: Corrections) {
   if fixes.nights.has(listing.night) and listing.site is some(site) {
     listing.venue = fixes.venue_on(listing.night, site.value)
   }
+}
+
+// Where a ticket goes. If it takes a correction to see that the `notice` is for this ticket, the
+// two wouldn't be one show on the new night, so the ticket has to take the notice's venue there.
+pub data Way { to: When, notice: Listing? = none }
+
+// Like `departures.of_night`, but on a corrected night a notice also finds its show by that night's
+// names. A ticket that leaves without them isn't that night's, so they never hold one back.
+pub fn ways_of(
+  tickets: [Listing],
+  moves: [Move],
+  goes_later: Bool,
+  fixes: Corrections?,
+) -> List<Way?> {
+  proved require every ticket in tickets { ticket.kind.is_admission() }
+
+  var ways = departures.of_night(tickets, moves, goes_later).map(way => way.map(to => Way { to }))
+  given = fixes else return ways
+  if not tickets.any(ticket => given.nights.has(ticket.night)) { return ways }
+  for at, way in corrected_ways(tickets, moves, goes_later, given) {
+    is_leaving = ways[at] is some(usual) and usual.to.night != tickets[at].night
+    if not is_leaving { ways[at] = way }
+  }
+
+  ways
+}
+
+fn corrected_ways(
+  tickets: [Listing],
+  moves: [Move],
+  goes_later: Bool,
+  fixes: Corrections,
+) -> List<Way?> {
+  proved require every ticket in tickets { ticket.kind.is_admission() }
+
+  var all = tickets + moves.map(move => copy move.trace)
+  for edit listing in all { correct(edit listing, fixes) }
+  doors.settle(edit all)
+  notes = List.filled_by(moves.size, at => moves[at].retraced(all[tickets.size + at]))
+  targets = departures.of_night(all[..tickets.size], notes, goes_later)
+
+  var ways = List.filled<Way?>(tickets.size, none)
+  for group in engagements.positions_of(all) {
+    own = group.filter(at => at >= tickets.size).map(at => copy moves[at - tickets.size])
+    for at in group.filter(each => each < tickets.size) {
+      to = targets[at] else continue
+
+      // A ticket with no venue of its own may be at any, on the new night too.
+      needs_venue = to.night != tickets[at].night and tickets[at].venue.is_known()
+      notice = if needs_venue { notice_for(all[at], to.night, own, fixes) } else { none }
+      ways[at] = Way { to, notice }
+    }
+  }
+
+  ways
+}
+
+// Returns the notice that sends a corrected ticket to another night, from its engagement's `moves`.
+// A listing with no venue can bring another place's in among those.
+fn notice_for(ticket: Listing, night: Date, moves: [Move], fixes: Corrections) -> Listing? {
+  senders = moves.filter(move => move.to.night == night)
+  sender = try senders.max_by(move => {
+    site = move.trace.site else panic("there's a row with a night")
+    is_alike = fixes.venue_on(ticket.night, site.value).resembles(ticket.venue)
+    (is_alike, move.order(), copy site.value)
+  })
+
+  sender.trace
 }

@@ -71,3 +71,40 @@ test "a row for the old night doesn't part a plain Portland from its notice" {
     "Mohawk,5,,8pm,Muse,Portland|Mohawk,5,9,8pm,Muse,Portland OR|Aura,6,,8pm,Ye,Portland ME"
   expect shows_after("Mohawk,Emo's,5", listings) == "6 Aura x1, 9 Mohawk x2"
 }
+
+test "a notice finds its show by that night's name, and keeps its own venue" {
+  day = each(2, 9)
+  expect shows_after("Mohawk,Emo's,5", "Mohawk,5|Emo's,5,{day}") == "{day} Emo's x2"
+  expect shows_after("Mohawk,Emo's,5", "Emo's,5|Mohawk,5,{day}") == "{day} Mohawk x2"
+  expect shows_after("Mohawk,Emo's,5", "Emo's,5|Mohawk,5|Mohawk,5,{day}") == "{day} Mohawk x3"
+  expect shows_after("Mohawk,Emo's,6", "Mohawk,5|Emo's,5,{day}").contains("5 Mohawk x1")
+}
+
+test "a listing that has gone after a notice goes on with it" {
+  expect shows_after("Mohawk,Emo's,5", "Mohawk,5|Emo's,5,9|Emo's,9,12") == "12 Emo's x3"
+  expect shows_after("Mohawk,Emo's,5|Emo's,Parish,9", "Mohawk,5|Emo's,5,9") == "9 Parish x2"
+  expect shows_after("Mohawk,Emo's,9", "Mohawk,5|Mohawk,5,9|Emo's,9,12") == "12 Emo's x3"
+}
+
+test "a listing that has gone after a notice has no vote on the venue" {
+  stale = "Mohawk,5|Mohawk,5,,7:30pm"
+  fresh = "Emo's Austin,5,9|Emo's,9|Emo's,9,,7:30pm"
+  expect shows_after("Mohawk,Emo's,5", "{stale}|{fresh}") == "9 Emo's x5"
+}
+
+test "a notice on a corrected night goes by the times, the doors and the bill" {
+  fix = "Mohawk,Emo's,5"
+  expect shows_after(fix, "Mohawk,5,,7pm|Mohawk,5,,10pm|Emo's,5,9,10pm") == "5 Emo's x1, 9 Emo's x2"
+  expect shows_after(fix, "Mohawk,5,,7pm|Mohawk,5,,10pm|Emo's,5,9,") == "9 Emo's x1, 9 Emo's x1"
+  expect shows_after(fix, "Mohawk,5,,6pm|Emo's,5,9,Doors 6pm / Show 8pm") == "9 Emo's x2"
+  expect shows_after(fix, "Mohawk,5,,7pm|Emo's,5,,7pm,Muse (moved to March 5 at 10pm)")
+    == "5 Emo's x2"
+  expect shows_after(fix, "Mohawk,5,,8pm,Ye|Emo's,5,9,8pm,Muse w/ Ye") == "9 Emo's x2"
+  expect shows_after(fix, "Mohawk,5,,8pm,Iron Owls|Emo's,5,9") == "5 Emo's x1, 9 Emo's x1"
+}
+
+test "a listing takes the venue of its own place's notice, unless it has none" {
+  other = each("Antone's", "Parish")
+  listings = "Mohawk,5|Emo's,5,9|{other},5,9|TBA,5"
+  expect shows_after("Mohawk,Emo's,5", listings).contains("9 Emo's x2")
+}

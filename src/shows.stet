@@ -124,9 +124,14 @@ fn Show.vote(self, answer: fn(Listing) -> Text?) -> Text? {
   names.commonest((if votes.is_empty() { support_votes } else { votes }).map(vote => copy vote.1))
 }
 
+// A listing that has taken a notice's venue only votes if no other does. Otherwise a correction for
+// its old night could change which spelling is printed for this one.
 pub fn Show.venue(self) -> Text? {
-  known = @listings.filter(listing => listing.venue.is_known())
-  names.commonest(known.map(listing => copy listing.venue.name))
+  has_own = @listings.any(listing => listing.venue.is_known() and listing.own_venue is none)
+  voters = @listings.filter(
+    listing => listing.venue.is_known() and (listing.own_venue is none or not has_own)
+  )
+  names.commonest(voters.map(listing => copy listing.venue.name))
 }
 
 // The time that most of its listings give. A tie goes to the later, as the earlier is the doors'.

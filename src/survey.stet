@@ -114,12 +114,16 @@ fn settle(take all: List<Listing>, fixes: Corrections?) -> List<Listing> {
 // Postponements need the cities, and decide the nights. Those decide the venues, which tell the two
 // Portlands apart, so the cities are settled a second time.
 fn place_by_night(edit all: List<Listing>, fixes: Corrections) {
-  written = all.map(listing => copy listing.city)
+  written = all.map(listing => (copy listing.city, copy listing.site))
   settle_cities(edit all)
-  moves.follow(edit all)
+  moves.follow(edit all, fixes)
   for at, edit listing in all {
-    listing.city = written[at]
+    (city, site) = written[at]
+    listing.city = city
     one_night.correct(edit listing, fixes)
+    if site is some(own) and listing.site != site {
+      listing.own_venue = fixes.venue_on(listing.night, own.value).name
+    }
   }
 
   settle_cities(edit all)
