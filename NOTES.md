@@ -166,7 +166,10 @@ Corrections for one night
 - A row that corrects a name to itself on one night is an exception to the row for every night.
 - On a corrected night, a notice finds its show by the venue's usual name or by that night's. If only
   that night's name sends a listing to another date, it joins the show at the notice's venue, and has
-  no vote on that venue's name.
+  no vote on that venue's name. But if that date has two sets there, its arrival can change which set
+  other listings fit, and so which of their spellings is printed. Rules 3 and 6 come before rule 11.
+- Two notices that move one show from its corrected night, and give unlike venues, stay two shows. If
+  they give one new date, a row for that night joins them.
 - A plain "Portland" goes by its venue as it's corrected for its night.
 
 Doubles

@@ -3,6 +3,7 @@ import random
 import ./correction_file { Kind }
 import ./feeds { Feed }
 import ./listings { Listing }
+import ./market { Market }
 import ./survey
 
 // Each kind has four names. A name's second spelling differs only in what a correction ignores.
@@ -21,7 +22,14 @@ fn Name.text(self, kind: Kind) -> Str {
   }
 }
 
-data Fix { kind: Kind, name: Name, stands_for: Name, limit: Name? }
+// A show at half past midnight has the `next_date`.
+table Night | date: Str    | next_date: Str {
+  friday    | "2027-03-05" | "2027-03-06"
+  saturday  | "2027-03-06" | "2027-03-07"
+  april     | "2027-04-02" | "2027-04-03"
+}
+
+data Fix { kind: Kind, name: Name, stands_for: Name, limit: Name?, night: Night? = none }
 
 fn Fix.city(self) -> Name? {
   if @kind == :city { none } else { @limit }
@@ -30,10 +38,10 @@ fn Fix.city(self) -> Name? {
 fn file_of(fixes: [Fix]) -> Text {
   lines = fixes.map(fix => {
     both = "\"{fix.name.text(fix.kind)}\",\"{fix.stands_for.text(fix.kind)}\""
-    "{fix.kind.name},{both},{fix.city()?.city else ""}\n"
+    "{fix.kind.name},{both},{fix.city()?.city else ""},{fix.night?.date else ""}\n"
   })
 
-  "kind,name,for,city\n{lines.join("")}"
+  "kind,name,for,city,night\n{lines.join("")}"
 }
 
 table Style | title: Str {
@@ -55,6 +63,8 @@ fn Spelled.as_act(self) -> Text {
   if @is_respelled { @name.other_act } else { @name.act }
 }
 
+fn Spelled.as_venue(self) -> Text { "{if @is_respelled { "The " } else { "" }}{@name.venue}" }
+
 data Row {
   is_sellers: Bool,
   style: Style,
@@ -66,31 +76,46 @@ data Row {
   hour: Hour?,
 }
 
-fn Row.line(self) -> Text {
+// A row on a night of its own. Any other is on the Friday.
+data Dated { row: Row, night: Night, is_after_midnight: Bool }
+
+fn on_friday(rows: [Row]) -> List<Dated> {
+  rows.map(row => Dated { row, night: :friday, is_after_midnight: false })
+}
+
+fn Dated.line(self) -> Text {
+  if @is_after_midnight { return "{@row.cells()},{@night.next_date},12:30am\n" }
+  "{@row.cells()},{@night.date},{@row.hour.map(hour => "{hour}pm") else ""}\n"
+}
+
+fn Row.cells(self) -> Text {
   acts = ([@headliner] + [@billed].filter_map(each => each)).map(act => act.as_act())
   title = @style.title.replace("_", acts.join(" w/ "))
   support = @support.map(act => act.as_act()).join("; ")
-  venue = "{if @venue.is_respelled { "The " } else { "" }}{@venue.name.venue}"
-  place = "{venue},{@city.city}{if @is_sellers { " TX" } else { "" }}"
-  "\"{title}\",\"{support}\",{place},2027-03-05,{@hour.map(hour => "{hour}pm") else ""}\n"
+  place = "{@venue.as_venue()},{@city.city}{if @is_sellers { " TX" } else { "" }}"
+  "\"{title}\",\"{support}\",{place}"
 }
 
-fn feeds_of(rows: [Row]) -> List<Feed> {
+fn feeds_of(rows: [Dated]) -> List<Feed> {
   [false, true].map(is_sellers => Feed {
     name: if is_sellers { "seller" } else { "venue" },
     text: "title,support,venue,city,date,time\n"
-      + rows.filter(row => row.is_sellers == is_sellers).map(row => row.line()).join(""),
+      + rows.filter(each => each.row.is_sellers == is_sellers).map(each => each.line()).join(""),
   })
 }
 
 data Contradiction {}
 
-fn final_name(fixes: [Fix], kind: Kind, written: Name, city: Name?) -> Name {
+fn final_name(fixes: [Fix], kind: Kind, written: Name, city: Name?, night: Night? = none) -> Name {
   var name = written
   for _ in Name.all {
-    own = fixes.filter(fix => fix.kind == kind and fix.name == name)
-    local = own.filter(fix => fix.city() == city)
-    winners = if local.is_empty() { own.filter(fix => fix.city() is none) } else { local }
+    own = fixes.filter(
+      fix => fix.kind == kind and fix.name == name and (fix.city() else city) == city
+    )
+    nightly = own.filter(fix => fix.night == night)
+    timely = if nightly.is_empty() { own.filter(fix => fix.night is none) } else { nightly }
+    local = timely.filter(fix => fix.city() == city)
+    winners = if local.is_empty() { timely } else { local }
     if winners.all(fix => fix.stands_for == name) { return name }
     if winners.any(fix => fix.stands_for != winners[0].stands_for) { fail Contradiction {} }
     name = winners[0].stands_for
@@ -102,24 +127,41 @@ fn final_name(fixes: [Fix], kind: Kind, written: Name, city: Name?) -> Name {
 fn are_consistent(fixes: [Fix]) -> Bool {
   for fix in fixes.filter(each => each.kind != :opener) {
     for at in 0..=Name.all.size {
-      _ = final_name(fixes, fix.kind, fix.name, Name.all.get(at)) catch _ { return false }
+      for day in 0..=Night.all.size {
+        (city, night) = (Name.all.get(at), Night.all.get(day))
+        _ = final_name(fixes, fix.kind, fix.name, city, night) catch _ { return false }
+      }
     }
   }
 
   true
 }
 
+// Each that contradicts those before it has to be refused, and is then left out.
+fn usable(drawn: [Fix]) -> List<Fix> {
+  var fixes = List<Fix>()
+  for fix in drawn {
+    if are_consistent(fixes + [fix]) {
+      fixes.push(fix)
+    } else {
+      expect outcome_of([], fixes + [fix]) fails correction_file.Invalid { .. }
+    }
+  }
+
+  fixes
+}
+
 // A name that a row corrects is then spelled as the file has it.
-fn Spelled.rewritten(self, kind: Kind, fixes: [Fix], city: Name) -> Spelled {
-  if not fixes.any(fix => fix.applies(kind, city) and fix.name == @name) { return self }
-  Spelled { name: final_name(fixes, kind, @name, city) }
+fn Spelled.rewritten(self, kind: Kind, fixes: [Fix], city: Name, night: Night? = none) -> Spelled {
+  if not fixes.any(fix => fix.applies(kind, city, night) and fix.name == @name) { return self }
+  Spelled { name: final_name(fixes, kind, @name, city, night) }
 }
 
-fn Fix.applies(self, kind: Kind, city: Name) -> Bool {
-  @kind == kind and (@city() else city) == city
+fn Fix.applies(self, kind: Kind, city: Name, night: Night? = none) -> Bool {
+  @kind == kind and (@city() else city) == city and (@night else night) == night
 }
 
-fn Row.rewritten(self, fixes: [Fix]) -> Row {
+fn Row.rewritten(self, fixes: [Fix], night: Night? = none) -> Row {
   city = final_name(fixes, :city, @city, none)
   headliner = @headliner.rewritten(:act, fixes, city)
   var billed = @billed
@@ -137,16 +179,21 @@ fn Row.rewritten(self, fixes: [Fix]) -> Row {
   // The editor adds each once and by the alphabet, since the order of the rows mustn't matter.
   added = Set.of(openers).keys().sorted_by(act => act.as_act())
   support = @support.map(act => act.rewritten(:act, fixes, city)) + added
-  Row { ..self, headliner, billed, support, city, venue: @venue.rewritten(:venue, fixes, city) }
+  venue = @venue.rewritten(:venue, fixes, city, night)
+  Row { ..self, headliner, billed, support, city, venue }
+}
+
+fn market_of(rows: [Dated], fixes: [Fix]) -> Market {
+  survey.of(feeds_of(rows), correction_file.read(file_of(fixes))).market
 }
 
 // Returns each show's status and listings, and each listing that's set aside.
-fn outcome_of(rows: [Row], fixes: [Fix]) -> List<Text> {
-  market = survey.of(feeds_of(rows), correction_file.read(file_of(fixes))).market
-  shows = market.shows.map(
+fn outcome_of(rows: [Dated], fixes: [Fix]) -> List<Text> {
+  found = market_of(rows, fixes)
+  shows = found.shows.map(
     show => "{show.status.name} {show.listings.map(each => describe(each)).sorted()}"
   )
-  (shows + market.set_aside.map(each => "{each.reason.name} {describe(each.listing)}")).sorted()
+  (shows + found.set_aside.map(each => "{each.reason.name} {describe(each.listing)}")).sorted()
 }
 
 fn describe(listing: Listing) -> Text {
@@ -158,21 +205,84 @@ test "corrections give the same shows as rewriting the feeds, in any order" (
   drawn: List<Fix>,
   seed: u32,
 ) {
-  // Each that contradicts those before it has to be refused, and is then left out.
-  var fixes = List<Fix>()
-  for fix in drawn {
-    if are_consistent(fixes + [fix]) {
-      fixes.push(fix)
-    } else {
-      expect outcome_of([], fixes + [fix]) fails correction_file.Invalid { .. }
-    }
-  }
-
-  expected = outcome_of(rows.map(row => row.rewritten(fixes)), [])
-  expect outcome_of(rows, fixes) == expected
+  var fixes = usable(drawn.map(fix => Fix { ..fix, night: none }))
+  expected = outcome_of(on_friday(rows.map(row => row.rewritten(fixes))), [])
+  expect outcome_of(on_friday(rows), fixes) == expected
   var rng = random.new(seed)
   rng.shuffle(edit fixes)
-  expect outcome_of(rows, fixes) == expected
+  expect outcome_of(on_friday(rows), fixes) == expected
+}
+
+fn of_venues(drawn: [Fix]) -> List<Fix> { drawn.map(fix => Fix { ..fix, kind: :venue }) }
+
+// A postponed show has two nights, so no one name can be written for it by hand. The next two tests
+// have those.
+test "rows with a night give the same shows as rewriting that night's listings" (
+  drawn_rows: List<Dated>,
+  others: List<Fix>,
+  drawn: List<Fix>,
+) {
+  rows = drawn_rows.filter(each => each.row.style != :moved)
+  fixes = usable(of_venues(drawn) + others.map(fix => Fix { ..fix, night: none }))
+  by_hand = rows.map(each => Dated { ..each, row: each.row.rewritten(fixes, each.night) })
+  expect outcome_of(rows, fixes) == outcome_of(by_hand, [])
+}
+
+// Makes the rows those of one act in one city, so that notices and stale listings often meet.
+fn of_one_act(rows: [Dated]) -> List<Dated> {
+  rows.map(each => {
+    style = if each.row.is_sellers { Style.moved } else { each.row.style }
+    muse = Spelled { name: :first }
+    Dated { ..each, row: Row { ..each.row, style, headliner: muse, city: :first } }
+  })
+}
+
+test "each listing is printed with its own venue's name on its last night, in any order" (
+  drawn_rows: List<Dated>,
+  drawn: List<Fix>,
+  seed: u32,
+) {
+  rows = of_one_act(drawn_rows)
+  var fixes = usable(of_venues(drawn))
+  found = market_of(rows, fixes)
+  for listing in found.shows.flat_map(show => show.listings)
+      + found.set_aside.map(each => copy each.listing) {
+    own = rows.filter(each => each.row.is_sellers == (listing.feed == "seller"))[listing.line - 2]
+    night = copy Night.all.first_where(each => each.date == "{listing.night}")
+    expected = own.row.rewritten(fixes, night).venue
+    expect listing.printed_venue() == expected.as_venue()
+  }
+
+  before = outcome_of(rows, fixes)
+  var rng = random.new(seed)
+  rng.shuffle(edit fixes)
+  expect outcome_of(rows, fixes) == before
+}
+
+// The venue that's printed for each show, on each night but that one.
+fn venues_except(night: Night, found: Market) -> List<Text> {
+  others = found.shows.filter(show => "{show.night()}" != night.date)
+  others.map(show => "{show.night()} {show.venue() else ""}").sorted()
+}
+
+fn place_of(venue: Str) -> Text { venue.replace("The ", "") }
+
+test "rows for one night leave the other nights' shows at their venues" (
+  drawn_rows: List<Dated>,
+  drawn: List<Fix>,
+  night: Night,
+) {
+  rows = of_one_act(drawn_rows)
+  fixes = usable(of_venues(drawn).map(fix => Fix { ..fix, night }))
+  before = venues_except(night, market_of(rows, []))
+  after = venues_except(night, market_of(rows, fixes))
+  expect Set.of(after.map(each => place_of(each))) == Set.of(before.map(each => place_of(each)))
+
+  // Where a place has two sets, a listing that a notice now brings along can change which of them
+  // the others fit, and so each set's vote on the spelling.
+  for venue in after {
+    if after.count(each => place_of(each) == place_of(venue)) == 1 { expect before.has(venue) }
+  }
 }
 
 test "a tie is broken by the corrected title" {
@@ -195,5 +305,6 @@ test "a tie is broken by the corrected title" {
     Row { ..late, hour: 6 },
   ]
   fixes = [Fix { kind: :act, name: :third, stands_for: :fourth, limit: none }]
-  expect outcome_of(rows, fixes) == outcome_of(rows.map(row => row.rewritten(fixes)), [])
+  expect outcome_of(on_friday(rows), fixes)
+    == outcome_of(on_friday(rows.map(row => row.rewritten(fixes))), [])
 }

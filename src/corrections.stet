@@ -134,7 +134,8 @@ pub fn Corrections.site_of(self, written: Wording) -> Frozen<Site>? {
   Frozen.of(Site { name: written.venue, city: place.city, region: place.region })
 }
 
-pub fn Corrections.venue_on(self, night: Date, site: Site) -> Venue {
+// With no night, it has its usual name.
+pub fn Corrections.venue_on(self, night: Date?, site: Site) -> Venue {
   Venue(@venue_name(site.name, Scope { city: site.city, region: site.region, night }))
 }
 

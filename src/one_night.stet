@@ -1,7 +1,8 @@
 // Applies the corrections that are for one night. A listing keeps its venue's usual name until
 // postponements have been followed, since only then is its night known.
 import time { Date }
-import ./corrections { Corrections }
+import ./clashes
+import ./corrections { Corrections, Site }
 import ./departures { Move }
 import ./doors
 import ./engagements
@@ -56,7 +57,7 @@ fn corrected_ways(
 
   var ways = List.filled<Way?>(tickets.size, none)
   for group in engagements.positions_of(all) {
-    own = group.filter(at => at >= tickets.size).map(at => copy moves[at - tickets.size])
+    own = group.filter(at => at >= tickets.size).map(at => copy notes[at - tickets.size])
     for at in group.filter(each => each < tickets.size) {
       to = targets[at] else continue
 
@@ -70,15 +71,16 @@ fn corrected_ways(
   ways
 }
 
-// Returns the notice that sends a corrected ticket to another night, from its engagement's `moves`.
-// A listing with no venue can bring another place's in among those.
-fn notice_for(ticket: Listing, night: Date, moves: [Move], fixes: Corrections) -> Listing? {
-  senders = moves.filter(move => move.to.night == night)
-  sender = try senders.max_by(move => {
-    site = move.trace.site else panic("there's a row with a night")
-    is_alike = fixes.venue_on(ticket.night, site.value).resembles(ticket.venue)
-    (is_alike, move.order(), copy site.value)
+// Returns the notice that sends a ticket to another night, with its venue's usual name again. The
+// `notes` are those of the ticket's engagement, which may have other performances and places.
+fn notice_for(ticket: Listing, night: Date, notes: [Move], fixes: Corrections) -> Listing? {
+  senders = notes.filter(note => note.to.night == night)
+  sender = try senders.max_by(note => {
+    fit = (note.trace.venue.resembles(ticket.venue), not clashes.tell_apart(note.trace, ticket))
+    (fit, note.order(), copy site_of(note))
   })
 
-  sender.trace
+  Listing { ..sender.trace, venue: fixes.venue_on(none, site_of(sender)) }
 }
+
+fn site_of(note: Move) -> read Site { (note.trace.site else panic("some row has a night")).value }

@@ -108,3 +108,21 @@ test "a listing takes the venue of its own place's notice, unless it has none" {
   listings = "Mohawk,5|Emo's,5,9|{other},5,9|TBA,5"
   expect shows_after("Mohawk,Emo's,5", listings).contains("9 Emo's x2")
 }
+
+test "a listing doesn't take the venue of another performance's notice" {
+  listings = "Mohawk,5,,11pm|Mohawk,5,9,6pm|Emo's,5,9,"
+  expect shows_after("Mohawk,Emo's,5", listings) == "9 Mohawk x1, 9 Emo's x2"
+}
+
+test "a notice with no time takes a second set along, and then votes on neither's venue" {
+  listings = "The Parish,5,,11pm|Parish,5,9,|Trees,5,,6pm"
+  expect shows_after("Trees,Parish,6", listings) == "5 Trees x1, 9 Parish x2"
+  expect shows_after("Trees,Parish,5", listings) == "9 Parish x1, 9 The Parish x1"
+}
+
+test "a listing that arrives can change which set another fits, and so the venue's spelling" {
+  sets = "Trees,9,,6pm,Muse (Early Show)|The Trees,9,,6pm,Muse (Late Show)"
+  listings = "{sets}|Trees,5,9,7pm|Trees,9,,7pm|Annex,5,,7pm,Muse (Late Show)"
+  expect shows_after("Annex,Trees,6", listings) == "5 Annex x1, 9 Trees x1, 9 The Trees x1"
+  expect shows_after("Annex,Trees,5", listings) == "9 Trees x1, 9 Trees x4"
+}
