@@ -77,3 +77,18 @@ test "$(wc -l < doubles.csv)" -eq "$(wc -l < fixes.csv)"
 test "$(wc -l < doubles.csv)" -eq 1
 "$PROGRAM" --corrections fixes.csv --format json $feeds > corrected.json
 grep -qx "  \"shows\": $shows," corrected.json
+
+# The seller has 2,000 shows at the Annex, and each has a row for its own city and night. Those that
+# the promoter has moved are only found by that row.
+awk -F, 'BEGIN {
+  print "title,venue,city,date,time" > "seller.csv"
+  print "kind,name,for,city,night" > "fixes.csv"
+}
+NR > 1 && !seen[$3, $4]++ && ++count <= 2000 {
+  i = NR - 2
+  print "Hawks" i ",Annex," $3 "," $4 ",8pm" > "seller.csv"
+  print "venue,Annex," $2 "," $3 "," $4 > "fixes.csv"
+}' venues.csv
+"$PROGRAM" --corrections fixes.csv --format shows $feeds > nightly.csv
+test "$(wc -l < nightly.csv)" -eq $((shows + 1))
+test "$(grep -c Annex nightly.csv)" -eq 0
