@@ -32,7 +32,7 @@ pub data Listing {
   city: Text,
   venue: Venue,
   site: Frozen<Site>?,
-  own_venue: Text? = none,
+  own_venue: Frozen<Text>? = none,
   night: Date,
   start: Minute?,
   doors: Minute?,
@@ -47,7 +47,7 @@ pub data Listing {
 pub fn Listing.at(self) -> When { When { night: @night, start: @start, doors: @doors } }
 
 pub fn Listing.printed_venue(self) -> Str {
-  if @own_venue is some(own) { own[..] } else { @venue.name[..] }
+  if @own_venue is some(own) { own.value[..] } else { @venue.name[..] }
 }
 
 // Whether it says that a show on its night is off, or has moved.

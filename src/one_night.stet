@@ -18,7 +18,7 @@ pub fn correct(edit listing: Listing, fixes: Corrections) {
 
 // Where a ticket goes. If it takes a correction to see that the `notice` is for this ticket, the
 // two wouldn't be one show on the new night, so the ticket has to take the notice's venue there.
-pub data Way { to: When, notice: Listing? = none }
+pub data Way { to: When, notice: Frozen<Listing>? = none }
 
 // Like `departures.of_night`, but on a corrected night a notice also finds its show by that night's
 // names. A ticket that leaves without them isn't that night's, so they never hold one back.
@@ -73,14 +73,14 @@ fn corrected_ways(
 
 // Returns the notice that sends a ticket to another night, with its venue's usual name again. The
 // `notes` are those of the ticket's engagement, which may have other performances and places.
-fn notice_for(ticket: Listing, night: Date, notes: [Move], fixes: Corrections) -> Listing? {
+fn notice_for(ticket: Listing, night: Date, notes: [Move], fixes: Corrections) -> Frozen<Listing>? {
   senders = notes.filter(note => note.to.night == night)
   sender = try senders.max_by(note => {
     fit = (note.trace.venue.resembles(ticket.venue), not clashes.tell_apart(note.trace, ticket))
     (fit, note.order(), copy site_of(note))
   })
 
-  Listing { ..sender.trace, venue: fixes.venue_on(none, site_of(sender)) }
+  Frozen.of(Listing { ..sender.trace, venue: fixes.venue_on(none, site_of(sender)) })
 }
 
 fn site_of(note: Move) -> read Site { (note.trace.site else panic("some row has a night")).value }

@@ -122,7 +122,7 @@ fn place_by_night(edit all: List<Listing>, fixes: Corrections) {
     listing.city = city
     one_night.correct(edit listing, fixes)
     if site is some(own) and listing.site != site {
-      listing.own_venue = fixes.venue_on(listing.night, own.value).name
+      listing.own_venue = Frozen.of(fixes.venue_on(listing.night, own.value).name)
     }
   }
 
