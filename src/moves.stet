@@ -19,10 +19,19 @@ fn night_of(listing: Listing) -> Night { (copy listing.city, listing.night) }
 // since once the late show has gone, its notice might seem to fit the early one.
 data Stay { at: Int, night: Date, goes_later: Bool }
 
-// Whether it's the same listing, but for its night and times, and a status that may be cleared.
+// Whether it's the same listing, but for its night and times, and a status that may be cleared. Its
+// venue can only change if some correction is for one night.
 pub spec fn is_rescheduling(was: Listing, now: Listing) -> Bool {
-  now == Listing { ..was, night: now.night, start: now.start, doors: now.doors, status: now.status }
+  rehoused = Listing { ..was, venue: now.venue, site: now.site }
+  now == Listing {
+    ..rehoused,
+    night: now.night,
+    start: now.start,
+    doors: now.doors,
+    status: now.status,
+  }
     and (now.status == was.status or now.status == :on)
+    and if was.site is none { rehoused == was }
 }
 
 // Whether a notice in that city has it as a show's old date or its new one.
@@ -47,7 +56,7 @@ spec fn have_followed(was: [Listing], now: [Listing]) -> Bool {
 
 pub fn follow(edit listings: List<Listing>, fixes: Corrections? = none) {
   // Every listing is kept. Only a ticket's date, times and status change, and only on the nights
-  // that notices name.
+  // that notices name. With a correction for one night, it may also take its notice's venue.
   claim have_followed(old listings, listings)
 
   var moves = Map<Night, List<Move>>(), residents = Map<Night, List<Int>>()
@@ -298,6 +307,7 @@ spec fn has_left(was: Listing, now: Listing, moves: [Move]) -> Bool {
 
 // Whatever the listing said about the old date being off is now explained.
 fn move_listing(edit listing: Listing, way: Way) {
+  require way.notice is none or listing.site is not none
   claim listing.night == way.to.night and is_rescheduling(old listing, listing)
 
   if way.notice is some(notice) {

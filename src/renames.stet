@@ -75,6 +75,9 @@ fn Renames.winner(self, key: Str, city: Str, region: Str, night: Date?) -> read 
 pub data Step { rule: read Rule, region: Str }
 
 fn Renames.step(self, key: Str, place: Scope, region: Str) -> Step? {
+  // No step of a chain takes a row for another night.
+  claim if result is some(next) { (next.rule.scope.night else place.night) == place.night }
+
   rule = try @winner(key, place.city, region, place.night)
   Step { rule, region: if rule.to.region is some(given) { given[..] } else { region } }
 }
@@ -88,6 +91,7 @@ fn Renames.after(self, last: Step, place: Scope) -> Step? {
 // Returns the last step of the name's chain, or none if no rule corrects it there.
 pub fn Renames.follow(self, key: Str, place: Scope) -> Step? {
   claim (result is none) == (@winner(key, place.city, place.region, place.night) is none)
+  claim if result is some(end) { (end.rule.scope.night else place.night) == place.night }
 
   // No other rule is left to correct the name that it ends with.
   claim if result is some(end)

@@ -16,16 +16,17 @@ pub fn of(given: [Feed], rows: [Correction] = []) -> Survey {
   claim if succeeds {
     corrections_for(given.sorted(), rows) returns fixes
       and read_all(given.sorted(), fixes) returns contents
-      and accounts_for(result.market, contents.listings)
+      and accounts_for(result.market, contents.listings, fixes)
   }
 
   of_sorted(given.sorted(), rows)
 }
 
 // Whether the market has each of the listings once, in a show or set aside, and nothing else.
-spec fn accounts_for(found: Market, listings: [Listing]) -> Bool {
+spec fn accounts_for(found: Market, listings: [Listing], fixes: Corrections?) -> Bool {
   any settled: List<Listing> {
     are_kept(listings, settled)
+      and are_corrected(listings, settled, fixes)
       and every each: Listing { market.times_placed(found, each) == settled.count_of(each) }
   }
 }
@@ -36,10 +37,23 @@ spec fn are_kept(was: [Listing], now: [Listing]) -> Bool {
 
 // Only its city's name, its date, its times and its status may change. So it keeps its feed, line,
 // kind and price, its mark as early or late, and the times that its row gave. It keeps its date and
-// status too, unless a notice names that date.
+// status too, unless a notice names that date. Its venue may only change if it has a site.
 spec fn is_kept(was: Listing, now: Listing, listings: [Listing]) -> Bool {
-  moves.is_rescheduling(Listing { ..was, city: now.city }, now)
+  own_venue = if was.site is none { was.own_venue } else { now.own_venue }
+  moves.is_rescheduling(Listing { ..was, city: now.city, own_venue }, now)
     and ((now.night == was.night and now.status == was.status) or is_named(was.night, listings))
+}
+
+// If any row has a night, each listing is printed with the venue that its own feed gave, as that's
+// corrected on the night that's printed with it.
+spec fn are_corrected(was: [Listing], now: [Listing], fixes: Corrections?) -> Bool {
+  if fixes is some(given) and not given.nights.is_empty() {
+    now.size == was.size and every at, listing in now {
+      was[at].site is some(site) and one_night.is_printed_as(listing, site.value, given)
+    }
+  } else {
+    true
+  }
 }
 
 spec fn is_named(night: Date, listings: [Listing]) -> Bool {
@@ -61,7 +75,7 @@ fn of_sorted(sorted: [Feed], rows: [Correction]) -> Survey {
   claim if succeeds {
     corrections_for(sorted, rows) returns fixes
       and read_all(sorted, fixes) returns contents
-      and accounts_for(result.market, contents.listings)
+      and accounts_for(result.market, contents.listings, fixes)
   }
 
   fixes = corrections_for(sorted, rows)
@@ -98,7 +112,7 @@ spec fn listings_in(feed: Feed, fixes: Corrections?) -> List<Listing>? {
 }
 
 fn settle(take all: List<Listing>, fixes: Corrections?) -> List<Listing> {
-  claim are_kept(old all, result)
+  claim are_kept(old all, result) and are_corrected(old all, result, fixes)
 
   if fixes is some(given) and not given.nights.is_empty() {
     place_by_night(edit all, given)
@@ -114,16 +128,15 @@ fn settle(take all: List<Listing>, fixes: Corrections?) -> List<Listing> {
 // Postponements need the cities, and decide the nights. Those decide the venues, which tell the two
 // Portlands apart, so the cities are settled a second time.
 fn place_by_night(edit all: List<Listing>, fixes: Corrections) {
+  claim are_kept(old all, all) and are_corrected(old all, all, fixes)
+
   written = all.map(listing => (copy listing.city, copy listing.site))
   settle_cities(edit all)
   moves.follow(edit all, fixes)
   for at, edit listing in all {
     (city, site) = written[at]
     listing.city = city
-    one_night.correct(edit listing, fixes)
-    if site is some(own) and listing.site != site {
-      listing.own_venue = Frozen.of(fixes.venue_on(listing.night, own.value).name)
-    }
+    one_night.settle(edit listing, (site else panic("some row has a night")).value, fixes)
   }
 
   settle_cities(edit all)
