@@ -950,3 +950,22 @@ test "a postponed show counts once, and its old night's row renames no listing" 
     expected,
   )
 }
+
+test "README.md's row with a night joins that night's double" with scenarios {
+  feed = """
+    title,venue,city,date
+    Muse,Mohawk,Austin,2027-03-05
+    Muse,Emo's,Austin,2027-03-05
+    Muse,Mohawk,Austin,2027-03-06
+    """
+  expected = """
+    show,night,time,city,venue,title,genre,price,feeds
+    1,2027-03-05,,Austin,Emo's,Muse,unknown,,a
+    2,2027-03-06,,Austin,Mohawk,Muse,unknown,,a
+    """
+  expect_output(
+    "--corrections fixes.csv --format shows a.csv",
+    [("a.csv", feed), ("fixes.csv", block_in_readme("kind,name,for,city,night"))],
+    expected,
+  )
+}
