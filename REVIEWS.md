@@ -118,3 +118,134 @@ with no warning.
     when that's canceled.
 13. **Should a festival that's only sold as a 3-day pass count?** It adds no show.
 14. **Is "Free parking" or "Free drink with ticket" a price?** Either makes the show free.
+
+## 2027-01-08, a second review, at 7ba85b3
+The code is as it was above, and I haven't repeated those findings. I read it, and ran the built
+program on:
+- notices and times in titles, titles that disagree with their `status`, and festivals' lineups,
+  venues and notices;
+- corrections of acts, cities and openers, and odd prices, genres, headings and quotes;
+- 30,000 small random markets, a third of them with junk and odd Unicode in their cells. None
+  panicked, or changed its JSON with shuffled rows or another separator. The shows and each feed's
+  "only here" matched a separate count from `--format shows`. So did the weeks, crowded and empty
+  nights and medians, which I checked in the markets without junk;
+- 16 shapes of a reseller's feed, with up to 2,000 seats for one concert.
+
+### Bugs, worst first
+Each exits with 0 and no warning. Unless it's given, the header is `title,venue,city,date,time,status`.
+
+**1. One act's cancellation calls off other acts' sets at a festival.**
+
+    Lollapalooza: Ana Ruiz,Grant Park,Chicago,2027-07-30,6pm,
+    Lollapalooza: Iron Owls,Grant Park,Chicago,2027-07-30,7pm,canceled
+    Lollapalooza: Muse,Grant Park,Chicago,2027-07-30,8pm,
+
+- Right: Ana Ruiz and Muse count (rule 8 in NOTES.md), as they do if the titles begin "Lollapalooza
+  Festival:". The owner only made a series one show "at one venue and time".
+- Got: no shows. Ana Ruiz and Muse are two separate shows, both canceled, and Iron Owls is undecided.
+  Without the cancellation, the three sets count as two.
+
+**2. A new time in a title is also taken as the old one, so the wrong set moves, or none does.**
+
+    Muse (moved to April 2 at 10pm),Mohawk,Austin,2027-03-05,,
+    Muse,Mohawk,Austin,2027-03-05,7pm,
+
+- Right: one show, on April 2 at 22:00 (rule 6), as with the same words in `status`. They're NOTES.md's
+  own example for "a title or a status".
+- Got: two shows, on March 5 and April 2. Beside sets at 7pm and 10pm, "Muse (Early Show) - moved to
+  April 2 at 10pm" moves the late set and leaves the early one. An old time is likewise taken as the
+  new: on April 2, "Muse (rescheduled from March 5 at 7pm)" and "Muse" at 9pm are two shows.
+
+**3. A festival stays counted if its notice gives a reason.**
+
+    Austin Blues Festival - Canceled due to weather,Zilker Park,Austin,2027-03-05,,
+    Austin Blues Festival,Zilker Park,Austin,2027-03-05,,
+
+- Right: no show (rule 6), as without "due to weather", or with Muse in the festival's place.
+- Got: "1 show" and "1 canceled". It stays counted with "(postponed indefinitely)" or "Event Canceled:"
+  too, and counts on both dates with "- postponed due to weather - new date April 2". Nor does a plain
+  cancellation reach "Austin Blues Festival (rain or shine)".
+
+**4. A festival vanishes because of an unrelated concert across town.**
+
+    Winnipeg Folk Festival,Birds Hill Park,Winnipeg,2027-07-09,noon,
+    Muse,Park Theatre,Winnipeg,2027-07-09,8pm,
+
+- Right: two shows. By NOTES.md, a festival's day only gives way to concerts "at its venue", and these
+  rows share no act, time or venue.
+- Got: only Muse. The festival is a "festival day with its own concerts". A concert at "The Chicago
+  Theatre" does the same to a festival at "Millennium Park Chicago".
+
+**5. An old notice in the title hides a newer one in the status, so the concert counts twice.**
+
+    Muse (rescheduled to March 5),Mohawk,Austin,2027-03-05,8pm,moved to April 2
+    Muse,Mohawk,Austin,2027-04-02,8pm,
+
+- Right: one show, on April 2 (rule 6), as when the status is "postponed to April 2".
+- Got: two shows, on March 5 and April 2.
+
+**6. "Has been canceled" misses its show if the act is corrected, or has a one-word name.**
+
+    21 Pilots has been canceled,Mohawk,Austin,2027-03-05,8pm,
+    21 Pilots,Mohawk,Austin,2027-03-05,8pm,
+
+Run it with README.md's correction, `act,21 Pilots,Twenty One Pilots,`.
+- Right: no show (rules 6 and 9), as without the correction, or with both titles rewritten by hand.
+- Got: one show, so the correction brings a canceled concert back. With no corrections, "Muse has been
+  canceled" leaves "Muse" counted, and "Muse is postponed to April 2" counts it on both dates.
+
+**7. The end of a range in a title is read as its start, so the concert counts twice.**
+
+    Muse (8–11pm),Mohawk,Austin,2027-03-05,,
+    Muse,Mohawk,Austin,2027-03-05,8pm,
+
+- Right: one show at 20:00 (rule 5), as with "(8pm–11pm)" or "(8-11pm)".
+- Got: two shows, at 20:00 and 23:00, which `--format doubles` doesn't list. So it is with "(8 - 11pm)"
+  and "Muse 8pm to 11pm". "Muse (8pm til 2am)" adds a show on the night of March 4.
+
+**8. 750 seats for one concert take minutes, with no notice at all.**
+
+    awk 'BEGIN {
+      print "title,venue,city,date,time"
+      for (i = 0; i < 750; i++)
+        printf "Section %d Row %d - Muse,Moody Center,Austin,2027-03-05,8pm\n",
+          100 + i / 25, 1 + i % 25
+    }' > seats.csv
+    printf 'title,venue,city,date\nMuse,Moody Center,Austin,2027-03-05\n' > venue.csv
+    tmp/main --format shows seats.csv venue.csv
+
+- Right: a second or two, as when venue.csv is renamed hall.csv, or gives the time. README.md only
+  warns of a show with tens of thousands of rows.
+- Got: the one show, after 198 s. 500 rows take 65 s.
+- Two more are slow with titles such as "Muse - Section 100 Row 1". 2,000 rows that alternate between
+  "Moody Center ATX" and "Moody Center Austin", beside the venue's row at 8pm, take 224 s. 1,000 rows
+  that alternate between 7pm, "moved to March 5 at 9pm", and 9pm, "moved to March 5 at 11pm", beside
+  its row at 7pm, take 392 s. I timed up to four runs at once, on four cores.
+
+**9. A corrected city isn't always printed as corrected.** With `city,NYC,New York City,` a listing in
+NYC is printed as "New York". The ticket that added corrections says "Venues and cities are printed as
+corrected". No count changes.
+
+### For the owner to decide
+I saw each of these too. They're documented or could be meant, but give no warning.
+
+1. **Should one foreign price set a city's currency?** If Austin's shows cost $25 and $30, and one
+   reseller lists the first at 500 MXN, they cost "MXN 25.00" and "MXN 30.00".
+2. **Should "Evening" mark a set, and should a mark in `status` count?** One feed's untimed "Messiah
+   (Matinee)" and "Messiah (Evening)" are one show. An untimed cancellation of the evening calls off a
+   2pm matinee too, and the status "late show canceled" on an untimed row calls off both sets.
+3. **Is "canceled, rescheduled to April 2" off?** It cancels the show on April 2, though another feed
+   sells that date. So does `canceled` beside a `new date`.
+4. **Can a rescheduled show be postponed again?** "Muse (rescheduled to March 5)" with the status
+   `postponed` is counted on March 5, and so is "POSTPONED: Muse (rescheduled from January 10)".
+5. **Is an extra that's named only in a remark a ticket?** "Muse (Parking Pass Sold Out)" at 5pm is a
+   second show, and "Muse - VIP Upgrade Now Available" at $15 sets a $60 show's price.
+6. **Should one row split a city?** A single listing in "Austin, MN", or a parking pass in "Austin,
+   Downtown", parts plain "Austin" from "Austin, TX", except at the venues that they share. But one
+   row in "Paris, TX" is counted in plain "Paris".
+7. **Is a festival's day one show, whatever its times?** It counts twice if two feeds say 11am and 1pm.
+8. **Should `artist` be read beside `event`?** It's ignored, so the artist "Muse" with the event "Drones
+   Tour" is a second show beside "Muse".
+9. **Are these read as you want?** The price "29.990" is 29,990, "CN¥200" is in yen, and "Free,
+   parking $10" is $10. "Vampire Weekend Lawn Pass" is a multi-day pass, and "K-Pop" and "Kpop" are two
+   genres.
