@@ -1,10 +1,7 @@
 # Notes
 
 ## Open questions
-- **What if a show is corrected for one night, and then postponed?** Say that Mohawk is Emo's on
-  March 5, a feed moves Muse at Emo's to April 2, and a stale feed still has Muse at Mohawk. By rule 6
-  the notice has to take the stale listing along, and by rule 11 the row can't rename it on April 2.
-  Taken to be one show at the notice's venue, while `--format listings` prints Mohawk for that listing.
+None.
 
 ## Rules that must always hold
 1. A listing belongs to at most one show, and no listing goes missing from the account.
@@ -168,6 +165,8 @@ Corrections for one night
   that night's name sends a listing to another date, it joins the show at the notice's venue, and has
   no vote on that venue's name. But if that date has two sets there, its arrival can change which set
   other listings fit, and so which of their spellings is printed. Rules 3 and 6 come before rule 11.
+- So if Mohawk is Emo's on March 5, a feed moves Muse at Emo's to April 2, and a stale feed still has
+  Muse at Mohawk, that's one show at Emo's. `--format listings` prints Mohawk for the stale listing.
 - Two notices that move one show from its corrected night, and give unlike venues, stay two shows. If
   they give one new date, a row for that night joins them.
 - A plain "Portland" goes by its venue as it's corrected for its night.
