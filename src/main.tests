@@ -969,3 +969,32 @@ test "README.md's row with a night joins that night's double" with scenarios {
     expected,
   )
 }
+
+test "the show and the doors may follow their times" with scenarios {
+  club = """
+    title,venue,city,date,time,status
+    Muse,Mohawk,Austin,2027-03-05,"9pm show, 7pm doors",
+    Iron Owls,Mohawk,Austin,2027-03-06,"9pm show / 7pm doors",
+    Ana Ruiz,Mohawk,Austin,2027-03-07,"9pm show (7pm doors)",
+    Glass Harbor,Mohawk,Austin,2027-03-08,"7pm doors, 9pm show",
+    """
+  seller = """
+    title,venue,city,date,time,status
+    Muse,Mohawk,Austin,2027-03-05,9pm,
+    Iron Owls,Mohawk,Austin,2027-03-06,7pm,
+    Ana Ruiz,Mohawk,Austin,2027-03-07,9pm,
+    Glass Harbor,Mohawk,Austin,2027-03-08,7pm,
+    """
+  expected = """
+    show,night,time,city,venue,title,genre,price,feeds
+    1,2027-03-05,21:00,Austin,Mohawk,Muse,unknown,,club / seller
+    2,2027-03-06,21:00,Austin,Mohawk,Iron Owls,unknown,,club / seller
+    3,2027-03-07,21:00,Austin,Mohawk,Ana Ruiz,unknown,,club / seller
+    4,2027-03-08,21:00,Austin,Mohawk,Glass Harbor,unknown,,club / seller
+    """
+  expect_output(
+    "--format shows club.csv seller.csv",
+    [("club.csv", club), ("seller.csv", seller)],
+    expected,
+  )
+}
