@@ -139,3 +139,32 @@ test "a range is read as it was meant, if its end has an am or pm" (
   expect parse_clock("{on_dial(start, hour_digits)} - {on_dial(end, hour_digits)}{half}", dial)
     == start
 }
+
+type Wait = Int where 1 <= it <= 180
+
+// The ways to write a time with its word, that leave nothing to guess.
+fn labeled(word: Str, start: Minute) -> List<Text> {
+  clock = start % minutes_per_day
+  (half, dotted) = if clock < 12 * 60 { ("am", "A.M.") } else { ("pm", "P.M.") }
+  var times: List<Text> = ["{on_dial(clock, 1)}{half}", "{on_dial(clock, 1)} {dotted}"]
+  if clock >= 12 * 60 { times.push(clock_text(start)) }
+  times.flat_map(time => ["{word} {time}", "{word}: {time}", "{time} {word}", "{time} ({word})"])
+}
+
+test "the show and the doors keep their own times, however a cell lays them out" (
+  doors: Minute,
+  wait: Wait,
+  dial: Dial,
+) {
+  start = Minute.of(doors + wait) else return
+  expected = Times { start: start % minutes_per_day, doors: doors % minutes_per_day }
+  for show in labeled("Show", start) {
+    for opening in labeled("doors", doors) {
+      for (a, b) in [(show, opening), (opening, show)] {
+        for cell in ["{a}, {b}", "{a} / {b}", "{a}/{b}", "{a} ({b})", "{a} [{b}]", "({a}) {b}"] {
+          expect (cell, parse_times(cell, dial)) == (cell, some(expected))
+        }
+      }
+    }
+  }
+}
