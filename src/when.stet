@@ -130,12 +130,12 @@ const filler = ascii_set(" :,/@()")
 
 // Reads the same time as `parse_clock`, and what the text says about the doors.
 pub fn parse_times(text: Str, dial: Dial) -> Times? {
-  start = try parse_clock(text, dial)
-  lower = names.tidy(text).lower_ascii()
+  lower = with_labels_first(names.tidy(text).lower_ascii().replace("[", "(").replace("]", ")"))
+  start = try parse_clock(lower, dial)
   (before, some(after)) = lower.cut_text("door") else return Times { start }
   rest = after.trim_prefix("s").cut_text("show").0.trim_chars(filler)
 
-  // The word comes after its time in "6pm doors".
+  // The word still comes after its time in "6pm door".
   comes_after = rest is "" | "open"
   if not lower.contains("show") and (before.is_empty() or comes_after) {
     return Times { start, doors: start }
@@ -143,6 +143,43 @@ pub fn parse_times(text: Str, dial: Dial) -> Times? {
 
   doors = if comes_after { copy clock_words(before).last() } else { copy clock_words(rest).first() }
   Times { start }.with_doors(parse_one_clock(doors else "", dial))
+}
+
+const labels: [Str; 2] = ["show", "doors"]
+const between_labeled = ascii_set(",/()")
+const before_label = ascii_set(" :()")
+
+// Turns "9pm show, 7pm doors" into "show 9pm doors 7pm". It works back from the end, where a label
+// that nothing follows has to be for the time before it.
+fn with_labels_first(lower: Str) -> Text {
+  var rest = lower, turned = ""
+  while cut_at_last_label(rest) is some((before, label, after)) {
+    if after.trim_chars(filler) is not "" | "open" {
+      turned = "{label}{after}{turned}"
+      rest = before
+      continue
+    }
+
+    lead = before.trim_chars(before_label)
+    piece = lead.split_in(between_labeled).last() else lead
+    time = cut_at_last_label(piece)?.2 else piece
+    rest = lead[..lead.size - time.size]
+
+    // "7pm / 10pm show" is two shows, and not the second alone.
+    if label == "show" and not rest.is_empty() and not rest.contains("door") { return copy lower }
+    turned = " {label} {time} {turned}"
+  }
+
+  "{rest}{turned}".trim()
+}
+
+fn cut_at_last_label(text: Str) -> (Str, Str, Str)? {
+  cuts = labels.filter_map(label => {
+    (before, after) = text.cut_last_text(label)
+    (before, label, try after)
+  })
+
+  try cuts.max_by(cut => cut.0.size)
 }
 
 // Whether a cell has an hour from 13 to 23, or a leading zero, with no am or pm.
@@ -162,7 +199,7 @@ fn clock_words(lower: Str) -> List<Text> {
     .filter(word => parse_one_clock(word, :in_date) is not none)
 }
 
-const between_clocks = ascii_set(" ,;/|&()-")
+const between_clocks = ascii_set(" ,;/|&()[]-")
 const digit = ascii_set_where(c => c.is_digit())
 
 fn parse_one_clock(text: Str, dial: Dial) -> ClockTime? {

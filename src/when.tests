@@ -67,6 +67,7 @@ test uses_24_hours {
   "08:00"                  => true
   "00:30"                  => true
   "Doors 19:00 / Show 8pm" => true
+  "10:30 show [09:30]"     => true
   "10:30–14:00"            => true
   "19:00 & 21:00"          => true
   "12:59"                  => false
@@ -84,7 +85,8 @@ test "a feed that uses the 24-hour clock still means the evening by 8:00" {
 // Writes the doors, and then the start.
 fn doors(text: Str) -> Text {
   times = parse_times(text, :in_12_hour_feed) else return "refused"
-  "{times.doors.map(clock => clock_text(minute_of_night(clock))) else "-"} {clock(text)}"
+  opens = times.doors.map(clock => clock_text(minute_of_night(clock))) else "-"
+  "{opens} {times.start / 60}:{(times.start % 60).zero_pad(2)}"
 }
 
 test doors {
@@ -101,6 +103,15 @@ test doors {
   "8pm (doors TBA)"                          => "- 20:00"
   "Doors 8pm / Show 8pm"                     => "- 20:00"
   "Doors 9pm / Show 8pm"                     => "- 20:00"
+  "9pm show"                                 => "- 21:00"
+  "9pm show 7pm doors"                       => "19:00 21:00"
+  "9pm (7pm doors)"                          => "19:00 21:00"
+  "9pm show (doors TBA)"                     => "- 21:00"
+  "9pm - 11pm show, 7pm doors open"          => "19:00 21:00"
+  "Doors (7pm) / Show (9pm)"                 => "19:00 21:00"
+  "7pm / 10pm show"                          => "refused"
+  "7pm show, 10pm show"                      => "refused"
+  "Doors 7pm / Show"                         => "refused"
 }
 
 test "midnight ends its own date, and sorts after the evening" {
