@@ -998,3 +998,45 @@ test "the show and the doors may follow their times" with scenarios {
     expected,
   )
 }
+
+test "a British city isn't its American or Canadian namesake, whatever their venues"
+    with scenarios {
+  a = """
+    title,venue,city,date,time,status
+    Swan Lake,Palace Theatre,"Manchester, UK",2027-03-05,8pm,
+    Muse,Grand Theatre,"London, England",2027-03-06,8pm,
+    Iron Owls,Massey Hall,"Toronto, ON",2027-03-08,8pm,
+    """
+  b = """
+    title,venue,city,date,time,status
+    Ana Ruiz,Grand Theatre,"London, ON",2027-03-07,8pm,
+    Iron Owls,Massey Hall,"Toronto, Canada",2027-03-08,8pm,
+    Glass Harbor,Palace Theatre,"Manchester, NH",2027-03-09,8pm,
+    """
+  expected = """
+    show,night,time,city,venue,title,genre,price,feeds
+    1,2027-03-05,20:00,"Manchester, UK",Palace Theatre,Swan Lake,unknown,,a
+    2,2027-03-06,20:00,"London, UK",Grand Theatre,Muse,unknown,,a
+    3,2027-03-07,20:00,"London, ON",Grand Theatre,Ana Ruiz,unknown,,b
+    4,2027-03-08,20:00,Toronto,Massey Hall,Iron Owls,unknown,,a / b
+    5,2027-03-09,20:00,"Manchester, NH",Palace Theatre,Glass Harbor,unknown,,b
+    """
+  expect_output("--format shows a.csv b.csv", [("a.csv", a), ("b.csv", b)], expected)
+}
+
+test "a show that's canceled in New Hampshire goes ahead in England" with scenarios {
+  a = """
+    title,venue,city,date,time,status
+    Swan Lake,Palace Theatre,"Manchester, UK",2027-03-05,8pm,
+    """
+  b = """
+    title,venue,city,date,time,status
+    Swan Lake,Palace Theatre,"Manchester, NH",2027-03-05,8pm,canceled
+    """
+  expected = """
+    feed,line,outcome,show,night,time,city,venue,title
+    a,2,counted,2,2027-03-05,20:00,"Manchester, UK",Palace Theatre,Swan Lake
+    b,2,canceled,1,2027-03-05,20:00,"Manchester, NH",Palace Theatre,Swan Lake
+    """
+  expect_output("--format listings a.csv b.csv", [("a.csv", a), ("b.csv", b)], expected)
+}
