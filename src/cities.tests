@@ -75,3 +75,54 @@ test "a region that only has a British name in it is another" {
   expect settled_names(["Newport, UK/a", "Newport, {region}/b"])
     == "Newport, UK; Newport, {region.upper_ascii()}"
 }
+
+type Land = britain | new_hampshire | vermont | canada | unknown
+
+// A region as it's written, and the land that this is sure to be in.
+table Region | text: Str       | land: Land {
+  uk         | "UK"            | :britain
+  england    | "Kent, England" | :britain
+  nh         | "NH"            | :new_hampshire
+  hampshire  | "New Hampshire" | :new_hampshire
+  vermont    | "VT 05254"      | :vermont
+  alberta    | "AB"            | :canada
+  ontario    | "on N6A 1A1"    | :canada
+  quebec     | "QC, Canada"    | :canada
+  yukon      | "YT Canada"     | :canada
+  county     | "Lancashire"    | :unknown
+  province   | "Ontario"       | :unknown
+  last       | "Zeeland"       | :unknown
+}
+
+fn are_two_lands(a: Land, b: Land) -> Bool {
+  states: [Land; 2] = [:new_hampshire, :vermont]
+  a != b
+    and ((a == :britain and b != :unknown)
+      or (b == :britain and a != :unknown)
+      or (states.has(a) and states.has(b)))
+}
+
+test "two lands are two cities, whatever venues they share with each other or with a third" (
+  drawn: List<(Region, Bool)>,
+) {
+  mentions = drawn.map(((region, is_palace)) => Mention {
+    city: "Manchester, {region.text}",
+    venue: if is_palace { "Palace Theatre" } else { "Grand" },
+  })
+
+  settled = settle(mentions)
+  for i, (a, _) in drawn {
+    for j, (b, _) in drawn {
+      if are_two_lands(a.land, b.land) {
+        expect settled.get(mentions[i]) != settled.get(mentions[j])
+      }
+    }
+  }
+}
+
+test "the UK is apart from each province's code, and joins any other region by a venue" {
+  code = each("AB BC MB NB NL NS NT NU ON PE QC SK YT".words().list())
+  expect settled_names(["London, UK/a", "London, {code}/a"]) == "London, UK; London, {code}"
+  (one, other) = each(("UK", "Middlesex"), ("ON", "Canada"), ("ON", "QC"), ("ON", "OH"))
+  expect settled_names(["London, {one}/a", "London, {other}/a"]) == "London; London"
+}
