@@ -150,7 +150,7 @@ pub fn settle(mentions: [Mention]) -> Map<Mention, Text> {
 // One of the cities that share a name.
 data City { regions: List<Text>, venues: List<Venue>, venue_keys: Set<Text> }
 
-// Two states are two cities. Other regions, such as FR and France, are one if they share a venue.
+// Regions such as FR and France are one city if they share a venue, unless they're surely two.
 fn tell_apart(namesakes: [Reading]) -> List<City> {
   var cities = List<City>()
   with_region = namesakes.filter(each => each.region != "").sorted_by(each => copy each.region)
@@ -160,7 +160,7 @@ fn tell_apart(namesakes: [Reading]) -> List<City> {
     venue_keys = Set.of(places.map(venue => venue.key()))
     known = cities.find_where(
       city => city.venue_keys.has_any(venue_keys)
-        and not (is_state(region) and city.regions.any(other => is_state(other)))
+        and not city.regions.any(other => are_two_cities(region, other))
     )
     if known is some(at) {
       cities[at].regions.push(region)
@@ -173,6 +173,17 @@ fn tell_apart(namesakes: [Reading]) -> List<City> {
 
   cities
 }
+
+fn are_two_cities(a: Str, b: Str) -> Bool {
+  match (a, b) {
+    ("UK", other) | (other, "UK") => is_state(other) or is_province(other)
+    else => is_state(a) and is_state(b)
+  }
+}
+
+const provinces = "AB BC MB NB NL NS NT NU ON PE QC SK YT"
+
+fn is_province(region: Str) -> Bool { provinces.words().has(region.trim_suffix(" CANADA")) }
 
 fn is_state(region: Str) -> Bool { state_code(region.lower_ascii()) is not none }
 
