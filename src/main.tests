@@ -1040,3 +1040,52 @@ test "a show that's canceled in New Hampshire goes ahead in England" with scenar
     """
   expect_output("--format listings a.csv b.csv", [("a.csv", a), ("b.csv", b)], expected)
 }
+
+test "a festival is called off, whatever its notice adds" with scenarios {
+  park = """
+    title,venue,city,date,time,status
+    Austin Blues Festival,Zilker Park,Austin,2027-03-04,,
+    Austin Blues Festival,Zilker Park,Austin,2027-03-05,,
+    Austin Blues Festival,Zilker Park,Austin,2027-03-06,,
+    Austin Blues Festival,Zilker Park,Austin,2027-03-07,,
+    Austin Blues Festival (rain or shine),Zilker Park,Austin,2027-03-08,,
+    """
+  seller = """
+    title,venue,city,date,time,status
+    Austin Blues Festival: Muse - Canceled due to illness,Zilker Park,Austin,2027-03-04,8pm,
+    Austin Blues Festival - Canceled due to weather,Zilker Park,Austin,2027-03-05,,
+    Austin Blues Festival (postponed indefinitely),Zilker Park,Austin,2027-03-06,,
+    Event Canceled: Austin Blues Festival,Zilker Park,Austin,2027-03-07,,
+    Austin Blues Festival,Zilker Park,Austin,2027-03-08,,canceled
+    """
+  expected = """
+    show,night,time,city,venue,title,genre,price,feeds
+    1,2027-03-04,,Austin,Zilker Park,Austin Blues Festival,unknown,,park
+    """
+  expect_output(
+    "--format shows park.csv seller.csv",
+    [("park.csv", park), ("seller.csv", seller)],
+    expected,
+  )
+}
+
+test "a festival that's postponed for a reason counts once" with scenarios {
+  park = """
+    title,venue,city,date,time,status
+    Austin Blues Festival,Zilker Park,Austin,2027-03-05,,
+    """
+  seller = """
+    title,venue,city,date,time,status
+    Austin Blues Festival (postponed due to weather) (new date April 2),Zilker Park,Austin,2027-03-05,,
+    """
+  expected = """
+    feed,line,outcome,show,night,time,city,venue,title
+    park,2,counted,1,2027-04-02,,Austin,Zilker Park,Austin Blues Festival
+    seller,2,counted,1,2027-04-02,,Austin,Zilker Park,Austin Blues Festival (postponed due to weather) (new date April 2)
+    """
+  expect_output(
+    "--format listings park.csv seller.csv",
+    [("park.csv", park), ("seller.csv", seller)],
+    expected,
+  )
+}
