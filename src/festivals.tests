@@ -1,0 +1,97 @@
+// Checks which of a festival's days and concerts are counted, from the feeds' rows.
+import ./feeds { Feed }
+import ./survey
+
+// Each row is a title, a venue, a time and a status on March 5, and has a feed to itself. Writes
+// each show's night and status, and the positions of its rows.
+fn shows_from(rows: [(Str, Str, Str, Str)]) -> List<Text> {
+  given = List.filled_by(rows.size, at => {
+    (title, venue, time, status) = rows[at]
+    line = "Austin,2027-03-05,\"{title}\",{venue},{time},{status}"
+    Feed { name: "{at}", text: "city,date,title,venue,time,status\n{line}" }
+  })
+
+  survey.of(given).market.shows
+    .map(show => {
+      own = show.listings.map(listing => copy listing.feed).sorted()
+      "{show.night()} {show.status.name} {own.join("+")}"
+    })
+    .sorted()
+}
+
+// How a title sets off a later part, which stands for the underscore.
+table Layout  | text: Str {
+  dash        | " - _"
+  colon       | ": _"
+  brackets    | " (_)"
+  comma       | ", _"
+  none_at_all | " _"
+}
+
+fn Layout.of(self, part: Str) -> Text { @text.replace("_", part) }
+
+table News    | word: Str     | rest: Str {
+  canceled    | "CANCELED"    | ""
+  cancelled   | "cancelled"   | ""
+  postponed   | "Postponed"   | ""
+  put_off     | "postponed"   | " - new date April 2"
+  rescheduled | "Rescheduled" | " (new date April 2)"
+}
+
+table Addition | text: Str {
+  weather      | "due to weather"
+  storms       | "Because of wind, rain & floods at the site"
+  illness      | "due to Muse's illness"
+  indefinitely | "indefinitely"
+  further      | "until further notice"
+}
+
+// The festival as a feed lists it, and as its notice names it.
+table Called | listed: Str                | named: Str {
+  festival   | "Austin Blues Festival"    | "Austin Blues Festival"
+  fest       | "Riverside Fest 2027"      | "Riverside Fest"
+  pass       | "Lollapalooza Friday Pass" | "Lollapalooza"
+}
+
+test "a notice does just what it would without its reason, or other words that name no act" (
+  called: Called,
+  news: News,
+  addition: Addition,
+  layout: Layout,
+  inner: Layout,
+  is_event: Bool,
+  has_concert: Bool,
+) {
+  // Only a part of its own is told from the name of a festival that isn't called one.
+  outer = if called == :pass and layout is :comma | :none_at_all { Layout.dash } else { layout }
+  var listed: List<(Str, Str, Str, Str)> = [(called.listed, "Zilker Park", "", "")]
+  concert = "{called.named}: Muse"
+  if has_concert { listed.push((concert, "Zilker Park", "8pm", "")) }
+
+  word = "{if is_event { "Event " } else { "" }}{news.word}"
+  plain = "{called.named}{outer.of(news.word)}{news.rest}"
+  wordy = "{called.named}{outer.of("{word}{inner.of(addition.text)}")}{news.rest}"
+  expect (wordy, shows_from(listed + [(wordy, "Zilker Park", "", "")]))
+    == (wordy, shows_from(listed + [(plain, "Zilker Park", "", "")]))
+}
+
+test "a festival is the same whether it's rain or shine" (layout: Layout, news: News) {
+  (plain, status) = ("Riverside Fest", "{news.word}{news.rest}")
+  wordy = "{plain}{layout.of("Rain or Shine")}"
+  (listed, notice) = each((plain, wordy[..]), (wordy[..], plain))
+  expect shows_from([(listed, "Zilker Park", "", ""), (notice, "Zilker Park", "", status)])
+    == shows_from([(plain, "Zilker Park", "", ""), (plain, "Zilker Park", "", status)])
+}
+
+test "a notice for one act at a festival is for that act alone, whatever it adds" (
+  addition: Addition,
+  inner: Layout,
+) {
+  notice = "Riverside Fest: Iron Owls - Canceled{inner.of(addition.text)}"
+  other = each("Riverside Fest", "Riverside Fest: Muse")
+  expect shows_from([
+    (other, "Zilker Park", "", ""),
+    ("Riverside Fest: Iron Owls", "Zilker Park", "8pm", ""),
+    (notice, "Zilker Park", "", ""),
+  ]) == ["2027-03-05 canceled 1+2", "2027-03-05 on 0"]
+}
