@@ -119,6 +119,10 @@ Postponements
 - A moved show keeps its time unless the notice gives another, and fits just that performance.
 - Another feed's notice never joins two sets that one feed lists, even if it gives them one time.
 - A canceled festival's concerts count until they're called off too.
+- In a festival's title, a notice's words are "canceled", "postponed", "rescheduled" and "moved". "Due
+  to" begins a reason if the title has one, or if the row is a notice by its other columns. Otherwise
+  it's a name, as in "Blues Fest: Because of Ghosts". So is the start of "Rain or Shine Fest".
+- "Lollapalooza - Canceled due to weather" calls off "Lollapalooza Friday Pass" too.
 - A listing that fits two performances stays if either stays. If both move, it goes to the later date.
 - A notice that gives its old date but not its old time may be for its bill's only performance that
   night, whatever its time, unless its own feed still lists that as going ahead.

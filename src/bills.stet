@@ -1,4 +1,5 @@
 // Finds the acts in a title, and decides whether two titles name the same bill.
+import ./asides
 import ./names { Name }
 import ./notices
 import ./when
@@ -10,11 +11,13 @@ Act is Ordered
 // Nothing says whether "Simon & Garfunkel" is one act or two, so a bill has it both ways.
 // `headliner` has the readings of the first name, and `acts` has those of every name. `leads` has
 // those that begin a part of the title and aren't billed as support, as Muse in "Summer Series:
-// Muse (with Luna Vega)".
+// Muse (with Luna Vega)". `doubts` has those that would be no act if the title were a festival's,
+// as "due to weather" in "Lollapalooza - Canceled due to weather".
 pub type Bill {
   headliner: List<Act>,
   leads: List<Act>,
   acts: List<Act>,
+  doubts: List<Act> = [],
   pub readonly is_festival: Bool,
 }
 
@@ -127,10 +130,21 @@ pub fn without_caveats(take words: List<Text>) -> List<Text> {
   words
 }
 
-// `support` is the feed's own list of support acts, and may be empty.
-pub fn Bill.new(title: Str, support: Str) -> Bill {
+// `support` is the feed's own list of support acts, and may be empty. `is_notice` means that the
+// row says that the show is off or has moved.
+pub fn Bill.new(title: Str, support: Str, is_notice: Bool = false) -> Bill {
   Segments { subject, offers } = Segments(title)
-  written = units_of(subject)
+  words = subject.map(segment => words_in(segment))
+  kept = asides.removed_from(words, is_notice)
+  plain = bill_of(title, units_in(subject, kept), offers, support)
+  if kept == words or kept.any(part => names_festival(part)) { return plain }
+
+  // Outside a festival, Rain or Shine may be a band.
+  bill = bill_of(title, units_in(subject, words), offers, support)
+  Bill { ..bill, doubts: bill.acts.filter(act => not plain.acts.has(act)) }
+}
+
+fn bill_of(title: Str, written: [Unit], offers: [Text], support: Str) -> Bill {
   all = written.filter(unit => not is_note(unit.words))
 
   // An offer is never the headliner, but may name an act: "Muse (w/ Luna Vega, seats available)".
@@ -183,11 +197,16 @@ const ensembles = "orchestra chamber symphony chorus choir singers strings ensem
 data Unit { words: List<Text>, begins_segment: Bool, is_support: Bool }
 
 fn units_of(segments: [Text]) -> List<Unit> {
+  units_in(segments, segments.map(segment => words_in(segment)))
+}
+
+// `parts` has the words to read for each segment.
+fn units_in(segments: [Text], parts: [List<Text>]) -> List<Unit> {
   var units = List<Unit>(), is_support = false
-  for segment in segments {
+  for at, segment in segments {
     first = units.size
     if first > 0 and segment.starts_with("+") { is_support = true }
-    for run in split_at_dividers(headliner_first(without_credits(words_in(segment)))) {
+    for run in split_at_dividers(headliner_first(without_credits(parts[at]))) {
       words = with_n_as_and(without_place(run.words))
       if not without_articles(words).is_empty() {
         units.push(Unit { words, begins_segment: units.size == first, is_support })
@@ -427,7 +446,7 @@ pub fn Bill.adds_lead_to(self, other: Bill) -> Bool {
 }
 
 pub fn Bill.has_all_acts_of(self, other: Bill) -> Bool {
-  other.acts.all(theirs => @acts.any(act => act.is_same(theirs)))
+  other.acts.all(theirs => other.doubts.has(theirs) or @acts.any(act => act.is_same(theirs)))
 }
 
 // Whether this is only the listing of an act that opens for the other's headliner.

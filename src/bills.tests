@@ -142,3 +142,13 @@ test "an ensemble that's named after a festival is an act, wherever it stands" {
   title = each("_", "_: Mahler 5", "_ with Ana Ruiz", "Blues Fest - _").replace("_", act)
   expect not Bill(title, "").is_festival and are_alike(title, act)
 }
+
+test "words that name no act in a festival's notice may be a name elsewhere" {
+  expect not Bill("Riverside Fest: Because of Ghosts", "").is_festival
+  expect not Bill("Riverside Fest: Until Further Notice", "").is_festival
+  expect not Bill("Muse - canceled due to a festival", "").resembles(Bill("Riverside Fest", ""))
+  expect are_alike("Rain or Shine", "Muse w/ Rain or Shine")
+  expect are_alike("Rain or Shine Fest", "Rain or Shine Music Festival - Canceled")
+  expect are_alike("Main Event", "The Main Event Canceled")
+  expect are_alike("Main Event", "Riverside Fest: The Main Event - Canceled")
+}

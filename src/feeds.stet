@@ -222,7 +222,7 @@ fn read_listing(
   var wording = Wording { title, support: row.get(:support), venue: row.as_written(:venue), city }
   site = fixes?.site_of(wording)
   if fixes is some(given) { wording = given.rewrite(wording) }
-  bill = Bill(wording.title, wording.support)
+  bill = Bill(wording.title, wording.support, status != :on or not former.is_empty())
   kind = kind_of(row, title, wording.title, bill.is_festival, at)
 
   // A pass is good all day, whenever its feed says that the gates open.

@@ -95,3 +95,10 @@ test "a notice for one act at a festival is for that act alone, whatever it adds
     (notice, "Zilker Park", "", ""),
   ]) == ["2027-03-05 canceled 1+2", "2027-03-05 on 0"]
 }
+
+test "a title may give just the reason for its status" {
+  expect shows_from([
+    ("Riverside Fest", "Zilker Park", "", ""),
+    ("Riverside Fest (due to weather)", "Zilker Park", "", "canceled"),
+  ]) == ["2027-03-05 canceled 0+1"]
+}
