@@ -1089,3 +1089,27 @@ test "a festival that's postponed for a reason counts once" with scenarios {
     expected,
   )
 }
+
+test "a festival doesn't give way to a concert across town" with scenarios {
+  a = """
+    title,venue,city,date,time,status
+    Winnipeg Folk Festival,Birds Hill Park,Winnipeg,2027-07-09,noon,
+    Chicago Blues Festival,Millennium Park Chicago,Chicago,2027-07-10,noon,
+    Austin Blues Festival,Zilker Park,Austin,2027-07-11,noon,
+    """
+  b = """
+    title,venue,city,date,time,status
+    Muse,Park Theatre,Winnipeg,2027-07-09,8pm,
+    Iron Owls,The Chicago Theatre,Chicago,2027-07-10,8pm,
+    Ana Ruiz,Zilker Park Main Stage,Austin,2027-07-11,8pm,
+    """
+  expected = """
+    show,night,time,city,venue,title,genre,price,feeds
+    1,2027-07-09,12:00,Winnipeg,Birds Hill Park,Winnipeg Folk Festival,unknown,,a
+    2,2027-07-09,20:00,Winnipeg,Park Theatre,Muse,unknown,,b
+    3,2027-07-10,12:00,Chicago,Millennium Park Chicago,Chicago Blues Festival,unknown,,a
+    4,2027-07-10,20:00,Chicago,The Chicago Theatre,Iron Owls,unknown,,b
+    5,2027-07-11,20:00,Austin,Zilker Park Main Stage,Ana Ruiz,unknown,,b
+    """
+  expect_output("--format shows a.csv b.csv", [("a.csv", a), ("b.csv", b)], expected)
+}
