@@ -102,3 +102,33 @@ test "a title may give just the reason for its status" {
     ("Riverside Fest (due to weather)", "Zilker Park", "", "canceled"),
   ]) == ["2027-03-05 canceled 0+1"]
 }
+
+table Word | text: Str | respelled: Str {
+  zilker   | "Zilker"  | "ZILKR"
+  park     | "Park"    | "park"
+  stage    | "Stage"   | "the Stage"
+  theater  | "Theater" | "Theatre"
+  hall     | "Hall"    | "Hall"
+}
+
+type Words = List<Word> where 1 <= it.size <= 3
+
+fn venue_of(words: [Word], is_respelled: Bool) -> Text {
+  Set.of(words).keys().map(word => if is_respelled { word.respelled } else { word.text }).join(" ")
+}
+
+fn is_counted(day: Str, grounds: Str, concert: Str, venue: Str) -> Bool {
+  shows_from([(day, grounds, "", ""), (concert, venue, "8pm", "")]).has("2027-03-05 on 0")
+}
+
+test "a day gives way to another's concert just if one venue has all of the other's words" (
+  grounds: Words,
+  venue: Words,
+  is_respelled: Bool,
+) {
+  day = each("Riverside Fest", "Lollapalooza Friday Pass")
+  concert = each("Muse", "Blues Fest: Muse", "Riverside Ramblers")
+  is_within = grounds.all(word => venue.has(word)) or venue.all(word => grounds.has(word))
+  expect is_counted(day, venue_of(grounds, false), concert, venue_of(venue, is_respelled))
+    == not is_within
+}
