@@ -72,8 +72,10 @@ Matching
   its feed gets no credit for one.
 - Each day of a festival that's listed is one show, unless concerts go ahead at its venue that
   day, which are then counted in its place. A pass for several days never is, so a festival that's
-  only sold that way isn't counted. A festival's listing without a venue goes the way of that
-  festival's other listings.
+  only sold that way isn't counted. A festival's listing goes the way of that festival's others, if it
+  has no venue, or one that's alike to theirs and to the concert's.
+- A concert names a festival if any of its listings' titles does, as in "Muse at Blues Fest". Their
+  venues still have to be alike for the day to give way.
 - A day's pass isn't the same show as a concert at its venue that names another act, so a notice for
   "Lollapalooza: Muse" isn't one for "Lollapalooza Friday Pass".
 - "Early", "late" and "matinee" in titles keep shows apart, and stand in for a missing time. As a

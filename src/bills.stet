@@ -449,6 +449,27 @@ pub fn Bill.has_all_acts_of(self, other: Bill) -> Bool {
   other.acts.all(theirs => other.doubts.has(theirs) or @acts.any(act => act.is_same(theirs)))
 }
 
+// Whether a concert's title has this festival's name anywhere, even as its place or its presenter.
+// The word "festival" has to be there too, or "Muse in Chicago" would name the Chicago Festival.
+pub fn Bill.is_named_in(self, title: Str) -> Bool {
+  for segment in segments_of(title) {
+    words = without_articles(with_n_as_and(words_in(segment)))
+    for start in 0..words.size {
+      for end in start + 1..=words.size {
+        run = words[start..end]
+        act = act_of(run)
+        if @headliner.all(own => act.name.is_longer_than(own.name)) { break }
+        if @is_festival and not names_festival(run) and run.size < words.size { continue }
+        if @headliner.any(own => own.name.is_same(act.name) or act.is_short_for(own)) {
+          return true
+        }
+      }
+    }
+  }
+
+  false
+}
+
 // Whether this is only the listing of an act that opens for the other's headliner.
 pub fn Bill.opens_for(self, other: Bill) -> Bool {
   other.has_headliner_of(self)

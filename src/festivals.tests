@@ -132,3 +132,28 @@ test "a day gives way to another's concert just if one venue has all of the othe
   expect is_counted(day, venue_of(grounds, false), concert, venue_of(venue, is_respelled))
     == not is_within
 }
+
+test "a day gives way to a concert that names it, if their venues are alike at all" {
+  (day, name) = each(
+    ("Winnipeg Folk Festival", "Winnipeg Folk Festival"),
+    ("Winnipeg Folk Music Festival 2027 - Friday Pass", "the Winipeg Folk Fest"),
+    ("Lollapalooza Friday Pass", "Lollapalooza"),
+  )
+  concert = each("_: Muse", "Muse at _", "_ presents Muse", "Muse (_ Aftershow)").replace("_", name)
+  expect not is_counted(day, "Birds Hill Park", concert, "Park Theatre")
+  expect is_counted(day, "Birds Hill Park", concert, "Mohawk")
+}
+
+test "a concert doesn't name a festival by naming its city" {
+  concert = each("Muse live in Chicago", "Best of Chicago Blues")
+  day = each("Chicago Festival", "Chicago Blues Festival")
+  expect is_counted(day, "Millennium Park Chicago", concert, "The Chicago Theatre")
+}
+
+test "a day gives way as a whole, though just one of its listings has the concert's words" {
+  expect shows_from([
+    ("Riverside Fest", "Zilker Park", "", ""),
+    ("Riverside Fest", "Zilker Park Amphitheater", "", ""),
+    ("Muse", "Zilker Park Main Stage", "8pm", ""),
+  ]) == ["2027-03-05 on 2"]
+}

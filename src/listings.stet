@@ -46,6 +46,10 @@ pub data Listing {
 
 pub fn Listing.at(self) -> When { When { night: @night, start: @start, doors: @doors } }
 
+pub fn Listing.title_as_read(self) -> Str {
+  if @corrected_title is some(corrected) { corrected[..] } else { @title[..] }
+}
+
 pub fn Listing.printed_venue(self) -> Str {
   if @own_venue is some(own) { own.value[..] } else { @venue.name[..] }
 }
@@ -73,6 +77,6 @@ pub data TieBreak {
 pub TieBreak is Ordered
 
 pub fn Listing.tie_break(self) -> TieBreak {
-  title = if @corrected_title is some(corrected) { corrected[..] } else { @title[..] }
+  title = @title_as_read()
   TieBreak { title, venue: @venue.name, feed: @feed, listed: @listed, bill: @bill, written: @title }
 }

@@ -79,7 +79,7 @@ pub fn merge(take listings: List<Listing>) -> Market {
 
     if not listing.kind.is_admission() {
       market.set_aside.push(SetAside { listing, reason: :extra })
-    } else if is_festival_cover(listing, stages) or is_covered_elsewhere(listing, covered) {
+    } else if is_festival_cover(listing, stages) or is_covered_elsewhere(listing, covered, stages) {
       market.set_aside.push(SetAside { listing, reason: :festival_cover })
     } else {
       tickets.push(listing)
@@ -392,8 +392,11 @@ fn in_order(take all: List<Show>, links: ProofOnly<List<Listing>>) -> List<Show>
   all
 }
 
-// The venues where a concert goes ahead, for each city and night that has a festival.
-type Stages = Map<(Text, Date), Set<Venue>>
+// A concert that goes ahead, by all that its listings call it and its venue.
+data Stage { titles: Set<Text>, venues: Set<Venue> }
+
+// Those of each city and night that has a festival.
+type Stages = Map<(Text, Date), List<Stage>>
 
 fn stages_of(listings: [Listing]) -> Stages {
   var stages: Stages = Map()
@@ -401,48 +404,64 @@ fn stages_of(listings: [Listing]) -> Stages {
     if not night.any(at => listings[at].kind is :festival | :day_pass) { continue }
     concerts = night.map(at => copy listings[at]).filter(each => each.kind == :concert)
     first = listings[night[0]]
-    stages[(copy first.city, first.night)] = venues_going_ahead(concerts)
+    stages[(copy first.city, first.night)] = going_ahead(concerts)
   }
 
   stages
 }
 
 // Any feed may call a concert off, so it takes all of the night's to know.
-fn venues_going_ahead(take concerts: List<Listing>) -> Set<Venue> {
+fn going_ahead(take concerts: List<Listing>) -> List<Stage> {
   proved require every each in concerts { each.kind == :concert }
 
   found = split_all(concerts)
-  ahead = found.shows.filter(show => show.status == :on).flat_map(show => show.listings)
-
-  // An undecided listing may be the only one that gives the venue.
-  unplaced = ahead.filter(each => not each.venue.is_known())
-  hints = found.undecided.filter(each => unplaced.any(own => engagements.are_alike(own, each)))
-  Set.of((ahead + hints).map(each => copy each.venue).filter(venue => venue.is_known()))
+  found.shows.filter(show => show.status == :on).map(show => {
+    // An undecided listing may be the only one that gives the venue.
+    unplaced = show.listings.filter(each => not each.venue.is_known())
+    hints = found.undecided.filter(each => unplaced.any(own => engagements.are_alike(own, each)))
+    all = show.listings + hints
+    Stage {
+      titles: Set.of(all.map(each => copy each.title_as_read())),
+      venues: Set.of(all.map(each => copy each.venue).filter(venue => venue.is_known())),
+    }
+  })
 }
+
+fn Stage.may_be_at(self, venue: Venue) -> Bool { @venues.any(own => own.resembles(venue)) }
 
 // Counting a festival's day as well as its concerts would count the same music twice.
 fn is_festival_cover(listing: Listing, stages: Stages) -> Bool {
   if listing.kind == :concert or not listing.venue.is_known() { return false }
   stages.get((copy listing.city, listing.night)) is some(busy)
-    and busy.any(venue => venue.resembles(listing.venue))
+    and busy.any(stage => stage.stands_in_for(listing))
+}
+
+fn Stage.stands_in_for(self, day: Listing) -> Bool {
+  @may_be_at(day.venue)
+    and (@venues.any(venue => venue.shares_grounds(day.venue))
+      or @titles.any(title => day.bill.is_named_in(title)))
 }
 
 // The festivals whose own concerts stand in for them, for each city and night.
-type Festivals = Map<(Text, Date), Set<Bill>>
+type Festivals = Map<(Text, Date), Set<(Bill, Venue)>>
 
 fn covered_festivals(listings: [Listing], stages: Stages) -> Festivals {
   var covered: Festivals = Map()
   for listing in listings {
     if not listing.kind.is_admission() or not is_festival_cover(listing, stages) { continue }
-    _ = covered.get_or_insert((copy listing.city, listing.night), Set()).add(listing.bill)
+    edit own = covered.get_or_insert((copy listing.city, listing.night), Set())
+    _ = own.add((listing.bill, listing.venue))
   }
 
   covered
 }
 
-// A festival's listing without a venue goes the way of those that have one.
-fn is_covered_elsewhere(listing: Listing, covered: Festivals) -> Bool {
-  if listing.kind == :concert or listing.venue.is_known() { return false }
-  covered.get((copy listing.city, listing.night)) is some(bills)
-    and bills.any(bill => bill.resembles(listing.bill))
+// A festival's listing goes the way of its others, if it has no venue or one like the concert's.
+fn is_covered_elsewhere(listing: Listing, covered: Festivals, stages: Stages) -> Bool {
+  if listing.kind == :concert { return false }
+  night = (copy listing.city, listing.night)
+  covered.get(night) is some(days)
+    and days.any(((bill, venue)) => bill.resembles(listing.bill) and venue.resembles(listing.venue))
+    and stages.get(night) is some(busy)
+    and busy.any(stage => stage.may_be_at(listing.venue))
 }

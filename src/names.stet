@@ -151,6 +151,11 @@ pub fn Name.could_be(self, words: Int, bytes: Int) -> Bool {
   words == @words.size or (bytes - @joined.size).abs() <= 4
 }
 
+// Whether it's too long to be a spelling of the other, which has at most one slip in each word.
+pub fn Name.is_longer_than(self, other: Name) -> Bool {
+  @joined.size > other.joined.size + 4 * other.words.size
+}
+
 // Two spellings of a name have one of these in common, even if one goes on with more words. A word
 // with a typo has at least four characters, so a name's first four have at most one slip.
 pub fn Name.beginnings(self) -> List<Text> {

@@ -61,7 +61,10 @@ pub fn Venue.resembles(self, other: Venue) -> Bool {
 
 // As "Fillmore" is for "The Fillmore Auditorium", and "MSG" for "Madison Square Garden".
 fn Venue.is_short_for(self, longer: Venue) -> Bool {
-  if @core.words.all(word => longer.has_word(word)) { return true }
+  @core.words.all(word => longer.has_word(word)) or @has_initials_of(longer)
+}
+
+fn Venue.has_initials_of(self, longer: Venue) -> Bool {
   @core.words is [initials]
     and initials.size == longer.full.words.size
     and initials.size >= 2
@@ -69,6 +72,18 @@ fn Venue.is_short_for(self, longer: Venue) -> Bool {
 }
 
 fn Venue.has_word(self, word: Str) -> Bool { @full.words.any(own => names.is_same_word(own, word)) }
+
+// Whether one's name has every word of the other's, even those such as "theater". With no act in
+// common, it takes that much to say that they're on the same grounds.
+pub fn Venue.shares_grounds(self, other: Venue) -> Bool {
+  @is_named_in(other) or other.is_named_in(self) or @full.is_same(other.full)
+}
+
+fn Venue.is_named_in(self, longer: Venue) -> Bool {
+  has_core = @core.is_same(longer.core)
+  @has_initials_of(longer)
+    or @full.words.all(word => longer.has_word(word) or (has_core and @core.words.has(word)))
+}
 
 // Whether the two are surely different places. "Blue Note NYC" and "Blue Note Upstairs" aren't,
 // though it takes a third listing, at "Blue Note", to bring them together.

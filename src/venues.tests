@@ -36,3 +36,15 @@ test "no way to say that the venue will be announced names a place" {
   phrase = each("TBA", "T.B.A.", "tbc", "TBD", "To Be Announced", "to be confirmed")
   expect not Venue(each("_", "(_)", "Venue _", "Location: _").replace("_", phrase)).is_known()
 }
+
+fn share_grounds(a: Str, b: Str) -> Bool { Venue(a).shares_grounds(Venue(b)) }
+
+test share_grounds {
+  "Zilker Park", "Zilker Park Main Stage" => true
+  "Zilkerpark", "Zilker Park"             => true
+  "Blue Note Jazz Club", "Bluenote"       => true
+  "GGP", "Golden Gate Park"               => true
+  "Madison Square Garden", "MSG Theater"  => true
+  "Birds Hill Park", "Park Theatre"       => false
+  "Moody Center", "Moody Theater"         => false
+}
