@@ -1113,3 +1113,50 @@ test "a festival doesn't give way to a concert across town" with scenarios {
     """
   expect_output("--format shows a.csv b.csv", [("a.csv", a), ("b.csv", b)], expected)
 }
+
+test "one act's cancellation leaves the other sets under its festival's name" with scenarios {
+  park = """
+    title,venue,city,date,time,status
+    Lollapalooza: Ana Ruiz,Grant Park,Chicago,2027-07-30,6pm,
+    Lollapalooza: Iron Owls,Grant Park,Chicago,2027-07-30,7pm,canceled
+    Lollapalooza: Muse,Grant Park,Chicago,2027-07-30,8pm,
+    """
+  expected = """
+    feed,line,outcome,show,night,time,city,venue,title
+    park,2,counted,1,2027-07-30,18:00,Chicago,Grant Park,Lollapalooza: Ana Ruiz
+    park,3,canceled,2,2027-07-30,19:00,Chicago,Grant Park,Lollapalooza: Iron Owls
+    park,4,counted,3,2027-07-30,20:00,Chicago,Grant Park,Lollapalooza: Muse
+    """
+  expect_output("--format listings park.csv", [("park.csv", park)], expected)
+}
+
+test "another feed's listing or notice goes with the set of the act that it names" with scenarios {
+  park = """
+    title,venue,city,date,time,status
+    Lollapalooza: Ana Ruiz,Grant Park,Chicago,2027-07-30,6pm,
+    Lollapalooza: Iron Owls,Grant Park,Chicago,2027-07-30,7pm,
+    Lollapalooza: Muse,Grant Park,Chicago,2027-07-30,8pm,
+    Glass Harbor: Tides,Metro,Chicago,2027-08-02,7pm,
+    """
+  seller = """
+    title,venue,city,date,time,status
+    Lollapalooza: Iron Owls,Grant Park,Chicago,2027-07-30,7pm,moved to July 31
+    Muse,Grant Park,Chicago,2027-07-30,7:30pm,
+    Glass Harbor: Unplugged,Metro,Chicago,2027-08-02,8pm,
+    """
+  expected = """
+    feed,line,outcome,show,night,time,city,venue,title
+    park,2,counted,1,2027-07-30,18:00,Chicago,Grant Park,Lollapalooza: Ana Ruiz
+    park,3,counted,3,2027-07-31,19:00,Chicago,Grant Park,Lollapalooza: Iron Owls
+    park,4,counted,2,2027-07-30,20:00,Chicago,Grant Park,Lollapalooza: Muse
+    park,5,counted,4,2027-08-02,19:00,Chicago,Metro,Glass Harbor: Tides
+    seller,2,counted,3,2027-07-31,19:00,Chicago,Grant Park,Lollapalooza: Iron Owls
+    seller,3,counted,2,2027-07-30,19:30,Chicago,Grant Park,Muse
+    seller,4,counted,4,2027-08-02,20:00,Chicago,Metro,Glass Harbor: Unplugged
+    """
+  expect_output(
+    "--format listings park.csv seller.csv",
+    [("park.csv", park), ("seller.csv", seller)],
+    expected,
+  )
+}
