@@ -1,7 +1,10 @@
 # Notes
 
 ## Open questions
-None.
+- **Should sets from two feeds' lineups be told apart?** If one feed has "Lollapalooza: Ana Ruiz" at 6pm
+  and "Lollapalooza: Iron Owls" at 7pm, and another has Iron Owls and "Lollapalooza: Muse" at 7:30pm, no
+  one feed lists Ana Ruiz with Muse. Taken as the README's limit: those two are one show, and either's
+  notice is for both.
 
 ## Rules that must always hold
 1. A listing belongs to at most one show, and no listing goes missing from the account.
@@ -59,6 +62,13 @@ Matching
   headliner's notice leaves it.
 - A listing that fits two shows equally well goes to the one that its act headlines, if just one is.
 - "Summer Series: Muse" and "Summer Series: Iron Owls" at one venue and time are one show.
+- For one feed's sets, the words before the colon have to name something, which "CANCELED:" and "KUTX
+  presents:" don't. The doors are no show time, and "Support: Luna Vega" is no set.
+- Sets go by the times in that feed's own rows. So they stay apart when one takes another's time, or
+  is moved to another's night. Two acts that share any time that night aren't told apart by name.
+- "Muse w/ Iron Owls" names Muse's set alone, and "Muse & Iron Owls" names both. A set's support act
+  goes with that set, unless it has its own.
+- A listing that names a set, but is over 90 minutes from it, is for another performance.
 - Two plain times over 90 minutes apart are two shows.
 - A feed that lists one act twice, over 60 minutes apart, means two shows. That goes by the times in
   its own rows, old or new, unless the two rows agree on one of them.

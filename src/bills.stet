@@ -65,8 +65,8 @@ const suffixes = "live tour world {group_words} pass passes only"
 const group_words = "band trio quartet quintet music festival fest"
 
 // These are seldom in an act's own name.
-const descriptions =
-  "tour concert show release anniversary acoustic seats seated early late in x pm"
+const descriptions = "{show_words} early late in x pm"
+const show_words = "tour concert show release anniversary acoustic seats seated"
 
 // A name that's made only of these, of weekdays and of numbers is a note, as "Day 2" is.
 const note_words =
@@ -183,6 +183,43 @@ fn literal_bill(title: Str, units: [Unit]) -> Bill {
 
   acts = [act] + units.flat_map(unit => readings_of(unit))
   Bill { headliner: [act], leads: acts, acts, is_festival: false }
+}
+
+// A name before a colon, in one spelling, and the act that comes after it.
+pub data Billing { heading: Text, act: Bill }
+
+// Returns one for each colon that has both. A notice or a presenter is no heading, and a support
+// act, a tour's name or a seat is no act.
+pub fn billings_of(title: Str, is_notice: Bool) -> List<Billing> {
+  subject = Segments(title).subject
+  words = asides.removed_from(subject.map(segment => words_in(segment)), is_notice)
+  units = units_in(subject, words)
+  pieces = title.split_text(": ").list()
+  List.filled_by(pieces.size - 1, at => pieces[..=at].join(": ")).filter_map(before => {
+    size = units_in(subject.first_items(Segments(before).subject.size), words).size
+    heading = units[..size].filter(unit => not is_note(unit.words))
+    next = try units[size..].first_where(unit => not is_note(unit.words))
+    if heading.is_empty() or next.is_support or describes_show(next.words) { return none }
+    headliner = copy readings_of(next).first_items(2)
+    Billing {
+      heading: heading.map(unit => act_of(unit.words).name.joined).join(" "),
+      act: Bill { headliner, leads: [], acts: headliner, is_festival: false },
+    }
+  })
+}
+
+// Unlike `runs_on`, this leaves Alice in Chains and Maroon 5 as acts.
+fn describes_show(words: [Text]) -> Bool {
+  words.first() == "live"
+    or names_festival(words)
+    or words.any(word => show_words.words().has(word))
+    or names_seat(words)
+}
+
+// As "Section 104" and "Row B" do, and Skid Row doesn't.
+fn names_seat(words: [Text]) -> Bool {
+  at = words.find_where(word => word is "section" | "sec" | "row" | "seat") else return false
+  words.get(at + 1) is some(next) and (next.size <= 2 or next.bytes[0].is_digit())
 }
 
 // The Budapest Festival Orchestra is an act.
@@ -428,6 +465,23 @@ fn Bill.is_led_by(self, other: Bill) -> Bool {
   other.headliner.any(
     theirs => @headliner.any(act => act.is_same(theirs)) or @leads.any(act => act.is_same(theirs))
   )
+}
+
+// Whether it has the other's headliner, and not as support. Each in "Fest: Muse, Low & Spoon"
+// counts.
+pub fn Bill.stars(self, other: Bill) -> Bool {
+  @acts.any(
+    act => other.headliner.any(theirs => act.is_same(theirs))
+      and (act.is_within(@headliner) or act.is_within(@leads))
+  )
+}
+
+fn Act.is_within(self, acts: [Act]) -> Bool {
+  acts.any(each => each.name.joined.contains(@name.joined))
+}
+
+pub fn Bill.add_headliner_of(edit self, other: Bill) {
+  for act in other.headliner { @headliner.push_unique(act) }
 }
 
 // If two bills share a lead, one of either's headliner keys is among the other's lead keys.

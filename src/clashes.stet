@@ -25,6 +25,23 @@ pub fn clash(a: Listing, b: Listing) -> Bool {
     or venues_clash(a, b)
     or is_day_of(a, b)
     or is_day_of(b, a)
+    or name_two_sets(a, b)
+}
+
+// Whether they name acts that one feed lists under one heading, and never at the same time.
+pub fn name_two_sets(a: Listing, b: Listing) -> Bool {
+  claim result == (is_for_other_set(a, b) or is_for_other_set(b, a))
+
+  a.sets != b.sets
+    and a.sets.any(
+      x => b.sets.any(y => x.shares_lineup(y))
+        and not a.sets.any(y => x.shares_lineup(y) and b.sets.has(y))
+    )
+}
+
+// Whether one of a show's `listings` names a set that this one does, if it names any.
+pub fn has_set_of(listings: [Listing], listing: Listing) -> Bool {
+  listing.sets.is_empty() or listings.any(own => own.sets.any(spot => listing.sets.has(spot)))
 }
 
 // A festival's day isn't one of the concerts at its venue, even if both go by its name, as
@@ -105,6 +122,7 @@ pub proof fn never_apart_from_itself(a: Listing) { claim not are_apart(a, a) }
 
 pub proof fn early_and_late_are_apart(a: Listing, b: Listing) {
   claim if is_before(a, b) or were_two_sets(a, b) or were_moved_apart(a, b) { are_apart(a, b) }
+  claim if is_for_other_set(a, b) { are_apart(a, b) }
 }
 
 spec fn rules_out_joining(a: Listing, b: Listing) -> Bool {
@@ -117,6 +135,15 @@ spec fn rules_out_joining(a: Listing, b: Listing) -> Bool {
       and not own.allows(start))
     or (a.venue.differs_from(b.venue) and b.venue.differs_from(a.venue))
     or is_day_of(a, b)
+    or is_for_other_set(a, b)
+}
+
+// Whether the two are marked with sets of one lineup, and with none of its times in common.
+pub spec fn is_for_other_set(a: Listing, b: Listing) -> Bool {
+  any x in a.sets {
+    (any y in b.sets { x.shares_lineup(y) })
+      and every y in a.sets { not (x.shares_lineup(y) and b.sets.has(y)) }
+  }
 }
 
 // Whether the listings say that the first is for an earlier performance than the second.

@@ -374,5 +374,6 @@ fn only_performance(performances: [Show], move: Move, all: [Listing]) -> Int? {
 
 fn is_own_bill(listings: [Listing], trace: Listing, all: [Listing]) -> Bool {
   not strangers.has_other_headliner(listings, trace, all)
+    and clashes.has_set_of(listings, trace)
     and not listings.any(own => strangers.at_two_places(own, trace, all))
 }

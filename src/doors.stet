@@ -105,7 +105,8 @@ fn slots_of(listings: [Listing], positions: [Int]) -> List<Slot> {
   repeats = positions
     .group_by(at => {
       each = listings[at]
-      (each.start, each.doors, each.sitting, (copy each.feed, copy each.venue.name, copy each.bill))
+      named = (copy each.feed, copy each.venue.name, copy each.bill, copy each.sets)
+      (each.start, each.doors, each.sitting, named)
     })
     .values()
 
@@ -190,12 +191,14 @@ fn show_time(slot: Slot, slots: [Slot], all: [Listing]) -> Minute {
 
     if other.start <= slot.listed or other.given.venue.differs_from(slot.given.venue) { continue }
     if at_two_places(other.given, slot.given, all) { continue }
+    if clashes.name_two_sets(other.given, slot.given) { continue }
     later.push(other)
     if other.has_moved() or other.is_doors_only() { continue }
     has_these_doors = other.given.doors == slot.listed
     follows = slot.is_doors_only() and other.start - slot.listed <= max_minutes_to_show
     if not has_these_doors and not follows { continue }
     is_rivals = strangers.have_two_headliners(slot.given, other.given, all)
+      or not clashes.has_set_of([other.given], slot.given)
     _ = choices.add(((is_rivals, not has_these_doors), other.start))
   }
 

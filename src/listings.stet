@@ -16,9 +16,18 @@ pub data Former { at: When, is_time_given: Bool }
 pub data Showtime { night: Date, start: Minute, is_old: Bool }
 pub Showtime is Ordered
 
+// A time that one feed gives a set, among those that it lists under one heading.
+pub data Spot { feed: Text, heading: Text, night: Date, start: Minute }
+pub Spot is Ordered
+
+pub fn Spot.shares_lineup(self, other: Spot) -> Bool {
+  @feed == other.feed and @heading == other.heading
+}
+
 // `night` and `start` are the newest that the listing knows of. `doors` is before `start`, or equal
 // to it if the doors are all that's known. Other rows may change those three, but not `listed`,
-// which has each time that its own row gave, old or new. `title` is as the feed wrote it.
+// which has each time that its own row gave, old or new. `title` is as the feed wrote it. `sets`
+// has the spots of each set that it names, once lineups.stet has found those.
 //
 // There's a `site` if any correction is for one night. A listing that such a correction has sent
 // after a notice takes the notice's `venue` and `site`, but is printed with its `own_venue`.
@@ -40,6 +49,7 @@ pub data Listing {
   status: Status,
   former: List<Former>,
   listed: List<Showtime>,
+  sets: List<Spot> = [],
   genre: Text?,
   price: Price?,
 }
@@ -63,6 +73,11 @@ pub fn Listing.placed(self, at: When) -> Listing {
   Listing { ..self, night: at.night, start: at.start, doors: at.doors }
 }
 
+// The listing with the other's sets, if that has any. A set's act may have joined its headliner.
+pub spec fn Listing.marked_as(self, other: Listing) -> Listing {
+  if other.sets.is_empty() { self } else { Listing { ..self, sets: other.sets, bill: other.bill } }
+}
+
 // The rest of what can decide a listing's show. It ends a sort's key, so that the order of a feed's
 // rows makes no difference. A corrected title sorts as it would if the feed had written it.
 pub data TieBreak {
@@ -72,11 +87,20 @@ pub data TieBreak {
   listed: [Showtime],
   bill: read Bill,
   written: Str,
+  sets: [Spot],
 }
 
 pub TieBreak is Ordered
 
 pub fn Listing.tie_break(self) -> TieBreak {
   title = @title_as_read()
-  TieBreak { title, venue: @venue.name, feed: @feed, listed: @listed, bill: @bill, written: @title }
+  TieBreak {
+    title,
+    venue: @venue.name,
+    feed: @feed,
+    listed: @listed,
+    bill: @bill,
+    written: @title,
+    sets: @sets,
+  }
 }

@@ -5,6 +5,7 @@ import ./corrections { Corrections }
 import ./departures { Move }
 import ./doors
 import ./engagements
+import ./lineups
 import ./listings { Listing }
 import ./one_night { Way }
 import ./shows
@@ -20,9 +21,10 @@ fn night_of(listing: Listing) -> Night { (copy listing.city, listing.night) }
 data Stay { at: Int, night: Date, goes_later: Bool }
 
 // Whether it's the same listing, but for its night and times, and a status that may be cleared. Its
-// venue can only change if some correction is for one night.
+// venue can only change if some correction is for one night. It may have been marked with its sets.
 pub spec fn is_rescheduling(was: Listing, now: Listing) -> Bool {
-  rehoused = Listing { ..was, venue: now.venue, site: now.site }
+  marked = was.marked_as(now)
+  rehoused = Listing { ..marked, venue: now.venue, site: now.site }
   now == Listing {
     ..rehoused,
     night: now.night,
@@ -31,7 +33,7 @@ pub spec fn is_rescheduling(was: Listing, now: Listing) -> Bool {
     status: now.status,
   }
     and (now.status == was.status or now.status == :on)
-    and if was.site is none { rehoused == was }
+    and if was.site is none { rehoused == marked }
 }
 
 // Whether a notice in that city has it as a show's old date or its new one.
@@ -78,7 +80,7 @@ pub fn follow(edit listings: List<Listing>, fixes: Corrections? = none) {
       and are_housed(residents, listings)
 
     edit notes = moves.get(night) else panic("it's a key")
-    settle_doors(
+    settle_night(
       edit listings,
       residents.get(night) else [],
       edit notes,
@@ -112,8 +114,8 @@ pub fn follow(edit listings: List<Listing>, fixes: Corrections? = none) {
       if not notes.any(move => move.goes_later() == goes_later) { continue }
       here = residents.swap_remove(night) else continue
 
-      // Listings may have arrived since this night's doors were settled.
-      settle_doors(edit listings, here, edit notes, proof_only(old listings), proof_only(night))
+      // Listings may have arrived since this night was settled.
+      settle_night(edit listings, here, edit notes, proof_only(old listings), proof_only(night))
       prove are_housed(residents, listings)
       move_out(edit listings, here, notes, goes_later, fixes, edit stayed)
       prove are_housed(residents, listings)
@@ -158,9 +160,10 @@ fn file(edit moves: Map<Night, List<Move>>, take move: Move, given: ProofOnly<Li
   moves.get_or_insert(night_of(move.trace), []).push(move)
 }
 
-// Settles the doors of one night's listings, which are at the positions in `here`, together with
-// the traces of those that have left. Otherwise a notice at the doors' time would miss its show.
-fn settle_doors(
+// Settles the sets and doors of one night's listings, which are at the positions in `here`,
+// together with the traces of those that have left. Otherwise a notice could miss its show, or take
+// another.
+fn settle_night(
   edit listings: List<Listing>,
   here: [Int],
   edit moves: List<Move>,
@@ -174,15 +177,16 @@ fn settle_doors(
     listing.city == (old listings)[at].city and listing.night == (old listings)[at].night
   }
 
-  if here.all(at => listings[at].doors is none) and moves.all(move => move.trace.doors is none) {
-    return
-  }
+  if here.all(at => is_plain(listings[at])) and moves.all(move => is_plain(move.trace)) { return }
 
   var all = here.map(at => copy listings[at]) + moves.map(move => copy move.trace)
+  lineups.settle(edit all)
   doors.settle(edit all)
   for index, at in here { listings[at] = all[index] }
   for index, edit move in moves { move = move.retraced(all[here.size + index]) }
 }
+
+fn is_plain(listing: Listing) -> Bool { listing.doors is none and not lineups.may_be_set(listing) }
 
 // Rows that differ only in their seats' prices make one move, so that they aren't compared in
 // pairs.

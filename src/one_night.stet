@@ -6,6 +6,7 @@ import ./corrections { Corrections, Site }
 import ./departures { Move }
 import ./doors
 import ./engagements
+import ./lineups
 import ./listings { Listing }
 import ./when { When }
 
@@ -93,6 +94,7 @@ fn corrected_ways(
 
   var all = tickets + moves.map(move => copy move.trace)
   for edit listing in all { correct(edit listing, fixes) }
+  lineups.settle(edit all)
   doors.settle(edit all)
   notes = List.filled_by(moves.size, at => moves[at].retraced(all[tickets.size + at]))
   targets = departures.of_night(all[..tickets.size], notes, goes_later)

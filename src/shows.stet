@@ -25,6 +25,7 @@ pub proof fn keeps_early_from_late(show: Show) {
       not clashes.is_before(a, b)
         and not clashes.were_two_sets(a, b)
         and not clashes.were_moved_apart(a, b)
+        and not clashes.is_for_other_set(a, b)
     }
   }
 }
@@ -171,6 +172,7 @@ pub spec fn is_own_show(listings: [Listing], listing: Listing, all: [Listing]) -
     and may_join(listings, listing, all)
     and is_led(listings, listing)
     and not differs_in_lead(listings, listing)
+    and clashes.has_set_of(listings, listing)
     and not is_support(listing, listings, all)
 }
 
@@ -206,6 +208,11 @@ pub fn best_fits(shows: [Show], listing: Listing, all: [Listing]) -> List<Int> {
 
   prove every at, show in shows {
     if is_own_show(show.listings, listing, all) { fits.has(at) }
+  }
+
+  // A listing that names a set is for that alone, even if some other show is nearer.
+  if fits.any(at => clashes.has_set_of(shows[at].listings, listing)) {
+    fits.retain(at => clashes.has_set_of(shows[at].listings, listing))
   }
 
   if fits.size <= 1 { return fits }
@@ -485,6 +492,7 @@ pub spec fn obeys(show: Show, notice: Listing, all: [Listing]) -> Bool {
 pub spec fn is_led_there(listings: [Listing], notice: Listing) -> Bool {
   is_led(listings, notice)
     and not differs_in_lead(listings, notice)
+    and clashes.has_set_of(listings, notice)
     and every own in listings { not strangers.have_unlike_venues(own, notice) }
 }
 
@@ -623,6 +631,7 @@ fn clearest_first(take listings: List<Listing>, all: [Listing]) -> List<Listing>
     is_unplaced = not listing.venue.is_known()
     (
       (has_two_places and is_unplaced, listing.start is none, is_unplaced),
+      listing.sets.is_empty(),
       (not (has_earlier or has_later), listing.sitting is none, (own?.size else 0) < 2),
       (listing.start else 0, not has_earlier),
       listing.tie_break(),

@@ -30,6 +30,7 @@ fn say_the_same(a: Listing, b: Listing) -> Bool {
     and a.city == b.city
     and a.listed == b.listed
     and a.former == b.former
+    and a.sets == b.sets
 }
 
 pub spec fn stands_for(context: [Listing], listings: [Listing]) -> Bool {

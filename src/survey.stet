@@ -5,6 +5,7 @@ import ./correction_file { Correction }
 import ./corrections { Corrections }
 import ./doors
 import ./feeds { Contents, Feed, Problem }
+import ./lineups
 import ./listings { Listing }
 import ./market { Market }
 import ./moves
@@ -35,7 +36,7 @@ spec fn are_kept(was: [Listing], now: [Listing]) -> Bool {
   now.size == was.size and every at, listing in now { is_kept(was[at], listing, was) }
 }
 
-// Only its city's name, its date, its times and its status may change. So it keeps its feed, line,
+// Only its city's name, date, times, status and sets may change. So it keeps its feed, line,
 // kind and price, its mark as early or late, and the times that its row gave. It keeps its date and
 // status too, unless a notice names that date. Its venue may only change if it has a site.
 spec fn is_kept(was: Listing, now: Listing, listings: [Listing]) -> Bool {
@@ -121,6 +122,7 @@ fn settle(take all: List<Listing>, fixes: Corrections?) -> List<Listing> {
     moves.follow(edit all)
   }
 
+  lineups.settle(edit all)
   doors.settle(edit all)
   all
 }

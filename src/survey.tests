@@ -116,6 +116,9 @@ table Muddle      | cells: Str {
   brought_forward | "Luna Vega (rescheduled from March 6),Mohawk"
   pass            | "Mohawk Fest Friday Pass,Mohawk"
   parking         | "Muse Parking,Mohawk"
+  muse_set        | "Lolla: Muse,Mohawk"
+  vega_set        | "Lolla: Luna Vega,Mohawk"
+  moved_set       | "Lolla: Iron Owls moved to March 6,TBA"
 }
 
 type HalfHour = Int where 0 <= it <= 7

@@ -1,0 +1,127 @@
+// Finds the sets that one feed lists under one heading, such as "Lollapalooza: Muse" at eight and
+// "Lollapalooza: Iron Owls" at seven, and marks each listing with the sets that it names.
+import time { Date }
+import ./bills { Bill, Billing }
+import ./engagements
+import ./listings { Listing, Spot }
+import ./strangers
+import ./when { Minute }
+
+pub fn settle(edit listings: List<Listing>) {
+  claim listings.size == (old listings).size
+  claim every at, listing in listings { is_marked((old listings)[at], listing) }
+
+  for night in engagements.nights_in(listings) {
+    invariant listings.size == (old listings).size
+    invariant every at, listing in listings { is_marked((old listings)[at], listing) }
+
+    concerts = night.filter(at => listings[at].kind == :concert)
+    sets = sets_in(listings, concerts)
+    if sets.is_empty() { continue }
+    all = strangers.context_of(concerts.map(at => copy listings[at]))
+    for at in concerts {
+      invariant listings.size == (old listings).size
+      invariant every each, listing in listings { is_marked((old listings)[each], listing) }
+
+      mark(edit listings[at], sets, all)
+    }
+  }
+}
+
+// Whether it's the same listing, but for a concert's sets.
+pub spec fn is_marked(was: Listing, now: Listing) -> Bool {
+  now == was or (was.kind == :concert and now == was.marked_as(now))
+}
+
+// Whether a listing could be a set's own. It's a quick test, and most fail it.
+pub fn may_be_set(listing: Listing) -> Bool {
+  not listing.listed.is_empty() and listing.title_as_read().contains(": ")
+}
+
+// An act's `row` under some heading. `spots` has each time that its feed gives the act there.
+data ActsSet { row: Listing, heading: Text, act: Bill, spots: List<Spot> }
+
+// `concerts` has the positions of one night's.
+fn sets_in(listings: [Listing], concerts: [Int]) -> List<ActsSet> {
+  var sets = List<ActsSet>()
+  candidates = concerts.filter(at => may_be_set(listings[at]))
+  for _, own in candidates.group_by(at => copy listings[at].feed) {
+    if own.all(at => listings[at].listed == listings[own[0]].listed) { continue }
+
+    // Rows that differ only in their seats' prices are one set.
+    rows = Set.of(own.map(at => Listing { ..listings[at], line: 0, price: none })).keys()
+    for _, billed in rows.flat_map(row => sets_of(row)).group_by(set => copy set.heading) {
+      sets.append(lineup_of(billed))
+    }
+  }
+
+  sets
+}
+
+fn sets_of(row: Listing) -> List<ActsSet> {
+  // The doors aren't a show time.
+  if row.listed.any(each => each.start == row.doors) { return [] }
+  is_notice = row.status != :on or not row.former.is_empty()
+  bills.billings_of(row.title_as_read(), is_notice).map(billing => {
+    Billing { heading, act } = billing
+    spots = times_of(row).map(((night, start)) => Spot { feed: row.feed, heading, night, start })
+    ActsSet { row, heading, act, spots }
+  })
+}
+
+// A set that has moved from this night goes by its old time, since its new one may be another's.
+fn times_of(row: Listing) -> List<(Date, Minute)> {
+  first = row.listed.filter(each => each.is_old and each.night == row.night)
+  (if first.is_empty() { row.listed } else { first }).map(each => (each.night, each.start))
+}
+
+// Takes one feed's rows under one heading, and returns none unless two acts have different times.
+fn lineup_of(billed: [ActsSet]) -> List<ActsSet> {
+  if billed.all(set => set.spots == billed[0].spots) { return [] }
+  sets = billed.map(set => {
+    same = billed.filter_map(each => if each.act.shares_lead(set.act) { each.spots } else { none })
+    ActsSet { ..set, spots: Set.of(same.flat_map(spots => spots)).keys() }
+  })
+
+  times = Set.of(sets.map(set => set.spots.sorted()))
+  if times.any(a => times.any(b => not a.any(spot => b.has(spot)))) { sets } else { [] }
+}
+
+fn mark(edit listing: Listing, sets: [ActsSet], all: [Listing]) {
+  claim listing == (old listing).marked_as(listing)
+
+  own = sets.filter(set => set.is_from(listing))
+  named = named_by(listing, own, sets, all)
+  if named.is_empty() { return }
+  listing.sets = Set.of(listing.sets + named).keys().sorted()
+
+  // A listing that names the act under some other heading is then alike to the set's own.
+  for set in own { listing.bill.add_headliner_of(set.act) }
+}
+
+fn ActsSet.is_from(self, listing: Listing) -> Bool {
+  @row.feed == listing.feed
+    and @row.listed == listing.listed
+    and @row.venue == listing.venue
+    and @row.title_as_read() == listing.title_as_read()
+}
+
+// Returns the spots of the sets that the listing is for. It only goes by a support act, its own or
+// a set's, if nothing else names one. In a lineup where it's one of the `own`, it's for no other.
+fn named_by(listing: Listing, own: [ActsSet], sets: [ActsSet], all: [Listing]) -> List<Spot> {
+  var starred = own.flat_map(set => set.spots), supporting = List<Spot>()
+  for set in sets {
+    if own.any(each => each.row.feed == set.row.feed and each.heading == set.heading) { continue }
+    is_named = listing.bill.has_headliner_of(set.act)
+    if not is_named and not listing.bill.opens_for(set.row.bill) { continue }
+    if listing.venue.differs_from(set.row.venue) { continue }
+    if strangers.at_two_places(listing, set.row, all) { continue }
+    if listing.bill.stars(set.act) {
+      starred.extend(set.spots)
+    } else {
+      supporting.extend(set.spots)
+    }
+  }
+
+  if starred.is_empty() { supporting } else { starred }
+}
