@@ -39,9 +39,22 @@ pub fn name_two_sets(a: Listing, b: Listing) -> Bool {
     )
 }
 
-// Whether one of a show's `listings` names a set that this one does, if it names any.
 pub fn has_set_of(listings: [Listing], listing: Listing) -> Bool {
+  claim result == is_for_set_of(listings, listing)
+
   listing.sets.is_empty() or listings.any(own => own.sets.any(spot => listing.sets.has(spot)))
+}
+
+// Whether one of a show's `listings` names a set that this one does, if it names any.
+pub spec fn is_for_set_of(listings: [Listing], listing: Listing) -> Bool {
+  opaque
+  listing.sets.is_empty() or any own in listings {
+    any spot in own.sets { listing.sets.has(spot) }
+  }
+}
+
+pub proof fn is_for_own_set(listings: [Listing], listing: Listing) {
+  claim if listings.has(listing) { is_for_set_of(listings, listing) }
 }
 
 // A festival's day isn't one of the concerts at its venue, even if both go by its name, as

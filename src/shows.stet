@@ -172,7 +172,7 @@ pub spec fn is_own_show(listings: [Listing], listing: Listing, all: [Listing]) -
     and may_join(listings, listing, all)
     and is_led(listings, listing)
     and not differs_in_lead(listings, listing)
-    and clashes.has_set_of(listings, listing)
+    and clashes.is_for_set_of(listings, listing)
     and not is_support(listing, listings, all)
 }
 
@@ -210,16 +210,34 @@ pub fn best_fits(shows: [Show], listing: Listing, all: [Listing]) -> List<Int> {
     if is_own_show(show.listings, listing, all) { fits.has(at) }
   }
 
-  // A listing that names a set is for that alone, even if some other show is nearer.
-  if fits.any(at => clashes.has_set_of(shows[at].listings, listing)) {
-    fits.retain(at => clashes.has_set_of(shows[at].listings, listing))
+  if fits.size <= 1 { return fits }
+  named = named_among(fits, shows, listing)
+  near = nearest_among(named, shows, listing)
+  if near.size <= 1 { near } else { own_among(near, shows, listing, all) }
+}
+
+// A listing that names a set is for that alone, even if another of the shows at `fits` is nearer.
+fn named_among(fits: [Int], shows: [Show], listing: Listing) -> List<Int> {
+  proved require fits.size > 0 and every at in fits { 0 <= at < shows.size }
+  claim 0 < result.size <= fits.size and every at in result { fits.has(at) }
+  claim every at in fits {
+    if clashes.is_for_set_of(shows[at].listings, listing) { result.has(at) }
   }
 
-  if fits.size <= 1 { return fits }
+  named = fits.filter(at => clashes.has_set_of(shows[at].listings, listing))
+  if named.is_empty() { copy fits } else { named }
+}
+
+fn nearest_among(fits: [Int], shows: [Show], listing: Listing) -> List<Int> {
+  proved require fits.size > 0 and every at in fits { 0 <= at < shows.size }
+  claim 0 < result.size <= fits.size and every at in result { fits.has(at) }
+  claim every at in fits {
+    if surely_fits(shows[at].listings, listing) { result.has(at) }
+  }
+
   distances = shows.map(show => show.distance_to(listing))
   nearest = fits.map(at => distances[at]).min()
-  near = fits.filter(at => distances[at] == nearest)
-  if near.size <= 1 { near } else { own_among(near, shows, listing, all) }
+  fits.filter(at => distances[at] == nearest)
 }
 
 // Of the shows at `near`, which fit the listing equally well, prefers those of its own headliner.
@@ -492,7 +510,7 @@ pub spec fn obeys(show: Show, notice: Listing, all: [Listing]) -> Bool {
 pub spec fn is_led_there(listings: [Listing], notice: Listing) -> Bool {
   is_led(listings, notice)
     and not differs_in_lead(listings, notice)
-    and clashes.has_set_of(listings, notice)
+    and clashes.is_for_set_of(listings, notice)
     and every own in listings { not strangers.have_unlike_venues(own, notice) }
 }
 
@@ -577,6 +595,12 @@ fn apply(edit shows: List<Show>, notice: Listing, all: [Listing], context: [List
   proof strangers.part_links_no_more(context, all)
   prove every show in shows {
     if is_support(notice, show.listings, context) { is_support(notice, show.listings, all) }
+  }
+
+  prove every show in shows {
+    if show.listings.has(notice) { clashes.is_for_set_of(show.listings, notice) }
+  } by {
+    clashes.is_for_own_set(show.listings, notice)
   }
 
   fits = meant_by(shows, notice, context)
