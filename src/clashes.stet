@@ -53,10 +53,6 @@ pub spec fn is_for_set_of(listings: [Listing], listing: Listing) -> Bool {
   }
 }
 
-pub proof fn is_for_own_set(listings: [Listing], listing: Listing) {
-  claim if listings.has(listing) { is_for_set_of(listings, listing) }
-}
-
 // A festival's day isn't one of the concerts at its venue, even if both go by its name, as
 // "Lollapalooza Friday Pass" and "Lollapalooza: Muse" do.
 fn is_day_of(day: Listing, concert: Listing) -> Bool {

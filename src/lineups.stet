@@ -12,7 +12,6 @@ pub fn settle(edit listings: List<Listing>) {
   claim every at, listing in listings { is_marked((old listings)[at], listing) }
 
   for night in engagements.nights_in(listings) {
-    invariant listings.size == (old listings).size
     invariant every at, listing in listings { is_marked((old listings)[at], listing) }
 
     concerts = night.filter(at => listings[at].kind == :concert)
@@ -20,7 +19,6 @@ pub fn settle(edit listings: List<Listing>) {
     if sets.is_empty() { continue }
     all = strangers.context_of(concerts.map(at => copy listings[at]))
     for at in concerts {
-      invariant listings.size == (old listings).size
       invariant every each, listing in listings { is_marked((old listings)[each], listing) }
 
       mark(edit listings[at], sets, all)

@@ -599,8 +599,6 @@ fn apply(edit shows: List<Show>, notice: Listing, all: [Listing], context: [List
 
   prove every show in shows {
     if show.listings.has(notice) { clashes.is_for_set_of(show.listings, notice) }
-  } by {
-    clashes.is_for_own_set(show.listings, notice)
   }
 
   fits = meant_by(shows, notice, context)
