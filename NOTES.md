@@ -64,8 +64,9 @@ Matching
 - "Summer Series: Muse" and "Summer Series: Iron Owls" at one venue and time are one show.
 - For one feed's sets, the words before the colon have to name something, which "CANCELED:" and "KUTX
   presents:" don't. The doors are no show time, and "Support: Luna Vega" is no set.
-- Sets go by the times in that feed's own rows. So they stay apart when one takes another's time, or
-  is moved to another's night. Two acts that share any time that night aren't told apart by name.
+- Sets go by the first date and time in that feed's own rows, so they stay apart when one is moved to
+  another's night or time. Two acts that the feed ever lists at one time that night aren't told apart
+  by name.
 - "Muse w/ Iron Owls" names Muse's set alone, and "Muse & Iron Owls" names both. A set's support act
   goes with that set, unless it has its own.
 - A listing that names a set, but is over 90 minutes from it, is for another performance.

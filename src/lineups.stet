@@ -2,28 +2,43 @@
 // "Lollapalooza: Iron Owls" at seven, and marks each listing with the sets that it names.
 import time { Date }
 import ./bills { Bill, Billing }
-import ./engagements
 import ./listings { Listing, Spot }
 import ./strangers
-import ./when { Minute }
+import ./when { Minute, When }
 
 pub fn settle(edit listings: List<Listing>) {
   claim listings.size == (old listings).size
   claim every at, listing in listings { is_marked((old listings)[at], listing) }
 
-  for night in engagements.nights_in(listings) {
+  if not listings.any(listing => may_be_set(listing)) { return }
+  for night in nights_of(listings) {
     invariant every at, listing in listings { is_marked((old listings)[at], listing) }
 
-    concerts = night.filter(at => listings[at].kind == :concert)
-    sets = sets_in(listings, concerts)
+    sets = sets_in(listings, night)
     if sets.is_empty() { continue }
-    all = strangers.context_of(concerts.map(at => copy listings[at]))
-    for at in concerts {
-      invariant every each, listing in listings { is_marked((old listings)[each], listing) }
+    all = strangers.context_of(night.map(visit => listings[visit.at].placed(visit.time)))
+    for visit in night {
+      invariant every at, listing in listings { is_marked((old listings)[at], listing) }
 
-      mark(edit listings[at], sets, all)
+      mark(edit listings[visit.at], sets, all)
     }
   }
+}
+
+// The concert's listing at `at` is on that night, or says that it was.
+data Visit { at: Int, time: When }
+
+// A notice is among its old night's too, so that it takes its set to the new one.
+fn nights_of(listings: [Listing]) -> List<List<Visit>> {
+  var nights = Map<(Text, Date), List<Visit>>()
+  for at, listing in listings {
+    if listing.kind != :concert { continue }
+    for time in [listing.at()] + listing.former.map(former => former.at) {
+      nights.get_or_insert((copy listing.city, time.night), []).push(Visit { at, time })
+    }
+  }
+
+  nights.values()
 }
 
 // Whether it's the same listing, but for a concert's sets.
@@ -39,15 +54,16 @@ pub fn may_be_set(listing: Listing) -> Bool {
 // An act's `row` under some heading. `spots` has each time that its feed gives the act there.
 data ActsSet { row: Listing, heading: Text, act: Bill, spots: List<Spot> }
 
-// `concerts` has the positions of one night's.
-fn sets_in(listings: [Listing], concerts: [Int]) -> List<ActsSet> {
+fn sets_in(listings: [Listing], night: [Visit]) -> List<ActsSet> {
   var sets = List<ActsSet>()
-  candidates = concerts.filter(at => may_be_set(listings[at]))
-  for _, own in candidates.group_by(at => copy listings[at].feed) {
-    if own.all(at => listings[at].listed == listings[own[0]].listed) { continue }
+  candidates = night.filter(visit => may_be_set(listings[visit.at]))
+  for _, own in candidates.group_by(visit => copy listings[visit.at].feed) {
+    if own.all(visit => listings[visit.at].listed == listings[own[0].at].listed) { continue }
 
     // Rows that differ only in their seats' prices are one set.
-    rows = Set.of(own.map(at => Listing { ..listings[at], line: 0, price: none })).keys()
+    placed =
+      own.map(visit => Listing { ..listings[visit.at].placed(visit.time), line: 0, price: none })
+    rows = Set.of(placed).keys()
     for _, billed in rows.flat_map(row => sets_of(row)).group_by(set => copy set.heading) {
       sets.append(lineup_of(billed))
     }
@@ -67,9 +83,9 @@ fn sets_of(row: Listing) -> List<ActsSet> {
   })
 }
 
-// A set that has moved from this night goes by its old time, since its new one may be another's.
+// A set that has moved goes by its old time, since its new one may be another's.
 fn times_of(row: Listing) -> List<(Date, Minute)> {
-  first = row.listed.filter(each => each.is_old and each.night == row.night)
+  first = row.listed.filter(each => each.is_old)
   (if first.is_empty() { row.listed } else { first }).map(each => (each.night, each.start))
 }
 
@@ -86,6 +102,7 @@ fn lineup_of(billed: [ActsSet]) -> List<ActsSet> {
 }
 
 fn mark(edit listing: Listing, sets: [ActsSet], all: [Listing]) {
+  require listing.kind == :concert
   claim listing == (old listing).marked_as(listing)
 
   own = sets.filter(set => set.is_from(listing))

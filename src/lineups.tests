@@ -101,3 +101,17 @@ test "a set that moves joins the next day's lineup, and no notice there takes it
   expect shows_of(rows + ["c | Lolla: Low | 7:30pm | moved to August 1 | 31"])
     == "1+3 31 on, 2 30 on, 4+5 1 on"
 }
+
+test "a set that its own feed moves takes along a listing under another heading" {
+  expect shows_of(["a | Lolla: Low | 6pm | moved to July 31", sets[0], "b | Summer Series: Low"])
+    == "1+3 31 on, 2 30 on"
+}
+
+test "sets that their own feed moves to one time stay two" {
+  moved: List<Str> = [
+    "a | Lolla: Iron Owls | 7pm | moved to July 31 at 9pm",
+    "a | Lolla: Muse | 8pm | moved to July 31 at 9pm",
+  ]
+  expect shows_of(moved) == "1 31 on, 2 31 on"
+  expect shows_of(moved + ["a | Lolla: Low | 6pm | | 31"]) == "1 31 on, 2 31 on, 3 31 on"
+}

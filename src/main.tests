@@ -1160,3 +1160,26 @@ test "another feed's listing or notice goes with the set of the act that it name
     expected,
   )
 }
+
+test "a notice finds its set by an act's and a night's corrections" with scenarios {
+  park = """
+    title,venue,city,date,time
+    Lolla: 21 Pilots,Mohawk,Austin,2027-03-05,7pm
+    Lolla: Muse,Mohawk,Austin,2027-03-05,8pm
+    """
+  seller = """
+    title,venue,city,date,time,status
+    Lolla: Twenty One Pilots,Emo's,Austin,2027-03-05,8pm,moved to April 2
+    """
+  fixes = "kind,name,for,night\nact,21 Pilots,Twenty One Pilots,\nvenue,Mohawk,Emo's,2027-03-05"
+  expected = """
+    show,night,time,city,venue,title,genre,price,feeds
+    1,2027-03-05,20:00,Austin,Emo's,Lolla: Muse,unknown,,park
+    2,2027-04-02,20:00,Austin,Emo's,Lolla: 21 Pilots,unknown,,park / seller
+    """
+  expect_output(
+    "--corrections fixes.csv --format shows park.csv seller.csv",
+    [("park.csv", park), ("seller.csv", seller), ("fixes.csv", fixes)],
+    expected,
+  )
+}

@@ -41,7 +41,7 @@ table Fate  | cell: Str          | day: Int | status: Status {
 type Slip = Int where -45 <= it <= 45
 type Gap = Int where 1 <= it <= 100
 
-// The doors open at 17:00 for every set.
+// The doors open at 15:00 for every set, and the last starts before midnight.
 type Says = time(Slip) | doors | no_time
 
 data Row { is_bands: Bool, style: Style, is_mistyped: Bool, says: Says, knows: Bool }
@@ -54,19 +54,26 @@ type Bookings = List<Booking> where 2 <= it.size <= 4
 data Written { feed: Text, cells: Text, act: Act }
 
 fn written(heading: Heading, bookings: [Booking]) -> List<Written> {
-  var found = List<Written>(), start = 18 * 60
+  var found = List<Written>(), start = 16 * 60
   for at, Booking { gap, fate, rows } in bookings {
     act = Act.all[at]
     start += gap
     status = if rows.any(row => row.knows) { "" } else { fate.cell }
-    time = "Doors 17:00 / Show {when.clock_text(start)}"
+    time = "Doors 15:00 / Show {when.clock_text(start)}"
     found.push(Written { feed: "park", cells: "{heading.title}: {act.title},{time},{status}", act })
+
+    // A notice's own time replaces the set's and its doors, which then only reach three hours.
+    outlasts_doors = fate.day != 5
+      and rows.any(
+        row => row.knows and row.says is :time(slip) and slip != 0 and start + slip > 18 * 60
+      )
+
     for index, row in rows {
       name = if row.is_mistyped { act.typo } else { act.title }
       title = row.style.title.replace("*", heading.title).replace("_", name)
       cell = match row.says {
         :time(slip) => when.clock_text(start + slip)
-        :doors => "Doors 17:00"
+        :doors => if outlasts_doors { "" } else { "Doors 15:00" }
         :no_time => ""
       }
 
