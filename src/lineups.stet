@@ -6,7 +6,8 @@ import ./listings { Listing, Spot }
 import ./strangers
 import ./when { Minute, When }
 
-pub fn settle(edit listings: List<Listing>) {
+// With `needs_move`, it leaves the nights that no listing has moved from or to.
+pub fn settle(edit listings: List<Listing>, needs_move: Bool = false) {
   claim listings.size == (old listings).size
   claim every at, listing in listings { is_marked((old listings)[at], listing) }
 
@@ -14,6 +15,7 @@ pub fn settle(edit listings: List<Listing>) {
   for night in nights_of(listings) {
     invariant every at, listing in listings { is_marked((old listings)[at], listing) }
 
+    if needs_move and night.all(visit => listings[visit.at].former.is_empty()) { continue }
     sets = sets_in(listings, night)
     if sets.is_empty() { continue }
     all = strangers.context_of(night.map(visit => listings[visit.at].placed(visit.time)))

@@ -119,7 +119,7 @@ fn settle(take all: List<Listing>, fixes: Corrections?) -> List<Listing> {
     place_by_night(edit all, given)
   } else {
     settle_cities(edit all)
-    lineups.settle(edit all)
+    lineups.settle(edit all, needs_move: true)
     moves.follow(edit all)
   }
 
@@ -135,7 +135,7 @@ fn place_by_night(edit all: List<Listing>, fixes: Corrections) {
 
   written = all.map(listing => (copy listing.city, copy listing.site))
   settle_cities(edit all)
-  lineups.settle(edit all)
+  lineups.settle(edit all, needs_move: true)
   moves.follow(edit all, fixes)
   for at, edit listing in all {
     (city, site) = written[at]
