@@ -636,3 +636,13 @@ test "a notice still reaches both of one act's sets, whatever their titles add" 
   )
   expect nights_from(at_mohawk([(early, "6pm"), (late, "10pm"), (notice, "")])).is_empty()
 }
+
+test "a pass and a concert with the same doors are settled the same way in either order" {
+  rows: List<Text> = [
+    "Lolla - Muse moved to March 7,Doors 6pm",
+    "Lolla Friday Pass moved to March 6,Doors 6pm",
+  ]
+  other = night_feed("b", ["Lolla,8pm"])
+  expect shows_in([night_feed("a", rows), other])
+    == shows_in([night_feed("a", rows.reversed()), other])
+}
