@@ -646,3 +646,19 @@ test "a pass and a concert with the same doors are settled the same way in eithe
   expect shows_in([night_feed("a", rows), other])
     == shows_in([night_feed("a", rows.reversed()), other])
 }
+
+test "the order of a festival's rows changes nothing, whichever have only the doors" {
+  titles: List<Text> = ["Lolla", "Lolla - Muse", "Lolla: Low", "Lolla Friday Pass"]
+  rows = titles.flat_map(title => ["", " moved to March 6", " moved to March 7"].flat_map(move => [
+    "{title}{move},Doors 6pm",
+    "{title}{move},8pm",
+  ]))
+
+  other = night_feed("b", ["{each(titles)},8pm"])
+  for at, first in rows {
+    for second in rows[..at] {
+      expect shows_in([night_feed("a", [first, second]), other])
+        == shows_in([night_feed("a", [second, first]), other])
+    }
+  }
+}
