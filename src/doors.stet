@@ -1,7 +1,8 @@
 // Gives a listing that has the time of the doors the time of its show, if another listing knows it.
+import ./bills { Bill }
 import ./clashes
 import ./engagements
-import ./listings { Listing }
+import ./listings { Listing, Spot }
 import ./strangers { at_two_places }
 import ./when { Minute }
 
@@ -105,8 +106,7 @@ fn slots_of(listings: [Listing], positions: [Int]) -> List<Slot> {
   repeats = positions
     .group_by(at => {
       each = listings[at]
-      named = (copy each.feed, copy each.venue.name, copy each.bill, copy each.sets)
-      (each.start, each.doors, each.sitting, named)
+      (each.start, each.doors, each.sitting, identity_of(each))
     })
     .values()
 
@@ -125,6 +125,11 @@ fn slots_of(listings: [Listing], positions: [Int]) -> List<Slot> {
   })
 }
 
+// All that tells two slots apart, but for their times and marks.
+fn identity_of(listing: Listing) -> (Int, Text, Text, (Bill, List<Spot>)) {
+  (Int(listing.kind), listing.feed, listing.venue.name, (listing.bill, listing.sets))
+}
+
 fn Slot.has_moved(self) -> Bool { @start != @listed }
 fn Slot.is_doors_only(self) -> Bool { @given.doors == @listed }
 
@@ -136,8 +141,12 @@ fn changes_in_engagement(listings: [Listing], positions: [Int]) -> List<Change> 
   all = strangers.context_of(positions.map(at => copy listings[at]))
 
   // The latest time goes first, so that each slot knows where those after it have ended up. At one
-  // time, an early show chooses before a late one.
-  slots.sort_by(slot => (-slot.listed, slot.given.sitting.map(sitting => Int(sitting)) else -1))
+  // time, an early show chooses before a late one, and the order of the rows makes no difference.
+  slots.sort_by(slot => {
+    sitting = slot.given.sitting.map(mark => Int(mark)) else -1
+    (-slot.listed, sitting, slot.given.doors else 0, identity_of(slot.given))
+  })
+
   for _, here in List.filled_by(slots.size, at => at).group_by(at => slots[at].listed) {
     invariant every slot in slots {
       is_slot_of(slot, listings, positions) and has_fair_time(slot, listings)
