@@ -1,10 +1,9 @@
 # Notes
 
 ## Open questions
-- **Should sets from two feeds' lineups be told apart?** If one feed has "Lollapalooza: Ana Ruiz" at 6pm
-  and "Lollapalooza: Iron Owls" at 7pm, and another has Iron Owls and "Lollapalooza: Muse" at 7:30pm, no
-  one feed lists Ana Ruiz with Muse. Taken as the README's limit: those two are one show, and either's
-  notice is for both.
+- **Should sets from two feeds' lineups be told apart?** Under "Lollapalooza:", one feed has Ana Ruiz
+  at 6pm and Iron Owls at 7pm, and another has Iron Owls at 7pm and Muse at 7:30pm. No one feed lists
+  Ana Ruiz with Muse, so by README.md's limit those two are one show, and either's notice is for both.
 
 ## Rules that must always hold
 1. A listing belongs to at most one show, and no listing goes missing from the account.

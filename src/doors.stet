@@ -141,10 +141,11 @@ fn changes_in_engagement(listings: [Listing], positions: [Int]) -> List<Change> 
   all = strangers.context_of(positions.map(at => copy listings[at]))
 
   // The latest time goes first, so that each slot knows where those after it have ended up. At one
-  // time, an early show chooses before a late one, and the order of the rows makes no difference.
+  // time, an early show chooses before a late one, and a concert before a pass, in any order of
+  // rows.
   slots.sort_by(slot => {
     sitting = slot.given.sitting.map(mark => Int(mark)) else -1
-    (-slot.listed, sitting, slot.given.doors else 0, identity_of(slot.given))
+    (-slot.listed, sitting, identity_of(slot.given), slot.given.doors else 0)
   })
 
   for _, here in List.filled_by(slots.size, at => at).group_by(at => slots[at].listed) {
