@@ -125,7 +125,7 @@ fn run(options: Options) -> u8 {
 
 fn complain(message: Str) { Log.line("digest: {system.unquoted_line(message)}") }
 
-fn main() -> u8 {
+pub fn main() -> u8 {
   options = cli.read<Options>("digest") catch e { return cli.report(e) }
   run(options) catch stop {
     complain(stop.message)

@@ -1,5 +1,6 @@
-// These tests run the real main on a simulated machine.
+// Tries the command's options, formats and exit codes. The cases for its rules are in cases/.
 import server/scenarios { CommandResult, run_command, start_command, write_file }
+import ./cases/command { expect_output, expect_refusal, refusal, with_files }
 
 const venue_feed = """
   title,venue,city,date,time,genre,price
@@ -15,11 +16,7 @@ const band_feed = """
 
 fn with_tool(scene: fn()) {
   files = [("venue.csv", venue_feed), ("band.csv", band_feed), ("old/band.csv", band_feed)]
-  scenarios.run(main, autostart: false, files: files.map(x => (x.0, x.1.bytes)), scene)
-}
-
-fn refusal(message: Str) -> CommandResult {
-  CommandResult { exit_code: 2, stderr: "digest: {message}\n" }
+  with_files(files.map(x => (x.0, x.1.bytes)), scene)
 }
 
 // The second title is marked, so that a spreadsheet won't run it as a formula.
@@ -81,10 +78,8 @@ test "a feed that can't be read stops the run" with scenarios {
 const example = embed "../example/feeds/"
 const example_digest: [u8] = embed "../example/digest.txt"
 
-fn with_example(scene: fn()) { scenarios.run(main, autostart: false, files: example, scene) }
-
 test "the example's digest, in any order of its feeds" with scenarios {
-  with_example(() => {
+  with_files(example, () => {
     for order in ["venues.csv promoter.csv bands.csv", "bands.csv venues.csv promoter.csv"] {
       expect run_command(order) == CommandResult { stdout: example_digest.utf8_lossy() }
     }
@@ -128,18 +123,6 @@ test "a reader that goes away ends the tool with 141" with scenarios {
   })
 }
 
-// Runs the command on feeds that are given as a file's name and its text.
-fn expect_rows(format: Str, given: [(Str, Str)], expected: Str) {
-  expect_output("--format {format} {given.map(feed => copy feed.0).join(" ")}", given, expected)
-}
-
-fn expect_output(arguments: Str, files: [(Str, Str)], expected: Str) {
-  scenarios.run(main, autostart: false, () => {
-    for (name, text) in files { write_file(name, text) }
-    expect run_command(arguments) == CommandResult { stdout: "{expected}\n" }
-  })
-}
-
 test "a seller's extras add no show, and don't set the title or the price" with scenarios {
   venue = """
     title,venue,city,date,time,price
@@ -159,7 +142,7 @@ test "a seller's extras add no show, and don't set the title or the price" with 
     1,2027-03-05,20:00,Austin,Moody Center,Muse,unknown,USD 60.00,venue
     2,2027-03-06,19:00,Austin,Bates Hall,Bach Cello Suites,unknown,USD 30.00,venue
     """
-  expect_rows("shows", [("venue.csv", venue), ("seller.csv", seller)], expected)
+  expect_output("--format shows", [("venue.csv", venue), ("seller.csv", seller)], expected)
 }
 
 test "a concert that says VIP tickets or parking are available is counted" with scenarios {
@@ -177,7 +160,7 @@ test "a concert that says VIP tickets or parking are available is counted" with 
     venue,4,upgrade,,2027-03-05,20:00,Austin,Moody Center,Muse VIP Package
     venue,5,counted,2,2027-03-06,21:00,Austin,Mohawk,Iron Owls (parking available)
     """
-  expect_rows("listings", [("venue.csv", venue)], expected)
+  expect_output("--format listings", [("venue.csv", venue)], expected)
 }
 
 test "a listing at the time of another's doors is the same show" with scenarios {
@@ -197,8 +180,8 @@ test "a listing at the time of another's doors is the same show" with scenarios 
     show,night,time,city,venue,title,genre,price,feeds
     1,2027-03-05,20:00,Austin,Moody Center,Muse,unknown,USD 55.00,band / promoter / venue
     """
-  expect_rows(
-    "shows",
+  expect_output(
+    "--format shows",
     [("venue.csv", venue), ("promoter.csv", promoter), ("band.csv", band)],
     expected,
   )
@@ -222,7 +205,7 @@ test "a listing with only its doors is the next show" with scenarios {
     2,2027-03-06,20:00,Austin,Elephant Room,Ana Ruiz,unknown,USD 20.00,band
     3,2027-03-06,22:30,Austin,Elephant Room,Ana Ruiz,unknown,USD 12.00,band / venue
     """
-  expect_rows("shows", [("venue.csv", venue), ("band.csv", band)], expected)
+  expect_output("--format shows", [("venue.csv", venue), ("band.csv", band)], expected)
 }
 
 test "doors don't join two performances that one feed lists" with scenarios {
@@ -240,7 +223,7 @@ test "doors don't join two performances that one feed lists" with scenarios {
     1,2027-03-05,18:00,Austin,Elephant Room,Ana Ruiz,unknown,USD 20.00,venue
     2,2027-03-05,20:00,Austin,Elephant Room,Ana Ruiz,unknown,USD 25.00,band / venue
     """
-  expect_rows("shows", [("venue.csv", venue), ("band.csv", band)], expected)
+  expect_output("--format shows", [("venue.csv", venue), ("band.csv", band)], expected)
 }
 
 test "10:30 is in the evening, unless its feed uses the 24-hour clock" with scenarios {
@@ -266,7 +249,11 @@ test "10:30 is in the evening, unless its feed uses the 24-hour clock" with scen
     3,2027-03-06,10:30,Austin,Bates Hall,Paper Lanterns,unknown,USD 5.00,hall
     4,2027-03-07,19:30,Austin,Bates Hall,Iron Owls,unknown,USD 15.00,hall
     """
-  expect_rows("shows", [("venue.csv", venue), ("band.csv", band), ("hall.csv", hall)], expected)
+  expect_output(
+    "--format shows",
+    [("venue.csv", venue), ("band.csv", band), ("hall.csv", hall)],
+    expected,
+  )
 }
 
 test "a name that's written with a sign or an N is the same act" with scenarios {
@@ -295,7 +282,7 @@ test "a name that's written with a sign or an N is the same act" with scenarios 
     b,4,counted,3,2027-03-07,20:00,Austin,Moody Center,ASAP Rocky
     b,5,counted,4,2027-03-08,20:00,Austin,Moody Center,Guns and Roses
     """
-  expect_rows("listings", [("a.csv", a), ("b.csv", b)], expected)
+  expect_output("--format listings", [("a.csv", a), ("b.csv", b)], expected)
 }
 
 test "a remark on parking, age, what's sold out or the support act loses no concert"
@@ -322,7 +309,7 @@ test "a remark on parking, age, what's sold out or the support act loses no conc
     venue,8,upgrade,,2027-03-07,20:00,Austin,Mohawk,Muse Meet & Greet (parking not included)
     venue,9,canceled,5,2027-03-08,20:00,Austin,Mohawk,CANCELED: Muse (opener canceled)
     """
-  expect_rows("listings", [("venue.csv", venue)], expected)
+  expect_output("--format listings", [("venue.csv", venue)], expected)
 }
 
 test "London is one city, however its country is written" with scenarios {
@@ -344,7 +331,7 @@ test "London is one city, however its country is written" with scenarios {
     3,2027-03-07,20:00,London,Barbican,Ana Ruiz,unknown,,a
     4,2027-03-08,20:00,London,Scala,Paper Lanterns,unknown,,b
     """
-  expect_rows("shows", [("a.csv", a), ("b.csv", b)], expected)
+  expect_output("--format shows", [("a.csv", a), ("b.csv", b)], expected)
 }
 
 test "a show after midnight is on the date of its doors" with scenarios {
@@ -362,7 +349,7 @@ test "a show after midnight is on the date of its doors" with scenarios {
     1,2027-03-05,00:30,Austin,Kingdom,DJ Koze,unknown,USD 25.00,promoter / venue
     2,2027-03-12,00:30,Austin,Kingdom,Iron Owls,unknown,USD 10.00,venue
     """
-  expect_rows("shows", [("venue.csv", venue), ("promoter.csv", promoter)], expected)
+  expect_output("--format shows", [("venue.csv", venue), ("promoter.csv", promoter)], expected)
 }
 
 test "a festival's day counts if its only listed concert is canceled" with scenarios {
@@ -383,7 +370,7 @@ test "a festival's day counts if its only listed concert is canceled" with scena
     fest,2,counted,1,2027-03-13,12:00,Austin,Zilker Park,Trinity Fest Saturday
     fest,3,festival day with its own concerts,,2027-03-14,12:00,Austin,Zilker Park,Trinity Fest Sunday
     """
-  expect_rows("listings", [("fest.csv", fest), ("band.csv", band)], expected)
+  expect_output("--format listings", [("fest.csv", fest), ("band.csv", band)], expected)
 }
 
 test "a row with no venue doesn't join two churches" with scenarios {
@@ -405,7 +392,7 @@ test "a row with no venue doesn't join two churches" with scenarios {
     b,2,counted,1,2027-03-05,20:00,Austin,St David's Church,Messiah
     c,2,undecided,,2027-03-05,20:00,Austin,,Messiah
     """
-  expect_rows("listings", [("a.csv", a), ("b.csv", b), ("c.csv", c)], expected)
+  expect_output("--format listings", [("a.csv", a), ("b.csv", b), ("c.csv", c)], expected)
 }
 
 test "a headliner's cancellation leaves another's show, though they share a support act"
@@ -424,7 +411,7 @@ test "a headliner's cancellation leaves another's show, though they share a supp
     show,night,time,city,venue,title,genre,price,feeds
     2,2027-03-05,22:00,Austin,Mohawk,Iron Owls w/ Luna Vega,unknown,,venue
     """
-  expect_rows("shows", [("venue.csv", venue), ("promoter.csv", promoter)], expected)
+  expect_output("--format shows", [("venue.csv", venue), ("promoter.csv", promoter)], expected)
 }
 
 test "a headliner's new date leaves another's show, though they share a support act"
@@ -444,7 +431,7 @@ test "a headliner's new date leaves another's show, though they share a support 
     1,2027-03-05,22:00,Austin,Mohawk,Iron Owls w/ Luna Vega,unknown,,venue
     2,2027-04-02,18:00,Austin,Mohawk,Muse w/ Luna Vega,unknown,,promoter / venue
     """
-  expect_rows("shows", [("venue.csv", venue), ("promoter.csv", promoter)], expected)
+  expect_output("--format shows", [("venue.csv", venue), ("promoter.csv", promoter)], expected)
 }
 
 test "two sets stay two when one moves to the other's old time" with scenarios {
@@ -471,7 +458,11 @@ test "two sets stay two when one moves to the other's old time" with scenarios {
     2,2027-03-05,23:00,Austin,Elephant Room,Ana Ruiz,unknown,,band / seller / venue
     3,2027-05-07,20:00,Austin,Mohawk,Muse,unknown,,venue
     """
-  expect_rows("shows", [("venue.csv", venue), ("band.csv", band), ("seller.csv", seller)], expected)
+  expect_output(
+    "--format shows",
+    [("venue.csv", venue), ("band.csv", band), ("seller.csv", seller)],
+    expected,
+  )
 }
 
 // The feeds of an editor's round, in which four shows count twice.
@@ -508,7 +499,7 @@ test "shows that differ in just their venue, act or city are listed as doubles" 
     2027-03-09,act,9,Austin,Elephant Room,Ana Ruiz,10,Austin,Elephant Room,Paper Lanterns
     """
   expect_output(
-    "--format doubles venue.csv seller.csv bands.csv",
+    "--format doubles",
     [("venue.csv", round_venue), ("seller.csv", round_seller), ("bands.csv", round_bands)],
     expected,
   )
@@ -516,17 +507,10 @@ test "shows that differ in just their venue, act or city are listed as doubles" 
 
 test "the doubles' header is printed even if the period has no pair" with scenarios {
   expect_output(
-    "--format doubles --to 2027-03-04 venue.csv",
+    "--format doubles --to 2027-03-04",
     [("venue.csv", round_venue)],
     "night,differs,show,city,venue,title,other_show,other_city,other_venue,other_title",
   )
-}
-
-fn expect_refusal(format: Str, fixes: Str, message: Str) {
-  with_tool(() => {
-    write_file("fixes.csv", fixes)
-    expect run_command("--corrections fixes.csv --format {format} band.csv") == refusal(message)
-  })
 }
 
 test "a circle of corrections stops the run, though it matches nothing" with scenarios {
@@ -586,11 +570,7 @@ test "venues and cities are corrected by their whole names, along chains" with s
     a,9,counted,8,2027-03-08,20:00,Los Angeles,Palladium,Muse
     a,10,counted,9,2027-03-09,20:00,Hollywood,Hard Rock,Muse
     """
-  expect_output(
-    "--corrections fixes.csv --format listings a.csv",
-    [("a.csv", a), ("fixes.csv", fixes)],
-    expected,
-  )
+  expect_output("--format listings", [("a.csv", a), ("fixes.csv", fixes)], expected)
 }
 
 test "two corrections of one act stop the run" with scenarios {
@@ -617,7 +597,7 @@ test "once they're corrected, the four doubles count once each" with scenarios {
     6,2027-03-09,20:30,Austin,Elephant Room,Paper Lanterns,unknown,USD 10.00,venue
     """
   expect_output(
-    "--corrections fixes.csv --format shows venue.csv seller.csv bands.csv",
+    "--format shows",
     [
       ("venue.csv", round_venue),
       ("seller.csv", round_seller),
@@ -653,7 +633,7 @@ test "doubles go by the corrected shows that are counted in the period" with sce
     2027-03-07,act,9,Austin,The Elephant Room,Paper Lanterns,11,Austin,Elephant Room,Ana Ruiz
     """
   expect_output(
-    "--corrections fixes.csv --format doubles --from 2027-03-05 a.csv b.csv",
+    "--format doubles --from 2027-03-05",
     [("a.csv", a), ("b.csv", b), ("fixes.csv", round_fixes)],
     expected,
   )
@@ -698,7 +678,7 @@ test "corrections reach notices, but make no extra a show and join no two sets" 
     venue,6,counted,4,2027-03-08,20:15,Austin,Moody Theater,Ana Ruiz
     """
   expect_output(
-    "--corrections fixes.csv --format listings venue.csv seller.csv",
+    "--format listings",
     [("venue.csv", venue), ("seller.csv", seller), ("fixes.csv", fixes)],
     expected,
   )
@@ -744,11 +724,7 @@ test "acts are corrected in titles, in the support column and in opener rows" wi
     b,6,counted,5,2027-03-05,20:00,Austin,Mohawk,Yasiin Bey
     b,7,counted,7,2027-03-06,20:00,Austin,Parish,Yasiin Bey
     """
-  expect_output(
-    "--corrections fixes.csv --format listings a.csv b.csv",
-    [("a.csv", a), ("b.csv", b), ("fixes.csv", fixes)],
-    expected,
-  )
+  expect_output("--format listings", [("a.csv", a), ("b.csv", b), ("fixes.csv", fixes)], expected)
 }
 
 const round = embed "../example/round/"
@@ -761,7 +737,7 @@ fn block_in_readme(start: Str) -> Text {
 }
 
 test "the editor's round goes as README.md says" with scenarios {
-  scenarios.run(main, autostart: false, files: round, () => {
+  with_files(round, () => {
     expect run_command("--format doubles seller.csv venue.csv").stdout == block_in_readme("night,")
     write_file("fixes.csv", block_in_readme("kind,"))
     expect run_command("seller.csv venue.csv").stdout.contains("8 shows in 3 cities")
@@ -792,7 +768,7 @@ test "a row with a night corrects that night alone" with scenarios {
     3,2027-03-06,20:00,Austin,Mohawk,Iron Owls,unknown,USD 25.00,seller
     """
   expect_output(
-    "--corrections fixes.csv --format shows seller.csv promoter.csv",
+    "--format shows",
     [("seller.csv", seller), ("promoter.csv", promoter), ("fixes.csv", fixes)],
     expected,
   )
@@ -818,7 +794,7 @@ test "a row with a night leaves another night's double" with scenarios {
     2027-03-06,venue,2,Austin,Emo's,Iron Owls,3,Austin,Mohawk,Iron Owls
     """
   expect_output(
-    "--corrections fixes.csv --format doubles seller.csv promoter.csv",
+    "--format doubles",
     [("seller.csv", seller), ("promoter.csv", promoter), ("fixes.csv", fixes)],
     expected,
   )
@@ -849,7 +825,7 @@ test "a row's night runs past midnight, and covers parking" with scenarios {
     seller,5,counted,3,2027-03-05,20:00,Buffalo,Mohawk,Iron Owls
     """
   expect_output(
-    "--corrections fixes.csv --format listings seller.csv promoter.csv",
+    "--format listings",
     [("seller.csv", seller), ("promoter.csv", promoter), ("fixes.csv", fixes)],
     expected,
   )
@@ -876,11 +852,7 @@ test "a row with a night wins, and among those the city decides" with scenarios 
     3,2027-03-06,20:00,Austin,Moody Theater,Glass Harbor,unknown,,seller
     4,2027-03-06,20:00,Dallas,Annex,Ana Ruiz,unknown,,seller
     """
-  expect_output(
-    "--corrections fixes.csv --format shows seller.csv",
-    [("seller.csv", seller), ("fixes.csv", fixes)],
-    expected,
-  )
+  expect_output("--format shows", [("seller.csv", seller), ("fixes.csv", fixes)], expected)
 }
 
 test "each step of a chain takes the row that wins on that night" with scenarios {
@@ -909,7 +881,7 @@ test "each step of a chain takes the row that wins on that night" with scenarios
     3,2027-03-07,20:00,Austin,Antone's,Glass Harbor,unknown,,seller
     """
   expect_output(
-    "--corrections fixes.csv --format shows seller.csv promoter.csv",
+    "--format shows",
     [("seller.csv", seller), ("promoter.csv", promoter), ("fixes.csv", fixes)],
     expected,
   )
@@ -944,11 +916,7 @@ test "a postponed show counts once, and its old night's row renames no listing" 
     a,3,parking,,2027-03-05,20:00,Austin,Emo's,Muse Parking
     a,4,counted,1,2027-04-02,20:00,Austin,Emo's,Muse
     """
-  expect_output(
-    "--corrections fixes.csv --format listings a.csv",
-    [("a.csv", a), ("fixes.csv", fixes)],
-    expected,
-  )
+  expect_output("--format listings", [("a.csv", a), ("fixes.csv", fixes)], expected)
 }
 
 test "README.md's row with a night joins that night's double" with scenarios {
@@ -964,7 +932,7 @@ test "README.md's row with a night joins that night's double" with scenarios {
     2,2027-03-06,,Austin,Mohawk,Muse,unknown,,a
     """
   expect_output(
-    "--corrections fixes.csv --format shows a.csv",
+    "--format shows",
     [("a.csv", feed), ("fixes.csv", block_in_readme("kind,name,for,city,night"))],
     expected,
   )
@@ -992,11 +960,7 @@ test "the show and the doors may follow their times" with scenarios {
     3,2027-03-07,21:00,Austin,Mohawk,Ana Ruiz,unknown,,club / seller
     4,2027-03-08,21:00,Austin,Mohawk,Glass Harbor,unknown,,club / seller
     """
-  expect_output(
-    "--format shows club.csv seller.csv",
-    [("club.csv", club), ("seller.csv", seller)],
-    expected,
-  )
+  expect_output("--format shows", [("club.csv", club), ("seller.csv", seller)], expected)
 }
 
 test "a British city isn't its American or Canadian namesake, whatever their venues"
@@ -1021,7 +985,7 @@ test "a British city isn't its American or Canadian namesake, whatever their ven
     4,2027-03-08,20:00,Toronto,Massey Hall,Iron Owls,unknown,,a / b
     5,2027-03-09,20:00,"Manchester, NH",Palace Theatre,Glass Harbor,unknown,,b
     """
-  expect_output("--format shows a.csv b.csv", [("a.csv", a), ("b.csv", b)], expected)
+  expect_output("--format shows", [("a.csv", a), ("b.csv", b)], expected)
 }
 
 test "a show that's canceled in New Hampshire goes ahead in England" with scenarios {
@@ -1038,7 +1002,7 @@ test "a show that's canceled in New Hampshire goes ahead in England" with scenar
     a,2,counted,2,2027-03-05,20:00,"Manchester, UK",Palace Theatre,Swan Lake
     b,2,canceled,1,2027-03-05,20:00,"Manchester, NH",Palace Theatre,Swan Lake
     """
-  expect_output("--format listings a.csv b.csv", [("a.csv", a), ("b.csv", b)], expected)
+  expect_output("--format listings", [("a.csv", a), ("b.csv", b)], expected)
 }
 
 test "a festival is called off, whatever its notice adds" with scenarios {
@@ -1062,11 +1026,7 @@ test "a festival is called off, whatever its notice adds" with scenarios {
     show,night,time,city,venue,title,genre,price,feeds
     1,2027-03-04,,Austin,Zilker Park,Austin Blues Festival,unknown,,park
     """
-  expect_output(
-    "--format shows park.csv seller.csv",
-    [("park.csv", park), ("seller.csv", seller)],
-    expected,
-  )
+  expect_output("--format shows", [("park.csv", park), ("seller.csv", seller)], expected)
 }
 
 test "a festival that's postponed for a reason counts once" with scenarios {
@@ -1083,11 +1043,7 @@ test "a festival that's postponed for a reason counts once" with scenarios {
     park,2,counted,1,2027-04-02,,Austin,Zilker Park,Austin Blues Festival
     seller,2,counted,1,2027-04-02,,Austin,Zilker Park,Austin Blues Festival (postponed due to weather) (new date April 2)
     """
-  expect_output(
-    "--format listings park.csv seller.csv",
-    [("park.csv", park), ("seller.csv", seller)],
-    expected,
-  )
+  expect_output("--format listings", [("park.csv", park), ("seller.csv", seller)], expected)
 }
 
 test "a festival doesn't give way to a concert across town" with scenarios {
@@ -1111,7 +1067,7 @@ test "a festival doesn't give way to a concert across town" with scenarios {
     4,2027-07-10,20:00,Chicago,The Chicago Theatre,Iron Owls,unknown,,b
     5,2027-07-11,20:00,Austin,Zilker Park Main Stage,Ana Ruiz,unknown,,b
     """
-  expect_output("--format shows a.csv b.csv", [("a.csv", a), ("b.csv", b)], expected)
+  expect_output("--format shows", [("a.csv", a), ("b.csv", b)], expected)
 }
 
 test "one act's cancellation leaves the other sets under its festival's name" with scenarios {
@@ -1127,7 +1083,7 @@ test "one act's cancellation leaves the other sets under its festival's name" wi
     park,3,canceled,2,2027-07-30,19:00,Chicago,Grant Park,Lollapalooza: Iron Owls
     park,4,counted,3,2027-07-30,20:00,Chicago,Grant Park,Lollapalooza: Muse
     """
-  expect_output("--format listings park.csv", [("park.csv", park)], expected)
+  expect_output("--format listings", [("park.csv", park)], expected)
 }
 
 test "another feed's listing or notice goes with the set of the act that it names" with scenarios {
@@ -1154,11 +1110,7 @@ test "another feed's listing or notice goes with the set of the act that it name
     seller,3,counted,2,2027-07-30,19:30,Chicago,Grant Park,Muse
     seller,4,counted,4,2027-08-02,20:00,Chicago,Metro,Glass Harbor: Unplugged
     """
-  expect_output(
-    "--format listings park.csv seller.csv",
-    [("park.csv", park), ("seller.csv", seller)],
-    expected,
-  )
+  expect_output("--format listings", [("park.csv", park), ("seller.csv", seller)], expected)
 }
 
 test "a notice finds its set by an act's and a night's corrections" with scenarios {
@@ -1178,7 +1130,7 @@ test "a notice finds its set by an act's and a night's corrections" with scenari
     2,2027-04-02,20:00,Austin,Emo's,Lolla: 21 Pilots,unknown,,park / seller
     """
   expect_output(
-    "--corrections fixes.csv --format shows park.csv seller.csv",
+    "--format shows",
     [("park.csv", park), ("seller.csv", seller), ("fixes.csv", fixes)],
     expected,
   )
