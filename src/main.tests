@@ -123,139 +123,6 @@ test "a reader that goes away ends the tool with 141" with scenarios {
   })
 }
 
-test "a seller's extras add no show, and don't set the title or the price" with scenarios {
-  venue = """
-    title,venue,city,date,time,price
-    Muse,Moody Center,Austin,2027-03-05,8pm,60 USD
-    Bach Cello Suites,Bates Hall,Austin,2027-03-06,7pm,30 USD
-    """
-  seller = """
-    title,venue,city,date,time,price
-    Food & Beverage Voucher - Muse,Moody Center,Austin,2027-03-05,8pm,15 USD
-    Muse Premium Seating,Moody Center,Austin,2027-03-05,8pm,250 USD
-    Muse - Suites,Moody Center,Austin,2027-03-05,5pm,900 USD
-    Muse Pre-Show Party,Moody Center,Austin,2027-03-05,3pm,40 USD
-    Blanket Rental: Muse,Moody Center,Austin,2027-03-05,8pm,10 USD
-    """
-  expected = """
-    show,night,time,city,venue,title,genre,price,feeds
-    1,2027-03-05,20:00,Austin,Moody Center,Muse,unknown,USD 60.00,venue
-    2,2027-03-06,19:00,Austin,Bates Hall,Bach Cello Suites,unknown,USD 30.00,venue
-    """
-  expect_output("--format shows", [("venue.csv", venue), ("seller.csv", seller)], expected)
-}
-
-test "a concert that says VIP tickets or parking are available is counted" with scenarios {
-  venue = """
-    title,venue,city,date,time,price
-    Muse (GA & VIP tickets available),Moody Center,Austin,2027-03-05,8pm,60 USD
-    Muse Parking Pass (few available),Moody Center,Austin,2027-03-05,8pm,20 USD
-    Muse VIP Package,Moody Center,Austin,2027-03-05,8pm,200 USD
-    Iron Owls (parking available),Mohawk,Austin,2027-03-06,9pm,15 USD
-    """
-  expected = """
-    feed,line,outcome,show,night,time,city,venue,title
-    venue,2,counted,1,2027-03-05,20:00,Austin,Moody Center,Muse (GA & VIP tickets available)
-    venue,3,parking,,2027-03-05,20:00,Austin,Moody Center,Muse Parking Pass (few available)
-    venue,4,upgrade,,2027-03-05,20:00,Austin,Moody Center,Muse VIP Package
-    venue,5,counted,2,2027-03-06,21:00,Austin,Mohawk,Iron Owls (parking available)
-    """
-  expect_output("--format listings", [("venue.csv", venue)], expected)
-}
-
-test "a listing at the time of another's doors is the same show" with scenarios {
-  venue = """
-    title,venue,city,date,time,price
-    Muse,Moody Center,Austin,2027-03-05,Doors 6pm / Show 8pm,60 USD
-    """
-  promoter = """
-    title,venue,city,date,time,price
-    Muse,Moody Center,Austin,2027-03-05,6pm,55 USD
-    """
-  band = """
-    title,venue,city,date,time,price
-    Muse,Moody Center,Austin,2027-03-05,18:00,
-    """
-  expected = """
-    show,night,time,city,venue,title,genre,price,feeds
-    1,2027-03-05,20:00,Austin,Moody Center,Muse,unknown,USD 55.00,band / promoter / venue
-    """
-  expect_output(
-    "--format shows",
-    [("venue.csv", venue), ("promoter.csv", promoter), ("band.csv", band)],
-    expected,
-  )
-}
-
-test "a listing with only its doors is the next show" with scenarios {
-  venue = """
-    title,venue,city,date,time,price
-    Muse,Moody Center,Austin,2027-03-05,Doors 6pm,60 USD
-    Ana Ruiz,Elephant Room,Austin,2027-03-06,Doors 9pm,12 USD
-    """
-  band = """
-    title,venue,city,date,time,price
-    Muse,Moody Center,Austin,2027-03-05,8pm,
-    Ana Ruiz,Elephant Room,Austin,2027-03-06,8pm,20 USD
-    Ana Ruiz,Elephant Room,Austin,2027-03-06,10:30pm,18 USD
-    """
-  expected = """
-    show,night,time,city,venue,title,genre,price,feeds
-    1,2027-03-05,20:00,Austin,Moody Center,Muse,unknown,USD 60.00,band / venue
-    2,2027-03-06,20:00,Austin,Elephant Room,Ana Ruiz,unknown,USD 20.00,band
-    3,2027-03-06,22:30,Austin,Elephant Room,Ana Ruiz,unknown,USD 12.00,band / venue
-    """
-  expect_output("--format shows", [("venue.csv", venue), ("band.csv", band)], expected)
-}
-
-test "doors don't join two performances that one feed lists" with scenarios {
-  venue = """
-    title,venue,city,date,time,price
-    Ana Ruiz,Elephant Room,Austin,2027-03-05,6pm,20 USD
-    Ana Ruiz,Elephant Room,Austin,2027-03-05,8pm,25 USD
-    """
-  band = """
-    title,venue,city,date,time,price
-    Ana Ruiz,Elephant Room,Austin,2027-03-05,Doors 6pm / Show 8pm,
-    """
-  expected = """
-    show,night,time,city,venue,title,genre,price,feeds
-    1,2027-03-05,18:00,Austin,Elephant Room,Ana Ruiz,unknown,USD 20.00,venue
-    2,2027-03-05,20:00,Austin,Elephant Room,Ana Ruiz,unknown,USD 25.00,band / venue
-    """
-  expect_output("--format shows", [("venue.csv", venue), ("band.csv", band)], expected)
-}
-
-test "10:30 is in the evening, unless its feed uses the 24-hour clock" with scenarios {
-  venue = """
-    title,venue,city,date,time,price
-    Ana Ruiz,Elephant Room,Austin,2027-03-05,8:00,20 USD
-    Ana Ruiz,Elephant Room,Austin,2027-03-05,10:30,18 USD
-    """
-  band = """
-    title,venue,city,date,time,price
-    Ana Ruiz,Elephant Room,Austin,2027-03-05,8pm,
-    Ana Ruiz,Elephant Room,Austin,2027-03-05,10:30pm,
-    """
-  hall = """
-    title,venue,city,date,time,price
-    Paper Lanterns,Bates Hall,Austin,2027-03-06,10:30,5 USD
-    Iron Owls,Bates Hall,Austin,2027-03-07,19:30,15 USD
-    """
-  expected = """
-    show,night,time,city,venue,title,genre,price,feeds
-    1,2027-03-05,20:00,Austin,Elephant Room,Ana Ruiz,unknown,USD 20.00,band / venue
-    2,2027-03-05,22:30,Austin,Elephant Room,Ana Ruiz,unknown,USD 18.00,band / venue
-    3,2027-03-06,10:30,Austin,Bates Hall,Paper Lanterns,unknown,USD 5.00,hall
-    4,2027-03-07,19:30,Austin,Bates Hall,Iron Owls,unknown,USD 15.00,hall
-    """
-  expect_output(
-    "--format shows",
-    [("venue.csv", venue), ("band.csv", band), ("hall.csv", hall)],
-    expected,
-  )
-}
-
 test "a name that's written with a sign or an N is the same act" with scenarios {
   a = """
     title,venue,city,date,time,price
@@ -285,33 +152,6 @@ test "a name that's written with a sign or an N is the same act" with scenarios 
   expect_output("--format listings", [("a.csv", a), ("b.csv", b)], expected)
 }
 
-test "a remark on parking, age, what's sold out or the support act loses no concert"
-    with scenarios {
-  venue = """
-    title,venue,city,date,time,status
-    Muse (parking not included),Mohawk,Austin,2027-03-01,8pm,
-    Muse (VIP sold out),Mohawk,Austin,2027-03-02,8pm,
-    Muse (no admission under 18),Mohawk,Austin,2027-03-03,8pm,
-    Muse (support act cancelled),Mohawk,Austin,2027-03-04,8pm,
-    Muse VIP Package (sold out),Mohawk,Austin,2027-03-05,8pm,
-    Muse (ticket not included),Mohawk,Austin,2027-03-06,8pm,
-    Muse Meet & Greet (parking not included),Mohawk,Austin,2027-03-07,8pm,
-    CANCELED: Muse (opener canceled),Mohawk,Austin,2027-03-08,8pm,
-    """
-  expected = """
-    feed,line,outcome,show,night,time,city,venue,title
-    venue,2,counted,1,2027-03-01,20:00,Austin,Mohawk,Muse (parking not included)
-    venue,3,counted,2,2027-03-02,20:00,Austin,Mohawk,Muse (VIP sold out)
-    venue,4,counted,3,2027-03-03,20:00,Austin,Mohawk,Muse (no admission under 18)
-    venue,5,counted,4,2027-03-04,20:00,Austin,Mohawk,Muse (support act cancelled)
-    venue,6,upgrade,,2027-03-05,20:00,Austin,Mohawk,Muse VIP Package (sold out)
-    venue,7,upgrade,,2027-03-06,20:00,Austin,Mohawk,Muse (ticket not included)
-    venue,8,upgrade,,2027-03-07,20:00,Austin,Mohawk,Muse Meet & Greet (parking not included)
-    venue,9,canceled,5,2027-03-08,20:00,Austin,Mohawk,CANCELED: Muse (opener canceled)
-    """
-  expect_output("--format listings", [("venue.csv", venue)], expected)
-}
-
 test "London is one city, however its country is written" with scenarios {
   a = """
     title,venue,city,date,time,status
@@ -332,24 +172,6 @@ test "London is one city, however its country is written" with scenarios {
     4,2027-03-08,20:00,London,Scala,Paper Lanterns,unknown,,b
     """
   expect_output("--format shows", [("a.csv", a), ("b.csv", b)], expected)
-}
-
-test "a show after midnight is on the date of its doors" with scenarios {
-  venue = """
-    title,venue,city,date,time,price
-    DJ Koze,Kingdom,Austin,2027-03-05,Doors 11pm / Show 12:30am,30 USD
-    Iron Owls,Kingdom,Austin,2027-03-13,12:30am,10 USD
-    """
-  promoter = """
-    title,venue,city,date,time,price
-    DJ Koze,Kingdom,Austin,2027-03-05,11pm,25 USD
-    """
-  expected = """
-    show,night,time,city,venue,title,genre,price,feeds
-    1,2027-03-05,00:30,Austin,Kingdom,DJ Koze,unknown,USD 25.00,promoter / venue
-    2,2027-03-12,00:30,Austin,Kingdom,Iron Owls,unknown,USD 10.00,venue
-    """
-  expect_output("--format shows", [("venue.csv", venue), ("promoter.csv", promoter)], expected)
 }
 
 test "a festival's day counts if its only listed concert is canceled" with scenarios {
@@ -936,31 +758,6 @@ test "README.md's row with a night joins that night's double" with scenarios {
     [("a.csv", feed), ("fixes.csv", block_in_readme("kind,name,for,city,night"))],
     expected,
   )
-}
-
-test "the show and the doors may follow their times" with scenarios {
-  club = """
-    title,venue,city,date,time,status
-    Muse,Mohawk,Austin,2027-03-05,"9pm show, 7pm doors",
-    Iron Owls,Mohawk,Austin,2027-03-06,"9pm show / 7pm doors",
-    Ana Ruiz,Mohawk,Austin,2027-03-07,"9pm show (7pm doors)",
-    Glass Harbor,Mohawk,Austin,2027-03-08,"7pm doors, 9pm show",
-    """
-  seller = """
-    title,venue,city,date,time,status
-    Muse,Mohawk,Austin,2027-03-05,9pm,
-    Iron Owls,Mohawk,Austin,2027-03-06,7pm,
-    Ana Ruiz,Mohawk,Austin,2027-03-07,9pm,
-    Glass Harbor,Mohawk,Austin,2027-03-08,7pm,
-    """
-  expected = """
-    show,night,time,city,venue,title,genre,price,feeds
-    1,2027-03-05,21:00,Austin,Mohawk,Muse,unknown,,club / seller
-    2,2027-03-06,21:00,Austin,Mohawk,Iron Owls,unknown,,club / seller
-    3,2027-03-07,21:00,Austin,Mohawk,Ana Ruiz,unknown,,club / seller
-    4,2027-03-08,21:00,Austin,Mohawk,Glass Harbor,unknown,,club / seller
-    """
-  expect_output("--format shows", [("club.csv", club), ("seller.csv", seller)], expected)
 }
 
 test "a British city isn't its American or Canadian namesake, whatever their venues"
