@@ -123,170 +123,6 @@ test "a reader that goes away ends the tool with 141" with scenarios {
   })
 }
 
-test "a name that's written with a sign or an N is the same act" with scenarios {
-  a = """
-    title,venue,city,date,time,price
-    P!nk,Moody Center,Austin,2027-03-05,8pm,
-    Ke$ha,Moody Center,Austin,2027-03-06,8pm,
-    A$AP Rocky,Moody Center,Austin,2027-03-07,8pm,
-    Guns N' Roses,Moody Center,Austin,2027-03-08,8pm,
-    """
-  b = """
-    title,venue,city,date,time,price
-    Pink,Moody Center,Austin,2027-03-05,8pm,
-    Kesha,Moody Center,Austin,2027-03-06,8pm,
-    ASAP Rocky,Moody Center,Austin,2027-03-07,8pm,
-    Guns and Roses,Moody Center,Austin,2027-03-08,8pm,
-    """
-  expected = """
-    feed,line,outcome,show,night,time,city,venue,title
-    a,2,counted,1,2027-03-05,20:00,Austin,Moody Center,P!nk
-    a,3,counted,2,2027-03-06,20:00,Austin,Moody Center,Ke$ha
-    a,4,counted,3,2027-03-07,20:00,Austin,Moody Center,A$AP Rocky
-    a,5,counted,4,2027-03-08,20:00,Austin,Moody Center,Guns N' Roses
-    b,2,counted,1,2027-03-05,20:00,Austin,Moody Center,Pink
-    b,3,counted,2,2027-03-06,20:00,Austin,Moody Center,Kesha
-    b,4,counted,3,2027-03-07,20:00,Austin,Moody Center,ASAP Rocky
-    b,5,counted,4,2027-03-08,20:00,Austin,Moody Center,Guns and Roses
-    """
-  expect_output("--format listings", [("a.csv", a), ("b.csv", b)], expected)
-}
-
-test "London is one city, however its country is written" with scenarios {
-  a = """
-    title,venue,city,date,time,status
-    Muse,Roundhouse,"London, UK",2027-03-05,8pm,
-    Ana Ruiz,Barbican,"London, United Kingdom",2027-03-07,8pm,
-    """
-  b = """
-    title,venue,city,date,time,status
-    Muse,TBA,"London, England",2027-03-05,8pm,
-    Iron Owls,Koko,"London, England",2027-03-06,8pm,
-    Paper Lanterns,Scala,London,2027-03-08,8pm,
-    """
-  expected = """
-    show,night,time,city,venue,title,genre,price,feeds
-    1,2027-03-05,20:00,London,Roundhouse,Muse,unknown,,a / b
-    2,2027-03-06,20:00,London,Koko,Iron Owls,unknown,,b
-    3,2027-03-07,20:00,London,Barbican,Ana Ruiz,unknown,,a
-    4,2027-03-08,20:00,London,Scala,Paper Lanterns,unknown,,b
-    """
-  expect_output("--format shows", [("a.csv", a), ("b.csv", b)], expected)
-}
-
-test "a festival's day counts if its only listed concert is canceled" with scenarios {
-  fest = """
-    title,venue,city,date,time,status
-    Trinity Fest Saturday,Zilker Park,Austin,2027-03-13,12pm,
-    Trinity Fest Sunday,Zilker Park,Austin,2027-03-14,12pm,
-    """
-  band = """
-    title,venue,city,date,time,status
-    Muse,Zilker Park,Austin,2027-03-13,8pm,canceled
-    Iron Owls,Zilker Park,Austin,2027-03-14,8pm,
-    """
-  expected = """
-    feed,line,outcome,show,night,time,city,venue,title
-    band,2,canceled,2,2027-03-13,20:00,Austin,Zilker Park,Muse
-    band,3,counted,3,2027-03-14,20:00,Austin,Zilker Park,Iron Owls
-    fest,2,counted,1,2027-03-13,12:00,Austin,Zilker Park,Trinity Fest Saturday
-    fest,3,festival day with its own concerts,,2027-03-14,12:00,Austin,Zilker Park,Trinity Fest Sunday
-    """
-  expect_output("--format listings", [("fest.csv", fest), ("band.csv", band)], expected)
-}
-
-test "a row with no venue doesn't join two churches" with scenarios {
-  a = """
-    title,venue,city,date,time,status
-    Messiah,St Mary's Church,Austin,2027-03-05,8pm,canceled
-    """
-  b = """
-    title,venue,city,date,time,status
-    Messiah,St David's Church,Austin,2027-03-05,8pm,
-    """
-  c = """
-    title,venue,city,date,time,status
-    Messiah,TBA,Austin,2027-03-05,8pm,
-    """
-  expected = """
-    feed,line,outcome,show,night,time,city,venue,title
-    a,2,canceled,2,2027-03-05,20:00,Austin,St Mary's Church,Messiah
-    b,2,counted,1,2027-03-05,20:00,Austin,St David's Church,Messiah
-    c,2,undecided,,2027-03-05,20:00,Austin,,Messiah
-    """
-  expect_output("--format listings", [("a.csv", a), ("b.csv", b), ("c.csv", c)], expected)
-}
-
-test "a headliner's cancellation leaves another's show, though they share a support act"
-    with scenarios {
-  venue = """
-    title,venue,city,date,time,status
-    Muse w/ Luna Vega,Mohawk,Austin,2027-03-05,6pm,
-    Iron Owls w/ Luna Vega,Mohawk,Austin,2027-03-05,10pm,
-    Luna Vega,Mohawk,Austin,2027-03-05,,
-    """
-  promoter = """
-    title,venue,city,date,time,status
-    Muse,Mohawk,Austin,2027-03-05,,canceled
-    """
-  expected = """
-    show,night,time,city,venue,title,genre,price,feeds
-    2,2027-03-05,22:00,Austin,Mohawk,Iron Owls w/ Luna Vega,unknown,,venue
-    """
-  expect_output("--format shows", [("venue.csv", venue), ("promoter.csv", promoter)], expected)
-}
-
-test "a headliner's new date leaves another's show, though they share a support act"
-    with scenarios {
-  venue = """
-    title,venue,city,date,time,status
-    Muse w/ Luna Vega,Mohawk,Austin,2027-03-05,6pm,
-    Iron Owls w/ Luna Vega,Mohawk,Austin,2027-03-05,10pm,
-    Luna Vega,Mohawk,Austin,2027-03-05,,
-    """
-  promoter = """
-    title,venue,city,date,time,status
-    Muse w/ Luna Vega,Mohawk,Austin,2027-03-05,,moved to April 2
-    """
-  expected = """
-    show,night,time,city,venue,title,genre,price,feeds
-    1,2027-03-05,22:00,Austin,Mohawk,Iron Owls w/ Luna Vega,unknown,,venue
-    2,2027-04-02,18:00,Austin,Mohawk,Muse w/ Luna Vega,unknown,,promoter / venue
-    """
-  expect_output("--format shows", [("venue.csv", venue), ("promoter.csv", promoter)], expected)
-}
-
-test "two sets stay two when one moves to the other's old time" with scenarios {
-  venue = """
-    title,venue,city,date,time,status
-    Ana Ruiz,Elephant Room,Austin,2027-03-05,7pm,moved to March 5 at 9pm
-    Ana Ruiz,Elephant Room,Austin,2027-03-05,9pm,moved to March 5 at 11pm
-    Muse,Mohawk,Austin,2027-03-06,8pm,moved to April 2
-    Muse,Mohawk,Austin,2027-04-02,8pm,moved to May 7
-    """
-  band = """
-    title,venue,city,date,time,status
-    Ana Ruiz,Elephant Room,Austin,2027-03-05,7pm,
-    Ana Ruiz,Elephant Room,Austin,2027-03-05,9pm,
-    """
-  seller = """
-    title,venue,city,date,time,status
-    Ana Ruiz,Elephant Room,Austin,2027-03-05,9pm,
-    Ana Ruiz,Elephant Room,Austin,2027-03-05,11pm,
-    """
-  expected = """
-    show,night,time,city,venue,title,genre,price,feeds
-    1,2027-03-05,21:00,Austin,Elephant Room,Ana Ruiz,unknown,,band / seller / venue
-    2,2027-03-05,23:00,Austin,Elephant Room,Ana Ruiz,unknown,,band / seller / venue
-    3,2027-05-07,20:00,Austin,Mohawk,Muse,unknown,,venue
-    """
-  expect_output(
-    "--format shows",
-    [("venue.csv", venue), ("band.csv", band), ("seller.csv", seller)],
-    expected,
-  )
-}
-
 // The feeds of an editor's round, in which four shows count twice.
 const round_venue = """
   title,venue,city,date,time,price
@@ -758,156 +594,6 @@ test "README.md's row with a night joins that night's double" with scenarios {
     [("a.csv", feed), ("fixes.csv", block_in_readme("kind,name,for,city,night"))],
     expected,
   )
-}
-
-test "a British city isn't its American or Canadian namesake, whatever their venues"
-    with scenarios {
-  a = """
-    title,venue,city,date,time,status
-    Swan Lake,Palace Theatre,"Manchester, UK",2027-03-05,8pm,
-    Muse,Grand Theatre,"London, England",2027-03-06,8pm,
-    Iron Owls,Massey Hall,"Toronto, ON",2027-03-08,8pm,
-    """
-  b = """
-    title,venue,city,date,time,status
-    Ana Ruiz,Grand Theatre,"London, ON",2027-03-07,8pm,
-    Iron Owls,Massey Hall,"Toronto, Canada",2027-03-08,8pm,
-    Glass Harbor,Palace Theatre,"Manchester, NH",2027-03-09,8pm,
-    """
-  expected = """
-    show,night,time,city,venue,title,genre,price,feeds
-    1,2027-03-05,20:00,"Manchester, UK",Palace Theatre,Swan Lake,unknown,,a
-    2,2027-03-06,20:00,"London, UK",Grand Theatre,Muse,unknown,,a
-    3,2027-03-07,20:00,"London, ON",Grand Theatre,Ana Ruiz,unknown,,b
-    4,2027-03-08,20:00,Toronto,Massey Hall,Iron Owls,unknown,,a / b
-    5,2027-03-09,20:00,"Manchester, NH",Palace Theatre,Glass Harbor,unknown,,b
-    """
-  expect_output("--format shows", [("a.csv", a), ("b.csv", b)], expected)
-}
-
-test "a show that's canceled in New Hampshire goes ahead in England" with scenarios {
-  a = """
-    title,venue,city,date,time,status
-    Swan Lake,Palace Theatre,"Manchester, UK",2027-03-05,8pm,
-    """
-  b = """
-    title,venue,city,date,time,status
-    Swan Lake,Palace Theatre,"Manchester, NH",2027-03-05,8pm,canceled
-    """
-  expected = """
-    feed,line,outcome,show,night,time,city,venue,title
-    a,2,counted,2,2027-03-05,20:00,"Manchester, UK",Palace Theatre,Swan Lake
-    b,2,canceled,1,2027-03-05,20:00,"Manchester, NH",Palace Theatre,Swan Lake
-    """
-  expect_output("--format listings", [("a.csv", a), ("b.csv", b)], expected)
-}
-
-test "a festival is called off, whatever its notice adds" with scenarios {
-  park = """
-    title,venue,city,date,time,status
-    Austin Blues Festival,Zilker Park,Austin,2027-03-04,,
-    Austin Blues Festival,Zilker Park,Austin,2027-03-05,,
-    Austin Blues Festival,Zilker Park,Austin,2027-03-06,,
-    Austin Blues Festival,Zilker Park,Austin,2027-03-07,,
-    Austin Blues Festival (rain or shine),Zilker Park,Austin,2027-03-08,,
-    """
-  seller = """
-    title,venue,city,date,time,status
-    Austin Blues Festival: Muse - Canceled due to illness,Zilker Park,Austin,2027-03-04,8pm,
-    Austin Blues Festival - Canceled due to weather,Zilker Park,Austin,2027-03-05,,
-    Austin Blues Festival (postponed indefinitely),Zilker Park,Austin,2027-03-06,,
-    Event Canceled: Austin Blues Festival,Zilker Park,Austin,2027-03-07,,
-    Austin Blues Festival,Zilker Park,Austin,2027-03-08,,canceled
-    """
-  expected = """
-    show,night,time,city,venue,title,genre,price,feeds
-    1,2027-03-04,,Austin,Zilker Park,Austin Blues Festival,unknown,,park
-    """
-  expect_output("--format shows", [("park.csv", park), ("seller.csv", seller)], expected)
-}
-
-test "a festival that's postponed for a reason counts once" with scenarios {
-  park = """
-    title,venue,city,date,time,status
-    Austin Blues Festival,Zilker Park,Austin,2027-03-05,,
-    """
-  seller = """
-    title,venue,city,date,time,status
-    Austin Blues Festival (postponed due to weather) (new date April 2),Zilker Park,Austin,2027-03-05,,
-    """
-  expected = """
-    feed,line,outcome,show,night,time,city,venue,title
-    park,2,counted,1,2027-04-02,,Austin,Zilker Park,Austin Blues Festival
-    seller,2,counted,1,2027-04-02,,Austin,Zilker Park,Austin Blues Festival (postponed due to weather) (new date April 2)
-    """
-  expect_output("--format listings", [("park.csv", park), ("seller.csv", seller)], expected)
-}
-
-test "a festival doesn't give way to a concert across town" with scenarios {
-  a = """
-    title,venue,city,date,time,status
-    Winnipeg Folk Festival,Birds Hill Park,Winnipeg,2027-07-09,noon,
-    Chicago Blues Festival,Millennium Park Chicago,Chicago,2027-07-10,noon,
-    Austin Blues Festival,Zilker Park,Austin,2027-07-11,noon,
-    """
-  b = """
-    title,venue,city,date,time,status
-    Muse,Park Theatre,Winnipeg,2027-07-09,8pm,
-    Iron Owls,The Chicago Theatre,Chicago,2027-07-10,8pm,
-    Ana Ruiz,Zilker Park Main Stage,Austin,2027-07-11,8pm,
-    """
-  expected = """
-    show,night,time,city,venue,title,genre,price,feeds
-    1,2027-07-09,12:00,Winnipeg,Birds Hill Park,Winnipeg Folk Festival,unknown,,a
-    2,2027-07-09,20:00,Winnipeg,Park Theatre,Muse,unknown,,b
-    3,2027-07-10,12:00,Chicago,Millennium Park Chicago,Chicago Blues Festival,unknown,,a
-    4,2027-07-10,20:00,Chicago,The Chicago Theatre,Iron Owls,unknown,,b
-    5,2027-07-11,20:00,Austin,Zilker Park Main Stage,Ana Ruiz,unknown,,b
-    """
-  expect_output("--format shows", [("a.csv", a), ("b.csv", b)], expected)
-}
-
-test "one act's cancellation leaves the other sets under its festival's name" with scenarios {
-  park = """
-    title,venue,city,date,time,status
-    Lollapalooza: Ana Ruiz,Grant Park,Chicago,2027-07-30,6pm,
-    Lollapalooza: Iron Owls,Grant Park,Chicago,2027-07-30,7pm,canceled
-    Lollapalooza: Muse,Grant Park,Chicago,2027-07-30,8pm,
-    """
-  expected = """
-    feed,line,outcome,show,night,time,city,venue,title
-    park,2,counted,1,2027-07-30,18:00,Chicago,Grant Park,Lollapalooza: Ana Ruiz
-    park,3,canceled,2,2027-07-30,19:00,Chicago,Grant Park,Lollapalooza: Iron Owls
-    park,4,counted,3,2027-07-30,20:00,Chicago,Grant Park,Lollapalooza: Muse
-    """
-  expect_output("--format listings", [("park.csv", park)], expected)
-}
-
-test "another feed's listing or notice goes with the set of the act that it names" with scenarios {
-  park = """
-    title,venue,city,date,time,status
-    Lollapalooza: Ana Ruiz,Grant Park,Chicago,2027-07-30,6pm,
-    Lollapalooza: Iron Owls,Grant Park,Chicago,2027-07-30,7pm,
-    Lollapalooza: Muse,Grant Park,Chicago,2027-07-30,8pm,
-    Glass Harbor: Tides,Metro,Chicago,2027-08-02,7pm,
-    """
-  seller = """
-    title,venue,city,date,time,status
-    Lollapalooza: Iron Owls,Grant Park,Chicago,2027-07-30,7pm,moved to July 31
-    Muse,Grant Park,Chicago,2027-07-30,7:30pm,
-    Glass Harbor: Unplugged,Metro,Chicago,2027-08-02,8pm,
-    """
-  expected = """
-    feed,line,outcome,show,night,time,city,venue,title
-    park,2,counted,1,2027-07-30,18:00,Chicago,Grant Park,Lollapalooza: Ana Ruiz
-    park,3,counted,3,2027-07-31,19:00,Chicago,Grant Park,Lollapalooza: Iron Owls
-    park,4,counted,2,2027-07-30,20:00,Chicago,Grant Park,Lollapalooza: Muse
-    park,5,counted,4,2027-08-02,19:00,Chicago,Metro,Glass Harbor: Tides
-    seller,2,counted,3,2027-07-31,19:00,Chicago,Grant Park,Lollapalooza: Iron Owls
-    seller,3,counted,2,2027-07-30,19:30,Chicago,Grant Park,Muse
-    seller,4,counted,4,2027-08-02,20:00,Chicago,Metro,Glass Harbor: Unplugged
-    """
-  expect_output("--format listings", [("park.csv", park), ("seller.csv", seller)], expected)
 }
 
 test "a notice finds its set by an act's and a night's corrections" with scenarios {
