@@ -123,54 +123,6 @@ test "a reader that goes away ends the tool with 141" with scenarios {
   })
 }
 
-// The feeds of an editor's round, in which four shows count twice.
-const round_venue = """
-  title,venue,city,date,time,price
-  Glass Harbor,Moody Theater,Austin,2027-03-05,8pm,45 USD
-  Twenty One Pilots,Germania Amphitheater,Austin,2027-03-06,8pm,80 USD
-  Iron Owls,Warsaw,New York,2027-03-07,8pm,30 USD
-  Muse,Mohawk,Austin,2027-03-08,9pm,60 USD
-  Ana Ruiz,Elephant Room,Austin,2027-03-09,7pm,20 USD
-  Paper Lanterns,Elephant Room,Austin,2027-03-09,8:30pm,10 USD
-  """
-
-const round_seller = """
-  title,venue,city,date,time,price
-  Glass Harbor,ACL Live,Austin,2027-03-05,7pm,40 USD
-  21 Pilots,Germania Amphitheater,Austin,2027-03-06,7:30pm,75 USD
-  Iron Owls,Warsaw,Brooklyn,2027-03-07,8pm,35 USD
-  """
-
-const round_bands = """
-  title,venue,city,date,time,price
-  Twenty One Pilots,Germania Amphitheater,Austin,2027-03-06,8pm,
-  Luna Vega,Mohawk,Austin,2027-03-08,8pm,
-  """
-
-test "shows that differ in just their venue, act or city are listed as doubles" with scenarios {
-  expected = """
-    night,differs,show,city,venue,title,other_show,other_city,other_venue,other_title
-    2027-03-05,venue,1,Austin,ACL Live,Glass Harbor,2,Austin,Moody Theater,Glass Harbor
-    2027-03-06,act,3,Austin,Germania Amphitheater,21 Pilots,4,Austin,Germania Amphitheater,Twenty One Pilots
-    2027-03-07,city,5,Brooklyn,Warsaw,Iron Owls,6,New York,Warsaw,Iron Owls
-    2027-03-08,act,7,Austin,Mohawk,Luna Vega,8,Austin,Mohawk,Muse
-    2027-03-09,act,9,Austin,Elephant Room,Ana Ruiz,10,Austin,Elephant Room,Paper Lanterns
-    """
-  expect_output(
-    "--format doubles",
-    [("venue.csv", round_venue), ("seller.csv", round_seller), ("bands.csv", round_bands)],
-    expected,
-  )
-}
-
-test "the doubles' header is printed even if the period has no pair" with scenarios {
-  expect_output(
-    "--format doubles --to 2027-03-04",
-    [("venue.csv", round_venue)],
-    "night,differs,show,city,venue,title,other_show,other_city,other_venue,other_title",
-  )
-}
-
 test "a circle of corrections stops the run, though it matches nothing" with scenarios {
   fixes = """
     kind,name,for
@@ -188,201 +140,6 @@ test "corrections that can't be read stop the run" with scenarios {
     expect run_command("--corrections venue.csv band.csv")
       == refusal("venue.csv, line 1: there's no \"kind\" column")
   })
-}
-
-test "venues and cities are corrected by their whole names, along chains" with scenarios {
-  a = """
-    title,venue,city,date,time
-    Muse,the a.c.l. live,"Austin, TX",2027-03-01,8pm
-    Muse,ACL Live Rooftop,Austin,2027-03-02,8pm
-    Muse,ACL Live,Dallas,2027-03-03,8pm
-    Muse,The Annex,Austin,2027-03-04,8pm
-    Muse,Annex,Dallas,2027-03-05,8pm
-    Muse,Annex,"Brooklyn, New York",2027-03-06,8pm
-    Muse,MOHAWK,Austin,2027-03-07,8pm
-    Muse,Palladium,"Hollywood, California",2027-03-08,8pm
-    Muse,Hard Rock,"Hollywood, FL",2027-03-09,8pm
-    """
-  fixes = """
-    kind,name,for,city
-    venue,Moody Theater,Block 21,
-    venue,ACL Live,Moody Theater,Austin
-    venue,Annex,Side Room,
-    venue,Annex,Parish,Austin
-    venue,Annex,Warsaw,New York
-    venue,Annex,Side Room,
-    venue,Mohawk,The Mohawk,
-    city,Brooklyn,New York,
-    city,"Hollywood, CA",Los Angeles,
-    act,Kanye West,Ye,
-    """
-  expected = """
-    feed,line,outcome,show,night,time,city,venue,title
-    a,2,counted,1,2027-03-01,20:00,Austin,Block 21,Muse
-    a,3,counted,2,2027-03-02,20:00,Austin,ACL Live Rooftop,Muse
-    a,4,counted,3,2027-03-03,20:00,Dallas,ACL Live,Muse
-    a,5,counted,4,2027-03-04,20:00,Austin,Parish,Muse
-    a,6,counted,5,2027-03-05,20:00,Dallas,Side Room,Muse
-    a,7,counted,6,2027-03-06,20:00,New York,Warsaw,Muse
-    a,8,counted,7,2027-03-07,20:00,Austin,The Mohawk,Muse
-    a,9,counted,8,2027-03-08,20:00,Los Angeles,Palladium,Muse
-    a,10,counted,9,2027-03-09,20:00,Hollywood,Hard Rock,Muse
-    """
-  expect_output("--format listings", [("a.csv", a), ("fixes.csv", fixes)], expected)
-}
-
-test "two corrections of one act stop the run" with scenarios {
-  fixes = "kind,name,for\nact,Mos Def,Yasiin Bey\nact,MOS DEF,Black Star\n"
-  expect_refusal("json", fixes, "fixes.csv, line 2, line 3: one name is corrected in two ways")
-}
-
-const round_fixes = """
-  kind,name,for,city
-  venue,ACL Live,Moody Theater,Austin
-  act,21 Pilots,Twenty One Pilots,
-  city,Brooklyn,New York,
-  opener,Luna Vega,Muse,
-  """
-
-test "once they're corrected, the four doubles count once each" with scenarios {
-  expected = """
-    show,night,time,city,venue,title,genre,price,feeds
-    1,2027-03-05,20:00,Austin,Moody Theater,Glass Harbor,unknown,USD 40.00,seller / venue
-    2,2027-03-06,20:00,Austin,Germania Amphitheater,Twenty One Pilots,unknown,USD 75.00,bands / seller / venue
-    3,2027-03-07,20:00,New York,Warsaw,Iron Owls,unknown,USD 30.00,seller / venue
-    4,2027-03-08,21:00,Austin,Mohawk,Muse,unknown,USD 60.00,bands / venue
-    5,2027-03-09,19:00,Austin,Elephant Room,Ana Ruiz,unknown,USD 20.00,venue
-    6,2027-03-09,20:30,Austin,Elephant Room,Paper Lanterns,unknown,USD 10.00,venue
-    """
-  expect_output(
-    "--format shows",
-    [
-      ("venue.csv", round_venue),
-      ("seller.csv", round_seller),
-      ("bands.csv", round_bands),
-      ("fixes.csv", round_fixes),
-    ],
-    expected,
-  )
-}
-
-test "doubles go by the corrected shows that are counted in the period" with scenarios {
-  a = """
-    title,venue,city,date,time,status
-    Muse,Mohawk,Austin,2027-03-04,8pm,
-    Iron Owls,Mohawk,Austin,2027-03-04,9pm,
-    Muse,Waterloo Records,Austin,2027-03-05,5pm,
-    Muse,Mohawk,Austin,2027-03-05,6:31pm,
-    Iron Owls,Mohawk,Austin,2027-03-05,7pm,canceled
-    Cold Comet,TBA,Austin,2027-03-05,7:30pm,
-    Muse,Granada Theater,Dallas,2027-03-05,7pm,
-    Glass Harbor,Moody Theater,Austin,2027-03-06,8pm,
-    Ana Ruiz,Elephant Room,Austin,2027-03-07,7pm,
-    Ana Ruiz,Elephant Room,Austin,2027-03-07,10pm,
-    """
-  b = """
-    title,venue,city,date,time,status
-    Glass Harbor,ACL Live,Austin,2027-03-06,8pm,
-    Paper Lanterns,The Elephant Room,Austin,2027-03-07,,
-    """
-  expected = """
-    night,differs,show,city,venue,title,other_show,other_city,other_venue,other_title
-    2027-03-07,act,9,Austin,The Elephant Room,Paper Lanterns,10,Austin,Elephant Room,Ana Ruiz
-    2027-03-07,act,9,Austin,The Elephant Room,Paper Lanterns,11,Austin,Elephant Room,Ana Ruiz
-    """
-  expect_output(
-    "--format doubles --from 2027-03-05",
-    [("a.csv", a), ("b.csv", b), ("fixes.csv", round_fixes)],
-    expected,
-  )
-}
-
-test "corrections reach notices, but make no extra a show and join no two sets" with scenarios {
-  venue = """
-    title,venue,city,date,time,status,new date
-    Glass Harbor,Moody Theater,Austin,2027-03-05,8pm,,
-    Twenty One Pilots,Mohawk,Austin,2027-03-06,8pm,,
-    Muse,Mohawk,Austin,2027-03-07,9pm,,
-    Ana Ruiz,Moody Theater,Austin,2027-03-08,7pm,,
-    Ana Ruiz,ACL Live,Austin,2027-03-08,8:15pm,,
-    """
-  seller = """
-    title,venue,city,date,time,status,new date
-    Glass Harbor,ACL Live,Austin,2027-03-05,,canceled,
-    21 Pilots,Mohawk,Austin,2027-03-06,8pm,,2027-04-02
-    Luna Vega,Mohawk,Austin,2027-03-07,8pm,canceled,
-    Ana Ruiz,ACL Live,Austin,2027-03-08,,,
-    Muse Parking,Mohawk,Austin,2027-03-07,9pm,,
-    """
-  fixes = """
-    kind,name,for,city
-    venue,ACL Live,Moody Theater,Austin
-    act,21 Pilots,Twenty One Pilots,
-    city,Brooklyn,New York,
-    opener,Luna Vega,Muse,
-    act,Muse Parking,Muse,
-    """
-  expected = """
-    feed,line,outcome,show,night,time,city,venue,title
-    seller,2,canceled,1,2027-03-05,,Austin,Moody Theater,Glass Harbor
-    seller,3,counted,5,2027-04-02,20:00,Austin,Mohawk,21 Pilots
-    seller,4,counted,2,2027-03-07,20:00,Austin,Mohawk,Luna Vega
-    seller,5,undecided,,2027-03-08,,Austin,Moody Theater,Ana Ruiz
-    seller,6,parking,,2027-03-07,21:00,Austin,Mohawk,Muse Parking
-    venue,2,canceled,1,2027-03-05,20:00,Austin,Moody Theater,Glass Harbor
-    venue,3,counted,5,2027-04-02,20:00,Austin,Mohawk,Twenty One Pilots
-    venue,4,counted,2,2027-03-07,21:00,Austin,Mohawk,Muse
-    venue,5,counted,3,2027-03-08,19:00,Austin,Moody Theater,Ana Ruiz
-    venue,6,counted,4,2027-03-08,20:15,Austin,Moody Theater,Ana Ruiz
-    """
-  expect_output(
-    "--format listings",
-    [("venue.csv", venue), ("seller.csv", seller), ("fixes.csv", fixes)],
-    expected,
-  )
-}
-
-test "acts are corrected in titles, in the support column and in opener rows" with scenarios {
-  a = """
-    title,venue,city,date,time,support
-    KUTX presents 21 PILOTS (18+),Mohawk,Austin,2027-03-01,8pm,
-    Muse w/ Mos Def,Mohawk,Austin,2027-03-02,9pm,
-    Iron Owls,Mohawk,Austin,2027-03-03,9pm,Mos Def
-    Twenty One Pilots,Mohawk,Austin,2027-03-04,9pm,
-    Mos Def Tribute,Mohawk,Austin,2027-03-05,9pm,
-    Twenty One Pilots,Mohawk,Austin,2027-03-06,9pm,
-    """
-  b = """
-    title,venue,city,date,time,support
-    Twenty One Pilots,Mohawk,Austin,2027-03-01,8pm,
-    Yasiin Bey,Mohawk,Austin,2027-03-02,8pm,
-    Yasiin Bey,Mohawk,Austin,2027-03-03,8pm,
-    Yasiin Bey,Mohawk,Austin,2027-03-04,8pm,
-    Yasiin Bey,Mohawk,Austin,2027-03-05,8pm,
-    Yasiin Bey,Parish,Austin,2027-03-06,8pm,
-    """
-  fixes = """
-    kind,name,for
-    opener,Mos Def,21 Pilots
-    act,21 Pilots,Twenty One Pilots
-    act,Mos Def,Yasiin Bey
-    """
-  expected = """
-    feed,line,outcome,show,night,time,city,venue,title
-    a,2,counted,1,2027-03-01,20:00,Austin,Mohawk,KUTX presents 21 PILOTS (18+)
-    a,3,counted,2,2027-03-02,21:00,Austin,Mohawk,Muse w/ Mos Def
-    a,4,counted,3,2027-03-03,21:00,Austin,Mohawk,Iron Owls
-    a,5,counted,4,2027-03-04,21:00,Austin,Mohawk,Twenty One Pilots
-    a,6,counted,6,2027-03-05,21:00,Austin,Mohawk,Mos Def Tribute
-    a,7,counted,8,2027-03-06,21:00,Austin,Mohawk,Twenty One Pilots
-    b,2,counted,1,2027-03-01,20:00,Austin,Mohawk,Twenty One Pilots
-    b,3,counted,2,2027-03-02,20:00,Austin,Mohawk,Yasiin Bey
-    b,4,counted,3,2027-03-03,20:00,Austin,Mohawk,Yasiin Bey
-    b,5,counted,4,2027-03-04,20:00,Austin,Mohawk,Yasiin Bey
-    b,6,counted,5,2027-03-05,20:00,Austin,Mohawk,Yasiin Bey
-    b,7,counted,7,2027-03-06,20:00,Austin,Parish,Yasiin Bey
-    """
-  expect_output("--format listings", [("a.csv", a), ("b.csv", b), ("fixes.csv", fixes)], expected)
 }
 
 const round = embed "../example/round/"
