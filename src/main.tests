@@ -1,6 +1,6 @@
 // Tries the command's options, formats and exit codes. The cases for its rules are in cases/.
 import server/scenarios { CommandResult, run_command, start_command, write_file }
-import ./cases/command { expect_refusal, refusal, with_files }
+import ./cases/command { expect_output, expect_refusal, expect_result, refusal, with_files }
 
 const venue_feed = """
   title,venue,city,date,time,genre,price
@@ -49,6 +49,23 @@ test "each show is printed once, with the feeds that list it" with scenarios {
   })
 }
 
+test "feeds with other headings, separators and currencies make one show" with scenarios {
+  hall = """
+    Artist;Venue;Town;Start Date;Doors;Openers;Min Price
+    Muse;Lido;Berlin;5 March 2027;18:00;Luna Vega;20,50 €
+    """
+  seller = """
+    event,venue,city,date,time,price,currency,original date
+    Muse,Lido,Berlin,2027-04-02,20:00,25,EUR,2027-03-05
+    Luna Vega,Lido,Berlin,2027-03-05,,30,USD,
+    """
+  expected = """
+    show,night,time,city,venue,title,genre,price,feeds
+    1,2027-04-02,20:00,Berlin,Lido,Muse,unknown,EUR 20.50 / USD 30.00,hall / seller
+    """
+  expect_output("--format shows", [("hall.csv", hall), ("seller.csv", seller)], expected)
+}
+
 test "feeds with one name go by their paths, and one file can't be two feeds" with scenarios {
   with_tool(() => {
     expect run_command("--format listings band.csv old/band.csv").stdout.contains("old/band.csv,2,")
@@ -63,6 +80,32 @@ test "a bad row is reported, the rest is used, and the exit code is 1" with scen
     expect result.exit_code == 1 and result.stdout.contains("Dallas")
     expect result.stderr == "digest: bad, line 2: skipped the row: can't read the date \"soon\"\n"
   })
+}
+
+test "bad rows are skipped, and bad cells are left out of their rows" with scenarios {
+  a = """
+    title,venue,city,date,time,price
+    Muse,Mohawk,Austin,03/05/2027,8pm,40 USD
+    Earth, Wind and Fire,Mohawk,Austin,2027-03-06,8pm,50 USD
+    Iron Owls,Mohawk,Austin,2027-03-07,dusk,15 USD
+    Ana Ruiz,Mohawk,Austin,2027-03-08,8pm,ask
+    Glass Harbor,Mohawk,Austin,2027-03-09,8pm,20 USD,,
+    """
+  stdout = """
+    show,night,time,city,venue,title,genre,price,feeds
+    1,2027-03-07,,Austin,Mohawk,Iron Owls,unknown,USD 15.00,a
+    2,2027-03-08,20:00,Austin,Mohawk,Ana Ruiz,unknown,,a
+    3,2027-03-09,20:00,Austin,Mohawk,Glass Harbor,unknown,USD 20.00,a
+
+    """
+  stderr = """
+    digest: a, line 2: skipped the row: can't read the date "03/05/2027"
+    digest: a, line 3: skipped the row: it has 7 cells, and the header has 6
+    digest: a, line 4: ignored a cell: can't read the time "dusk"
+    digest: a, line 5: ignored a cell: can't read the price "ask"
+
+    """
+  expect_result("--format shows", [("a.csv", a)], CommandResult { exit_code: 1, stdout, stderr })
 }
 
 test "a feed that can't be read stops the run" with scenarios {
@@ -84,6 +127,57 @@ test "the example's digest, in any order of its feeds" with scenarios {
       expect run_command(order) == CommandResult { stdout: example_digest.utf8_lossy() }
     }
   })
+}
+
+test "the digest as text, for a period and with its lists cut short" with scenarios {
+  club = """
+    title,venue,city,date,time,genre,price
+    Muse,Mohawk,Austin,2027-03-05,8pm,Rock,40 USD
+    Iron Owls,Parish,Austin,2027-03-05,9pm,Rock,15 USD
+    Muse Parking,Mohawk,Austin,2027-03-05,8pm,,5 USD
+    Ana Ruiz,Elephant Room,Austin,2027-03-08,7pm,Jazz,Free
+    Glass Harbor,Mohawk,Austin,2027-03-10,8pm,Folk,90 USD
+    """
+  band = """
+    title,venue,city,date,time,genre,price
+    MUSE,The Mohawk,Austin,2027-03-05,,,30 USD
+    """
+  expected = """
+    CONCERT MARKET DIGEST, 2027-03-04 to 2027-03-09
+    3 shows in 1 city, including 0 rescheduled.
+    Not counted: 0 postponed with no new date, and 0 canceled.
+
+      Listings           5
+      merged into shows  4
+      parking            1
+
+      Feed  Listings  Shows  Only here  Bad rows
+      club         4      3          2         0
+      band         1      1          0         0
+
+    AUSTIN: 3 shows, typically USD 22.50 (15 to 30)
+
+      Genre  Shows  Crowded nights  Free  Typical price
+      rock       2               1     0  USD 22.50 (15 to 30)
+      jazz       1               0     1  -
+
+      Week of     Shows  Genres
+      2027-03-01      2  rock 2
+      2027-03-08      1  jazz 1
+
+      1 night is crowded, with 2 or more shows.
+      Busiest nights  Shows  Crowded  Genres
+      Fri 2027-03-05      2  yes      rock 2
+
+      4 of 6 nights are empty.
+      Longest gaps                      Nights
+      Sat 2027-03-06 to Sun 2027-03-07       2
+    """
+  expect_output(
+    "--from 2027-03-04 --to 2027-03-09 --crowded 2 --top 1",
+    [("club.csv", club), ("band.csv", band)],
+    expected,
+  )
 }
 
 test "the digest as JSON, for a period" with scenarios {

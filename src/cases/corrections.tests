@@ -135,3 +135,8 @@ test "two corrections of one act stop the run" with scenarios {
   fixes = "kind,name,for\nact,Mos Def,Yasiin Bey\nact,MOS DEF,Black Star\n"
   expect_refusal("json", fixes, "fixes.csv, line 2, line 3: one name is corrected in two ways")
 }
+
+test "a comma that isn't quoted stops the run" with scenarios {
+  fixes = "kind,name,for\ncity,Hollywood, CA,Los Angeles\n"
+  expect_refusal("text", fixes, "fixes.csv, line 2: it has 4 cells, and the header has 3")
+}

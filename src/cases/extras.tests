@@ -68,3 +68,33 @@ test "a remark on parking, age, what's sold out or the support act loses no conc
     """
   expect_output("--format listings", [("venue.csv", venue)], expected)
 }
+
+test "a type can mark an extra, but can't make one a concert or join two performances"
+    with scenarios {
+  a = """
+    title,venue,city,date,time,type
+    Ana Ruiz (Early Show),Elephant Room,Austin,2027-03-05,7pm,
+    Ana Ruiz,Elephant Room,Austin,2027-03-05,10pm,
+    Trinity Fest Saturday Pass,Zilker Park,Austin,2027-03-06,11am,
+    Trinity Fest Weekend Pass,Zilker Park,Austin,2027-03-06,11am,
+    """
+  b = """
+    title,venue,city,date,time,type
+    Ana Ruiz,Elephant Room,Austin,2027-03-05,,
+    Ana Ruiz (Late Show),Elephant Room,Austin,2027-03-05,,
+    Ana Ruiz Terrace,Elephant Room,Austin,2027-03-05,7pm,upgrade
+    Ana Ruiz Parking,Elephant Room,Austin,2027-03-05,7pm,concert
+    """
+  expected = """
+    feed,line,outcome,show,night,time,city,venue,title
+    a,2,counted,1,2027-03-05,19:00,Austin,Elephant Room,Ana Ruiz (Early Show)
+    a,3,counted,2,2027-03-05,22:00,Austin,Elephant Room,Ana Ruiz
+    a,4,counted,3,2027-03-06,,Austin,Zilker Park,Trinity Fest Saturday Pass
+    a,5,multi-day pass,,2027-03-06,11:00,Austin,Zilker Park,Trinity Fest Weekend Pass
+    b,2,undecided,,2027-03-05,,Austin,Elephant Room,Ana Ruiz
+    b,3,counted,2,2027-03-05,,Austin,Elephant Room,Ana Ruiz (Late Show)
+    b,4,upgrade,,2027-03-05,19:00,Austin,Elephant Room,Ana Ruiz Terrace
+    b,5,parking,,2027-03-05,19:00,Austin,Elephant Room,Ana Ruiz Parking
+    """
+  expect_output("--format listings", [("a.csv", a), ("b.csv", b)], expected)
+}

@@ -130,3 +130,33 @@ test "another feed's listing or notice goes with the set of the act that it name
     """
   expect_output("--format listings", [("park.csv", park), ("seller.csv", seller)], expected)
 }
+
+test "words that name no act in a festival's notice are still a band's name elsewhere"
+    with scenarios {
+  a = """
+    title,venue,city,date,time,status
+    Muse with Rain or Shine,Mohawk,Austin,2027-03-05,8pm,
+    Lollapalooza Saturday Pass,Grant Park,Chicago,2027-03-06,,
+    Trinity Fest,Zilker Park,Austin,2027-03-07,,
+    Trinity Fest,Zilker Park,Austin,2027-03-08,,
+    """
+  b = """
+    title,venue,city,date,time,status
+    Rain or Shine,Mohawk,Austin,2027-03-05,,canceled
+    Lollapalooza (canceled due to weather),Grant Park,Chicago,2027-03-06,,
+    Trinity Fest: Because of Ghosts,Zilker Park,Austin,2027-03-07,8pm,
+    Trinity Fest (due to weather),Zilker Park,Austin,2027-03-08,,canceled
+    """
+  expected = """
+    feed,line,outcome,show,night,time,city,venue,title
+    a,2,counted,1,2027-03-05,20:00,Austin,Mohawk,Muse with Rain or Shine
+    a,3,canceled,2,2027-03-06,,Chicago,Grant Park,Lollapalooza Saturday Pass
+    a,4,festival day with its own concerts,,2027-03-07,,Austin,Zilker Park,Trinity Fest
+    a,5,canceled,4,2027-03-08,,Austin,Zilker Park,Trinity Fest
+    b,2,counted,1,2027-03-05,,Austin,Mohawk,Rain or Shine
+    b,3,canceled,2,2027-03-06,,Chicago,Grant Park,Lollapalooza (canceled due to weather)
+    b,4,counted,3,2027-03-07,20:00,Austin,Zilker Park,Trinity Fest: Because of Ghosts
+    b,5,canceled,4,2027-03-08,,Austin,Zilker Park,Trinity Fest (due to weather)
+    """
+  expect_output("--format listings", [("a.csv", a), ("b.csv", b)], expected)
+}

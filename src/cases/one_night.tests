@@ -197,3 +197,32 @@ test "a bad night, or a circle on one night, stops the run" with scenarios {
   )
   expect_refusal("text", "kind,name,for,city,night\n{rows}\n", "fixes.csv, {message}")
 }
+
+test "a notice with only the doors finds its set at that night's venue" with scenarios {
+  club = """
+    title,venue,city,date,time,status
+    Summer Series: Iron Owls,Mohawk,Austin,2027-03-05,7pm,
+    Summer Series: Muse,Mohawk,Austin,2027-03-05,8pm,
+    Iron Owls Parking,Mohawk,Austin,2027-03-05,7pm,
+    """
+  seller = """
+    title,venue,city,date,time,status
+    Iron Owls,Emo's,Austin,2027-03-05,Doors 6pm,moved to April 2
+    """
+  fixes = """
+    kind,name,for,city,night
+    venue,Mohawk,Emo's,Austin,2027-03-05
+    """
+  expected = """
+    feed,line,outcome,show,night,time,city,venue,title
+    club,2,counted,2,2027-04-02,19:00,Austin,Mohawk,Summer Series: Iron Owls
+    club,3,counted,1,2027-03-05,20:00,Austin,Emo's,Summer Series: Muse
+    club,4,parking,,2027-03-05,19:00,Austin,Emo's,Iron Owls Parking
+    seller,2,counted,2,2027-04-02,19:00,Austin,Emo's,Iron Owls
+    """
+  expect_output(
+    "--format listings",
+    [("club.csv", club), ("seller.csv", seller), ("fixes.csv", fixes)],
+    expected,
+  )
+}

@@ -137,3 +137,28 @@ test "a show after midnight is on the date of its doors" with scenarios {
     """
   expect_output("--format shows", [("venue.csv", venue), ("promoter.csv", promoter)], expected)
 }
+
+test "a time may have one door, the support's time or a range" with scenarios {
+  club = """
+    title,venue,city,date,time
+    Muse,Mohawk,Austin,2027-03-05,6pm door / show 9pm
+    Iron Owls,Mohawk,Austin,2027-03-06,"Doors open at 6pm, support 7pm, show 8pm"
+    Ana Ruiz,Mohawk,Austin,2027-03-07,9pm (7pm doors)
+    Paper Lanterns,Mohawk,Austin,2027-03-08,10:00 - 11:30am
+    """
+  seller = """
+    title,venue,city,date,time
+    Muse,Mohawk,Austin,2027-03-05,6pm
+    Iron Owls,Mohawk,Austin,2027-03-06,6pm
+    Ana Ruiz,Mohawk,Austin,2027-03-07,7pm
+    Paper Lanterns,Mohawk,Austin,2027-03-08,10am
+    """
+  expected = """
+    show,night,time,city,venue,title,genre,price,feeds
+    1,2027-03-05,21:00,Austin,Mohawk,Muse,unknown,,club / seller
+    2,2027-03-06,20:00,Austin,Mohawk,Iron Owls,unknown,,club / seller
+    3,2027-03-07,21:00,Austin,Mohawk,Ana Ruiz,unknown,,club / seller
+    4,2027-03-08,10:00,Austin,Mohawk,Paper Lanterns,unknown,,club / seller
+    """
+  expect_output("--format shows", [("club.csv", club), ("seller.csv", seller)], expected)
+}
