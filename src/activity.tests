@@ -7,13 +7,14 @@ type DayOfMarch = Int where 1 <= it <= 31
 fn march(day: DayOfMarch) -> Date { Date { year: 2027, month: 3, day } }
 
 fn austin() -> City {
-  found = survey.of(samples.feeds_of([
+  rows: List<Text> = [
     "a | Muse      | Austin | 05 | rock | $40",
     "a | Iron Owls | Austin | 05 | rock | $15",
     "a | Ana Ruiz  | Austin | 05 | jazz | Free",
     "a | Luna Vega | Austin | 07 | rock | $20",
     "a | Low       | Austin | 08 |      | €30",
-  ]))
+  ]
+  found = survey.of(samples.feeds_of("feed | title | city | date | genre | price", rows))
   of_city("Austin", calendar.entries_of(found.market.shows, Period {}), march(3), march(8), 2)
 }
 

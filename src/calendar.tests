@@ -1,11 +1,13 @@
 import ./samples
 import ./survey
 
-fn entries(rows: [Str]) -> List<Entry> {
-  entries_of(survey.of(samples.feeds_of(rows)).market.shows, Period {})
+const columns = "feed | title | city | date | genre | price"
+
+fn entries(rows: [Text]) -> List<Entry> {
+  entries_of(survey.of(samples.feeds_of(columns, rows)).market.shows, Period {})
 }
 
-fn prices_in(rows: [Str]) -> Text {
+fn prices_in(rows: [Text]) -> Text {
   entries(rows)
     .map(entry => if entry.is_free {
       "free"
@@ -51,7 +53,7 @@ test "each city has its own dollar, and currencies aren't mixed" {
 }
 
 test "a period includes both of its ends, and no show that's off" {
-  rows: List<Str> = [
+  rows: List<Text> = [
     "a | Muse | Austin | 04",
     "a | Muse | Austin | 05",
     "a | Muse CANCELED | Austin | 06",
@@ -59,6 +61,6 @@ test "a period includes both of its ends, and no show that's off" {
     "a | Muse | Austin | 08",
   ]
   period = Period { from: Date.of(2027, 3, 5), to: Date.of(2027, 3, 7) }
-  found = entries_of(survey.of(samples.feeds_of(rows)).market.shows, period)
+  found = entries_of(survey.of(samples.feeds_of(columns, rows)).market.shows, period)
   expect found.map(entry => entry.number) == [2, 4]
 }

@@ -114,7 +114,7 @@ test "what's an extra goes by the venue that the feed wrote" {
   expect found.map(listing => listing.kind) == [:parking, :concert]
 }
 
-// Writes the lines of each show that's counted. Each listing is a title, and then any time and
+// Writes the rows of each show that's counted. Each listing is a title, and then any time and
 // support.
 fn shows_after(fixes: Str, listings: Str) -> Text {
   placed = listings.split('|').map(line => {
@@ -125,21 +125,21 @@ fn shows_after(fixes: Str, listings: Str) -> Text {
   all = survey.of([feed_of(placed.join("|"))], rows_of(fixes)).market.shows
   all
     .filter(show => show.status == :on)
-    .map(show => samples.lines_of(show.listings))
+    .map(show => samples.numbers_of(show.listings))
     .sorted()
     .join(" ")
 }
 
 test "an act is corrected once, to the end of its chain, and only in its row's city" {
-  expect shows_after("act,Ye,Yeezy|act,Kanye,Ye,Austin", "Kanye|Ye|Muse w/ Yeezy") == "2+3+4"
-  expect shows_after("act,Kanye,Ye,Dallas", "Kanye|Ye") == "2 3"
-  expect shows_after("act,Kanye West,Ye", "Kanye|Kanye Wests|Ye") == "2 3 4"
+  expect shows_after("act,Ye,Yeezy|act,Kanye,Ye,Austin", "Kanye|Ye|Muse w/ Yeezy") == "1+2+3"
+  expect shows_after("act,Kanye,Ye,Dallas", "Kanye|Ye") == "1 2"
+  expect shows_after("act,Kanye West,Ye", "Kanye|Kanye Wests|Ye") == "1 2 3"
 }
 
 test "no correction makes an extra a show, or a show an extra" {
   extra = each("Muse Parking", "Muse VIP", "Muse 3-Day Pass", "Muse - Suites")
   expect shows_after("act,{extra},Muse", extra) == ""
-  expect shows_after("act,Muse,{extra}", "Muse") == "2"
+  expect shows_after("act,Muse,{extra}", "Muse") == "1"
 }
 
 test "no correction joins an early and a late performance" {
@@ -149,7 +149,7 @@ test "no correction joins an early and a late performance" {
     ("Muse 7pm", "Muse 10pm"),
   )
   act = each("Muse", "Muse Late", "Muse - Early & Late", "Day Pass")
-  expect shows_after("act,{early},{act}|act,{late},{act}", "{early}|{late}") == "2 3"
+  expect shows_after("act,{early},{act}|act,{late},{act}", "{early}|{late}") == "1 2"
 }
 
 test "no correction undoes a notice" {
@@ -180,21 +180,21 @@ test "an opener joins each listing that its headliner heads, and no other" {
     "Muse Tribute",
     "Iron Owls,,Muse",
   )
-  expect shows_after(fixes, "{own}|Luna Vega") == "2+3"
-  expect shows_after(fixes, "{other}|Luna Vega") == "2 3"
+  expect shows_after(fixes, "{own}|Luna Vega") == "1+2"
+  expect shows_after(fixes, "{other}|Luna Vega") == "1 2"
 }
 
 test shows_after {
-  "opener,Ye,Zilker Fest", "Zilker Fest - World Tour|Ye"             => "2+3"
-  "opener,Ye,Muse", "Muse,,Panic! at the Disco|Ye"                   => "2+3"
-  "opener,Luna Vega,Muse,Dallas", "Muse|Luna Vega"                   => "2 3"
-  "opener,Luna Vega,Muse|opener,Ye,Muse,Austin", "Muse|Luna Vega|Ye" => "2+3+4"
-  "opener,Luna Vega,Muse|opener,Ye,Luna Vega", "Muse|Ye"             => "2 3"
-  "opener,Luna Vega,Muse|opener,Muse,Luna Vega", "Muse|Luna Vega"    => "2+3"
-  "opener,Luna Vega,Muse", "Muse,7pm|Muse,8:30pm|Luna Vega"          => "2 3"
-  "opener,Kanye,MVSE|act,Kanye,Ye|act,MVSE,Muse,Austin", "Muse|Ye"   => "2+3"
-  "opener,Ye,MVSE|act,MVSE,Muse,Dallas", "Muse|Ye"                   => "2 3"
-  "opener,Ye,Zilker Fest", "Zilker Fest: Muse|Ye"                    => "2 3"
+  "opener,Ye,Zilker Fest", "Zilker Fest - World Tour|Ye"             => "1+2"
+  "opener,Ye,Muse", "Muse,,Panic! at the Disco|Ye"                   => "1+2"
+  "opener,Luna Vega,Muse,Dallas", "Muse|Luna Vega"                   => "1 2"
+  "opener,Luna Vega,Muse|opener,Ye,Muse,Austin", "Muse|Luna Vega|Ye" => "1+2+3"
+  "opener,Luna Vega,Muse|opener,Ye,Luna Vega", "Muse|Ye"             => "1 2"
+  "opener,Luna Vega,Muse|opener,Muse,Luna Vega", "Muse|Luna Vega"    => "1+2"
+  "opener,Luna Vega,Muse", "Muse,7pm|Muse,8:30pm|Luna Vega"          => "1 2"
+  "opener,Kanye,MVSE|act,Kanye,Ye|act,MVSE,Muse,Austin", "Muse|Ye"   => "1+2"
+  "opener,Ye,MVSE|act,MVSE,Muse,Dallas", "Muse|Ye"                   => "1 2"
+  "opener,Ye,Zilker Fest", "Zilker Fest: Muse|Ye"                    => "1 2"
 }
 
 test "an opener goes on the feed's own list of support acts, as it would by hand" {

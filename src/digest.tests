@@ -1,6 +1,8 @@
 import ./samples
 
-const rows: List<Str> = [
+const columns = "feed | title | city | date | genre"
+
+const rows: List<Text> = [
   "venue | Muse w/ Luna Vega            | Austin | 05 | rock",
   "venue | Muse - Parking               | Austin | 05",
   "venue | Muse - VIP Upgrade           | Austin | 05",
@@ -17,7 +19,9 @@ const rows: List<Str> = [
   "agent | Riverside Fest: Weekend Pass | Dallas | 05",
 ]
 
-fn digest_for(period: Period) -> Digest { of(survey.of(samples.feeds_of(rows)), period, 3) }
+fn digest_for(period: Period) -> Digest {
+  of(survey.of(samples.feeds_of(columns, rows)), period, 3)
+}
 
 fn march(day: Int) -> Date? { Date.of(2027, 3, day) }
 

@@ -1,7 +1,7 @@
 import ./samples
 
 // Writes the time that each listing ends up with. Their order mustn't matter.
-fn times_of(rows: [Str]) -> Text {
+fn times_of(rows: [Text]) -> Text {
   var forward = samples.night_of(rows), backward = samples.night_of(rows).reversed()
   settle(edit forward)
   settle(edit backward)

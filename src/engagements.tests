@@ -1,10 +1,10 @@
 import ./samples
 
 fn described(listings: [Listing]) -> Text {
-  gather(copy listings).map(group => samples.lines_of(group)).sorted().join(" ")
+  gather(copy listings).map(group => samples.numbers_of(group)).sorted().join(" ")
 }
 
-fn groups_of(rows: [Str]) -> Text { described(samples.night_of(rows)) }
+fn groups_of(rows: [Text]) -> Text { described(samples.night_of(rows)) }
 
 test "spellings of one concert are gathered, whatever their times" {
   expect groups_of([

@@ -1,10 +1,13 @@
 import ./samples
 
-// Writes each show's lines, and then each line that's set aside, with the reason.
-fn merged(rows: [Str]) -> Text {
+// Writes each show's rows, and then each row that's set aside, with the reason.
+fn merged(rows: [Text]) -> Text {
   market = merge(samples.night_of(rows))
-  counted = market.shows.map(show => samples.lines_of(show.listings))
-  (counted + market.set_aside.map(each => "{each.listing.line}:{each.reason.name}")).join(" ")
+  counted = market.shows.map(show => samples.numbers_of(show.listings))
+  (
+    counted
+      + market.set_aside.map(each => "{samples.numbers_of([each.listing])}:{each.reason.name}")
+  ).join(" ")
 }
 
 test "parking and upgrades are no part of the show that they're sold for" {
@@ -95,7 +98,7 @@ test "a series at one venue and time is one show" {
 }
 
 test "a canceled festival's concerts still count" {
-  rows: List<Str> = ["a | Riverside Fest CANCELED", "b | Riverside Fest: Muse | 20:00"]
+  rows: List<Text> = ["a | Riverside Fest CANCELED", "b | Riverside Fest: Muse | 20:00"]
   expect merge(samples.night_of(rows)).shows.map(show => show.status) == [:on]
 }
 
@@ -113,7 +116,8 @@ test "a festival's day counts just if no concert goes ahead there, whatever the 
   )
   found = merge(samples.night_of(["a | {day}", "b | {concert} | 20:00", "c | {notice}"]))
   counted = found.shows.filter(show => show.status == :on)
-  expect counted.map(show => show.listings.any(listing => listing.line == 1)) == [is_off]
+  expect counted.map(show => show.listings.any(listing => samples.position_of(listing) == 0))
+    == [is_off]
 }
 
 test "a concert stands in for the day, though only an undecided listing says where it is" {
@@ -126,12 +130,12 @@ test "a concert stands in for the day, though only an undecided listing says whe
 }
 
 test "a festival that isn't called one can still be called off" {
-  rows: List<Str> = ["a | Lollapalooza Friday Pass", "b | Lollapalooza CANCELED"]
+  rows: List<Text> = ["a | Lollapalooza Friday Pass", "b | Lollapalooza CANCELED"]
   expect merge(samples.night_of(rows)).shows.map(show => show.status) == [:canceled]
 }
 
 test "a row with no venue is undecided between two, even if it alone has a time" {
-  churches: List<Str> = ["a | Messiah | | St Mary's Church", "b | Messiah | | St David's Church"]
+  churches: List<Text> = ["a | Messiah | | St Mary's Church", "b | Messiah | | St David's Church"]
   expect merged(churches + ["c | Messiah | {each("", "20:00")} | TBA"]) == "2 1 3:undecided"
 }
 

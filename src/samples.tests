@@ -1,21 +1,72 @@
-// Makes listings for tests, by reading them as a feed.
+// Builds the feeds for the tests of the rules, and describes what comes of them.
+//
+// A test names its columns as a feed heads them, as in "feed | title | time=8pm | date", and writes
+// each row the same way, as in "a | Muse". A row may leave out its last cells, which are then what
+// follows the "=", or else the usual ones. A date may be just a day of March, as in "05 22:00".
 import ./feeds { Feed }
 import ./listings { Listing }
 import ./names
 
-// Each row is a feed's name, a title, a time and a venue, with bars between them. The last two may
-// be left out. All are in Austin on one night, and each listing's line is its place among the rows.
-pub fn night_of(rows: [Str]) -> List<Listing> {
-  var listings = List<Listing>()
-  for at, row in rows {
-    cells = row.split('|').map(cell => copy cell.trim())
-    (time, venue) = (cells.get(2) else "", cells.get(3) else "Mohawk")
-    text = "title,time,venue,city,date\n\"{cells[1]}\",{time},{venue},Austin,2027-03-05"
-    [listing] = feeds.read(Feed { name: cells[0], text }).listings else panic("a bad sample")
-    listings.push(Listing { ..listing, line: at + 1 })
+// These are a feed's required columns.
+const usual: Map<Text, Text> =
+  Map.of_pairs([("title", "Muse"), ("venue", "Mohawk"), ("city", "Austin"), ("date", "05")])
+
+fn cells_of(row: Str) -> List<Text> { row.split('|').map(cell => copy cell.trim()) }
+
+// Returns each heading, and the cell for a row that leaves it out.
+fn columns_of(columns: Str) -> List<(Text, Text)> {
+  named: List<(Text, Text)> = cells_of(columns).map(column => {
+    (heading, given) = column.cut('=')
+    (copy heading, if given is some(cell) { copy cell } else { copy (usual.get(heading) else "") })
+  })
+
+  others = usual.map((heading, cell) => (copy heading, copy cell))
+  named + others.filter(((heading, _)) => not named.any(column => column.0 == heading))
+}
+
+fn line_of(columns: [(Text, Text)], cells: [Text]) -> Text {
+  written = List.filled_by(columns.size, at => {
+    (heading, left_out) = columns[at]
+    cell = cells.get(at) else left_out
+    is_day = heading.ends_with("date") and not cell.is_empty() and not cell.has('-')
+    if is_day { "\"2027-03-{cell}\"" } else { "\"{cell}\"" }
+  })
+
+  written.join(",")
+}
+
+// Takes each row as its cells. If the first column is "feed", another feed's row leaves a blank
+// line, so that a listing's line tells which of all the rows it is.
+pub fn feed_of(name: Str, columns: Str, rows: [List<Text>]) -> Feed {
+  all = columns_of(columns)
+  lines = rows.map(row => if all[0].0 != "feed" or row[0] == name { line_of(all, row) } else { "" })
+  Feed { name, text: "{all.map(column => copy column.0).join(",")}\n{lines.join("\n")}" }
+}
+
+// Unless the first column is "feed", each row has a feed to itself.
+pub fn feeds_of(columns: Str, rows: [Text]) -> List<Feed> {
+  if not columns.starts_with("feed") {
+    return feeds_of("feed | {columns}", List.filled_by(rows.size, at => "{at} | {rows[at]}"))
   }
 
-  listings
+  cells = rows.map(row => cells_of(row))
+  Set.of(cells.map(row => copy row[0])).keys().map(name => feed_of(name, columns, cells))
+}
+
+// Returns the position of the listing's row, from 0.
+pub fn position_of(listing: Listing) -> Int { listing.line - 2 }
+
+// Writes the numbers of the listings' rows, from 1, as in "1+3".
+pub fn numbers_of(listings: [Listing]) -> Text {
+  listings.map(listing => position_of(listing) + 1).sorted().map(number => "{number}").join("+")
+}
+
+// Reads the rows, in order, for a test of just one of the later steps.
+pub fn night_of(rows: [Text]) -> List<Listing> {
+  given = feeds_of("feed | title | time | venue", rows)
+  listings = given.flat_map(feed => feeds.read(feed).listings)
+  if listings.size != rows.size { panic("a bad sample") }
+  listings.sorted_by(listing => listing.line)
 }
 
 const readme: [u8] = embed "../README.md"
@@ -25,23 +76,4 @@ pub fn words_in_readme(label: Str) -> List<Text> {
   text = names.tidy(readme.utf8_lossy())
   after = text.cut_text("**{label}:**").1 else panic("README.md has that label")
   after.cut('.').0.split(',').map(word => copy word.trim())
-}
-
-// Writes the listings' lines in order, as in "1+3".
-pub fn lines_of(listings: [Listing]) -> Text {
-  listings.map(listing => Int(listing.line)).sorted().map(line => "{line}").join("+")
-}
-
-// Each row is a feed's name, a title, a city, a day of March, a genre and a price, with bars
-// between them. The last two may be left out. Each act plays at a venue named after its city.
-pub fn feeds_of(rows: [Str]) -> List<Feed> {
-  var texts = Map<Text, Text>()
-  for row in rows {
-    cells = row.split('|').map(cell => copy cell.trim())
-    (genre, price) = (cells.get(4) else "", cells.get(5) else "")
-    texts.get_or_insert(cells[0], "title,city,venue,date,genre,price\n")
-      .add("{cells[1]},{cells[2]},{cells[2]} Hall,2027-03-{cells[3]},{genre},{price}\n")
-  }
-
-  texts.map((name, text) => Feed { name, text })
 }

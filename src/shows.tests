@@ -1,10 +1,10 @@
 import ./samples
 
-// Writes each show's lines, and then the undecided ones after a question mark.
-fn split_of(rows: [Str]) -> Text {
+// Writes each show's rows, and then the undecided ones after a question mark.
+fn split_of(rows: [Text]) -> Text {
   found = split(samples.night_of(rows))
-  shows = found.shows.map(show => samples.lines_of(show.listings)).sorted().join(" ")
-  if found.undecided.is_empty() { shows } else { "{shows} ?{samples.lines_of(found.undecided)}" }
+  shows = found.shows.map(show => samples.numbers_of(show.listings)).sorted().join(" ")
+  if found.undecided.is_empty() { shows } else { "{shows} ?{samples.numbers_of(found.undecided)}" }
 }
 
 test "the doors, the music and no time at all are one show" {
@@ -32,7 +32,7 @@ test "a feed that lists two times means two shows, and the others go to the near
 }
 
 test "a feed that lists both sets sets them out, before another's row can join the wrong one" {
-  both: List<Str> = ["v | Muse | 19:00", "v | Muse | 20:30"]
+  both: List<Text> = ["v | Muse | 19:00", "v | Muse | 20:30"]
   expect split_of(both + ["a | Muse (Late Show) | 20:30"]) == "1 2+3"
   expect split_of(both + ["a | Luna Vega | 19:00", "a | Muse w/ Luna Vega | 20:30"]) == "1+3 2+4"
   expect split_of(both + ["a | Muse | 20:30", "a | Muse | 22:00"]) == "1 2+3 4"
@@ -64,7 +64,7 @@ test "a show starts when most say, or else at the later time" {
   expect outvoted.shows[0].start() == 19 * 60
 }
 
-fn statuses_of(rows: [Str]) -> Text {
+fn statuses_of(rows: [Text]) -> Text {
   split(samples.night_of(rows)).shows.map(show => show.status.name).join(" ")
 }
 
@@ -91,7 +91,7 @@ test "nor does one that's billed in brackets, or after a tour's name" {
 }
 
 test "nor does it cancel a set whose own listings don't say that it's the support act" {
-  sets: List<Str> = ["v | Muse | 19:00", "v | Muse | 22:00", "a | Muse w/ Luna Vega"]
+  sets: List<Text> = ["v | Muse | 19:00", "v | Muse | 22:00", "a | Muse w/ Luna Vega"]
   expect statuses_of(sets + ["b | Luna Vega - CANCELED"]) == "on on"
   expect statuses_of(sets + ["b | Luna Vega - CANCELED | 22:00"]) == "on on"
 }

@@ -226,11 +226,13 @@ test "no extra changes a show's count, title, time or price" {
   }
 }
 
-// Writes the lines of each show's listings, and then the line and kind of each that's set aside.
+// Writes each show's rows, and then the row and kind of each that's set aside.
 fn outcomes_of(titles: [Text]) -> List<Text> {
   found = of([night_feed("venue", titles.map(title => "{title},8pm"))]).market
-  found.shows.map(show => samples.lines_of(show.listings)).sorted()
-    + found.set_aside.map(each => "{each.listing.line} {each.listing.kind.label}").sorted()
+  found.shows.map(show => samples.numbers_of(show.listings)).sorted()
+    + found.set_aside
+      .map(each => "{samples.numbers_of([each.listing])} {each.listing.kind.label}")
+      .sorted()
 }
 
 table Headline | title: Str {
@@ -310,7 +312,7 @@ test "words that only look like a harmless remark still mark the listing" {
 }
 
 test "a set that has sold out is still the early or the late one" {
-  expect outcomes_of(["Muse (Early Show Sold Out)", "Muse (Late Show Sold Out)"]) == ["2", "3"]
+  expect outcomes_of(["Muse (Early Show Sold Out)", "Muse (Late Show Sold Out)"]) == ["1", "2"]
 }
 
 type Wait = Int where 1 <= it <= 6  // From the doors to the show, in half hours.
