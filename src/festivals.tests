@@ -1,22 +1,8 @@
 // Checks which of a festival's days and concerts are counted, from the feeds' rows.
-import ./feeds { Feed }
-import ./survey
+import ./samples
 
-// Each row is a title, a venue, a time and a status on March 5, and has a feed to itself. Writes
-// each show's night and status, and the positions of its rows.
-fn shows_from(rows: [(Str, Str, Str, Str)]) -> List<Text> {
-  given = List.filled_by(rows.size, at => {
-    (title, venue, time, status) = rows[at]
-    line = "Austin,2027-03-05,\"{title}\",{venue},{time},{status}"
-    Feed { name: "{at}", text: "city,date,title,venue,time,status\n{line}" }
-  })
-
-  survey.of(given).market.shows
-    .map(show => {
-      own = show.listings.map(listing => copy listing.feed).sorted()
-      "{show.night()} {show.status.name} {own.join("+")}"
-    })
-    .sorted()
+fn outline_of(rows: [Text]) -> Text {
+  samples.outline_of("title | time | status | venue=Zilker Park", rows)
 }
 
 // How a title sets off a later part, which stands for the underscore.
@@ -64,23 +50,22 @@ test "a notice does just what it would without its reason, or other words that n
 ) {
   // Only a part of its own is told from the name of a festival that isn't called one.
   outer = if called == :pass and layout is :comma | :none_at_all { Layout.dash } else { layout }
-  var listed: List<(Str, Str, Str, Str)> = [(called.listed, "Zilker Park", "", "")]
+  var listed: List<Text> = [called.listed]
   concert = "{called.named}: Muse"
-  if has_concert { listed.push((concert, "Zilker Park", "8pm", "")) }
+  if has_concert { listed.push("{concert} | 8pm") }
 
   word = "{if is_event { "Event " } else { "" }}{news.word}"
   plain = "{called.named}{outer.of(news.word)}{news.rest}"
   wordy = "{called.named}{outer.of("{word}{inner.of(addition.text)}")}{news.rest}"
-  expect (wordy, shows_from(listed + [(wordy, "Zilker Park", "", "")]))
-    == (wordy, shows_from(listed + [(plain, "Zilker Park", "", "")]))
+  expect (wordy, outline_of(listed + [wordy])) == (wordy, outline_of(listed + [plain]))
 }
 
 test "a festival is the same whether it's rain or shine" (layout: Layout, news: News) {
   (plain, status) = ("Riverside Fest", "{news.word}{news.rest}")
   wordy = "{plain}{layout.of("Rain or Shine")}"
   (listed, notice) = each((plain, wordy[..]), (wordy[..], plain))
-  expect shows_from([(listed, "Zilker Park", "", ""), (notice, "Zilker Park", "", status)])
-    == shows_from([(plain, "Zilker Park", "", ""), (plain, "Zilker Park", "", status)])
+  expect outline_of([listed, "{notice} | | {status}"])
+    == outline_of([plain, "{plain} | | {status}"])
 }
 
 test "a notice for one act at a festival is for that act alone, whatever it adds" (
@@ -89,18 +74,12 @@ test "a notice for one act at a festival is for that act alone, whatever it adds
 ) {
   notice = "Riverside Fest: Iron Owls - Canceled{inner.of(addition.text)}"
   other = each("Riverside Fest", "Riverside Fest: Muse")
-  expect shows_from([
-    (other, "Zilker Park", "", ""),
-    ("Riverside Fest: Iron Owls", "Zilker Park", "8pm", ""),
-    (notice, "Zilker Park", "", ""),
-  ]) == ["2027-03-05 canceled 1+2", "2027-03-05 on 0"]
+  expect outline_of([other, "Riverside Fest: Iron Owls | 8pm", notice]) == "1 5 on, 2+3 5 canceled"
 }
 
 test "a title may give just the reason for its status" {
-  expect shows_from([
-    ("Riverside Fest", "Zilker Park", "", ""),
-    ("Riverside Fest (due to weather)", "Zilker Park", "", "canceled"),
-  ]) == ["2027-03-05 canceled 0+1"]
+  expect outline_of(["Riverside Fest", "Riverside Fest (due to weather) | | canceled"])
+    == "1+2 5 canceled"
 }
 
 table Word | text: Str | respelled: Str {
@@ -118,7 +97,7 @@ fn venue_of(words: [Word], is_respelled: Bool) -> Text {
 }
 
 fn is_counted(day: Str, grounds: Str, concert: Str, venue: Str) -> Bool {
-  shows_from([(day, grounds, "", ""), (concert, venue, "8pm", "")]).has("2027-03-05 on 0")
+  outline_of(["{day} | | | {grounds}", "{concert} | 8pm | | {venue}"]).starts_with("1 5 on")
 }
 
 test "a day gives way to another's concert just if one venue has all of the other's words" (
@@ -151,9 +130,9 @@ test "a concert doesn't name a festival by naming its city" {
 }
 
 test "a day gives way as a whole, though just one of its listings has the concert's words" {
-  expect shows_from([
-    ("Riverside Fest", "Zilker Park", "", ""),
-    ("Riverside Fest", "Zilker Park Amphitheater", "", ""),
-    ("Muse", "Zilker Park Main Stage", "8pm", ""),
-  ]) == ["2027-03-05 on 2"]
+  expect outline_of([
+    "Riverside Fest",
+    "Riverside Fest | | | Zilker Park Amphitheater",
+    "Muse | 8pm | | Zilker Park Main Stage",
+  ]) == "3 5 on"
 }

@@ -1,29 +1,10 @@
-import ./feeds { Feed }
-import ./market
+import ./samples
 
-// Each row is a feed's name, a title, a day of March, a time, a new day and an original day.
-// Returns each show's day, time and status, and how many listings it has.
-fn calendar_of(rows: [Str]) -> Text {
-  var all = List<Listing>()
-  for row in rows {
-    cells = row.split('|').map(cell => copy cell.trim())
-    days = [2, 4, 5].map(at => if cells.get(at) is some(day) and day != "" {
-      "2027-03-{day}"
-    } else {
-      ""
-    })
-
-    text = "title,time,date,new date,original date,venue,city\n"
-      + "{cells[1]},{cells.get(3) else ""},{days.join(",")},Mohawk,Austin"
-    all.append(feeds.read(Feed { name: cells[0], text }).listings)
-  }
-
-  follow(edit all)
-  doors.settle(edit all)
-  market.merge(all).shows
+// Writes each show's day, time and status, and how many listings it has.
+fn calendar_of(rows: [Text]) -> Text {
+  samples.shows_of("feed | title | date | time | new date | old date", rows)
     .map(show => {
-      start = show.start().map(minute => when.clock_text(minute)) else "-"
-      "{show.night().day} {start} {show.status.name} x{show.listings.size}"
+      "{samples.day_of(show)} {samples.time_of(show)} {show.status.name} x{show.listings.size}"
     })
     .join(", ")
 }
@@ -63,7 +44,7 @@ test "the early set stays when the late one moves, though they're only 90 minute
 }
 
 test "two sets may move in opposite directions, and no listing is left behind" {
-  notices: List<Str> = ["b | Muse | 05 | 19:00 | 02", "b | Muse | 05 | 20:30 | 19"]
+  notices: List<Text> = ["b | Muse | 05 | 19:00 | 02", "b | Muse | 05 | 20:30 | 19"]
   expect calendar_of(notices + ["a | Muse | 05 | 19:00"]) == "2 19:00 on x2, 19 20:30 on x1"
   expect calendar_of(notices + ["a | Muse | 05"]) == "2 19:00 on x1, 19 20:30 on x2"
 }
@@ -87,14 +68,14 @@ test "a late show that has left doesn't take the early one along, though only no
 }
 
 test "a listing without a time follows an early and a late show, and still joins neither" {
-  notices: List<Str> = ["b | Muse | 05 | 19:00 | 19", "b | Muse | 05 | 22:00 | 19"]
+  notices: List<Text> = ["b | Muse | 05 | 19:00 | 19", "b | Muse | 05 | 22:00 | 19"]
   expect calendar_of(notices + ["c | Muse | 05"]) == "19 19:00 on x1, 19 22:00 on x1"
   expect calendar_of(notices + ["c | Muse | 05", "a | Muse | 05 | 19:00", "a | Muse | 05 | 22:00"])
     == "19 19:00 on x2, 19 22:00 on x2"
 }
 
 test "no other feed's notice joins two sets that one feed lists" {
-  sets: List<Str> = ["a | Muse | 05 | 19:00", "a | Muse | 05 | 22:00"]
+  sets: List<Text> = ["a | Muse | 05 | 19:00", "a | Muse | 05 | 22:00"]
   expect calendar_of(sets + ["b | Muse | 05 | 19:00 | 05 21:30"]) == "5 21:30 on x2, 5 22:00 on x1"
   expect calendar_of(sets + ["b | Muse | 05 | 19:00 | 19 21:00", "c | Muse | 05 | 22:00 | 19"])
     == "19 21:00 on x2, 19 22:00 on x2"
@@ -213,38 +194,36 @@ test "however one feed moves a night's sets, each ends at its new time with a ro
     row_of("a", others[0], shift),
     row_of("b", others[1], shift),
   ])
-  expect calendar_of(rows.map(row => row[..]))
-    == sets.map(shift => "5 {hour_of(shift.to)} on x3").sorted().join(", ")
+  expect calendar_of(rows) == sets.map(shift => "5 {hour_of(shift.to)} on x3").sorted().join(", ")
 }
 
-const slipped: [Str; 2] = ["v | Muse | 05 | 19:00 | 05 21:00", "v | Muse | 05 | 21:00 | 05 23:00"]
+const slipped: List<Text> = ["v | Muse | 05 | 19:00 | 05 21:00", "v | Muse | 05 | 21:00 | 05 23:00"]
 
 test "the notices' own feed may list the old times or the new ones too" {
   first = each("v | Muse | 05 | 19:00", "v | Muse | 05 | 23:00")
-  expect calendar_of(copy slipped[..] + [first, "v | Muse | 05 | 21:00"])
-    == "5 21:00 on x2, 5 23:00 on x2"
+  expect calendar_of(slipped + [first, "v | Muse | 05 | 21:00"]) == "5 21:00 on x2, 5 23:00 on x2"
 }
 
 test "another feed may repeat just one of the notices, or move a set on" {
-  both: List<Str> = [slipped[0], slipped[1]]
-  expect calendar_of(both + ["a | Muse | 05 | 19:00 | 05 21:00"]) == "5 21:00 on x2, 5 23:00 on x1"
-  expect calendar_of(both + ["a | Muse | 05 | 21:00 | 05 23:00"]) == "5 21:00 on x1, 5 23:00 on x2"
-  expect calendar_of(both + ["a | Muse | 05 | 23:00 | 19"]) == "5 21:00 on x1, 19 23:00 on x2"
+  expect calendar_of(slipped + ["a | Muse | 05 | 19:00 | 05 21:00"])
+    == "5 21:00 on x2, 5 23:00 on x1"
+  expect calendar_of(slipped + ["a | Muse | 05 | 21:00 | 05 23:00"])
+    == "5 21:00 on x1, 5 23:00 on x2"
+  expect calendar_of(slipped + ["a | Muse | 05 | 23:00 | 19"]) == "5 21:00 on x1, 19 23:00 on x2"
 }
 
 test "a lone row at the time that both sets have had is for the one that has it now" {
-  expect calendar_of([slipped[0], slipped[1], "a | Muse | 05 | 21:00"])
-    == "5 21:00 on x2, 5 23:00 on x1"
+  expect calendar_of(slipped + ["a | Muse | 05 | 21:00"]) == "5 21:00 on x2, 5 23:00 on x1"
 }
 
 test "a set may take the time of one that has left for another date" {
-  stale: List<Str> = ["a | Muse | 05 | 19:00", "a | Muse | 05 | 21:00", slipped[0]]
+  stale: List<Text> = ["a | Muse | 05 | 19:00", "a | Muse | 05 | 21:00", slipped[0]]
   expect calendar_of(stale + ["v | Muse | 05 | 21:00 | 19"]) == "5 21:00 on x2, 19 21:00 on x2"
   expect calendar_of(stale + ["v | Muse | 05 | 21:00 | 02"]) == "2 21:00 on x2, 5 21:00 on x2"
 }
 
 test "two sets that slip past each other's times keep their own rows" {
-  notices: List<Str> = ["v | Muse | 05 | 19:00 | 05 20:00", "v | Muse | 05 | 20:30 | 05 21:30"]
+  notices: List<Text> = ["v | Muse | 05 | 19:00 | 05 20:00", "v | Muse | 05 | 20:30 | 05 21:30"]
   expect calendar_of(notices + ["a | Muse | 05 | 20:30"]) == "5 20:00 on x1, 5 21:30 on x2"
   expect calendar_of(notices + ["a | Muse | 05 | 20:00"]) == "5 20:00 on x2, 5 21:30 on x1"
 }
@@ -264,6 +243,6 @@ test "two headliners' new dates aren't taken for one show that was put off twice
     "a | Muse w/ Luna Vega | 05 | {each("", "19:00")} | {day}",
     "b | {other} | 05 | {each("", "23:00")} | {other_day}",
   ]
-  expect calendar_of((sets[..] + notices).map(row => row[..]))
+  expect calendar_of(sets[..] + notices)
     == ["{day} 19:00 on x2", "{other_day} 23:00 on x2"].sorted().join(", ")
 }

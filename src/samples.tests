@@ -6,6 +6,9 @@
 import ./feeds { Feed }
 import ./listings { Listing }
 import ./names
+import ./shows { Show }
+import ./survey
+import ./when
 
 // These are a feed's required columns.
 const usual: Map<Text, Text> =
@@ -52,6 +55,26 @@ pub fn feeds_of(columns: Str, rows: [Text]) -> List<Feed> {
   cells = rows.map(row => cells_of(row))
   Set.of(cells.map(row => copy row[0])).keys().map(name => feed_of(name, columns, cells))
 }
+
+pub fn shows_of(columns: Str, rows: [Text]) -> List<Show> {
+  survey.of(feeds_of(columns, rows)).market.shows
+}
+
+// Writes each show's rows, night and status, as in "1+3 5 on, 2 2027-04-02 canceled".
+pub fn outline_of(columns: Str, rows: [Text]) -> Text {
+  shows_of(columns, rows)
+    .map(show => "{numbers_of(show.listings)} {day_of(show)} {show.status.name}")
+    .sorted()
+    .join(", ")
+}
+
+// Writes the show's day of March, or else its whole date.
+pub fn day_of(show: Show) -> Text {
+  night = show.night()
+  if night.year == 2027 and night.month == 3 { "{night.day}" } else { "{night}" }
+}
+
+pub fn time_of(show: Show) -> Text { show.start().map(start => when.clock_text(start)) else "-" }
 
 // Returns the position of the listing's row, from 0.
 pub fn position_of(listing: Listing) -> Int { listing.line - 2 }
