@@ -1,29 +1,19 @@
 import ./correction_file
-import ./feeds { Feed }
 import ./listings { Listing }
+import ./market { Market }
 import ./samples
-import ./survey
 
-// Bars stand for line breaks, here and in the listings.
-fn rows_of(fixes: Str) -> List<Correction> {
-  correction_file.read("kind,name,for,city\n{fixes.replace("|", "\n")}")
+// The rows are all one feed's.
+fn market_after(fixes: Str, columns: Str, rows: [Text]) -> Market {
+  samples.market_of("feed | {columns}", rows.map(row => "a | {row}"), fixes)
 }
 
-// Each listing is a title, a venue and a city, and then any time and support.
-fn feed_of(listings: Str) -> Feed {
-  lines = listings.split('|').map(line => "2027-03-05,{line}\n")
-  Feed { name: "a", text: "date,title,venue,city,time,support\n{lines.join("")}" }
-}
-
-fn corrected(fixes: Str, listings: Str) -> List<Listing> {
-  market = survey.of([feed_of(listings)], rows_of(fixes)).market
-  (
-    market.shows.flat_map(show => show.listings) + market.set_aside.map(each => copy each.listing)
-  ).sorted_by(listing => listing.line)
+fn corrected(fixes: Str, rows: [Text]) -> List<Listing> {
+  samples.listings_in(market_after(fixes, "title | venue | city", rows))
 }
 
 fn venue_after(fixes: Str, venue: Str) -> Text {
-  corrected(fixes, "Muse,{venue},Austin")[0].venue.name
+  corrected(fixes, ["Muse | {venue}"])[0].venue.name
 }
 
 test venue_after {
@@ -43,8 +33,7 @@ test venue_after {
 
 // Writes what each of the cities becomes, and its venue, which is Annex unless that's corrected.
 fn places_after(fixes: Str, towns: Str) -> Text {
-  listings = towns.split('|').map(city => "Muse,Annex,\"{city}\"").join("|")
-  corrected(fixes, listings)
+  corrected(fixes, towns.split('|').map(city => "Muse | Annex | {city}"))
     .map(each => "{each.city}:{each.venue.name}".replace(":Annex", ""))
     .join("|")
 }
@@ -86,9 +75,7 @@ test "the row that's limited to the corrected city wins, at each step of a chain
 }
 
 fn refusal_of(fixes: Str) -> Text {
-  _ = corrected(fixes, "Muse,Mohawk,Austin") catch correction_file.Invalid(e) {
-    return e.describe("f")
-  }
+  _ = corrected(fixes, ["Muse"]) catch correction_file.Invalid(e) { return e.describe("f") }
 
   ""
 }
@@ -110,36 +97,27 @@ test refusal_of {
 
 test "what's an extra goes by the venue that the feed wrote" {
   fixes = "venue,Moody Parking,Moody|venue,VIP Lounge,Garage Parking"
-  found = corrected(fixes, "Muse,Moody Parking,Austin|Muse at the VIP Lounge,VIP Lounge,Austin")
+  found = corrected(fixes, ["Muse | Moody Parking", "Muse at the VIP Lounge | VIP Lounge"])
   expect found.map(listing => listing.kind) == [:parking, :concert]
 }
 
-// Writes the rows of each show that's counted. Each listing is a title, and then any time and
-// support.
-fn shows_after(fixes: Str, listings: Str) -> Text {
-  placed = listings.split('|').map(line => {
-    (title, rest) = line.cut(',')
-    "{title},Mohawk,Austin,{rest else ""}"
-  })
-
-  all = survey.of([feed_of(placed.join("|"))], rows_of(fixes)).market.shows
-  all
-    .filter(show => show.status == :on)
-    .map(show => samples.numbers_of(show.listings))
-    .sorted()
-    .join(" ")
+// Writes the rows of each show that's counted.
+fn shows_after(fixes: Str, rows: [Text]) -> Text {
+  counted = samples.counted_in(market_after(fixes, "title | time | support", rows))
+  counted.map(show => samples.numbers_of(show.listings)).sorted().join(" ")
 }
 
 test "an act is corrected once, to the end of its chain, and only in its row's city" {
-  expect shows_after("act,Ye,Yeezy|act,Kanye,Ye,Austin", "Kanye|Ye|Muse w/ Yeezy") == "1+2+3"
-  expect shows_after("act,Kanye,Ye,Dallas", "Kanye|Ye") == "1 2"
-  expect shows_after("act,Kanye West,Ye", "Kanye|Kanye Wests|Ye") == "1 2 3"
+  expect shows_after("act,Ye,Yeezy|act,Kanye,Ye,Austin", ["Kanye", "Ye", "Muse w/ Yeezy"])
+    == "1+2+3"
+  expect shows_after("act,Kanye,Ye,Dallas", ["Kanye", "Ye"]) == "1 2"
+  expect shows_after("act,Kanye West,Ye", ["Kanye", "Kanye Wests", "Ye"]) == "1 2 3"
 }
 
 test "no correction makes an extra a show, or a show an extra" {
   extra = each("Muse Parking", "Muse VIP", "Muse 3-Day Pass", "Muse - Suites")
-  expect shows_after("act,{extra},Muse", extra) == ""
-  expect shows_after("act,Muse,{extra}", "Muse") == "1"
+  expect shows_after("act,{extra},Muse", [extra]) == ""
+  expect shows_after("act,Muse,{extra}", ["Muse"]) == "1"
 }
 
 test "no correction joins an early and a late performance" {
@@ -149,18 +127,19 @@ test "no correction joins an early and a late performance" {
     ("Muse 7pm", "Muse 10pm"),
   )
   act = each("Muse", "Muse Late", "Muse - Early & Late", "Day Pass")
-  expect shows_after("act,{early},{act}|act,{late},{act}", "{early}|{late}") == "1 2"
+  expect shows_after("act,{early},{act}|act,{late},{act}", [early, late]) == "1 2"
 }
 
 test "no correction undoes a notice" {
-  expect shows_after("act,Muse Canceled,Muse", "Muse Canceled|Muse") == ""
+  expect shows_after("act,Muse Canceled,Muse", ["Muse Canceled", "Muse"]) == ""
 }
 
 test "a corrected name can be a festival's" {
-  found = corrected(
-    "act,ACL,Zilker Fest|act,Fest,Muse",
-    "ACL,Zilker,Austin|ACL - Single Day,Zilker,Austin|Fest,Mohawk,Austin",
-  )
+  found = corrected("act,ACL,Zilker Fest|act,Fest,Muse", [
+    "ACL | Zilker",
+    "ACL - Single Day | Zilker",
+    "Fest",
+  ])
   expect found.map(listing => listing.kind) == [:festival, :day_pass, :concert]
 }
 
@@ -178,27 +157,27 @@ test "an opener joins each listing that its headliner heads, and no other" {
     "Iron Owls (feat. Muse)",
     "Muse opening for Iron Owls",
     "Muse Tribute",
-    "Iron Owls,,Muse",
+    "Iron Owls | | Muse",
   )
-  expect shows_after(fixes, "{own}|Luna Vega") == "1+2"
-  expect shows_after(fixes, "{other}|Luna Vega") == "1 2"
+  expect shows_after(fixes, [own, "Luna Vega"]) == "1+2"
+  expect shows_after(fixes, [other, "Luna Vega"]) == "1 2"
 }
 
 test shows_after {
-  "opener,Ye,Zilker Fest", "Zilker Fest - World Tour|Ye"             => "1+2"
-  "opener,Ye,Muse", "Muse,,Panic! at the Disco|Ye"                   => "1+2"
-  "opener,Luna Vega,Muse,Dallas", "Muse|Luna Vega"                   => "1 2"
-  "opener,Luna Vega,Muse|opener,Ye,Muse,Austin", "Muse|Luna Vega|Ye" => "1+2+3"
-  "opener,Luna Vega,Muse|opener,Ye,Luna Vega", "Muse|Ye"             => "1 2"
-  "opener,Luna Vega,Muse|opener,Muse,Luna Vega", "Muse|Luna Vega"    => "1+2"
-  "opener,Luna Vega,Muse", "Muse,7pm|Muse,8:30pm|Luna Vega"          => "1 2"
-  "opener,Kanye,MVSE|act,Kanye,Ye|act,MVSE,Muse,Austin", "Muse|Ye"   => "1+2"
-  "opener,Ye,MVSE|act,MVSE,Muse,Dallas", "Muse|Ye"                   => "1 2"
-  "opener,Ye,Zilker Fest", "Zilker Fest: Muse|Ye"                    => "1 2"
+  "opener,Ye,Zilker Fest", ["Zilker Fest - World Tour", "Ye"]                => "1+2"
+  "opener,Ye,Muse", ["Muse | | Panic! at the Disco", "Ye"]                   => "1+2"
+  "opener,Luna Vega,Muse,Dallas", ["Muse", "Luna Vega"]                      => "1 2"
+  "opener,Luna Vega,Muse|opener,Ye,Muse,Austin", ["Muse", "Luna Vega", "Ye"] => "1+2+3"
+  "opener,Luna Vega,Muse|opener,Ye,Luna Vega", ["Muse", "Ye"]                => "1 2"
+  "opener,Luna Vega,Muse|opener,Muse,Luna Vega", ["Muse", "Luna Vega"]       => "1+2"
+  "opener,Luna Vega,Muse", ["Muse | 7pm", "Muse | 8:30pm", "Luna Vega"]      => "1 2"
+  "opener,Kanye,MVSE|act,Kanye,Ye|act,MVSE,Muse,Austin", ["Muse", "Ye"]      => "1+2"
+  "opener,Ye,MVSE|act,MVSE,Muse,Dallas", ["Muse", "Ye"]                      => "1 2"
+  "opener,Ye,Zilker Fest", ["Zilker Fest: Muse", "Ye"]                       => "1 2"
 }
 
 test "an opener goes on the feed's own list of support acts, as it would by hand" {
-  pass = "Zilker Fest - Single Day,,Muse; Ye"
-  expect shows_after("opener,Ye,Muse", "{pass}|Muse CANCELED,,Zilker Fest")
-    == shows_after("", "{pass}|Muse CANCELED,,Zilker Fest; Ye")
+  pass = "Zilker Fest - Single Day | | Muse; Ye"
+  expect shows_after("opener,Ye,Muse", [pass, "Muse CANCELED | | Zilker Fest"])
+    == shows_after("", [pass, "Muse CANCELED | | Zilker Fest; Ye"])
 }

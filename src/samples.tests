@@ -3,8 +3,10 @@
 // A test names its columns as a feed heads them, as in "feed | title | time=8pm | date", and writes
 // each row the same way, as in "a | Muse". A row may leave out its last cells, which are then what
 // follows the "=", or else the usual ones. A date may be just a day of March, as in "05 22:00".
+import ./correction_file { Correction }
 import ./feeds { Feed }
 import ./listings { Listing }
+import ./market { Market }
 import ./names
 import ./shows { Show }
 import ./survey
@@ -56,8 +58,23 @@ pub fn feeds_of(columns: Str, rows: [Text]) -> List<Feed> {
   Set.of(cells.map(row => copy row[0])).keys().map(name => feed_of(name, columns, cells))
 }
 
-pub fn shows_of(columns: Str, rows: [Text]) -> List<Show> {
-  survey.of(feeds_of(columns, rows)).market.shows
+// Takes the rows of a file of corrections, with bars for its line breaks.
+pub fn corrections_of(fixes: Str) -> List<Correction> {
+  correction_file.read("kind,name,for,city,night\n{fixes.replace("|", "\n")}")
+}
+
+pub fn market_of(columns: Str, rows: [Text], fixes: Str = "") -> Market {
+  survey.of(feeds_of(columns, rows), corrections_of(fixes)).market
+}
+
+pub fn shows_of(columns: Str, rows: [Text]) -> List<Show> { market_of(columns, rows).shows }
+
+pub fn counted_in(market: Market) -> List<Show> { market.shows.filter(show => show.status == :on) }
+
+// Returns the listings of its shows and those that are set aside, in the order of their rows.
+pub fn listings_in(market: Market) -> List<Listing> {
+  set_aside = market.set_aside.map(each => copy each.listing)
+  (market.shows.flat_map(show => show.listings) + set_aside).sorted_by(listing => listing.line)
 }
 
 // Writes each show's rows, night and status, as in "1+3 5 on, 2 2027-04-02 canceled".
