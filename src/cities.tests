@@ -1,3 +1,5 @@
+import ./samples
+
 // Each place is a city and a venue, with a slash between them.
 fn settled_names(places: [Str]) -> Text {
   mentions =
@@ -125,4 +127,22 @@ test "the UK is apart from each province's code, and joins any other region by a
   expect settled_names(["London, UK/a", "London, {code}/a"]) == "London, UK; London, {code}"
   (one, other) = each(("UK", "Middlesex"), ("ON", "Canada"), ("ON", "QC"), ("ON", "OH"))
   expect settled_names(["London, {one}/a", "London, {other}/a"]) == "London; London"
+}
+
+// Each row is a listing for Muse. Returns the shows' cities.
+fn cities_in(rows: [Text]) -> List<Text> {
+  samples.shows_of("city | venue", rows).map(show => copy show.city())
+}
+
+test "a concert counts once, however its city's state is written" {
+  city = each("Austin, TX 78701", "Austin Texas", "Austin (TX)")
+  expect cities_in(["Austin, TX | Stubb's", "{city} | Stubbs Waller Creek"]) == ["Austin"]
+}
+
+test "a plain Portland goes by its venue, however that's spelled" {
+  expect cities_in([
+    "Portland, OR | McMenamins Crystal Ballroom",
+    "Portland | Crystal Ballroom",
+    "Portland, ME | State Theatre",
+  ]) == ["Portland, ME", "Portland, OR"]
 }

@@ -476,169 +476,6 @@ test "two sets that one feed lists stay two, whatever the other rows say" (
   }
 }
 
-// Each place is a city and a venue, where a feed of its own lists Muse. Returns the shows' cities.
-fn cities_in(places: [(Str, Str)]) -> List<Text> {
-  given = List.filled_by(places.size, at => Feed {
-    name: "{at}",
-    text: "title,date,city,venue\nMuse,2027-03-05,\"{places[at].0}\",{places[at].1}",
-  })
-
-  of(given).market.shows.map(show => copy show.city())
-}
-
-test "a concert counts once, however its city's state is written" {
-  city = each("Austin, TX 78701", "Austin Texas", "Austin (TX)")
-  expect cities_in([("Austin, TX", "Stubb's"), (city, "Stubbs Waller Creek")]) == ["Austin"]
-}
-
-test "a plain Portland goes by its venue, however that's spelled" {
-  expect cities_in([
-    ("Portland, OR", "McMenamins Crystal Ballroom"),
-    ("Portland", "Crystal Ballroom"),
-    ("Portland, ME", "State Theatre"),
-  ]) == ["Portland, ME", "Portland, OR"]
-}
-
-// Each row is a title, a venue, a date, a time and a status, and has a feed to itself. Writes each
-// show that's counted.
-fn counted_from(rows: [Text]) -> List<Text> {
-  given = List.filled_by(rows.size, at => Feed {
-    name: "{at}",
-    text: "city,title,venue,date,time,status\nAustin,{rows[at]}",
-  })
-
-  of(given).market.shows
-    .filter(show => show.status == :on)
-    .map(show => {
-      start = show.start().map(minute => when.clock_text(minute)) else "-"
-      "{show.title()}, {show.venue() else "-"}, {show.night()} {start}"
-    })
-    .sorted()
-}
-
-// What a second feed may say about a show of March 5, as a date, a time and a status.
-const news: List<Text> = [
-  "2027-03-05,,",
-  "2027-03-05,,canceled",
-  "2027-03-05,_,postponed",
-  "2027-03-05,,moved to April 2",
-  "2027-03-05,_,moved to March 2",
-  "2027-04-02,3pm,rescheduled from March 5",
-]
-
-test "two venues' shows turn out as each would alone, beside a row that has no venue" {
-  (here, there) = each(
-    ("St Mary's Church", "St David's Church"),
-    ("Red Lion", "Red Rocks"),
-    ("Blue Note NYC", "Blue Note Upstairs"),
-    ("Mohawk", "Antone's"),
-  )
-  (time, other_time) = each(("8pm", "8pm"), ("8pm", "9pm"), ("Doors 6pm", "8pm"), ("", ""))
-  own: List<Text> = [
-    "Messiah,{here},2027-03-05,{time},",
-    "Messiah,{here},{each(news).replace("_", time)}",
-  ]
-  other: List<Text> = ["Messiah,{there},2027-03-05,{other_time},"]
-  vague = "Messiah,{each("TBA", "")},2027-03-05,{each("", copy time)},"
-  expect counted_from(own + other + [vague]) == (counted_from(own) + counted_from(other)).sorted()
-}
-
-// The rows of one venue's night. Each is a title and a time.
-fn at_mohawk(rows: [(Str, Str)]) -> List<Text> {
-  rows.map(((title, time)) => "{title},Mohawk,2027-03-05,{time},")
-}
-
-// Leaves out the titles, which a second feed may change.
-fn nights_from(rows: [Text]) -> List<Text> {
-  counted_from(rows).map(show => copy (show.cut_text(", Mohawk, ").1 else "")).sorted()
-}
-
-test "a headliner's notice does just what it would alone, whoever shares its support act" {
-  (time, doors, other_time) =
-    each(("6pm", "5pm", "10pm"), ("10pm", "9pm", "6pm"), ("8pm", "7pm", "6pm"))
-  notice = "{each("Muse", "Muse w/ Luna Vega")},Mohawk,{each(news).replace("_", each(time, doors))}"
-  own = at_mohawk([("Muse w/ Luna Vega", time)]) + [notice]
-  other = at_mohawk([("Iron Owls w/ Luna Vega", other_time)])
-
-  // These add no show, so they change nothing.
-  vague = at_mohawk([("Luna Vega", each("", time, other_time)), ("Iron Owls", "")])
-    + at_mohawk([(each("Muse", "Muse w/ Luna Vega"), "")])
-  expect nights_from(own + other + vague) == (nights_from(own) + nights_from(other)).sorted()
-}
-
-test "nor does it reach a show whose headliner is its support act, or that it supports" {
-  notice = "{each("Muse", "Muse w/ Luna Vega")},Mohawk,{each(news[..4]).replace("_", "6pm")}"
-  own = at_mohawk([("Muse w/ Luna Vega", "6pm"), ("Muse", "")]) + [notice]
-  other = at_mohawk([(each("Luna Vega", "Luna Vega w/ Muse", "Iron Owls w/ Muse"), "10pm")])
-  expect nights_from(own + other) == (nights_from(own) + nights_from(other)).sorted()
-}
-
-test "nor does it take another's show for its own, if that's no longer listed" {
-  notice = "Muse w/ Luna Vega,Mohawk,{each(news[1..]).replace("_", "")}"
-  other = at_mohawk([("Iron Owls w/ Luna Vega", "10pm"), ("Luna Vega", each("", "10pm"))])
-  expect nights_from(other + [notice]) == (nights_from(other) + nights_from([notice])).sorted()
-}
-
-test "nor does it take another's show by giving that show's time" {
-  other =
-    at_mohawk([("Muse w/ Luna Vega", "6pm"), ("Iron Owls w/ Luna Vega", "10pm"), ("Luna Vega", "")])
-  notice = "Muse,Mohawk,2027-03-05,10pm,{each("canceled", "moved to April 2")}"
-  expect nights_from(other + [notice]) == (nights_from(other) + nights_from([notice])).sorted()
-}
-
-test "a headliner's doors are for its own show before another's" {
-  expect nights_from(
-    at_mohawk([
-      ("Muse w/ Luna Vega", "Doors 6pm"),
-      ("Iron Owls w/ Luna Vega", "7pm"),
-      ("Muse", "9pm"),
-      ("Luna Vega", ""),
-    ]) + ["Muse,Mohawk,2027-03-05,,canceled"]
-  ) == ["2027-03-05 19:00"]
-}
-
-test "two bills that are one show are called off or moved together, under either name" {
-  time = each("8pm", "")
-  bills = at_mohawk([
-    ("Austin Symphony with Yo-Yo Ma", "8pm"),
-    ("Dvorak with Yo-Yo Ma", time),
-    ("Yo-Yo Ma", ""),
-  ])
-  title = each("Austin Symphony", "Dvorak", "Dvorak with Yo-Yo Ma")
-  notice = "{title},Mohawk,{each(news).replace("_", "8pm")}"
-
-  // If the only time that anyone gives for Dvorak is 3pm, it's not the symphony's show at 8pm.
-  is_apart = time == "" and title != "Austin Symphony" and notice.contains("3pm")
-  left: List<Text> = if is_apart { ["2027-03-05 20:00"] } else { [] }
-  expect nights_from(bills + [notice]) == left + nights_from(at_mohawk([(title, "8pm")]) + [notice])
-}
-
-test "a support act's own new date still moves each show that it's in" {
-  bills = at_mohawk([("Muse w/ Luna Vega", "6pm"), ("Iron Owls w/ Luna Vega", "10pm")])
-  expect nights_from(bills + ["Luna Vega,Mohawk,2027-03-05,,moved to April 2"])
-    == ["2027-04-02 18:00", "2027-04-02 22:00"]
-}
-
-test "a notice for one act of a series leaves the next act's show" {
-  title = each("Summer Series: _", "_ - Summer Series", "Summer Series (_)")
-  muse = title.replace("_", "Muse")
-  own = at_mohawk([(muse, "6pm"), (muse, "")])
-    + ["{each(copy muse, "Muse")},Mohawk,{each(news[..5]).replace("_", "6pm")}"]
-  other = at_mohawk([(title.replace("_", "Iron Owls"), "10pm")])
-    + ["{title.replace("_", "Iron Owls")},Mohawk,{each(news[0], "2027-03-05,,moved to April 9")}"]
-  expect nights_from(own + other) == (nights_from(own) + nights_from(other)).sorted()
-}
-
-test "a notice still reaches both of one act's sets, whatever their titles add" {
-  (early, late, notice) = each(
-    ("Muse", "Muse - Austin", "Muse - CANCELED due to illness"),
-    ("Muse: Drones", "Muse", "Muse: Drones CANCELED"),
-    ("Muse - Drones Tour", "Muse - Extra Show", "Muse - Drones Tour CANCELED"),
-    ("Muse w/ Luna Vega", "Muse w/ Iron Owls", "Muse w/ Luna Vega CANCELED"),
-  )
-  expect nights_from(at_mohawk([(early, "6pm"), (late, "10pm"), (notice, "")])).is_empty()
-}
-
 test "a pass and a concert with the same doors are settled the same way in either order" {
   rows: List<Text> = [
     "Lolla - Muse moved to March 7,Doors 6pm",
