@@ -3,11 +3,13 @@
 // A test names its columns as a feed heads them, as in "feed | title | time=8pm | date", and writes
 // each row the same way, as in "a | Muse". A row may leave out its last cells, which are then what
 // follows the "=", or else the usual ones. A date may be just a day of March, as in "05 22:00".
+import ./calendar { Period }
 import ./correction_file { Correction }
 import ./feeds { Feed }
 import ./listings { Listing }
 import ./market { Market }
 import ./names
+import ./show_list
 import ./shows { Show }
 import ./survey
 import ./when
@@ -83,6 +85,11 @@ pub fn outline_of(columns: Str, rows: [Text]) -> Text {
     .map(show => "{numbers_of(show.listings)} {day_of(show)} {show.status.name}")
     .sorted()
     .join(", ")
+}
+
+// Returns what `--format shows` prints.
+pub fn printed_shows(given: [Feed]) -> Text {
+  show_list.write(calendar.entries_of(survey.of(given).market.shows, Period {}))
 }
 
 // Writes the show's day of March, or else its whole date.
