@@ -60,6 +60,29 @@ pub fn feeds_of(columns: Str, rows: [Text]) -> List<Feed> {
   Set.of(cells.map(row => copy row[0])).keys().map(name => feed_of(name, columns, cells))
 }
 
+// The feeds that drawn rows come from.
+pub type Source = venue | promoter | band
+
+// Each row's first cell is its source's name. A source that has no rows still has a feed.
+pub fn feeds_by_source(columns: Str, rows: [List<Text>]) -> List<Feed> {
+  Source.all.map(source => feed_of(source.name, columns, rows))
+}
+
+pub type HalfHour = Int where 0 <= it <= 7
+
+// What a time cell says about the doors. With :before, they open so many half hours earlier.
+pub type Doors = unsaid | only | before(HalfHour)
+
+// Writes a time that's so many half hours after 19:00.
+pub fn time_cell(start: Int, doors: Doors) -> Text {
+  time = when.clock_text(19 * 60 + 30 * start)
+  match doors {
+    :unsaid => time
+    :only => "Doors {time}"
+    :before(wait) => "Doors {time_cell(start - wait, :unsaid)} / Show {time}"
+  }
+}
+
 // Takes the rows of a file of corrections, with bars for its line breaks.
 pub fn corrections_of(fixes: Str) -> List<Correction> {
   correction_file.read("kind,name,for,city,night\n{fixes.replace("|", "\n")}")

@@ -3,10 +3,8 @@ import random
 import ./calendar { Period }
 import ./digest
 import ./report
-import ./samples
-import ./when
+import ./samples { Doors, HalfHour, Source, time_cell }
 
-type Source = venue | promoter | band
 type Town = austin | dallas
 type Spelling = plain | shouted | presented | toured | mistyped
 type Says = show_time | door_time | no_time
@@ -120,27 +118,12 @@ table Muddle      | cells: Str {
   moved_set       | "Lolla: Iron Owls moved to March 6,TBA"
 }
 
-type HalfHour = Int where 0 <= it <= 7
-
-// What a time cell says about the doors. With :before, they open so many half hours earlier.
-type Doors = unsaid | only | before(HalfHour)
-
 data Muddled {
   source: Source,
   muddle: Muddle,
   is_saturday: Bool,
   start: HalfHour?,
   doors: Doors = :unsaid,
-}
-
-// Writes a time that's so many half hours after 19:00.
-fn time_cell(start: Int, doors: Doors) -> Text {
-  time = when.clock_text(19 * 60 + 30 * start)
-  match doors {
-    :unsaid => time
-    :only => "Doors {time}"
-    :before(wait) => "Doors {time_cell(start - wait, :unsaid)} / Show {time}"
-  }
 }
 
 fn muddled_feeds(rows: [Muddled]) -> List<Feed> {
@@ -183,94 +166,6 @@ test "notices that tie are settled the same way in either order" {
 fn night_feed(name: Str, rows: [Text]) -> Feed {
   lines = rows.map(row => "Mohawk,Austin,2027-03-05,{row}\n")
   Feed { name, text: "venue,city,date,title,time,price,type\n{lines.join("")}" }
-}
-
-type Wait = Int where 1 <= it <= 6  // From the doors to the show, in half hours.
-type Telling = show | both | doors | doors_unmarked
-
-// The venue always gives the show's time, and may give the doors too.
-data Performance { wait: Wait, has_doors: Bool, promoter: Telling?, band: Telling? }
-
-// Returns the cell that a feed has for a performance, if it lists it.
-fn told(performance: Performance, source: Source, start: Int) -> Text? {
-  telling: Telling = match source {
-    :venue => if performance.has_doors { :both } else { :show }
-    :promoter => try performance.promoter
-    :band => try performance.band
-  }
-
-  // Nobody could know an unmarked time for the doors unless some feed says so.
-  is_unmarked = telling == :doors_unmarked and performance.has_doors
-  match telling {
-    :show => time_cell(start, :unsaid)
-    :both => time_cell(start, :before(performance.wait))
-    else => time_cell(start - performance.wait, if is_unmarked { :unsaid } else { :only })
-  }
-}
-
-// If there's a `mover`, that feed says that each performance it lists has moved to the next day.
-test "each performance counts once, at its own time, whichever of its times the feeds give" (
-  early: Performance,
-  late: Performance?,
-  mover: Source?,
-) {
-  var truth: List<(Int, Performance)> = [(-2, early)]
-  if late is some(second) { truth.push((7, second)) }
-  given = Source.all.map(source => {
-    new_date = if source == mover { "2027-03-06" } else { "" }
-    lines = truth.filter_map(
-      ((
-        start,
-        performance,
-      )) => "Muse,Mohawk,Austin,2027-03-05,{try told(performance, source, start)},{new_date}\n"
-    )
-    Feed { name: source.name, text: "title,venue,city,date,time,new date\n{lines.join("")}" }
-  })
-
-  expected = truth.map(((start, performance)) => {
-    has_moved = mover is some(source) and told(performance, source, start) is not none
-    feeds = Source.all.count(source => told(performance, source, start) is not none)
-    (if has_moved { 6 } else { 5 }, 19 * 60 + 30 * start, feeds)
-  })
-
-  found = of(given).market.shows
-  expect found.map(
-    show => (Int(show.night().day), Int(show.start() else 0), Int(show.listings.size))
-  ) == expected.sorted()
-}
-
-table Marking | title: Str {
-  unmarked    | "Muse"
-  early       | "Muse (Early Show)"
-  late        | "Muse (Late Show)"
-}
-
-data Timed { source: Source, marking: Marking, start: HalfHour, doors: Doors }
-
-test "performances that a feed or the titles tell apart stay apart, whatever the doors" (
-  rows: List<Timed>,
-) {
-  by_source = Source.all.map(source => rows.filter(row => row.source == source))
-  given = Source.all.map(
-    source => night_feed(
-      source.name,
-      by_source[Int(source)].map(row => "{row.marking.title},{time_cell(row.start, row.doors)}"),
-    )
-  )
-
-  for show in of(given).market.shows {
-    own = show.listings.map(listing => {
-      source = Source.from_name(listing.feed) else panic("that's what feeds are named")
-      by_source[Int(source)][listing.line - 2]
-    })
-
-    for a in own {
-      for b in own {
-        expect not (a.source == b.source and b.start - a.start > 2)
-        expect not (a.marking == :early and b.marking == :late)
-      }
-    }
-  }
 }
 
 // A date column's day, and its time if it has one.
