@@ -4,6 +4,7 @@ import ./correction_file { Kind }
 import ./feeds { Feed }
 import ./listings { Listing }
 import ./market { Market }
+import ./samples
 import ./survey
 
 // Each kind has four names. A name's second spelling differs only in what a correction ignores.
@@ -83,25 +84,22 @@ fn on_friday(rows: [Row]) -> List<Dated> {
   rows.map(row => Dated { row, night: :friday, is_after_midnight: false })
 }
 
-fn Dated.line(self) -> Text {
-  if @is_after_midnight { return "{@row.cells()},{@night.next_date},12:30am\n" }
-  "{@row.cells()},{@night.date},{@row.hour.map(hour => "{hour}pm") else ""}\n"
+fn Dated.cells(self) -> List<Text> {
+  if @is_after_midnight { return @row.cells() + [@night.next_date, "12:30am"] }
+  @row.cells() + [@night.date, @row.hour.map(hour => "{hour}pm") else ""]
 }
 
-fn Row.cells(self) -> Text {
+fn Row.cells(self) -> List<Text> {
   acts = ([@headliner] + [@billed].filter_map(each => each)).map(act => act.as_act())
   title = @style.title.replace("_", acts.join(" w/ "))
   support = @support.map(act => act.as_act()).join("; ")
-  place = "{@venue.as_venue()},{@city.city}{if @is_sellers { " TX" } else { "" }}"
-  "\"{title}\",\"{support}\",{place}"
+  city = "{@city.city}{if @is_sellers { " TX" } else { "" }}"
+  [if @is_sellers { "seller" } else { "venue" }, title, support, @venue.as_venue(), city]
 }
 
 fn feeds_of(rows: [Dated]) -> List<Feed> {
-  [false, true].map(is_sellers => Feed {
-    name: if is_sellers { "seller" } else { "venue" },
-    text: "title,support,venue,city,date,time\n"
-      + rows.filter(each => each.row.is_sellers == is_sellers).map(each => each.line()).join(""),
-  })
+  columns = "feed | title | support | venue | city | date | time"
+  ["venue", "seller"].map(name => samples.feed_of(name, columns, rows.map(row => row.cells())))
 }
 
 data Contradiction {}
@@ -245,9 +243,8 @@ test "each listing is printed with its own venue's name on its last night, in an
   rows = of_one_act(drawn_rows)
   var fixes = usable(of_venues(drawn))
   found = market_of(rows, fixes)
-  for listing in found.shows.flat_map(show => show.listings)
-      + found.set_aside.map(each => copy each.listing) {
-    own = rows.filter(each => each.row.is_sellers == (listing.feed == "seller"))[listing.line - 2]
+  for listing in samples.listings_in(found) {
+    own = rows[samples.position_of(listing)]
     night = copy Night.all.first_where(each => each.date == "{listing.night}")
     expected = own.row.rewritten(fixes, night).venue
     expect listing.printed_venue() == expected.as_venue()

@@ -4,11 +4,10 @@
 import ./calendar { Period }
 import ./digest
 import ./feeds { Feed }
-import ./listings { Listing }
 import ./notices { Status }
+import ./samples { Source }
 import ./survey
 
-type Source = venue | promoter | band
 type Town = austin | dallas
 
 table Act | title: Str    | typo: Str   | opener: Str {
@@ -90,8 +89,10 @@ data FestivalRow {
 
 type FestivalRows = List<FestivalRow> where it.size <= 6
 
-// A row as its feed has it, and the true show that it belongs to, if any.
-data Written { source: Source, cells: Text, price: Dollars?, show: TrueShow? }
+const columns = "feed | price | title | venue | city | time | date | new date | old date | status"
+
+// A row's `cells` from its title on, and the true show that it belongs to, if any.
+data Written { source: Source, cells: List<Text>, price: Dollars?, show: TrueShow? }
 
 data TrueShow { name: Text, town: Town, day: Int, status: Status }
 
@@ -109,7 +110,7 @@ fn title_of(act: Act, billing: Billing, spelling: Spelling) -> Text {
   }
 }
 
-fn cells_of(booking: Booking, fate: Fate, start: Int, row: Row) -> Text {
+fn cells_of(booking: Booking, fate: Fate, start: Int, row: Row) -> List<Text> {
   time = match row.says {
     :no_time => ""
     :door_time if not booking.are_close => "{start / 60 - 13}pm"
@@ -121,19 +122,19 @@ fn cells_of(booking: Booking, fate: Fate, start: Int, row: Row) -> Text {
   day = 5 + Int(booking.is_saturday)
   last = day + fate.first + fate.second
   (was, between, now) = (date_text(day), date_text(day + fate.first), date_text(last))
-  dates = match row.news {
-    _ if last == day => "{was},,"
-    :stale | :in_title => "{was},,"
-    :latest => "{now},,"
-    :new_date => "{if fate.second == 0 { was } else { between }},{now},"
-    :first_new_date => "{was},{between},"
-    :old_date => "{now},,{was}"
+  dates: List<Text> = match row.news {
+    _ if last == day => [was, "", ""]
+    :stale | :in_title => [was, "", ""]
+    :latest => [now, "", ""]
+    :new_date => [if fate.second == 0 { was } else { between }, now, ""]
+    :first_new_date => [was, between, ""]
+    :old_date => [now, "", was]
   }
 
   remark = if row.news == :in_title and last != day { " (moved to March {last})" } else { "" }
   status = if row.news == :stale or fate.status == :on { "" } else { fate.status.name }
   title = title_of(booking.act, booking.billing, row.spelling)
-  "{title}{remark},{venue},{city},{time},{dates},{status}"
+  ["{title}{remark}", venue, city, time] + dates + [status]
 }
 
 fn written_booking(booking: Booking) -> List<Written> {
@@ -220,35 +221,32 @@ fn written_festival(row: FestivalRow, all: [FestivalRow]) -> Written {
 
   Written {
     source: row.source,
-    cells: "{row.ticket.title},{venue},{row.town.name},{row.ticket.time},{date_text(day)},,,{notice}",
+    cells: [
+      row.ticket.title,
+      venue,
+      row.town.name,
+      row.ticket.time,
+      date_text(day),
+      "",
+      "",
+      notice,
+    ],
     price: row.price,
     show: name.map(each => TrueShow { name: each, town: row.town, day, status }),
   }
 }
 
-// A booking that's drawn twice is taken once. The rows are in order of feed.
+// A booking that's drawn twice is taken once.
 fn written(bookings: [Booking], festival: [FestivalRow]) -> List<Written> {
   distinct = Map.of(bookings, each => ((each.act, each.town, each.is_saturday), copy each)).values()
-  rows = distinct.flat_map(each => written_booking(each))
+  distinct.flat_map(each => written_booking(each))
     + festival.map(each => written_festival(each, festival))
-  rows.sorted_by(row => Int(row.source))
 }
 
 fn feeds_of(rows: [Written]) -> List<Feed> {
-  Source.all.map(source => {
-    lines = rows
-      .filter(row => row.source == source)
-      .map(row => "{row.cells},{row.price.map(dollars => "{dollars} USD") else ""}\n")
-    Feed {
-      name: source.name,
-      text: "title,venue,city,time,date,new date,old date,status,price\n{lines.join("")}",
-    }
-  })
-}
-
-fn position_of(listing: Listing, rows: [Written]) -> Int {
-  first = rows.find_where(row => row.source.name == listing.feed) else panic("it's from a feed")
-  first + listing.line - 2
+  samples.feeds_by_source(columns, rows.map(row => {
+    [row.source.name, row.price.map(dollars => "{dollars} USD") else ""] + row.cells
+  }))
 }
 
 // The positions of each true show's rows.
@@ -270,7 +268,7 @@ test "each true show is found once, on its date, with its own rows and no others
   expect found.problems.is_empty()
 
   described = found.market.shows.map(show => {
-    own = show.listings.map(listing => position_of(listing, rows)).sorted()
+    own = show.listings.map(listing => samples.position_of(listing)).sorted()
     "{show.city()} {show.night()} {show.status.name} {own}"
   })
 

@@ -1,9 +1,8 @@
 // Draws the sets that one feed lists under one heading, and then what other feeds say of each. The
 // shows that are found have to be those sets, each with just its own rows.
 import random
-import ./feeds { Feed }
 import ./notices { Status }
-import ./survey
+import ./samples
 import ./when
 
 table Act | title: Str        | typo: Str {
@@ -51,7 +50,7 @@ type Rows = List<Row> where it.size <= 3
 data Booking { gap: Gap, fate: Fate, rows: Rows }
 type Bookings = List<Booking> where 2 <= it.size <= 4
 
-data Written { feed: Text, cells: Text, act: Act }
+data Written { row: Text, act: Act }
 
 fn written(heading: Heading, bookings: [Booking]) -> List<Written> {
   var found = List<Written>(), start = 16 * 60
@@ -60,7 +59,7 @@ fn written(heading: Heading, bookings: [Booking]) -> List<Written> {
     start += gap
     status = if rows.any(row => row.knows) { "" } else { fate.cell }
     time = "Doors 15:00 / Show {when.clock_text(start)}"
-    found.push(Written { feed: "park", cells: "{heading.title}: {act.title},{time},{status}", act })
+    found.push(Written { row: "park | {heading.title}: {act.title} | {time} | {status}", act })
 
     // A notice's own time replaces the set's and its doors, which then only reach three hours.
     outlasts_doors = fate.day != 5
@@ -79,11 +78,8 @@ fn written(heading: Heading, bookings: [Booking]) -> List<Written> {
 
       // A feed that had one act twice, over an hour apart, would mean two sets.
       feed = "{if row.is_bands { "band" } else { "seller" }} {index}"
-      found.push(Written {
-        feed,
-        cells: "{title},{cell},{if row.knows { fate.cell } else { "" }}",
-        act,
-      })
+      news = if row.knows { fate.cell } else { "" }
+      found.push(Written { row: "{feed} | {title} | {cell} | {news}", act })
     }
   }
 
@@ -97,18 +93,10 @@ test "each set is one show with its own rows and its own fate, however close the
 ) {
   var rows = written(heading, bookings), rng = random.new(seed)
   rng.shuffle(edit rows)
-  by_feed = rows.group_by(row => copy row.feed)
-  given = by_feed.map((name, own) => Feed {
-    name,
-    text: "venue,city,date,title,time,status\n"
-      + own.map(row => "Grant Park,Chicago,2027-03-05,{row.cells}\n").join(""),
-  })
-
-  found = survey.of(given).market.shows.map(show => {
-    acts = show.listings.map(
-      listing => (by_feed.get(listing.feed) else panic("it's a feed"))[listing.line - 2].act.name
-    )
-    "{show.night().day} {show.status.name} {acts}"
+  columns = "feed | title | time | status | venue=Grant Park"
+  found = samples.shows_of(columns, rows.map(each => copy each.row)).map(show => {
+    acts = show.listings.map(listing => rows[samples.position_of(listing)].act.name)
+    "{samples.day_of(show)} {show.status.name} {acts}"
   })
 
   expected = List.filled_by(bookings.size, at => {
