@@ -6,21 +6,33 @@ import ./listings { Listing, Spot }
 import ./strangers
 import ./when { Minute, When }
 
-// With `needs_move`, it leaves the nights that no listing has moved from or to.
-pub fn settle(edit listings: List<Listing>, needs_move: Bool = false) {
-  claim listings.size == (old listings).size
-  claim every at, listing in listings { is_marked((old listings)[at], listing) }
+pub fn settle(edit listings: List<Listing>) {
+  claim are_marked(old listings, listings)
 
-  if not listings.any(listing => may_be_set(listing)) { return }
-  for night in nights_of(listings) {
-    invariant every at, listing in listings { is_marked((old listings)[at], listing) }
+  mark_nights(edit listings, nights_of(listings))
+}
 
-    if needs_move and night.all(visit => listings[visit.at].former.is_empty()) { continue }
+// Marks just the nights that some listing has moved from or to. Postponements need no others, and
+// finding sets is slow enough that those are left until every listing is on its last night.
+pub fn settle_around_moves(edit listings: List<Listing>) {
+  claim are_marked(old listings, listings)
+
+  var nights = nights_of(listings)
+  nights.retain(night => night.any(visit => not listings[visit.at].former.is_empty()))
+  mark_nights(edit listings, nights)
+}
+
+fn mark_nights(edit listings: List<Listing>, nights: [List<Visit>]) {
+  claim are_marked(old listings, listings)
+
+  for night in nights {
+    invariant are_marked(old listings, listings)
+
     sets = sets_in(listings, night)
     if sets.is_empty() { continue }
     all = strangers.context_of(night.map(visit => listings[visit.at].placed(visit.time)))
     for visit in night {
-      invariant every at, listing in listings { is_marked((old listings)[at], listing) }
+      invariant are_marked(old listings, listings)
 
       mark(edit listings[visit.at], sets, all)
     }
@@ -30,8 +42,10 @@ pub fn settle(edit listings: List<Listing>, needs_move: Bool = false) {
 // The concert's listing at `at` is on that night, or says that it was.
 data Visit { at: Int, time: When }
 
-// A notice is among its old night's too, so that it takes its set to the new one.
+// A notice is among its old night's too, so that it takes its set to the new one. Returns no nights
+// if nothing could be a set.
 fn nights_of(listings: [Listing]) -> List<List<Visit>> {
+  if not listings.any(listing => may_be_set(listing)) { return [] }
   var nights = Map<(Text, Date), List<Visit>>()
   for at, listing in listings {
     if listing.kind != :concert { continue }
@@ -43,8 +57,12 @@ fn nights_of(listings: [Listing]) -> List<List<Visit>> {
   nights.values()
 }
 
+pub spec fn are_marked(was: [Listing], now: [Listing]) -> Bool {
+  now.size == was.size and every at, listing in now { is_marked(was[at], listing) }
+}
+
 // Whether it's the same listing, but for a concert's sets.
-pub spec fn is_marked(was: Listing, now: Listing) -> Bool {
+spec fn is_marked(was: Listing, now: Listing) -> Bool {
   now == was or (was.kind == :concert and now == was.marked_as(now))
 }
 
