@@ -35,6 +35,25 @@ pub fn Move.target(self, performances: Int) -> When {
   if performances > 1 { When { night: @to.night, start: none } } else { @to }
 }
 
+// One engagement's share of a night: the positions of its tickets, and its moves.
+pub data Party { positions: List<Int>, moves: List<Move> }
+
+// `group` has positions among the tickets and then the moves.
+fn Party.new(group: [Int], tickets: [Listing], moves: [Move]) -> Party {
+  Party {
+    positions: group.filter(at => at < tickets.size),
+    moves: group.filter(at => at >= tickets.size).map(at => copy moves[at - tickets.size]),
+  }
+}
+
+pub fn parties_of(tickets: [Listing], moves: [Move]) -> List<Party> {
+  groups_of(tickets, moves).map(group => Party(group, tickets, moves))
+}
+
+fn groups_of(tickets: [Listing], moves: [Move]) -> List<List<Int>> {
+  engagements.positions_of(tickets + moves.map(move => copy move.trace))
+}
+
 // Returns where each of one night's tickets goes by its moves in one direction, if anywhere.
 pub fn of_night(tickets: [Listing], moves: [Move], goes_later: Bool) -> List<When?> {
   proved require every ticket in tickets { ticket.kind.is_admission() }
@@ -55,10 +74,9 @@ pub fn of_night(tickets: [Listing], moves: [Move], goes_later: Bool) -> List<Whe
     }
   }
 
-  all = tickets + moves.map(move => copy move.trace)
-  prove all == with_traces(tickets, moves)
+  spec all = with_traces(tickets, moves)
   var ways = List.filled<When?>(tickets.size, none)
-  groups = engagements.positions_of(all)
+  groups = groups_of(tickets, moves)
   for done, group in groups {
     invariant ways.size == tickets.size
     invariant every at, way in ways { has_notice(way, tickets[at], moves, all) }
@@ -139,8 +157,8 @@ fn ways_in(tickets: [Listing], moves: [Move], group: [Int], goes_later: Bool) ->
       and is_sent(way, tickets[positions[index]], moves, all, goes_later)
   }
 
-  members = group.filter(at => at < tickets.size).map(at => copy tickets[at])
-  notes = group.filter(at => at >= tickets.size).map(at => copy moves[at - tickets.size])
+  Party { positions: own, moves: notes } = Party(group, tickets, moves)
+  members = own.map(at => copy tickets[at])
   prove every index, member in members {
     member == tickets[positions[index]]
       and member == all[positions[index]]

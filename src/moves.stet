@@ -3,11 +3,11 @@ import time { Date }
 import ./clashes
 import ./corrections { Corrections }
 import ./departures { Move }
-import ./doors
 import ./engagements
 import ./lineups
 import ./listings { Listing }
 import ./one_night { Way }
+import ./settling
 import ./shows
 import ./when { When }
 
@@ -160,9 +160,8 @@ fn file(edit moves: Map<Night, List<Move>>, take move: Move, given: ProofOnly<Li
   moves.get_or_insert(night_of(move.trace), []).push(move)
 }
 
-// Settles the sets and doors of one night's listings, which are at the positions in `here`,
-// together with the traces of those that have left. Otherwise a notice could miss its show, or take
-// another.
+// Settles the sets and doors of one night's moves and listings, which are at the positions in
+// `here`.
 fn settle_night(
   edit listings: List<Listing>,
   here: [Int],
@@ -177,16 +176,19 @@ fn settle_night(
     listing.city == (old listings)[at].city and listing.night == (old listings)[at].night
   }
 
-  if here.all(at => is_plain(listings[at])) and moves.all(move => is_plain(move.trace)) { return }
+  if here.all(at => is_settled(listings[at])) and moves.all(move => is_settled(move.trace)) {
+    return
+  }
 
-  var all = here.map(at => copy listings[at]) + moves.map(move => copy move.trace)
-  lineups.settle(edit all)
-  doors.settle(edit all)
-  for index, at in here { listings[at] = all[index] }
-  for index, edit move in moves { move = move.retraced(all[here.size + index]) }
+  var settled = here.map(at => copy listings[at])
+  settling.settle_with_traces(edit settled, edit moves)
+  for index, at in here { listings[at] = settled[index] }
 }
 
-fn is_plain(listing: Listing) -> Bool { listing.doors is none and not lineups.may_be_set(listing) }
+// If all of a night's listings pass this quick test, it has no doors and no sets to settle.
+fn is_settled(listing: Listing) -> Bool {
+  listing.doors is none and not lineups.may_be_set(listing)
+}
 
 // Rows that differ only in their seats' prices make one move, so that they aren't compared in
 // pairs.

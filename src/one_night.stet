@@ -4,10 +4,8 @@ import time { Date }
 import ./clashes
 import ./corrections { Corrections, Site }
 import ./departures { Move }
-import ./doors
-import ./engagements
-import ./lineups
 import ./listings { Listing }
+import ./settling
 import ./when { When }
 
 // Gives the listing its venue's name on the night where it now is.
@@ -92,22 +90,25 @@ fn corrected_ways(
   proved require every ticket in tickets { ticket.kind.is_admission() }
   claim result.size == tickets.size and every way in result { is_announced(way, moves) }
 
-  var all = tickets + moves.map(move => copy move.trace)
-  for edit listing in all { correct(edit listing, fixes) }
-  lineups.settle(edit all)
-  doors.settle(edit all)
-  notes = List.filled_by(moves.size, at => moves[at].retraced(all[tickets.size + at]))
-  targets = departures.of_night(all[..tickets.size], notes, goes_later)
+  var corrected = copy tickets, notes = copy moves
+  for edit ticket in corrected { correct(edit ticket, fixes) }
+  for edit note in notes { correct(edit note.trace, fixes) }
+  settling.settle_with_traces(edit corrected, edit notes)
+  targets = departures.of_night(corrected, notes, goes_later)
 
   var ways = List.filled<Way?>(tickets.size, none)
-  for group in engagements.positions_of(all) {
-    own = group.filter(at => at >= tickets.size).map(at => copy notes[at - tickets.size])
-    for at in group.filter(each => each < tickets.size) {
+  for party in departures.parties_of(corrected, notes) {
+    for at in party.positions {
       to = targets[at] else continue
 
       // A ticket with no venue of its own may be at any, on the new night too.
       needs_venue = to.night != tickets[at].night and tickets[at].venue.is_known()
-      notice = if needs_venue { notice_for(all[at], to.night, own, fixes) } else { none }
+      notice = if needs_venue {
+        notice_for(corrected[at], to.night, party.moves, fixes)
+      } else {
+        none
+      }
+
       ways[at] = Way { to, notice }
     }
   }

@@ -3,6 +3,7 @@
 import time { Date }
 import ./cities { Mention }
 import ./corrections { Corrections }
+import ./departures { Move }
 import ./doors
 import ./lineups
 import ./listings { Listing }
@@ -41,6 +42,16 @@ pub fn settle(take all: List<Listing>, fixes: Corrections?) -> List<Listing> {
 fn settle_sets_and_doors(edit all: List<Listing>) {
   lineups.settle(edit all)
   doors.settle(edit all)
+}
+
+// Does the same for one night while postponements are being followed. The traces of the shows that
+// have left take part, or a notice could miss its show, or take another.
+pub fn settle_with_traces(edit listings: List<Listing>, edit notes: List<Move>) {
+  size = listings.size
+  listings.append(notes.map(move => copy move.trace))
+  settle_sets_and_doors(edit listings)
+  traces = listings.split_off(size)
+  for at, edit move in notes { move = move.retraced(traces[at]) }
 }
 
 // Returns the names that the listings' cities had before.
