@@ -127,11 +127,9 @@ fn Corrections.venue_name(self, written: Str, place: Scope) -> Text {
   @venues.follow(names.exact_key(written), place)?.rule.to.text else written
 }
 
-// Returns none if no row has a night, as the venue's usual name is then all that's needed.
-pub fn Corrections.site_of(self, written: Wording) -> Frozen<Site>? {
-  if @nights.is_empty() { return none }
+pub fn Corrections.site_of(self, written: Wording) -> Site {
   place = @city_of(written).scope
-  Frozen.of(Site { name: written.venue, city: place.city, region: place.region })
+  Site { name: written.venue, city: place.city, region: place.region }
 }
 
 // With no night, it has its usual name.

@@ -7,6 +7,7 @@ import ./kinds { Kind }
 import ./listings { Former, Listing, Showtime }
 import ./names
 import ./notices { Status }
+import ./one_night
 import ./prices { Price }
 import ./sittings { Sitting }
 import ./venues { Venue }
@@ -67,6 +68,8 @@ pub const leniency = csv.Leniency {
 }
 
 pub fn read(feed: Feed, fixes: Corrections? = none) -> Contents {
+  claim if succeeds { one_night.are_waiting(result.listings, fixes) }
+
   separator = csv.guess_separator(feed.text)
   text = csv.repair(feed.text, separator, leniency)
   read_rows(feed.name, text, separator, fixes) catch csv.ParseError(e) {
@@ -99,6 +102,8 @@ fn read_rows(feed: Str, text: Str, separator: csv.Separator, fixes: Corrections?
         .count(row => not is_blank_row(row))
   }
 
+  claim if succeeds { one_night.are_waiting(result.listings, fixes) }
+
   var reader = csv.reader(text, separator)
   if not reader.next() { fail Unreadable { feed, message: "there's no header row" } }
 
@@ -119,6 +124,7 @@ fn read_rows(feed: Str, text: Str, separator: csv.Separator, fixes: Corrections?
       and reader.separator_byte() == separator
       and not reader.is_exact()
     invariant contents.row_count() + filled_rows(rest, separator) == total
+    invariant one_night.are_waiting(contents.listings, fixes)
 
     spec cells = csv.table_of(rest, separator)[0]
     prove reader.row.size == cells.size
@@ -136,6 +142,7 @@ fn read_rows(feed: Str, text: Str, separator: csv.Separator, fixes: Corrections?
 
 fn Contents.add(edit self, feed: Str, line: Size, row: Row, width: Size, fixes: Corrections?) {
   claim @row_count() == (old self).row_count() + 1
+  claim if one_night.are_waiting(old @listings, fixes) { one_night.are_waiting(@listings, fixes) }
 
   // A usable row is never skipped, and no earlier listing is lost.
   claim (old @listings).is_prefix_of(@listings)
@@ -208,6 +215,7 @@ fn read_listing(
   claim if row.is_usable(width) { succeeds }
   claim if succeeds { result.feed == feed and result.line == line }
   claim if succeeds { row.is_kept_by(result) }
+  claim if succeeds and one_night.has_nights(fixes) { result.own_site() is not none }
 
   if row.overflows(width) {
     fail BadRow { message: "it has {row.cells.size} cells, and the header has {width}" }
@@ -220,7 +228,7 @@ fn read_listing(
 
   Schedule { at, status, former } = read_schedule(title, row, edit ignored)
   var wording = Wording { title, support: row.get(:support), venue: row.as_written(:venue), city }
-  site = fixes?.site_of(wording)
+  venue_status = one_night.first_status(wording, fixes)
   if fixes is some(given) { wording = given.rewrite(wording) }
   bill = Bill(wording.title, wording.support, status != :on or not former.is_empty())
   kind = kind_of(row, title, wording.title, bill.is_festival, at)
@@ -236,7 +244,7 @@ fn read_listing(
     kind,
     city: wording.city,
     venue: Venue(wording.venue),
-    site,
+    venue_status,
     night: at.night,
     start: if is_all_day { none } else { at.start },
     doors: if is_all_day { none } else { at.doors },

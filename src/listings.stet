@@ -24,13 +24,22 @@ pub fn Spot.shares_lineup(self, other: Spot) -> Bool {
   @feed == other.feed and @heading == other.heading
 }
 
+// A listing is matched by its `venue`. This says what the corrections for one night have to do with
+// that, and is always :own if there are none.
+// - :own is the listing's own venue, with every correction made.
+// - :provisional is the usual name of `site`, until the listing's last night is known. That's its
+//   row's `own` site, unless such a correction has sent it after a notice, whose site it then
+//   takes.
+// - :borrowed is that notice's venue on the last night. The listing is printed with `own_name`.
+pub type VenueStatus =
+  | own
+  | provisional(own: Frozen<Site>, site: Frozen<Site>)
+  | borrowed(own_name: Frozen<Text>)
+
 // `night` and `start` are the newest that the listing knows of. `doors` is before `start`, or equal
 // to it if the doors are all that's known. Other rows may change those three, but not `listed`,
 // which has each time that its own row gave, old or new. `title` is as the feed wrote it. `sets`
 // has the spots of each set that it names, once lineups.stet has found those.
-//
-// There's a `site` if any correction is for one night. A listing that such a correction has sent
-// after a notice takes the notice's `venue` and `site`, but is printed with its `own_venue`.
 pub data Listing {
   feed: Text,
   line: Size,
@@ -40,8 +49,7 @@ pub data Listing {
   kind: Kind,
   city: Text,
   venue: Venue,
-  site: Frozen<Site>?,
-  own_venue: Frozen<Text>? = none,
+  venue_status: VenueStatus,
   night: Date,
   start: Minute?,
   doors: Minute?,
@@ -61,7 +69,12 @@ pub fn Listing.title_as_read(self) -> Str {
 }
 
 pub fn Listing.printed_venue(self) -> Str {
-  if @own_venue is some(own) { own.value[..] } else { @venue.name[..] }
+  if @venue_status is :borrowed(own_name) { own_name.value[..] } else { @venue.name[..] }
+}
+
+// The site that its own row gave, while its venue is provisional.
+pub spec fn Listing.own_site(self) -> Site? {
+  if @venue_status is :provisional(own, _) { own.value } else { none }
 }
 
 // Whether it says that a show on its night is off, or has moved.

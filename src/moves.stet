@@ -21,10 +21,10 @@ fn night_of(listing: Listing) -> Night { (copy listing.city, listing.night) }
 data Stay { at: Int, night: Date, goes_later: Bool }
 
 // Whether it's the same listing, but for its night and times, and a status that may be cleared. Its
-// venue can only change if some correction is for one night. It may have been marked with its sets.
+// venue can only change while it's provisional. It may have been marked with its sets.
 pub spec fn is_rescheduling(was: Listing, now: Listing) -> Bool {
   marked = was.marked_as(now)
-  rehoused = Listing { ..marked, venue: now.venue, site: now.site }
+  rehoused = Listing { ..marked, venue: now.venue, venue_status: now.venue_status }
   now == Listing {
     ..rehoused,
     night: now.night,
@@ -33,7 +33,8 @@ pub spec fn is_rescheduling(was: Listing, now: Listing) -> Bool {
     status: now.status,
   }
     and (now.status == was.status or now.status == :on)
-    and if was.site is none { rehoused == marked }
+    and one_night.is_rehousing(marked, rehoused)
+    and now.own_site() == was.own_site()
 }
 
 // Whether a notice in that city has it as a show's old date or its new one.
@@ -313,14 +314,9 @@ spec fn has_left(was: Listing, now: Listing, moves: [Move]) -> Bool {
 
 // Whatever the listing said about the old date being off is now explained.
 fn move_listing(edit listing: Listing, way: Way) {
-  require way.notice is none or listing.site is not none
   claim listing.night == way.to.night and is_rescheduling(old listing, listing)
 
-  if way.notice is some(notice) {
-    listing.venue = notice.venue
-    listing.site = notice.site
-  }
-
+  if way.loan is some(loan) { one_night.borrow(edit listing, loan.value) }
   to = way.to
   if to.night != listing.night { listing.status = :on }
   listing.night = to.night

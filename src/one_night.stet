@@ -2,34 +2,62 @@
 // postponements have been followed, since only then is its night known.
 import time { Date }
 import ./clashes
-import ./corrections { Corrections, Site }
+import ./corrections { Corrections, Site, Wording }
 import ./departures { Move }
-import ./listings { Listing }
+import ./listings { Listing, VenueStatus }
 import ./settling
+import ./venues { Venue }
 import ./when { When }
 
-// Gives the listing its venue's name on the night where it now is.
+// Returns the status of a row's venue as it's read. If no row has a night, its usual name is final.
+pub fn first_status(written: Wording, fixes: Corrections?) -> VenueStatus {
+  claim (result is :provisional(_, _)) == has_nights(fixes)
+
+  given = fixes else return :own
+  if given.nights.is_empty() { return :own }
+  site = Frozen.of(given.site_of(written))
+  :provisional(site, site)
+}
+
+pub spec fn has_nights(fixes: Corrections?) -> Bool {
+  fixes is some(given) and not given.nights.is_empty()
+}
+
+// Whether all of their venues are provisional, if any row has a night.
+pub spec fn are_waiting(listings: [Listing], fixes: Corrections?) -> Bool {
+  every listing in listings {
+    if has_nights(fixes) { listing.own_site() is not none }
+  }
+}
+
+// Gives a provisional venue its name on the night where the listing now is.
 fn correct(edit listing: Listing, fixes: Corrections) {
   claim listing == Listing { ..old listing, venue: listing.venue }
 
-  listing.venue = fixes.venue_on(listing.night, site_of(listing))
+  if listing.venue_status is :provisional(_, site) {
+    listing.venue = fixes.venue_on(listing.night, site.value)
+  }
 }
 
-fn site_of(listing: Listing) -> read Site {
-  (listing.site else panic("some row has a night")).value
-}
-
-// Corrects a listing that has got to its last night. It was read with the site `own`.
-pub fn settle(edit listing: Listing, own: Site, fixes: Corrections) {
-  claim listing == Listing { ..old listing, venue: listing.venue, own_venue: listing.own_venue }
-  claim is_printed_as(listing, own, fixes)
+// Makes the venue final, once the listing has got to its last night.
+pub fn settle(edit listing: Listing, fixes: Corrections) {
+  claim is_rehousing(old listing, listing)
+  claim if (old listing).own_site() is some(own) { is_printed_as(listing, own, fixes) }
 
   correct(edit listing, fixes)
-  listing.own_venue = if site_of(listing) == own {
-    none
+  :provisional(own, site) = listing.venue_status else return
+  listing.venue_status = if site == own {
+    :own
   } else {
-    Frozen.of(fixes.venue_on(listing.night, own).name)
+    :borrowed(Frozen.of(fixes.venue_on(listing.night, own.value).name))
   }
+}
+
+// Whether it's the same listing, but for a venue that was provisional.
+pub spec fn is_rehousing(was: Listing, now: Listing) -> Bool {
+  now == was
+    or (was.own_site() is not none
+      and now == Listing { ..was, venue: now.venue, venue_status: now.venue_status })
 }
 
 // Whether it's printed with the name that the site has on that night, wherever else it has been.
@@ -37,9 +65,21 @@ pub spec fn is_printed_as(listing: Listing, site: Site, fixes: Corrections) -> B
   if fixes.venue_on(listing.night, site) returns venue { listing.printed_venue() == venue.name }
 }
 
-// Where a ticket goes. If it takes a correction to see that the `notice` is for this ticket, the
-// two wouldn't be one show on the new night, so the ticket has to take the notice's venue there.
-pub data Way { to: When, notice: Frozen<Listing>? = none }
+// Where a ticket goes. If it takes a correction to see that a notice is for this ticket, the two
+// wouldn't be one show on the new night, so the ticket has to borrow the notice's venue there.
+pub data Way { to: When, loan: Frozen<Loan>? = none }
+
+// A notice's site, and the usual name of its venue.
+pub data Loan { site: Frozen<Site>, venue: Venue }
+
+pub fn borrow(edit listing: Listing, loan: Loan) {
+  claim is_rehousing(old listing, listing) and listing.own_site() == (old listing).own_site()
+
+  if listing.venue_status is :provisional(own, _) {
+    listing.venue_status = :provisional(own, loan.site)
+    listing.venue = loan.venue
+  }
+}
 
 // Whether it's nowhere, or else on the new date of one of the moves.
 pub spec fn is_announced(way: Way?, moves: [Move]) -> Bool {
@@ -62,7 +102,7 @@ pub fn ways_of(
   spec usual_ways = departures.of_night(tickets, moves, goes_later)
   claim every at, usual in usual_ways {
     if not is_corrected(tickets, fixes) or (usual is some(to) and to.night != tickets[at].night) {
-      result[at]?.to == usual and result[at]?.notice is none
+      result[at]?.to == usual and result[at]?.loan is none
     }
   }
 
@@ -103,27 +143,24 @@ fn corrected_ways(
 
       // A ticket with no venue of its own may be at any, on the new night too.
       needs_venue = to.night != tickets[at].night and tickets[at].venue.is_known()
-      notice = if needs_venue {
-        notice_for(corrected[at], to.night, party.moves, fixes)
-      } else {
-        none
-      }
-
-      ways[at] = Way { to, notice }
+      loan = if needs_venue { loan_for(corrected[at], to.night, party.moves, fixes) } else { none }
+      ways[at] = Way { to, loan }
     }
   }
 
   ways
 }
 
-// Returns the notice that sends a ticket to another night, with its venue's usual name again. The
-// `notes` are those of the ticket's engagement, which may have other performances and places.
-fn notice_for(ticket: Listing, night: Date, notes: [Move], fixes: Corrections) -> Frozen<Listing>? {
-  senders = notes.filter(note => note.to.night == night)
-  sender = try senders.max_by(note => {
+// Returns the venue of the notice that sends a ticket to another night. The `notes` are those of
+// the ticket's engagement, which may have other performances and places.
+fn loan_for(ticket: Listing, night: Date, notes: [Move], fixes: Corrections) -> Frozen<Loan>? {
+  offers = notes.filter_map(note => {
+    :provisional(_, site) = note.trace.venue_status else return none
+    if note.to.night != night { return none }
     fit = (note.trace.venue.resembles(ticket.venue), not clashes.tell_apart(note.trace, ticket))
-    (fit, note.order(), copy site_of(note.trace))
+    (fit, note.order(), copy site.value)
   })
 
-  Frozen.of(Listing { ..sender.trace, venue: fixes.venue_on(none, site_of(sender.trace)) })
+  (_, _, site) = try offers.max()
+  Frozen.of(Loan { site: Frozen.of(site), venue: fixes.venue_on(none, site) })
 }

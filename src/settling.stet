@@ -11,9 +11,8 @@ import ./moves
 import ./one_night
 
 pub fn settle(take all: List<Listing>, fixes: Corrections?) -> List<Listing> {
+  proved require one_night.are_waiting(all, fixes)
   claim are_kept(old all, result) and are_corrected(old all, result, fixes)
-
-  sites = all.map(listing => copy listing.site)
 
   // The cities come first, since every other step compares the listings of one city and night.
   written = settle_cities(edit all)
@@ -27,7 +26,7 @@ pub fn settle(take all: List<Listing>, fixes: Corrections?) -> List<Listing> {
   if fixes is some(given) and not given.nights.is_empty() {
     for at, edit listing in all {
       listing.city = written[at]
-      one_night.settle(edit listing, (sites[at] else panic("some row has a night")).value, given)
+      one_night.settle(edit listing, given)
     }
 
     _ = settle_cities(edit all)
@@ -79,10 +78,10 @@ pub spec fn are_kept(was: [Listing], now: [Listing]) -> Bool {
 
 // Only its city's name, date, times, status and sets may change. So it keeps its feed, line,
 // kind and price, its mark as early or late, and the times that its row gave. It keeps its date and
-// status too, unless a notice names that date. Its venue may only change if it has a site.
+// status too, unless a notice names that date. Its venue may only change if it was provisional.
 spec fn is_kept(was: Listing, now: Listing, listings: [Listing]) -> Bool {
-  own_venue = if was.site is none { was.own_venue } else { now.own_venue }
-  moves.is_rescheduling(Listing { ..was, city: now.city, own_venue }, now)
+  venue_status = if was.own_site() is none { now.venue_status } else { was.venue_status }
+  moves.is_rescheduling(Listing { ..was, city: now.city }, Listing { ..now, venue_status })
     and ((now.night == was.night and now.status == was.status) or is_named(was.night, listings))
 }
 
@@ -91,7 +90,7 @@ spec fn is_kept(was: Listing, now: Listing, listings: [Listing]) -> Bool {
 pub spec fn are_corrected(was: [Listing], now: [Listing], fixes: Corrections?) -> Bool {
   if fixes is some(given) and not given.nights.is_empty() {
     now.size == was.size and every at, listing in now {
-      was[at].site is some(site) and one_night.is_printed_as(listing, site.value, given)
+      was[at].own_site() is some(site) and one_night.is_printed_as(listing, site, given)
     }
   } else {
     true

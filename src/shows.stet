@@ -128,9 +128,9 @@ fn Show.vote(self, answer: fn(Listing) -> Text?) -> Text? {
 // A listing that has taken a notice's venue only votes if no other does. Otherwise a correction for
 // its old night could change which spelling is printed for this one.
 pub fn Show.venue(self) -> Text? {
-  has_own = @listings.any(listing => listing.venue.is_known() and listing.own_venue is none)
+  has_own = @listings.any(listing => listing.venue.is_known() and listing.venue_status == :own)
   voters = @listings.filter(
-    listing => listing.venue.is_known() and (listing.own_venue is none or not has_own)
+    listing => listing.venue.is_known() and (listing.venue_status == :own or not has_own)
   )
   names.commonest(voters.map(listing => copy listing.venue.name))
 }

@@ -4,6 +4,7 @@ import ./corrections { Corrections }
 import ./feeds { Contents, Feed, Problem }
 import ./listings { Listing }
 import ./market { Market }
+import ./one_night
 import ./settling
 
 pub data Survey { feeds: List<Text>, market: Market, problems: List<Problem> }
@@ -61,6 +62,8 @@ fn read_all(given: [Feed], fixes: Corrections?) -> Contents {
   claim if succeeds {
     result.listings == given.flat_map(feed => listings_in(feed, fixes) else [])
   }
+
+  claim if succeeds { one_night.are_waiting(result.listings, fixes) }
 
   var all = Contents {}
   for feed in given {
