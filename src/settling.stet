@@ -39,6 +39,8 @@ pub fn settle(take all: List<Listing>, fixes: Corrections?) -> List<Listing> {
 
 // The sets come first, so that one set's doors never take another's time.
 fn settle_sets_and_doors(edit all: List<Listing>) {
+  claim are_retimed(old all, all)
+
   lineups.settle(edit all)
   doors.settle(edit all)
 }
@@ -46,6 +48,11 @@ fn settle_sets_and_doors(edit all: List<Listing>) {
 // Does the same for one night while postponements are being followed. The traces of the shows that
 // have left take part, or a notice could miss its show, or take another.
 pub fn settle_with_traces(edit listings: List<Listing>, edit notes: List<Move>) {
+  claim are_retimed(old listings, listings)
+  claim notes.size == (old notes).size and every at, move in notes {
+    is_retimed((old notes)[at].trace, move.trace) and move.to.night == (old notes)[at].to.night
+  }
+
   size = listings.size
   listings.append(notes.map(move => copy move.trace))
   settle_sets_and_doors(edit listings)
@@ -70,6 +77,17 @@ fn settle_cities(edit all: List<Listing>) -> List<Text> {
 
 fn mention_in(listing: Listing) -> Mention {
   Mention { city: listing.city, venue: listing.venue.name }
+}
+
+pub spec fn are_retimed(was: [Listing], now: [Listing]) -> Bool {
+  now.size == was.size and every at, listing in now { is_retimed(was[at], listing) }
+}
+
+// Whether it's the same listing, but for a ticket's sets and times.
+pub spec fn is_retimed(was: Listing, now: Listing) -> Bool {
+  now == was
+    or (was.kind.is_admission()
+      and now == Listing { ..was.marked_as(now), start: now.start, doors: now.doors })
 }
 
 pub spec fn are_kept(was: [Listing], now: [Listing]) -> Bool {
