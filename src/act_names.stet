@@ -22,7 +22,7 @@ fn tokens_of(text: Str) -> List<Token> {
   }
 
   for edit token in tokens {
-    token.key = bills.without_articles(names.act_words_of(text[token.start..token.end])).join("")
+    token.key = names.without_articles(names.act_words_of(text[token.start..token.end])).join("")
   }
 
   tokens

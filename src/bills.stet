@@ -1,7 +1,7 @@
 // Finds the acts in a title, and decides whether two titles name the same bill.
 import ./asides
 import ./names { Name }
-import ./notices
+import ./titles
 import ./when
 
 // `runs_on` means that the name seems to run on into something else, as in "Muse Drones Tour".
@@ -11,26 +11,17 @@ Act is Ordered
 // Nothing says whether "Simon & Garfunkel" is one act or two, so a bill has it both ways.
 // `headliner` has the readings of the first name, and `acts` has those of every name. `leads` has
 // those that begin a part of the title and aren't billed as support, as Muse in "Summer Series:
-// Muse (with Luna Vega)". `doubts` has those that would be no act if the title were a festival's,
-// as "due to weather" in "Lollapalooza - Canceled due to weather".
+// Muse (with Luna Vega)". `possible_asides` has those of the `acts` that would be none if the title
+// were a festival's, as "due to weather" in "Lollapalooza - Canceled due to weather".
 pub type Bill {
   headliner: List<Act>,
   leads: List<Act>,
   acts: List<Act>,
-  doubts: List<Act> = [],
+  possible_asides: List<Act> = [],
   pub readonly is_festival: Bool,
 }
 
 pub Bill is Ordered
-
-// What comes before one of these is the presenter.
-const presenting: [Str; 3] = ["presents", "present", "pres"]
-
-// What comes after one of these is a place or a date, and not an act.
-const remarks: [Str; 12] = [
-  "presented by", "moved to", "moved from", "postponed to", "postponed until", "postponed from",
-  "rescheduled to", "rescheduled for", "rescheduled from", "new date", "originally", "in concert",
-]
 
 // These stand between acts or beside them. A phrase comes before any that's a part of it.
 const dividers = """
@@ -68,87 +59,25 @@ const group_words = "band trio quartet quintet music festival fest"
 const descriptions = "{show_words} early late in x pm"
 const show_words = "tour concert show release anniversary acoustic seats seated"
 
-// A name that's made only of these, of weekdays and of numbers is a note, as "Day 2" is.
-const note_words =
-  "early late show set performance night day doors pm am over pass passes only live"
-
-// Splits a title at its dashes, colons and brackets.
-pub fn segments_of(title: Str) -> List<Text> { parts_of(title).map(part => copy part.text) }
-
-data Part { text: Text, is_bracketed: Bool }
-
-fn parts_of(title: Str) -> List<Part> {
-  var marked = names.tidy(title)
-  for mark in [" - ", " -- ", "–", "—", ": ", "•", "·"] { marked = marked.replace(mark, "|") }
-  var parts = List<Part>(), at = 0, depth = 0
-  for text in marked.split_in(part_ends) {
-    if not text.is_blank() {
-      parts.push(Part { text: text.trim(), is_bracketed: depth > 0 })
-    }
-
-    at += text.size + 1
-    if marked.get(at - 1) is some('(' | '[') { depth += 1 }
-    if marked.get(at - 1) is some(')' | ']') and depth > 0 { depth -= 1 }
-  }
-
-  parts
-}
-
-const part_ends = ascii_set("|()[]*")
-
-// A later segment is an offer in "Muse (parking available)" and "Muse (VIP sold out)". It's only a
-// remark, and the other segments say what's being sold. One that calls off the support is neither.
-pub data Segments { subject: List<Text> = [], offers: List<Text> = [] }
-
-pub fn Segments.new(title: Str) -> Segments {
-  var found = Segments {}
-  for at, part in take parts_of(title) {
-    words: List<Text> = if at > 0 { names.words_of(part.text) } else { [] }
-    if words is [.., "available"] or (part.is_bracketed and words is [.., "sold", "out"]) {
-      found.offers.push(part.text)
-    } else if not notices.is_about_support(words) {
-      found.subject.push(part.text)
-    }
-  }
-
-  found
-}
-
-// These only say what a ticket leaves out, or who may come, wherever they stand.
-const caveats: [Str; 3] = ["parking not included", "does not include parking", "no admission under"]
-
-pub fn without_caveats(take words: List<Text>) -> List<Text> {
-  for caveat in caveats {
-    while names.find_phrase(words, caveat) is some(at) {
-      end = at + caveat.words().count()
-      has_age =
-        caveat.ends_with("under") and words.get(end) is some(age) and age.bytes[0].is_digit()
-      words.remove_range(at, end + Int(has_age))
-    }
-  }
-
-  words
-}
-
 // `support` is the feed's own list of support acts, and may be empty. `is_notice` means that the
 // row says that the show is off or has moved.
 pub fn Bill.new(title: Str, support: Str, is_notice: Bool = false) -> Bill {
-  Segments { subject, offers } = Segments(title)
+  asides.Segments { subject, offers } = asides.Segments(title)
   words = subject.map(segment => words_in(segment))
-  kept = asides.removed_from(words, is_notice)
+  kept = asides.without_festival_asides(words, is_notice)
   plain = bill_of(title, units_in(subject, kept), offers, support)
   if kept == words or kept.any(part => names_festival(part)) { return plain }
 
   // Outside a festival, Rain or Shine may be a band.
   bill = bill_of(title, units_in(subject, words), offers, support)
-  Bill { ..bill, doubts: bill.acts.filter(act => not plain.acts.has(act)) }
+  Bill { ..bill, possible_asides: bill.acts.filter(act => not plain.acts.has(act)) }
 }
 
 fn bill_of(title: Str, written: [Unit], offers: [Text], support: Str) -> Bill {
-  all = written.filter(unit => not is_note(unit.words))
+  all = written.filter(unit => not asides.is_note(unit.words))
 
   // An offer is never the headliner, but may name an act: "Muse (w/ Luna Vega, seats available)".
-  offered = units_of(offers).filter(unit => not is_note(unit.words))
+  offered = units_of(offers).filter(unit => not asides.is_note(unit.words))
 
   // A festival's name only stands for the bill when nothing else does, since many shows share it.
   performers = all.filter(unit => not names_festival(unit.words))
@@ -162,8 +91,8 @@ fn bill_of(title: Str, written: [Unit], offers: [Text], support: Str) -> Bill {
   }
 
   // A first name that looks like a note may be a band after all, such as Thursday or Live.
-  doubtful = written.first_items(1).filter(unit => is_note(unit.words))
-  acts = (units + offered + doubtful + units_of(segments_of(support))).flat_map(
+  doubtful = written.first_items(1).filter(unit => asides.is_note(unit.words))
+  acts = (units + offered + doubtful + units_of(titles.segments_of(support))).flat_map(
     unit => readings_of(unit)
   )
   leads = (written + offered)
@@ -174,8 +103,8 @@ fn bill_of(title: Str, written: [Unit], offers: [Text], support: Str) -> Bill {
 
 // The title has nothing that looks like an act, as with the bands !!! and Live.
 fn literal_bill(title: Str, units: [Unit]) -> Bill {
-  name = segments_of(title).first() else title
-  words = without_articles(names.act_words_of(name))
+  name = titles.segments_of(title).first() else title
+  words = names.without_articles(names.act_words_of(name))
   act = Act {
     name: Name(if words.is_empty() { [name.lower_ascii()] } else { words }),
     runs_on: false,
@@ -191,14 +120,14 @@ pub data Billing { heading: Text, act: Bill }
 // Returns one for each colon that has both. A notice or a presenter is no heading, and a support
 // act, a tour's name or a seat is no act.
 pub fn billings_of(title: Str, is_notice: Bool) -> List<Billing> {
-  subject = Segments(title).subject
-  words = asides.removed_from(subject.map(segment => words_in(segment)), is_notice)
+  subject = asides.Segments(title).subject
+  words = asides.without_festival_asides(subject.map(segment => words_in(segment)), is_notice)
   units = units_in(subject, words)
   pieces = title.split_text(": ").list()
   List.filled_by(pieces.size - 1, at => pieces[..=at].join(": ")).filter_map(before => {
-    size = units_in(subject.first_items(Segments(before).subject.size), words).size
-    heading = units[..size].filter(unit => not is_note(unit.words))
-    next = try units[size..].first_where(unit => not is_note(unit.words))
+    size = units_in(subject.first_items(asides.Segments(before).subject.size), words).size
+    heading = units[..size].filter(unit => not asides.is_note(unit.words))
+    next = try units[size..].first_where(unit => not asides.is_note(unit.words))
     if heading.is_empty() or next.is_support or describes_show(next.words) { return none }
     headliner = copy readings_of(next).first_items(2)
     Billing {
@@ -243,9 +172,9 @@ fn units_in(segments: [Text], parts: [List<Text>]) -> List<Unit> {
   for at, segment in segments {
     first = units.size
     if first > 0 and segment.starts_with("+") { is_support = true }
-    for run in split_at_dividers(headliner_first(without_credits(parts[at]))) {
+    for run in split_at_dividers(headliner_first(asides.without_credits(parts[at]))) {
       words = with_n_as_and(without_place(run.words))
-      if not without_articles(words).is_empty() {
+      if not names.without_articles(words).is_empty() {
         units.push(Unit { words, begins_segment: units.size == first, is_support })
         is_support = false
       }
@@ -261,30 +190,7 @@ fn units_in(segments: [Text], parts: [List<Text>]) -> List<Unit> {
 fn words_in(segment: Str) -> List<Text> {
   var text = segment.replace("w/", " with ").replace("W/", " with ").replace("@", " at ")
   for mark in ["+", ",", "/", ";"] { text = text.replace(mark, " and ") }
-  without_caveats(names.act_words_of(text))
-}
-
-fn without_credits(words: [Text]) -> [Text] {
-  rest = without_banner(without_presenter(words))
-  ends = remarks.filter_map(remark => names.find_phrase(rest, remark))
-  rest[..ends.min() else rest.size]
-}
-
-// Nobody presents anything in "Past and Present".
-fn without_presenter(words: [Text]) -> [Text] {
-  at = words.find_last_where(word => presenting.has(word)) else return words
-  if not words[..at].last_items(2).has("past") { return words[at + 1..] }
-  earlier = words[..at].find_last_where(word => presenting.has(word)) else return words
-  words[earlier + 1..]
-}
-
-// What follows is an act in "NEW DATE Muse", but not in "new date April 2" or "new date TBA".
-fn without_banner(words: [Text]) -> [Text] {
-  if words is not ["new", "date", ..] { return words }
-  rest = words[2..]
-  is_remark =
-    rest.first_items(3).any(word => word.bytes[0].is_digit() or word is "added" | "announced")
-  if is_remark or notices.is_unannounced(rest) { words } else { rest }
+  asides.without_caveats(names.act_words_of(text))
 }
 
 // Turns a support act's "Luna Vega opening for Muse" around.
@@ -330,46 +236,26 @@ fn with_n_as_and(take unit: List<Text>) -> List<Text> {
   unit
 }
 
-fn is_note(unit: [Text]) -> Bool {
-  // A number by itself is a band, such as 311, unless it's a year.
-  if unit.filter(word => word != "the") is [word] and word.parse_digits(10) is not none {
-    return is_year(word)
-  }
-
-  without_articles(unit)
-    .all(word => note_words.words().has(word) or when.is_weekday(word) or is_number_or_time(word))
-}
-
-fn is_number_or_time(word: Str) -> Bool {
-  word.trim_suffix("pm").trim_suffix("am").parse_digits(10) is not none
-}
-
 // Returns the whole unit as one act, and then each of its parts as another.
 fn readings_of(unit: Unit) -> List<Act> {
-  parts = unit.words.split_where(word => word == "and").filter(part => not is_note(part))
+  parts = unit.words.split_where(word => word == "and").filter(part => not asides.is_note(part))
   var acts: List<Act> = [act_of(unit.words)]
   for part in parts { acts.push_unique(act_of(part)) }
   acts
 }
 
 fn act_of(unit: [Text]) -> Act {
-  var words = without_articles(unit)
+  var words = names.without_articles(unit)
   while words.size > 1 and is_suffix(words[words.size - 1]) { words.truncate(words.size - 1) }
   Act { name: Name(words), runs_on: unit.any(word => is_description(word)) }
 }
 
-fn is_description(word: Str) -> Bool { descriptions.words().has(word) or is_number_or_time(word) }
+fn is_description(word: Str) -> Bool {
+  descriptions.words().has(word) or asides.is_number_or_time(word)
+}
 
 fn is_suffix(word: Str) -> Bool {
-  is_year(word) or suffixes.words().has(word) or when.is_weekday(word)
-}
-
-pub fn is_year(word: Str) -> Bool {
-  word.parse_digits(10) is some(number) and 2000 <= number < 2100
-}
-
-pub fn without_articles(words: [Text]) -> List<Text> {
-  words.filter(word => word is not "the" | "and")
+  when.is_year(word) or suffixes.words().has(word) or when.is_weekday(word)
 }
 
 // A name may have any words in it, as "Sleeping with Sirens" does. So to see where it stands, a
@@ -378,7 +264,7 @@ const stand_in = "qzxstandinxzq"
 
 // Whether `name` is all of an act's name, in a title that has it between `before` and `after`.
 pub fn is_whole_act(before: Str, name: Str, after: Str) -> Bool {
-  units = units_of(segments_of("{before}{stand_in}{after}"))
+  units = units_of(titles.segments_of("{before}{stand_in}{after}"))
   own = units.first_where(unit => unit.words.has(stand_in)) else return false
 
   // Thursday is a band in "Thursday w/ Cursive", but not in "Thursday: Cursive".
@@ -389,7 +275,7 @@ pub fn is_whole_act(before: Str, name: Str, after: Str) -> Bool {
   }
 
   own.words.split_where(word => word == "and").any(part => {
-    words = without_articles(part)
+    words = names.without_articles(part)
     words.first() == stand_in and ends_name(words[1..], after)
   })
 }
@@ -403,16 +289,17 @@ pub fn is_headliner(before: Str, name: Str, after: Str) -> Bool {
   is_whole_act(before, name, after)
     and heads.any(act => act.is_same(own))
     and (not Bill(name, "").is_festival
-      or not units_of(segments_of("{before}{name}{after}")).any(unit => names_performer(unit)))
+      or not units_of(titles.segments_of("{before}{name}{after}"))
+        .any(unit => names_performer(unit)))
 }
 
 fn names_performer(unit: Unit) -> Bool {
-  not is_note(unit.words) and not names_festival(unit.words) and not unit.words.has("tour")
+  not asides.is_note(unit.words) and not names_festival(unit.words) and not unit.words.has("tour")
 }
 
 fn looks_like_note(name: Str) -> Bool {
-  not without_articles(words_in(name)).is_empty()
-    and units_of(segments_of(name)).all(unit => is_note(unit.words))
+  not names.without_articles(words_in(name)).is_empty()
+    and units_of(titles.segments_of(name)).all(unit => asides.is_note(unit.words))
 }
 
 // Whether the words that follow a name, which begin the text `after` it, are no part of it.
@@ -421,14 +308,14 @@ fn ends_name(words: [Text], after: Str) -> Bool {
   if words.has("tribute") or group_words.words().has(first) { return false }
 
   // The number in "Maroon 5" is in the name, unlike those in "18+", "19:30" and "8 pm".
-  if first.parse_digits(10) is not none and not is_year(first) {
+  if first.parse_digits(10) is not none and not when.is_year(first) {
     (_, rest) = after.cut_text(first)
     return rest?.get(0) is some('+' | ':') or words.get(1) is some("am" | "pm")
   }
 
   is_description(first)
     or words.all(word => is_suffix(word))
-    or (words.size > 1 and is_note(words))
+    or (words.size > 1 and asides.is_note(words))
     or words.any(word => word is "tour" | "release" | "anniversary")
 }
 
@@ -500,14 +387,16 @@ pub fn Bill.adds_lead_to(self, other: Bill) -> Bool {
 }
 
 pub fn Bill.has_all_acts_of(self, other: Bill) -> Bool {
-  other.acts.all(theirs => other.doubts.has(theirs) or @acts.any(act => act.is_same(theirs)))
+  other.acts.all(
+    theirs => other.possible_asides.has(theirs) or @acts.any(act => act.is_same(theirs))
+  )
 }
 
 // Whether a concert's title has this festival's name anywhere, even as its place or its presenter.
 // The word "festival" has to be there too, or "Muse in Chicago" would name the Chicago Festival.
 pub fn Bill.is_named_in(self, title: Str) -> Bool {
-  for segment in segments_of(title) {
-    words = without_articles(with_n_as_and(words_in(segment)))
+  for segment in titles.segments_of(title) {
+    words = names.without_articles(with_n_as_and(words_in(segment)))
     for start in 0..words.size {
       for end in start + 1..=words.size {
         run = words[start..end]

@@ -10,6 +10,7 @@ import ./notices { Status }
 import ./one_night
 import ./prices { Price }
 import ./sittings { Sitting }
+import ./titles
 import ./venues { Venue }
 import ./when { Dial, Stamp, Times, When }
 
@@ -310,8 +311,7 @@ fn read_schedule(title: Str, row: Row, edit ignored: List<Text>) -> Schedule {
   }
 
   former.retain(each => each.at != at)
-  is_undated =
-    notice.is_undated or notices.is_unannounced(names.words_of(row.as_written(:new_date)))
+  is_undated = notice.is_undated or names.is_unannounced(names.words_of(row.as_written(:new_date)))
   has_new_date = new_date is not none or not (former.is_empty() or is_undated)
   status = if notice.status == :postponed and has_new_date { Status.on } else { notice.status }
   Schedule { at, status, former }
@@ -355,7 +355,7 @@ fn with_doors_column(given: Times?, row: Row) -> Times? {
 // Finds the time in "Night Hawks (10pm show)" or "Night Hawks 19:30". It has to have a digit, since
 // Midnight is a band, and can't be all of the title's first segment or look like a date.
 fn times_in_title(title: Str, dial: Dial) -> Times? {
-  for at, segment in bills.segments_of(title) {
+  for at, segment in titles.segments_of(title) {
     text = segment.lower_ascii().replace(".m.", "m").replace(" pm", "pm").replace(" am", "am")
     before_support = text.cut_text(" w/").0.cut_text(" with ").0
     last = time_at_end(text, at == 0) else time_at_end(before_support, at == 0) else continue

@@ -1,4 +1,5 @@
 // Decides what a listing sells: a way into a show, or something that's sold beside one.
+import ./asides
 import ./bills
 import ./names { has_any_phrase }
 import ./when
@@ -39,7 +40,7 @@ const tickets = "ticket, tickets, ga, admission"
 // of a parking pass, since many feeds call everything a concert.
 pub fn kind_of(title: Str, label: Str, venue: Str, is_festival: Bool) -> Kind {
   place = words_in(venue)
-  segments = bills.Segments(title).subject.map(segment => without_venue(words_in(segment), place))
+  segments = asides.Segments(title).subject.map(segment => without_venue(words_in(segment), place))
     + [words_in(label)]
 
   if segments.any(words => sells_parking(words)) or is_parking_lot(place) { return :parking }
@@ -58,7 +59,7 @@ fn words_in(text: Str) -> List<Text> {
   }
 
   words = names.words_of(marked.replace("+", "&").replace(",", "&").replace("@", " at "))
-  bills.without_caveats(words.map(word => if word == "n" { "and" } else { copy word }))
+  asides.without_caveats(words.map(word => if word == "n" { "and" } else { copy word }))
 }
 
 // "Night Hawks at the VIP Lounge" isn't an upgrade, if that's where they play.
@@ -176,7 +177,7 @@ fn sells_several_days(words: [Text], is_festival: Bool) -> Bool {
 // The "and" is the sign in "GA+".
 fn is_only_ticket(words: [Text]) -> Bool {
   words.all(
-    word => has_any_phrase([word], tickets) or word is "general" | "and" or bills.is_year(word)
+    word => has_any_phrase([word], tickets) or word is "general" | "and" or when.is_year(word)
   )
 }
 

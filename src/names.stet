@@ -86,13 +86,17 @@ pub fn is_word_char(c: Char) -> Bool {
   unicode.is_letter(c) or unicode.is_digit(c) or unicode.category(c).label.starts_with("M")
 }
 
+pub fn without_articles(words: [Text]) -> List<Text> {
+  words.filter(word => word is not "the" | "and")
+}
+
 // Returns one spelling for all the ways to punctuate a text.
 pub fn key_of(text: Str) -> Text { words_of(text).join(" ") }
 
 // Returns one spelling for a name, whatever its case, accents, punctuation and "the". Spaces and
 // "and" count as punctuation, since "Hi-Fi" is "Hi Fi" and "&" is "and".
 pub fn exact_key(name: Str) -> Text {
-  key = words_of(name).filter(word => word is not "the" | "and").join("")
+  key = without_articles(words_of(name)).join("")
   if key.is_empty() { tidy(name).lower_ascii() } else { key }
 }
 
@@ -100,6 +104,11 @@ pub fn exact_key(name: Str) -> Text {
 pub fn tidy(text: Str) -> Text { unicode.words(text).join(" ") }
 
 pub const unannounced = "tba, tbc, tbd, to be announced, to be confirmed, to be determined"
+
+// Whether the words begin with "TBA" or the like.
+pub fn is_unannounced(words: [Text]) -> Bool {
+  unannounced.split(',').any(phrase => find_phrase(words, phrase.trim()) == 0)
+}
 
 // Whether a cell is blank, or only says that it isn't known.
 pub fn is_unstated(cell: Str) -> Bool {

@@ -1,6 +1,6 @@
 // Reads what a title or a status cell says about a show that's off, or on another date.
 import time { Date }
-import ./bills
+import ./asides
 import ./names { has_any_phrase }
 import ./when { Stamp }
 
@@ -22,7 +22,7 @@ const max_days_sooner = 31
 
 // `date` is the one that the listing has.
 pub fn parse(title: Str, status: Str, date: Date) -> Notice {
-  text = "{without_support_notices(title)} {status}"
+  text = "{asides.without_support_notices(title)} {status}"
   words = names.words_of(text)
   origins = words_after(words, arriving)
   targets = words_after(words, leaving) + origins.filter_map(origin => after_origin(origin))
@@ -47,23 +47,6 @@ pub fn parse(title: Str, status: Str, date: Date) -> Notice {
   }
 }
 
-// The show goes on in "Muse (support act cancelled)".
-fn without_support_notices(title: Str) -> Text {
-  segments = bills.segments_of(title)
-  [first, _, ..] = segments else return copy title
-  ([first] + segments[1..].filter(each => not is_about_support(names.words_of(each)))).join(" ")
-}
-
-// Whether the words say only that the support act is off.
-pub fn is_about_support(words: [Text]) -> Bool {
-  if not words.any(word => says_off(word)) { return false }
-  subject =
-    words.filter(word => not says_off(word) and word is not "the" | "is" | "was" | "has" | "been")
-  subject.join(" ") is "support" | "support act" | "opener" | "opening act"
-}
-
-fn says_off(word: Str) -> Bool { word is "canceled" | "cancelled" | "postponed" }
-
 // "Rescheduled" by itself means that the listing already has the new date.
 fn status_of(words: [Text], is_undated: Bool, has_arrived: Bool) -> Status {
   if has_any_phrase(words, "canceled, cancelled, eventcancelled") { return :canceled }
@@ -71,13 +54,8 @@ fn status_of(words: [Text], is_undated: Bool, has_arrived: Bool) -> Status {
   if is_undated or (is_off and not has_arrived) { :postponed } else { :on }
 }
 
-// Whether the words begin with "TBA" or the like.
-pub fn is_unannounced(words: [Text]) -> Bool {
-  names.unannounced.split(',').any(phrase => names.find_phrase(words, phrase.trim()) == 0)
-}
-
 fn awaits_date(words: [Text]) -> Bool {
-  words_after(words, "new date, a date").any(rest => is_unannounced(rest))
+  words_after(words, "new date, a date").any(rest => names.is_unannounced(rest))
 }
 
 // Returns what follows each of the phrases that's there, without the small words around a date.

@@ -1,6 +1,6 @@
 // Reads which of a night's performances a title says that it's for.
-import ./bills
 import ./names
+import ./titles
 import ./when { Minute }
 
 pub type Sitting = matinee | early | late
@@ -23,7 +23,7 @@ table phrases(sitting: Sitting) -> Str {
 // A title that names several, as "Early & Late Show" does, names none. Nor does "Second
 // show added", which is usually on another night.
 pub fn parse(title: Str) -> Sitting? {
-  segments = bills.segments_of(title).map(segment => names.words_of(segment.replace("/", "&")))
+  segments = titles.segments_of(title).map(segment => names.words_of(segment.replace("/", "&")))
   if segments.any(words => names.has_any_phrase(words, "early and late, set 1 and 2, show added")) {
     return none
   }

@@ -102,6 +102,10 @@ pub fn month_of(word: Str) -> Int? {
   1 + (try time.month_names.find_where(name => abbreviates(word, name.lower_ascii())))
 }
 
+pub fn is_year(word: Str) -> Bool {
+  word.parse_digits(10) is some(number) and 2000 <= number < 2100
+}
+
 fn abbreviates(word: Str, name: Str) -> Bool { word.size >= 3 and name.starts_with(word) }
 
 fn day_of(word: Str) -> Int? {
