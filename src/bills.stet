@@ -1,12 +1,12 @@
 // Finds the acts in a title, and decides whether two titles name the same bill.
+import ./acts {
+  Act, act_of, group_words, heads_of, is_description, is_suffix, keys_of, readings_of, show_words,
+}
 import ./asides
 import ./names { Name }
 import ./titles
+import ./units { Unit, names_festival, units_in, units_of, with_n_as_and, words_in }
 import ./when
-
-// `runs_on` means that the name seems to run on into something else, as in "Muse Drones Tour".
-data Act { name: Name, runs_on: Bool }
-Act is Ordered
 
 // Nothing says whether "Simon & Garfunkel" is one act or two, so a bill has it both ways.
 // `headliner` has the readings of the first name, and `acts` has those of every name. `leads` has
@@ -22,42 +22,6 @@ pub type Bill {
 }
 
 pub Bill is Ordered
-
-// These stand between acts or beside them. A phrase comes before any that's a part of it.
-const dividers = """
-  an evening with, a night with, with, w, featuring, feat, ft, plus, supporting, opening for, vs,
-  very special guests, very special guest, special guests, special guest, support from, support,
-  guests, friends, tba, sold out, all ages, general admission, ga, tickets, ticket, canceled,
-  cancelled, postponed, rescheduled, early show, late show, early set, late set, first set,
-  second set, 1st set, 2nd set, first show, second show, 1st show, 2nd show,
-  early performance, late performance, matinee, single day, 1 day,
-  one day, day pass, day ticket
-  """
-
-const divider_phrases: List<List<Text>> =
-  dividers.split(',').map(phrase => phrase.words().map(word => copy word))
-
-// The dividers that bill the next name as support, even across a colon.
-const support_dividers: [Str; 10] = [
-  "with",
-  "w",
-  "plus",
-  "very special guests",
-  "very special guest",
-  "special guests",
-  "special guest",
-  "support from",
-  "support",
-  "guests",
-]
-
-// Feeds add these to the end of a name, or leave them off.
-const suffixes = "live tour world {group_words} pass passes only"
-const group_words = "band trio quartet quintet music festival fest"
-
-// These are seldom in an act's own name.
-const descriptions = "{show_words} early late in x pm"
-const show_words = "tour concert show release anniversary acoustic seats seated"
 
 // `support` is the feed's own list of support acts, and may be empty. `is_notice` means that the
 // row says that the show is off or has moved.
@@ -83,11 +47,11 @@ fn bill_of(title: Str, written: [Unit], offers: [Text], support: Str) -> Bill {
   performers = all.filter(unit => not names_festival(unit.words))
   units = if performers.is_empty() { all } else { performers }
   first = units.first() else return literal_bill(title, written + offered)
-  var headliner = copy readings_of(first).first_items(2)
+  var headliner = heads_of(first)
 
   // The headliner may be in a tour's name, or come after it, as in "Drones Tour: Muse".
   if first.words.has("tour") and units.get(1) is some(second) and not second.is_support {
-    headliner.extend(readings_of(second).first_items(2))
+    headliner.extend(heads_of(second))
   }
 
   // A first name that looks like a note may be a band after all, such as Thursday or Live.
@@ -97,7 +61,7 @@ fn bill_of(title: Str, written: [Unit], offers: [Text], support: Str) -> Bill {
   )
   leads = (written + offered)
     .filter(unit => unit.begins_segment and not unit.is_support)
-    .flat_map(unit => copy readings_of(unit).first_items(2))
+    .flat_map(unit => heads_of(unit))
   Bill { headliner, leads, acts, is_festival: performers.is_empty() }
 }
 
@@ -112,150 +76,6 @@ fn literal_bill(title: Str, units: [Unit]) -> Bill {
 
   acts = [act] + units.flat_map(unit => readings_of(unit))
   Bill { headliner: [act], leads: acts, acts, is_festival: false }
-}
-
-// A name before a colon, in one spelling, and the act that comes after it.
-pub data Billing { heading: Text, act: Bill }
-
-// Returns one for each colon that has both. A notice or a presenter is no heading, and a support
-// act, a tour's name or a seat is no act.
-pub fn billings_of(title: Str, is_notice: Bool) -> List<Billing> {
-  subject = asides.Segments(title).subject
-  words = asides.without_festival_asides(subject.map(segment => words_in(segment)), is_notice)
-  units = units_in(subject, words)
-  pieces = title.split_text(": ").list()
-  List.filled_by(pieces.size - 1, at => pieces[..=at].join(": ")).filter_map(before => {
-    size = units_in(subject.first_items(asides.Segments(before).subject.size), words).size
-    heading = units[..size].filter(unit => not asides.is_note(unit.words))
-    next = try units[size..].first_where(unit => not asides.is_note(unit.words))
-    if heading.is_empty() or next.is_support or describes_show(next.words) { return none }
-    headliner = copy readings_of(next).first_items(2)
-    Billing {
-      heading: heading.map(unit => act_of(unit.words).name.joined).join(" "),
-      act: Bill { headliner, leads: [], acts: headliner, is_festival: false },
-    }
-  })
-}
-
-// Unlike `runs_on`, this leaves Alice in Chains and Maroon 5 as acts.
-fn describes_show(words: [Text]) -> Bool {
-  words.first() == "live"
-    or names_festival(words)
-    or words.any(word => show_words.words().has(word))
-    or names_seat(words)
-}
-
-// As "Section 104" and "Row B" do, and Skid Row doesn't.
-fn names_seat(words: [Text]) -> Bool {
-  at = words.find_where(word => word is "section" | "sec" | "row" | "seat") else return false
-  words.get(at + 1) is some(next) and (next.size <= 2 or next.bytes[0].is_digit())
-}
-
-// The Budapest Festival Orchestra is an act.
-pub fn names_festival(words: [Text]) -> Bool {
-  at = words.find_where(word => word is "festival" | "fest") else return false
-  not ensembles.words().has(words.get(at + 1) else "")
-}
-
-const ensembles = "orchestra chamber symphony chorus choir singers strings ensemble"
-
-// A run of words that may name an act.
-data Unit { words: List<Text>, begins_segment: Bool, is_support: Bool }
-
-fn units_of(segments: [Text]) -> List<Unit> {
-  units_in(segments, segments.map(segment => words_in(segment)))
-}
-
-// `parts` has the words to read for each segment.
-fn units_in(segments: [Text], parts: [List<Text>]) -> List<Unit> {
-  var units = List<Unit>(), is_support = false
-  for at, segment in segments {
-    first = units.size
-    if first > 0 and segment.starts_with("+") { is_support = true }
-    for run in split_at_dividers(headliner_first(asides.without_credits(parts[at]))) {
-      words = with_n_as_and(without_place(run.words))
-      if not names.without_articles(words).is_empty() {
-        units.push(Unit { words, begins_segment: units.size == first, is_support })
-        is_support = false
-      }
-
-      if support_dividers.has(run.divider) { is_support = true }
-    }
-  }
-
-  units
-}
-
-// Commas and the like become "and".
-fn words_in(segment: Str) -> List<Text> {
-  var text = segment.replace("w/", " with ").replace("W/", " with ").replace("@", " at ")
-  for mark in ["+", ",", "/", ";"] { text = text.replace(mark, " and ") }
-  asides.without_caveats(names.act_words_of(text))
-}
-
-// Turns a support act's "Luna Vega opening for Muse" around.
-fn headliner_first(words: [Text]) -> List<Text> {
-  at = names.find_phrase(words, "opening for") else words.find("supporting") else return copy words
-  words[at..] + ["with"] + words[..at]
-}
-
-// Some words, and the divider that ends them, if any.
-data Run { words: List<Text>, divider: Text = "" }
-
-fn split_at_dividers(words: [Text]) -> List<Run> {
-  var runs = List<Run>(), start = 0, at = 0
-  while at < words.size {
-    rest = words[at..]
-    if divider_phrases.first_where(each => rest.first_items(each.size) == each[..])
-        is some(phrase) {
-      runs.push(Run { words: words[start..at], divider: phrase.join(" ") })
-      at += phrase.size
-      start = at
-    } else {
-      at += 1
-    }
-  }
-
-  runs.push(Run { words: words[start..] })
-  runs
-}
-
-// Drops the end of "Muse at the Forum" or "Muse live in Austin", but keeps "At the Gates".
-fn without_place(unit: [Text]) -> List<Text> {
-  if unit.is_empty() { return [] }
-  kept = unit[1..].find_where(word => word is "at" | "live") else unit.size - 1
-  copy unit[..kept + 1]
-}
-
-// The N in "Guns N' Roses" is "and", but the one in "Muse, N Sync" begins a name.
-fn with_n_as_and(take unit: List<Text>) -> List<Text> {
-  for at in 1..unit.size - 1 {
-    if unit[at] == "n" and unit[at - 1] != "and" and unit[at + 1] != "and" { unit[at] = "and" }
-  }
-
-  unit
-}
-
-// Returns the whole unit as one act, and then each of its parts as another.
-fn readings_of(unit: Unit) -> List<Act> {
-  parts = unit.words.split_where(word => word == "and").filter(part => not asides.is_note(part))
-  var acts: List<Act> = [act_of(unit.words)]
-  for part in parts { acts.push_unique(act_of(part)) }
-  acts
-}
-
-fn act_of(unit: [Text]) -> Act {
-  var words = names.without_articles(unit)
-  while words.size > 1 and is_suffix(words[words.size - 1]) { words.truncate(words.size - 1) }
-  Act { name: Name(words), runs_on: unit.any(word => is_description(word)) }
-}
-
-fn is_description(word: Str) -> Bool {
-  descriptions.words().has(word) or asides.is_number_or_time(word)
-}
-
-fn is_suffix(word: Str) -> Bool {
-  when.is_year(word) or suffixes.words().has(word) or when.is_weekday(word)
 }
 
 // A name may have any words in it, as "Sleeping with Sirens" does. So to see where it stands, a
@@ -319,25 +139,6 @@ fn ends_name(words: [Text], after: Str) -> Bool {
     or words.any(word => word is "tour" | "release" | "anniversary")
 }
 
-fn Act.is_same(self, other: Act) -> Bool {
-  @name.is_same(other.name) or @is_short_for(other) or other.is_short_for(self)
-}
-
-// "Ana Ruiz" is short for "Ana Ruiz Experience", but "Low" isn't for "Low Cut Connie".
-fn Act.is_short_for(self, longer: Act) -> Bool {
-  if @name.words.size < 2 and not longer.runs_on { return false }
-  words = longer.name.words
-  var length = 0
-  for size in 1..words.size {
-    length += words[size - 1].size
-    if @name.could_be(size, length) and @name.is_same(Name(copy words[..size])) {
-      return not words[size..].has("tribute")
-    }
-  }
-
-  false
-}
-
 // Whether this bill has the other's headliner anywhere on it.
 pub fn Bill.has_headliner_of(self, other: Bill) -> Bool {
   other.headliner.any(headliner => @acts.any(act => act.is_same(headliner)))
@@ -363,10 +164,6 @@ pub fn Bill.stars(self, other: Bill) -> Bool {
   )
 }
 
-fn Act.is_within(self, acts: [Act]) -> Bool {
-  acts.any(each => each.name.joined.contains(@name.joined))
-}
-
 pub fn Bill.add_headliner_of(edit self, other: Bill) {
   for act in other.headliner { @headliner.push_unique(act) }
 }
@@ -374,8 +171,6 @@ pub fn Bill.add_headliner_of(edit self, other: Bill) {
 // If two bills share a lead, one of either's headliner keys is among the other's lead keys.
 pub fn Bill.headliner_keys(self) -> List<Text> { keys_of(@headliner) }
 pub fn Bill.lead_keys(self) -> List<Text> { keys_of(@headliner + @leads) }
-
-fn keys_of(acts: [Act]) -> List<Text> { Set.of(acts.flat_map(act => act.name.beginnings())).keys() }
 
 // Whether a part of its title begins with a name that the other lacks, as "Summer Series: Muse"
 // does beside "Summer Series". A description, such as "Drones Tour", is no name.
@@ -423,4 +218,41 @@ pub fn Bill.opens_for(self, other: Bill) -> Bool {
 // Two bills that share only a support act don't resemble each other.
 pub fn Bill.resembles(self, other: Bill) -> Bool {
   @has_headliner_of(other) or other.has_headliner_of(self)
+}
+
+// A name before a colon, in one spelling, and the act that comes after it.
+pub data Billing { heading: Text, act: Bill }
+
+// Returns one for each colon that has both. A notice or a presenter is no heading, and a support
+// act, a tour's name or a seat is no act.
+pub fn billings_of(title: Str, is_notice: Bool) -> List<Billing> {
+  subject = asides.Segments(title).subject
+  words = asides.without_festival_asides(subject.map(segment => words_in(segment)), is_notice)
+  units = units_in(subject, words)
+  pieces = title.split_text(": ").list()
+  List.filled_by(pieces.size - 1, at => pieces[..=at].join(": ")).filter_map(before => {
+    size = units_in(subject.first_items(asides.Segments(before).subject.size), words).size
+    heading = units[..size].filter(unit => not asides.is_note(unit.words))
+    next = try units[size..].first_where(unit => not asides.is_note(unit.words))
+    if heading.is_empty() or next.is_support or describes_show(next.words) { return none }
+    headliner = heads_of(next)
+    Billing {
+      heading: heading.map(unit => act_of(unit.words).name.joined).join(" "),
+      act: Bill { headliner, leads: [], acts: headliner, is_festival: false },
+    }
+  })
+}
+
+// Unlike `runs_on`, this leaves Alice in Chains and Maroon 5 as acts.
+fn describes_show(words: [Text]) -> Bool {
+  words.first() == "live"
+    or names_festival(words)
+    or words.any(word => show_words.words().has(word))
+    or names_seat(words)
+}
+
+// As "Section 104" and "Row B" do, and Skid Row doesn't.
+fn names_seat(words: [Text]) -> Bool {
+  at = words.find_where(word => word is "section" | "sec" | "row" | "seat") else return false
+  words.get(at + 1) is some(next) and (next.size <= 2 or next.bytes[0].is_digit())
 }

@@ -1,7 +1,7 @@
 // Decides what a listing sells: a way into a show, or something that's sold beside one.
 import ./asides
-import ./bills
 import ./names { has_any_phrase }
+import ./units
 import ./when
 
 pub table Kind   | label: Str {
@@ -129,7 +129,7 @@ fn pass_of(segments: [List<Text>]) -> Kind? {
   words = segments.flat_map(segment => segment)
   weekdays = count_weekdays(words)
   is_pass = has_any_phrase(words, passes)
-  is_festival = bills.names_festival(words)
+  is_festival = units.names_festival(words)
 
   // "Vampire Weekend Tickets" and "Joe Pass" are concerts, so each rule needs two signs of a pass.
   spans_days = segments.any(segment => sells_several_days(segment, is_festival))
@@ -146,7 +146,7 @@ fn pass_of(segments: [List<Text>]) -> Kind? {
 
 // The first in "Sun Fest Saturday Ticket" is only part of the name.
 fn count_weekdays(words: [Text]) -> Int {
-  name_end = words.find_where(word => bills.names_festival([word])) else 0
+  name_end = words.find_where(word => units.names_festival([word])) else 0
   after_name = words[name_end..].count(word => when.is_weekday(word))
   if after_name > 0 { after_name } else { words.count(word => when.is_weekday(word)) }
 }
@@ -165,7 +165,7 @@ fn sells_several_days(words: [Text], is_festival: Bool) -> Bool {
         or words.get(at - 1) is some("all" | "both")
     } else {
       before = words[..at].filter(each => each != "and")
-      is_festival and (before.is_empty() or bills.names_festival(before.last_items(1)))
+      is_festival and (before.is_empty() or units.names_festival(before.last_items(1)))
     }
 
     if is_sure and is_only_ticket(rest) { return true }

@@ -1,4 +1,5 @@
 import ./samples
+import ./bills
 
 fn kind(title: Str) -> Kind {
   kind_of(title, "", "Mohawk", bills.Bill(title, "").is_festival)
