@@ -1,7 +1,12 @@
 // Finds given acts in a title or a list of support acts, by their whole names.
 import unicode
-import ./bills
+import ./acts
+import ./asides
+import ./bills { Bill }
 import ./names
+import ./titles
+import ./units { Unit, names_festival, units_of, words_in }
+import ./when
 
 // A word, or a sign by itself, from byte `start` of its text to `end`. `key` is empty if it's
 // ignored.
@@ -108,7 +113,7 @@ pub fn Roster.rename_in(self, written: Str, new_name: fn(Str) -> Text?) -> Text 
     if run.start < done { continue }
     name = new_name(run.key) else continue
     before = renamed + text[done..run.start]
-    if bills.is_whole_act(before, text[run.start..run.end], text[run.end..]) {
+    if is_whole_act(before, text[run.start..run.end], text[run.end..]) {
       renamed = before + name
       done = run.end
     }
@@ -122,6 +127,66 @@ pub fn Roster.headliners_of(self, title: Str) -> List<Text> {
   if @keys.is_empty() { return [] }
   text = plain(title)
   @runs_in(text)
-    .filter(run => bills.is_headliner(text[..run.start], text[run.start..run.end], text[run.end..]))
+    .filter(run => is_headliner(text[..run.start], text[run.start..run.end], text[run.end..]))
     .map(run => copy run.key)
+}
+
+// A name may have any words in it, as "Sleeping with Sirens" does. So to see where it stands, a
+// title is read with this word in its place.
+const stand_in = "qzxstandinxzq"
+
+// Whether `name` is all of an act's name, in a title that has it between `before` and `after`.
+pub fn is_whole_act(before: Str, name: Str, after: Str) -> Bool {
+  all = units_of(titles.segments_of("{before}{stand_in}{after}"))
+  own = all.first_where(unit => unit.words.has(stand_in)) else return false
+
+  // Thursday is a band in "Thursday w/ Cursive", but not in "Thursday: Cursive".
+  if not own.is_support
+      and all.any(unit => unit != own and not unit.is_support and names_performer(unit))
+      and looks_like_note(name) {
+    return false
+  }
+
+  own.words.split_where(word => word == "and").any(part => {
+    words = names.without_articles(part)
+    words.first() == stand_in and ends_name(words[1..], after)
+  })
+}
+
+// Whether such an act heads the bill, or a part of the title, as Muse does in "Summer Series:
+// Muse". A festival doesn't headline its concerts.
+fn is_headliner(before: Str, name: Str, after: Str) -> Bool {
+  (bill, own) = (Bill("{before}{stand_in}{after}", ""), acts.act_of([stand_in]))
+  is_guest = words_in(before).last() is some("featuring" | "feat" | "ft")
+  is_whole_act(before, name, after)
+    and (bill.has_headliner(own) or (not is_guest and bill.has_lead(own)))
+    and (not Bill(name, "").is_festival
+      or not units_of(titles.segments_of("{before}{name}{after}"))
+        .any(unit => names_performer(unit)))
+}
+
+fn names_performer(unit: Unit) -> Bool {
+  not asides.is_note(unit.words) and not names_festival(unit.words) and not unit.words.has("tour")
+}
+
+fn looks_like_note(name: Str) -> Bool {
+  not names.without_articles(words_in(name)).is_empty()
+    and units_of(titles.segments_of(name)).all(unit => asides.is_note(unit.words))
+}
+
+// Whether the words that follow a name, which begin the text `after` it, are no part of it.
+fn ends_name(words: [Text], after: Str) -> Bool {
+  first = words.first() else return true
+  if words.has("tribute") or acts.group_words.words().has(first) { return false }
+
+  // The number in "Maroon 5" is in the name, unlike those in "18+", "19:30" and "8 pm".
+  if first.parse_digits(10) is not none and not when.is_year(first) {
+    (_, rest) = after.cut_text(first)
+    return rest?.get(0) is some('+' | ':') or words.get(1) is some("am" | "pm")
+  }
+
+  acts.is_description(first)
+    or words.all(word => acts.is_suffix(word))
+    or (words.size > 1 and asides.is_note(words))
+    or words.any(word => word is "tour" | "release" | "anniversary")
 }

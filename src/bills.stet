@@ -1,12 +1,9 @@
 // Finds the acts in a title, and decides whether two titles name the same bill.
-import ./acts {
-  Act, act_of, group_words, heads_of, is_description, is_suffix, keys_of, readings_of, show_words,
-}
+import ./acts { Act, act_of, heads_of, keys_of, readings_of }
 import ./asides
 import ./names { Name }
 import ./titles
 import ./units { Unit, names_festival, units_in, units_of, with_n_as_and, words_in }
-import ./when
 
 // Nothing says whether "Simon & Garfunkel" is one act or two, so a bill has it both ways.
 // `headliner` has the readings of the first name, and `acts` has those of every name. `leads` has
@@ -78,66 +75,14 @@ fn literal_bill(title: Str, units: [Unit]) -> Bill {
   Bill { headliner: [act], leads: acts, acts, is_festival: false }
 }
 
-// A name may have any words in it, as "Sleeping with Sirens" does. So to see where it stands, a
-// title is read with this word in its place.
-const stand_in = "qzxstandinxzq"
-
-// Whether `name` is all of an act's name, in a title that has it between `before` and `after`.
-pub fn is_whole_act(before: Str, name: Str, after: Str) -> Bool {
-  units = units_of(titles.segments_of("{before}{stand_in}{after}"))
-  own = units.first_where(unit => unit.words.has(stand_in)) else return false
-
-  // Thursday is a band in "Thursday w/ Cursive", but not in "Thursday: Cursive".
-  if not own.is_support
-      and units.any(unit => unit != own and not unit.is_support and names_performer(unit))
-      and looks_like_note(name) {
-    return false
-  }
-
-  own.words.split_where(word => word == "and").any(part => {
-    words = names.without_articles(part)
-    words.first() == stand_in and ends_name(words[1..], after)
-  })
+// The bill of an act that's named alone, with no part of a title of its own.
+pub fn Bill.of_one(unit: Unit) -> Bill {
+  headliner = heads_of(unit)
+  Bill { headliner, leads: [], acts: headliner, is_festival: false }
 }
 
-// Whether such an act heads the bill, or a part of the title, as Muse does in "Summer Series:
-// Muse". A festival doesn't headline its concerts.
-pub fn is_headliner(before: Str, name: Str, after: Str) -> Bool {
-  (bill, own) = (Bill("{before}{stand_in}{after}", ""), act_of([stand_in]))
-  is_guest = words_in(before).last() is some("featuring" | "feat" | "ft")
-  heads = if is_guest { bill.headliner } else { bill.headliner + bill.leads }
-  is_whole_act(before, name, after)
-    and heads.any(act => act.is_same(own))
-    and (not Bill(name, "").is_festival
-      or not units_of(titles.segments_of("{before}{name}{after}"))
-        .any(unit => names_performer(unit)))
-}
-
-fn names_performer(unit: Unit) -> Bool {
-  not asides.is_note(unit.words) and not names_festival(unit.words) and not unit.words.has("tour")
-}
-
-fn looks_like_note(name: Str) -> Bool {
-  not names.without_articles(words_in(name)).is_empty()
-    and units_of(titles.segments_of(name)).all(unit => asides.is_note(unit.words))
-}
-
-// Whether the words that follow a name, which begin the text `after` it, are no part of it.
-fn ends_name(words: [Text], after: Str) -> Bool {
-  first = words.first() else return true
-  if words.has("tribute") or group_words.words().has(first) { return false }
-
-  // The number in "Maroon 5" is in the name, unlike those in "18+", "19:30" and "8 pm".
-  if first.parse_digits(10) is not none and not when.is_year(first) {
-    (_, rest) = after.cut_text(first)
-    return rest?.get(0) is some('+' | ':') or words.get(1) is some("am" | "pm")
-  }
-
-  is_description(first)
-    or words.all(word => is_suffix(word))
-    or (words.size > 1 and asides.is_note(words))
-    or words.any(word => word is "tour" | "release" | "anniversary")
-}
+pub fn Bill.has_headliner(self, act: Act) -> Bool { @headliner.any(own => own.is_same(act)) }
+pub fn Bill.has_lead(self, act: Act) -> Bool { @leads.any(own => own.is_same(act)) }
 
 // Whether this bill has the other's headliner anywhere on it.
 pub fn Bill.has_headliner_of(self, other: Bill) -> Bool {
@@ -150,9 +95,7 @@ pub fn Bill.shares_lead(self, other: Bill) -> Bool {
 }
 
 fn Bill.is_led_by(self, other: Bill) -> Bool {
-  other.headliner.any(
-    theirs => @headliner.any(act => act.is_same(theirs)) or @leads.any(act => act.is_same(theirs))
-  )
+  other.headliner.any(theirs => @has_headliner(theirs) or @has_lead(theirs))
 }
 
 // Whether it has the other's headliner, and not as support. Each in "Fest: Muse, Low & Spoon"
@@ -218,41 +161,4 @@ pub fn Bill.opens_for(self, other: Bill) -> Bool {
 // Two bills that share only a support act don't resemble each other.
 pub fn Bill.resembles(self, other: Bill) -> Bool {
   @has_headliner_of(other) or other.has_headliner_of(self)
-}
-
-// A name before a colon, in one spelling, and the act that comes after it.
-pub data Billing { heading: Text, act: Bill }
-
-// Returns one for each colon that has both. A notice or a presenter is no heading, and a support
-// act, a tour's name or a seat is no act.
-pub fn billings_of(title: Str, is_notice: Bool) -> List<Billing> {
-  subject = asides.Segments(title).subject
-  words = asides.without_festival_asides(subject.map(segment => words_in(segment)), is_notice)
-  units = units_in(subject, words)
-  pieces = title.split_text(": ").list()
-  List.filled_by(pieces.size - 1, at => pieces[..=at].join(": ")).filter_map(before => {
-    size = units_in(subject.first_items(asides.Segments(before).subject.size), words).size
-    heading = units[..size].filter(unit => not asides.is_note(unit.words))
-    next = try units[size..].first_where(unit => not asides.is_note(unit.words))
-    if heading.is_empty() or next.is_support or describes_show(next.words) { return none }
-    headliner = heads_of(next)
-    Billing {
-      heading: heading.map(unit => act_of(unit.words).name.joined).join(" "),
-      act: Bill { headliner, leads: [], acts: headliner, is_festival: false },
-    }
-  })
-}
-
-// Unlike `runs_on`, this leaves Alice in Chains and Maroon 5 as acts.
-fn describes_show(words: [Text]) -> Bool {
-  words.first() == "live"
-    or names_festival(words)
-    or words.any(word => show_words.words().has(word))
-    or names_seat(words)
-}
-
-// As "Section 104" and "Row B" do, and Skid Row doesn't.
-fn names_seat(words: [Text]) -> Bool {
-  at = words.find_where(word => word is "section" | "sec" | "row" | "seat") else return false
-  words.get(at + 1) is some(next) and (next.size <= 2 or next.bytes[0].is_digit())
 }

@@ -1,7 +1,6 @@
 // Rewrites the names in a feed's row, as an editor would by hand.
 import time { Date }
 import ./act_names { Roster }
-import ./bills
 import ./cities { Place }
 import ./correction_file { Correction, Kind }
 import ./names
@@ -156,7 +155,7 @@ fn with_acts(take support: Text, acts: [Text]) -> Text {
   for at, act in acts {
     if not support.is_empty() {
       before = "{acts.get(at - 1) else support}; "
-      support.add(if bills.is_whole_act(before, act, "") { "; " } else { " | " })
+      support.add(if act_names.is_whole_act(before, act, "") { "; " } else { " | " })
     }
 
     support.add(act)

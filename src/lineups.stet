@@ -1,7 +1,8 @@
 // Finds the sets that one feed lists under one heading, such as "Lollapalooza: Muse" at eight and
 // "Lollapalooza: Iron Owls" at seven, and marks each listing with the sets that it names.
 import time { Date }
-import ./bills { Bill, Billing }
+import ./bills { Bill }
+import ./headings { Billing }
 import ./listings { Listing, Spot }
 import ./strangers
 import ./when { Minute, When }
@@ -96,7 +97,7 @@ fn sets_of(row: Listing) -> List<ActsSet> {
   // The doors aren't a show time.
   if row.listed.any(each => each.start == row.doors) { return [] }
   is_notice = row.status != :on or not row.former.is_empty()
-  bills.billings_of(row.title_as_read(), is_notice).map(billing => {
+  headings.billings_of(row.title_as_read(), is_notice).map(billing => {
     Billing { heading, act } = billing
     spots = times_of(row).map(((night, start)) => Spot { feed: row.feed, heading, night, start })
     ActsSet { row, heading, act, spots }
