@@ -1,4 +1,4 @@
-// Finds the acts in a title, and decides whether two titles name the same bill.
+// Says who is on the bill that a title names, and compares two bills.
 import ./acts { Act, act_of, heads_of, keys_of, readings_of }
 import ./asides
 import ./names { Name }
@@ -26,53 +26,85 @@ pub fn Bill.new(title: Str, support: Str, is_notice: Bool = false) -> Bill {
   asides.Segments { subject, offers } = asides.Segments(title)
   words = subject.map(segment => words_in(segment))
   kept = asides.without_festival_asides(words, is_notice)
-  plain = bill_of(title, units_in(subject, kept), offers, support)
-  if kept == words or kept.any(part => names_festival(part)) { return plain }
 
   // Outside a festival, Rain or Shine may be a band.
-  bill = bill_of(title, units_in(subject, words), offers, support)
-  Bill { ..bill, possible_asides: bill.acts.filter(act => not plain.acts.has(act)) }
+  keeps_asides = kept != words and not kept.any(part => names_festival(part))
+  cast = Cast(title, units_in(subject, if keeps_asides { words } else { kept }), offers)
+  acts = cast.acts(support)
+  var possible_asides = List<Act>()
+  if keeps_asides {
+    sure = Cast(title, units_in(subject, kept), offers).acts(support)
+    possible_asides = acts.filter(act => not sure.has(act))
+  }
+
+  headliner = cast.headliner()
+  Bill { headliner, leads: cast.leads(), acts, possible_asides, is_festival: cast.is_festival }
 }
 
-fn bill_of(title: Str, written: [Unit], offers: [Text], support: Str) -> Bill {
-  all = written.filter(unit => not asides.is_note(unit.words))
+// A title's units, sorted out. `written` has all of its subject's, and `billed` those that stand
+// for the bill. An offer's are never the headliner, but may name an act, as in "Muse (w/ Luna Vega,
+// seats available)".
+data Cast {
+  title: Str,
+  written: List<Unit>,
+  billed: List<Unit>,
+  offered: List<Unit>,
+  is_festival: Bool,
+}
 
-  // An offer is never the headliner, but may name an act: "Muse (w/ Luna Vega, seats available)".
+fn Cast.new(title: Str, take written: List<Unit>, offers: [Text]) -> Cast {
+  named = written.filter(unit => not asides.is_note(unit.words))
   offered = units_of(offers).filter(unit => not asides.is_note(unit.words))
 
   // A festival's name only stands for the bill when nothing else does, since many shows share it.
-  performers = all.filter(unit => not names_festival(unit.words))
-  units = if performers.is_empty() { all } else { performers }
-  first = units.first() else return literal_bill(title, written + offered)
+  performers = named.filter(unit => not names_festival(unit.words))
+  is_festival = performers.is_empty() and not named.is_empty()
+  Cast {
+    title,
+    written,
+    billed: if is_festival { named } else { performers },
+    offered,
+    is_festival,
+  }
+}
+
+fn Cast.headliner(self) -> List<Act> {
+  first = @billed.first() else return [@literal_act()]
   var headliner = heads_of(first)
 
   // The headliner may be in a tour's name, or come after it, as in "Drones Tour: Muse".
-  if first.words.has("tour") and units.get(1) is some(second) and not second.is_support {
-    headliner.extend(heads_of(second))
+  if first.words.has("tour") and @billed.get(1) is some(second) and not second.is_support {
+    headliner.append(heads_of(second))
   }
 
-  // A first name that looks like a note may be a band after all, such as Thursday or Live.
-  doubtful = written.first_items(1).filter(unit => asides.is_note(unit.words))
-  acts = (units + offered + doubtful + units_of(titles.segments_of(support))).flat_map(
-    unit => readings_of(unit)
-  )
-  leads = (written + offered)
-    .filter(unit => unit.begins_segment and not unit.is_support)
-    .flat_map(unit => heads_of(unit))
-  Bill { headliner, leads, acts, is_festival: performers.is_empty() }
+  headliner
 }
 
-// The title has nothing that looks like an act, as with the bands !!! and Live.
-fn literal_bill(title: Str, units: [Unit]) -> Bill {
-  name = titles.segments_of(title).first() else title
-  words = names.without_articles(names.act_words_of(name))
-  act = Act {
-    name: Name(if words.is_empty() { [name.lower_ascii()] } else { words }),
-    runs_on: false,
-  }
+fn Cast.leads(self) -> List<Act> {
+  if @billed.is_empty() { return @literal_acts() }
+  (@written + @offered)
+    .filter(unit => unit.begins_segment and not unit.is_support)
+    .flat_map(unit => heads_of(unit))
+}
 
-  acts = [act] + units.flat_map(unit => readings_of(unit))
-  Bill { headliner: [act], leads: acts, acts, is_festival: false }
+fn Cast.acts(self, support: Str) -> List<Act> {
+  if @billed.is_empty() { return @literal_acts() }
+
+  // A first name that looks like a note may be a band after all, such as Thursday or Live.
+  doubtful = @written.first_items(1).filter(unit => asides.is_note(unit.words))
+  supporting = units_of(titles.segments_of(support))
+  (@billed + @offered + doubtful + supporting).flat_map(unit => readings_of(unit))
+}
+
+// If nothing looks like an act, as with the bands !!! and Live, the title's first part is the name.
+fn Cast.literal_act(self) -> Act {
+  name = titles.segments_of(@title).first() else @title
+  words = names.without_articles(names.act_words_of(name))
+  Act { name: Name(if words.is_empty() { [name.lower_ascii()] } else { words }), runs_on: false }
+}
+
+fn Cast.literal_acts(self) -> List<Act> {
+  [@literal_act()] + (@written + @offered).flat_map(unit => readings_of(unit))
 }
 
 // The bill of an act that's named alone, with no part of a title of its own.
