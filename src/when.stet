@@ -1,6 +1,7 @@
 // Reads dates and times as feeds write them. All of them are local to the venue.
 import time { Date }
 import ./names
+import ./time_labels { Labeled, filler }
 
 const minutes_per_day = 24 * 60
 
@@ -112,13 +113,24 @@ fn day_of(word: Str) -> Int? {
   word.trim_suffix("st").trim_suffix("nd").trim_suffix("rd").trim_suffix("th").parse_digits(10)
 }
 
-// Reads a time such as "20:00", "8pm" or "Doors 7 PM / Show 8 PM". The show's time is preferred to
-// the doors', and the start of a range to its end.
-fn parse_clock(text: Str, dial: Dial) -> ClockTime? {
-  lower = names.tidy(text).lower_ascii()
-  show = lower.cut_text("show").1 else lower.trim_prefix("doors")
-  range = show.replace("–", "-")
-  (first, last) = range.cut_text("doors").0.cut('-')
+// Reads a cell such as "20:00", "8pm" or "Doors 7 PM / Show 8 PM".
+pub fn parse_times(text: Str, dial: Dial) -> Times? {
+  Labeled { show, doors } = Labeled(text)
+  start = try parse_start(show, dial)
+  opens = match doors {
+    :unsaid => return Times { start }
+    :only => return Times { start, doors: start }
+    :first_in(part) => copy clock_words(part).first()
+    :last_in(part) => copy clock_words(part).last()
+  }
+
+  Times { start }.with_doors(parse_one_clock(opens else "", dial))
+}
+
+// Reads one time in lower case, or the start of a range.
+fn parse_start(lower: Str, dial: Dial) -> ClockTime? {
+  range = lower.replace("–", "-")
+  (first, last) = range.cut('-')
   start = first.trim_chars(filler).trim_prefix("at")
   guess = try parse_one_clock(start, dial)
   end_text = last else return guess
@@ -128,62 +140,6 @@ fn parse_clock(text: Str, dial: Dial) -> ClockTime? {
   end = parse_one_clock(end_text.trim_chars(filler), dial) else return guess
   morning = parse_one_clock("{start}am", dial) else return guess
   if morning < end <= morning + 12 * 60 { morning } else { morning + 12 * 60 }
-}
-
-const filler = ascii_set(" :,/@()")
-
-// Reads the same time as `parse_clock`, and what the text says about the doors.
-pub fn parse_times(text: Str, dial: Dial) -> Times? {
-  lower = with_labels_first(names.tidy(text).lower_ascii().replace("[", "(").replace("]", ")"))
-  start = try parse_clock(lower, dial)
-  (before, some(after)) = lower.cut_text("door") else return Times { start }
-  rest = after.trim_prefix("s").cut_text("show").0.trim_chars(filler)
-
-  // The word still comes after its time in "6pm door".
-  comes_after = rest is "" | "open"
-  if not lower.contains("show") and (before.is_empty() or comes_after) {
-    return Times { start, doors: start }
-  }
-
-  doors = if comes_after { copy clock_words(before).last() } else { copy clock_words(rest).first() }
-  Times { start }.with_doors(parse_one_clock(doors else "", dial))
-}
-
-const labels: [Str; 2] = ["show", "doors"]
-const between_labeled = ascii_set(",/()")
-const before_label = ascii_set(" :()")
-
-// Turns "9pm show, 7pm doors" into "show 9pm doors 7pm". It works back from the end, where a label
-// that nothing follows has to be for the time before it.
-fn with_labels_first(lower: Str) -> Text {
-  var rest = lower, turned = ""
-  while cut_at_last_label(rest) is some((before, label, after)) {
-    if after.trim_chars(filler) is not "" | "open" {
-      turned = "{label}{after}{turned}"
-      rest = before
-      continue
-    }
-
-    lead = before.trim_chars(before_label)
-    piece = lead.split_in(between_labeled).last() else lead
-    time = cut_at_last_label(piece)?.2 else piece
-    rest = lead[..lead.size - time.size]
-
-    // "7pm / 10pm show" is two shows, and not the second alone.
-    if label == "show" and not rest.is_empty() and not rest.contains("door") { return copy lower }
-    turned = " {label} {time} {turned}"
-  }
-
-  "{rest}{turned}".trim()
-}
-
-fn cut_at_last_label(text: Str) -> (Str, Str, Str)? {
-  cuts = labels.filter_map(label => {
-    (before, after) = text.cut_last_text(label)
-    (before, label, try after)
-  })
-
-  try cuts.max_by(cut => cut.0.size)
 }
 
 // Whether a cell has an hour from 13 to 23, or a leading zero, with no am or pm.

@@ -23,8 +23,10 @@ test stamp {
   ""                          => "refused"
 }
 
+fn start_of(text: Str, dial: Dial) -> ClockTime? { parse_times(text, dial)?.start }
+
 fn clock(text: Str) -> Text {
-  minute = parse_clock(text, :in_12_hour_feed) else return "refused"
+  minute = start_of(text, :in_12_hour_feed) else return "refused"
   "{minute / 60}:{(minute % 60).zero_pad(2)}"
 }
 
@@ -79,7 +81,7 @@ test uses_24_hours {
 }
 
 test "a feed that uses the 24-hour clock still means the evening by 8:00" {
-  expect parse_clock("8:00", :in_24_hour_feed) == 20 * 60
+  expect start_of("8:00", :in_24_hour_feed) == 20 * 60
 }
 
 // Writes the doors, and then the start.
@@ -96,6 +98,8 @@ test doors {
   "Doors 6 P.M. / Show 8 P.M."               => "18:00 20:00"
   "Door: 6:00 Show: 8:00"                    => "18:00 20:00"
   "Doors open at 6pm, support 7pm, show 8pm" => "18:00 20:00"
+  "6pm door / show 8pm"                      => "18:00 20:00"
+  "6pm door"                                 => "refused"
   "6pm doors / show 8pm"                     => "18:00 20:00"
   "Show: 8pm (doors 6pm)"                    => "18:00 20:00"
   "8pm (doors 6pm)"                          => "18:00 20:00"
@@ -122,7 +126,7 @@ test "midnight ends its own date, and sorts after the evening" {
 
 test "every date and time that's printed reads back" (date: Date, start: Minute) {
   expect parse_stamp("{date}") == Stamp { date, clock: none }
-  expect parse_clock(clock_text(start), :in_24_hour_feed) == start % minutes_per_day
+  expect start_of(clock_text(start), :in_24_hour_feed) == start % minutes_per_day
 }
 
 test "no text makes a reader panic" (text: Text) {
@@ -147,7 +151,7 @@ test "a range is read as it was meant, if its end has an am or pm" (
   end = (start + length) % minutes_per_day
   hour_digits = each(1, 2)
   half = if end < 12 * 60 { "am" } else { "pm" }
-  expect parse_clock("{on_dial(start, hour_digits)} - {on_dial(end, hour_digits)}{half}", dial)
+  expect start_of("{on_dial(start, hour_digits)} - {on_dial(end, hour_digits)}{half}", dial)
     == start
 }
 
