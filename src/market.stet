@@ -1,13 +1,11 @@
 // Decides what becomes of each listing: it's part of one show, or it's set aside for a reason.
-import time { Date }
-import ./bills { Bill }
 import ./clashes { are_apart }
 import ./engagements
+import ./festivals
 import ./listings { Listing }
 import ./lone_sets { concerts_in, is_kept_whole }
 import ./shows { Show, Split }
 import ./strangers
-import ./venues { Venue }
 
 // - :extra isn't a ticket to one show.
 // - :festival_cover is for a festival day with a listed concert that goes ahead.
@@ -58,8 +56,7 @@ pub fn merge(take listings: List<Listing>) -> Market {
   }
 
   var market = Market {}, tickets = List<Listing>()
-  stages = stages_of(listings)
-  covered = covered_festivals(listings, stages)
+  cover = festivals.Cover(listings)
   for done, listing in take listings {
     invariant every each: Listing {
       times_placed(market, each) + tickets.count_of(each) == (old listings)[..done].count_of(each)
@@ -79,7 +76,7 @@ pub fn merge(take listings: List<Listing>) -> Market {
 
     if not listing.kind.is_admission() {
       market.set_aside.push(SetAside { listing, reason: :extra })
-    } else if is_festival_cover(listing, stages) or is_covered_elsewhere(listing, covered, stages) {
+    } else if cover.has(listing) {
       market.set_aside.push(SetAside { listing, reason: :festival_cover })
     } else {
       tickets.push(listing)
@@ -185,7 +182,7 @@ proof fn stays_faithful(show: Show, tickets: [Listing], listings: [Listing]) {
 }
 
 // Splits each engagement into its shows.
-fn split_all(take tickets: List<Listing>) -> Split {
+pub fn split_all(take tickets: List<Listing>) -> Split {
   proved require every each in tickets { each.kind.is_admission() }
   claim every each: Listing {
     shows.times_in(result.shows, each) + result.undecided.count_of(each)
@@ -390,78 +387,4 @@ fn in_order(take all: List<Show>, links: ProofOnly<List<Listing>>) -> List<Show>
     show => (show.night(), show.city(), show.start() else 0, show.title(), show.venue() else "")
   )
   all
-}
-
-// A concert that goes ahead, by all that its listings call it and its venue.
-data Stage { titles: Set<Text>, venues: Set<Venue> }
-
-// Those of each city and night that has a festival.
-type Stages = Map<(Text, Date), List<Stage>>
-
-fn stages_of(listings: [Listing]) -> Stages {
-  var stages: Stages = Map()
-  for night in engagements.nights_in(listings) {
-    if not night.any(at => listings[at].kind is :festival | :day_pass) { continue }
-    concerts = night.map(at => copy listings[at]).filter(each => each.kind == :concert)
-    first = listings[night[0]]
-    stages[(copy first.city, first.night)] = going_ahead(concerts)
-  }
-
-  stages
-}
-
-// Any feed may call a concert off, so it takes all of the night's to know.
-fn going_ahead(take concerts: List<Listing>) -> List<Stage> {
-  proved require every each in concerts { each.kind == :concert }
-
-  found = split_all(concerts)
-  found.shows.filter(show => show.status == :on).map(show => {
-    // An undecided listing may be the only one that gives the venue.
-    unplaced = show.listings.filter(each => not each.venue.is_known())
-    hints = found.undecided.filter(each => unplaced.any(own => engagements.are_alike(own, each)))
-    all = show.listings + hints
-    Stage {
-      titles: Set.of(all.map(each => copy each.title_as_read())),
-      venues: Set.of(all.map(each => copy each.venue).filter(venue => venue.is_known())),
-    }
-  })
-}
-
-fn Stage.may_be_at(self, venue: Venue) -> Bool { @venues.any(own => own.resembles(venue)) }
-
-// Counting a festival's day as well as its concerts would count the same music twice.
-fn is_festival_cover(listing: Listing, stages: Stages) -> Bool {
-  if listing.kind == :concert or not listing.venue.is_known() { return false }
-  stages.get((copy listing.city, listing.night)) is some(busy)
-    and busy.any(stage => stage.stands_in_for(listing))
-}
-
-fn Stage.stands_in_for(self, day: Listing) -> Bool {
-  @may_be_at(day.venue)
-    and (@venues.any(venue => venue.shares_grounds(day.venue))
-      or @titles.any(title => day.bill.is_named_in(title)))
-}
-
-// The festivals whose own concerts stand in for them, for each city and night.
-type Festivals = Map<(Text, Date), Set<(Bill, Venue)>>
-
-fn covered_festivals(listings: [Listing], stages: Stages) -> Festivals {
-  var covered: Festivals = Map()
-  for listing in listings {
-    if not listing.kind.is_admission() or not is_festival_cover(listing, stages) { continue }
-    edit own = covered.get_or_insert((copy listing.city, listing.night), Set())
-    _ = own.add((listing.bill, listing.venue))
-  }
-
-  covered
-}
-
-// A festival's listing goes the way of its others, if it has no venue or one like the concert's.
-fn is_covered_elsewhere(listing: Listing, covered: Festivals, stages: Stages) -> Bool {
-  if listing.kind == :concert { return false }
-  night = (copy listing.city, listing.night)
-  covered.get(night) is some(days)
-    and days.any(((bill, venue)) => bill.resembles(listing.bill) and venue.resembles(listing.venue))
-    and stages.get(night) is some(busy)
-    and busy.any(stage => stage.may_be_at(listing.venue))
 }
