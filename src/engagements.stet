@@ -1,8 +1,7 @@
 // Gathers listings into engagements. An engagement is one bill at one venue on one night, however
 // many times it's performed there.
-import time { Date }
 import ./labels { labels_of }
-import ./listings { Listing }
+import ./listings { CityNight, Listing }
 
 pub fn share_night(a: Listing, b: Listing) -> Bool { a.city == b.city and a.night == b.night }
 
@@ -140,19 +139,17 @@ pub fn nights_in(listings: [Listing]) -> List<List<Int>> {
     }
   }
 
-  var groups = Map<(Text, Date), List<Int>>()
+  var groups = Map<CityNight, List<Int>>()
   for at, listing in listings {
     invariant every key, group in groups {
-      every each in group {
-        0 <= each < at and listings[each].city == key.0 and listings[each].night == key.1
-      }
+      every each in group { 0 <= each < at and listings[each].city_night() == key }
     }
 
     invariant every each in 0..at {
-      groups.get((listings[each].city, listings[each].night)) is some(group) and group.has(each)
+      groups.get(listings[each].city_night()) is some(group) and group.has(each)
     }
 
-    groups.get_or_insert((copy listing.city, listing.night), []).push(at)
+    groups.get_or_insert(listing.city_night(), []).push(at)
   }
 
   groups.values()

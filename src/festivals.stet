@@ -1,9 +1,8 @@
 // Decides which of a festival's days give way to their own concerts. Counting both would count the
 // same music twice.
-import time { Date }
 import ./bills { Bill }
 import ./engagements
-import ./listings { Listing }
+import ./listings { CityNight, Listing }
 import ./market
 import ./venues { Venue }
 
@@ -26,15 +25,14 @@ pub fn Cover.has(self, listing: Listing) -> Bool {
 data Stage { titles: Set<Text>, venues: Set<Venue> }
 
 // Those of each city and night that has a festival.
-type Stages = Map<(Text, Date), List<Stage>>
+type Stages = Map<CityNight, List<Stage>>
 
 fn stages_of(listings: [Listing]) -> Stages {
   var stages: Stages = Map()
   for night in engagements.nights_in(listings) {
     if not night.any(at => listings[at].kind is :festival | :day_pass) { continue }
     concerts = night.map(at => copy listings[at]).filter(each => each.kind == :concert)
-    first = listings[night[0]]
-    stages[(copy first.city, first.night)] = going_ahead(concerts)
+    stages[listings[night[0]].city_night()] = going_ahead(concerts)
   }
 
   stages
@@ -61,8 +59,7 @@ fn Stage.may_be_at(self, venue: Venue) -> Bool { @venues.any(own => own.resemble
 
 fn is_covered(listing: Listing, stages: Stages) -> Bool {
   if listing.kind == :concert or not listing.venue.is_known() { return false }
-  stages.get((copy listing.city, listing.night)) is some(busy)
-    and busy.any(stage => stage.stands_in_for(listing))
+  stages.get(listing.city_night()) is some(busy) and busy.any(stage => stage.stands_in_for(listing))
 }
 
 fn Stage.stands_in_for(self, day: Listing) -> Bool {
@@ -72,13 +69,13 @@ fn Stage.stands_in_for(self, day: Listing) -> Bool {
 }
 
 // The festivals whose own concerts stand in for them, for each city and night.
-type Festivals = Map<(Text, Date), Set<(Bill, Venue)>>
+type Festivals = Map<CityNight, Set<(Bill, Venue)>>
 
 fn covered_festivals(listings: [Listing], stages: Stages) -> Festivals {
   var covered: Festivals = Map()
   for listing in listings {
     if not listing.kind.is_admission() or not is_covered(listing, stages) { continue }
-    edit own = covered.get_or_insert((copy listing.city, listing.night), Set())
+    edit own = covered.get_or_insert(listing.city_night(), Set())
     _ = own.add((listing.bill, listing.venue))
   }
 
@@ -88,7 +85,7 @@ fn covered_festivals(listings: [Listing], stages: Stages) -> Festivals {
 // A festival's listing goes the way of its others, if it has no venue or one like the concert's.
 fn is_covered_elsewhere(listing: Listing, covered: Festivals, stages: Stages) -> Bool {
   if listing.kind == :concert { return false }
-  night = (copy listing.city, listing.night)
+  night = listing.city_night()
   covered.get(night) is some(days)
     and days.any(((bill, venue)) => bill.resembles(listing.bill) and venue.resembles(listing.venue))
     and stages.get(night) is some(busy)

@@ -3,7 +3,7 @@
 import time { Date }
 import ./bills { Bill }
 import ./headings { Billing }
-import ./listings { Listing, Spot }
+import ./listings { CityNight, Listing, Spot }
 import ./strangers
 import ./when { Minute, When }
 
@@ -47,11 +47,12 @@ data Visit { at: Int, time: When }
 // if nothing could be a set.
 fn nights_of(listings: [Listing]) -> List<List<Visit>> {
   if not listings.any(listing => may_be_set(listing)) { return [] }
-  var nights = Map<(Text, Date), List<Visit>>()
+  var nights = Map<CityNight, List<Visit>>()
   for at, listing in listings {
     if listing.kind != :concert { continue }
     for time in [listing.at()] + listing.former.map(former => former.at) {
-      nights.get_or_insert((copy listing.city, time.night), []).push(Visit { at, time })
+      night = CityNight { city: listing.city, night: time.night }
+      nights.get_or_insert(night, []).push(Visit { at, time })
     }
   }
 

@@ -62,6 +62,12 @@ pub data Listing {
   price: Price?,
 }
 
+// Listings are only compared with those of their own city and night.
+pub data CityNight { city: Text, night: Date }
+pub CityNight is Ordered
+
+pub fn Listing.city_night(self) -> CityNight { CityNight { city: @city, night: @night } }
+
 pub fn Listing.at(self) -> When { When { night: @night, start: @start, doors: @doors } }
 
 pub fn Listing.title_as_read(self) -> Str {

@@ -5,16 +5,11 @@ import ./corrections { Corrections }
 import ./departures { Move }
 import ./engagements
 import ./lineups
-import ./listings { Listing }
+import ./listings { CityNight, Listing }
 import ./one_night { Way }
 import ./settling
 import ./shows
 import ./when { When }
-
-// A city and a date.
-type Night = (Text, Date)
-
-fn night_of(listing: Listing) -> Night { (copy listing.city, listing.night) }
 
 // The listing at `at` wasn't meant by that night's moves in that direction. It isn't asked again,
 // since once the late show has gone, its notice might seem to fit the early one.
@@ -62,7 +57,7 @@ pub fn follow(edit listings: List<Listing>, fixes: Corrections? = none) {
   // that notices name. With a correction for one night, it may also take its notice's venue.
   claim have_followed(old listings, listings)
 
-  var moves = Map<Night, List<Move>>(), residents = Map<Night, List<Int>>()
+  var moves = Map<CityNight, List<Move>>(), residents = Map<CityNight, List<Int>>()
   for move in take moves_in(listings) {
     invariant are_filed(moves, listings)
 
@@ -72,7 +67,7 @@ pub fn follow(edit listings: List<Listing>, fixes: Corrections? = none) {
   for at, listing in listings {
     invariant are_housed(residents, listings)
 
-    residents.get_or_insert(night_of(listing), []).push(at)
+    residents.get_or_insert(listing.city_night(), []).push(at)
   }
 
   for night in moves.keys() {
@@ -124,17 +119,15 @@ pub fn follow(edit listings: List<Listing>, fixes: Corrections? = none) {
       for at in here {
         invariant are_housed(residents, listings)
 
-        residents.get_or_insert(night_of(listings[at]), []).push(at)
+        residents.get_or_insert(listings[at].city_night(), []).push(at)
       }
     }
   }
 }
 
-spec fn is_on(listing: Listing, night: Night) -> Bool {
-  listing.city == night.0 and listing.night == night.1
-}
+spec fn is_on(listing: Listing, night: CityNight) -> Bool { listing.city_night() == night }
 
-spec fn are_housed(residents: Map<Night, List<Int>>, listings: [Listing]) -> Bool {
+spec fn are_housed(residents: Map<CityNight, List<Int>>, listings: [Listing]) -> Bool {
   every night, here in residents {
     every at in here { 0 <= at < listings.size and is_on(listings[at], night) }
   }
@@ -145,20 +138,20 @@ spec fn is_news(move: Move, given: [Listing]) -> Bool {
     and is_in_news(move.trace.city, move.to.night, given)
 }
 
-spec fn are_news_of(notes: [Move], night: Night, given: [Listing]) -> Bool {
-  is_in_news(night.0, night.1, given)
+spec fn are_news_of(notes: [Move], night: CityNight, given: [Listing]) -> Bool {
+  is_in_news(night.city, night.night, given)
     and every move in notes { is_on(move.trace, night) and is_news(move, given) }
 }
 
-spec fn are_filed(moves: Map<Night, List<Move>>, given: [Listing]) -> Bool {
+spec fn are_filed(moves: Map<CityNight, List<Move>>, given: [Listing]) -> Bool {
   every night, notes in moves { are_news_of(notes, night, given) }
 }
 
-fn file(edit moves: Map<Night, List<Move>>, take move: Move, given: ProofOnly<List<Listing>>) {
+fn file(edit moves: Map<CityNight, List<Move>>, take move: Move, given: ProofOnly<List<Listing>>) {
   proved require are_filed(moves, given) and is_news(move, given)
   claim are_filed(moves, given)
 
-  moves.get_or_insert(night_of(move.trace), []).push(move)
+  moves.get_or_insert(move.trace.city_night(), []).push(move)
 }
 
 // Settles the sets and doors of one night's moves and listings, which are at the positions in
@@ -168,7 +161,7 @@ fn settle_night(
   here: [Int],
   edit moves: List<Move>,
   given: ProofOnly<List<Listing>>,
-  night: ProofOnly<Night>,
+  night: ProofOnly<CityNight>,
 ) {
   proved require have_followed(given, listings) and are_news_of(moves, night, given)
   proved require every at in here { 0 <= at < listings.size and is_on(listings[at], night) }
@@ -213,9 +206,9 @@ fn moves_in(listings: [Listing]) -> List<Move> {
 
 // If feeds give a show two new dates, it was put off twice, so the earlier forwards to the later.
 fn replacements(
-  moves: Map<Night, List<Move>>,
+  moves: Map<CityNight, List<Move>>,
   listings: [Listing],
-  residents: Map<Night, List<Int>>,
+  residents: Map<CityNight, List<Int>>,
   given: ProofOnly<List<Listing>>,
 ) -> List<Move> {
   proved require are_filed(moves, given)
@@ -224,7 +217,7 @@ fn replacements(
   var found = List<Move>()
   for _, night in moves {
     for move in night {
-      here: [Int] = residents.get(night_of(move.trace)) else []
+      here: [Int] = residents.get(move.trace.city_night()) else []
       if replacement(move, night, listings, here) is some(forward) { found.push(forward) }
     }
   }
