@@ -1,8 +1,8 @@
 // Reads the rows of an editor's corrections. Whether they agree is for renames.stet to say.
 import csv
 import time { Date }
-import ./feeds
 import ./names
+import ./sheets
 
 pub type Kind = venue | act | city | opener
 
@@ -25,7 +25,7 @@ pub fn Invalid.describe(self, file: Str) -> Text {
 
 pub fn read(text: Str) -> List<Correction> {
   separator = csv.guess_separator(text)
-  read_rows(csv.repair(text, separator, feeds.leniency), separator) catch csv.ParseError(e) {
+  read_rows(csv.repair(text, separator, sheets.leniency), separator) catch csv.ParseError(e) {
     fail Invalid { lines: [e.line], message: "{e.kind.message()}" }
   }
 }
@@ -60,10 +60,9 @@ fn read_rows(text: Str, separator: csv.Separator) -> List<Correction> {
 }
 
 fn correction_in(row: Row) -> Correction {
-  // Extra cells come from a comma that wasn't quoted, so the others may be in the wrong columns.
   width = row.headings.size
-  if row.cells.size > width and row.cells[width..].any(cell => not cell.is_blank()) {
-    fail row.invalid("it has {row.cells.size} cells, and the header has {width}")
+  if sheets.overflows(row.cells, width) {
+    fail row.invalid(sheets.describe_overflow(row.cells, width))
   }
 
   kind = Kind.from_name(names.key_of(row.get("kind")))

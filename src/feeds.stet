@@ -9,6 +9,7 @@ import ./names
 import ./notices { Status }
 import ./one_night
 import ./prices { Price }
+import ./sheets
 import ./sittings { Sitting }
 import ./titles
 import ./venues { Venue }
@@ -57,22 +58,11 @@ fn Row.as_written(self, column: Column) -> Str {
   (@cells.get(at) else "").trim()
 }
 
-// Extra cells come from a comma that wasn't quoted, so the others may be in the wrong columns.
-fn Row.overflows(self, width: Size) -> Bool {
-  @cells.size > width and @cells[width..].any(cell => not cell.is_blank())
-}
-
-pub const leniency = csv.Leniency {
-  quotes: :allow_stray,
-  trim_around_quotes: true,
-  allow_lone_cr: true,
-}
-
 pub fn read(feed: Feed, fixes: Corrections? = none) -> Contents {
   claim if succeeds { one_night.are_waiting(result.listings, fixes) }
 
   separator = csv.guess_separator(feed.text)
-  text = csv.repair(feed.text, separator, leniency)
+  text = csv.repair(feed.text, separator, sheets.leniency)
   read_rows(feed.name, text, separator, fixes) catch csv.ParseError(e) {
     fail Unreadable { feed: feed.name, message: "{e}" }
   }
@@ -165,7 +155,7 @@ fn Contents.add(edit self, feed: Str, line: Size, row: Row, width: Size, fixes: 
 
 // Whether it fits its header, and has a title, a city and a date after the calendar's first.
 spec fn Row.is_usable(self, width: Size) -> Bool {
-  not @overflows(width)
+  not sheets.overflows(@cells, width)
     and not names.tidy(@get(:title)).is_empty()
     and not names.key_of(names.tidy(@get(:city)).cut(',').0).is_empty()
     and @has_date()
@@ -179,7 +169,7 @@ spec fn Row.has_date(self) -> Bool {
 fn dial_of(take reader: csv.Reader, positions: [Size?], width: Size) -> Dial {
   while reader.next() {
     row = Row { cells: reader.row, positions, dial: :in_12_hour_feed }
-    if row.overflows(width) { continue }
+    if sheets.overflows(row.cells, width) { continue }
     if [Column.time, :doors].any(column => when.uses_24_hours(row.as_written(column))) {
       return :in_24_hour_feed
     }
@@ -218,8 +208,8 @@ fn read_listing(
   claim if succeeds { row.is_kept_by(result) }
   claim if succeeds and one_night.has_nights(fixes) { result.own_site() is not none }
 
-  if row.overflows(width) {
-    fail BadRow { message: "it has {row.cells.size} cells, and the header has {width}" }
+  if sheets.overflows(row.cells, width) {
+    fail BadRow { message: sheets.describe_overflow(row.cells, width) }
   }
 
   title = names.tidy(row.get(:title))
