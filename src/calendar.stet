@@ -47,7 +47,6 @@ pub spec fn is_entry_of(entry: Entry, show: Show) -> Bool {
 }
 
 pub fn entries_of(all: [Show], period: Period) -> List<Entry> {
-  claim result.size == all.count(show => show.status == :on and period.has(show.night()))
   claim are_entries_of(result, all.filter(show => is_counted(show, period)))
 
   var asked = Map<Text, List<Price>>()

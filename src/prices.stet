@@ -212,10 +212,8 @@ pub spec fn is_middle(typical: Money, amounts: [Amount]) -> Bool {
 pub fn median(amounts: [Amount]) -> Amount {
   require amounts.size > 0
 
-  // A typical price is never outside the prices that were asked.
-  claim amounts.any(amount => amount <= result) and amounts.any(amount => amount >= result)
-
-  // At least half of them are no higher, and at least half are no lower.
+  // At least half of them are no higher, and at least half are no lower. So a typical price is
+  // never outside the prices that were asked.
   claim is_middle(result, amounts)
 
   sorted = amounts.sorted()
