@@ -275,8 +275,8 @@ test "rows for one night leave the other nights' shows at their venues" (
   after = venues_except(night, market_of(rows, fixes))
   expect Set.of(after.map(each => place_of(each))) == Set.of(before.map(each => place_of(each)))
 
-  // Where a place has two sets, a listing that a notice now brings along can change which of them
-  // the others fit, and so each set's vote on the spelling.
+  // Where a place has two performances, a listing that a notice now brings along can change which
+  // of them the others fit, and so each performance's vote on the spelling.
   for venue in after {
     if after.count(each => place_of(each) == place_of(venue)) == 1 { expect before.has(venue) }
   }

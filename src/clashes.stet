@@ -85,7 +85,7 @@ pub fn is_same_act(a: Bill, b: Bill) -> Bool { a.has_headliner_of(b) and b.has_h
 // that agree on a time are about one show that has moved. But if both have moved from one night,
 // one may just have taken the other's old time.
 pub fn were_listed_apart(a: Listing, b: Listing) -> Bool {
-  claim result == (were_two_sets(a, b) or were_moved_apart(a, b))
+  claim result == (were_two_performances(a, b) or were_moved_apart(a, b))
   claim if result { are_apart(a, b) }
 
   if any_times(a, b, (x, y) => is_near(x.start, y.start) and x.is_old == y.is_old) { return false }
@@ -121,7 +121,7 @@ pub spec fn are_apart(a: Listing, b: Listing) -> Bool {
   opaque
   rules_out_joining(a, b)
     or rules_out_joining(b, a)
-    or were_two_sets(a, b)
+    or were_two_performances(a, b)
     or were_moved_apart(a, b)
 }
 
@@ -129,8 +129,11 @@ pub proof fn apart_is_mutual(a: Listing, b: Listing) { claim are_apart(a, b) == 
 
 pub proof fn never_apart_from_itself(a: Listing) { claim not are_apart(a, a) }
 
-pub proof fn early_and_late_are_apart(a: Listing, b: Listing) {
-  claim if is_before(a, b) or were_two_sets(a, b) or were_moved_apart(a, b) { are_apart(a, b) }
+pub proof fn performances_are_apart(a: Listing, b: Listing) {
+  claim if is_before(a, b) or were_two_performances(a, b) or were_moved_apart(a, b) {
+    are_apart(a, b)
+  }
+
   claim if is_for_other_set(a, b) { are_apart(a, b) }
 }
 
@@ -172,7 +175,7 @@ spec fn is_relisted(a: Listing, b: Listing) -> Bool {
 
 // Whether one feed's own rows gave the two a time on the same night, and on no night, old or new,
 // gave them times within an hour of each other.
-pub spec fn were_two_sets(a: Listing, b: Listing) -> Bool {
+pub spec fn were_two_performances(a: Listing, b: Listing) -> Bool {
   is_relisted(a, b)
     and (any x in a.listed {
       any y in b.listed { x.night == y.night }

@@ -33,8 +33,11 @@ test beside_muse {
 }
 
 test "an early and a late show differ in nothing, so they're no pair" {
-  sets: List<Text> = ["Muse (Early Show) | Mohawk | Austin", "Muse (Late Show) | Mohawk | Austin"]
-  expect shows_of(sets).size == 2 and pairs_of(shows_of(sets)).is_empty()
+  performances: List<Text> = [
+    "Muse (Early Show) | Mohawk | Austin",
+    "Muse (Late Show) | Mohawk | Austin",
+  ]
+  expect shows_of(performances).size == 2 and pairs_of(shows_of(performances)).is_empty()
 }
 
 test "a show goes by its printed title and time, and not by its support act's listing" {

@@ -129,6 +129,6 @@ test "words that only look like a harmless remark still mark the listing" {
   expect fate_beside(canceled, "Muse") == ["canceled concert+concert"]
 }
 
-test "a set that has sold out is still the early or the late one" {
+test "a performance that has sold out is still the early or the late one" {
   expect outcomes_of(["Muse (Early Show Sold Out)", "Muse (Late Show Sold Out)"]) == ["1", "2"]
 }

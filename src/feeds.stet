@@ -254,8 +254,8 @@ fn kind_of(row: Row, written: Str, corrected: Str, is_festival: Bool, at: When) 
   if corrected == written or not given.is_admission() { return given }
   kind = kinds.kind_of(corrected, row.get(:kind), row.get(:venue), is_festival)
 
-  // A pass loses its time, which could join two sets. So the feed has to call it one, and all that
-  // a correction can add is that it's a festival's.
+  // A pass loses its time, which could join two performances. So the feed has to call it one, and
+  // all that a correction can add is that it's a festival's.
   is_made_up = kind == :day_pass
     and at.start is not none
     and kinds.kind_of("Festival: {written}", row.get(:kind), row.get(:venue), true) == :festival

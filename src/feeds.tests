@@ -117,12 +117,12 @@ test "a row whose time is only the doors may give its show's in the date or the 
 }
 
 test "only the time column shows that a feed uses the 24-hour clock" {
-  late_set = "Muse,10:30,,"
+  late_show = "Muse,10:30,,"
   headings = "title,time,new date,price"
-  expect times_in(headings, [late_set, "Muse 19:30,,,"])[0] == "22:30"
-  expect times_in(headings, [late_set, "Muse,,2027-03-06T19:30,"])[0] == "22:30"
-  expect times_in(headings, [late_set, "Muse,19.50,a,shifted,row"])[0] == "22:30"
-  expect times_in(headings, [late_set, ",19:30,,"])[0] == "10:30"
+  expect times_in(headings, [late_show, "Muse 19:30,,,"])[0] == "22:30"
+  expect times_in(headings, [late_show, "Muse,,2027-03-06T19:30,"])[0] == "22:30"
+  expect times_in(headings, [late_show, "Muse,19.50,a,shifted,row"])[0] == "22:30"
+  expect times_in(headings, [late_show, ",19:30,,"])[0] == "10:30"
 }
 
 type Style = bare | with_half | hours_24

@@ -1,5 +1,5 @@
-import ./samples
 import ./bills
+import ./samples
 
 fn kind(title: Str) -> Kind {
   kind_of(title, "", "Mohawk", bills.Bill(title, "").is_festival)

@@ -1,5 +1,6 @@
 // Finds the sets that one feed lists under one heading, such as "Lollapalooza: Muse" at eight and
 // "Lollapalooza: Iron Owls" at seven, and marks each listing with the sets that it names.
+// A set is always one act of such a lineup. One act's early and late shows are performances.
 import time { Date }
 import ./bills { Bill }
 import ./headings { Billing }

@@ -3,7 +3,7 @@ import ./clashes { are_apart }
 import ./engagements
 import ./festivals
 import ./listings { Listing }
-import ./lone_sets { concerts_in, is_kept_whole }
+import ./lone_performances { concerts_in, is_kept_whole }
 import ./shows { Show, Split }
 import ./strangers
 
@@ -49,8 +49,8 @@ pub fn merge(take listings: List<Listing>) -> Market {
   // No show is at two places, whatever rows without a venue there are.
   claim every show in result.shows { shows.is_at_one_place(show.listings, old listings) }
 
-  // With no notice and no other set, all the bills that a listing is alike to are one show, even
-  // if they have different headliners.
+  // With no notice and no other performance, all the bills that a listing is alike to are one show,
+  // even if they have different headliners.
   claim every listing in concerts_in(old listings) {
     is_kept_whole(listing, result.shows, old listings)
   }
@@ -92,14 +92,14 @@ pub fn merge(take listings: List<Listing>) -> Market {
   prove every listing in concerts_in(old listings) {
     is_kept_whole(listing, found, old listings)
   } by {
-    lone_sets.stays_whole(listing, found, all_tickets, old listings)
+    lone_performances.stays_whole(listing, found, all_tickets, old listings)
   }
 
   spec unordered = found
   proof strangers.part_links_no_more(all_tickets, old listings)
   proof stay_distinct(found, concerts_in(old listings), all_tickets)
   market.shows = in_order(found, proof_only(concerts_in(old listings)))
-  proof lone_sets.other_shows_change_nothing(unordered, market.shows, old listings)
+  proof lone_performances.other_shows_change_nothing(unordered, market.shows, old listings)
   prove every each: Listing {
     times_placed(market, each) + undecided.count_of(each) == (old listings).count_of(each)
   }
@@ -230,8 +230,16 @@ pub fn split_all(take tickets: List<Listing>) -> Split {
       every other in found.shows { differ(one, other, old tickets) }
     }
 
-    proof lone_sets.other_shows_change_nothing(all.shows, all.shows + found.shows, old tickets)
-    proof lone_sets.other_shows_change_nothing(found.shows, all.shows + found.shows, old tickets)
+    proof lone_performances.other_shows_change_nothing(
+      all.shows,
+      all.shows + found.shows,
+      old tickets,
+    )
+    proof lone_performances.other_shows_change_nothing(
+      found.shows,
+      all.shows + found.shows,
+      old tickets,
+    )
     all.shows.append(found.shows)
     all.undecided.append(found.undecided)
   }
@@ -309,7 +317,7 @@ fn split_one(take engagement: List<Listing>, tickets: ProofOnly<List<Listing>>) 
   }
 
   prove every each in old engagement { is_kept_whole(each, found.shows, tickets) } by {
-    lone_sets.is_one_set(each, old engagement, tickets)
+    lone_performances.are_one_undisputed(each, old engagement, tickets)
   }
 
   found

@@ -58,7 +58,7 @@ test "an orchestra that's named after a festival doesn't give way to another con
   expect merged(["a | Budapest Festival Orchestra | 14:00", "a | Muse | 20:00"]) == "1 2"
 }
 
-test "two sets get their own rows, however and wherever their titles name them" {
+test "two performances get their own rows, however and wherever their titles name them" {
   (early, late) = each(
     ("7pm", "10pm"),
     ("7 P.M.", "10 P.M."),

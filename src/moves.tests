@@ -36,14 +36,14 @@ test "only the performance that moved is moved" {
   expect calendar_of([early, "a | Muse | 19 | 22:00 | | 05"]) == "5 19:00 on x1, 19 22:00 on x1"
 }
 
-test "the early set stays when the late one moves, though they're only 90 minutes apart" {
+test "the early performance stays when the late one moves, though they're only 90 minutes apart" {
   (early, late) = ("a | Muse | 05 | 19:00", "a | Muse | 05 | 20:30")
   expect calendar_of([early, late, "b | Muse | 05 | 20:30 | 19"]) == "5 19:00 on x1, 19 20:30 on x2"
   expect calendar_of([early, late, "b | Muse | 05 | 20:30 | 05 22:00"])
     == "5 19:00 on x1, 5 22:00 on x2"
 }
 
-test "two sets may move in opposite directions, and no listing is left behind" {
+test "two performances may move in opposite directions, and no listing is left behind" {
   notices: List<Text> = ["b | Muse | 05 | 19:00 | 02", "b | Muse | 05 | 20:30 | 19"]
   expect calendar_of(notices + ["a | Muse | 05 | 19:00"]) == "2 19:00 on x2, 19 20:30 on x1"
   expect calendar_of(notices + ["a | Muse | 05"]) == "2 19:00 on x1, 19 20:30 on x2"
@@ -74,11 +74,13 @@ test "a listing without a time follows an early and a late show, and still joins
     == "19 19:00 on x2, 19 22:00 on x2"
 }
 
-test "no other feed's notice joins two sets that one feed lists" {
-  sets: List<Text> = ["a | Muse | 05 | 19:00", "a | Muse | 05 | 22:00"]
-  expect calendar_of(sets + ["b | Muse | 05 | 19:00 | 05 21:30"]) == "5 21:30 on x2, 5 22:00 on x1"
-  expect calendar_of(sets + ["b | Muse | 05 | 19:00 | 19 21:00", "c | Muse | 05 | 22:00 | 19"])
-    == "19 21:00 on x2, 19 22:00 on x2"
+test "no other feed's notice joins two performances that one feed lists" {
+  performances: List<Text> = ["a | Muse | 05 | 19:00", "a | Muse | 05 | 22:00"]
+  expect calendar_of(performances + ["b | Muse | 05 | 19:00 | 05 21:30"])
+    == "5 21:30 on x2, 5 22:00 on x1"
+  expect calendar_of(
+    performances + ["b | Muse | 05 | 19:00 | 19 21:00", "c | Muse | 05 | 22:00 | 19"]
+  ) == "19 21:00 on x2, 19 22:00 on x2"
 }
 
 test "a feed's stale row and its own notice of a new time are one show" {
@@ -110,7 +112,7 @@ test "a second move of the early show doesn't take the late one along" {
   ]) == "12 22:00 on x2, 19 19:00 on x2"
 }
 
-test "a second move is for the nearer of two sets that are close together" {
+test "a second move is for the nearer of two performances that are close together" {
   expect calendar_of([
     "b | Muse | 05 | 19:00 | 12",
     "b | Muse | 05 | 20:30 | 12",
@@ -157,12 +159,12 @@ test "another act, another night and a parking pass move nothing" {
   expect calendar_of(["a | Muse | 05", "b | Muse - Parking | 05 | | 19"]) == "5 - on x1"
 }
 
-// A set's old and new times are so many steps of two hours after 13:00.
+// A performance's old and new times are so many steps of two hours after 13:00.
 type Step = Int where 0 <= it <= 5
 data Shift { from: Step, to: Step }
 type Shifts = List<Shift> where it.size <= 4
 
-// What a feed lists for every set.
+// What a feed lists for every performance.
 type Knows = old_times | new_times | notices | old_time_beside_new
 
 fn hour_of(step: Step) -> Text { "{13 + 2 * step}:00" }
@@ -177,24 +179,25 @@ fn row_of(feed: Str, knows: Knows, shift: Shift) -> Text {
   }
 }
 
-test "however one feed moves a night's sets, each ends at its new time with a row from each feed" (
+test "however one feed moves a night's performances, each ends at its new time with a row from each feed" (
   drawn: Shifts,
   others: [Knows; 2],
 ) {
-  // No two sets were at one time, and no two will be. One that stays has no notice to draw.
-  var sets = List<Shift>()
+  // No two performances were at one time, and no two will be. One that stays has no notice to draw.
+  var performances = List<Shift>()
   for shift in drawn {
-    is_free = sets.all(other => other.from != shift.from and other.to != shift.to)
-    if is_free and shift.from != shift.to { sets.push(shift) }
+    is_free = performances.all(other => other.from != shift.from and other.to != shift.to)
+    if is_free and shift.from != shift.to { performances.push(shift) }
   }
 
   announced = each(Knows.notices, :old_time_beside_new)
-  rows = sets.flat_map(shift => [
+  rows = performances.flat_map(shift => [
     row_of("v", announced, shift),
     row_of("a", others[0], shift),
     row_of("b", others[1], shift),
   ])
-  expect calendar_of(rows) == sets.map(shift => "5 {hour_of(shift.to)} on x3").sorted().join(", ")
+  expect calendar_of(rows)
+    == performances.map(shift => "5 {hour_of(shift.to)} on x3").sorted().join(", ")
 }
 
 const slipped: List<Text> = ["v | Muse | 05 | 19:00 | 05 21:00", "v | Muse | 05 | 21:00 | 05 23:00"]
@@ -204,7 +207,7 @@ test "the notices' own feed may list the old times or the new ones too" {
   expect calendar_of(slipped + [first, "v | Muse | 05 | 21:00"]) == "5 21:00 on x2, 5 23:00 on x2"
 }
 
-test "another feed may repeat just one of the notices, or move a set on" {
+test "another feed may repeat just one of the notices, or move a performance on" {
   expect calendar_of(slipped + ["a | Muse | 05 | 19:00 | 05 21:00"])
     == "5 21:00 on x2, 5 23:00 on x1"
   expect calendar_of(slipped + ["a | Muse | 05 | 21:00 | 05 23:00"])
@@ -212,17 +215,17 @@ test "another feed may repeat just one of the notices, or move a set on" {
   expect calendar_of(slipped + ["a | Muse | 05 | 23:00 | 19"]) == "5 21:00 on x1, 19 23:00 on x2"
 }
 
-test "a lone row at the time that both sets have had is for the one that has it now" {
+test "a lone row at the time that both performances have had is for the one that has it now" {
   expect calendar_of(slipped + ["a | Muse | 05 | 21:00"]) == "5 21:00 on x2, 5 23:00 on x1"
 }
 
-test "a set may take the time of one that has left for another date" {
+test "a performance may take the time of one that has left for another date" {
   stale: List<Text> = ["a | Muse | 05 | 19:00", "a | Muse | 05 | 21:00", slipped[0]]
   expect calendar_of(stale + ["v | Muse | 05 | 21:00 | 19"]) == "5 21:00 on x2, 19 21:00 on x2"
   expect calendar_of(stale + ["v | Muse | 05 | 21:00 | 02"]) == "2 21:00 on x2, 5 21:00 on x2"
 }
 
-test "two sets that slip past each other's times keep their own rows" {
+test "two performances that slip past each other's times keep their own rows" {
   notices: List<Text> = ["v | Muse | 05 | 19:00 | 05 20:00", "v | Muse | 05 | 20:30 | 05 21:30"]
   expect calendar_of(notices + ["a | Muse | 05 | 20:30"]) == "5 20:00 on x1, 5 21:30 on x2"
   expect calendar_of(notices + ["a | Muse | 05 | 20:00"]) == "5 20:00 on x2, 5 21:30 on x1"
@@ -237,12 +240,12 @@ test "such notices from two feeds, or from date to date, are one show that moved
 
 test "two headliners' new dates aren't taken for one show that was put off twice" {
   other = each("Luna Vega", "Luna Vega w/ Muse", "Iron Owls w/ Muse", "Iron Owls w/ Luna Vega")
-  sets = ["v | Muse w/ Luna Vega | 05 | 19:00", "v | {other} | 05 | 23:00"]
+  performances = ["v | Muse w/ Luna Vega | 05 | 19:00", "v | {other} | 05 | 23:00"]
   (day, other_day) = each((12, 19), (19, 12))
   notices = [
     "a | Muse w/ Luna Vega | 05 | {each("", "19:00")} | {day}",
     "b | {other} | 05 | {each("", "23:00")} | {other_day}",
   ]
-  expect calendar_of(sets[..] + notices)
+  expect calendar_of(performances[..] + notices)
     == ["{day} 19:00 on x2", "{other_day} 23:00 on x2"].sorted().join(", ")
 }

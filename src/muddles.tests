@@ -123,7 +123,7 @@ test "rows that differ only in the times that they first gave are settled the sa
 
 type HoursApart = Int where 2 <= it <= 4
 
-test "two sets that one feed lists stay two, whatever the other rows say" (
+test "two performances that one feed lists stay two, whatever the other rows say" (
   rows: List<Shifted>,
   hours: HoursApart,
 ) {

@@ -121,19 +121,19 @@ test "a listing doesn't take the venue of another performance's notice" {
   expect shows_after("Mohawk,Emo's,05", rows) == "9 Mohawk x1, 9 Emo's x2"
 }
 
-test "a notice with no time takes a second set along, and then votes on neither's venue" {
+test "a notice with no time takes a second performance along, and then votes on neither's venue" {
   rows: List<Text> = ["The Parish | 05 | | 11pm", "Parish | 05 | 09 |", "Trees | 05 | | 6pm"]
   expect shows_after("Trees,Parish,06", rows) == "5 Trees x1, 9 Parish x2"
   expect shows_after("Trees,Parish,05", rows) == "9 Parish x1, 9 The Parish x1"
 }
 
-test "a listing that arrives can change which set another fits, and so the venue's spelling" {
-  sets: List<Text> = [
+test "a listing that arrives can change which performance another fits, and so the venue's spelling" {
+  performances: List<Text> = [
     "Trees | 09 | | 6pm | Muse (Early Show)",
     "The Trees | 09 | | 6pm | Muse (Late Show)",
   ]
-  rows =
-    sets + ["Trees | 05 | 09 | 7pm", "Trees | 09 | | 7pm", "Annex | 05 | | 7pm | Muse (Late Show)"]
+  rows = performances
+    + ["Trees | 05 | 09 | 7pm", "Trees | 09 | | 7pm", "Annex | 05 | | 7pm | Muse (Late Show)"]
   expect shows_after("Annex,Trees,06", rows) == "5 Annex x1, 9 Trees x1, 9 The Trees x1"
   expect shows_after("Annex,Trees,05", rows) == "9 Trees x1, 9 Trees x4"
 }

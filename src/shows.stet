@@ -18,12 +18,13 @@ pub type Show { pub readonly listings: List<Listing>, pub readonly status: Statu
     every b in @listings { not are_apart(a, b) }
   }
 
-// That includes two sets that one feed listed, wherever postponements and doors have put them.
-pub proof fn keeps_early_from_late(show: Show) {
+// That includes two performances that one feed listed, wherever postponements and doors have put
+// them, and two sets of one lineup.
+pub proof fn keeps_performances_apart(show: Show) {
   claim every a in show.listings {
     every b in show.listings {
       not clashes.is_before(a, b)
-        and not clashes.were_two_sets(a, b)
+        and not clashes.were_two_performances(a, b)
         and not clashes.were_moved_apart(a, b)
         and not clashes.is_for_other_set(a, b)
     }
@@ -43,8 +44,8 @@ pub spec fn belongs_with(listings: [Listing], listing: Listing, all: [Listing]) 
   may_join(listings, listing, all) and not is_anothers(listings, listing, all)
 }
 
-// With no notice and no other set to go by, it makes no difference who headlines.
-spec fn is_same_set(listings: [Listing], listing: Listing, all: [Listing]) -> Bool {
+// With no notice and no other performance to go by, it makes no difference who headlines.
+spec fn joins_undisputed(listings: [Listing], listing: Listing, all: [Listing]) -> Bool {
   may_join(listings, listing, all) and strangers.are_undisputed(listings, listing, all)
 }
 
@@ -53,7 +54,7 @@ spec fn is_same_set(listings: [Listing], listing: Listing, all: [Listing]) -> Bo
 fn Show.admits(self, listing: Listing, all: [Listing]) -> Bool {
   claim if result { may_join(@listings, listing, all) }
   claim if belongs_with(@listings, listing, all) { result }
-  claim if is_same_set(@listings, listing, all) { result }
+  claim if joins_undisputed(@listings, listing, all) { result }
 
   @listings.all(
     own => not clashes.tell_apart(own, listing) and not strangers.at_two_places(own, listing, all)
@@ -190,7 +191,7 @@ pub fn best_fits(shows: [Show], listing: Listing, all: [Listing]) -> List<Int> {
     every show in shows { not belongs_with(show.listings, listing, all) }
   }
 
-  claim if shows is [only] and is_same_set(only.listings, listing, all) { result == [0] }
+  claim if shows is [only] and joins_undisputed(only.listings, listing, all) { result == [0] }
 
   // If it could be for its headliner's own show, it's for that one, and for nobody else's.
   claim every at, show in shows {
@@ -302,7 +303,8 @@ pub spec fn is_at_one_place(listings: [Listing], all: [Listing]) -> Bool {
   }
 }
 
-pub spec fn is_one_set(listings: [Listing], all: [Listing]) -> Bool {
+// Whether they're at one place, with no notice and no second performance, whoever headlines.
+pub spec fn are_one_undisputed(listings: [Listing], all: [Listing]) -> Bool {
   is_at_one_place(listings, all)
     and every a in listings { strangers.is_undisputed(a, all) and agrees_with(listings, a) }
 }
@@ -330,8 +332,9 @@ pub fn split(take engagement: List<Listing>) -> Split {
     result.shows.size == 1 and result.undecided.is_empty()
   }
 
-  // So are a symphony's two bills, or any other rivals, if there's no notice and no other set.
-  claim if (old engagement).size > 0 and is_one_set(old engagement, old engagement) {
+  // So are a symphony's two bills, or any other rivals, if there's no notice and no other
+  // performance.
+  claim if (old engagement).size > 0 and are_one_undisputed(old engagement, old engagement) {
     result.shows.size == 1 and result.undecided.is_empty()
   }
 
@@ -360,7 +363,10 @@ pub fn split(take engagement: List<Listing>) -> Split {
   proof strangers.context_links_the_same(context, engagement)
   ordered = clearest_first(engagement, context)
   proof strangers.part_links_no_more(ordered, old engagement)
-  prove if is_one_set(old engagement, old engagement) { is_one_set(ordered, context) }
+  prove if are_one_undisputed(old engagement, old engagement) {
+    are_one_undisputed(ordered, context)
+  }
+
   var split = place_all(ordered, context)
   call_off_all(edit split.shows, ordered, context)
   prove every show in split.shows {
@@ -405,7 +411,7 @@ fn place_all(ordered: [Listing], all: [Listing]) -> Split {
     result.shows.size == 1 and result.undecided.is_empty()
   }
 
-  claim if ordered.size > 0 and is_one_set(ordered, all) {
+  claim if ordered.size > 0 and are_one_undisputed(ordered, all) {
     result.shows.size == 1 and result.undecided.is_empty()
   }
 
@@ -417,7 +423,7 @@ fn place_all(ordered: [Listing], all: [Listing]) -> Split {
 
     invariant split.is_justified(all)
     invariant every show in split.shows { show.status == :on }
-    invariant if is_one_set(ordered, all) {
+    invariant if are_one_undisputed(ordered, all) {
       split.undecided.is_empty()
         and split.shows.size == min(done, 1)
         and every show in split.shows { show.listings == ordered[..done] }
@@ -480,7 +486,7 @@ fn Split.place(edit self, listing: Listing, all: [Listing]) {
     @shows is [only] and only.listings == [listing] and @undecided == old @undecided
   }
 
-  claim if old @shows is [was] and is_same_set(was.listings, listing, all) {
+  claim if old @shows is [was] and joins_undisputed(was.listings, listing, all) {
     @shows is [only] and only.listings == was.listings + [listing] and @undecided == old @undecided
   }
 
@@ -528,7 +534,7 @@ pub spec fn is_cause(show: Show, notice: Listing, all: [Listing]) -> Bool {
 }
 
 // Whether the notice's act only opens for that of a show's `listings`. The one that bills both may
-// be another of `all`, such as the other set's.
+// be another of `all`, such as the other performance's.
 pub spec fn is_support(notice: Listing, listings: [Listing], all: [Listing]) -> Bool {
   opaque
   (any own in listings { notice.bill.opens_for(own.bill) }) or any billed in all {
@@ -645,7 +651,7 @@ fn clearest_first(take listings: List<Listing>, all: [Listing]) -> List<Listing>
   listings.sort_by(listing => {
     own: read Timetable? = times.get(listing.feed)
     (has_earlier, has_later) = if own is some(timetable) {
-      other_sets(listing, timetable)
+      other_performances(listing, timetable)
     } else {
       (false, false)
     }
@@ -667,7 +673,7 @@ fn clearest_first(take listings: List<Listing>, all: [Listing]) -> List<Listing>
 type Timetable = Map<Minute, Set<Bill>>
 
 // Whether the listing's own feed has an earlier performance of its act, and whether it has a later.
-fn other_sets(listing: Listing, own: Timetable) -> (Bool, Bool) {
+fn other_performances(listing: Listing, own: Timetable) -> (Bool, Bool) {
   start = listing.start else return (false, false)
   others = own.filter_map((time, bills) => {
     is_apart = (time - start).abs() > clashes.max_minutes_apart_in_feed

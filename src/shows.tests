@@ -31,14 +31,14 @@ test "a feed that lists two times means two shows, and the others go to the near
   expect split_of(["v | Muse | 19:00", "v | Muse | 20:00"]) == "1+2"
 }
 
-test "a feed that lists both sets sets them out, before another's row can join the wrong one" {
+test "a feed that lists both performances sets them out, before another's row can join the wrong one" {
   both: List<Text> = ["v | Muse | 19:00", "v | Muse | 20:30"]
   expect split_of(both + ["a | Muse (Late Show) | 20:30"]) == "1 2+3"
   expect split_of(both + ["a | Luna Vega | 19:00", "a | Muse w/ Luna Vega | 20:30"]) == "1+3 2+4"
   expect split_of(both + ["a | Muse | 20:30", "a | Muse | 22:00"]) == "1 2+3 4"
 }
 
-test "a support act's own set isn't a second performance" {
+test "a support act's own time isn't a second performance" {
   expect split_of(["v | Luna Vega | 19:00", "v | Muse w/ Luna Vega | 20:30"]) == "1+2"
 }
 
@@ -90,10 +90,10 @@ test "nor does one that's billed in brackets, or after a tour's name" {
   expect statuses_of(["a | {billed}", "b | Luna Vega - CANCELED"]) == "on"
 }
 
-test "nor does it cancel a set whose own listings don't say that it's the support act" {
-  sets: List<Text> = ["v | Muse | 19:00", "v | Muse | 22:00", "a | Muse w/ Luna Vega"]
-  expect statuses_of(sets + ["b | Luna Vega - CANCELED"]) == "on on"
-  expect statuses_of(sets + ["b | Luna Vega - CANCELED | 22:00"]) == "on on"
+test "nor does it cancel a performance whose own listings don't say that it's the support act" {
+  performances: List<Text> = ["v | Muse | 19:00", "v | Muse | 22:00", "a | Muse w/ Luna Vega"]
+  expect statuses_of(performances + ["b | Luna Vega - CANCELED"]) == "on on"
+  expect statuses_of(performances + ["b | Luna Vega - CANCELED | 22:00"]) == "on on"
 }
 
 test "a support act can still cancel a show of its own" {
@@ -105,7 +105,7 @@ test "a support act can still cancel a show of its own" {
   ]) == "on canceled"
 }
 
-test "sets that only their titles tell apart stay apart" {
+test "performances that only their titles tell apart stay apart" {
   (early, late) = each(
     ("Muse (7 p.m.)", "Muse (10 p.m.)"),
     ("Muse - 7pm Set", "Muse - 10pm Set"),

@@ -1,15 +1,18 @@
-// When one feed moves a set to another's old time, a listing for that time could be for either.
+// When one feed moves a performance to another's old time, a listing for that time could be for
+// either.
 import ./clashes { is_near }
 import ./departures { Move }
 import ./listings { Listing }
 import ./strangers
 import ./when { Minute }
 
-// The set that `move` is for goes from `from` to `to`, on its own night. Another was at `vacated`.
+// The performance that `move` is for goes from `from` to `to`, on its own night. Another was at
+// `vacated`.
 data Slip { move: Move, from: Minute, to: Minute, vacated: Minute }
 
 // Returns one engagement's tickets, with each that already has such a new time put back at its
-// set's old one. Every notice gives an old time, so the other set's then leaves it alone.
+// performance's old one. Every notice gives an old time, so the other performance's then leaves it
+// alone.
 pub fn undone(tickets: [Listing], moves: [Move], all: [Listing]) -> List<Listing> {
   claim result.size == tickets.size
   claim every at, ticket in result { ticket.kind == tickets[at].kind }
@@ -22,7 +25,7 @@ pub fn undone(tickets: [Listing], moves: [Move], all: [Listing]) -> List<Listing
   slips = slips_in(moves, all)
   if slips.is_empty() { return copy tickets }
 
-  // A feed that still lists a time that no set has now is giving the old times.
+  // A feed that still lists a time that no performance has now is giving the old times.
   firsts = slips.filter(slip => not slips.any(other => is_near(other.to, slip.from)))
   stale = tickets.filter(ticket => firsts.any(slip => slip.was_missed_by(ticket, all)))
   stale_feeds = Set.of(stale.map(ticket => copy ticket.feed))
@@ -58,13 +61,14 @@ fn slips_in(moves: [Move], all: [Listing]) -> List<Slip> {
   slips
 }
 
-// Whether the ticket has the set's new time, at least as nearly as the other set's old one.
+// Whether the ticket has the performance's new time, at least as nearly as the other performance's
+// old one.
 fn Slip.has_brought(self, ticket: Listing, all: [Listing]) -> Bool {
   start = ticket.start else return false
   is_near(start, @to) and (start - @to).abs() <= (start - @vacated).abs() and @suits(ticket, all)
 }
 
-// Whether the ticket's own row has the set's old time, and knows of no other.
+// Whether the ticket's own row has the performance's old time, and knows of no other.
 fn Slip.was_missed_by(self, ticket: Listing, all: [Listing]) -> Bool {
   [given] = ticket.listed else return false
   given.night == ticket.night
@@ -72,7 +76,7 @@ fn Slip.was_missed_by(self, ticket: Listing, all: [Listing]) -> Bool {
     and @suits(ticket, all)
 }
 
-// Whether the ticket could be for this set, but for its time.
+// Whether the ticket could be for this performance, but for its time.
 fn Slip.suits(self, ticket: Listing, all: [Listing]) -> Bool {
   trace = @move.trace
   not clashes.clash(ticket.placed(trace.at()), trace)

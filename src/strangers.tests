@@ -129,7 +129,7 @@ test "a notice for one act of a series leaves the next act's show" {
   expect nights_from(own + other) == (nights_from(own) + nights_from(other)).sorted()
 }
 
-test "a notice still reaches both of one act's sets, whatever their titles add" {
+test "a notice still reaches both of one act's performances, whatever their titles add" {
   (early, late, notice) = each(
     ("Muse", "Muse - Austin", "Muse - CANCELED due to illness"),
     ("Muse: Drones", "Muse", "Muse: Drones CANCELED"),

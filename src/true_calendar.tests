@@ -51,9 +51,10 @@ type Rows = List<Row> where it.size <= 3
 // The announcer lists the acts and the time, and says what has become of the performance.
 data Performance { fate: Fate, announcer: Source, rows: Rows }
 
-// If the sets are close, they're 90 minutes apart. Only a feed that lists both can tell that
-// they're two, so the early one's announcer announces both, and nobody gives the time of the doors.
-// While the sets stay on one night, it's enough that the early one's announcer names both acts.
+// If the performances are close, they're 90 minutes apart. Only a feed that lists both can tell
+// that they're two, so the early one's announcer announces both, and nobody gives the time of the
+// doors. While the performances stay on one night, it's enough that the early one's announcer names
+// both acts.
 data Booking {
   act: Act,
   billing: Billing,

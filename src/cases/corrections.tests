@@ -86,7 +86,8 @@ test "acts are corrected in titles, in the support column and in opener rows" wi
   expect_output("--format listings", [("a.csv", a), ("b.csv", b), ("fixes.csv", fixes)], expected)
 }
 
-test "corrections reach notices, but make no extra a show and join no two sets" with scenarios {
+test "corrections reach notices, but make no extra a show and join no two performances"
+    with scenarios {
   venue = """
     title,venue,city,date,time,status,new date
     Glass Harbor,Moody Theater,Austin,2027-03-05,8pm,,

@@ -41,7 +41,7 @@ test "a headliner's new date leaves another's show, though they share a support 
   expect_output("--format shows", [("venue.csv", venue), ("promoter.csv", promoter)], expected)
 }
 
-test "two sets stay two when one moves to the other's old time" with scenarios {
+test "two performances stay two when one moves to the other's old time" with scenarios {
   venue = """
     title,venue,city,date,time,status
     Ana Ruiz,Elephant Room,Austin,2027-03-05,7pm,moved to March 5 at 9pm

@@ -8,7 +8,7 @@ import ./strangers { are_two_places }
 
 // Whether the tickets that a chain of alike listings joins to this one have no notice among them,
 // and none for a second performance or place. The rest of the night may have anything.
-pub spec fn is_lone_set(listing: Listing, listings: [Listing]) -> Bool {
+pub spec fn is_lone_performance(listing: Listing, listings: [Listing]) -> Bool {
   opaque
   every a in listings {
     every b in listings {
@@ -38,10 +38,11 @@ pub spec fn has_all_like(show: Show, listing: Listing, listings: [Listing]) -> B
 
 pub spec fn is_kept_whole(listing: Listing, all: [Show], listings: [Listing]) -> Bool {
   opaque
-  not is_lone_set(listing, listings) or any show in all { has_all_like(show, listing, listings) }
+  not is_lone_performance(listing, listings)
+    or any show in all { has_all_like(show, listing, listings) }
 }
 
-pub proof fn is_one_set(listing: Listing, engagement: [Listing], tickets: [Listing]) {
+pub proof fn are_one_undisputed(listing: Listing, engagement: [Listing], tickets: [Listing]) {
   require every each in engagement { each.kind.is_admission() and tickets.has(each) }
   require engagement.has(listing) and engagements.hangs_together(engagement, tickets)
   require every own in engagement {
@@ -50,7 +51,9 @@ pub proof fn is_one_set(listing: Listing, engagement: [Listing], tickets: [Listi
     }
   }
 
-  claim if is_lone_set(listing, tickets) { shows.is_one_set(engagement, engagement) }
+  claim if is_lone_performance(listing, tickets) {
+    shows.are_one_undisputed(engagement, engagement)
+  }
 
   strangers.part_links_no_more(concerts_in(tickets), tickets)
   prove every a in engagement {
@@ -77,7 +80,7 @@ pub proof fn stays_whole(listing: Listing, all: [Show], tickets: [Listing], list
     if are_chained(listing, each, tickets) { are_chained(listing, each, listings) }
   }
 
-  prove if is_lone_set(listing, listings) { is_lone_set(listing, tickets) }
+  prove if is_lone_performance(listing, listings) { is_lone_performance(listing, tickets) }
 }
 
 pub proof fn other_shows_change_nothing(few: [Show], many: [Show], listings: [Listing]) {
