@@ -67,7 +67,7 @@ pub fn of_night(tickets: [Listing], moves: [Move], goes_later: Bool) -> List<Whe
   // If the notices agree, and there's one performance for them to mean, each of its tickets goes.
   claim every at, way in result {
     every move in moves {
-      if is_plain(tickets[at], move, moves, with_traces(tickets, moves))
+      if is_clear_move(tickets[at], move, moves, with_traces(tickets, moves))
           and move.goes_later() == goes_later {
         way is some(to) and to.night == move.to.night
       }
@@ -116,7 +116,7 @@ spec fn has_notice(way: When?, ticket: Listing, moves: [Move], all: [Listing]) -
 
 // Whether the move is alike to the ticket, nothing in their engagement tells of a second
 // performance, place or headliner, and none of its moves is to another date.
-spec fn is_plain(ticket: Listing, move: Move, moves: [Move], all: [Listing]) -> Bool {
+spec fn is_clear_move(ticket: Listing, move: Move, moves: [Move], all: [Listing]) -> Bool {
   engagements.are_alike(ticket, move.trace)
     and (every other in moves {
       if are_chained(ticket, other.trace, all) { other.to.night == move.to.night }
@@ -138,7 +138,7 @@ spec fn is_sent(
   goes_later: Bool,
 ) -> Bool {
   every move in moves {
-    if is_plain(ticket, move, moves, all) and move.goes_later() == goes_later {
+    if is_clear_move(ticket, move, moves, all) and move.goes_later() == goes_later {
       way is some(to) and to.night == move.to.night
     }
   }
@@ -190,7 +190,7 @@ fn ways_in(tickets: [Listing], moves: [Move], group: [Int], goes_later: Bool) ->
   proof is_closed(tickets, moves, group, members, notes)
   prove every a in members {
     every move in moves {
-      if is_plain(a, move, moves, all) { is_one_performance(members, notes) }
+      if is_clear_move(a, move, moves, all) { is_one_performance(members, notes) }
     }
   }
 

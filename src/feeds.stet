@@ -221,7 +221,7 @@ fn read_listing(
   var wording = Wording { title, support: row.get(:support), venue: row.as_written(:venue), city }
   venue_status = one_night.first_status(wording, fixes)
   if fixes is some(given) { wording = given.rewrite(wording) }
-  bill = Bill(wording.title, wording.support, status != :on or not former.is_empty())
+  bill = Bill(wording.title, wording.support, listings.is_notice(status, former))
   kind = kind_of(row, title, wording.title, bill.is_festival, at)
 
   // A pass is good all day, whenever its feed says that the gates open.

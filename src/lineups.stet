@@ -98,7 +98,7 @@ fn sets_in(listings: [Listing], night: [Visit]) -> List<ActsSet> {
 fn sets_of(row: Listing) -> List<ActsSet> {
   // The doors aren't a show time.
   if row.listed.any(each => each.start == row.doors) { return [] }
-  is_notice = row.status != :on or not row.former.is_empty()
+  is_notice = listings.is_notice(row.status, row.former)
   headings.billings_of(row.title_as_read(), is_notice).map(billing => {
     Billing { heading, act } = billing
     spots = times_of(row).map(((night, start)) => Spot { feed: row.feed, heading, night, start })

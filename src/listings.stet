@@ -83,8 +83,13 @@ pub spec fn Listing.own_site(self) -> Site? {
   if @venue_status is :provisional(own, _) { own.value } else { none }
 }
 
-// Whether it says that a show on its night is off, or has moved.
-pub fn Listing.is_notice(self) -> Bool {
+// Whether a row says that its show is off or has moved, from any night.
+pub fn is_notice(status: Status, former: [Former]) -> Bool {
+  status != :on or not former.is_empty()
+}
+
+// Whether it's a notice about the night that it's now on. One that has arrived from another isn't.
+pub fn Listing.disputes_its_night(self) -> Bool {
   @status != :on or @former.any(each => each.at.night == @night)
 }
 

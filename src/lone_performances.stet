@@ -13,7 +13,7 @@ pub spec fn is_lone_performance(listing: Listing, listings: [Listing]) -> Bool {
   every a in listings {
     every b in listings {
       if is_ticket_for(a, listing, listings) and is_ticket_for(b, listing, listings) {
-        not a.is_notice()
+        not a.disputes_its_night()
           and not are_apart(a, b)
           and not are_two_places(a, b, concerts_in(listings))
       }

@@ -131,7 +131,7 @@ pub fn rivals_keep_out(listings: [Listing], listing: Listing, all: [Listing]) ->
 // Whether it's no notice, and none of `all` is for another performance.
 pub spec fn is_undisputed(listing: Listing, all: [Listing]) -> Bool {
   opaque
-  not listing.is_notice() and every each in all { not clashes.are_apart(each, listing) }
+  not listing.disputes_its_night() and every each in all { not clashes.are_apart(each, listing) }
 }
 
 pub spec fn are_undisputed(listings: [Listing], listing: Listing, all: [Listing]) -> Bool {
@@ -149,9 +149,9 @@ fn has_own_show(listing: Listing, rival: Listing, all: [Listing]) -> Bool {
 
   // A notice would take the rival's show with it. So its performance has to bill the support act,
   // in a listing that has a time or isn't just another notice.
-  listing.is_notice()
+  listing.disputes_its_night()
     and not own.any(
-      each => (each.start is not none or not each.is_notice())
+      each => (each.start is not none or not each.disputes_its_night())
         and all.any(support => support.bill.opens_for(each.bill))
     )
 }
