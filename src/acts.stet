@@ -25,7 +25,11 @@ pub fn readings_of(unit: Unit) -> List<Act> {
 }
 
 // Returns the readings that could head a bill: the whole unit, and its first part.
-pub fn heads_of(unit: Unit) -> List<Act> { copy readings_of(unit).first_items(2) }
+pub fn heads_of(unit: Unit) -> List<Act> {
+  var heads = readings_of(unit)
+  heads.truncate(2)
+  heads
+}
 
 pub fn act_of(unit: [Text]) -> Act {
   var words = names.without_articles(unit)
