@@ -55,6 +55,7 @@ pub fn entries_of(all: [Show], period: Period) -> List<Entry> {
 
   var entries = List<Entry>()
   for at, show in all {
+    // There's one entry for each counted show so far, in order.
     invariant are_entries_of(entries, all[..at].filter(each => is_counted(each, period)))
 
     if show.status != :on or not period.has(show.night()) { continue }

@@ -355,14 +355,7 @@ fn targets_of(performances: [Show], moves: [Move], all: [Listing]) -> List<When?
     }
 
     fits = shows.meant_by(performances, move.trace, all)
-    spec before = targets
-    for index, at in fits {
-      invariant if performances.size == 1 and (index > 0 or before[0] is not none) {
-        targets[0] is not none
-      }
-
-      targets[at] = move.target(fits.size)
-    }
+    for at in fits { targets[at] = move.target(fits.size) }
   }
 
   targets

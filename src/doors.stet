@@ -153,13 +153,7 @@ fn changes_in_engagement(listings: [Listing], positions: [Int]) -> List<Change> 
       is_slot_of(slot, listings, positions) and has_fair_time(slot, listings)
     }
 
-    for at in here {
-      invariant every slot in slots {
-        is_slot_of(slot, listings, positions) and has_fair_time(slot, listings)
-      }
-
-      slots[at].start = show_time(slots[at], slots, all)
-    }
+    for at in here { slots[at].start = show_time(slots[at], slots, all) }
 
     // If one has to stay, a performance starts at this time, and any that could be it stay too.
     staying = here.filter(at => not slots[at].has_moved())

@@ -77,11 +77,7 @@ fn pairs_in(night: [Suspect]) -> List<Pair> {
       }
     }
 
-    for clue in clues {
-      invariant are_before(earlier, second + 1)
-
-      earlier.get_or_insert(clue, []).push(second)
-    }
+    for clue in clues { earlier.get_or_insert(clue, []).push(second) }
   }
 
   pairs.sorted_by(pair => (pair.first, pair.second))

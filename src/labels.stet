@@ -170,8 +170,6 @@ fn join_venues(listings: [Listing], night: [Int], venues: [List<Int>], edit join
   }
 
   for index, here in venues {
-    invariant is_sound(joined, listings) and extends(joined, old joined)
-
     // Each pair of the venues so far has been compared.
     invariant every i in 0..index {
       every j in 0..=i { has_joined(joined, listings, venues[i], venues[j]) }

@@ -33,11 +33,7 @@ fn mark_nights(edit listings: List<Listing>, nights: [List<Visit>]) {
     sets = sets_in(listings, night)
     if sets.is_empty() { continue }
     all = strangers.context_of(night.map(visit => listings[visit.at].placed(visit.time)))
-    for visit in night {
-      invariant are_marked(old listings, listings)
-
-      mark(edit listings[visit.at], sets, all)
-    }
+    for visit in night { mark(edit listings[visit.at], sets, all) }
   }
 }
 

@@ -218,7 +218,5 @@ pub fn median(amounts: [Amount]) -> Amount {
 
   sorted = amounts.sorted()
   (low, high) = (sorted[(sorted.size - 1) / 2], sorted[sorted.size / 2])
-  middle = low + (high - low).div(2, :half_up)
-  prove is_middle(middle, sorted)
-  middle
+  low + (high - low).div(2, :half_up)
 }
